@@ -1,0 +1,39 @@
+# Notes
+
+## Open questions
+- **Does "the instructor's own" mean the one course, or all that they teach?** All of them, in every term. That can widen a comparison that would otherwise have had five matches.
+- **Are courses compared within a term?** The brief has no terms, so a term is only a label, and every course that has been entered can be a match.
+- **May instructors see other courses' results one by one?** The brief hides only the names, so they see each average as an unnamed dot. Someone who has two overlapping groups and knows the timetable might still guess whose a dot is. Showing only a rank would make that harder.
+- **Can a course have two instructors?** No. It has one, who is known by their email address, so someone who is entered under two addresses counts as two people.
+- **What are the rating totals?** For each of four fixed questions, how many students answered 1, 2, 3, 4 and 5.
+
+## Rules that must always hold
+Who may do what:
+- A visitor can only join or sign in.
+- An instructor sees the courses that were entered under their email address, and may challenge how those are described.
+- An analyst, who works in the research office, sees every course. They enter, correct and delete courses, rule on challenges, and invite and disable instructors.
+- An admin is an analyst who also gives out roles.
+
+Comparisons:
+1. An instructor never sees the code, title, term or instructor of anyone else's course.
+2. A course is compared with the narrowest group that holds at least five other courses: the same size, level and compulsion, or else the same size and compulsion, or else the same compulsion.
+3. A required course is never compared with an elective.
+4. None of an instructor's own courses is in their comparison, or counts toward the five.
+5. If even the widest group is too small, there's no standing, and no other course's results are shown.
+6. A report says when level or size was dropped.
+
+Courses and challenges:
+
+7. Only the research office enters, changes or deletes a course, or rules on a challenge.
+8. Nobody does any of that to a course that they teach, even if they're an analyst.
+9. No course is entered twice for one term.
+10. Only a course's instructor can challenge it, and it has one open challenge at most.
+11. A challenge stays as it was written until its instructor withdraws it or an analyst rules on it. Until then, the course keeps its description and its instructor, and can't be deleted.
+12. Upholding a challenge gives the course just the description that was asked for. Rejecting one leaves the course as it was.
+13. A ruling carries its analyst's name, and is never changed.
+
+## Other rules that a user would notice
+- Anyone can join, once they've shown that the address is theirs. A course can be entered before its instructor has joined. Capitals in an address or a course code make no difference.
+- Every question needs at least one answer, so that a group is the same for all four.
+- Averages are rounded to two places, with halves going up, and are compared as they're shown. The median is rounded in the same way.
+- A course is "higher than most" if it's above at least three quarters of its group, and "lower than most" if it's below that many. Otherwise it's "in the middle".
