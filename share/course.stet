@@ -1,0 +1,75 @@
+// A course, as the research office enters it. A form shows the message that follows each `where`.
+import email { Email }
+import unicode
+import ./ratings { Ratings }
+
+pub table SizeBand | label: Str | students: Str {
+  small            | "Small"    | "under 30 students"
+  medium           | "Medium"   | "30 to 99 students"
+  large            | "Large"    | "100 or more students"
+}
+
+pub table Level | label: Str {
+  introductory  | "Introductory"
+  intermediate  | "Intermediate"
+  advanced      | "Advanced"
+  graduate      | "Graduate"
+}
+
+pub table Compulsion | label: Str {
+  required           | "Required"
+  elective           | "Elective"
+}
+
+// All that decides which courses are like one another.
+pub data Profile { size: SizeBand, level: Level, compulsion: Compulsion }
+
+pub fn Profile.label(self) -> Text { "{@size.label} · {@level.label} · {@compulsion.label}" }
+
+pub table Season | label: Str {
+  winter         | "Winter"
+  spring         | "Spring"
+  summer         | "Summer"
+  fall           | "Fall"
+}
+
+pub type Year = Int where 1000 <= it <= 9999, "Enter a year with four digits."
+pub data Term { season: Season, year: Year }
+
+pub fn Term.label(self) -> Text { "{@season.label} {@year}" }
+
+// A later term has a larger number.
+pub fn Term.number(self) -> Int { @year * Season.all.size + Int(@season) }
+
+pub type Code = Text
+  where not it.is_blank() and it.char_count() <= 30, "Enter a code of up to 30 characters."
+
+pub type Title = Text
+  where not it.is_blank() and it.char_count() <= 150, "Enter a title of up to 150 characters."
+
+pub type PersonName = Text
+  where not it.is_blank() and it.char_count() <= 100, "Enter a name of up to 100 characters."
+
+pub type Address = Text
+  where Email.read(it.trim()) is not none, "Enter an email address, such as ada@example.edu."
+
+pub data Instructor { name: PersonName, email: Address }
+
+pub data Course {
+  code: Code,
+  title: Title,
+  term: Term,
+  instructor: Instructor,
+  profile: Profile,
+  ratings: Ratings,
+}
+
+// Two spellings of one address have the same key. Only ASCII is folded, since Unicode's rules would
+// let a look-alike address, such as one with a Kelvin sign, pass for someone else's.
+pub fn address_key(address: Str) -> Text { address.trim().lower_ascii() }
+
+// Two courses with the same key are one class that has been entered twice. Spaces are left out,
+// since people write both "BIO 101" and "bio101".
+pub fn Course.class_key(self) -> (Int, Text) {
+  (@term.number(), unicode.name_key(@code).replace(" ", ""))
+}

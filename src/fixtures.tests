@@ -1,0 +1,31 @@
+// Courses for tests to enter.
+import ../share/course { Course, Instructor, Profile, Term }
+import ../share/ratings { Ratings, Tally }
+
+pub const seminar = Profile { size: :small, level: :advanced, compulsion: :elective }
+
+// A hundred answers whose average is `hundredths` / 100.
+pub fn tally_of(hundredths: Int) -> Tally {
+  var counts = [0; 6]
+  counts[hundredths / 100 - 1] = 100 - hundredths % 100
+  counts[hundredths / 100] = hundredths % 100
+  Tally { ones: counts[0], twos: counts[1], threes: counts[2], fours: counts[3], fives: counts[4] }
+}
+
+// A course from Fall 2026 that has the same average for every question.
+pub fn taught_by(
+  name: Str,
+  code: Str,
+  hundredths: Int = 400,
+  profile: Profile = seminar,
+) -> Course {
+  tally = tally_of(hundredths)
+  Course {
+    code,
+    title: "Topics in {code}",
+    term: Term { season: :fall, year: 2026 },
+    instructor: Instructor { name: "Dr. {name}", email: "{name}@example.com" },
+    profile,
+    ratings: Ratings { overall: tally, teaching: tally, organization: tally, feedback: tally },
+  }
+}
