@@ -20,8 +20,8 @@ pub fn State.own_courses(self, viewer: Viewer) -> List<(Text, Record)> {
 }
 
 // An analyst who also teaches has no say over their own courses.
-fn State.check_not_own(self, staff: Staff, owner: Str) {
-  if owner == @address_of(staff.id) {
+fn State.check_not_own(self, tx: Tx, owner: Str) {
+  if owner == @address_of(tx.user_id) {
     fail calls.forbidden("You teach this course, so another analyst has to do that.")
   }
 }

@@ -14,11 +14,12 @@ pub fn State.remove_person(edit self, user_id: Str) {
 }
 
 // ## Courses
+// These take a Staff, which only an export for the office is given.
 
 // Returns the new course's id.
-pub fn State.add_course(edit self, staff: Staff, edit tx: Tx, entered: Course) -> Text {
+pub fn State.add_course(edit self, _: Staff, edit tx: Tx, entered: Course) -> Text {
   owner = address_key(entered.instructor.email)
-  @check_not_own(staff, owner)
+  @check_not_own(tx, owner)
   id = tx.new_id()
   @check_not_repeated(id, entered)
   @courses.insert(id, Record { owner, course: entered })
