@@ -3,7 +3,7 @@
 part of state
 
 // The person who is calling. Only this module can make one, so nobody can ask as someone else.
-pub check Viewer { address: Text, pub readonly is_analyst: Bool }
+pub check Viewer { pub readonly address: Text, pub readonly is_analyst: Bool }
 
 pub fn State.viewer(self, user: User) -> Viewer {
   Viewer { address: @address_of(user.id), is_analyst: user.role >= Role.analyst.rank() }
@@ -11,6 +11,40 @@ pub fn State.viewer(self, user: User) -> Viewer {
 
 // A change that nobody is signed in for gets "", which is no course's owner.
 fn State.address_of(self, user_id: Str) -> Text { @addresses.get(user_id) else "" }
+
+pub fn Viewer.teaches(self, record: Record) -> Bool { record.owner == @address }
+
+// Someone else's course is refused just as a missing one is, so that nobody can tell what exists.
+pub fn State.course(self, viewer: Viewer, id: Str) -> Record {
+  claim succeeds
+    == (@courses.row(id) is some(saved) and (viewer.is_analyst or saved.owner == viewer.address))
+  claim if succeeds { @courses.row(id) == result }
+
+  record = @courses.get(id) else fail no_such_course()
+  if not (viewer.is_analyst or viewer.teaches(record)) { fail no_such_course() }
+  record
+}
+
+fn no_such_course() -> calls.CallError {
+  calls.not_found("That course has been deleted, or isn't one that you can open.")
+}
+
+// Every course that `owner` doesn't teach, with its names taken off. This is all of other people's
+// courses that an instructor's query can reach.
+pub fn State.peers_of(self, owner: Str) -> List<Peer> {
+  spec theirs = @courses.entries().filter(entry => entry.1.owner != owner)
+  claim result.size == theirs.size
+  claim every i in 0..theirs.size {
+    result[i].profile == theirs[i].1.course.profile
+      and result[i].ratings == theirs[i].1.course.ratings
+  }
+
+  others = @courses.all().to_list().filter(((_, record)) => record.owner != owner)
+  others.map(((_, record)) => Peer {
+    profile: record.course.profile,
+    ratings: record.course.ratings,
+  })
+}
 
 // The courses that the viewer teaches, each with its id.
 pub fn State.own_courses(self, viewer: Viewer) -> List<(Text, Record)> {

@@ -2,10 +2,11 @@ import server/access_test { Customer }
 import server/scenarios { anonymous }
 import server/two_worlds
 import ./account { joined, signed_in }
-import ./fixtures { taught_by }
+import ./fixtures { seminar, taught_by }
 import ./main { play }
 import ./people { invited }
-import ./courses
+import ./courses { enter, enter_others }
+import ./reports
 
 // This fails if a user can see or change what's another's, or use what's only for staff. It finds
 // each export by itself. If the app is meant to share
@@ -15,6 +16,8 @@ test "each route keeps users apart" with scenarios {
   access_test.run(play, set_up_users, [
     :shared("/_calls/account/join"),
     :shared("/_calls/reset/*"),
+    // A report is meant to count other people's courses. Two tests below cover what it hides.
+    :shared_reply("/_calls/reports/one"),
   ])
 }
 
@@ -34,6 +37,41 @@ test "only staff can tell what a member's email address is" with scenarios {
   })
 }
 
+test "an instructor can't tell the name, term or instructor of a course in their group"
+    with scenarios {
+  set_time_limit(5m)
+  two_worlds.run(play, worlds => {
+    (office, ann) = (signed_in("admin"), joined("ann"))
+    id = enter(office, taught_by("ann", "BIO 301"))
+    enter_others(office, "ART", seminar, [310, 350, 420, 450])
+    var renamed = taught_by("cy", "LAW 450", hundredths: 380)
+    renamed.term.year = 2019
+    _ = worlds.secretly_either(
+      owner: office,
+      outsiders: [ann, anonymous()],
+      () => office.post_call(Server.courses.add(taught_by("bo", "AERO 320", hundredths: 380))),
+      () => office.post_call(Server.courses.add(renamed)),
+    )
+    expect ann.send(Server.reports.one(id)).breadth == :exact
+  })
+}
+
+test "an instructor can't tell the results of a group that's too small" with scenarios {
+  set_time_limit(5m)
+  two_worlds.run(play, worlds => {
+    (office, ann) = (signed_in("admin"), joined("ann"))
+    id = enter(office, taught_by("ann", "BIO 301"))
+    enter_others(office, "ART", seminar, [310, 350, 420])
+    _ = worlds.secretly_either(
+      owner: office,
+      outsiders: [ann],
+      () => office.post_call(Server.courses.add(taught_by("bo", "LAW 450", hundredths: 150))),
+      () => office.post_call(Server.courses.add(taught_by("bo", "LAW 450", hundredths: 490))),
+    )
+    expect ann.send(Server.reports.one(id)).breadth is none
+  })
+}
+
 // List what a lower role may use after `except`, so that a route that's added later is refused too.
 const only_for_admins = """
   /_calls/people/* except /_calls/people/list /_calls/people/invite /_calls/people/withdraw
@@ -47,7 +85,7 @@ fn set_up_users(name: Str) -> Customer {
   expect signed_out.post("/_calls/sign_out", "").status() == 204
   ((clerk, _), (leaver, leaver_id)) =
     (invited("clerk-{name}", :analyst), invited("left-{name}", :analyst))
-  _ = clerk.send(Server.courses.add(taught_by(name, "{name} 101")))
+  _ = enter(clerk, taught_by(name, "{name} 101"))
   Customer {
     people: [user],
     staff: [copy admin, copy clerk],  // They may see every user's data.

@@ -1,9 +1,24 @@
 import server/scenarios { TestClient, anonymous, kill, start }
-import ../share/course { Term }
+import ../share/course { Profile, Term }
 import ./account { joined, signed_in }
 import ./fixtures { taught_by }
 import ./main { play }
 import ./reports
+
+// Enters a course, and returns its id.
+pub fn enter(office: TestClient, entered: Course) -> Text {
+  office.send(Server.courses.add(entered))
+}
+
+// Enters a course for each score, with codes such as "ART 350", each by a different instructor.
+pub fn enter_others(office: TestClient, subject: Str, profile: Profile, scores: [Int]) {
+  for i, score in scores {
+    _ = enter(
+      office,
+      taught_by("{subject}{i}", "{subject} {i + 101}", hundredths: score, profile: profile),
+    )
+  }
+}
 
 fn own_codes(instructor: TestClient) -> List<Text> {
   instructor.send(Server.reports.mine()).map(it => Text(it.course.code))

@@ -10,6 +10,7 @@ import server/members
 import server/saved_state { Tx }
 import server/store
 import ../share/course { Course, PersonName, address_key }
+import ./comparison { Peer }
 import ./roles { Role }
 
 // A course as it's saved. `owner` is the key of its instructor's email address.
