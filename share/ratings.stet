@@ -14,6 +14,7 @@ pub type Count = Int where 0 <= it <= 1_000_000, "Enter a number from 0 to 1,000
 pub data Tally { ones: Count, twos: Count, threes: Count, fours: Count, fives: Count }
   where ones + twos + threes + fours + fives > 0, "Each question needs at least one answer."
 
+pub fn Tally.counts(self) -> List<Count> { [@ones, @twos, @threes, @fours, @fives] }
 pub fn Tally.answers(self) -> Int { @ones + @twos + @threes + @fours + @fives }
 
 pub data Ratings { overall: Tally, teaching: Tally, organization: Tally, feedback: Tally }

@@ -1,4 +1,6 @@
+import test_tabs { BrowserTab, css }
 import server/scenarios { anonymous }
+import ../share/ratings { Tally }
 import ./account { joined, signed_in }
 import ./courses { enter, enter_others }
 import ./fixtures { seminar, tally_of, taught_by }
@@ -49,5 +51,83 @@ test "someone else's report is refused in the same words as a missing one" {
     expect joined("bo").send(Server.reports.one(each(id, "missing"))) fails e
       and e.kind is :not_found
       and e.message == "That course has been deleted, or isn't one that you can open."
+  })
+}
+
+// ## Through the page
+
+// Opens Ann's report on a seminar that scored 4.00, among other electives with these scores.
+fn open_report(alike: [Int], other_level: [Int] = [], other_size: [Int] = []) -> BrowserTab {
+  office = signed_in("admin")
+  id = enter(office, taught_by("ann", "BIO 301"))
+  enter_others(office, "ART", seminar, alike)
+  enter_others(office, "LAW", Profile { ..seminar, level: :graduate }, other_level)
+  enter_others(office, "GEO", Profile { ..seminar, size: :large }, other_size)
+  enter_others(office, "MED", Profile { ..seminar, compulsion: :required }, [300, 300])
+  joined("ann").open_tab("/reports/{id}")
+}
+
+test "a report with five exact matches isn't widened" with test_tabs {
+  play(() => {
+    tab = open_report([310, 320, 330, 340, 450], other_level: [490])
+    expect tab.texts(css(".group-notice")) == [
+      "Compared with 5 small advanced elective courses. They match this one in size, level and compulsion.",
+    ]
+    expect tab.texts(css(".steps small")) == ["5 courses: used", "Not needed", "Not needed"]
+    expect tab.texts(css("#overall .standing span"))
+      == ["Higher than most", "Higher than 4 and lower than 1 of 5 other courses."]
+    expect not tab.received_text().contains("ART 10")
+  })
+}
+
+test "a report says that level was dropped" with test_tabs {
+  play(() => {
+    tab = open_report([310, 400, 410, 420], other_level: [390, 490], other_size: [200])
+    expect tab.texts(css(".group-notice")) == [
+      "Compared with 6 small elective courses of any level. Level was dropped, because fewer than five courses match this one exactly.",
+    ]
+    expect tab.texts(css(".steps small")) == ["4 courses: too few", "6 courses: used", "Not needed"]
+    expect tab.texts(css("#overall .standing span"))
+      == ["In the middle", "Higher than 2, tied with 1 and lower than 3 of 6 other courses."]
+  })
+}
+
+test "a report says that size was dropped too" with test_tabs {
+  play(() => {
+    tab = open_report([410], other_level: [420, 430], other_size: [440, 450])
+    expect tab.has_text(
+      css(".group-notice"),
+      "Compared with 5 elective courses of any level or size. Level and then size were dropped",
+    )
+    expect tab.texts(css(".steps small"))
+      == ["1 course: too few", "3 courses: too few", "5 courses: used"]
+    expect tab.texts(css("#overall .standing span"))
+      == ["Lower than most", "Lower than all 5 other courses."]
+  })
+}
+
+test "a report gives no standing if even the widest group is too small" with test_tabs {
+  play(() => {
+    tab = open_report([], other_level: [420, 430], other_size: [440, 450])
+    expect tab.texts(css(".group-notice")) == [
+      "There's no standing for this course. Even with level and size dropped, other instructors have 4 elective courses, and a comparison needs five.",
+    ]
+    expect tab.texts(css(".steps small"))
+      == ["0 courses: too few", "2 courses: too few", "4 courses: too few"]
+    expect tab.count(css(".standing")) == 0 and tab.texts(css("#overall .score")) == ["4.00"]
+  })
+}
+
+test "a report shows how the course's own students answered each question" with test_tabs {
+  play(() => {
+    var own = taught_by("ann", "BIO 301", hundredths: 425)
+    own.ratings.teaching = Tally { ones: 1, twos: 0, threes: 4, fours: 10, fives: 5 }
+    own.ratings.organization = tally_of(305)
+    own.ratings.feedback = tally_of(500)
+    tab = joined("ann").open_tab("/reports/{enter(signed_in("admin"), own)}")
+    expect tab.texts(css(".score")) == ["4.25", "3.90", "3.05", "5.00"]
+    expect tab.texts(css("#teaching .count")) == ["5", "10", "4", "0", "1"]
+    expect tab.texts(css("#teaching .answers figcaption")) == ["20 answers"]
+    expect tab.attribute(css(`[aria-label="10 answered 4"] .bar`), "style") == "width: 50%;"
   })
 }

@@ -1,15 +1,16 @@
 // An instructor's own courses.
 import ../../src/reports
-import ./layout { Layout }
+import ./layout { Shell }
 
-view HomeScreen() at "/" in Layout {
+view HomeScreen() at "/" in Shell {
   live summaries = await Server.reports.mine()
 
   <header>
     <h1>"My courses"</h1>
-    <button on.click={Server.sign_out("/")}>"Sign out"</button>
   </header>
   <ul class="list">
-    for summary in @summaries { <li>{summary.course.title}</li> }
+    for summary in @summaries {
+      <li><a href="/reports/{summary.id}">{summary.course.title}</a></li>
+    }
   </ul>
 }

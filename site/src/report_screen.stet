@@ -1,0 +1,33 @@
+// One course's report: its standing on each question, and how its group was chosen.
+import icons { Icon }
+import ../../src/reports
+import ./group_panel { GroupNotice, GroupSteps }
+import ./layout { Shell }
+import ./question_card { QuestionCard }
+
+view ReportScreen(id: Text) at "/reports/{id}" in Shell {
+  live report = await Server.reports.one(id)
+  live course = @report.course
+
+  <title>"{@course.code}, {@course.term.label()}"</title>
+  <header>
+    <hgroup>
+      <h1>{@course.title}</h1>
+      <p>"{@course.code} · {@course.term.label()} · {@course.instructor.name}"</p>
+    </hgroup>
+    <div class="row screen-only">
+      <button class="ghost" on.click={Window.print()}><Icon name={icons.printer}/>"Print"</button>
+    </div>
+  </header>
+  <GroupNotice report={@report}/>
+  <div class="report">
+    <div class="stack">
+      for result in @report.results {
+        <QuestionCard outcome={result} tally={@course.ratings.tally(result.question)}/>
+      }
+    </div>
+    <aside class="stack">
+      <GroupSteps report={@report}/>
+    </aside>
+  </div>
+}
