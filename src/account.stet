@@ -10,6 +10,7 @@ import ./state { database, State }
 pub fn name_of(db: State, user_id: Str) -> Text { db.names.get(user_id) else "" }
 
 export query my_name(user: User, db: State) -> Text { name_of(db, user.id) }
+export query my_address(user: User, db: State) -> Text { db.viewer(user).address }
 
 export query is_staff(user: User) -> Bool { user.role >= Role.analyst.rank() }
 export query is_admin(user: User) -> Bool { user.role >= Role.admin.rank() }

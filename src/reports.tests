@@ -1,5 +1,6 @@
 import test_tabs { BrowserTab, css }
-import server/scenarios { anonymous }
+import server/scenarios { anonymous, wait }
+import ../share/course { Term }
 import ../share/ratings { Tally }
 import ./account { joined, signed_in }
 import ./courses { enter, enter_others }
@@ -129,5 +130,62 @@ test "a report shows how the course's own students answered each question" with 
     expect tab.texts(css("#teaching .count")) == ["5", "10", "4", "0", "1"]
     expect tab.texts(css("#teaching .answers figcaption")) == ["20 answers"]
     expect tab.attribute(css(`[aria-label="10 answered 4"] .bar`), "style") == "width: 50%;"
+  })
+}
+
+test "the plot puts each mark at its score, on an axis that takes in the lowest" with test_tabs {
+  play(() => {
+    tab = open_report([200, 275, 350, 425, 500, 350])
+    expect tab.texts(css("#overall .tick")) == ["2.0", "2.5", "3.0", "3.5", "4.0", "4.5", "5.0"]
+    dots = [0, 25, 50, 75, 100].map(x => tab.count(css("#overall circle[cx='{x}%']")))
+    expect dots == [1, 1, 2, 1, 1] and tab.count(css("#overall circle")) == 6
+    expect tab.attribute(css("#overall .median"), "x1") == "50%"
+    expect tab.attribute(css("#overall .own"), "x1") is some(x) and x.starts_with("66.66")
+    expect tab.texts(css("#overall .legend li"))
+      == ["This course", "Other courses, 2.00 to 5.00", "Their median, 3.50"]
+  })
+}
+
+test "a crowded group is drawn as bars" with test_tabs {
+  play(() => {
+    tab = open_report([350, 350, 351, 352, 353, 354, 450, 455, 459])
+    expect tab.count(css("#overall circle")) == 0 and tab.count(css("#overall rect")) == 2
+    expect tab.attribute(css("#overall rect[x='25%']"), "height") == "48"
+    expect tab.attribute(css("#overall rect[x='75%']"), "height") == "24"
+  })
+}
+
+test "My courses lists an instructor's own by term, and follows the office's work" with test_tabs {
+  play(() => {
+    (office, tab) = (signed_in("admin"), joined("ann").open_tab("/"))
+    expect tab.is_visible("No courses have been entered for ann@example.com.")
+
+    var later = taught_by("ann", "BIO 900", hundredths: 333)
+    later.term = Term { season: :winter, year: 2027 }
+    later.profile.compulsion = :required
+    later.ratings.teaching = tally_of(200)
+    _ = enter(office, taught_by("ann", "BIO 302", hundredths: 345, profile: Profile {
+      ..seminar,
+      level: :graduate,
+    }))
+
+    _ = enter(office, taught_by("ann", "BIO 301", hundredths: 460))
+    _ = enter(office, later)
+    enter_others(office, "ART", seminar, [310, 320, 350, 440, 450])
+    wait(15s)
+
+    expect tab.texts(css("h2")) == ["Winter 2027", "Fall 2026"]
+    expect tab.texts(css(".tile h3"))
+      == ["Topics in BIO 900", "Topics in BIO 301", "Topics in BIO 302"]
+    expect tab.texts(css(".tile .score")) == ["3.33", "4.60", "3.45"]
+    expect tab.texts(css(".tile .group")) == [
+      "There are too few similar courses to compare with.",
+      "Among 5 small advanced elective courses.",
+      "Among 5 small elective courses of any level.",
+    ]
+    expect tab.texts(css(".tile .badge"))
+      == ["No standing", "Higher than most", "Exact match", "In the middle", "Level dropped"]
+    tab.click("Topics in BIO 301")
+    expect tab.texts(css("#overall .score")) == ["4.60"]
   })
 }

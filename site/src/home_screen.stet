@@ -1,16 +1,66 @@
-// An instructor's own courses.
-import ../../src/reports
+// An instructor's own courses, by term.
+import icons { Icon }
+import ../../share/grouping
+import ../../share/ratings { score_text }
+import ../../src/account
+import ../../src/reports { Summary }
 import ./layout { Shell }
+import ./plot_layout
+import ./score_plot { ScorePlot }
+import ./wording { BandBadge, group_name }
 
 view HomeScreen() at "/" in Shell {
   live summaries = await Server.reports.mine()
+  live address = await Server.account.my_address()
+  live terms = Set.of(@summaries.map(it => it.course.term.label()))
+  live axis_start = plot_layout.axis_start(@summaries.map(it => it.overall))
 
-  <header>
+  <title>"My courses"</title>
+  <hgroup>
     <h1>"My courses"</h1>
-  </header>
-  <ul class="list">
-    for summary in @summaries {
-      <li><a href="/reports/{summary.id}">{summary.course.title}</a></li>
+    <p>"How students rated each course overall, beside other instructors' courses like it."</p>
+  </hgroup>
+  if @summaries.is_empty() {
+    <div class="empty">
+      <Icon name={icons.book_open}/>
+      <p>"No courses have been entered for {@address}."</p>
+      <p>"If you expected some, ask the research office which address they have for you."</p>
+    </div>
+  }
+  for term in @terms {
+    <section>
+      <h2>{term}</h2>
+      <div class="tiles">
+        for summary in @summaries if summary.course.term.label() == term {
+          <CourseTile summary={summary} axis_start={@axis_start}/>
+        }
+      </div>
+    </section>
+  }
+}
+
+view CourseTile(summary: Summary, axis_start: Int) {
+  live course = summary.course
+
+  <article class="card stack tile">
+    <div class="heading">
+      <hgroup>
+        <h3><a href="/reports/{summary.id}">{@course.title}</a></h3>
+        <p>"{@course.code} · {@course.profile.label()}"</p>
+      </hgroup>
+      <p class="score">{score_text(summary.overall.score)}</p>
+    </div>
+    if summary.overall.standing is some(found) and summary.breadth is some(breadth) {
+      <ScorePlot score={summary.overall.score} found={found} start={axis_start}/>
+      <p class="group">
+        "Among {found.others.size.with_commas()} {group_name(@course.profile, breadth)}."
+      </p>
+    } else {
+      <p class="group">"There are too few similar courses to compare with."</p>
     }
-  </ul>
+    <div class="row badges">
+      if summary.overall.standing is some(found) { <BandBadge band={found.band}/> }
+      <span class="badge">{grouping.outcome_label(summary.breadth)}</span>
+    </div>
+  </article>
 }

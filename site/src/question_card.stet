@@ -1,9 +1,10 @@
 // One question in a report.
 import ../../share/ratings { Tally, score_text }
 import ../../src/reports { QuestionResult }
+import ./score_plot { PlotLegend, ScorePlot }
 import ./wording { BandBadge, standing_sentence }
 
-pub view QuestionCard(outcome: QuestionResult, tally: Tally) {
+pub view QuestionCard(outcome: QuestionResult, tally: Tally, axis_start: Int) {
   <article class="card stack" id={outcome.question.name}>
     <div class="heading">
       <hgroup>
@@ -18,6 +19,8 @@ pub view QuestionCard(outcome: QuestionResult, tally: Tally) {
           <p class="row standing">
             <BandBadge band={found.band}/><span>{standing_sentence(found)}</span>
           </p>
+          <ScorePlot score={outcome.score} found={found} start={axis_start}/>
+          <PlotLegend found={found}/>
         </div>
       }
       <AnswerBars tally={tally}/>

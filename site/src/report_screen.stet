@@ -3,11 +3,13 @@ import icons { Icon }
 import ../../src/reports
 import ./group_panel { GroupNotice, GroupSteps }
 import ./layout { Shell }
+import ./plot_layout
 import ./question_card { QuestionCard }
 
 view ReportScreen(id: Text) at "/reports/{id}" in Shell {
   live report = await Server.reports.one(id)
   live course = @report.course
+  live axis_start = plot_layout.axis_start(@report.results)
 
   <title>"{@course.code}, {@course.term.label()}"</title>
   <header>
@@ -23,7 +25,11 @@ view ReportScreen(id: Text) at "/reports/{id}" in Shell {
   <div class="report">
     <div class="stack">
       for result in @report.results {
-        <QuestionCard outcome={result} tally={@course.ratings.tally(result.question)}/>
+        <QuestionCard
+          outcome={result}
+          tally={@course.ratings.tally(result.question)}
+          axis_start={@axis_start}
+        />
       }
     </div>
     <aside class="stack">
