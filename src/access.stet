@@ -53,6 +53,8 @@ pub fn State.own_courses(self, viewer: Viewer) -> List<(Text, Record)> {
   @courses.all_with_key(it => it.owner, viewer.address).to_list()
 }
 
+pub fn State.all_courses(self, _: Staff) -> List<(Text, Record)> { @courses.all().to_list() }
+
 // An analyst who also teaches has no say over their own courses.
 fn State.check_not_own(self, tx: Tx, owner: Str) {
   if owner == @address_of(tx.user_id) {

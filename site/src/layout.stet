@@ -59,6 +59,9 @@ pub view Shell(children: view()) in Layout {
 view OfficeLinks() {
   live section = router.segments().first() else ""
 
+  <a href="/courses" aria-current={if @section == "courses" { "page" }}>
+    <Icon name={icons.library}/>"All courses"
+  </a>
   <a href="/people" aria-current={if @section == "people" { "page" }}>
     <Icon name={icons.users}/>"People"
   </a>
