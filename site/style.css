@@ -16,6 +16,7 @@ h1 { font-size: 1.9rem; overflow-wrap: anywhere }
 .heading { display: flex; justify-content: space-between; align-items: start; gap: 1rem }
 .heading > :last-child { flex: none }
 
+.course-form { width: 100%; max-width: 54rem; margin-inline: auto }
 .two-lines { display: grid; justify-items: start }
 
 .report { display: grid; grid-template-columns: minmax(0, 1fr); align-items: start; gap: 1rem }

@@ -13,6 +13,7 @@ pub fn State.viewer(self, user: User) -> Viewer {
 fn State.address_of(self, user_id: Str) -> Text { @addresses.get(user_id) else "" }
 
 pub fn Viewer.teaches(self, record: Record) -> Bool { record.owner == @address }
+pub fn Viewer.may_manage(self, record: Record) -> Bool { @is_analyst and not @teaches(record) }
 
 // Someone else's course is refused just as a missing one is, so that nobody can tell what exists.
 pub fn State.course(self, viewer: Viewer, id: Str) -> Record {
@@ -55,9 +56,16 @@ pub fn State.own_courses(self, viewer: Viewer) -> List<(Text, Record)> {
 
 pub fn State.all_courses(self, _: Staff) -> List<(Text, Record)> { @courses.all().to_list() }
 
+// A course that the analyst `user_id` may correct, delete or rule on.
+pub fn State.course_to_manage(self, _: Staff, user_id: Str, id: Str) -> Record {
+  record = @courses.get(id) else fail no_such_course()
+  @check_not_own(user_id, record.owner)
+  record
+}
+
 // An analyst who also teaches has no say over their own courses.
-fn State.check_not_own(self, tx: Tx, owner: Str) {
-  if owner == @address_of(tx.user_id) {
+fn State.check_not_own(self, user_id: Str, owner: Str) {
+  if owner == @address_of(user_id) {
     fail calls.forbidden("You teach this course, so another analyst has to do that.")
   }
 }

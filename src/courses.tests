@@ -1,8 +1,11 @@
-import server/scenarios { TestClient, anonymous, kill, start }
+import test_tabs { BrowserTab, css }
+import server/scenarios { TestClient, anonymous, kill, start, wait }
 import ../share/course { Profile, Term }
+import ../share/ratings { Question }
 import ./account { joined, signed_in }
 import ./fixtures { taught_by }
 import ./main { play }
+import ./people { invited }
 import ./reports
 
 // Enters a course, and returns its id.
@@ -27,8 +30,8 @@ fn own_codes(instructor: TestClient) -> List<Text> {
 test "courses wait for their instructor to join, whatever the address's capitals" with scenarios {
   play(() => {
     office = signed_in("admin")
-    _ = office.send(Server.courses.add(taught_by("ANN", "BIO 301")))
-    _ = office.send(Server.courses.add(taught_by("bo", "ART 310")))
+    _ = enter(office, taught_by("ANN", "BIO 301"))
+    _ = enter(office, taught_by("bo", "ART 310"))
     expect own_codes(joined("Ann")) == ["BIO 301"]
     expect own_codes(joined("cy")).is_empty()
   })
@@ -46,12 +49,12 @@ test "only the office enters a course, and never one that they teach" with scena
 test "a code can be entered once in each term" with scenarios {
   play(() => {
     office = signed_in("admin")
-    _ = office.send(Server.courses.add(taught_by("ann", "BIO 301")))
+    _ = enter(office, taught_by("ann", "BIO 301"))
     var again = taught_by("ann", " bio301")
     expect office.send(Server.courses.add(again)) fails e
       and e.message.contains("has already been entered for Fall 2026.")
     again.term = Term { season: :spring, year: 2027 }
-    _ = office.send(Server.courses.add(again))
+    _ = enter(office, again)
     expect own_codes(joined("ann")) == [" bio301", "BIO 301"]
   })
 }
@@ -64,5 +67,140 @@ test "a course is added once, even if it's sent again after a restart" with scen
     start([])
     expect same_call.send(Server.courses.add(taught_by("ann", "BIO 301"))) == id
     expect own_codes(joined("ann")) == ["BIO 301"]
+  })
+}
+
+test "an analyst can't correct or delete their own course, or take over another"
+    with scenarios, test_tabs {
+  play(() => {
+    (office, (ann, _)) = (signed_in("admin"), invited("ann", :analyst))
+    (hers, his) = (taught_by("ann", "BIO 301"), taught_by("bo", "ART 310"))
+    (her_id, his_id) = (enter(office, hers), enter(office, his))
+    expect not ann.open_tab("/reports/{her_id}").is_visible("Edit")
+
+    refusal = "You teach this course, so another analyst has to do that."
+    given_away = Edit.of(hers, taught_by("bo", "BIO 301"))
+    taken_over = Edit.of(his, taught_by("ann", "ART 310"))
+    expect ann.send(Server.courses.update(her_id, given_away)) fails e and e.message == refusal
+    expect ann.send(Server.courses.update(his_id, taken_over)) fails e and e.message == refusal
+    expect ann.send(Server.courses.delete(her_id, Seen.of(hers))) fails e and e.message == refusal
+  })
+}
+
+test "correcting a course's address moves it to that instructor" with scenarios {
+  play(() => {
+    (office, ann, wrong) = (signed_in("admin"), joined("ann"), taught_by("ann", "BIO 301"))
+    id = enter(office, wrong)
+    _ = office.send(Server.courses.update(id, Edit.of(wrong, taught_by("bo", "BIO 301"))))
+    expect ann.send(Server.reports.one(id)) fails e and e.kind is :not_found
+    expect own_codes(ann).is_empty() and own_codes(joined("bo")) == ["BIO 301"]
+  })
+}
+
+test "a screen that's out of date can't overwrite or delete a course" with scenarios {
+  play(() => {
+    (office, first) = (signed_in("admin"), taught_by("ann", "BIO 301"))
+    id = enter(office, first)
+    _ = office.send(Server.courses.update(id, Edit.of(first, taught_by("ann", "BIO 302"))))
+    late_edit = Server.courses.update(id, Edit.of(first, taught_by("ann", "BIO 303")))
+    expect office.send(late_edit) fails e and e.code == "changed_elsewhere"
+    expect office.send(Server.courses.delete(id, Seen.of(first))) fails e
+      and e.code == "changed_elsewhere"
+    expect own_codes(joined("ann")) == ["BIO 302"]
+  })
+}
+
+// ## Through the page
+
+// Every count is different, so that a field that's tied to the wrong one shows.
+fn fill_in_course(tab: BrowserTab, code: Str) {
+  tab.type("Title", "Genetics")
+  tab.type("Code", code)
+  tab.type("Season", "fall")
+  tab.type("Year", "2026")
+  tab.type("Instructor's name", "Ann Oyelaran")
+  tab.type("Instructor's email", "ann@example.com")
+  tab.type("Size", "medium")
+  tab.type("Level", "graduate")
+  tab.type("Compulsion", "required")
+  for i, question in Question.all {
+    for answer in 1..=5 {
+      tab.type("{question.label}: answered {answer}", "{10 * i + answer}")
+    }
+  }
+}
+
+test "the office enters a course once, whatever the network does" with scenarios, test_tabs {
+  play(() => {
+    tab = signed_in("admin").open_tab("/courses")
+    expect tab.is_visible("No courses have been entered yet.")
+    tab.click("Enter a course")
+    fill_in_course(tab, "BIO 501")
+    expect tab.is_visible("15 answers, average 3.67")
+    tab.set_network(each(:ok, :lost_reply(1)), only: "/_calls/courses/add")
+    tab.click("Save")
+    wait(45s)
+    expect tab.is_visible("BIO 501 · Fall 2026 · Ann Oyelaran")
+    expect tab.texts(css(".score")) == ["3.67", "3.15", "3.09", "3.06"]
+    expect tab.texts(css("#feedback .count")) == ["35", "34", "33", "32", "31"]
+    saved = joined("ann").send(Server.reports.mine())
+    expect saved.map(it => it.course.profile.label()) == ["Medium · Graduate · Required"]
+  })
+}
+
+test "a mistake in a course is explained, and what was typed stays" with scenarios, test_tabs {
+  play(() => {
+    office = signed_in("admin")
+    _ = enter(office, taught_by("bo", "BIO 501"))
+    tab = office.open_tab("/courses/new")
+    fill_in_course(tab, "BIO 501")
+    tab.click("Save")
+    expect tab.texts(css(".field-error")) == ["BIO 501 has already been entered for Fall 2026."]
+
+    tab.type("Instructor's email", "ann@")
+    tab.type("Overall: answered 1", "-1")
+    tab.click("Save")
+    expect tab.is_visible("Enter a number from 0 to 1,000,000.")
+
+    fill_in_course(tab, "BIO 502")
+    for answer in 1..=5 { tab.type("Teaching: answered {answer}", "0") }
+    tab.click("Save")
+    expect tab.has_text(css("form"), "Each question needs at least one answer.")
+    expect tab.value("Title") == "Genetics" and own_codes(joined("ann")).is_empty()
+  })
+}
+
+test "picking a known instructor fills in their address" with scenarios, test_tabs {
+  play(() => {
+    office = signed_in("admin")
+    for (name, code) in [("bo", "ART 1"), ("bo", "ART 2"), ("cy", "ART 3")] {
+      _ = enter(office, taught_by(name, code))
+    }
+
+    tab = office.open_tab("/courses/new")
+    tab.type("Instructor's name", "BO")
+    expect tab.texts(css("[role=option]")) == ["Dr. bo (bo@example.com)"]
+    tab.click("Dr. bo (bo@example.com)")
+    expect tab.value("Instructor's email") == "bo@example.com"
+  })
+}
+
+test "two analysts correct a course at once, and then one deletes it" with scenarios, test_tabs {
+  play(() => {
+    office = signed_in("admin")
+    editor: Text = "/courses/{enter(office, taught_by("ann", "BIO 301"))}/edit"
+    (first, second) = (office.open_tab(editor), invited("bo", :analyst).0.open_tab(editor))
+    first.type("Title", "Genetics")
+    second.type("Year", "2025")
+    first.click("Save")
+    second.click("Save")
+    expect second.address() == editor and second.value("Title") == "Genetics"
+    second.click("Save")
+    expect second.is_visible("Genetics") and second.is_visible("BIO 301 · Fall 2025 · Dr. ann")
+
+    second.click("Edit")
+    second.click("Delete course")
+    second.click("Delete")
+    expect second.address() == "/courses" and own_codes(joined("ann")).is_empty()
   })
 }

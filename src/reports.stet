@@ -36,6 +36,7 @@ pub data Report {
   attempts: List<Attempt>,
   results: List<QuestionResult>,
   is_own: Bool,
+  may_manage: Bool,
 }
 
 export query one(user: User, db: State, id: Text) -> Report {
@@ -50,6 +51,7 @@ export query one(user: User, db: State, id: Text) -> Report {
     attempts: attempts(record.course.profile, others, group?.breadth),
     results: Question.all.map(question => result_for(question, record.course, group)),
     is_own: viewer.teaches(record),
+    may_manage: viewer.may_manage(record),
   }
 }
 

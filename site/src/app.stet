@@ -5,6 +5,7 @@ import site
 import ./layout { Layout }
 import ./account_screen
 import ./catalog_screen
+import ./course_screens
 import ./home_screen
 import ./people_screen
 import ./report_screen

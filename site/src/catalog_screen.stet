@@ -1,4 +1,5 @@
 // The research office's list of every course.
+import icons { Icon }
 import extra/data_table { Column, DataTable, FilterOption, Query, column }
 import ../../share/course { Compulsion, Level, SizeBand }
 import ../../share/grouping { Breadth, outcome_label }
@@ -43,6 +44,9 @@ view CatalogScreen(
   <title>"All courses"</title>
   <header>
     <h1>"All courses"</h1>
+    <div class="row">
+      <a class="button primary" href="/courses/new"><Icon name={icons.plus}/>"Enter a course"</a>
+    </div>
   </header>
   <CoverageStats coverage={@found.coverage}/>
   <DataTable table={@table} label="Courses" empty="No courses have been entered yet.">

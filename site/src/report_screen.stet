@@ -19,6 +19,9 @@ view ReportScreen(id: Text) at "/reports/{id}" in Shell {
     </hgroup>
     <div class="row screen-only">
       <button class="ghost" on.click={Window.print()}><Icon name={icons.printer}/>"Print"</button>
+      if @report.may_manage {
+        <a class="button" href="/courses/{id}/edit"><Icon name={icons.pencil}/>"Edit"</a>
+      }
     </div>
   </header>
   <GroupNotice report={@report}/>

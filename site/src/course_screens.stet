@@ -1,0 +1,72 @@
+// The screens where the office enters a course, and corrects or deletes one.
+import calls
+import editing { Draft }
+import router
+import widgets/dialog
+import widgets/toasts
+import ../../share/course { Course }
+import ../../src/courses
+import ./course_fields { CourseFields }
+import ./layout { Shell }
+
+view NewCourseScreen() at "/courses/new" in Shell {
+  var draft = Draft<Course>.blank()
+
+  <title>"Enter a course"</title>
+  <form
+    class="course-form"
+    edits={edit @draft}
+    key={1}
+    on.submit={
+      id = await Server.courses.add(form)
+      form.reset()
+      router.push("/reports/{id}")
+    }
+  >
+    <h1>"Enter a course"</h1>
+    <CourseFields draft={edit @draft}/>
+    <footer>
+      <button class="primary">"Save"</button>
+      <button type="button" on.click={router.push("/courses")}>"Cancel"</button>
+    </footer>
+  </form>
+}
+
+view EditCourseScreen(id: Text) at "/courses/{id}/edit" in Shell {
+  live saved = await Server.courses.to_edit(id)
+  live decision = calls.deciding_on(@saved)
+  var draft = Draft.of(@saved)
+
+  fn delete() {
+    question: Text = "Delete {@saved.code} from {@saved.term.label()}?"
+    detail = "It will leave every comparison, and any rulings on it will be deleted too."
+    if not await dialog.confirm(question, detail: detail, accept: "Delete", is_destructive: true) {
+      return
+    }
+
+    await Server.courses.delete(id, @decision.seen)
+    toasts.show("The course was deleted.")
+    router.replace("/courses")
+  }
+
+  <title>"Edit {@saved.code}"</title>
+  <form
+    class="course-form"
+    edits={edit @draft}
+    key={id}
+    on.submit={
+      await Server.courses.update(id, form)
+      router.push("/reports/{id}")
+    }
+  >
+    <h1>"Edit {@saved.code}"</h1>
+    <CourseFields draft={edit @draft}/>
+    <footer>
+      <button class="primary">"Save"</button>
+      <button type="button" on.click={router.push("/reports/{id}")}>"Cancel"</button>
+      <button type="button" class="ghost danger end" on.click={await delete()}>
+        "Delete course"
+      </button>
+    </footer>
+  </form>
+}
