@@ -47,6 +47,12 @@ pub fn State.peers_of(self, owner: Str) -> List<Peer> {
   })
 }
 
+// A course on which `user_id` may raise or withdraw a challenge.
+pub fn State.course_to_challenge(self, user_id: Str, id: Str) -> Record {
+  if @courses.get(id) is some(record) and record.owner == @address_of(user_id) { return record }
+  fail calls.not_found("You can only challenge a course that's entered under your address.")
+}
+
 // The courses that the viewer teaches, each with its id.
 pub fn State.own_courses(self, viewer: Viewer) -> List<(Text, Record)> {
   claim every entry in result { entry.1.owner == viewer.address }

@@ -7,7 +7,8 @@ import server/backend { Staff }
 import ../share/course { Compulsion, Level, SizeBand }
 import ../share/grouping { Breadth }
 import ./census { Census }
-import ./state { Record, State }
+import ./records { Record }
+import ./state { State }
 
 pub data Listing {
   id: Text,

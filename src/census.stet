@@ -2,7 +2,7 @@
 // would take time in proportion to the square of their number.
 import ../share/grouping { Breadth }
 import ./comparison { Likeness, likeness }
-import ./state { Record }
+import ./records { Record }
 
 pub type Census {
   everyones: Map<Likeness, Int> = Map(),

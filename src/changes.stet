@@ -27,15 +27,25 @@ pub fn State.add_course(edit self, _: Staff, edit tx: Tx, entered: Course) -> Te
 }
 
 pub fn State.correct_course(edit self, staff: Staff, tx: Tx, id: Str, corrected: Course) {
-  _ = @course_to_manage(staff, tx.user_id, id)
+  saved = @course_to_manage(staff, tx.user_id, id)
   owner = address_key(corrected.instructor.email)
   @check_not_own(tx.user_id, owner)
   @check_not_repeated(id, corrected)
-  @courses.put(id, Record { owner, course: corrected })
+  if saved.open is not none
+      and (owner != saved.owner or corrected.profile != saved.course.profile) {
+    fail calls.invalid(
+      "This course has an open challenge. Rule on that before you change its description or its instructor."
+    )
+  }
+
+  @courses.put(id, Record { ..saved, owner, course: corrected })
 }
 
 pub fn State.delete_course(edit self, staff: Staff, tx: Tx, id: Str) {
-  _ = @course_to_manage(staff, tx.user_id, id)
+  if @course_to_manage(staff, tx.user_id, id).open is not none {
+    fail calls.invalid("This course has an open challenge. Rule on that before you delete it.")
+  }
+
   @courses.remove(id)
 }
 
@@ -46,4 +56,69 @@ fn State.check_not_repeated(self, id: Str, entered: Course) {
       field: "code",
     )
   }
+}
+
+// ## Challenges
+
+pub fn State.raise_challenge(edit self, edit tx: Tx, id: Str, proposed: Profile, reason: Reason) {
+  saved = @course_to_challenge(tx.user_id, id)
+  described = saved.course.profile
+  if saved.open is not none {
+    fail calls.invalid("You already have an open challenge for this course.")
+  }
+
+  if proposed == described {
+    fail calls.invalid("That's how it's already described. Change its size, level or compulsion.")
+  }
+
+  open = Challenge {
+    id: tx.new_id(),
+    raised_by: saved.owner,
+    raised_at: tx.now,
+    described,
+    proposed,
+    reason,
+  }
+
+  @courses.put(id, Record { ..saved, open })
+}
+
+pub fn State.withdraw_challenge(edit self, tx: Tx, id: Str, challenge_id: Str) {
+  saved = @course_to_challenge(tx.user_id, id)
+  _ = still_open(saved, challenge_id)
+  @courses.put(id, Record { ..saved, open: none })
+}
+
+pub fn State.rule_on_challenge(
+  edit self,
+  staff: Staff,
+  tx: Tx,
+  id: Str,
+  challenge_id: Str,
+  verdict: Verdict,
+  reason: Reason,
+) {
+  var record = @course_to_manage(staff, tx.user_id, id)
+  open = still_open(record, challenge_id)
+  if verdict is :upheld { record.course.profile = open.proposed }
+  record.rulings.push(Ruling {
+    challenge: open,
+    verdict,
+    reason,
+    analyst_id: tx.user_id,
+    ruled_at: tx.now,
+  })
+
+  record.open = none
+  @courses.put(id, record)
+}
+
+// A challenge is never edited, so its id is enough to show that it's the one that the person saw.
+fn still_open(record: Record, challenge_id: Str) -> Challenge {
+  if record.open is some(open) and open.id == challenge_id { return open }
+  if record.rulings.first_where(it => it.challenge.id == challenge_id) is some(ruling) {
+    fail calls.invalid("That challenge has already been {ruling.verdict.name}.")
+  }
+
+  fail calls.invalid("That challenge has been withdrawn.")
 }

@@ -21,15 +21,75 @@ pub State is saved_state.Stored {
 
     tx.guard_rule("a person's address is the one that they sign in with", matches_account)
 
-    only_office = is_analyst or courses.all_changes(before.courses, (_, was, now) => was == now)
-    kept_office = tx.keeps_rule("only the office changes a course", only_office)
+    only_office = courses.all_changes(
+      before.courses,
+      (_, was, now) => is_analyst or not is_office_work(was, now),
+    )
+    kept_office = tx.keeps_rule("only the office changes a course or rules on it", only_office)
     proved require kept_office
 
     not_own = courses.all_changes(before.courses, (_, was, now) => {
-      was == now or (was?.owner != caller and now?.owner != caller)
+      not is_office_work(was, now) or (was?.owner != caller and now?.owner != caller)
     })
 
-    kept_not_own = tx.keeps_rule("nobody changes a course that they teach", not_own)
+    kept_not_own = tx.keeps_rule("nobody changes or rules on a course that they teach", not_own)
     proved require kept_not_own
+
+    by_instructor =
+      courses.all_changes(before.courses, (_, was, now) => is_raised_properly(was, now, caller))
+    kept_raising = tx.keeps_rule("only its instructor challenges a course", by_instructor)
+    proved require kept_raising
+
+    is_protected = courses.all_changes(
+      before.courses,
+      (_, was, now) => respects_open_challenge(was, now, caller),
+    )
+    kept_open = tx.keeps_rule("a challenge stands until it's withdrawn or ruled on", is_protected)
+    proved require kept_open
+
+    is_binding =
+      courses.all_changes(before.courses, (_, was, now) => follows_rulings(was, now, tx.user_id))
+    kept_rulings = tx.keeps_rule("a ruling is carried out, and never changed", is_binding)
+    proved require kept_rulings
   }
+}
+
+// In each of these, `was` is none for a course that's being entered, and `now` is none for one
+// that's being deleted.
+
+// That's any change but raising or withdrawing a challenge.
+fn is_office_work(was: Record?, now: Record?) -> Bool {
+  (some(earlier), some(later)) = (was, now) else return was != now
+  earlier.owner != later.owner or earlier.course != later.course or earlier.rulings != later.rulings
+}
+
+fn is_raised_properly(was: Record?, now: Record?, caller: Str) -> Bool {
+  later = now else return true
+  open = later.open else return true
+  earlier = was else return false
+  if earlier.open is some(already_open) { return open == already_open }
+  later.owner == caller and open.raised_by == caller and open.described == later.course.profile
+}
+
+fn respects_open_challenge(was: Record?, now: Record?, caller: Str) -> Bool {
+  earlier = was else return true
+  if earlier.open is none { return true }
+  later = now else return false
+  if later.owner != earlier.owner { return false }
+  if later.rulings.size > earlier.rulings.size { return later.open is none }
+  later.course.profile == earlier.course.profile
+    and (later.open is not none or earlier.owner == caller)
+}
+
+// The rulings are as they were, or else this analyst has added one on the open challenge.
+fn follows_rulings(was: Record?, now: Record?, analyst_id: Str) -> Bool {
+  later = now else return true
+  earlier = was else return later.rulings.is_empty()
+  if later.rulings == earlier.rulings { return true }
+  (some(open), some(ruling)) = (earlier.open, later.rulings.last()) else return false
+  profile = if ruling.verdict is :upheld { open.proposed } else { earlier.course.profile }
+  later.rulings[..later.rulings.size - 1] == earlier.rulings
+    and ruling.challenge == open
+    and ruling.analyst_id == analyst_id
+    and later.course == Course { ..earlier.course, profile }
 }

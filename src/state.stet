@@ -9,12 +9,11 @@ import server/backend { Staff, User }
 import server/members
 import server/saved_state { Tx }
 import server/store
-import ../share/course { Course, PersonName, address_key }
+import ../share/challenge { Reason, Verdict }
+import ../share/course { Course, PersonName, Profile, address_key }
 import ./comparison { Peer }
+import ./records { Challenge, Record, Ruling }
 import ./roles { Role }
-
-// A course as it's saved. `owner` is the key of its instructor's email address.
-pub data Record { owner: Text, course: Course }
 
 pub data CourseIndexes { owner: store.Index<Text>, class: store.Index<(Int, Text)> }
 

@@ -1,6 +1,6 @@
 // These tests break each rule on purpose. The mutations never do, so nothing else would notice if a
 // rule were weakened or removed.
-import ./fixtures { taught_by }
+import ./fixtures { seminar, taught_by }
 
 fn record_of(name: Str, code: Str = "BIO 301") -> Record {
   Record { owner: "{name}@example.com", course: taught_by(name, code) }
@@ -50,4 +50,78 @@ test "only an analyst who doesn't teach a course enters, changes or deletes it" 
   expect may_change("bo", :analyst, was, now)
   expect not may_change("bo", :instructor, was, now)
   expect not may_change("ann", each(Role.all), was, now)
+}
+
+// ## Challenges
+
+const lecture = Profile { ..seminar, size: :large }
+
+fn anns_challenge() -> Challenge {
+  Challenge {
+    id: "c1",
+    raised_by: "ann@example.com",
+    raised_at: Moment.epoch(),
+    described: seminar,
+    proposed: lecture,
+    reason: "It had 140 students.",
+  }
+}
+
+fn challenged(open: Challenge = anns_challenge()) -> Record { Record { ..record_of("ann"), open } }
+
+// Ann's course after Bo has given this verdict, and left it with this profile.
+fn ruled(verdict: Verdict, profile: Profile) -> Record {
+  var record = record_of("ann")
+  record.course.profile = profile
+  record.rulings.push(Ruling {
+    challenge: anns_challenge(),
+    verdict,
+    reason: "I checked.",
+    analyst_id: "bo",
+    ruled_at: Moment.epoch(),
+  })
+
+  record
+}
+
+test "only its instructor challenges a course, in their own name" {
+  unchallenged = record_of("ann")
+  in_bos_name = challenged(open: Challenge { ..anns_challenge(), raised_by: "bo@example.com" })
+  expect may_change("ann", :instructor, unchallenged, challenged())
+  expect not may_change("bo", each(Role.all), unchallenged, challenged())
+  expect not may_change(each("ann", "bo"), :analyst, unchallenged, in_bos_name)
+  expect not may_change("bo", :analyst, none, challenged())
+}
+
+test "a challenge stands until it's withdrawn or ruled on" {
+  var described_anew = challenged()
+  described_anew.course.profile = lecture
+  reworded = challenged(open: Challenge { ..anns_challenge(), reason: "No reason." })
+  expect may_change("ann", :instructor, challenged(), record_of("ann"))
+  expect not may_change("ann", :instructor, challenged(), reworded)
+
+  reassigned = Record { ..challenged(), owner: "cy@example.com" }
+  now = each<Record?>(none, record_of("ann"), described_anew, reworded, reassigned)
+  expect not may_change("bo", :analyst, challenged(), now)
+}
+
+test "a ruling is an analyst's own, and is carried out" {
+  expect may_change("bo", :analyst, challenged(), ruled(:upheld, lecture))
+  expect may_change("bo", :analyst, challenged(), ruled(:rejected, seminar))
+  expect not may_change("bo", :analyst, challenged(), ruled(:upheld, seminar))
+  expect not may_change("bo", :analyst, challenged(), ruled(:rejected, lecture))
+  expect not may_change("cy", :analyst, challenged(), ruled(:rejected, seminar))
+  expect not may_change("bo", :instructor, challenged(), ruled(:rejected, seminar))
+  expect not may_change("bo", :analyst, record_of("ann"), ruled(:rejected, seminar))
+}
+
+test "nobody rules on their own challenge" {
+  var by_ann = ruled(:upheld, lecture)
+  by_ann.rulings[0].analyst_id = "ann"
+  expect not may_change("ann", :admin, challenged(), by_ann)
+}
+
+test "a ruling is never changed" {
+  now = each(record_of("ann"), ruled(:upheld, lecture))
+  expect not may_change("bo", :admin, ruled(:rejected, seminar), now)
 }
