@@ -15,6 +15,11 @@ fn State.address_of(self, user_id: Str) -> Text { @addresses.get(user_id) else "
 pub fn Viewer.teaches(self, record: Record) -> Bool { record.owner == @address }
 pub fn Viewer.may_manage(self, record: Record) -> Bool { @is_analyst and not @teaches(record) }
 
+// If a course has moved to another instructor, what the last one wrote stays with the office.
+pub fn Viewer.visible_rulings(self, record: Record) -> List<Ruling> {
+  record.rulings.filter(ruling => @is_analyst or ruling.challenge.raised_by == @address)
+}
+
 // Someone else's course is refused just as a missing one is, so that nobody can tell what exists.
 pub fn State.course(self, viewer: Viewer, id: Str) -> Record {
   claim succeeds

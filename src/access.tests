@@ -5,6 +5,7 @@ import ./account { joined, signed_in }
 import ./fixtures { seminar, taught_by }
 import ./main { play }
 import ./people { invited }
+import ./challenges { raised, ruling }
 import ./courses { enter, enter_others }
 import ./reports
 
@@ -86,10 +87,16 @@ fn set_up_users(name: Str) -> Customer {
   ((clerk, _), (leaver, leaver_id)) =
     (invited("clerk-{name}", :analyst), invited("left-{name}", :analyst))
   _ = enter(clerk, taught_by(name, "{name} 101"))
+  id = enter(clerk, taught_by(name, "{name} 102"))
+  user.send(Server.challenges.withdraw(id, raised(user, id)))
+  clerk.send(ruling(id, raised(user, id, reason: "{name} counted them."), :rejected))
+  _ = raised(user, id, reason: "{name} counted them again.")
   Customer {
     people: [user],
     staff: [copy admin, copy clerk],  // They may see every user's data.
-    staff_only: ["/_calls/people/*", "/_calls/courses/*", "/_calls/catalog/*"],
+    staff_only: [
+      "/_calls/people/*", "/_calls/courses/*", "/_calls/catalog/*", "/_calls/challenges/rule",
+    ],
     refused: [(signed_out, "/_calls/account/my_name"), (clerk, only_for_admins)],
     leavers: [(leaver, admin.new_call(Server.people.set_disabled(leaver_id, true)))],
   }

@@ -3,6 +3,7 @@ import ../share/course { Course, Instructor, Profile, Term }
 import ../share/ratings { Ratings, Tally }
 
 pub const seminar = Profile { size: :small, level: :advanced, compulsion: :elective }
+pub const lecture = Profile { ..seminar, size: :large }
 
 // A hundred answers whose average is `hundredths` / 100.
 pub fn tally_of(hundredths: Int) -> Tally {

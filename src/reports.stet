@@ -3,6 +3,7 @@ import server/backend { User }
 import ../share/course { Course, Profile }
 import ../share/grouping { Breadth }
 import ../share/ratings { Question, Score }
+import ./challenges { Case }
 import ./comparison { Group, Peer }
 import ./standing { Standing }
 import ./state { State }
@@ -35,6 +36,7 @@ pub data Report {
   breadth: Breadth?,
   attempts: List<Attempt>,
   results: List<QuestionResult>,
+  cases: List<Case>,
   is_own: Bool,
   may_manage: Bool,
 }
@@ -50,6 +52,7 @@ export query one(user: User, db: State, id: Text) -> Report {
     breadth: group?.breadth,
     attempts: attempts(record.course.profile, others, group?.breadth),
     results: Question.all.map(question => result_for(question, record.course, group)),
+    cases: challenges.cases_for(db, viewer, record),
     is_own: viewer.teaches(record),
     may_manage: viewer.may_manage(record),
   }

@@ -4,6 +4,7 @@ import server/http
 import ./account
 import ./account_mail
 import ./catalog
+import ./challenges
 import ./courses
 import ./people
 import ./reports
@@ -21,6 +22,7 @@ pub fn config() -> http.Config {
 pub fn add(edit router: backend.Router) {
   account.add_routes(edit router)
   catalog.add_routes(edit router)
+  challenges.add_routes(edit router)
   courses.add_routes(edit router)
   people.add_routes(edit router)
   reports.add_routes(edit router)

@@ -1,6 +1,6 @@
 // These tests break each rule on purpose. The mutations never do, so nothing else would notice if a
 // rule were weakened or removed.
-import ./fixtures { seminar, taught_by }
+import ./fixtures { lecture, seminar, taught_by }
 
 fn record_of(name: Str, code: Str = "BIO 301") -> Record {
   Record { owner: "{name}@example.com", course: taught_by(name, code) }
@@ -53,8 +53,6 @@ test "only an analyst who doesn't teach a course enters, changes or deletes it" 
 }
 
 // ## Challenges
-
-const lecture = Profile { ..seminar, size: :large }
 
 fn anns_challenge() -> Challenge {
   Challenge {

@@ -1,0 +1,168 @@
+import calls { Edit, ExportCall }
+import tasks
+import server/scenarios { TestClient, kill, start }
+import ./account { joined, signed_in }
+import ./courses { enter, enter_others }
+import ./fixtures { lecture, seminar, taught_by }
+import ./main { play }
+import ./people { invited }
+import ./reports
+
+with scenarios
+
+// Asks for a seminar to be described as a lecture.
+pub fn raising(id: Str, reason: Str = "It had 140 students.") -> ExportCall<()> {
+  Server.challenges.raise(id, Seen.of(seminar), Request { proposed: lecture, reason })
+}
+
+// Raises that challenge, and returns its id.
+pub fn raised(instructor: TestClient, id: Str, reason: Str = "It had 140 students.") -> Text {
+  instructor.send(raising(id, reason: reason))
+  instructor.send(Server.reports.one(id)).cases[0].id
+}
+
+pub fn ruling(id: Str, challenge_id: Str, verdict: Verdict) -> ExportCall<()> {
+  Server.challenges.rule(id, challenge_id, verdict, "I checked the register.")
+}
+
+test "only upholding a challenge moves the course to another group, and that lasts" {
+  play(() => {
+    (office, ann) = (signed_in("admin"), joined("ann"))
+    id = enter(office, taught_by("ann", "BIO 301"))
+    enter_others(office, "ART", lecture, [310, 320, 330, 340, 350])
+    challenge_id = raised(ann, id)
+    expect ann.send(Server.reports.one(id)).breadth == :any_level_or_size
+
+    (verdict, profile) = each((Verdict.upheld, lecture), (Verdict.rejected, seminar))
+    office.send(ruling(id, challenge_id, verdict))
+    kill()
+    start([])
+    report = ann.send(Server.reports.one(id))
+    expect report.course.profile == profile and (report.breadth == :exact) == (verdict is :upheld)
+    expect report.cases.map(it => it.decision?.verdict) == [some(verdict)]
+  })
+}
+
+test "a challenge has to change something, and only one is open at a time" {
+  play(() => {
+    (id, ann) = (enter(signed_in("admin"), taught_by("ann", "BIO 301")), joined("ann"))
+    no_change = Server.challenges.raise(id, Seen.of(seminar), Request {
+      proposed: seminar,
+      reason: "Look again.",
+    })
+
+    expect ann.send(no_change) fails e
+      and e.message.starts_with("That's how it's already described.")
+    ann.send(raising(id))
+    expect ann.send(raising(id)) fails e and e.message.contains("already have an open challenge")
+  })
+}
+
+test "nobody raises or withdraws a challenge for someone else, or rules on their own" {
+  play(() => {
+    (office, bo) = (signed_in("admin"), joined("bo"))
+    (ann, _) = invited("ann", each(:instructor, :analyst))
+    id = enter(office, taught_by("ann", "BIO 301"))
+    for other in [office, bo] {
+      expect other.send(raising(id)) fails e and e.kind is :not_found
+    }
+
+    challenge_id = raised(ann, id)
+    for other in [office, bo] {
+      expect other.send(Server.challenges.withdraw(id, challenge_id)) fails e
+        and e.kind is :not_found
+    }
+
+    for judge in [ann, bo] {
+      expect judge.send(ruling(id, challenge_id, :upheld)) fails e and e.kind is :forbidden
+    }
+  })
+}
+
+test "a ruling on a withdrawn challenge doesn't land on the one that replaced it" {
+  play(() => {
+    (office, ann) = (signed_in("admin"), joined("ann"))
+    id = enter(office, taught_by("ann", "BIO 301"))
+    first = raised(ann, id)
+    ann.send(Server.challenges.withdraw(id, first))
+    second = raised(ann, id)
+    expect office.send(ruling(id, first, :upheld)) fails e
+      and e.message == "That challenge has been withdrawn."
+    office.send(ruling(id, second, :rejected))
+    expect ann.send(Server.challenges.withdraw(id, second)) fails e
+      and e.message == "That challenge has already been rejected."
+  })
+}
+
+test "a challenge is refused if the description has changed since it was shown" {
+  play(() => {
+    (office, first) = (signed_in("admin"), taught_by("ann", "BIO 301"))
+    id = enter(office, first)
+    corrected = taught_by("ann", "BIO 301", profile: Profile { ..seminar, level: :graduate })
+    _ = office.send(Server.courses.update(id, Edit.of(first, corrected)))
+    expect joined("ann").send(raising(id)) fails e and e.code == "changed_elsewhere"
+  })
+}
+
+test "the office can't sidestep an open challenge, but can correct the ratings" {
+  play(() => {
+    (office, ann, first) = (signed_in("admin"), joined("ann"), taught_by("ann", "BIO 301"))
+    id = enter(office, first)
+    ann.send(raising(id))
+    for changed in [taught_by("bo", "BIO 301"), taught_by("ann", "BIO 301", profile: lecture)] {
+      expect office.send(Server.courses.update(id, Edit.of(first, changed))) fails e
+        and e.message.contains("open challenge")
+    }
+
+    expect office.send(Server.courses.delete(id, Seen.of(first))) fails e
+      and e.message.contains("open challenge")
+    _ = office.send(
+      Server.courses.update(id, Edit.of(first, taught_by("ann", "BIO 301", hundredths: 450)))
+    )
+    expect ann.send(Server.reports.one(id)).cases.size == 1
+  })
+}
+
+test "a course's new instructor doesn't see what the last one wrote" {
+  play(() => {
+    (office, first) = (signed_in("admin"), taught_by("ann", "BIO 301"))
+    id = enter(office, first)
+    office.send(ruling(id, raised(joined("ann"), id), :rejected))
+    _ = office.send(Server.courses.update(id, Edit.of(first, taught_by("bo", "BIO 301"))))
+    expect joined("bo").send(Server.reports.one(id)).cases.is_empty()
+    expect office.send(Server.reports.one(id)).cases.size == 1
+  })
+}
+
+test "when two rulings and a withdrawal race, exactly one of them counts" {
+  play(() => {
+    (office, ann, (bo, _)) = (signed_in("admin"), joined("ann"), invited("bo", :analyst))
+    id = enter(office, taught_by("ann", "BIO 301"))
+    open = raised(ann, id)
+    racers = [
+      (office, ruling(id, open, :upheld)),
+      (bo, ruling(id, open, :rejected)),
+      (ann, Server.challenges.withdraw(id, open)),
+    ]
+    worked = simulate(
+      only: [],
+      () => tasks.map_index(3, i => racers[i].0.post_call(racers[i].1).status() == 200),
+    )
+    report = ann.send(Server.reports.one(id))
+    expect worked.count(it => it) == 1
+    expect (report.course.profile == lecture) == worked[0] and report.cases.is_empty() == worked[2]
+  })
+}
+
+test "a ruling is saved once, even if the server crashes or its disk fails" {
+  play(() => {
+    (office, ann) = (signed_in("admin"), joined("ann"))
+    id = enter(office, taught_by("ann", "BIO 301"))
+    upholding = ruling(id, raised(ann, id), :upheld)
+    same_call = office.with_header("idempotency-key", "the-ruling")
+    _ = simulate(() => same_call.post_call(upholding))
+    same_call.send(upholding)
+    report = ann.send(Server.reports.one(id))
+    expect report.cases.size == 1 and report.course.profile == lecture
+  })
+}
