@@ -16,6 +16,13 @@ h1 { font-size: 1.9rem; overflow-wrap: anywhere }
 .heading { display: flex; justify-content: space-between; align-items: start; gap: 1rem }
 .heading > :last-child { flex: none }
 
+/* What someone wrote in a challenge or a ruling. */
+blockquote { white-space: pre-line; overflow-wrap: anywhere }
+
+.facts { display: grid; grid-template-columns: auto 1fr; gap: 0.4rem 1rem }
+.facts dt { color: var(--muted-foreground); font-weight: normal }
+.facts dd { margin: 0 }
+
 .course-form { width: 100%; max-width: 54rem; margin-inline: auto }
 .two-lines { display: grid; justify-items: start }
 

@@ -1,6 +1,7 @@
 import calls { Edit, ExportCall }
 import tasks
-import server/scenarios { TestClient, kill, start }
+import test_tabs { css }
+import server/scenarios { TestClient, kill, start, wait }
 import ./account { joined, signed_in }
 import ./courses { enter, enter_others }
 import ./fixtures { lecture, seminar, taught_by }
@@ -164,5 +165,55 @@ test "a ruling is saved once, even if the server crashes or its disk fails" {
     same_call.send(upholding)
     report = ann.send(Server.reports.one(id))
     expect report.cases.size == 1 and report.course.profile == lecture
+  })
+}
+
+// ## Through the page
+
+test "an instructor challenges a description, and sees the ruling arrive" with test_tabs {
+  play(() => {
+    (office, ann) = (signed_in("admin"), joined("ann"))
+    id = enter(office, taught_by("ann", "BIO 301"))
+    tab = ann.open_tab("/reports/{id}")
+    tab.click("Challenge this description")
+    tab.type("Why is it wrong?", "Every major takes it.")
+    tab.click("Send challenge")
+    expect tab.has_text(css("dialog"), "That's how it's already described.")
+
+    tab.type("Size", "medium")
+    tab.type("Compulsion", "required")
+    tab.set_network(each(:ok, :lost_reply(1)), only: "/_calls/challenges/raise")
+    tab.click("Send challenge")
+    wait(45s)
+    expect tab.texts(css(".request")) == ["Small → Medium, Elective → Required"]
+    expect tab.texts(css(".facts dd")) == ["Small (under 30 students)", "Advanced", "Elective"]
+    expect tab.is_visible("Waiting for a ruling")
+      and not tab.is_visible("Challenge this description")
+    expect tab.count(css("dialog")) == 0
+
+    office.send(ruling(id, ann.send(Server.reports.one(id)).cases[0].id, :upheld))
+    wait(15s)
+    expect tab.texts(css(".facts dd")) == ["Medium (30 to 99 students)", "Advanced", "Required"]
+    expect tab.is_visible("Upheld by Admin on Mar 1, 2027")
+    expect tab.texts(css("blockquote")) == ["Every major takes it.", "I checked the register."]
+    tab.click("My courses")
+    expect tab.is_visible("Challenge upheld")
+  })
+}
+
+test "an instructor withdraws a second challenge, which leaves the first one's ruling"
+    with test_tabs {
+  play(() => {
+    (office, ann) = (signed_in("admin"), joined("ann"))
+    id = enter(office, taught_by("ann", "BIO 301"))
+    office.send(ruling(id, raised(ann, id), :rejected))
+    ann.send(raising(id))
+    tab = ann.open_tab("/")
+    expect tab.is_visible("Challenge waiting")
+    tab.click("Topics in BIO 301")
+    expect tab.texts(css(".case .badge")) == ["Waiting for a ruling", "Rejected"]
+    tab.click("Withdraw challenge")
+    expect tab.texts(css(".case .badge")) == ["Rejected"]
+      and tab.is_visible("Challenge this description")
   })
 }

@@ -161,6 +161,7 @@ test "a mistake in a course is explained, and what was typed stays" with scenari
     tab.type("Overall: answered 1", "-1")
     tab.click("Save")
     expect tab.is_visible("Enter a number from 0 to 1,000,000.")
+    expect tab.is_visible("Enter an email address, such as ada@example.edu.")
 
     fill_in_course(tab, "BIO 502")
     for answer in 1..=5 { tab.type("Teaching: answered {answer}", "0") }

@@ -11,7 +11,13 @@ import ./state { State }
 // A course has a standing on every question, or on none.
 pub data QuestionResult { key question: Question, score: Score, standing: Standing? }
 
-pub data Summary { key id: Text, course: Course, breadth: Breadth?, overall: QuestionResult }
+pub data Summary {
+  key id: Text,
+  course: Course,
+  breadth: Breadth?,
+  overall: QuestionResult,
+  latest_case: Case?,
+}
 
 // The user's own courses, with the latest term first.
 export query mine(user: User, db: State) -> List<Summary> {
@@ -21,7 +27,14 @@ export query mine(user: User, db: State) -> List<Summary> {
   for (id, record) in db.own_courses(viewer) {
     group = comparison.choose_group(record.course.profile, others)
     overall = result_for(:overall, record.course, group)
-    summaries.push(Summary { id, course: record.course, breadth: group?.breadth, overall })
+    latest_case = challenges.cases_for(db, viewer, record).first()
+    summaries.push(Summary {
+      id,
+      course: record.course,
+      breadth: group?.breadth,
+      overall,
+      latest_case,
+    })
   }
 
   summaries.sorted_by(it => (-it.course.term.number(), it.course.code[..]))

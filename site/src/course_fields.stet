@@ -100,7 +100,7 @@ view InstructorFields(edit draft: Draft<Instructor>) {
     </div>
     <Field
       label="Instructor's email"
-      type="email"
+      inputmode="email"
       autocomplete="off"
       value={edit @draft.email}
       required

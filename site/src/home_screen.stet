@@ -61,6 +61,11 @@ view CourseTile(summary: Summary, axis_start: Int) {
     <div class="row badges">
       if summary.overall.standing is some(found) { <BandBadge band={found.band}/> }
       <span class="badge">{grouping.outcome_label(summary.breadth)}</span>
+      if summary.latest_case is some(latest) {
+        <span class="badge primary">
+          "Challenge {latest.decision?.verdict.name else "waiting"}"
+        </span>
+      }
     </div>
   </article>
 }

@@ -1,6 +1,8 @@
 // One course's report: its standing on each question, and how its group was chosen.
 import icons { Icon }
 import ../../src/reports
+import ./case_views { CaseCard }
+import ./description_panel { DescriptionPanel }
 import ./group_panel { GroupNotice, GroupSteps }
 import ./layout { Shell }
 import ./plot_layout
@@ -37,6 +39,8 @@ view ReportScreen(id: Text) at "/reports/{id}" in Shell {
     </div>
     <aside class="stack">
       <GroupSteps report={@report}/>
+      <DescriptionPanel report={@report}/>
+      for shown in @report.cases { <CaseCard report={@report} shown={shown}/> }
     </aside>
   </div>
 }

@@ -1,0 +1,63 @@
+// How a course is described, and the form in which its instructor challenges that.
+import calls
+import editing { Draft }
+import icons { Icon }
+import widgets/dialog
+import ../../share/course { Profile }
+import ../../src/challenges { Request }
+import ../../src/reports { Report }
+import ./course_fields { ProfileFields }
+
+pub view DescriptionPanel(report: Report) {
+  live profile = report.course.profile
+  var is_challenging = false
+
+  <div class="card stack">
+    <h2>"How it's described"</h2>
+    <dl class="facts">
+      <dt>"Size"</dt>
+      <dd>"{@profile.size.label} ({@profile.size.students})"</dd>
+      <dt>"Level"</dt>
+      <dd>{@profile.level.label}</dd>
+      <dt>"Compulsion"</dt>
+      <dd>{@profile.compulsion.label}</dd>
+    </dl>
+    if report.is_own and report.cases.all(it => it.decision is not none) {
+      <button class="screen-only" on.click={@is_challenging = true}>
+        <Icon name={icons.flag}/>"Challenge this description"
+      </button>
+    }
+    if @is_challenging {
+      <ChallengeDialog id={report.id} described={@profile} on.close={@is_challenging = false}/>
+    }
+  </div>
+}
+
+view ChallengeDialog(id: Text, described: Profile, on.close) {
+  live decision = calls.deciding_on(described)
+  var draft = Draft<Request>.blank().preset((edit new) => new.proposed.set(described))
+
+  <dialog.Dialog aria-label="New challenge" on.close={on.close()}>
+    <form
+      edits={edit @draft}
+      key={id}
+      on.submit={
+        await Server.challenges.raise(id, @decision.seen, form)
+        on.close()
+      }
+    >
+      <hgroup>
+        <h2>"How should it be described?"</h2>
+        <p>"An analyst will rule on this. Until then, your report stays as it is."</p>
+      </hgroup>
+      <ProfileFields draft={edit @draft.proposed}/>
+      <div>
+        <label>"Why is it wrong?" <textarea value={edit @draft.reason} required></textarea></label>
+      </div>
+      <footer>
+        <button type="button" on.click={on.close()}>"Cancel"</button>
+        <button class="primary">"Send challenge"</button>
+      </footer>
+    </form>
+  </dialog.Dialog>
+}
