@@ -26,6 +26,16 @@ pub data Profile { size: SizeBand, level: Level, compulsion: Compulsion }
 
 pub fn Profile.label(self) -> Text { "{@size.label} · {@level.label} · {@compulsion.label}" }
 
+// Names only what would change, as in "Small → Large, Elective → Required".
+pub fn Profile.changes_to(self, other: Profile) -> Text {
+  pairs = [
+    (@size.label, other.size.label),
+    (@level.label, other.level.label),
+    (@compulsion.label, other.compulsion.label),
+  ]
+  pairs.filter(((was, now)) => was != now).map(((was, now)) => Text("{was} → {now}")).join(", ")
+}
+
 pub table Season | label: Str {
   winter         | "Winter"
   spring         | "Spring"
@@ -63,6 +73,8 @@ pub data Course {
   profile: Profile,
   ratings: Ratings,
 }
+
+pub fn Course.class_label(self) -> Text { "{@code} · {@term.label()}" }
 
 // Two spellings of one address have the same key. Only ASCII is folded, since Unicode's rules would
 // let a look-alike address, such as one with a Kelvin sign, pass for someone else's.

@@ -67,6 +67,11 @@ pub fn State.own_courses(self, viewer: Viewer) -> List<(Text, Record)> {
 
 pub fn State.all_courses(self, _: Staff) -> List<(Text, Record)> { @courses.all().to_list() }
 
+// Those that have an open challenge, with the oldest challenge first.
+pub fn State.challenged_courses(self, _: Staff) -> List<(Text, Record)> {
+  @courses.all_by(it => it.challenged_at).to_list()
+}
+
 // A course that the analyst `user_id` may correct, delete or rule on.
 pub fn State.course_to_manage(self, _: Staff, user_id: Str, id: Str) -> Record {
   record = @courses.get(id) else fail no_such_course()

@@ -6,6 +6,7 @@ import ./account_mail
 import ./catalog
 import ./challenges
 import ./courses
+import ./docket
 import ./people
 import ./reports
 import ./reset
@@ -24,6 +25,7 @@ pub fn add(edit router: backend.Router) {
   catalog.add_routes(edit router)
   challenges.add_routes(edit router)
   courses.add_routes(edit router)
+  docket.add_routes(edit router)
   people.add_routes(edit router)
   reports.add_routes(edit router)
   reset.add_routes(edit router)

@@ -15,12 +15,17 @@ import ./comparison { Peer }
 import ./records { Challenge, Record, Ruling }
 import ./roles { Role }
 
-pub data CourseIndexes { owner: store.Index<Text>, class: store.Index<(Int, Text)> }
+pub data CourseIndexes {
+  owner: store.Index<Text>,
+  class: store.Index<(Int, Text)>,
+  challenged_at: store.Index<Moment>,
+}
 
 pub CourseIndexes is store.Indexes<Text, Record> {
   fn add_keys(edit self, _id: Text, record: Record) {
     @owner.add(record.owner)
     @class.add_unique(record.course.class_key())
+    if record.open is some(open) { @challenged_at.add(open.raised_at) }
   }
 }
 

@@ -26,24 +26,15 @@ pub view CaseCard(report: Report, shown: Case) {
       <button class="screen-only" on.click={await Server.challenges.withdraw(report.id, shown.id)}>
         "Withdraw challenge"
       </button>
+    } else {
+      <a class="button screen-only" href="/challenges">"Go to the waiting challenges"</a>
     }
   </div>
 }
 
 pub view CaseRequest(shown: Case) {
-  <p class="request"><strong>{changes_text(shown)}</strong></p>
+  <p class="request"><strong>{shown.described.changes_to(shown.proposed)}</strong></p>
   <blockquote>{shown.reason}</blockquote>
-}
-
-// Names only what would change, as in "Small → Large, Elective → Required".
-pub fn changes_text(shown: Case) -> Text {
-  (from, to) = (shown.described, shown.proposed)
-  pairs = [
-    (from.size.label, to.size.label),
-    (from.level.label, to.level.label),
-    (from.compulsion.label, to.compulsion.label),
-  ]
-  pairs.filter(((was, now)) => was != now).map(((was, now)) => Text("{was} → {now}")).join(", ")
 }
 
 pub view VerdictBadge(verdict: Verdict?) {

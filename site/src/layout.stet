@@ -6,6 +6,7 @@ import widgets/dialog
 import widgets/menus
 import widgets/toasts
 import ../../src/account
+import ../../src/docket
 import ./sign_in { SignInAgain }
 
 // Goes around every screen.
@@ -58,9 +59,15 @@ pub view Shell(children: view()) in Layout {
 
 view OfficeLinks() {
   live section = router.segments().first() else ""
+  live waiting = Server.docket.waiting_count()
 
   <a href="/courses" aria-current={if @section == "courses" { "page" }}>
     <Icon name={icons.library}/>"All courses"
+  </a>
+  <a href="/challenges" aria-current={if @section == "challenges" { "page" }}>
+    <Icon name={icons.scale}/>
+    "Challenges"
+    if @waiting is some(count) and count > 0 { <span class="badge primary">"{count}"</span> }
   </a>
   <a href="/people" aria-current={if @section == "people" { "page" }}>
     <Icon name={icons.users}/>"People"

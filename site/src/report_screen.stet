@@ -13,11 +13,11 @@ view ReportScreen(id: Text) at "/reports/{id}" in Shell {
   live course = @report.course
   live axis_start = plot_layout.axis_start(@report.results)
 
-  <title>"{@course.code}, {@course.term.label()}"</title>
+  <title>{@course.class_label()}</title>
   <header>
     <hgroup>
       <h1>{@course.title}</h1>
-      <p>"{@course.code} · {@course.term.label()} · {@course.instructor.name}"</p>
+      <p>"{@course.class_label()} · {@course.instructor.name}"</p>
     </hgroup>
     <div class="row screen-only">
       <button class="ghost" on.click={Window.print()}><Icon name={icons.printer}/>"Print"</button>
