@@ -67,6 +67,12 @@ pub fn State.own_courses(self, viewer: Viewer) -> List<(Text, Record)> {
 
 pub fn State.all_courses(self, _: Staff) -> List<(Text, Record)> { @courses.all().to_list() }
 
+// The saved course that has this one's code and term.
+pub fn State.same_class(self, _: Staff, entered: Course) -> Course? {
+  (_, record) = try @courses.find(it => it.class, entered.class_key())
+  record.course
+}
+
 // Those that have an open challenge, with the oldest challenge first.
 pub fn State.challenged_courses(self, _: Staff) -> List<(Text, Record)> {
   @courses.all_by(it => it.challenged_at).to_list()

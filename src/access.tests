@@ -3,6 +3,7 @@ import server/scenarios { anonymous }
 import server/two_worlds
 import ./account { joined, signed_in }
 import ./fixtures { seminar, taught_by }
+import ./imports
 import ./main { play }
 import ./people { invited }
 import ./challenges { raised, ruling }
@@ -86,6 +87,7 @@ fn set_up_users(name: Str) -> Customer {
   expect signed_out.post("/_calls/sign_out", "").status() == 204
   ((clerk, _), (leaver, leaver_id)) =
     (invited("clerk-{name}", :analyst), invited("left-{name}", :analyst))
+  clerk.send(Server.imports.add_all([taught_by(name, "{name} 100")]))
   _ = enter(clerk, taught_by(name, "{name} 101"))
   id = enter(clerk, taught_by(name, "{name} 102"))
   user.send(Server.challenges.withdraw(id, raised(user, id)))
@@ -95,8 +97,8 @@ fn set_up_users(name: Str) -> Customer {
     people: [user],
     staff: [copy admin, copy clerk],  // They may see every user's data.
     staff_only: [
-      "/_calls/people/*", "/_calls/courses/*", "/_calls/catalog/*", "/_calls/docket/*",
-      "/_calls/challenges/rule",
+      "/_calls/people/*", "/_calls/courses/*", "/_calls/catalog/*", "/_calls/imports/*",
+      "/_calls/docket/*", "/_calls/challenges/rule",
     ],
     refused: [(signed_out, "/_calls/account/my_name"), (clerk, only_for_admins)],
     leavers: [(leaver, admin.new_call(Server.people.set_disabled(leaver_id, true)))],

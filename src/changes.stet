@@ -18,11 +18,11 @@ pub fn State.remove_person(edit self, user_id: Str) {
 
 // Returns the new course's id.
 pub fn State.add_course(edit self, _: Staff, edit tx: Tx, entered: Course) -> Text {
-  owner = address_key(entered.instructor.email)
-  @check_not_own(tx.user_id, owner)
+  record = Record(entered)
+  @check_not_own(tx.user_id, record.owner)
   id = tx.new_id()
   @check_not_repeated(id, entered)
-  @courses.insert(id, Record { owner, course: entered })
+  @courses.insert(id, record)
   id
 }
 

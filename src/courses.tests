@@ -23,7 +23,7 @@ pub fn enter_others(office: TestClient, subject: Str, profile: Profile, scores: 
   }
 }
 
-fn own_codes(instructor: TestClient) -> List<Text> {
+pub fn own_codes(instructor: TestClient) -> List<Text> {
   instructor.send(Server.reports.mine()).map(it => Text(it.course.code))
 }
 

@@ -7,6 +7,7 @@ import ./catalog
 import ./challenges
 import ./courses
 import ./docket
+import ./imports
 import ./people
 import ./reports
 import ./reset
@@ -29,6 +30,10 @@ pub fn add(edit router: backend.Router) {
   people.add_routes(edit router)
   reports.add_routes(edit router)
   reset.add_routes(edit router)
+
+  // This has room for the most courses that the page reads from one file.
+  router.with(http.Options { max_body: 16_000_000 }, group => imports.add_routes(edit group))
+
   backend.add_sign_out(edit router, database)
   router.background(() => account_mail.send_codes(database))
   router.background(() => account_mail.send_links(database))

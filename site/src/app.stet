@@ -8,6 +8,7 @@ import ./catalog_screen
 import ./course_screens
 import ./docket_screen
 import ./home_screen
+import ./import_screen
 import ./people_screen
 import ./report_screen
 import ./reset_screens

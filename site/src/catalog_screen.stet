@@ -45,6 +45,7 @@ view CatalogScreen(
   <header>
     <h1>"All courses"</h1>
     <div class="row">
+      <a class="button" href="/courses/import"><Icon name={icons.upload}/>"Import a file"</a>
       <a class="button primary" href="/courses/new"><Icon name={icons.plus}/>"Enter a course"</a>
     </div>
   </header>

@@ -1,0 +1,88 @@
+import test_tabs { BrowserTab, css }
+import server/scenarios { wait }
+import ./account { joined, signed_in }
+import ./courses { enter, own_codes }
+import ./fixtures { taught_by }
+import ./main { play }
+
+with scenarios, test_tabs
+
+// The row for the course that `taught_by` gives.
+fn row_for(name: Str, code: Str) -> Text {
+  "{code},Topics in {code},Fall 2026,Dr. {name},{name}@example.com,small,advanced,elective{",0,0,0,100,0".repeat(4)}"
+}
+
+// Adds these rows to the template, and drops that on the page.
+fn drop_rows(tab: BrowserTab, rows: [Text]) {
+  tab.click("Download a template")
+  tab.add_file("fall.csv", "text/csv", tab.downloads()[0].text() + rows.join("\r\n"))
+  tab.drop_files(css(".drop-zone"), ["fall.csv"])
+}
+
+test "a file is imported once, whatever the network does" {
+  play(() => {
+    (tab, ann) = (signed_in("admin").open_tab("/courses"), joined("ann"))
+    tab.click("Import a file")
+    drop_rows(tab, [row_for("ann", "BIO 301"), row_for("ann", "BIO 302")])
+    expect own_codes(ann).is_empty()
+    tab.set_network(each(:ok, :lost_reply(1)), only: "/_calls/imports/add_all")
+    tab.click("Import 2 courses")
+    wait(45s)
+    expect tab.address() == "/courses" and own_codes(ann) == ["BIO 301", "BIO 302"]
+  })
+}
+
+test "each row that's left out is explained, and the rest are imported" {
+  play(() => {
+    office = signed_in("admin")
+    _ = enter(office, taught_by("bo", "SAME 1"))
+    _ = enter(office, taught_by("bo", "DIFF 1", hundredths: 350))
+    tab = office.open_tab("/courses/import")
+    drop_rows(tab, [
+      row_for("ann", "BAD 1").replace("small", "tiny"),
+      row_for("ann", "NEW 1"),
+      row_for("bo", "SAME 1"),
+      row_for("bo", "DIFF 1"),
+      row_for("ann", "TWIN 1"),
+      row_for("cy", "twin1"),
+      row_for("admin", "OWN 1"),
+    ])
+    expect tab.is_visible("1 ready, 1 already entered, and 5 with a problem.")
+    expect tab.texts(css("td:nth-child(5)")) == ["2", "5", "6", "7", "8", "3", "4"]
+    expect tab.texts(css("td:nth-child(4)"))[..5] == [
+      "The size column has “tiny”, and needs small, medium or large.",
+      "It has been entered with other details. Edit it under All courses.",
+      "Another row has this code and term. Give each section its own code.",
+      "Another row has this code and term. Give each section its own code.",
+      "You teach this course, so another analyst has to enter it.",
+    ]
+    tab.click("Import 1 course")
+    expect tab.is_visible("0 ready, 2 already entered, and 5 with a problem.")
+    expect own_codes(joined("ann")) == ["NEW 1"]
+  })
+}
+
+test "nothing is imported if someone else has just entered one of the courses" {
+  play(() => {
+    (office, ann) = (signed_in("admin"), joined("ann"))
+    tab = office.open_tab("/courses/import")
+    drop_rows(tab, [row_for("ann", "BIO 301"), row_for("ann", "BIO 302")])
+    _ = enter(office, taught_by("bo", "BIO 302"))
+    tab.click("Import 2 courses")
+    expect tab.has_text(css("body"), "Nothing was imported. BIO 302 has already been entered")
+    expect own_codes(ann).is_empty()
+    tab.click("Import 1 course")
+    expect own_codes(ann) == ["BIO 301"]
+  })
+}
+
+test "a file that isn't text is refused, and takes away the last one's plan" {
+  play(() => {
+    tab = signed_in("admin").open_tab("/courses/import")
+    drop_rows(tab, [row_for("ann", "BIO 301")])
+    tab.add_file("fall.xlsx", "application/zip", [0x50, 0x4b, 0xff, 0xfe])
+    tab.drop_files(css(".drop-zone"), ["fall.xlsx"])
+    expect tab.has_text(css("body"), "Save it as “CSV UTF-8”")
+      and not tab.is_visible("Import 1 course")
+  })
+}
