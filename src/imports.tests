@@ -4,6 +4,7 @@ import ./account { joined, signed_in }
 import ./courses { enter, own_codes }
 import ./fixtures { taught_by }
 import ./main { play }
+import ./reports
 
 with scenarios, test_tabs
 
@@ -12,18 +13,18 @@ fn row_for(name: Str, code: Str) -> Text {
   "{code},Topics in {code},Fall 2026,Dr. {name},{name}@example.com,small,advanced,elective{",0,0,0,100,0".repeat(4)}"
 }
 
-// Adds these rows to the template, and drops that on the page.
-fn drop_rows(tab: BrowserTab, rows: [Text]) {
+// Adds these rows to the template, and chooses that file.
+fn choose_rows(tab: BrowserTab, rows: [Text]) {
   tab.click("Download a template")
   tab.add_file("fall.csv", "text/csv", tab.downloads()[0].text() + rows.join("\r\n"))
-  tab.drop_files(css(".drop-zone"), ["fall.csv"])
+  tab.type(css("input[type=file]"), "fall.csv")
 }
 
 test "a file is imported once, whatever the network does" {
   play(() => {
     (tab, ann) = (signed_in("admin").open_tab("/courses"), joined("ann"))
     tab.click("Import a file")
-    drop_rows(tab, [row_for("ann", "BIO 301"), row_for("ann", "BIO 302")])
+    choose_rows(tab, [row_for("ann", "BIO 301"), row_for("ann", "BIO 302")])
     expect own_codes(ann).is_empty()
     tab.set_network(each(:ok, :lost_reply(1)), only: "/_calls/imports/add_all")
     tab.click("Import 2 courses")
@@ -38,7 +39,7 @@ test "each row that's left out is explained, and the rest are imported" {
     _ = enter(office, taught_by("bo", "SAME 1"))
     _ = enter(office, taught_by("bo", "DIFF 1", hundredths: 350))
     tab = office.open_tab("/courses/import")
-    drop_rows(tab, [
+    choose_rows(tab, [
       row_for("ann", "BAD 1").replace("small", "tiny"),
       row_for("ann", "NEW 1"),
       row_for("bo", "SAME 1"),
@@ -66,7 +67,7 @@ test "nothing is imported if someone else has just entered one of the courses" {
   play(() => {
     (office, ann) = (signed_in("admin"), joined("ann"))
     tab = office.open_tab("/courses/import")
-    drop_rows(tab, [row_for("ann", "BIO 301"), row_for("ann", "BIO 302")])
+    choose_rows(tab, [row_for("ann", "BIO 301"), row_for("ann", "BIO 302")])
     _ = enter(office, taught_by("bo", "BIO 302"))
     tab.click("Import 2 courses")
     expect tab.has_text(css("body"), "Nothing was imported. BIO 302 has already been entered")
@@ -79,10 +80,27 @@ test "nothing is imported if someone else has just entered one of the courses" {
 test "a file that isn't text is refused, and takes away the last one's plan" {
   play(() => {
     tab = signed_in("admin").open_tab("/courses/import")
-    drop_rows(tab, [row_for("ann", "BIO 301")])
+    choose_rows(tab, [row_for("ann", "BIO 301")])
     tab.add_file("fall.xlsx", "application/zip", [0x50, 0x4b, 0xff, 0xfe])
     tab.drop_files(css(".drop-zone"), ["fall.xlsx"])
     expect tab.has_text(css("body"), "Save it as “CSV UTF-8”")
       and not tab.is_visible("Import 1 course")
+  })
+}
+
+const sample: [u8] = embed "../samples/courses.csv"
+
+pub fn import_sample(tab: BrowserTab) {
+  tab.visit("/courses/import")
+  tab.add_file("courses.csv", "text/csv", sample)
+  tab.type(css("input[type=file]"), "courses.csv")
+  tab.click("Import 67 courses")
+}
+
+test "the sample file gives Ada a course at each breadth, as the README says" {
+  play(() => {
+    import_sample(signed_in("admin").open_tab("/"))
+    breadths = joined("ada").send(Server.reports.mine()).map(it => it.breadth)
+    expect breadths.has(:exact) and breadths.has(:any_level) and breadths.has(:any_level_or_size)
   })
 }
