@@ -40,3 +40,5 @@ Courses and challenges:
 - A challenge has to change something, and both it and its ruling need a reason. An instructor isn't shown what standing a challenge would bring, so that nobody can shop for a kinder group.
 - A withdrawn challenge leaves no record. After a ruling, the instructor may challenge again, and the office may correct the course as usual.
 - If a course moves to another instructor, only the office still sees its earlier challenges. Deleting a course deletes its rulings.
+- A question with fewer than ten answers gets a word of caution, but is compared as usual.
+- An import takes up to 5,000 courses, and only adds. It leaves out and explains any row that's unreadable, repeated in the file, already entered, or taught by whoever is importing.

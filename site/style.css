@@ -14,19 +14,29 @@ h1 { font-size: 1.9rem; overflow-wrap: anywhere }
 
 /* A title, with a figure or a badge across from it. */
 .heading { display: flex; justify-content: space-between; align-items: start; gap: 1rem }
+.heading > :first-child { min-width: 0; overflow-wrap: anywhere }
 .heading > :last-child { flex: none }
 
 /* What someone wrote in a challenge or a ruling. */
-blockquote { white-space: pre-line; overflow-wrap: anywhere }
+blockquote {
+  margin: 0;
+  padding: 0.6rem 0.8rem;
+  border-radius: var(--radius);
+  background: var(--muted);
+  color: inherit;
+  white-space: pre-line;
+  overflow-wrap: anywhere;
+}
 
-.facts { display: grid; grid-template-columns: auto 1fr; gap: 0.4rem 1rem }
+.facts { display: grid; grid-template-columns: auto 1fr; align-items: baseline; gap: 0.4rem 1rem }
 .facts dt { color: var(--muted-foreground); font-weight: normal }
 .facts dd { margin: 0 }
 
+.stats { margin-block-end: 1rem }
 .course-form { width: 100%; max-width: 54rem; margin-inline: auto }
 .two-lines { display: grid; justify-items: start }
 
-.report { display: grid; grid-template-columns: minmax(0, 1fr); align-items: start; gap: 1rem }
+.report { display: grid; grid-template-columns: minmax(0, 1fr); align-items: start; gap: 1.25rem }
 
 @media (width > 62rem) {
   .report { grid-template-columns: minmax(0, 1fr) 21rem }

@@ -39,7 +39,7 @@ export query suggest_instructors(staff: Staff, db: State, typed: Text) -> List<I
   var by_owner = Map<Text, Instructor>()
   for (_, record) in reverse db.all_courses(staff) {
     known = record.course.instructor
-    if text_search.contains("{known.name} {known.email}", typed.trim()) {
+    if text_search.contains(known.name, typed.trim()) {
       _ = by_owner.get_or_insert(record.owner, known)
     }
 

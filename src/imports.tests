@@ -49,8 +49,8 @@ test "each row that's left out is explained, and the rest are imported" {
       row_for("admin", "OWN 1"),
     ])
     expect tab.is_visible("1 ready, 1 already entered, and 5 with a problem.")
-    expect tab.texts(css("td:nth-child(5)")) == ["2", "5", "6", "7", "8", "3", "4"]
-    expect tab.texts(css("td:nth-child(4)"))[..5] == [
+    expect tab.texts(css("td:nth-child(6)")) == ["2", "5", "6", "7", "8", "3", "4"]
+    expect tab.texts(css("td:nth-child(5)"))[..5] == [
       "The size column has “tiny”, and needs small, medium or large.",
       "It has been entered with other details. Edit it under All courses.",
       "Another row has this code and term. Give each section its own code.",

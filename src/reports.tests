@@ -76,7 +76,7 @@ test "a report with five exact matches isn't widened" with test_tabs {
     ]
     expect tab.texts(css(".steps small")) == ["5 courses: used", "Not needed", "Not needed"]
     expect tab.texts(css("#overall .standing span"))
-      == ["Higher than most", "Higher than 4 and lower than 1 of 5 other courses."]
+      == ["Higher than most", "Of 5 other courses, 4 scored lower and 1 scored higher."]
     expect not tab.received_text().contains("ART 10")
   })
 }
@@ -89,7 +89,7 @@ test "a report says that level was dropped" with test_tabs {
     ]
     expect tab.texts(css(".steps small")) == ["4 courses: too few", "6 courses: used", "Not needed"]
     expect tab.texts(css("#overall .standing span"))
-      == ["In the middle", "Higher than 2, tied with 1 and lower than 3 of 6 other courses."]
+      == ["In the middle", "Of 6 other courses, 2 scored lower, 1 tied and 3 scored higher."]
   })
 }
 
@@ -103,7 +103,7 @@ test "a report says that size was dropped too" with test_tabs {
     expect tab.texts(css(".steps small"))
       == ["1 course: too few", "3 courses: too few", "5 courses: used"]
     expect tab.texts(css("#overall .standing span"))
-      == ["Lower than most", "Lower than all 5 other courses."]
+      == ["Lower than most", "Of 5 other courses, all 5 scored higher."]
   })
 }
 
@@ -124,11 +124,12 @@ test "a report shows how the course's own students answered each question" with 
     var own = taught_by("ann", "BIO 301", hundredths: 425)
     own.ratings.teaching = Tally { ones: 1, twos: 0, threes: 4, fours: 10, fives: 5 }
     own.ratings.organization = tally_of(305)
-    own.ratings.feedback = tally_of(500)
+    own.ratings.feedback = Tally { ones: 0, twos: 0, threes: 0, fours: 0, fives: 9 }
     tab = joined("ann").open_tab("/reports/{enter(signed_in("admin"), own)}")
     expect tab.texts(css(".score")) == ["4.25", "3.90", "3.05", "5.00"]
+    expect tab.count(css(".caution")) == 1 and tab.count(css("#feedback .caution")) == 1
     expect tab.texts(css("#teaching .count")) == ["5", "10", "4", "0", "1"]
-    expect tab.texts(css("#teaching .answers figcaption")) == ["20 answers"]
+    expect tab.texts(css("#teaching .answers figcaption")) == ["20 answers, where 5 is best"]
     expect tab.attribute(css(`[aria-label="10 answered 4"] .bar`), "style") == "width: 50%;"
   })
 }

@@ -16,7 +16,7 @@ pub view CaseCard(report: Report, shown: Case) {
     </div>
     <CaseRequest shown={shown}/>
     if shown.decision is some(decision) {
-      <div class="decision">
+      <div class="stack" style.--gap="0.35rem">
         <small class="muted">
           "{decision.verdict.label} by {decision.analyst} on {locale.moment_date(decision.ruled_at)}"
         </small>

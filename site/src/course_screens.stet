@@ -26,8 +26,8 @@ view NewCourseScreen() at "/courses/new" in Shell {
     <h1>"Enter a course"</h1>
     <CourseFields draft={edit @draft}/>
     <footer>
-      <button class="primary">"Save"</button>
       <button type="button" on.click={router.push("/courses")}>"Cancel"</button>
+      <button class="primary">"Save"</button>
     </footer>
   </form>
 }
@@ -62,11 +62,16 @@ view EditCourseScreen(id: Text) at "/courses/{id}/edit" in Shell {
     <h1>"Edit {@saved.code}"</h1>
     <CourseFields draft={edit @draft}/>
     <footer>
-      <button class="primary">"Save"</button>
-      <button type="button" on.click={router.push("/reports/{id}")}>"Cancel"</button>
-      <button type="button" class="ghost danger end" on.click={await delete()}>
+      <button
+        type="button"
+        class="ghost danger"
+        style.margin-inline-end="auto"
+        on.click={await delete()}
+      >
         "Delete course"
       </button>
+      <button type="button" on.click={router.push("/reports/{id}")}>"Cancel"</button>
+      <button class="primary">"Save"</button>
     </footer>
   </form>
 }

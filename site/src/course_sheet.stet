@@ -14,7 +14,7 @@ pub data Unreadable { message: Text }
 pub type Reading = course(Course) | unreadable(Text)
 
 // `number` is the row's number in a spreadsheet, where the headings are row 1.
-pub data SheetRow { number: Int, code: Text, title: Text, reading: Reading }
+pub data SheetRow { number: Int, code: Text, title: Text, term: Text, reading: Reading }
 
 pub fn headings() -> List<Text> {
   var names: List<Text> = [
@@ -51,19 +51,21 @@ fn read_rows(file: Str) -> List<SheetRow> {
       }
     }
 
-    reading = Reading.course(read_course(reader)) catch problem {
-      Reading.unreadable(problem.message)
-    }
-
-    rows.push(SheetRow {
-      number: reader.row_number,
-      code: cell(reader, "code"),
-      title: cell(reader, "title"),
-      reading,
-    })
+    rows.push(read_row(reader))
   }
 
   rows
+}
+
+fn read_row(row: csv.Reader) -> SheetRow {
+  term = cell(row, "term")
+  SheetRow {
+    number: row.row_number,
+    code: cell(row, "code"),
+    title: cell(row, "title"),
+    term: read_term(term)?.label() else term,
+    reading: Reading.course(read_course(row)) catch why { Reading.unreadable(why.message) },
+  }
 }
 
 fn read_course(row: csv.Reader) -> Course {

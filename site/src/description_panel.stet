@@ -48,7 +48,7 @@ view ChallengeDialog(id: Text, described: Profile, on.close) {
     >
       <hgroup>
         <h2>"How should it be described?"</h2>
-        <p>"An analyst will rule on this. Until then, your report stays as it is."</p>
+        <p>"An analyst will rule on this. Until then, the description stays as it is."</p>
       </hgroup>
       <ProfileFields draft={edit @draft.proposed}/>
       <div>

@@ -29,3 +29,5 @@
 .steps .used { font-weight: 600 }
 .steps .used small { color: var(--primary-text) }
 .steps li.used::before { background: var(--primary); color: var(--primary-foreground) }
+
+.group-notice p { max-width: none }

@@ -3,7 +3,8 @@
 .tile:hover { border-color: var(--ring) }
 .tile h3 { font-size: 1.15rem }
 .tile a { color: inherit; text-decoration: none }
-.badges { margin-block-start: auto }
+.tile > * { margin-block: 0 }
+.tile > .badges { margin-block-start: auto }
 
 /* The title's link covers its whole tile. */
 .tile a::after { content: ""; position: absolute; inset: 0 }

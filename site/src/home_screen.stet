@@ -6,12 +6,13 @@ import ../../src/account
 import ../../src/reports { Summary }
 import ./layout { Shell }
 import ./plot_layout
-import ./score_plot { ScorePlot }
+import ./score_plot { PlotLegend, ScorePlot }
 import ./wording { BandBadge, group_name }
 
 view HomeScreen() at "/" in Shell {
   live summaries = await Server.reports.mine()
   live address = await Server.account.my_address()
+  live is_staff = await Server.account.is_staff()
   live terms = Set.of(@summaries.map(it => it.course.term.label()))
   live axis_start = plot_layout.axis_start(@summaries.map(it => it.overall))
 
@@ -24,7 +25,11 @@ view HomeScreen() at "/" in Shell {
     <div class="empty">
       <Icon name={icons.book_open}/>
       <p>"No courses have been entered for {@address}."</p>
-      <p>"If you expected some, ask the research office which address they have for you."</p>
+      if @is_staff {
+        <a class="button primary" href="/courses">"Go to the office's courses"</a>
+      } else {
+        <p>"If you expected some, ask the research office which address they have for you."</p>
+      }
     </div>
   }
   for term in @terms {
@@ -46,12 +51,13 @@ view CourseTile(summary: Summary, axis_start: Int) {
     <div class="heading">
       <hgroup>
         <h3><a href="/reports/{summary.id}">{@course.title}</a></h3>
-        <p>"{@course.code} · {@course.profile.label()}"</p>
+        <p>{@course.code}</p>
       </hgroup>
       <p class="score">{score_text(summary.overall.score)}</p>
     </div>
     if summary.overall.standing is some(found) and summary.breadth is some(breadth) {
       <ScorePlot score={summary.overall.score} found={found} start={axis_start}/>
+      <PlotLegend found={found}/>
       <p class="group">
         "Among {found.others.size.with_commas()} {group_name(@course.profile, breadth)}."
       </p>

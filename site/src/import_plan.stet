@@ -11,7 +11,7 @@ pub table Status | label: Str {
   skipped        | "Skipped"
 }
 
-pub data PlanRow { number: Int, code: Text, title: Text, status: Status, note: Text }
+pub data PlanRow { number: Int, code: Text, title: Text, term: Text, status: Status, note: Text }
 
 pub PlanRow is fields.Fields
 
@@ -35,7 +35,8 @@ pub fn Plan.new(sheet: [SheetRow], outcomes: [Outcome]) -> Plan {
       }
     }
 
-    plan.rows.push(PlanRow { number: row.number, code: row.code, title: row.title, status, note })
+    SheetRow { number, code, title, term, .. } = row
+    plan.rows.push(PlanRow { number, code, title, term, status, note })
   }
 
   plan

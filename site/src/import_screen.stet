@@ -84,6 +84,7 @@ view PlanTable(rows: List<PlanRow>) {
   live columns = [
     column("code", "Code"),
     column("title", "Title", cell_class: "wrap"),
+    column("term", "Term", sortable: false),
     column("status", "Status", filter: true),
     column("note", "Why", sortable: false, cell_class: "wrap"),
     column("number", "Row"),

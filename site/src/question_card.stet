@@ -4,6 +4,8 @@ import ../../src/reports { QuestionResult }
 import ./score_plot { PlotLegend, ScorePlot }
 import ./wording { BandBadge, standing_sentence }
 
+const few_answers = 10
+
 pub view QuestionCard(outcome: QuestionResult, tally: Tally, axis_start: Int) {
   <article class="card stack" id={outcome.question.name}>
     <div class="heading">
@@ -13,18 +15,25 @@ pub view QuestionCard(outcome: QuestionResult, tally: Tally, axis_start: Int) {
       </hgroup>
       <p class="score">{score_text(outcome.score)}</p>
     </div>
+    if outcome.standing is some(found) {
+      <div class="row standing">
+        <BandBadge band={found.band}/><span>{standing_sentence(found)}</span>
+      </div>
+    }
     <div class="figures">
       if outcome.standing is some(found) {
         <div class="among">
-          <p class="row standing">
-            <BandBadge band={found.band}/><span>{standing_sentence(found)}</span>
-          </p>
           <ScorePlot score={outcome.score} found={found} start={axis_start}/>
           <PlotLegend found={found}/>
         </div>
       }
       <AnswerBars tally={tally}/>
     </div>
+    if tally.answers() < few_answers {
+      <small class="caution muted">
+        "With so few answers, one student can move this average a long way."
+      </small>
+    }
   </article>
 }
 
@@ -40,6 +49,8 @@ view AnswerBars(tally: Tally) {
         <span class="count">{count.with_commas()}</span>
       </div>
     }
-    <figcaption class="muted">{tally.answers().with_noun("answer", "answers")}</figcaption>
+    <figcaption class="muted">
+      "{tally.answers().with_noun("answer", "answers")}, where 5 is best"
+    </figcaption>
   </figure>
 }

@@ -45,7 +45,7 @@ view RulingForm(entry: Waiting) {
     toasts.show(news)
   }
 
-  <form on.submit={await rule(form)}>
+  <form style.align-content="start" on.submit={await rule(form)}>
     <div>
       <label>
         "Reason for your ruling"

@@ -14,12 +14,13 @@ pub fn group_name(profile: Profile, breadth: Breadth) -> Text {
 }
 
 pub fn standing_sentence(found: Standing) -> Text {
-  total = found.others.size
-  if found.lower == total { return "Higher than all {total} other courses." }
-  if found.higher == total { return "Lower than all {total} other courses." }
-  if found.same == total { return "Tied with all {total} other courses." }
-  ties: Text = if found.same > 0 { ", tied with {found.same}" } else { "" }
-  "Higher than {found.lower}{ties} and lower than {found.higher} of {total} other courses."
+  sides = [(found.lower, "scored lower"), (found.same, "tied"), (found.higher, "scored higher")]
+  var parts = sides
+    .filter(((count, _)) => count > 0)
+    .map(((count, side)) => Text("{count.with_commas()} {side}"))
+  last = parts.pop() else panic("a group is never empty")
+  rest: Text = if parts.is_empty() { "all" } else { "{parts.join(", ")} and" }
+  "Of {found.others.size.with_commas()} other courses, {rest} {last}."
 }
 
 pub view BandBadge(band: Band) {
