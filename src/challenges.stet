@@ -5,6 +5,7 @@ import ../share/challenge { Reason, Verdict }
 import ../share/course { Profile }
 import ./account
 import ./records { Challenge, Record, Ruling }
+import ./ruling_mail
 import ./state { State, Viewer }
 
 // A challenge as it's shown. It has no decision while it's open.
@@ -67,4 +68,5 @@ export mutation rule(
   reason: Reason,
 ) {
   db.rule_on_challenge(staff, tx, id, challenge_id, verdict, reason)
+  ruling_mail.queue(edit tx, id, db.course_to_manage(staff, tx.user_id, id), verdict)
 }

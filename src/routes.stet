@@ -11,6 +11,7 @@ import ./imports
 import ./people
 import ./reports
 import ./reset
+import ./ruling_mail
 import ./state { database }
 
 // To keep one user from filling the server, add `calls_per_tenant` (`stet doc OVERLOAD`).
@@ -37,6 +38,7 @@ pub fn add(edit router: backend.Router) {
   backend.add_sign_out(edit router, database)
   router.background(() => account_mail.send_codes(database))
   router.background(() => account_mail.send_links(database))
+  router.background(() => ruling_mail.send_queued())
 }
 
 // Says who sent each request.
