@@ -1,0 +1,88 @@
+#!/usr/bin/env python3
+"""Sends the built server four of the largest imports, and checks a report among those 20,000 courses."""
+import json
+import os
+import random
+import subprocess
+import tempfile
+import time
+import urllib.error
+import urllib.request
+from fractions import Fraction
+
+URL = os.environ["URL"]
+LOGIN = {"email": "admin@example.com", "password": "only-for-this-test"}
+QUESTIONS = ["overall", "teaching", "organization", "feedback"]
+ANSWERS = ["ones", "twos", "threes", "fours", "fives"]
+FILE_SIZE = 5_000
+
+browser = urllib.request.build_opener(urllib.request.HTTPCookieProcessor())
+
+
+def call(name, **arguments):
+    body = json.dumps(arguments, ensure_ascii=False).encode()
+    headers = {"content-type": "application/json", "origin": URL}
+    began = time.monotonic()
+    with browser.open(urllib.request.Request(f"{URL}/_calls/{name}", body, headers), timeout=60) as reply:
+        print(f"{name}: {time.monotonic() - began:.3f} s")
+        return json.loads(reply.read() or "null")
+
+
+def wait_for_server():
+    for _ in range(300):
+        try:
+            return browser.open(f"{URL}/healthz", timeout=5).close()
+        except urllib.error.URLError:
+            time.sleep(0.1)
+    raise SystemExit("The server didn't start.")
+
+
+def made_up_course(number):
+    """Its title and its instructor's name have as many bytes as they can."""
+    return {
+        "code": f"C {number}",
+        "title": "📚" * 150,
+        "term": {"season": "fall", "year": 2020 + number // FILE_SIZE},
+        "instructor": {"name": "🎓" * 100, "email": f"i{number % 500}@example.com"},
+        "profile": {
+            "size": random.choice(["small", "medium", "large"]),
+            "level": random.choice(["introductory", "graduate"]),
+            "compulsion": random.choice(["required", "elective"]),
+        },
+        "ratings": {name: {it: random.randint(1, 40) for it in ANSWERS} for name in QUESTIONS},
+    }
+
+
+def score(tally):
+    points = sum(value * tally[answer] for value, answer in enumerate(ANSWERS, 1))
+    return int(Fraction(100 * points, sum(tally.values())) + Fraction(1, 2))
+
+
+def check():
+    random.seed(1)
+    courses = [made_up_course(number) for number in range(4 * FILE_SIZE)]
+    call("account/sign_in", **LOGIN)
+    for start in range(0, len(courses), FILE_SIZE):
+        batch = courses[start : start + FILE_SIZE]
+        assert call("imports/preview", found=batch) == ["ready"] * FILE_SIZE
+        call("imports/add_all", ready=batch)
+
+    query = {"search": "", "filter": "", "sort": "code", "page": 1, "page_size": 25}
+    page = call("catalog/list", query=query)["page"]
+    assert page["total"] == len(courses)
+
+    own = courses[0]
+    group = [it for it in courses if it["profile"] == own["profile"] and it["instructor"] != own["instructor"]]
+    results = call("reports/one", id=page["rows"][0]["id"])["results"]
+    expected = [sorted(score(it["ratings"][name]) for it in group) for name in QUESTIONS]
+    assert [it["standing"]["others"] for it in results] == expected
+
+
+settings = {**os.environ, "ADMIN_EMAIL": LOGIN["email"], "ADMIN_PASSWORD": LOGIN["password"]}
+with tempfile.TemporaryDirectory() as data:
+    with subprocess.Popen([os.environ["PROGRAM"]], env={**settings, "DATA": data}) as server:
+        try:
+            wait_for_server()
+            check()
+        finally:
+            server.terminate()
