@@ -20,6 +20,8 @@ pub fn Viewer.visible_rulings(self, record: Record) -> List<Ruling> {
   record.rulings.filter(ruling => @is_analyst or ruling.challenge.raised_by == @address)
 }
 
+// ## For anyone who is signed in
+
 // Someone else's course is refused just as a missing one is, so that nobody can tell what exists.
 pub fn State.course(self, viewer: Viewer, id: Str) -> Record {
   claim succeeds
@@ -64,6 +66,8 @@ pub fn State.own_courses(self, viewer: Viewer) -> List<(Text, Record)> {
 
   @courses.all_with_key(it => it.owner, viewer.address).to_list()
 }
+
+// ## For the office
 
 pub fn State.all_courses(self, _: Staff) -> List<(Text, Record)> { @courses.all().to_list() }
 

@@ -1,5 +1,5 @@
 import server/access_test { Customer }
-import server/scenarios { anonymous }
+import server/scenarios { TestClient, anonymous }
 import server/two_worlds
 import ./account { joined, signed_in }
 import ./fixtures { seminar, taught_by }
@@ -24,9 +24,9 @@ test "each route keeps users apart" with scenarios {
 }
 
 // The test above lets a `:shared` route send anything. This one plays a scene twice, changing only
-// a secret, and fails if any route then sends an outsider something different. Copy it for each
-// thing that your app hides, such as a private title or a bid.
-test "only staff can tell what a member's email address is" with scenarios {
+// a secret, and fails if any route then sends an outsider something different. The next two do the
+// same for other secrets.
+test "only the office can tell what someone's email address is" with scenarios {
   set_time_limit(5m)
   two_worlds.run(play, worlds => {
     (admin, (bo, _)) = (signed_in("admin"), invited("bo"))
@@ -36,6 +36,7 @@ test "only staff can tell what a member's email address is" with scenarios {
       () => admin.post_call(Server.people.invite("Ann", "ann@example.com", :instructor)),
       () => admin.post_call(Server.people.invite("Ann", "amy@example.com", :instructor)),
     )
+    try_challenge_calls(bo, enter(admin, taught_by("bo", "BIO 301")))
   })
 }
 
@@ -55,6 +56,7 @@ test "an instructor can't tell the name, term or instructor of a course in their
       () => office.post_call(Server.courses.add(renamed)),
     )
     expect ann.send(Server.reports.one(id)).breadth == :exact
+    try_challenge_calls(ann, id)
   })
 }
 
@@ -71,7 +73,17 @@ test "an instructor can't tell the results of a group that's too small" with sce
       () => office.post_call(Server.courses.add(taught_by("bo", "LAW 450", hundredths: 490))),
     )
     expect ann.send(Server.reports.one(id)).breadth is none
+    try_challenge_calls(ann, id)
   })
+}
+
+// Those tests can't make up these calls by themselves, since two ids have to agree.
+fn try_challenge_calls(instructor: TestClient, id: Str) {
+  challenge_id = raised(instructor, id)
+  for outsider in [anonymous(), instructor] {
+    _ = outsider.post_call(ruling(id, challenge_id, :upheld))
+    _ = outsider.post_call(Server.challenges.withdraw(id, challenge_id))
+  }
 }
 
 // List what a lower role may use after `except`, so that a route that's added later is refused too.
