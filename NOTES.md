@@ -5,6 +5,7 @@
 - **Are courses compared within a term?** The brief has no terms, so a term is only a label, and every course that has been entered can be a match.
 - **May instructors see other courses' results one by one?** The brief hides only the names, so they see each average as an unnamed dot. Someone who has two overlapping groups and knows the timetable might still guess whose a dot is. Showing only a rank would make that harder.
 - **Can a course have two instructors?** No. It has one, who is known by their email address, so someone who is entered under two addresses counts as two people.
+- **May an analyst also teach?** Yes. They then see every name, as the rest of the office does, but another analyst has to enter their courses and rule on them.
 - **What are the rating totals?** For each of four fixed questions, how many students answered 1, 2, 3, 4 and 5.
 
 ## Rules that must always hold
