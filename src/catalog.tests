@@ -54,6 +54,7 @@ test "the list can be filtered and sorted" with test_tabs {
 
     for (sort, first) in [
       ("-code", "MED 100"), ("term", "ART 101"), ("-instructor", "LAW 102"), ("-level", "LAW 101"),
+      ("-size", "MED 100"), ("compulsion", "MED 100"),
     ] {
       tab.visit("/courses?sort={sort}")
       expect codes(tab)[0] == first

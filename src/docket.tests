@@ -13,8 +13,9 @@ with scenarios, test_tabs
 test "an analyst works through the challenges, oldest first" {
   play(() => {
     (office, ann) = (signed_in("admin"), joined("ann"))
-    (art, bio) =
-      (enter(office, taught_by("ann", "ART 310")), enter(office, taught_by("ann", "BIO 301")))
+    var genetics = taught_by("ann", "BIO 301")
+    genetics.ratings.overall.fives = 12
+    (art, bio) = (enter(office, taught_by("ann", "ART 310")), enter(office, genetics))
     _ = raised(ann, bio, reason: "It filled the hall.")
     wait(1m)
     _ = raised(ann, art, reason: "It felt large.")
@@ -22,7 +23,7 @@ test "an analyst works through the challenges, oldest first" {
     expect tab.texts(css("nav .badge")) == ["2"]
     expect tab.texts(css("blockquote")) == ["It filled the hall.", "It felt large."]
     expect tab.texts(css(".facts dd"))[..3]
-      == ["Dr. ann on Mar 1, 2027", "Small · Advanced · Elective", "100 students"]
+      == ["Dr. ann on Mar 1, 2027", "Small · Advanced · Elective", "112 students"]
 
     tab.type("Reason for your ruling on BIO 301 · Fall 2026", " ")
     tab.click("Uphold BIO 301 · Fall 2026")
