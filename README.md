@@ -21,7 +21,7 @@ An admin makes people analysts under People. Admins can demote or disable each o
 - Only a course's instructor challenges it. The challenge, the description and the instructor's address then stay as they are until it's withdrawn or ruled on.
 - Upholding gives the course just the description that was asked for, and rejecting leaves it alone. A ruling is in its analyst's name, and is never changed while its course exists.
 
-It also proves each of the functions that a report is made from:
+It also proves these steps of a report, each on its own:
 - A course opens for its instructor and the office, and for nobody else.
 - The courses to compare with are all of other instructors', and none of this one's.
 - The group is the narrowest that has five, and there's none if the widest has fewer. It never mixes required courses with electives.
@@ -29,7 +29,7 @@ It also proves each of the functions that a report is made from:
 
 The rest is only tested, by `stet test --scripts`:
 - That no reply tells an instructor the names behind other results, or the results of a group that's too small. Those tests change the secret, and compare what the instructor is sent.
-- That reports give those functions the right values, and that accounts and courses are matched by address.
+- That a report passes the right values between those steps, and that accounts and courses are matched by address.
 - The median, "higher than most", the office's counts, imports, repeated courses, mail, and everything on the page.
 - People acting at once, lost replies, crashes, and 20,000 courses in the built server, which needs Python 3.
 
