@@ -35,7 +35,8 @@ pub fn read(file: Str) -> List<SheetRow> fails Unreadable {
 }
 
 fn read_rows(file: Str) -> List<SheetRow> {
-  separator = csv.guess_separator(file)
+  // Only the headings are looked at, since tabs or semicolons in a cell could outvote them.
+  separator = csv.guess_separator(file.trim().cut('\n').0.cut('\r').0)
   text = csv.repair(file, separator)
   var reader = csv.named_reader(text, separator), rows = List<SheetRow>()
   reader.rename_columns(name => name.trim().lower_ascii())

@@ -56,6 +56,10 @@ test "a file can have 5,000 courses and no more" {
   expect read(full + good_row) fails e and e.message.contains("over 5,000 courses")
 }
 
+test "tabs in a cell aren't taken for the separator" {
+  expect reading_with("Genetics", "\"\t\n\t\n\ta\"") is :course(found) and found.title == "a"
+}
+
 test "whatever is in a cell, its row is read or explained" (column: u8, text: Text) {
   var cells = good_row.split(',').list().map(it => Text(it)), writer = csv.Writer.for_programs(',')
   cells[column % 28] = text
