@@ -22,15 +22,34 @@ pub fn among(score: Score, others: [Score]) -> Standing {
 
   // Each of the others is counted once, and on the right side.
   claim result.lower == others.count(it => it < score)
+  claim result.same == others.count(it => it == score)
   claim result.higher == others.count(it => it > score)
   claim result.lower + result.same + result.higher == others.size
+
+  // "Most" is said of three quarters or more, and a course that's neither is in the middle.
+  claim (result.band is :higher_than_most) == (4 * result.lower >= 3 * others.size)
+  claim (result.band is :lower_than_most) == (4 * result.higher >= 3 * others.size)
+
+  // The median is the middle score, or else halfway between the middle two, with a half going up.
+  spec half = others.size / 2
+  claim if others.size % 2 == 1 {
+    result.median == result.others[half]
+  } else {
+    0 <= 2 * result.median - (result.others[half - 1] + result.others[half]) <= 1
+  }
 
   // "Most" is never said of half or fewer, however many tie.
   claim if result.band is :lower_than_most { 2 * result.higher > others.size }
   claim if result.band is :higher_than_most { 2 * result.lower > others.size }
 
+  // Nobody's badge contradicts the median that's drawn beside it.
+  claim if result.band is :lower_than_most { score < result.median }
+  claim if result.band is :higher_than_most { score > result.median }
+
   (lower, higher) = (others.count(it => it < score), others.count(it => it > score))
   sorted = others.sorted()
+  proof bounds_the_counts(sorted, (sorted.size - 1) / 2, score)
+  proof bounds_the_counts(sorted, sorted.size / 2, score)
   Standing {
     median: median(sorted),
     others: sorted,
@@ -51,4 +70,17 @@ fn band(lower: Size, higher: Size, total: Size) -> Band {
   if 4 * lower >= 3 * total { return :higher_than_most }
   if 4 * higher >= 3 * total { return :lower_than_most }
   :middle
+}
+
+// In a sorted list, one item limits how many can be on either side of a score.
+proof fn bounds_the_counts(sorted: [Score], at: Int, score: Score) {
+  require 0 <= at < sorted.size
+  require every i in 1..sorted.size { sorted[i - 1] <= sorted[i] }
+  claim if sorted[at] <= score { sorted.count(it => it > score) < sorted.size - at }
+  claim if sorted[at] >= score { sorted.count(it => it < score) <= at }
+
+  prove every i in 0..at { sorted[i] <= sorted[at] }
+  prove every i in at..sorted.size { sorted[at] <= sorted[i] }
+  prove if sorted[at] <= score { sorted[..at + 1].count(it => it > score) == 0 }
+  prove if sorted[at] >= score { sorted[at..].count(it => it < score) == 0 }
 }

@@ -14,6 +14,10 @@ test "the median is that of the others alone" {
   expect among(500, [100, 480, 300, 200, 490, 350]).median == 325
 }
 
+test "a median that falls between two hundredths is rounded up" {
+  expect among(500, [100, 480, 300, 200, 490, 301]).median == 301
+}
+
 test "most means three quarters" {
   others: List<Score> = [310, 320, 330, 340, 350, 360, 370, 380]
   expect among(361, others).band is :higher_than_most
