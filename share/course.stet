@@ -80,8 +80,25 @@ pub fn Course.class_label(self) -> Text { "{@code} · {@term.label()}" }
 // let a look-alike address, such as one with a Kelvin sign, pass for someone else's.
 pub fn address_key(address: Str) -> Text { address.trim().lower_ascii() }
 
-// Two courses with the same key are one class that has been entered twice. Spaces are left out,
-// since people write both "BIO 101" and "bio101".
-pub fn Course.class_key(self) -> (Int, Text) {
-  (@term.number(), unicode.name_key(@code).replace(" ", ""))
+// Two courses with the same key are one class that has been entered twice.
+pub fn Course.class_key(self) -> (Int, Text) { (@term.number(), code_key(@code)) }
+
+// Spaces are left out, since people write both "BIO 101" and "bio101". So is whatever can't be
+// seen, which comes along when a code is pasted.
+fn code_key(code: Str) -> Text {
+  visible = code.char_list().filter(c => not c.is_space() and not unicode.is_default_ignorable(c))
+  unicode.name_key(Text.from_chars(visible))
+}
+
+// Nothing but its term and its code says which class a course is, and no two terms are confused.
+pub proof fn class_is_term_and_code(a: Course, b: Course) {
+  claim (a.class_key() == b.class_key())
+    == (a.term == b.term and code_key(a.code) == code_key(b.code))
+}
+
+// A space or an invisible character, wherever it's put, doesn't make a new code.
+pub proof fn gaps_are_ignored(plain: Str, spaced: Str, front: [Char], gap: Char, back: [Char]) {
+  require gap.is_space() or unicode.is_default_ignorable(gap)
+  require plain.char_list() == front + back and spaced.char_list() == front + [gap] + back
+  claim code_key(spaced) == code_key(plain)
 }

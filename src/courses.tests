@@ -50,9 +50,12 @@ test "a code can be entered once in each term" with scenarios {
   play(() => {
     office = signed_in("admin")
     _ = enter(office, taught_by("ann", "BIO 301"))
+    for code in [" bio301", "BIO\u{a0}301"] {
+      expect office.send(Server.courses.add(taught_by("ann", code))) fails e
+        and e.message.contains("has already been entered for Fall 2026.")
+    }
+
     var again = taught_by("ann", " bio301")
-    expect office.send(Server.courses.add(again)) fails e
-      and e.message.contains("has already been entered for Fall 2026.")
     again.term = Term { season: :spring, year: 2027 }
     _ = enter(office, again)
     expect own_codes(joined("ann")) == [" bio301", "BIO 301"]
