@@ -80,6 +80,11 @@ pub fn Course.class_label(self) -> Text { "{@code} · {@term.label()}" }
 // let a look-alike address, such as one with a Kelvin sign, pass for someone else's.
 pub fn address_key(address: Str) -> Text { address.trim().lower_ascii() }
 
+// Only capitals and the spaces around it make no difference to an address.
+pub proof fn keys_tell_addresses_apart(a: Str, b: Str) {
+  claim (address_key(a) == address_key(b)) == a.trim().bytes.equals_no_case_ascii(b.trim())
+}
+
 // Two courses with the same key are one class that has been entered twice.
 pub fn Course.class_key(self) -> (Int, Text) { (@term.number(), code_key(@code)) }
 

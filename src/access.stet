@@ -6,6 +6,9 @@ part of state
 pub check Viewer { pub readonly address: Text, pub readonly is_analyst: Bool }
 
 pub fn State.viewer(self, user: User) -> Viewer {
+  claim result.address == (@addresses.row(user.id) else "")
+  claim result.is_analyst == (user.role >= 1)
+
   Viewer { address: @address_of(user.id), is_analyst: user.role >= Role.analyst.rank() }
 }
 
@@ -62,9 +65,16 @@ pub fn State.course_to_challenge(self, user_id: Str, id: Str) -> Record {
 
 // The courses that the viewer teaches, each with its id.
 pub fn State.own_courses(self, viewer: Viewer) -> List<(Text, Record)> {
-  claim every entry in result { entry.1.owner == viewer.address }
+  claim result == @courses.entries().filter(entry => entry.1.owner == viewer.address)
 
-  @courses.all_with_key(it => it.owner, viewer.address).to_list()
+  found = @courses.all_with_key(it => it.owner, viewer.address).to_list()
+  spec own = @courses.entries().filter(entry => entry.1.owner == viewer.address)
+  prove every entry in found { own.has(entry) }
+  prove every entry in own { found.has(entry) }
+  prove own.strictly_sorted((a, b) => a.0 < b.0)
+  prove found.strictly_sorted((a, b) => a.0 < b.0)
+  proof same_members_sorted(found, own, (a, b) => a.0 < b.0)
+  found
 }
 
 // ## For the office

@@ -18,6 +18,9 @@ pub fn State.remove_person(edit self, user_id: Str) {
 
 // Returns the new course's id.
 pub fn State.add_course(edit self, _: Staff, edit tx: Tx, entered: Course) -> Text {
+  // An import calls this in a loop, and its proof goes by this.
+  claim every class: (Int, Text) { @times_entered(class) <= max(1, old @times_entered(class)) }
+
   record = Record(entered)
   @check_not_own(tx.user_id, record.owner)
   id = tx.new_id()
@@ -47,6 +50,10 @@ pub fn State.delete_course(edit self, staff: Staff, tx: Tx, id: Str) {
   }
 
   @courses.remove(id)
+}
+
+pub spec fn State.times_entered(self, class: (Int, Text)) -> Int {
+  @courses.rows_with(it => it.class, class).size()
 }
 
 fn State.check_not_repeated(self, id: Str, entered: Course) {

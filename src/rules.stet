@@ -21,6 +21,10 @@ pub State is saved_state.Stored {
 
     tx.guard_rule("a person's address is the one that they sign in with", matches_account)
 
+    // An account without one would seem to teach nothing, and so pass every test of that below.
+    is_known = courses.all_changes(before.courses, (_, _, _) => caller != "")
+    tx.guard_rule("whoever changes a course has an address", is_known)
+
     only_office = courses.all_changes(
       before.courses,
       (_, was, now) => is_analyst or not is_office_work(was, now),
@@ -51,6 +55,28 @@ pub State is saved_state.Stored {
       courses.all_changes(before.courses, (_, was, now) => follows_rulings(was, now, tx.user_id))
     kept_rulings = tx.keeps_rule("a ruling is carried out, and never changed", is_binding)
     proved require kept_rulings
+  }
+
+  // These are true of every row, so a new release also tests those that were saved before it.
+  fn invariants(before: State, after: State, edit checks: saved_state.Checks) {
+    courses = after.courses
+
+    // The rules all go by `owner`, while the office types the address.
+    owned_by_instructor = courses.all_new_values(
+      before.courses,
+      record => (record.owner, record.course.instructor.email),
+      ((owner, email)) => owner == address_key(email),
+    )
+    kept_owner = checks.keeps_rule("a course belongs to the address on it", owned_by_instructor)
+    proved require kept_owner
+
+    entered_once = courses.all_new_values(
+      before.courses,
+      record => record.course.class_key(),
+      class => courses.count_by(it => it.class, class) <= 1,
+    )
+    kept_once = checks.keeps_rule("no course is entered twice for one term", entered_once)
+    proved require kept_once
   }
 }
 

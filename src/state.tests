@@ -38,6 +38,10 @@ test "nobody takes an address that isn't their account's" {
   )
 }
 
+test "an analyst whose address isn't known changes no course" {
+  expect not passes_rules("ann", :analyst, State {}, db => db.courses.put("1", record_of("ann")))
+}
+
 test "only an analyst who doesn't teach a course enters, changes or deletes it" {
   anns = some(record_of("ann"))
   (was, now) = each<(Record?, Record?)>(
@@ -50,6 +54,27 @@ test "only an analyst who doesn't teach a course enters, changes or deletes it" 
   expect may_change("bo", :analyst, was, now)
   expect not may_change("bo", :instructor, was, now)
   expect not may_change("ann", each(Role.all), was, now)
+}
+
+test "a course belongs to the address on it, and to no other" {
+  var readdressed = record_of("ann")
+  readdressed.course.instructor.email = "cy@example.com"
+  in_capitals = Record { ..record_of("ann"), course: taught_by("ANN", "BIO 301") }
+  was = each(none, some(record_of("ann")))
+  expect may_change("bo", :analyst, was, in_capitals)
+  expect not may_change("bo", :analyst, was, readdressed)
+  expect not may_change("bo", :analyst, was, Record { ..in_capitals, owner: "ANN@example.com" })
+  expect not may_change("bo", :analyst, was, Record { ..record_of("ann"), owner: "cy@example.com" })
+}
+
+test "no course is entered twice, whether it's new or has been given another code" {
+  var before = State {}
+  before.put_person("bo", "Bo", "bo@example.com")
+  before.courses.put("1", record_of("ann"))
+  before.courses.put("2", record_of("cy", "ART 310"))
+  id = each("2", "3")
+  expect passes_rules("bo", :analyst, before, db => db.courses.put(id, record_of("cy", "BIO 302")))
+  expect not passes_rules("bo", :analyst, before, db => db.courses.put(id, record_of("cy")))
 }
 
 // ## Challenges
@@ -98,7 +123,7 @@ test "a challenge stands until it's withdrawn or ruled on" {
   expect may_change("ann", :instructor, challenged(), record_of("ann"))
   expect not may_change("ann", :instructor, challenged(), reworded)
 
-  reassigned = Record { ..challenged(), owner: "cy@example.com" }
+  reassigned = Record { ..record_of("cy"), open: anns_challenge() }
   now = each<Record?>(none, record_of("ann"), described_anew, reworded, reassigned)
   expect not may_change("bo", :analyst, challenged(), now)
 }
