@@ -6,7 +6,7 @@ part of state
 pub check Viewer { pub readonly address: Text, pub readonly is_analyst: Bool }
 
 pub fn State.viewer(self, user: User) -> Viewer {
-  claim result.address == (@addresses.row(user.id) else "")
+  claim result.address == @saved_address(user.id)
   claim result.is_analyst == (user.role >= 1)
 
   Viewer { address: @address_of(user.id), is_analyst: user.role >= Role.analyst.rank() }
@@ -22,6 +22,13 @@ pub fn Viewer.may_manage(self, record: Record) -> Bool { @is_analyst and not @te
 pub fn Viewer.visible_rulings(self, record: Record) -> List<Ruling> {
   record.rulings.filter(ruling => @is_analyst or ruling.challenge.raised_by == @address)
 }
+
+// ## For claims in other modules
+// No code can call these, so they show nothing to anyone.
+
+pub spec fn State.saved_courses(self) -> List<(Text, Record)> { @courses.entries() }
+pub spec fn State.saved_course(self, id: Str) -> Record? { @courses.row(id) }
+pub spec fn State.saved_address(self, user_id: Str) -> Text { @addresses.row(user_id) else "" }
 
 // ## For anyone who is signed in
 

@@ -1,12 +1,16 @@
 // What an instructor is shown about their courses. The office can open the same reports.
+part proofs/reports
+
 import server/backend { User }
 import ../share/course { Course, Profile }
 import ../share/grouping { Breadth }
 import ../share/ratings { Question, Score }
+import ./brief
 import ./challenges { Case }
 import ./comparison { Group, Peer }
+import ./records { Record }
 import ./standing { Standing }
-import ./state { State }
+import ./state { State, Viewer }
 
 // A course has a standing on every question, or on none.
 pub data QuestionResult { key question: Question, score: Score, standing: Standing? }
@@ -21,23 +25,46 @@ pub data Summary {
 
 // The user's own courses, with the latest term first.
 export query mine(user: User, db: State) -> List<Summary> {
+  // It has each of their courses once, and compares each as the brief says.
+  spec own = db.saved_courses().filter(entry => entry.1.owner == db.saved_address(user.id))
+  claim succeeds and is_permutation(result.map(it => it.id), own.map(entry => entry.0))
+  claim succeeds and every summary in result {
+    db.saved_course(summary.id) is some(record) and is_summary(summary, db, record)
+  }
+
+  // Nobody is ranked among a handful, where it would be easy to guess whose each result is.
+  claim succeeds and every summary in result { hides_in_a_crowd(summary.overall) }
+
   viewer = db.viewer(user)
   others = db.peers_of(viewer.address)
   var summaries = List<Summary>()
-  for (id, record) in db.own_courses(viewer) {
-    group = comparison.choose_group(record.course.profile, others)
-    overall = result_for(:overall, record.course, group)
-    latest_case = challenges.cases_for(db, viewer, record).first()
-    summaries.push(Summary {
-      id,
-      course: record.course,
-      breadth: group?.breadth,
-      overall,
-      latest_case,
-    })
+  for at, (id, record) in db.own_courses(viewer) {
+    invariant summaries.map(it => it.id) == own[..at].map(entry => entry.0)
+    invariant every summary in summaries {
+      db.saved_course(summary.id) is some(saved) and is_summary(summary, db, saved)
+    }
+
+    summaries.push(summarize(db, viewer, id, record, others))
   }
 
   summaries.sorted_by(it => (-it.course.term.number(), it.course.code[..]))
+}
+
+fn summarize(db: State, viewer: Viewer, id: Str, record: Record, others: [Peer]) -> Summary {
+  proved require are_peers(others, db, record)
+  claim is_summary(result, db, record)
+  claim result.id == id
+
+  group = comparison.choose_group(record.course.profile, others)
+  proof choice_agrees(others, db, record, group)
+  proof scores_agree(group, db, record)
+  Summary {
+    id,
+    course: record.course,
+    breadth: group?.breadth,
+    overall: result_for(:overall, record.course, group),
+    latest_case: challenges.cases_for(db, viewer, record).first(),
+  }
 }
 
 // How many of other instructors' courses were found at one breadth.
@@ -55,10 +82,30 @@ pub data Report {
 }
 
 export query one(user: User, db: State, id: Text) -> Report {
+  // It opens for the course's instructor and the office, and compares it as the brief says.
+  claim succeeds
+    == (db.saved_course(id) is some(record)
+      and (user.role >= 1 or record.owner == db.saved_address(user.id)))
+  claim if succeeds {
+    result.id == id and db.saved_course(id) is some(record) and is_report(result, db, record)
+  }
+
+  claim if succeeds {
+    every shown in result.results { hides_in_a_crowd(shown) }
+  }
+
   viewer = db.viewer(user)
   record = db.course(viewer, id)
   others = db.peers_of(record.owner)
   group = comparison.choose_group(record.course.profile, others)
+  proof choice_agrees(others, db, record, group)
+  proof scores_agree(group, db, record)
+  prove every it: Breadth {
+    alike(others, record.course.profile, it).size == brief.group(db, record, it).size
+  } by {
+    groups_agree(others, db, record, it)
+  }
+
   Report {
     id,
     course: record.course,
@@ -72,6 +119,13 @@ export query one(user: User, db: State, id: Text) -> Report {
 }
 
 fn result_for(question: Question, own: Course, group: Group?) -> QuestionResult {
+  claim result.question == question and result.score == brief.score(own.ratings, question)
+  claim match group {
+    none => result.standing is none
+    some(found) => result.standing is some(shown)
+      and shown.places(result.score, found.peers.map(peer => brief.score(peer.ratings, question)))
+  }
+
   score = own.ratings.tally(question).score()
   found = group else return QuestionResult { question, score, standing: none }
   scores = found.peers.map(peer => peer.ratings.tally(question).score())
@@ -80,6 +134,9 @@ fn result_for(question: Question, own: Course, group: Group?) -> QuestionResult 
 
 // Each breadth that was tried, up to the one that was chosen.
 fn attempts(profile: Profile, others: [Peer], chosen: Breadth?) -> List<Attempt> {
+  claim result.map(it => it.breadth) == breadths_tried(chosen)
+  claim every it in result { it.matches == alike(others, profile, it.breadth).size }
+
   var tried = List<Attempt>()
   for breadth in Breadth.all {
     tried.push(Attempt { breadth, matches: comparison.matches(profile, breadth, others).size })
@@ -87,4 +144,39 @@ fn attempts(profile: Profile, others: [Peer], chosen: Breadth?) -> List<Attempt>
   }
 
   tried
+}
+
+// ## What's claimed of the replies
+
+spec fn is_summary(shown: Summary, db: State, own: Record) -> Bool {
+  shown.course == own.course
+    and shown.breadth == brief.breadth(db, own)
+    and is_result(shown.overall, db, own, :overall)
+}
+
+spec fn is_report(shown: Report, db: State, own: Record) -> Bool {
+  shown.course == own.course
+    and shown.breadth == brief.breadth(db, own)
+    and shown.results.size == Question.all.size
+    and (every i, it in shown.results { is_result(it, db, own, Question.all[i]) })
+    and shown.attempts.map(it => it.breadth) == breadths_tried(shown.breadth)
+    and (every it in shown.attempts { it.matches == brief.group(db, own, it.breadth).size })
+}
+
+spec fn is_result(shown: QuestionResult, db: State, own: Record, question: Question) -> Bool {
+  shown.question == question
+    and shown.score == brief.score(own.course.ratings, question)
+    and brief.is_standing(shown.standing, db, own, question)
+}
+
+spec fn breadths_tried(chosen: Breadth?) -> List<Breadth> {
+  match chosen {
+    some(:exact) => [:exact]
+    some(:any_level) => [:exact, :any_level]
+    some(:any_level_or_size) | none => [:exact, :any_level, :any_level_or_size]
+  }
+}
+
+spec fn hides_in_a_crowd(shown: QuestionResult) -> Bool {
+  if shown.standing is some(found) { found.others.size >= 5 }
 }

@@ -15,28 +15,34 @@ pub data Standing {
   band: Band,
 }
 
-pub fn among(score: Score, others: [Score]) -> Standing {
-  require not others.is_empty()
-  claim is_permutation(result.others, others)
-  claim every i in 1..result.others.size { result.others[i - 1] <= result.others[i] }
+// Whether this is where `score` stands among `others`.
+pub spec fn Standing.places(self, score: Score, others: [Score]) -> Bool {
+  has_each_in_order = is_permutation(@others, others)
+    and every i in 1..@others.size { @others[i - 1] <= @others[i] }
 
   // Each of the others is counted once, and on the right side.
-  claim result.lower == others.count(it => it < score)
-  claim result.same == others.count(it => it == score)
-  claim result.higher == others.count(it => it > score)
-  claim result.lower + result.same + result.higher == others.size
+  counts_each = @lower == others.count(it => it < score)
+    and @same == others.count(it => it == score)
+    and @higher == others.count(it => it > score)
+    and @lower + @same + @higher == others.size
 
   // "Most" is said of three quarters or more, and a course that's neither is in the middle.
-  claim (result.band is :higher_than_most) == (4 * result.lower >= 3 * others.size)
-  claim (result.band is :lower_than_most) == (4 * result.higher >= 3 * others.size)
+  has_band = (@band is :higher_than_most) == (4 * @lower >= 3 * others.size)
+    and (@band is :lower_than_most) == (4 * @higher >= 3 * others.size)
 
-  // The median is the middle score, or else halfway between the middle two, with a half going up.
-  spec half = others.size / 2
-  claim if others.size % 2 == 1 {
-    result.median == result.others[half]
-  } else {
-    0 <= 2 * result.median - (result.others[half - 1] + result.others[half]) <= 1
-  }
+  has_each_in_order and counts_each and has_band and is_median(@median, @others)
+}
+
+// It's the middle score, or else halfway between the middle two, with a half going up.
+pub spec fn is_median(value: Score, sorted: [Score]) -> Bool {
+  half = sorted.size / 2
+  if sorted.size % 2 == 1 { return value == sorted[half] }
+  half > 0 and 0 <= 2 * value - (sorted[half - 1] + sorted[half]) <= 1
+}
+
+pub fn among(score: Score, others: [Score]) -> Standing {
+  require not others.is_empty()
+  claim result.places(score, others)
 
   // "Most" is never said of half or fewer, however many tie.
   claim if result.band is :lower_than_most { 2 * result.higher > others.size }
