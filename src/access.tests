@@ -1,12 +1,14 @@
+import calls { Seen }
 import server/access_test { Customer }
 import server/scenarios { TestClient, anonymous }
 import server/two_worlds
+import ../share/course { Term }
 import ./account { joined, signed_in }
-import ./fixtures { seminar, taught_by }
+import ./fixtures { lecture, seminar, taught_by }
 import ./imports
 import ./main { play }
 import ./people { invited }
-import ./challenges { raised, ruling }
+import ./challenges { Request, raised, raising, ruling }
 import ./courses { enter, enter_others }
 import ./reports
 
@@ -18,14 +20,15 @@ test "each route keeps users apart" with scenarios {
   access_test.run(play, set_up_users, [
     :shared("/_calls/account/join"),
     :shared("/_calls/reset/*"),
-    // A report is meant to count other people's courses. Two tests below cover what it hides.
+    // A report is meant to count other people's courses. privacy.stet and the tests below cover
+    // what it hides.
     :shared_reply("/_calls/reports/one"),
   ])
 }
 
 // The test above lets a `:shared` route send anything. This one plays a scene twice, changing only
-// a secret, and fails if any route then sends an outsider something different. The next two do the
-// same for other secrets.
+// a secret, and fails if any route then sends an outsider something different. The next three do
+// the same for other secrets.
 test "only the office can tell what someone's email address is" with scenarios {
   set_time_limit(5m)
   two_worlds.run(play, worlds => {
@@ -56,6 +59,41 @@ test "an instructor can't tell the name, term or instructor of a course in their
       () => office.post_call(Server.courses.add(renamed)),
     )
     expect ann.send(Server.reports.one(id)).breadth == :exact
+    try_challenge_calls(ann, id)
+  })
+}
+
+// The secret course is in all three of Ann's groups, and only its description and ratings end up
+// the same. In one world it began as a lecture, and was moved by a challenge.
+test "an instructor can't tell the season or the challenges of a course in a widened group"
+    with scenarios {
+  set_time_limit(5m)
+  two_worlds.run(play, worlds => {
+    (office, ann, bo, cy) = (signed_in("admin"), joined("ann"), joined("bo"), joined("cy"))
+    id = enter(office, taught_by("ann", "BIO 301"))
+    _ = enter(office, taught_by("ann", "BIO 302", profile: Profile { ..seminar, level: :graduate }))
+    _ = enter(office, taught_by("ann", "BIO 303", profile: lecture))
+    enter_others(office, "ART", seminar, [310, 350, 420, 450])
+    var renamed = taught_by("cy", "LAW 450", hundredths: 380, profile: lecture)
+    renamed.term = Term { season: :spring, year: 2019 }
+    _ = worlds.secretly_either(
+      owner: office,
+      outsiders: [ann, anonymous()],
+      () => {
+        secret = enter(office, taught_by("bo", "AERO 320", hundredths: 380))
+        office.send(ruling(secret, raised(bo, secret), :rejected))
+        bo.post_call(raising(secret, reason: "Count them again."))
+      },
+      () => {
+        secret = enter(office, renamed)
+        request = Request { proposed: seminar, reason: "It had 12 students." }
+        cy.send(Server.challenges.raise(secret, Seen.of(lecture), request))
+        office.send(ruling(secret, cy.send(Server.reports.one(secret)).cases[0].id, :upheld))
+        cy.post_call(Server.challenges.withdraw(secret, raised(cy, secret)))
+      },
+    )
+    expect ann.send(Server.reports.mine()).map(it => it.breadth)
+      == [some(:exact), some(:any_level), some(:any_level_or_size)]
     try_challenge_calls(ann, id)
   })
 }

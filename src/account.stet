@@ -5,11 +5,11 @@ import ../share/course { PersonName }
 import ../share/joining { anyone_may_join }
 import ./account_mail
 import ./roles { Role }
-import ./state { database, State }
+import ./state { database, Names, State }
 
-pub fn name_of(db: State, user_id: Str) -> Text { db.names.get(user_id) else "" }
+pub fn name_of(names: Names, user_id: Str) -> Text { names.get(user_id) else "" }
 
-export query my_name(user: User, db: State) -> Text { name_of(db, user.id) }
+export query my_name(user: User, db: State) -> Text { name_of(db.names, user.id) }
 export query my_address(user: User, db: State) -> Text { db.viewer(user).address }
 
 export query is_staff(user: User) -> Bool { user.role >= Role.analyst.rank() }

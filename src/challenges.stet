@@ -6,7 +6,7 @@ import ../share/course { Profile }
 import ./account
 import ./records { Challenge, Record, Ruling }
 import ./ruling_mail
-import ./state { State, Viewer }
+import ./state { Names, State, Viewer }
 
 // A challenge as it's shown. It has no decision while it's open.
 pub data Case {
@@ -25,15 +25,15 @@ pub fn open_case(raised: Challenge) -> Case {
   Case { id, raised_at, described, proposed, reason }
 }
 
-pub fn decided_case(db: State, ruling: Ruling) -> Case {
+pub fn decided_case(names: Names, ruling: Ruling) -> Case {
   Ruling { verdict, reason, ruled_at, .. } = ruling
-  analyst = account.name_of(db, ruling.analyst_id)
+  analyst = account.name_of(names, ruling.analyst_id)
   Case { ..open_case(ruling.challenge), decision: Decision { verdict, reason, analyst, ruled_at } }
 }
 
 // The course's challenges that this viewer may see, with the newest first.
-pub fn cases_for(db: State, viewer: Viewer, record: Record) -> List<Case> {
-  var cases = viewer.visible_rulings(record).map(ruling => decided_case(db, ruling))
+pub fn cases_for(names: Names, viewer: Viewer, record: Record) -> List<Case> {
+  var cases = viewer.visible_rulings(record).map(ruling => decided_case(names, ruling))
   if record.open is some(open) { cases.push(open_case(open)) }
   cases.reversed()
 }

@@ -50,7 +50,7 @@ fn describe(db: State, course_id: Str, ruled_on: Course, ruling: Ruling) -> Deci
     request: ruling.challenge.described.changes_to(ruling.challenge.proposed),
     verdict: ruling.verdict,
     reason: ruling.reason,
-    analyst: account.name_of(db, ruling.analyst_id),
+    analyst: account.name_of(db.names, ruling.analyst_id),
     ruled_at: ruling.ruled_at,
   }
 }

@@ -10,7 +10,7 @@ import ./challenges { Case }
 import ./comparison { Group, Peer }
 import ./records { Record }
 import ./standing { Standing }
-import ./state { State, Viewer }
+import ./state { Names, State, Viewer }
 
 // A course has a standing on every question, or on none.
 pub data QuestionResult { key question: Question, score: Score, standing: Standing? }
@@ -37,34 +37,63 @@ export query mine(user: User, db: State) -> List<Summary> {
 
   viewer = db.viewer(user)
   others = db.peers_of(viewer.address)
-  var summaries = List<Summary>()
-  for at, (id, record) in db.own_courses(viewer) {
-    invariant summaries.map(it => it.id) == own[..at].map(entry => entry.0)
-    invariant every summary in summaries {
-      db.saved_course(summary.id) is some(saved) and is_summary(summary, db, saved)
-    }
+  summaries = summarize_all(db.names, viewer, db.own_courses(viewer), others)
+  prove summaries.map(it => it.id) == own.map(entry => entry.0)
+  prove every (id, record) in own {
+    db.saved_course(id) == record and record.owner == viewer.address
+  }
 
-    summaries.push(summarize(db, viewer, id, record, others))
+  prove every (_, record) in own { are_peers(others, db, record) }
+  prove every i, it in summaries { is_summary(it, db, own[i].1) }
+  prove every it in summaries {
+    db.saved_course(it.id) is some(record) and is_summary(it, db, record)
   }
 
   summaries.sorted_by(it => (-it.course.term.number(), it.course.code[..]))
 }
 
-fn summarize(db: State, viewer: Viewer, id: Str, record: Record, others: [Peer]) -> Summary {
-  proved require are_peers(others, db, record)
-  claim is_summary(result, db, record)
-  claim result.id == id
+// This isn't given the State, which is how privacy.stet knows that it reads no other course.
+fn summarize_all(
+  names: Names,
+  viewer: Viewer,
+  own: [(Text, Record)],
+  others: [Peer],
+) -> List<Summary> {
+  claim result.size == own.size
+  claim every i, it in result { it.id == own[i].0 and summarizes(it, own[i].1, others) }
+
+  var summaries = List<Summary>()
+  for at, (id, record) in own {
+    invariant summaries.size == at
+    invariant every i, it in summaries { it.id == own[i].0 and summarizes(it, own[i].1, others) }
+
+    summaries.push(summarize(names, viewer, id, record, others))
+  }
+
+  summaries
+}
+
+fn summarize(names: Names, viewer: Viewer, id: Str, record: Record, others: [Peer]) -> Summary {
+  claim result.id == id and summarizes(result, record, others)
 
   group = comparison.choose_group(record.course.profile, others)
-  proof choice_agrees(others, db, record, group)
-  proof scores_agree(group, db, record)
-  Summary {
+  overall = result_for(:overall, record.course, group)
+  summary = Summary {
     id,
     course: record.course,
     breadth: group?.breadth,
-    overall: result_for(:overall, record.course, group),
-    latest_case: challenges.cases_for(db, viewer, record).first(),
+    overall,
+    latest_case: challenges.cases_for(names, viewer, record).first(),
   }
+
+  prove every db: State {
+    if are_peers(others, db, record) { is_summary(summary, db, record) }
+  } by {
+    choice_agrees(others, db, record, group)
+    scores_agree(group, db, record)
+  }
+
+  summary
 }
 
 // How many of other instructors' courses were found at one breadth.
@@ -112,7 +141,7 @@ export query one(user: User, db: State, id: Text) -> Report {
     breadth: group?.breadth,
     attempts: attempts(record.course.profile, others, group?.breadth),
     results: Question.all.map(question => result_for(question, record.course, group)),
-    cases: challenges.cases_for(db, viewer, record),
+    cases: challenges.cases_for(db.names, viewer, record),
     is_own: viewer.teaches(record),
     may_manage: viewer.may_manage(record),
   }

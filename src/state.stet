@@ -29,6 +29,8 @@ pub CourseIndexes is store.Indexes<Text, Record> {
   }
 }
 
+pub type Names = store.Table<Text, PersonName>
+
 pub type State {
   pub names: store.Table<Text, PersonName> = store.Table(),  // by user id
 

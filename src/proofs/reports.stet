@@ -76,3 +76,10 @@ proof fn scores_agree(chosen: Group?, db: State, own: Record) {
     }
   }
 }
+
+// Whether the summary is right, whichever saved courses `others` was made from.
+spec fn summarizes(shown: Summary, own: Record, others: [Peer]) -> Bool {
+  every db: State {
+    if are_peers(others, db, own) { is_summary(shown, db, own) }
+  }
+}
