@@ -1,4 +1,6 @@
 // Every edit to the private tables. Each one refuses, in words, whatever would break a rule.
+// A server that refused everything would keep the rules too, so the claims here say just when an
+// edit is accepted, and that it saves what was asked for.
 part of state
 
 // ## People
@@ -18,6 +20,15 @@ pub fn State.remove_person(edit self, user_id: Str) {
 
 // Returns the new course's id.
 pub fn State.add_course(edit self, _: Staff, edit tx: Tx, entered: Course) -> Text {
+  spec owner = address_key(entered.instructor.email)
+  claim succeeds
+    == (owner != (old self).saved_address(old tx.user_id)
+      and old @times_entered(entered.class_key()) == 0)
+  claim if succeeds {
+    (old self).saved_course(result) is none
+      and @has_saved(old self, result, Record { owner, course: entered })
+  }
+
   // An import calls this in a loop, and its proof goes by this.
   claim every class: (Int, Text) { @times_entered(class) <= max(1, old @times_entered(class)) }
 
@@ -30,6 +41,18 @@ pub fn State.add_course(edit self, _: Staff, edit tx: Tx, entered: Course) -> Te
 }
 
 pub fn State.correct_course(edit self, staff: Staff, tx: Tx, id: Str, corrected: Course) {
+  spec address = address_key(corrected.instructor.email)
+  claim succeeds
+    == ((old self).saved_course(id) is some(was)
+      and was.owner != old @saved_address(tx.user_id)
+      and address != old @saved_address(tx.user_id)
+      and (was.open is none or (address == was.owner and corrected.profile == was.course.profile))
+      and not (old self).is_another_course(id, corrected.class_key()))
+  claim if succeeds {
+    (old self).saved_course(id) is some(was)
+      and @has_saved(old self, id, Record { ..was, owner: address, course: corrected })
+  }
+
   saved = @course_to_manage(staff, tx.user_id, id)
   owner = address_key(corrected.instructor.email)
   @check_not_own(tx.user_id, owner)
@@ -45,15 +68,17 @@ pub fn State.correct_course(edit self, staff: Staff, tx: Tx, id: Str, corrected:
 }
 
 pub fn State.delete_course(edit self, staff: Staff, tx: Tx, id: Str) {
+  claim succeeds
+    == ((old self).saved_course(id) is some(was)
+      and was.owner != old @saved_address(tx.user_id)
+      and was.open is none)
+  claim if succeeds { @has_saved(old self, id, none) }
+
   if @course_to_manage(staff, tx.user_id, id).open is not none {
     fail calls.invalid("This course has an open challenge. Rule on that before you delete it.")
   }
 
   @courses.remove(id)
-}
-
-pub spec fn State.times_entered(self, class: (Int, Text)) -> Int {
-  @courses.rows_with(it => it.class, class).size()
 }
 
 fn State.check_not_repeated(self, id: Str, entered: Course) {
@@ -68,6 +93,19 @@ fn State.check_not_repeated(self, id: Str, entered: Course) {
 // ## Challenges
 
 pub fn State.raise_challenge(edit self, edit tx: Tx, id: Str, proposed: Profile, reason: Reason) {
+  claim succeeds
+    == ((old self).saved_course(id) is some(was)
+      and was.owner == (old self).saved_address(old tx.user_id)
+      and was.open is none
+      and proposed != was.course.profile)
+  claim if succeeds {
+    (old self).saved_course(id) is some(was)
+      and @saved_course(id)?.open is some(raised)
+      and raised.proposed == proposed
+      and raised.reason == reason
+      and @has_saved(old self, id, Record { ..was, open: raised })
+  }
+
   saved = @course_to_challenge(tx.user_id, id)
   described = saved.course.profile
   if saved.open is not none {
@@ -91,6 +129,15 @@ pub fn State.raise_challenge(edit self, edit tx: Tx, id: Str, proposed: Profile,
 }
 
 pub fn State.withdraw_challenge(edit self, tx: Tx, id: Str, challenge_id: Str) {
+  claim succeeds
+    == ((old self).saved_course(id) is some(was)
+      and was.owner == old @saved_address(tx.user_id)
+      and was.open?.id == challenge_id)
+  claim if succeeds {
+    (old self).saved_course(id) is some(was)
+      and @has_saved(old self, id, Record { ..was, open: none })
+  }
+
   saved = @course_to_challenge(tx.user_id, id)
   _ = still_open(saved, challenge_id)
   @courses.put(id, Record { ..saved, open: none })
@@ -105,6 +152,20 @@ pub fn State.rule_on_challenge(
   verdict: Verdict,
   reason: Reason,
 ) {
+  claim succeeds
+    == ((old self).saved_course(id) is some(was)
+      and was.owner != old @saved_address(tx.user_id)
+      and was.open?.id == challenge_id)
+  claim if succeeds {
+    @saved_course(id) is some(now)
+      and now.rulings.last() is some(ruling)
+      and ruling.challenge.id == challenge_id
+      and ruling.verdict == verdict
+      and ruling.reason == reason
+      and now.open is none
+      and @has_saved(old self, id, now)
+  }
+
   var record = @course_to_manage(staff, tx.user_id, id)
   open = still_open(record, challenge_id)
   if verdict is :upheld { record.course.profile = open.proposed }
@@ -128,4 +189,21 @@ fn still_open(record: Record, challenge_id: Str) -> Challenge {
   }
 
   fail calls.invalid("That challenge has been withdrawn.")
+}
+
+// ## For the claims above
+
+// Whether the course `id` is now `record`, and every other course is as it was `before`.
+pub spec fn State.has_saved(self, before: State, id: Str, record: Record?) -> Bool {
+  @courses.row(id) == record and @courses.differs_only_at(before.courses, id)
+}
+
+pub spec fn State.times_entered(self, class: (Int, Text)) -> Int {
+  @courses.rows_with(it => it.class, class).size()
+}
+
+pub spec fn State.is_another_course(self, id: Str, class: (Int, Text)) -> Bool {
+  any other_id: Text {
+    other_id != id and @courses.row(other_id) is some(other) and other.course.class_key() == class
+  }
 }
