@@ -1,0 +1,222 @@
+// Plays drawn steps on the real server and on a plain list, which is written from NOTES.md alone.
+// The proofs stop at the functions that an export calls, and this goes from sign-in to the reply.
+import calls { Edit, Seen }
+import server/scenarios { TestClient, kill, start }
+import ../share/challenge { Verdict }
+import ../share/course { Course, Profile }
+import ../share/grouping { Breadth }
+import ./account { joined, signed_in }
+import ./challenges { Request }
+import ./courses
+import ./fixtures { lecture, seminar, taught_by }
+import ./imports
+import ./main { play }
+import ./people { invited }
+import ./reports
+
+// Bo is an analyst who also teaches. The admin teaches nothing.
+type Person = ann | bo | cy
+
+table Kind    | profile: Profile {
+  seminar     | seminar
+  other_level | Profile { ..seminar, level: :graduate }
+  other_size  | lecture
+  required    | Profile { ..seminar, compulsion: :required }
+}
+
+// With few codes and few targets, steps often meet.
+type Number = Int where 0 <= it <= 3
+type Target = Int where 0 <= it <= 1
+type Hundredths = Int where 398 <= it <= 402
+
+data Details { teacher: Person, kind: Kind, score: Hundredths, is_in_capitals: Bool }
+data Batch { details: Details, copies: Number }
+
+type Action =
+  | enter(Number, Details)
+  | correct(Number, Details)
+  | delete
+  | raise(Kind)
+  | withdraw
+  | rule(Verdict)
+  | raise_and_rule(Kind, Verdict)
+  | restart
+
+// With no caller, it's done by someone who is allowed to.
+data Step { action: Action, target: Target, caller: Person? }
+type Steps = List<Step> where it.size <= 12
+type Batches = List<Batch> where 3 <= it.size <= 8
+
+data Row {
+  id: Text,
+  number: Int,
+  details: Details,
+  proposed: Kind? = none,
+  rulings: List<(Person, Verdict)> = [],  // with who challenged
+}
+
+data World { office: TestClient, clients: List<TestClient>, rows: List<Row> = [] }
+
+fn course_of(number: Int, details: Details) -> Course {
+  (name, code): (Text, Text) = if details.is_in_capitals {
+    (details.teacher.name.upper_ascii(), "BIO {number}")
+  } else {
+    (details.teacher.name, "bio{number}")
+  }
+
+  taught_by(name, code, hundredths: details.score, profile: details.kind.profile)
+}
+
+fn Row.course(self) -> Course { course_of(@number, @details) }
+
+// Whether `caller`, or else the admin, may do the office's work on one of this teacher's courses.
+fn may_manage(caller: Person?, teacher: Person) -> Bool {
+  caller is none or (caller == :bo and teacher != :bo)
+}
+
+fn World.client(self, person: Person?) -> TestClient {
+  if person is some(it) { @clients[Int(it)] } else { @office }
+}
+
+// Makes the call, and expects it to be accepted just if it's allowed. A refusal has to be in words,
+// and not the 500 of a broken rule.
+fn World.accepts<T: Owned>(
+  self,
+  caller: Person?,
+  call: calls.ExportCall<T>,
+  is_allowed: Bool,
+) -> Bool {
+  status = @client(caller).post_call(call).status()
+  expect if is_allowed { status == 200 } else { 400 <= status < 500 }
+  is_allowed
+}
+
+fn World.enter(edit self, caller: Person?, number: Int, details: Details) {
+  adding = Server.courses.add(course_of(number, details))
+  if may_manage(caller, details.teacher) and @rows.all(it => it.number != number) {
+    @rows.push(Row { id: @client(caller).send(adding), number, details })
+  } else {
+    _ = @accepts(caller, adding, false)
+  }
+}
+
+fn World.take_step(edit self, step: Step) {
+  Step { action, target, caller } = step
+  if action is :enter(number, details) { return @enter(caller, number, details) }
+  var row = copy (@rows.get(target) else return)
+  teacher = row.details.teacher
+  challenger = caller else teacher
+  challenge_id = @office.send(Server.reports.one(row.id)).cases.first()?.id else "none"
+  match action {
+    :enter(_, _) => never
+    :correct(number, details) => {
+      keeps_the_case = details.teacher == teacher and details.kind == row.details.kind
+      is_allowed = may_manage(caller, teacher)
+        and may_manage(caller, details.teacher)
+        and (row.proposed is none or keeps_the_case)
+        and @rows.all(it => it.id == row.id or it.number != number)
+      update = Server.courses.update(row.id, Edit.of(row.course(), course_of(number, details)))
+      if @accepts(caller, update, is_allowed) { row = Row { ..row, number, details } }
+    }
+    :delete => {
+      is_allowed = may_manage(caller, teacher) and row.proposed is none
+      if @accepts(caller, Server.courses.delete(row.id, Seen.of(row.course())), is_allowed) {
+        _ = @rows.remove(target)
+        return
+      }
+    }
+    :raise(kind) => {
+      is_allowed = challenger == teacher and row.proposed is none and kind != row.details.kind
+      request = Request { proposed: kind.profile, reason: "Look again." }
+      raise = Server.challenges.raise(row.id, Seen.of(row.details.kind.profile), request)
+      if @accepts(challenger, raise, is_allowed) { row.proposed = kind }
+    }
+    :withdraw => {
+      is_allowed = challenger == teacher and row.proposed is not none
+      withdraw = Server.challenges.withdraw(row.id, challenge_id)
+      if @accepts(challenger, withdraw, is_allowed) { row.proposed = none }
+    }
+    :rule(verdict) => {
+      is_allowed = may_manage(caller, teacher) and row.proposed is not none
+      rule = Server.challenges.rule(row.id, challenge_id, verdict, "I looked.")
+      if @accepts(caller, rule, is_allowed) and row.proposed.take() is some(kind) {
+        if verdict is :upheld { row.details.kind = kind }
+        row.rulings.push((teacher, verdict))
+      }
+    }
+    :raise_and_rule(kind, verdict) => {
+      @take_step(Step { action: :raise(kind), target, caller: none })
+      return @take_step(Step { action: :rule(verdict), target, caller })
+    }
+    :restart => {
+      kill()
+      start([])
+    }
+  }
+
+  @rows[target] = row
+}
+
+// The breadth of a row's group, and the scores in it.
+fn World.comparison(self, own: Row) -> (Breadth, List<Int>)? {
+  profile = own.details.kind.profile
+  others = @rows.map(it => it.details).filter(it => it.teacher != own.details.teacher)
+  widest = others.filter(it => it.kind.profile.compulsion == profile.compulsion)
+  wider = widest.filter(it => it.kind.profile.size == profile.size)
+  closest = wider.filter(it => it.kind.profile.level == profile.level)
+  groups = [
+    (Breadth.exact, closest),
+    (Breadth.any_level, wider),
+    (Breadth.any_level_or_size, widest),
+  ]
+  (breadth, group) = try groups.first_where(((_, it)) => it.size >= 5)
+  (breadth, group.map(it => Int(it.score)).sorted())
+}
+
+fn World.expect_own_lists(self) {
+  for person in Person.all {
+    listed = @client(person).send(Server.reports.mine())
+    own = @rows.filter(it => it.details.teacher == person)
+    expect listed.map(it => (it.id, it.breadth)).sorted_by(it => it.0[..])
+      == own.map(it => (it.id, @comparison(it)?.0)).sorted_by(it => it.0[..])
+  }
+}
+
+fn World.expect_report(self, row: Row, reader: Person) {
+  asking = Server.reports.one(row.id)
+  if reader != :bo and reader != row.details.teacher {
+    expect @client(reader).send(asking) fails e and e.kind is :not_found
+    return
+  }
+
+  report = @client(reader).send(asking)
+  expect report.course == row.course() and report.breadth == @comparison(row)?.0
+  expect report.results[0].standing.map(it => it.others.map(score => Int(score)))
+    == @comparison(row)?.1
+
+  rulings = row.rulings.filter(((challenger, _)) => reader == :bo or challenger == reader)
+  var verdicts = rulings.map(((_, verdict)) => some(verdict))
+  if row.proposed is not none { verdicts.push(none) }
+  expect report.cases.map(it => it.decision?.verdict) == verdicts.reversed()
+}
+
+test "the server agrees with a plain list of courses" (batches: Batches, steps: Steps)
+    with scenarios {
+  set_time_limit(5m)
+  play(() => {
+    clients = [joined("ann"), invited("bo", :analyst).0, joined("cy")]
+    var world = World { office: signed_in("admin"), clients }
+    for batch in batches {
+      for _ in 0..=batch.copies { world.enter(none, world.rows.size, batch.details) }
+    }
+
+    for step in steps {
+      world.take_step(step)
+      world.expect_own_lists()
+    }
+
+    for row in world.rows {
+      for reader in Person.all { world.expect_report(row, reader) }
+    }
+  })
+}
