@@ -1,3 +1,4 @@
+import tasks
 import test_tabs { BrowserTab, css }
 import server/scenarios { TestClient, anonymous, kill, start, wait }
 import ../share/course { Profile, Term }
@@ -7,6 +8,7 @@ import ./fixtures { taught_by }
 import ./main { play }
 import ./people { invited }
 import ./reports
+import ./imports
 
 // Enters a course, and returns its id.
 pub fn enter(office: TestClient, entered: Course) -> Text {
@@ -59,6 +61,29 @@ test "a code can be entered once in each term" with scenarios {
     again.term = Term { season: :spring, year: 2027 }
     _ = enter(office, again)
     expect own_codes(joined("ann")) == [" bio301", "BIO 301"]
+  })
+}
+
+test "when an entry, an import and a correction race for one code, only one gets it"
+    with scenarios {
+  play(() => {
+    (office, (bo, _), (cy, _)) =
+      (signed_in("admin"), invited("bo", :analyst), invited("cy", :analyst))
+    first = taught_by("ann", "ART 310")
+    id = enter(office, first)
+    statuses = simulate(only: [], () => tasks.map_index(3, racer => {
+      reply = match racer {
+        0 => office.post_call(Server.courses.add(taught_by("ann", "BIO 301")))
+        1 => bo.post_call(Server.imports.add_all([taught_by("ann", "bio301")]))
+        else => cy.post_call(Server.courses.update(id, Edit.of(first, taught_by("ann", "Bio 301"))))
+      }
+
+      reply.status()
+    }))
+
+    expect statuses.sorted() == [200, 400, 400]
+    outcomes: List<List<Text>> = [["ART 310", "BIO 301"], ["ART 310", "bio301"], ["Bio 301"]]
+    expect statuses.find(200) is some(winner) and own_codes(joined("ann")) == outcomes[winner]
   })
 }
 

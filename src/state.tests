@@ -116,6 +116,11 @@ test "only its instructor challenges a course, in their own name" {
   expect not may_change("bo", :analyst, none, challenged())
 }
 
+test "a challenge records the description that the course really had" {
+  misquoted = challenged(open: Challenge { ..anns_challenge(), described: lecture })
+  expect not may_change("ann", :instructor, record_of("ann"), misquoted)
+}
+
 test "a challenge stands until it's withdrawn or ruled on" {
   var described_anew = challenged()
   described_anew.course.profile = lecture
@@ -136,6 +141,27 @@ test "a ruling is an analyst's own, and is carried out" {
   expect not may_change("cy", :analyst, challenged(), ruled(:rejected, seminar))
   expect not may_change("bo", :instructor, challenged(), ruled(:rejected, seminar))
   expect not may_change("bo", :analyst, record_of("ann"), ruled(:rejected, seminar))
+}
+
+test "a ruling closes the challenge as it was written, and changes nothing else" {
+  var reworded = ruled(:rejected, seminar), rescored = ruled(:rejected, seminar)
+  reworded.rulings[0].challenge.reason = "No reason."
+  rescored.course.ratings = taught_by("ann", "BIO 301", hundredths: 100).ratings
+  left_open = Record { ..ruled(:rejected, seminar), open: anns_challenge() }
+  expect not may_change("bo", :analyst, challenged(), each(reworded, rescored, left_open))
+}
+
+test "a course isn't entered with a ruling" {
+  expect not may_change("bo", :analyst, none, ruled(:rejected, seminar))
+}
+
+test "a second ruling leaves the first as it was" {
+  once = Record { ..ruled(:rejected, seminar), open: anns_challenge() }
+  var twice = ruled(:rejected, seminar)
+  twice.rulings.push(once.rulings[0])
+  expect may_change("bo", :analyst, once, twice)
+  twice.rulings[0].reason = "I never said that."
+  expect not may_change("bo", :analyst, once, twice)
 }
 
 test "nobody rules on their own challenge" {
