@@ -9,7 +9,6 @@ import ./account { joined, signed_in }
 import ./challenges { Request }
 import ./courses
 import ./fixtures { lecture, seminar, taught_by }
-import ./imports
 import ./main { play }
 import ./people { invited }
 import ./reports

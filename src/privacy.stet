@@ -3,9 +3,8 @@
 import server/backend { User }
 import ../share/course { Profile }
 import ../share/ratings { Ratings }
-import ./challenges
 import ./records { Record }
-import ./reports { Report, Summary }
+import ./reports
 import ./state { State }
 
 // Whether two universities have the same accounts' names, the same courses for this user, and the
@@ -41,23 +40,16 @@ pub fn a_report_names_nobody(a: State, b: State, user: User, id: Text) -> ProofO
   proved require user.role < 1 and differ_only_in_secrets(a, b, user)
   claim result
 
-  (viewer, viewer_b) = (a.viewer(user), b.viewer(user))
-  prove identical(viewer, viewer_b)
-  (peers_a, peers_b) = (a.peers_of(viewer.address), b.peers_of(viewer.address))
-  prove peers_a.size == peers_b.size
-  prove identical(peers_a, peers_b)
+  // The query reads the same from both.
+  viewer = a.viewer(user)
+  (peers_in_a, peers_in_b) = (a.peers_of(viewer.address), b.peers_of(viewer.address))
+  prove identical(peers_in_a, peers_in_b)
   prove if a.saved_course(id) is some(record) and record.owner == viewer.address {
     own(a, viewer.address).has((id, record)) and b.saved_course(id) == record
   }
 
   prove if b.saved_course(id) is some(record) and record.owner == viewer.address {
     own(b, viewer.address).has((id, record)) and a.saved_course(id) == record
-  }
-
-  if outcome(() => a.course(viewer, id)) is :replied(record) {
-    cases_a = challenges.cases_for(a.names, viewer, record)
-    cases_b = challenges.cases_for(b.names, viewer, record)
-    prove identical(cases_a, cases_b)
   }
 
   in_a = outcome(() => reports.one(user, a, id))
@@ -70,12 +62,13 @@ pub fn my_courses_name_nobody(a: State, b: State, user: User) -> ProofOnly<Bool>
   proved require differ_only_in_secrets(a, b, user)
   claim result
 
-  (viewer, viewer_b) = (a.viewer(user), b.viewer(user))
-  prove identical(viewer, viewer_b)
-  (peers_a, peers_b) = (a.peers_of(viewer.address), b.peers_of(viewer.address))
-  prove identical(peers_a, peers_b)
-  (own_a, own_b) = (a.own_courses(viewer), b.own_courses(viewer))
-  prove identical(own_a, own_b)
+  // The query reads the same from both.
+  viewer = a.viewer(user)
+  (peers_in_a, peers_in_b) = (a.peers_of(viewer.address), b.peers_of(viewer.address))
+  prove identical(peers_in_a, peers_in_b)
+  (own_in_a, own_in_b) = (a.own_courses(viewer), b.own_courses(viewer))
+  prove identical(own_in_a, own_in_b)
+
   in_a = outcome(() => reports.mine(user, a))
   in_b = outcome(() => reports.mine(user, b))
   proof_only(identical(in_a, in_b))

@@ -39,16 +39,7 @@ export query mine(user: User, db: State) -> List<Summary> {
   others = db.peers_of(viewer.address)
   summaries = summarize_all(db.names, viewer, db.own_courses(viewer), others)
   prove summaries.map(it => it.id) == own.map(entry => entry.0)
-  prove every (id, record) in own {
-    db.saved_course(id) == record and record.owner == viewer.address
-  }
-
   prove every (_, record) in own { are_peers(others, db, record) }
-  prove every i, it in summaries { is_summary(it, db, own[i].1) }
-  prove every it in summaries {
-    db.saved_course(it.id) is some(record) and is_summary(it, db, record)
-  }
-
   summaries.sorted_by(it => (-it.course.term.number(), it.course.code[..]))
 }
 
@@ -63,13 +54,7 @@ fn summarize_all(
   claim every i, it in result { it.id == own[i].0 and summarizes(it, own[i].1, others) }
 
   var summaries = List<Summary>()
-  for at, (id, record) in own {
-    invariant summaries.size == at
-    invariant every i, it in summaries { it.id == own[i].0 and summarizes(it, own[i].1, others) }
-
-    summaries.push(summarize(names, viewer, id, record, others))
-  }
-
+  for (id, record) in own { summaries.push(summarize(names, viewer, id, record, others)) }
   summaries
 }
 

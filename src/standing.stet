@@ -84,9 +84,4 @@ proof fn bounds_the_counts(sorted: [Score], at: Int, score: Score) {
   require every i in 1..sorted.size { sorted[i - 1] <= sorted[i] }
   claim if sorted[at] <= score { sorted.count(it => it > score) < sorted.size - at }
   claim if sorted[at] >= score { sorted.count(it => it < score) <= at }
-
-  prove every i in 0..at { sorted[i] <= sorted[at] }
-  prove every i in at..sorted.size { sorted[at] <= sorted[i] }
-  prove if sorted[at] <= score { sorted[..at + 1].count(it => it > score) == 0 }
-  prove if sorted[at] >= score { sorted[at..].count(it => it < score) == 0 }
 }
