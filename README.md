@@ -16,25 +16,38 @@ It's written in Stet. Its tests and `stet run --watch` need Node 22.15 or later.
 An admin makes people analysts under People. Admins can demote or disable each other.
 
 ## What's proved, and what's tested
-`stet prove` shows that no mutation can break these, and the server checks them on every change too:
-- Only the office enters, changes or deletes a course, or rules on a challenge. Nobody does so for a course that's under their own address.
+`stet prove` shows the following for any saved data. It takes Stet's word for its store, its sign-in and its Unicode tables, and says nothing of a call that panics. Here, "their own" means entered under the address that's saved for their account.
+
+**Reports.** These are proved of what the two report queries return:
+- A report opens for its instructor and the office, and for nobody else. My courses lists each of a person's own courses once.
+- A course is compared with the narrowest group that has five of other instructors' courses, and with all of that group. None of its instructor's own is in it, and required courses are never mixed with electives. If the widest has fewer than five, there's no standing.
+- The report has the right breadth, and the right count for each group that was tried.
+- Each question is compared with the same question. An average is rounded to the nearest hundredth, each course is counted once as lower, tied or higher, the median is the group's, and "most" means three quarters. The others' averages are sent in rising order.
+- An instructor gets the same report, list or refusal whatever the ids, codes, titles, terms, instructors, challenges and rulings of other people's courses are. This covers only those two queries. It doesn't cover timing, the names on accounts, or what someone could guess from the averages.
+
+**Changes.** No mutation can break these, and the server checks them on every change too:
+- Only the office enters, changes or deletes a course, or rules on a challenge. Nobody does so for their own.
 - Only a course's instructor challenges it. The challenge, the description and the instructor's address then stay as they are until it's withdrawn or ruled on.
 - Upholding gives the course just the description that was asked for, and rejecting leaves it alone. A ruling is in its analyst's name, and is never changed while its course exists.
+- A course belongs to the address that's on it, apart from capitals and the spaces around it.
+- No two courses have the same term and code. Spaces and invisible characters never make a new code. Which other codes are the same is only tested.
 
-It also proves these steps of a report, each on its own:
-- A course opens for its instructor and the office, and for nobody else.
-- The courses to compare with are all of other instructors', and none of this one's.
-- The group is the narrowest that has five, and there's none if the widest has fewer. It never mixes required courses with electives.
-- An average is rounded to the nearest hundredth, and each of the group's courses is counted once, as lower, tied or higher.
+A new release also checks the last two on the rows that it finds. The six edits in src/changes.stet that touch a course are proved to accept every request that those rules allow, to save what was asked, and to leave other courses alone. The exceptions are that a challenge has to change something, and that a withdrawal or a ruling has to name the open challenge.
 
-The rest is only tested, by `stet test --scripts`:
-- That no reply tells an instructor the names behind other results, or the results of a group that's too small. Those tests change the secret, and compare what the instructor is sent.
-- That a report passes the right values between those steps, and that accounts and courses are matched by address.
-- The median, "higher than most", the office's counts, imports, repeated courses, mail, and everything on the page.
+**Checked on every change, and not proved:**
+- The address that's saved for an account is the one that it signs in with, and an account with none changes no course.
+- Only the office sets someone else's name.
+
+**Only tested,** by `stet test --scripts`:
+- That the mutations pass the right values to those edits, and refuse a screen that's out of date. One test plays drawn steps on the server and on a plain list, and compares the two.
+- That no other call tells an instructor the names behind other results, and that nothing tells them the results of a group that's too small. Those tests change the secret, and compare what the instructor is sent. They don't reach the call that sets a password from a link. Ids begin with a counter, so they do show how busy the site has been.
+- Which challenges a report shows, the order of My courses, and that only the office can call its lists.
+- The office's counts, imports, mail, accounts, and everything on the page, including the words that say level or size was dropped.
 - People acting at once, lost replies, crashes, and 20,000 courses in the built server, which needs Python 3.
 
 ## Reading the code
 - src/comparison.stet and src/standing.stet are the comparison, and src/reports.stet makes a report from them.
+- src/brief.stet is the rule that reports are proved to follow, and src/privacy.stet proves that they name nobody. Neither of them runs.
 - src/state.stet has the tables. They're private to it and its parts: access.stet, changes.stet and rules.stet. They aren't `Private` rows, since any code can read such a row's owner, which here is the secret.
 - The page starts in site/src/app.stet, and share/ has what both sides use.
 
@@ -49,3 +62,5 @@ For a hosting service, run `stet release --verify --target x86_64-linux-gnu` and
 - DATA is the folder that it saves in, which has to be on a disk that lasts. After the first start, set DATA_THERE=1, so that it won't start empty if that disk is missing. Back it up with `out/backup --from FOLDER --to NEW_FOLDER`, and never with cp.
 - ADMIN_EMAIL and ADMIN_PASSWORD add an admin. Use an address that's yours, since its mail can reset the password. If no admin can sign in, a new address adds another.
 - SMTP is the mail relay's HOST:PORT, and SMTP_LOGIN is user:password@HOST if it needs a login. MAIL_FROM is the sender's address, and SITE_URL is where a mail's links lead.
+
+Earlier builds let a code be entered twice in a term if one had a no-break space, a tab or an invisible character. This one won't start on data that has such a pair. It changes nothing and logs their ids, so delete or correct one of them in the earlier build, and start it again.
