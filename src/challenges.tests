@@ -218,6 +218,26 @@ test "an instructor challenges a description, and sees the ruling arrive" with t
   })
 }
 
+test "a correction that's made while a challenge is being written shows in its form"
+    with test_tabs {
+  play(() => {
+    (office, first) = (signed_in("admin"), taught_by("ann", "BIO 301"))
+    id = enter(office, first)
+    tab = joined("ann").open_tab("/reports/{id}")
+    tab.click("Challenge this description")
+    tab.type("Size", "large")
+    tab.type("Why is it wrong?", "It had 140 students.")
+    corrected = taught_by("ann", "BIO 301", profile: Profile { ..seminar, level: :graduate })
+    _ = office.send(Server.courses.update(id, Edit.of(first, corrected)))
+    wait(15s)
+    tab.click("Send challenge")
+    expect tab.has_text(css("dialog"), "changed since you opened it")
+    expect tab.value("Level") == "graduate"
+    tab.click("Send challenge")
+    expect tab.texts(css(".request")) == ["Small → Large"]
+  })
+}
+
 test "an instructor withdraws a second challenge, which leaves the first one's ruling"
     with test_tabs {
   play(() => {
