@@ -40,6 +40,7 @@ Courses and challenges:
 - Averages are rounded to two places, with halves going up, and are compared as they're shown. The median is rounded in the same way.
 - A course is "higher than most" if it's above at least three quarters of its group, and "lower than most" if it's below that many. Otherwise it's "in the middle".
 - A challenge has to change something, and both it and its ruling need a reason. An instructor isn't shown what standing a challenge would bring, so that nobody can shop for a kinder group.
+- If the office corrects a description while a challenge to it is being written, the form takes the correction in the parts that the instructor hasn't changed, and they have to press Send again.
 - An instructor is mailed when their challenge is ruled on. The mail has the verdict and a link, and not the reason.
 - A withdrawn challenge leaves no record. After a ruling, the instructor may challenge again, and the office may correct the course as usual.
 - If a course moves to another instructor, only the office still sees its earlier challenges. Deleting a course deletes its rulings.

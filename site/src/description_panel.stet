@@ -3,6 +3,7 @@ import calls
 import editing { Draft }
 import icons { Icon }
 import widgets/dialog
+import ../../share/challenge { Reason }
 import ../../share/course { Profile }
 import ../../src/challenges { Request }
 import ../../src/reports { Report }
@@ -35,24 +36,24 @@ pub view DescriptionPanel(report: Report) {
 
 view ChallengeDialog(id: Text, described: Profile, on.close) {
   live decision = calls.deciding_on(described)
-  var draft = Draft<Request>.blank().preset((edit new) => new.proposed.set(described))
+
+  // This follows the office's corrections, so a part that's left alone never asks for a change.
+  var draft = Draft.of(described)
+
+  fn send(proposed: Profile, reason: Reason) {
+    await Server.challenges.raise(id, @decision.seen, Request { proposed, reason })
+    await on.close()
+  }
 
   <dialog.Dialog aria-label="New challenge" on.close={on.close()}>
-    <form
-      edits={edit @draft}
-      key={id}
-      on.submit={
-        await Server.challenges.raise(id, @decision.seen, form)
-        on.close()
-      }
-    >
+    <form edits={edit @draft} key={id} on.submit={await send(form)}>
       <hgroup>
         <h2>"How should it be described?"</h2>
         <p>"An analyst will rule on this. Until then, the description stays as it is."</p>
       </hgroup>
-      <ProfileFields draft={edit @draft.proposed}/>
+      <ProfileFields draft={edit @draft}/>
       <div>
-        <label>"Why is it wrong?" <textarea value={edit @draft.reason} required></textarea></label>
+        <label>"Why is it wrong?" <textarea name="reason" required></textarea></label>
       </div>
       <footer>
         <button type="button" on.click={on.close()}>"Cancel"</button>
