@@ -52,7 +52,7 @@ test "a code can be entered once in each term" with scenarios {
   play(() => {
     office = signed_in("admin")
     _ = enter(office, taught_by("ann", "BIO 301"))
-    for code in [" bio301", "BIO\u{a0}301"] {
+    for code in [" bio301", "BIO\u{a0}301", "BIO 301\u{fffc}", "BIO\u{1f}301"] {
       expect office.send(Server.courses.add(taught_by("ann", code))) fails e
         and e.message.contains("has already been entered for Fall 2026.")
     }
