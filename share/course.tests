@@ -1,3 +1,4 @@
+import server/account
 import ./ratings { Tally }
 
 // What a reader would tell apart in a code. There are few, so that two codes often agree.
@@ -55,6 +56,22 @@ test "a code is the same however it's spaced or capitalized" (typed: TypedCode) 
 
 test "two codes are only the same if they have the same signs" (a: TypedCode, b: TypedCode) {
   expect (key_of(spell(a)) == key_of(spell(b))) == (a.map(it => it.sign) == b.map(it => it.sign))
+}
+
+// The accounts library has its own test of what can be seen, which shares nothing with code_key. It
+// passes the ordinary space and U+FFFC, which a browser leaves blank.
+test "of all the characters, just those that can be seen make a new code" {
+  set_time_limit(2m)
+  plain = code_key("A1")
+  var misjudged = List<Text>()
+  for number in 0..=0x10ffff {
+    added = Char.of(u32(number)) else continue
+    code: Text = "A{added}1"
+    is_seen = account.is_visible_name(code) and added is not ' ' | '\u{fffc}'
+    if (code_key(code) != plain) != is_seen { misjudged.push(number.hex(4)) }
+  }
+
+  expect misjudged.join(" ") == ""
 }
 
 test "a pasted space doesn't make a new code" {
