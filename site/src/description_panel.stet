@@ -38,6 +38,7 @@ view ChallengeDialog(id: Text, described: Profile, on.close) {
   live decision = calls.deciding_on(described)
 
   // This follows the office's corrections, so a part that's left alone never asks for a change.
+  // allow(unchecked-edit): a challenge overwrites nothing, and `decision` stops a stale one.
   var draft = Draft.of(described)
 
   fn send(proposed: Profile, reason: Reason) {
