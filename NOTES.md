@@ -35,7 +35,7 @@ Courses and challenges:
 
 ## Other rules that a user would notice
 - Anyone can join, once they've shown that the address is theirs. A course can be entered before its instructor has joined. Capitals in an address make no difference.
-- Two course codes are the same if they differ only in capitals, in spaces of any kind, in invisible characters, or in how an accent was typed. Anything else counts, so BIO-101 isn't BIO 101.
+- Two course codes are the same if they differ only in capitals, in spaces of any kind, in invisible or control characters, or in how an accent was typed. Anything else counts, so BIO-101 isn't BIO 101.
 - Every question needs at least one answer, so that a group is the same for all four.
 - Averages are rounded to two places, with halves going up, and are compared as they're shown. The median is rounded in the same way.
 - A course is "higher than most" if it's above at least three quarters of its group, and "lower than most" if it's below that many. Otherwise it's "in the middle".

@@ -30,7 +30,7 @@ An admin makes people analysts under People. Admins can demote or disable each o
 - Only a course's instructor challenges it. The challenge, the description and the instructor's address then stay as they are until it's withdrawn or ruled on.
 - Upholding gives the course just the description that was asked for, and rejecting leaves it alone. A ruling is in its analyst's name, and is never changed while its course exists.
 - A course belongs to the address that's on it, apart from capitals and the spaces around it.
-- No two courses have the same term and code. Spaces and invisible characters never make a new code. Which other codes are the same is only tested.
+- No two courses have the same term and code. Spaces, and the characters that Unicode lists as invisible, never make a new code. Which other codes are the same is only tested, as for control characters, capitals and accents.
 
 A new release also checks the last two on the rows that it finds. The six edits in src/changes.stet that touch a course are proved to accept every request that those rules allow, to save what was asked, and to leave other courses alone. The exceptions are that a challenge has to change something, and that a withdrawal or a ruling has to name the open challenge.
 
@@ -63,4 +63,4 @@ For a hosting service, run `stet release --verify --target x86_64-linux-gnu` and
 - ADMIN_EMAIL and ADMIN_PASSWORD add an admin. Use an address that's yours, since its mail can reset the password. If no admin can sign in, a new address adds another.
 - SMTP is the mail relay's HOST:PORT, and SMTP_LOGIN is user:password@HOST if it needs a login. MAIL_FROM is the sender's address, and SITE_URL is where a mail's links lead.
 
-Earlier builds let a code be entered twice in a term if one had a no-break space, a tab or an invisible character. This one won't start on data that has such a pair. It changes nothing and logs their ids, so delete or correct one of them in the earlier build, and start it again.
+Earlier builds let a code be entered twice in a term if one had a no-break space, a tab, or an invisible or control character. This one won't start on data that has such a pair. It changes nothing and logs their ids, so delete or correct one of them in the earlier build, and start it again.

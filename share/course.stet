@@ -91,8 +91,16 @@ pub fn Course.class_key(self) -> (Int, Text) { (@term.number(), code_key(@code))
 // Spaces are left out, since people write both "BIO 101" and "bio101". So is whatever can't be
 // seen, which comes along when a code is pasted.
 fn code_key(code: Str) -> Text {
-  visible = code.char_list().filter(c => not c.is_space() and not unicode.is_default_ignorable(c))
+  visible = code.char_list().filter(c => not is_gap(c))
   unicode.name_key(Text.from_chars(visible))
+}
+
+// Unicode's own list of what's invisible leaves out the control characters, the Braille blank, and
+// the marks that stand for a note or a picture.
+fn is_gap(c: Char) -> Bool {
+  c.is_space()
+    or unicode.is_default_ignorable(c)
+    or c is '\u{0}'..='\u{1f}' | '\u{7f}'..='\u{9f}' | '\u{2800}' | '\u{fff9}'..='\u{fffc}'
 }
 
 // Nothing but its term and its code says which class a course is, and no two terms are confused.
@@ -101,7 +109,8 @@ pub proof fn class_is_term_and_code(a: Course, b: Course) {
     == (a.term == b.term and code_key(a.code) == code_key(b.code))
 }
 
-// A space or an invisible character, wherever it's put, doesn't make a new code.
+// A space, or a character that Unicode lists as invisible, doesn't make a new code wherever it's
+// put.
 pub proof fn gaps_are_ignored(plain: Str, spaced: Str, front: [Char], gap: Char, back: [Char]) {
   require gap.is_space() or unicode.is_default_ignorable(gap)
   require plain.char_list() == front + back and spaced.char_list() == front + [gap] + back
