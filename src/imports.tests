@@ -63,6 +63,18 @@ test "each row that's left out is explained, and the rest are imported" {
   })
 }
 
+test "a repeated course is left out even if its other row can't be read" {
+  play(() => {
+    tab = signed_in("admin").open_tab("/courses/import")
+    choose_rows(tab, [row_for("ann", "BIO 301"), row_for("bo", "BIO 301").replace("small", "tiny")])
+    expect tab.is_visible("0 ready, 0 already entered, and 2 with a problem.")
+    expect tab.texts(css("td:nth-child(5)")) == [
+      "Another row has this code and term. Give each section its own code.",
+      "The size column has “tiny”, and needs small, medium or large.",
+    ]
+  })
+}
+
 test "nothing is imported if someone else has just entered one of the courses" {
   play(() => {
     (office, ann) = (signed_in("admin"), joined("ann"))
