@@ -75,6 +75,31 @@ test "a repeated course is left out even if its other row can't be read" {
   })
 }
 
+// Each of Ann's courses has a second row, under Bo, with one cell left empty. That row only names
+// the same class if it still has the code and the term.
+test "a course is imported just if no other row has its code and term, whatever else is wrong" {
+  play(() => {
+    (tab, ann) = (signed_in("admin").open_tab("/courses/import"), joined("ann"))
+    (twin_term, is_same_term) =
+      each(("Fall 2026", true), ("autumn 2026", true), ("Fall 2025", false))
+    var rows = List<Text>(), expected = List<Text>()
+    for column in 0..28 {
+      code: Text = "BIO {100 + column}"
+      twin = row_for("bo", "bio{100 + column}").replace("Fall 2026", twin_term)
+      var cells = twin.split(',').list().map(it => Text(it))
+      cells[column] = ""
+      rows.extend([row_for("ann", code), cells.join(",")])
+      if not is_same_term or column is 0 | 2 { expected.push(code) }
+    }
+
+    choose_rows(tab, if each(true, false) { rows } else { rows.reversed() })
+    expect tab.texts(css(".summary"))
+      == ["{expected.size} ready, 0 already entered, and {56 - expected.size} with a problem."]
+    tab.click("Import {expected.size} courses")
+    expect own_codes(ann) == expected and own_codes(joined("bo")).is_empty()
+  })
+}
+
 test "nothing is imported if someone else has just entered one of the courses" {
   play(() => {
     (office, ann) = (signed_in("admin"), joined("ann"))
