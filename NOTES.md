@@ -45,4 +45,4 @@ Courses and challenges:
 - A withdrawn challenge leaves no record. After a ruling, the instructor may challenge again, and the office may correct the course as usual.
 - If a course moves to another instructor, only the office still sees its earlier challenges. Deleting a course deletes its rulings.
 - A question with fewer than ten answers gets a word of caution, but is compared as usual.
-- An import takes up to 5,000 courses, and only adds. It leaves out and explains any row that's unreadable, repeated in the file, already entered, or taught by whoever is importing.
+- An import takes up to 5,000 courses, and only adds. It leaves out and explains any row that's unreadable, repeated in the file, already entered, or taught by whoever is importing. A row is repeated if any other has its code and term, even one that's otherwise unreadable. A file that isn't valid CSV, as when a row has too many cells or too few, is refused whole, with the line's number.

@@ -85,8 +85,12 @@ pub proof fn keys_tell_addresses_apart(a: Str, b: Str) {
   claim (address_key(a) == address_key(b)) == a.trim().bytes.equals_no_case_ascii(b.trim())
 }
 
+// All that says which class a course is.
+pub data Class { code: Code, term: Term }
+
 // Two courses with the same key are one class that has been entered twice.
-pub fn Course.class_key(self) -> (Int, Text) { (@term.number(), code_key(@code)) }
+pub fn Class.key(self) -> (Int, Text) { (@term.number(), code_key(@code)) }
+pub fn Course.class_key(self) -> (Int, Text) { Class { code: @code, term: @term }.key() }
 
 // Spaces are left out, since people write both "BIO 101" and "bio101". So is whatever can't be
 // seen, which comes along when a code is pasted.

@@ -1,8 +1,8 @@
 // Reads courses from a spreadsheet that has been saved as CSV, with one course in each row.
 import csv
 import ../../share/course {
-  Address, Code, Compulsion, Course, Instructor, Level, PersonName, Profile, Season, SizeBand, Term,
-  Title, Year,
+  Address, Class, Code, Compulsion, Course, Instructor, Level, PersonName, Profile, Season,
+  SizeBand, Term, Title, Year,
 }
 import ../../share/ratings { Count, Question, Ratings, Tally }
 
@@ -15,6 +15,11 @@ pub type Reading = course(Course) | unreadable(Text)
 
 // `number` is the row's number in a spreadsheet, where the headings are row 1.
 pub data SheetRow { number: Int, code: Text, title: Text, term: Text, reading: Reading }
+
+// Which class the row is about, if its code and its term can be read, whatever else can't.
+pub fn SheetRow.class(self) -> Class? {
+  Class { code: try Code.of(@code), term: try read_term(@term) }
+}
 
 pub fn headings() -> List<Text> {
   var names: List<Text> = [

@@ -1,6 +1,6 @@
 // What an import will do with each row of a file.
 import fields
-import ../../share/course { Course }
+import ../../share/course { Class, Course }
 import ../../src/imports { Outcome }
 import ./course_sheet { SheetRow }
 
@@ -19,6 +19,10 @@ pub data Plan { rows: List<PlanRow> = [], ready: List<Course> = [] }
 
 pub fn readable_courses(sheet: [SheetRow]) -> List<Course> {
   sheet.filter_map(row => if row.reading is :course(found) { some(found) } else { none })
+}
+
+pub fn unreadable_classes(sheet: [SheetRow]) -> List<Class> {
+  sheet.filter_map(row => if row.reading is :unreadable(_) { row.class() } else { none })
 }
 
 // `outcomes` is the server's answer for the sheet's readable courses.

@@ -28,7 +28,8 @@ view ImportScreen() at "/courses/import" in Shell {
 
   fn make_plan() {
     rows = copy @sheet
-    @plan = Plan(rows, await Server.imports.preview(import_plan.readable_courses(rows)))
+    (found, unreadable) = (import_plan.readable_courses(rows), import_plan.unreadable_classes(rows))
+    @plan = Plan(rows, await Server.imports.preview(found, unreadable: unreadable))
   }
 
   fn carry_out(shown: Plan) {
