@@ -23,7 +23,7 @@ An admin makes people analysts under People. Admins can demote or disable each o
 - A course is compared with the narrowest group that has five of other instructors' courses, and with all of that group. None of its instructor's own is in it, and required courses are never mixed with electives. If the widest has fewer than five, there's no standing.
 - The report has the right breadth, and the right count for each group that was tried.
 - Each question is compared with the same question. An average is rounded to the nearest hundredth, each course is counted once as lower, tied or higher, the median is the group's, and "most" means three quarters. The others' averages are sent in rising order.
-- An instructor gets the same report, list or refusal whatever the ids, codes, titles, terms, instructors, challenges and rulings of other people's courses are. This covers only those two queries. It doesn't cover timing, the names on accounts, or what someone could guess from the averages.
+- An instructor gets the same report, list or refusal whatever the codes, titles, terms, instructors, challenges and rulings of other people's courses are. This covers only those two queries. It doesn't cover the order in which the courses were entered, timing, the names on accounts, or what someone could work out from the averages.
 
 **Changes.** No mutation can break these, and the server checks them on every change too:
 - Only the office enters, changes or deletes a course, or rules on a challenge. Nobody does so for their own.
@@ -40,7 +40,7 @@ A new release also checks the last two on the rows that it finds. The six edits 
 
 **Only tested,** by `stet test --scripts`:
 - That the mutations pass the right values to those edits, and refuse a screen that's out of date. One test plays drawn steps on the server and on a plain list, and compares the two.
-- That no other call tells an instructor the names behind other results, and that nothing tells them the results of a group that's too small. Those tests change the secret, and compare what the instructor is sent. They don't reach the call that sets a password from a link. Ids begin with a counter, so they do show how busy the site has been.
+- That the order of entry doesn't show in a report, that no other call tells an instructor the names behind other results, and that nothing tells them the results of a group that's too small. Those tests change the secret, and compare what the instructor is sent. They don't reach the call that sets a password from a link. Ids begin with a counter, so they do show how busy the site has been.
 - Which challenges a report shows, the order of My courses, and that only the office can call its lists.
 - The office's counts, imports, mail, accounts, and everything on the page, including the words that say level or size was dropped.
 - People acting at once, lost replies, crashes, and 20,000 courses in the built server, which needs Python 3.

@@ -1,10 +1,10 @@
-import calls { Seen }
+import calls { ExportCall, Seen }
 import server/access_test { Customer }
 import server/scenarios { TestClient, anonymous }
 import server/two_worlds
 import ../share/course { Term }
 import ./account { joined, signed_in }
-import ./fixtures { lecture, seminar, taught_by }
+import ./fixtures { lecture, seminar, tally_of, taught_by }
 import ./imports
 import ./main { play }
 import ./people { invited }
@@ -27,7 +27,7 @@ test "each route keeps users apart" with scenarios {
 }
 
 // The test above lets a `:shared` route send anything. This one plays a scene twice, changing only
-// a secret, and fails if any route then sends an outsider something different. The next three do
+// a secret, and fails if any route then sends an outsider something different. The next four do
 // the same for other secrets.
 test "only the office can tell what someone's email address is" with scenarios {
   set_time_limit(5m)
@@ -96,6 +96,33 @@ test "an instructor can't tell the season or the challenges of a course in a wid
       == [some(:exact), some(:any_level), some(:any_level_or_size)]
     try_challenge_calls(ann, id)
   })
+}
+
+// A file is often in the order of its codes, so the order of the results could name them.
+// privacy.stet doesn't cover that, since its two universities entered theirs in the same order.
+test "an instructor can't tell which of a group's courses got which results" with scenarios {
+  set_time_limit(5m)
+  two_worlds.run(play, worlds => {
+    (office, ann) = (signed_in("admin"), joined("ann"))
+    id = enter(office, taught_by("ann", "BIO 301"))
+    _ = worlds.secretly_either(
+      owner: office,
+      outsiders: [ann],
+      () => office.post_call(importing([310, 350, 380, 420, 450], [310, 350, 380, 420, 450])),
+      () => office.post_call(importing([420, 450, 310, 380, 350], [350, 380, 450, 310, 420])),
+    )
+    expect ann.send(Server.reports.one(id)).breadth == :exact
+    try_challenge_calls(ann, id)
+  })
+}
+
+// Imports ART 0, ART 1 and so on, with these scores overall, and these for the other questions.
+fn importing(overall: [Int], others: [Int]) -> ExportCall<()> {
+  Server.imports.add_all(List.filled_by(overall.size, i => {
+    var entered = taught_by("art{i}", "ART {i}", hundredths: others[i])
+    entered.ratings.overall = tally_of(overall[i])
+    entered
+  }))
 }
 
 test "an instructor can't tell the results of a group that's too small" with scenarios {

@@ -8,8 +8,8 @@ import ./reports
 import ./state { State }
 
 // Whether two universities have the same accounts' names, the same courses for this user, and the
-// same descriptions and ratings for everyone else's. The ids, codes, titles, terms, instructors,
-// challenges and rulings of those may all differ.
+// same descriptions and ratings for everyone else's, entered in the same order. The ids, codes,
+// titles, terms, instructors, challenges and rulings of those may all differ.
 spec fn differ_only_in_secrets(a: State, b: State, user: User) -> Bool {
   address = a.saved_address(user.id)
   b.saved_address(user.id) == address
