@@ -1,9 +1,9 @@
 import calls { ExportCall, Seen }
 import server/access_test { Customer }
-import server/scenarios { TestClient, anonymous }
+import server/scenarios { TestClient, anonymous, checkpoint }
 import server/two_worlds
 import ../share/course { Term }
-import ./account { joined, signed_in }
+import ./account { joined, mailed_code, signed_in }
 import ./fixtures { lecture, seminar, tally_of, taught_by }
 import ./imports
 import ./main { play }
@@ -11,6 +11,7 @@ import ./people { invited }
 import ./challenges { Request, raised, raising, ruling }
 import ./courses { enter, enter_others }
 import ./reports
+import ./reset
 
 // This fails if a user can see or change what's another's, or use what's only for staff. It finds
 // each export by itself. If the app is meant to share
@@ -39,7 +40,7 @@ test "only the office can tell what someone's email address is" with scenarios {
       () => admin.post_call(Server.people.invite("Ann", "ann@example.com", :instructor)),
       () => admin.post_call(Server.people.invite("Ann", "amy@example.com", :instructor)),
     )
-    try_challenge_calls(bo, enter(admin, taught_by("bo", "BIO 301")))
+    try_remaining_calls(bo, enter(admin, taught_by("bo", "BIO 301")))
   })
 }
 
@@ -59,7 +60,7 @@ test "an instructor can't tell the name, term or instructor of a course in their
       () => office.post_call(Server.courses.add(renamed)),
     )
     expect ann.send(Server.reports.one(id)).breadth == :exact
-    try_challenge_calls(ann, id)
+    try_remaining_calls(ann, id)
   })
 }
 
@@ -94,7 +95,7 @@ test "an instructor can't tell the season or the challenges of a course in a wid
     )
     expect ann.send(Server.reports.mine()).map(it => it.breadth)
       == [some(:exact), some(:any_level), some(:any_level_or_size)]
-    try_challenge_calls(ann, id)
+    try_remaining_calls(ann, id)
   })
 }
 
@@ -112,7 +113,7 @@ test "an instructor can't tell which of a group's courses got which results" wit
       () => office.post_call(importing([420, 450, 310, 380, 350], [350, 380, 450, 310, 420])),
     )
     expect ann.send(Server.reports.one(id)).breadth == :exact
-    try_challenge_calls(ann, id)
+    try_remaining_calls(ann, id)
   })
 }
 
@@ -138,17 +139,26 @@ test "an instructor can't tell the results of a group that's too small" with sce
       () => office.post_call(Server.courses.add(taught_by("bo", "LAW 450", hundredths: 490))),
     )
     expect ann.send(Server.reports.one(id)).breadth is none
-    try_challenge_calls(ann, id)
+    try_remaining_calls(ann, id)
   })
 }
 
-// Those tests can't make up these calls by themselves, since two ids have to agree.
-fn try_challenge_calls(instructor: TestClient, id: Str) {
+// Those tests can't make up these calls by themselves, since two ids have to agree, or a code has
+// to come from a mail.
+fn try_remaining_calls(instructor: TestClient, id: Str) {
   challenge_id = raised(instructor, id)
   for outsider in [anonymous(), instructor] {
     _ = outsider.post_call(ruling(id, challenge_id, :upheld))
     _ = outsider.post_call(Server.challenges.withdraw(id, challenge_id))
   }
+
+  // This is on a spare account, since a new password would sign the instructor out.
+  _ = joined("spare")
+  since = checkpoint()
+  anonymous().send(Server.reset.send_link("spare@example.com"))
+  setting = Server.reset.set_password(mailed_code("spare", since), "another-password")
+  expect instructor.post_call(setting).status() == 200
+  expect anonymous().post_call(setting).status() == 400
 }
 
 // List what a lower role may use after `except`, so that a route that's added later is refused too.
