@@ -1,11 +1,14 @@
 # Notes
 
 ## Open questions
+The first three each allow a harm, so the owner should answer them before a release.
+- **May instructors see other courses' results one by one?** The brief hides only the names, so they see each average as an unnamed dot. That can give one course away. If one of Ann's courses has five exact matches, and another is widened to those five and one more, the extra dot is that course's average, and her report says what kind of course it is. So is a dot that appears after a single course is entered, and all five dots may be one colleague's. Showing only a rank or a band would tell much less, and a group could need several instructors as well as five courses.
+- **May an analyst also teach?** Yes. They then see every name, as the rest of the office does, and another analyst has to enter their courses and rule on them. But they can still move their own standing, by entering, changing or deleting the courses in their group. An admin can also invite a second address of their own as an analyst, and change their own ratings from that. The alternative is that nobody in the office has courses here.
+- **Can a course have two instructors, or an instructor two addresses?** No. A course has one instructor, who is known by their email address. So if one of their courses is entered under another address, or under a co-teacher's, it's in their own comparison and counts toward their five. The alternative is a list of instructors on a course, and of addresses on an account.
 - **Does "the instructor's own" mean the one course, or all that they teach?** All of them, in every term. That can widen a comparison that would otherwise have had five matches.
 - **Are courses compared within a term?** The brief has no terms, so a term is only a label, and every course that has been entered can be a match.
-- **May instructors see other courses' results one by one?** The brief hides only the names, so they see each average as an unnamed dot. Someone who has two overlapping groups and knows the timetable might still guess whose a dot is. Showing only a rank would make that harder.
-- **Can a course have two instructors?** No. It has one, who is known by their email address, so someone who is entered under two addresses counts as two people.
-- **May an analyst also teach?** Yes. They then see every name, as the rest of the office does, but another analyst has to enter their courses and rule on them.
+- **Does a ruling bind the office afterward?** No. Any analyst can put the old description back, with no reason or mail, and the report still says "Upheld". They can also delete the course along with its rulings. The alternative is that only another ruling changes what was upheld.
+- **What should disabling someone end?** Only their sessions and their sign-in. They're still mailed a ruling on their open challenge, and an invitation that they sent still works for its week, even one that makes an admin. The alternative is to stop both.
 - **What are the rating totals?** For each of four fixed questions, how many students answered 1, 2, 3, 4 and 5.
 
 ## Rules that must always hold

@@ -40,7 +40,7 @@ A new release also checks the last two on the rows that it finds. The six edits 
 
 **Only tested,** by `stet test --scripts`:
 - That the mutations pass the right values to those edits, and refuse a screen that's out of date. One test plays drawn steps on the server and on a plain list, and compares the two.
-- That the order of entry doesn't show in a report, that no other call tells an instructor the names behind other results, and that nothing tells them the results of a group that's too small. Those tests change the secret, and compare what the instructor is sent. Ids begin with a counter, so they do show how busy the site has been.
+- That the order of entry doesn't show in a report, that no other call tells an instructor the names behind other results, and that no results are sent when even the widest group is too small. Those tests change the secret, and compare what the instructor is sent. Ids begin with a counter, so they do show how busy the site has been. An instructor with two overlapping groups can also work out the results of the courses that are in just one, even a single course (NOTES.md).
 - Which challenges a report shows, the order of My courses, and that only the office can call its lists.
 - The office's counts, imports, mail, accounts, and everything on the page, including the words that say level or size was dropped.
 - People acting at once, lost replies, crashes, and 20,000 courses in the built server, which needs Python 3.
