@@ -1,5 +1,6 @@
+import calls { Edit }
 import test_tabs { BrowserTab, css }
-import server/scenarios { anonymous, wait }
+import server/scenarios { TestClient, anonymous, wait }
 import ../share/course { Term }
 import ../share/ratings { Tally }
 import ./account { joined, signed_in }
@@ -188,5 +189,55 @@ test "My courses lists an instructor's own by term, and follows the office's wor
       == ["No standing", "Higher than most", "Exact match", "In the middle", "Level dropped"]
     tab.click("Topics in BIO 301")
     expect tab.texts(css("#overall .score")) == ["4.60"]
+  })
+}
+
+// ## What a report gives away
+
+const graduate_seminar = Profile { ..seminar, level: :graduate }
+
+// Ann's first course is compared with five of Bo's, and her second with those five and Cy's one.
+// Returns the ids of her two, and then of Bo's highest and of Cy's.
+fn enter_overlapping_groups(office: TestClient) -> List<Text> {
+  for i, score in [380, 400, 410, 420] {
+    _ = enter(office, taught_by("bo", "ART {i}", hundredths: score))
+  }
+
+  [
+    enter(office, taught_by("ann", "BIO 301", hundredths: 420)),
+    enter(office, taught_by("ann", "BIO 501", hundredths: 430, profile: graduate_seminar)),
+    enter(office, taught_by("bo", "ART 4", hundredths: 460)),
+    enter(office, taught_by("cy", "LAW 501", hundredths: 170, profile: graduate_seminar)),
+  ]
+}
+
+fn rescore(office: TestClient, id: Str, hundredths: Int) {
+  saved = office.send(Server.courses.to_edit(id))
+  rescored = Course { ..saved, ratings: taught_by("bo", "X", hundredths: hundredths).ratings }
+  _ = office.send(Server.courses.update(id, Edit.of(saved, rescored)))
+}
+
+// All that an instructor is sent for My courses and these reports, and what's drawn from it.
+fn sent_and_drawn(instructor: TestClient, ids: [Text]) -> List<Text> {
+  var seen: List<Text> = [instructor.post_call(Server.reports.mine()).body]
+  for id in ids { seen.push(instructor.post_call(Server.reports.one(id)).body) }
+  for address in [Text("/")] + ids.map(id => Text("/reports/{id}")) {
+    tab = instructor.open_tab(address)
+    seen.push(tab.screen())
+    seen.append(tab.texts(css(".tick")))
+    tab.close()
+  }
+
+  seen
+}
+
+test "a colleague's average can't be read from the difference between two groups" with test_tabs {
+  play(() => {
+    (office, ann) = (signed_in("admin"), joined("ann"))
+    ids = enter_overlapping_groups(office)
+    before = sent_and_drawn(ann, ids[..2])
+    rescore(office, ids[2], 490)
+    rescore(office, ids[3], 290)
+    expect sent_and_drawn(ann, ids[..2]) == before
   })
 }
