@@ -28,7 +28,7 @@ test "each route keeps users apart" with scenarios {
 }
 
 // The test above lets a `:shared` route send anything. This one plays a scene twice, changing only
-// a secret, and fails if any route then sends an outsider something different. The next four do
+// a secret, and fails if any route then sends an outsider something different. The next five do
 // the same for other secrets.
 test "only the office can tell what someone's email address is" with scenarios {
   set_time_limit(5m)
@@ -100,7 +100,6 @@ test "an instructor can't tell the season or the challenges of a course in a wid
 }
 
 // A file is often in the order of its codes, so the order of the results could name them.
-// privacy.stet doesn't cover that, since its two universities entered theirs in the same order.
 test "an instructor can't tell which of a group's courses got which results" with scenarios {
   set_time_limit(5m)
   two_worlds.run(play, worlds => {
@@ -124,6 +123,22 @@ fn importing(overall: [Int], others: [Int]) -> ExportCall<()> {
     entered.ratings.overall = tally_of(overall[i])
     entered
   }))
+}
+
+test "an instructor can't tell the results that are outside a group's middle range" with scenarios {
+  set_time_limit(5m)
+  two_worlds.run(play, worlds => {
+    (office, ann) = (signed_in("admin"), joined("ann"))
+    id = enter(office, taught_by("ann", "BIO 301"))
+    _ = worlds.secretly_either(
+      owner: office,
+      outsiders: [ann],
+      () => office.post_call(importing([170, 350, 380, 420, 450], [310, 350, 380, 420, 500])),
+      () => office.post_call(importing([290, 350, 380, 420, 490], [100, 350, 380, 420, 420])),
+    )
+    expect ann.send(Server.reports.one(id)).breadth == :exact
+    try_remaining_calls(ann, id)
+  })
 }
 
 test "an instructor can't tell the results of a group that's too small" with scenarios {

@@ -41,9 +41,13 @@ pub spec fn score(ratings: Ratings, question: Question) -> Score {
   }
 }
 
+pub spec fn scores(db: State, own: Record, breadth: Breadth, question: Question) -> List<Score> {
+  group(db, own, breadth).map(entry => score(entry.1.course.ratings, question))
+}
+
 // Whether this is where the course stands on a question, among all of that group and no others.
 pub spec fn is_standing(found: Standing?, db: State, own: Record, question: Question) -> Bool {
   chosen = breadth(db, own) else return found is none
-  scores = group(db, own, chosen).map(entry => score(entry.1.course.ratings, question))
-  found is some(shown) and shown.places(score(own.course.ratings, question), scores)
+  found is some(shown)
+    and shown.places(score(own.course.ratings, question), scores(db, own, chosen, question))
 }

@@ -44,7 +44,7 @@ export query mine(user: User, db: State) -> List<Summary> {
 }
 
 // This isn't given the State, which is how privacy.stet knows that it reads no other course.
-fn summarize_all(
+pub fn summarize_all(
   names: Names,
   viewer: Viewer,
   own: [(Text, Record)],
@@ -52,6 +52,9 @@ fn summarize_all(
 ) -> List<Summary> {
   claim result.size == own.size
   claim every i, it in result { it.id == own[i].0 and summarizes(it, own[i].1, others) }
+  claim every i, it in result {
+    it.latest_case == challenges.cases_for(names, viewer, own[i].1).first()
+  }
 
   var summaries = List<Summary>()
   for (id, record) in own { summaries.push(summarize(names, viewer, id, record, others)) }

@@ -40,6 +40,12 @@ pub spec fn is_median(value: Score, sorted: [Score]) -> Bool {
   half > 0 and 0 <= 2 * value - (sorted[half - 1] + sorted[half]) <= 1
 }
 
+// The score that would be at this index if they were sorted. It's the lowest that has more than
+// `at` of them at or below it.
+pub spec fn in_order(scores: [Score], at: Int) -> Int {
+  range_list(100, 501).first_where(score => scores.count(it => it <= score) > at) else 0
+}
+
 pub fn among(score: Score, others: [Score]) -> Standing {
   require not others.is_empty()
   claim result.places(score, others)

@@ -7,7 +7,7 @@ spec fn as_peer(entry: (Text, Record)) -> Peer {
 }
 
 // Whether `others` is every course that another instructor teaches.
-spec fn are_peers(others: [Peer], db: State, own: Record) -> Bool {
+pub spec fn are_peers(others: [Peer], db: State, own: Record) -> Bool {
   others == db.saved_courses().filter(entry => entry.1.owner != own.owner).map(as_peer)
 }
 
