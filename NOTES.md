@@ -1,8 +1,7 @@
 # Notes
 
 ## Open questions
-The first three each allow a harm, so the owner should answer them before a release.
-- **May instructors see other courses' results one by one?** The brief hides only the names, so they see each average as an unnamed dot. That can give one course away. If one of Ann's courses has five exact matches, and another is widened to those five and one more, the extra dot is that course's average, and her report says what kind of course it is. So is a dot that appears after a single course is entered, and all five dots may be one colleague's. Showing only a rank or a band would tell much less, and a group could need several instructors as well as five courses.
+The first two each allow a harm, so the owner should answer them before a release.
 - **May an analyst also teach?** Yes. They then see every name, as the rest of the office does, and another analyst has to enter their courses and rule on them. But they can still move their own standing, by entering, changing or deleting the courses in their group. An admin can also invite a second address of their own as an analyst, and change their own ratings from that. The alternative is that nobody in the office has courses here.
 - **Can a course have two instructors, or an instructor two addresses?** No. A course has one instructor, who is known by their email address. So if one of their courses is entered under another address, or under a co-teacher's, it's in their own comparison and counts toward their five. The alternative is a list of instructors on a course, and of addresses on an account.
 - **Does "the instructor's own" mean the one course, or all that they teach?** All of them, in every term. That can widen a comparison that would otherwise have had five matches.
@@ -25,23 +24,25 @@ Comparisons:
 4. None of an instructor's own courses is in their comparison, or counts toward the five.
 5. If even the widest group is too small, there's no standing, and no other course's results are shown.
 6. A report says when level or size was dropped.
+7. Of other courses' results, an instructor is sent only counts, badges, the median and the middle range.
 
 Courses and challenges:
 
-7. Only the research office enters, changes or deletes a course, or rules on a challenge.
-8. Nobody does any of that to a course that they teach, even if they're an analyst.
-9. No course is entered twice for one term.
-10. Only a course's instructor can challenge it, and it has one open challenge at most.
-11. A challenge stays as it was written until its instructor withdraws it or an analyst rules on it. Until then, the course keeps its description and its instructor, and can't be deleted.
-12. Upholding a challenge gives the course just the description that was asked for. Rejecting one leaves the course as it was.
-13. A ruling carries its analyst's name, and is never changed.
+8. Only the research office enters, changes or deletes a course, or rules on a challenge.
+9. Nobody does any of that to a course that they teach, even if they're an analyst.
+10. No course is entered twice for one term.
+11. Only a course's instructor can challenge it, and it has one open challenge at most.
+12. A challenge stays as it was written until its instructor withdraws it or an analyst rules on it. Until then, the course keeps its description and its instructor, and can't be deleted.
+13. Upholding a challenge gives the course just the description that was asked for. Rejecting one leaves the course as it was.
+14. A ruling carries its analyst's name, and is never changed.
 
 ## Other rules that a user would notice
 - Anyone can join, once they've shown that the address is theirs. A course can be entered before its instructor has joined. Capitals in an address make no difference.
 - Two course codes are the same if they differ only in capitals, in spaces of any kind, in invisible or control characters, or in how an accent was typed. Anything else counts, so BIO-101 isn't BIO 101.
 - Every question needs at least one answer, so that a group is the same for all four.
 - Averages are rounded to two places, with halves going up, and are compared as they're shown. The median is rounded in the same way.
-- A course is "higher than most" if it's above at least three quarters of its group, and "lower than most" if it's below that many. Otherwise it's "in the middle".
+- A group's middle range is what's left of its sorted averages without a quarter of them, rounded down, at each end. Reports and My courses show that in place of the single averages, to the office too.
+- A course is "higher than most" if it's above that range, which is to be above at least three quarters of its group, and "lower than most" if it's below the range. Otherwise it's "in the middle".
 - A challenge has to change something, and both it and its ruling need a reason. An instructor isn't shown what standing a challenge would bring, so that nobody can shop for a kinder group.
 - If the office corrects a description while a challenge to it is being written, the form takes the correction in the parts that the instructor hasn't changed, and they have to press Send again.
 - An instructor is mailed when their challenge is ruled on. The mail has the verdict and a link, and not the reason.

@@ -2,7 +2,7 @@
 
 Course evaluation reports that compare each class with classes of the same size, level and compulsion, and widen the comparison only when they must.
 
-The research office enters rating totals, by hand or from a CSV file. Instructors see where their own courses stand among unnamed others, and how that group was chosen. They can challenge a wrong description, and an analyst rules on it. NOTES.md has the rules and the open questions.
+The research office enters rating totals, by hand or from a CSV file. Instructors see where their own courses stand against the median and the middle range of a group of others, and how that group was chosen. They can challenge a wrong description, and an analyst rules on it. NOTES.md has the rules and the open questions.
 
 ## Starting it
 It's written in Stet. Its tests and `stet run --watch` need Node 22.15 or later.
@@ -22,8 +22,11 @@ An admin makes people analysts under People. Admins can demote or disable each o
 - A report opens for its instructor and the office, and for nobody else. My courses lists each of a person's own courses once.
 - A course is compared with the narrowest group that has five of other instructors' courses, and with all of that group. None of its instructor's own is in it, and required courses are never mixed with electives. If the widest has fewer than five, there's no standing.
 - The report has the right breadth, and the right count for each group that was tried.
-- Each question is compared with the same question. An average is rounded to the nearest hundredth, each course is counted once as lower, tied or higher, the median is the group's, and "most" means three quarters. The others' averages are sent in rising order.
-- An instructor gets the same report, list or refusal whatever the codes, titles, terms, instructors, challenges and rulings of other people's courses are. This covers only those two queries. It doesn't cover the order in which the courses were entered, timing, the names on accounts, or what someone could work out from the averages.
+- Each question is compared with the same question. An average is rounded to the nearest hundredth, each course is counted once as lower, tied or higher, and the size, the median and the middle range are the group's. "Most" means three quarters, so it's said just when a course is outside that range.
+- An instructor gets the same report, list or refusal whatever the codes, titles, terms, instructors, challenges and rulings of other people's courses are.
+- They also get the same whatever those courses' results are, and whatever order they were entered in, so long as the counts, the medians and the middle ranges are the same.
+
+Those last two don't cover other calls, timing, the names on accounts, or what someone could work out from the figures that they're sent. **A middling average can still be worked out from overlapping groups,** since the median and the range's ends come from real averages.
 
 **Changes.** No mutation can break these, and the server checks them on every change too:
 - Only the office enters, changes or deletes a course, or rules on a challenge. Nobody does so for their own.
@@ -40,14 +43,14 @@ A new release also checks the last two on the rows that it finds. The six edits 
 
 **Only tested,** by `stet test --scripts`:
 - That the mutations pass the right values to those edits, and refuse a screen that's out of date. One test plays drawn steps on the server and on a plain list, and compares the two.
-- That the order of entry doesn't show in a report, that no other call tells an instructor the names behind other results, and that no results are sent when even the widest group is too small. Those tests change the secret, and compare what the instructor is sent. Ids begin with a counter, so they do show how busy the site has been. An instructor with two overlapping groups can also work out the results of the courses that are in just one, even a single course (NOTES.md).
+- That no other call tells an instructor the names behind other results, their order of entry, the results outside a middle range, or those of a group that's too small. Those tests change the secret, and compare what the instructor is sent. Ids begin with a counter, so they do show how busy the site has been.
 - Which challenges a report shows, the order of My courses, and that only the office can call its lists.
 - The office's counts, imports, mail, accounts, and everything on the page, including the words that say level or size was dropped.
 - People acting at once, lost replies, crashes, and 20,000 courses in the built server, which needs Python 3.
 
 ## Reading the code
 - src/comparison.stet and src/standing.stet are the comparison, and src/reports.stet makes a report from them.
-- src/brief.stet is the rule that reports are proved to follow, and src/privacy.stet proves that they name nobody. Neither of them runs.
+- src/brief.stet is the rule that reports are proved to follow, and src/privacy.stet proves what they keep back. Neither of them runs.
 - src/state.stet has the tables. They're private to it and its parts: access.stet, changes.stet and rules.stet. They aren't `Private` rows, since any code can read such a row's owner, which here is the secret.
 - The page starts in site/src/app.stet, and share/ has what both sides use.
 

@@ -12,6 +12,7 @@ import ./fixtures { lecture, seminar, taught_by }
 import ./main { play }
 import ./people { invited }
 import ./reports
+import ./standing { MiddleRange, Standing }
 
 // Bo is an analyst who also teaches. The admin teaches nothing.
 type Person = ann | bo | cy
@@ -172,6 +173,27 @@ fn World.comparison(self, own: Row) -> (Breadth, List<Int>)? {
   (breadth, group.map(it => Int(it.score)).sorted())
 }
 
+// A course is beyond most of its group just when it's outside the middle range.
+fn standing_in(sorted: [Int], score: Int) -> Standing {
+  middle = sorted[sorted.size / 4..sorted.size - sorted.size / 4]
+  (low, high) = (middle[0], middle[middle.size - 1])
+  Standing {
+    group_size: sorted.size,
+    range: MiddleRange { low, high },
+    median: (middle[(middle.size - 1) / 2] + middle[middle.size / 2]).ceil_div(2),
+    lower: sorted.count(it => it < score),
+    same: sorted.count(it => it == score),
+    higher: sorted.count(it => it > score),
+    band: if score < low {
+      :lower_than_most
+    } else if score > high {
+      :higher_than_most
+    } else {
+      :middle
+    },
+  }
+}
+
 fn World.expect_own_lists(self) {
   for person in Person.all {
     listed = @client(person).send(Server.reports.mine())
@@ -190,8 +212,8 @@ fn World.expect_report(self, row: Row, reader: Person) {
 
   report = @client(reader).send(asking)
   expect report.course == row.course() and report.breadth == @comparison(row)?.0
-  expect report.results[0].standing.map(it => it.others.map(score => Int(score)))
-    == @comparison(row)?.1
+  expect report.results[0].standing
+    == @comparison(row).map(((_, scores)) => standing_in(scores, row.details.score))
 
   rulings = row.rulings.filter(((challenger, _)) => reader == :bo or challenger == reader)
   var verdicts = rulings.map(((_, verdict)) => some(verdict))

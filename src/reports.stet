@@ -195,5 +195,5 @@ spec fn breadths_tried(chosen: Breadth?) -> List<Breadth> {
 }
 
 spec fn hides_in_a_crowd(shown: QuestionResult) -> Bool {
-  if shown.standing is some(found) { found.others.size >= 5 }
+  if shown.standing is some(found) { found.group_size >= 5 }
 }

@@ -7,6 +7,7 @@ import ./account { joined, signed_in }
 import ./courses { enter, enter_others }
 import ./fixtures { seminar, tally_of, taught_by }
 import ./main { play }
+import ./standing { MiddleRange }
 
 with scenarios
 
@@ -23,8 +24,15 @@ test "none of an instructor's courses counts toward their five, whoever opens th
     expect report.attempts.map(it => it.matches) == [4, 4, 4]
 
     enter_others(office, "LAW", seminar, [390])
-    expect reader.send(Server.reports.one(id)).results[0].standing is some(found)
-      and found.others == [310, 350, 390, 420, 450]
+    expect reader.send(Server.reports.one(id)).results[0].standing == Standing {
+      group_size: 5,
+      range: MiddleRange { low: 350, high: 420 },
+      median: 390,
+      lower: 3,
+      same: 0,
+      higher: 2,
+      band: :middle,
+    }
   })
 }
 
@@ -135,25 +143,26 @@ test "a report shows how the course's own students answered each question" with 
   })
 }
 
-test "the plot puts each mark at its score, on an axis that takes in the lowest" with test_tabs {
+test "the plot puts each mark at its score, on an axis that takes in the range" with test_tabs {
   play(() => {
-    tab = open_report([200, 275, 350, 425, 500, 350])
+    tab = open_report([100, 275, 350, 425, 500, 350])
     expect tab.texts(css("#overall .tick")) == ["2.0", "2.5", "3.0", "3.5", "4.0", "4.5", "5.0"]
-    dots = [0, 25, 50, 75, 100].map(x => tab.count(css("#overall circle[cx='{x}%']")))
-    expect dots == [1, 1, 2, 1, 1] and tab.count(css("#overall circle")) == 6
+    expect tab.attribute(css("#overall .range"), "x") == "25%"
+    expect tab.attribute(css("#overall .range"), "width") == "50%"
     expect tab.attribute(css("#overall .median"), "x1") == "50%"
     expect tab.attribute(css("#overall .own"), "x1") is some(x) and x.starts_with("66.66")
     expect tab.texts(css("#overall .legend li"))
-      == ["This course", "Other courses, 2.00 to 5.00", "Their median, 3.50"]
+      == ["This course", "Others' middle range, 2.75 to 4.25", "Their median, 3.50"]
   })
 }
 
-test "a crowded group is drawn as bars" with test_tabs {
+test "a range with no width still shows beside the course's own mark" with test_tabs {
   play(() => {
-    tab = open_report([350, 350, 351, 352, 353, 354, 450, 455, 459])
-    expect tab.count(css("#overall circle")) == 0 and tab.count(css("#overall rect")) == 2
-    expect tab.attribute(css("#overall rect[x='25%']"), "height") == "48"
-    expect tab.attribute(css("#overall rect[x='75%']"), "height") == "24"
+    tab = open_report([400, 400, 400, 400, 400])
+    expect tab.texts(css("#overall .range-key")) == ["Others' middle range, 4.00 to 4.00"]
+    (range, own) =
+      (tab.bounding_box(css("#overall .range-center")), tab.bounding_box(css("#overall .own")))
+    expect range.x == own.x - 5.0 and range.width == 10.0
   })
 }
 
@@ -229,6 +238,34 @@ fn sent_and_drawn(instructor: TestClient, ids: [Text]) -> List<Text> {
   }
 
   seen
+}
+
+test "overlapping groups are each shown as a range, to the office too" with test_tabs {
+  play(() => {
+    (office, ann) = (signed_in("admin"), joined("ann"))
+    ids = enter_overlapping_groups(office)
+    expect ann.open_tab("/").texts(css(".range-key, .median-key")) == [
+      "Others' middle range, 4.00 to 4.20", "Their median, 4.10",
+      "Others' middle range, 3.80 to 4.20", "Their median, 4.05",
+    ]
+
+    tab = (if each(true, false) { ann } else { office }).open_tab("/reports/{ids[0]}")
+    figures = css("#overall :is(.standing span, .range-key, .median-key)")
+    expect tab.texts(figures) == [
+      "In the middle",
+      "Of 5 other courses, 3 scored lower, 1 tied and 1 scored higher.",
+      "Others' middle range, 4.00 to 4.20",
+      "Their median, 4.10",
+    ]
+    tab.visit("/reports/{ids[1]}")
+    expect tab.has_text(css(".group-notice"), "Level was dropped")
+    expect tab.texts(figures) == [
+      "Higher than most",
+      "Of 6 other courses, 5 scored lower and 1 scored higher.",
+      "Others' middle range, 3.80 to 4.20",
+      "Their median, 4.05",
+    ]
+  })
 }
 
 test "a colleague's average can't be read from the difference between two groups" with test_tabs {

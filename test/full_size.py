@@ -1,8 +1,10 @@
 #!/usr/bin/env python3
 """Sends the built server four of the largest imports, and checks a report among those 20,000 courses."""
 import json
+import math
 import os
 import random
+import statistics
 import subprocess
 import tempfile
 import time
@@ -58,6 +60,21 @@ def score(tally):
     return int(Fraction(100 * points, sum(tally.values())) + Fraction(1, 2))
 
 
+def standing(own, others):
+    quarter = len(others) // 4
+    middle = sorted(others)[quarter:-quarter]
+    low, high = middle[0], middle[-1]
+    return {
+        "group_size": len(others),
+        "range": {"low": low, "high": high},
+        "median": math.ceil(statistics.median(others)),
+        "lower": sum(it < own for it in others),
+        "same": others.count(own),
+        "higher": sum(it > own for it in others),
+        "band": "lower_than_most" if own < low else "higher_than_most" if own > high else "middle",
+    }
+
+
 def check():
     random.seed(1)
     courses = [made_up_course(number) for number in range(4 * FILE_SIZE)]
@@ -74,8 +91,8 @@ def check():
     own = courses[0]
     group = [it for it in courses if it["profile"] == own["profile"] and it["instructor"] != own["instructor"]]
     results = call("reports/one", id=page["rows"][0]["id"])["results"]
-    expected = [sorted(score(it["ratings"][name]) for it in group) for name in QUESTIONS]
-    assert [it["standing"]["others"] for it in results] == expected
+    expected = [standing(score(own["ratings"][name]), [score(it["ratings"][name]) for it in group]) for name in QUESTIONS]
+    assert [it["standing"] for it in results] == expected
 
 
 settings = {**os.environ, "ADMIN_EMAIL": LOGIN["email"], "ADMIN_PASSWORD": LOGIN["password"]}

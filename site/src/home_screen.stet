@@ -59,7 +59,7 @@ view CourseTile(summary: Summary, axis_start: Int) {
       <ScorePlot score={summary.overall.score} found={found} start={axis_start}/>
       <PlotLegend found={found}/>
       <p class="group">
-        "Among {found.others.size.with_commas()} {group_name(@course.profile, breadth)}."
+        "Among {found.group_size.with_commas()} {group_name(@course.profile, breadth)}."
       </p>
     } else {
       <p class="group">"There are too few similar courses to compare with."</p>

@@ -20,7 +20,7 @@ pub fn standing_sentence(found: Standing) -> Text {
     .map(((count, side)) => Text("{count.with_commas()} {side}"))
   last = parts.pop() else panic("a group is never empty")
   rest: Text = if parts.is_empty() { "all" } else { "{parts.join(", ")} and" }
-  "Of {found.others.size.with_commas()} other courses, {rest} {last}."
+  "Of {found.group_size.with_commas()} other courses, {rest} {last}."
 }
 
 pub view BandBadge(band: Band) {
