@@ -6,15 +6,26 @@ import ./people
 import ./reset
 import ./roles { Role }
 
+// Invites someone, and returns the code in their link.
+pub fn invitation(sender: TestClient, name: Str, role: Role) -> Text {
+  since = checkpoint()
+  sender.send(Server.people.invite(name, "{name}@example.com", role))
+  mailed_code(name, since)
+}
+
+// Whether an invitation's link still works.
+pub fn accepts(code: Str) -> Bool {
+  anonymous().post_call(Server.reset.set_password(code, "a-password")).status() == 200
+}
+
 // Returns someone whom the admin has invited, and their account's id.
 pub fn invited(name: Str, role: Role = :instructor) -> (TestClient, Text) {
-  (admin, since) = (signed_in("admin"), checkpoint())
-  admin.send(Server.people.invite(name, "{name}@example.com", role))
-  anonymous().send(Server.reset.set_password(mailed_code(name, since), "a-password"))
+  admin = signed_in("admin")
+  expect accepts(invitation(admin, name, role))
   (signed_in(name), id_of(admin, name))
 }
 
-fn id_of(staff: TestClient, name: Str) -> Text {
+pub fn id_of(staff: TestClient, name: Str) -> Text {
   everyone = staff.send(Server.people.list())
   copy (everyone.first_where(it => it.email == "{name}@example.com") else panic("not listed")).id
 }
@@ -73,5 +84,37 @@ test "withdrawing an invitation frees its address" with scenarios, test_tabs {
     office.click("Change Ann@example.com")
     office.click("Withdraw invitation")
     expect not joined("ann").send(Server.account.is_staff())
+  })
+}
+
+test "removing an admin withdraws the invitations to the office, for good"
+    with scenarios, test_tabs {
+  play(() => {
+    (admin, (eve, _)) = (signed_in("admin"), invited("eve", :admin))
+    (xi, yo) = (invitation(eve, "xi", :admin), invitation(eve, "yo", :instructor))
+    zed = invitation(admin, "zed", :analyst)
+    (removal, undoing) = each(("Disable", "Enable"), ("Make an analyst", "Make an admin"))
+    tab = admin.open_tab("/people")
+    tab.click("Change eve@example.com")
+    tab.click(removal)
+    expect not accepts(xi) and not accepts(zed)
+    expect tab.is_visible(
+      "These invitations to the office were withdrawn: xi (xi@example.com), zed (zed@example.com)."
+    )
+
+    tab.click("Change eve@example.com")
+    tab.click(undoing)
+    expect not accepts(xi) and not accepts(zed) and accepts(yo)
+  })
+}
+
+test "disabling an analyst withdraws nothing" with scenarios, test_tabs {
+  play(() => {
+    (admin, _) = (signed_in("admin"), invited("eve", :analyst))
+    zed = invitation(admin, "zed", :analyst)
+    tab = admin.open_tab("/people")
+    tab.click("Change eve@example.com")
+    tab.click("Disable")
+    expect tab.is_visible("Disabled") and not tab.screen().contains("withdrawn") and accepts(zed)
   })
 }
