@@ -1,0 +1,137 @@
+// Plays drawn changes to accounts on the real server and on a plain list, and tries every link that
+// was mailed.
+import tasks
+import server/scenarios { TestClient }
+import ./account { signed_in }
+import ./main { play }
+import ./people { accepts, id_of, invitation, invited }
+import ./roles { Role }
+
+with scenarios
+
+// Each of these is invited at the start. Eve is an admin who has joined.
+type Person = eve | xi | yo | zed
+
+type Action = invite(Role) | accept | set_role(Role) | disable | enable
+data Step { person: Person, action: Action }
+type Steps = List<Step> where it.size <= 10
+
+// A link is dead once its invitation has been accepted, sent again, disabled or withdrawn.
+data Account {
+  role: Role,
+  link: Text,
+  is_link_live: Bool = true,
+  has_joined: Bool = false,
+  is_disabled: Bool = false,
+}
+
+data World {
+  admin: TestClient,
+  accounts: Map<Person, Account> = Map(),
+  dead_links: List<Text> = [],
+}
+
+fn World.invite(edit self, person: Person, role: Role) {
+  if @accounts.get(person) is some(known) {
+    if known.has_joined or known.is_disabled { return }
+    @dead_links.push(known.link)
+  }
+
+  eve_may_send = @accounts.get(:eve) is some(eve)
+    and eve.has_joined
+    and eve.role is :admin
+    and not eve.is_disabled
+  sender = if eve_may_send and person != :zed { signed_in("eve") } else { copy @admin }
+  @accounts[person] = Account { role, link: invitation(sender, person.name, role) }
+}
+
+fn World.take_step(edit self, step: Step) {
+  Step { person, action } = step
+  if action is :invite(role) { return @invite(person, role) }
+  was = copy (@accounts.get(person) else return)
+  var now = copy was
+  id = id_of(@admin, person.name)
+  match action {
+    :invite(_) => never
+    :accept => {
+      expect accepts(was.link) == was.is_link_live
+      if was.is_link_live {
+        now = Account { ..was, has_joined: true, is_link_live: false }
+      }
+    }
+    :set_role(role) => {
+      expect @admin.post_call(Server.people.set_role(id, role)).status() == 200
+      now.role = role
+    }
+    :disable | :enable => {
+      now.is_disabled = action is :disable
+      expect @admin.post_call(Server.people.set_disabled(id, now.is_disabled)).status() == 200
+      if now.is_disabled { now.is_link_live = false }
+    }
+  }
+
+  @accounts[person] = now
+  if was.has_joined
+      and was.role is :admin
+      and (now.role != was.role or (now.is_disabled and not was.is_disabled)) {
+    @withdraw_from_office()
+  }
+}
+
+fn World.withdraw_from_office(edit self) {
+  for person, it in copy @accounts {
+    if it.has_joined or it.role is :instructor { continue }
+    @dead_links.push(it.link)
+    _ = @accounts.swap_remove(person)
+  }
+}
+
+fn World.expect_list(self) {
+  listed = @admin.send(Server.people.list()).filter(it => it.email != "admin@example.com")
+  expect listed.map(it => (it.name, it.role.rank(), not it.is_invited, it.is_disabled)).sorted()
+    == @accounts
+      .map((person, it) => (Text(person.name), it.role.rank(), it.has_joined, it.is_disabled))
+      .sorted()
+}
+
+test "only the removal of an admin withdraws invitations, and it takes all those to the office" (
+  roles: (Role, Role, Role),
+  steps: Steps,
+  last_role: Role?,
+) {
+  set_time_limit(5m)
+  play(() => {
+    var world = World { admin: signed_in("admin") }
+    world.invite(:eve, :admin)
+    world.take_step(Step { person: :eve, action: :accept })
+    for (person, role) in [(Person.xi, roles.0), (Person.yo, roles.1), (Person.zed, roles.2)] {
+      world.invite(person, role)
+    }
+
+    // Drawn steps often leave Eve alone, so the last one is always about her.
+    last = Step { person: :eve, action: last_role.map(role => Action.set_role(role)) else :disable }
+    for step in steps + [last] {
+      world.take_step(step)
+      world.expect_list()
+    }
+
+    for link in world.dead_links { expect not accepts(link) }
+    for _, it in world.accounts { expect accepts(it.link) == it.is_link_live }
+  })
+}
+
+test "an invitation that's sent as its admin is being removed doesn't outlive them" {
+  play(() => {
+    (admin, (eve, eve_id)) = (signed_in("admin"), invited("eve", :admin))
+    removal =
+      each(Server.people.set_disabled(eve_id, true), Server.people.set_role(eve_id, :analyst))
+    calls = [
+      eve.new_call(Server.people.invite("xi", "xi@example.com", :admin)),
+      admin.new_call(removal),
+      eve.new_call(Server.people.invite("zed", "zed@example.com", :analyst)),
+    ]
+    statuses = simulate(only: [], () => tasks.map_index(3, i => calls[i].send().status()))
+    expect statuses[1] == 200
+    expect admin.send(Server.people.list()).map(it => it.name) == ["Admin", "eve"]
+  })
+}
