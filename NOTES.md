@@ -7,7 +7,7 @@ The first two each allow a harm, so the owner should answer them before a releas
 - **Does "the instructor's own" mean the one course, or all that they teach?** All of them, in every term. That can widen a comparison that would otherwise have had five matches.
 - **Are courses compared within a term?** The brief has no terms, so a term is only a label, and every course that has been entered can be a match.
 - **Does a ruling bind the office afterward?** No. Any analyst can put the old description back, with no reason or mail, and the report still says "Upheld". They can also delete the course along with its rulings. The alternative is that only another ruling changes what was upheld.
-- **What should disabling someone end?** Only their sessions and their sign-in. They're still mailed a ruling on their open challenge, and an invitation that they sent still works for its week, even one that makes an admin. The alternative is to stop both.
+- **Is a disabled person still mailed a ruling on their open challenge?** Yes.
 - **What are the rating totals?** For each of four fixed questions, how many students answered 1, 2, 3, 4 and 5.
 
 ## Rules that must always hold
@@ -16,6 +16,7 @@ Who may do what:
 - An instructor sees the courses that were entered under their email address, and may challenge how those are described.
 - An analyst, who works in the research office, sees every course. They enter, correct and delete courses, rule on challenges, and invite and disable instructors.
 - An admin is an analyst who also gives out roles.
+- No invitation to the office outlives an admin's removal.
 
 Comparisons:
 1. An instructor never sees the code, title, term or instructor of anyone else's course.
@@ -38,6 +39,7 @@ Courses and challenges:
 
 ## Other rules that a user would notice
 - Anyone can join, once they've shown that the address is theirs. A course can be entered before its instructor has joined. Capitals in an address make no difference.
+- Disabling or demoting an admin who has joined withdraws every unaccepted invitation whose role is now analyst or admin, whoever sent it, even if it's expired or disabled. The People screen says which. Enabling or promoting doesn't bring them back, and instructors' invitations stay. Disabling someone who is already disabled withdraws nothing.
 - Two course codes are the same if they differ only in capitals, in spaces of any kind, in invisible or control characters, or in how an accent was typed. Anything else counts, so BIO-101 isn't BIO 101.
 - Every question needs at least one answer, so that a group is the same for all four.
 - Averages are rounded to two places, with halves going up, and are compared as they're shown. The median is rounded in the same way.

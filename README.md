@@ -13,7 +13,7 @@ It's written in Stet. Its tests and `stet run --watch` need Node 22.15 or later.
 2. Under All courses, import samples/courses.csv, whose courses are made up.
 3. Sign out, and create an account as ada@example.com. The server prints the code that it would mail. Ada has courses that match exactly, one that loses its level, and one that loses its size too.
 
-An admin makes people analysts under People. Admins can demote or disable each other.
+An admin makes people analysts under People. Admins can demote or disable each other, which withdraws every open invitation to the office.
 
 ## What's proved, and what's tested
 `stet prove` shows the following for any saved data. It takes Stet's word for its store, its sign-in and its Unicode tables, and says nothing of a call that panics. Here, "their own" means entered under the address that's saved for their account.
@@ -45,6 +45,7 @@ A new release also checks the last two on the rows that it finds. The six edits 
 - That the mutations pass the right values to those edits, and refuse a screen that's out of date. One test plays drawn steps on the server and on a plain list, and compares the two.
 - That no other call tells an instructor the names behind other results, their order of entry, the results outside a middle range, or those of a group that's too small. Those tests change the secret, and compare what the instructor is sent. Ids begin with a counter, so they do show how busy the site has been.
 - Which challenges a report shows, the order of My courses, and that only the office can call its lists.
+- That removing an admin withdraws the invitations to the office, and no others. A test plays drawn changes to accounts, and tries every link.
 - The office's counts, imports, mail, accounts, and everything on the page, including the words that say level or size was dropped.
 - People acting at once, lost replies, crashes, and 20,000 courses in the built server, which needs Python 3.
 
@@ -67,3 +68,5 @@ For a hosting service, run `stet release --verify --target x86_64-linux-gnu` and
 - SMTP is the mail relay's HOST:PORT, and SMTP_LOGIN is user:password@HOST if it needs a login. MAIL_FROM is the sender's address, and SITE_URL is where a mail's links lead.
 
 Earlier builds let a code be entered twice in a term if one had a no-break space, a tab, or an invisible or control character. This one won't start on data that has such a pair. It changes nothing and logs their ids, so delete or correct one of them in the earlier build, and start it again.
+
+Earlier builds also left an admin's invitations open when they were disabled or demoted. Nothing records when that happened, so if one was removed in the week before this build, withdraw those under People.

@@ -10,11 +10,17 @@ import server/compression
 import server/config
 import server/earlier_pages
 import server/http
+import server/members
 import server/saved_state
 import ./people
 import ./privacy
 import ./routes
 import ./state { database }
+
+// Any other way to remove an admin would have to withdraw the office's invitations too. An
+// invitation only sets the role of someone who hasn't joined.
+claim never uses members.disable except [people.set_disabled]
+claim never uses members.set_role except [people.set_role, people.Invitation.save]
 
 fn main() {
   system.private_file_modes()  // so that this machine's other users can't read what it saves

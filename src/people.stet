@@ -82,22 +82,54 @@ export mutation withdraw(staff: Staff, edit db: State, edit tx: Tx, id: Text) {
   db.remove_person(id)
 }
 
-export mutation set_role(staff: Staff, edit _db: State, edit tx: Tx, id: Text, role: Role) {
+// This and `set_disabled` return the invitations that they withdrew.
+export mutation set_role(
+  staff: Staff,
+  edit db: State,
+  edit tx: Tx,
+  id: Text,
+  role: Role,
+) -> List<Invitee> {
   roles.check_at_least(staff.role, :admin)
+  is_removal = role is not :admin and joined_admin(tx, id) is not none
   members.set_role(edit tx, id, role.rank(), members.as_staff(staff), database)
+  if is_removal { withdraw_office_invitations(staff, edit db, edit tx) } else { [] }
 }
 
 // For someone who has left. They're signed out and can't sign in, and their rows stay.
 export mutation set_disabled(
   staff: Staff,
-  edit _db: State,
+  edit db: State,
   edit tx: Tx,
   id: Text,
   is_disabled: Bool,
-) {
-  if is_disabled {
-    members.disable(edit tx, id, members.as_staff(staff), database)
-  } else {
+) -> List<Invitee> {
+  if not is_disabled {
     members.enable(edit tx, id, members.as_staff(staff), database)
+    return []
   }
+
+  is_removal = joined_admin(tx, id) is some(admin) and not admin.disabled
+  members.disable(edit tx, id, members.as_staff(staff), database)
+  if is_removal { withdraw_office_invitations(staff, edit db, edit tx) } else { [] }
+}
+
+fn joined_admin(tx: Tx, id: Str) -> members.Member? {
+  member = try tx.members.get(id)
+  if member.role >= Role.admin.rank() and not member.invited { member } else { none }
+}
+
+pub data Invitee { name: Text, email: Text }
+
+// Any of these could be a removed admin's way back in, since they could have sent it again, or
+// raised its role, whoever first sent it.
+fn withdraw_office_invitations(staff: Staff, edit db: State, edit tx: Tx) -> List<Invitee> {
+  var withdrawn = List<Invitee>()
+  for member in tx.members.list().items {
+    if not member.invited or member.role < Role.analyst.rank() { continue }
+    withdrawn.push(Invitee { name: account.name_of(db.names, member.id), email: member.name })
+    withdraw(staff, edit db, edit tx, member.id)
+  }
+
+  withdrawn
 }

@@ -5,7 +5,7 @@ import widgets/dialog
 import widgets/menus
 import widgets/toasts
 import ../../src/account
-import ../../src/people { Person }
+import ../../src/people { Invitee, Person }
 import ../../src/roles { Role }
 import ./layout { Field, Shell }
 
@@ -69,11 +69,13 @@ view PersonMenu(person: Person, is_admin: Bool) {
   <menus.Menu class="ghost icon small" aria-label="Change {person.email}">
     view label() { <Icon name={icons.ellipsis}/> }
     for role in Role.all if is_admin and role != person.role {
-      <menus.MenuItem on.click={await Server.people.set_role(person.id, role)}>
+      <menus.MenuItem on.click={tell_withdrawn(await Server.people.set_role(person.id, role))}>
         "Make an {role.name}"
       </menus.MenuItem>
     }
-    <menus.MenuItem on.click={await Server.people.set_disabled(person.id, not person.is_disabled)}>
+    <menus.MenuItem
+      on.click={tell_withdrawn(await Server.people.set_disabled(person.id, not person.is_disabled))}
+    >
       if person.is_disabled { "Enable" } else { "Disable" }
     </menus.MenuItem>
     if person.is_invited {
@@ -82,6 +84,17 @@ view PersonMenu(person: Person, is_admin: Bool) {
       </menus.MenuItem>
     }
   </menus.Menu>
+}
+
+// This stays until it's dismissed, since some of them may have to be invited again.
+fn tell_withdrawn(invitees: [Invitee]) {
+  if invitees.is_empty() { return }
+  listed = invitees.map(it => Text("{it.name} ({it.email})")).join(", ")
+  toasts.show(
+    "These invitations to the office were withdrawn: {listed}.",
+    kind: :warning,
+    duration: 0s,
+  )
 }
 
 view InviteDialog(is_admin: Bool, on.close) {
