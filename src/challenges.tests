@@ -1,6 +1,6 @@
 import calls { Edit, ExportCall }
 import tasks
-import test_tabs { css }
+import test_tabs { BrowserTab, css }
 import server/scenarios { TestClient, checkpoint, last_as_reply, kill, start, wait }
 import ../share/course { Course }
 import ./account { joined, signed_in }
@@ -311,5 +311,70 @@ test "an instructor withdraws a second challenge, which leaves the first one's r
     tab.click("Withdraw challenge")
     expect tab.texts(css(".case .badge")) == ["Rejected"]
       and tab.is_visible("Challenge this description")
+  })
+}
+
+// ## Corrections after a ruling
+
+// Has the instructor ask for this description, and the office rule on that.
+fn challenge_to(
+  instructor: TestClient,
+  office: TestClient,
+  id: Str,
+  proposed: Profile,
+  verdict: Verdict,
+) {
+  described = Seen.of(instructor.send(Server.reports.one(id)).course.profile)
+  instructor.send(Server.challenges.raise(id, described, Request {
+    proposed,
+    reason: "Look again.",
+  }))
+
+  office.send(ruling(id, instructor.send(Server.reports.one(id)).cases[0].id, verdict))
+}
+
+fn describe_as(office: TestClient, id: Str, profile: Profile, instructor: Str = "ann") {
+  corrected = taught_by(instructor, "BIO 301", profile: profile)
+  _ = office.send(
+    Server.courses.update(id, Edit.of(office.send(Server.courses.to_edit(id)), corrected))
+  )
+}
+
+// What each of a report's cards says has changed, oldest first, and the badge on My courses.
+fn notes_and_badge(tab: BrowserTab, id: Str) -> (List<Text>, Text) {
+  tab.visit("/reports/{id}")
+  notes = List.filled_by(tab.count(css(".case")), i => {
+    tab.texts(css(".case:nth-last-child({i + 1}) .since-changed")).join("")
+  })
+
+  tab.visit("/")
+  (notes, tab.texts(css(".tile .badge.primary")).join(""))
+}
+
+test "a report says so while the office has undone an upheld challenge" with test_tabs {
+  play(() => {
+    (office, ann) = (signed_in("admin"), joined("ann"))
+    (id, tab) = (enter(office, taught_by("ann", "BIO 301")), ann.open_tab("/"))
+    challenge_to(ann, office, id, lecture, :upheld)
+    describe_as(office, id, Profile { ..lecture, level: :graduate })
+    expect notes_and_badge(tab, id) == ([""], "Challenge upheld")
+    describe_as(office, id, Profile { ..seminar, level: :graduate })
+    expect notes_and_badge(tab, id)
+      == (["Since changed by the office: Large → Small"], "Challenge upheld, since changed")
+    describe_as(office, id, Profile { ..lecture, level: :graduate })
+    expect notes_and_badge(tab, id) == ([""], "Challenge upheld")
+  })
+}
+
+test "a later upheld challenge takes over from an earlier one" with test_tabs {
+  play(() => {
+    (office, ann) = (signed_in("admin"), joined("ann"))
+    (id, tab) = (enter(office, taught_by("ann", "BIO 301")), ann.open_tab("/"))
+    challenge_to(ann, office, id, lecture, :upheld)
+    challenge_to(ann, office, id, Profile { ..seminar, size: :medium }, :upheld)
+    expect notes_and_badge(tab, id) == (["", ""], "Challenge upheld")
+    describe_as(office, id, seminar)
+    expect notes_and_badge(tab, id)
+      == (["", "Since changed by the office: Medium → Small"], "Challenge upheld, since changed")
   })
 }
