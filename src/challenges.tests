@@ -378,3 +378,64 @@ test "a later upheld challenge takes over from an earlier one" with test_tabs {
       == (["", "Since changed by the office: Medium → Small"], "Challenge upheld, since changed")
   })
 }
+
+type Teacher = ann | bo
+type Event = upheld(Profile) | rejected(Profile) | corrected(Profile) | moved_to(Teacher)
+type History = List<Event> where 3 <= it.size <= 8
+
+// `holds` has the parts that this challenge changed, until another is upheld that changes them.
+data Card { teacher: Teacher, asked: Profile, verdict: Verdict, holds: List<Part> = [] }
+
+fn Card.note(self, profile: Profile) -> Text {
+  var now = @asked
+  for held in @holds { now = with_part(now, held, profile) }
+  if now == @asked { "" } else { "Since changed by the office: {@asked.changes_to(now)}" }
+}
+
+test "each card owns up to just what the office has changed since, after any history" (
+  history: History,
+) with test_tabs {
+  set_time_limit(5m)
+  play(() => {
+    (office, clients) = (signed_in("admin"), [joined("ann"), joined("bo")])
+    id = enter(office, taught_by("ann", "BIO 301"))
+    tabs = clients.map(it => it.open_tab("/"))
+    var teacher = Teacher.ann, profile = seminar, cards = List<Card>()
+    for event in history {
+      match event {
+        :upheld(asked) | :rejected(asked) => if asked != profile {
+          var card = Card {
+            teacher,
+            asked,
+            verdict: if event is :upheld(_) { :upheld } else { :rejected },
+          }
+
+          challenge_to(clients[Int(teacher)], office, id, asked, card.verdict)
+          if card.verdict is :upheld {
+            card.holds = Part.all.filter(it => with_part(profile, it, asked) != profile)
+            for edit earlier in cards { earlier.holds.retain(it => not card.holds.has(it)) }
+            profile = asked
+          }
+
+          cards.push(card)
+        }
+        :corrected(to) => profile = to
+        :moved_to(other) => teacher = other
+      }
+
+      if event is :corrected(_) | :moved_to(_) {
+        describe_as(office, id, profile, instructor: teacher.name)
+      }
+
+      shown = cards.filter(it => it.teacher == teacher)
+      notes = shown.map(it => it.note(profile))
+      badge: Text = match shown.last() {
+        none => ""
+        some(latest) if latest.note(profile) != "" => "Challenge upheld, since changed"
+        some(latest) => "Challenge {latest.verdict.name}"
+      }
+
+      expect notes_and_badge(tabs[Int(teacher)], id) == (notes, badge)
+    }
+  })
+}
