@@ -6,7 +6,6 @@ The first two each allow a harm, so the owner should answer them before a releas
 - **Can a course have two instructors, or an instructor two addresses?** No. A course has one instructor, who is known by their email address. So if one of their courses is entered under another address, or under a co-teacher's, it's in their own comparison and counts toward their five. The alternative is a list of instructors on a course, and of addresses on an account.
 - **Does "the instructor's own" mean the one course, or all that they teach?** All of them, in every term. That can widen a comparison that would otherwise have had five matches.
 - **Are courses compared within a term?** The brief has no terms, so a term is only a label, and every course that has been entered can be a match.
-- **Does a ruling bind the office afterward?** No. Any analyst can put the old description back, with no reason or mail, and the report still says "Upheld". They can also delete the course along with its rulings. The alternative is that only another ruling changes what was upheld.
 - **Is a disabled person still mailed a ruling on their open challenge?** Yes.
 - **What are the rating totals?** For each of four fixed questions, how many students answered 1, 2, 3, 4 and 5.
 
@@ -36,6 +35,7 @@ Courses and challenges:
 12. A challenge stays as it was written until its instructor withdraws it or an analyst rules on it. Until then, the course keeps its description and its instructor, and can't be deleted.
 13. Upholding a challenge gives the course just the description that was asked for. Rejecting one leaves the course as it was.
 14. A ruling carries its analyst's name, and is never changed.
+15. A report never shows an upheld change as standing when the office has undone it.
 
 ## Other rules that a user would notice
 - Anyone can join, once they've shown that the address is theirs. A course can be entered before its instructor has joined. Capitals in an address make no difference.
@@ -49,6 +49,7 @@ Courses and challenges:
 - If the office corrects a description while a challenge to it is being written, the form takes the correction in the parts that the instructor hasn't changed, and they have to press Send again.
 - An instructor is mailed when their challenge is ruled on. The mail has the verdict and a link, and not the reason.
 - A withdrawn challenge leaves no record. After a ruling, the instructor may challenge again, and the office may correct the course as usual.
+- For each of size, level and compulsion, the last upheld challenge that changed it answers for it, however old the ruling is. While the course differs from what that one granted, its card says so, as in "Since changed by the office: Large → Small". If it's the latest challenge, the badge on My courses reads "Challenge upheld, since changed".
 - If a course moves to another instructor, only the office still sees its earlier challenges. Deleting a course deletes its rulings.
 - A question with fewer than ten answers gets a word of caution, but is compared as usual.
 - An import takes up to 5,000 courses, and only adds. It leaves out and explains any row that's unreadable, repeated in the file, already entered, or taught by whoever is importing. A row is repeated if any other has its code and term, even one that's otherwise unreadable. A file that isn't valid CSV, as when a row has too many cells or too few, is refused whole, with the line's number.

@@ -23,6 +23,7 @@ An admin makes people analysts under People. Admins can demote or disable each o
 - A course is compared with the narrowest group that has five of other instructors' courses, and with all of that group. None of its instructor's own is in it, and required courses are never mixed with electives. If the widest has fewer than five, there's no standing.
 - The report has the right breadth, and the right count for each group that was tried.
 - Each question is compared with the same question. An average is rounded to the nearest hundredth, each course is counted once as lower, tied or higher, and the size, the median and the middle range are the group's. "Most" means three quarters, so it's said just when a course is outside that range.
+- For each of size, level and compulsion, if an instructor's challenge was the last upheld one to change it, their report has that challenge, and says what the course has now if that differs.
 - An instructor gets the same report, list or refusal whatever the codes, titles, terms, instructors, challenges and rulings of other people's courses are.
 - They also get the same whatever those courses' results are, and whatever order they were entered in, so long as the counts, the medians and the middle ranges are the same.
 
@@ -44,7 +45,7 @@ A new release also checks the last two on the rows that it finds. The six edits 
 **Only tested,** by `stet test --scripts`:
 - That the mutations pass the right values to those edits, and refuse a screen that's out of date. One test plays drawn steps on the server and on a plain list, and compares the two.
 - That no other call tells an instructor the names behind other results, their order of entry, the results outside a middle range, or those of a group that's too small. Those tests change the secret, and compare what the instructor is sent. Ids begin with a counter, so they do show how busy the site has been.
-- Which challenges a report shows, the order of My courses, and that only the office can call its lists.
+- Which other challenges a report shows, that no other card says the office changed anything, the challenge's badge on My courses, the order of that list, and that only the office can call its lists.
 - That removing an admin withdraws the invitations to the office, and no others. A test plays drawn changes to accounts, and tries every link.
 - The office's counts, imports, mail, accounts, and everything on the page, including the words that say level or size was dropped.
 - People acting at once, lost replies, crashes, and 20,000 courses in the built server, which needs Python 3.

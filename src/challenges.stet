@@ -18,24 +18,80 @@ pub data Case {
   decision: Decision? = none,
 }
 
-pub data Decision { verdict: Verdict, reason: Text, analyst: Text, ruled_at: Moment }
+pub data Decision {
+  verdict: Verdict,
+  reason: Text,
+  analyst: Text,
+  ruled_at: Moment,
+
+  // If the office has since changed what this granted, the proposal with those changes in it.
+  changed_to: Profile?,
+}
 
 pub fn open_case(raised: Challenge) -> Case {
   Challenge { id, raised_at, described, proposed, reason, .. } = raised
   Case { id, raised_at, described, proposed, reason }
 }
 
-pub fn decided_case(names: Names, ruling: Ruling) -> Case {
+fn decided_case(names: Names, record: Record, ruling: Ruling) -> Case {
   Ruling { verdict, reason, ruled_at, .. } = ruling
   analyst = account.name_of(names, ruling.analyst_id)
-  Case { ..open_case(ruling.challenge), decision: Decision { verdict, reason, analyst, ruled_at } }
+  now = Profile {
+    size: part_now(record, ruling, it => it.size),
+    level: part_now(record, ruling, it => it.level),
+    compulsion: part_now(record, ruling, it => it.compulsion),
+  }
+
+  changed_to = if now != ruling.challenge.proposed { some(now) } else { none }
+  decision = Decision { verdict, reason, analyst, ruled_at, changed_to }
+  Case { ..open_case(ruling.challenge), decision }
+}
+
+// A ruling answers for a part of the description only while it's the last to have changed that. Any
+// other part is given as it was proposed.
+fn part_now<T: Equal>(record: Record, ruling: Ruling, part_of: pure fn(Profile) -> T) -> T {
+  last = record.rulings.last_where(it => {
+    it.verdict is :upheld and part_of(it.challenge.described) != part_of(it.challenge.proposed)
+  })
+
+  part_of(if last == ruling { record.course.profile } else { ruling.challenge.proposed })
 }
 
 // The course's challenges that this viewer may see, with the newest first.
 pub fn cases_for(names: Names, viewer: Viewer, record: Record) -> List<Case> {
-  var cases = viewer.visible_rulings(record).map(ruling => decided_case(names, ruling))
+  claim own_up(result, record, viewer.address)
+
+  var cases = viewer.visible_rulings(record).map(ruling => decided_case(names, record, ruling))
   if record.open is some(open) { cases.push(open_case(open)) }
   cases.reversed()
+}
+
+// Whether these cases tell the instructor at `address` of each upheld change that no longer stands.
+pub spec fn own_up(cases: [Case], record: Record, address: Str) -> Bool {
+  own_up_to(it => Int(it.size), cases, record, address)
+    and own_up_to(it => Int(it.level), cases, record, address)
+    and own_up_to(it => Int(it.compulsion), cases, record, address)
+}
+
+// If the last upheld challenge to change this part was theirs, then its case ends with what the
+// course really has.
+spec fn own_up_to(
+  part_of: fn(Profile) -> Int,
+  cases: [Case],
+  record: Record,
+  address: Str,
+) -> Bool {
+  granted = record.rulings.filter(
+    it => it.verdict is :upheld
+      and part_of(it.challenge.described) != part_of(it.challenge.proposed)
+  )
+  if granted.last() is some(last) and last.challenge.raised_by == address {
+    any shown in cases {
+      shown.id == last.challenge.id
+        and shown.decision is some(decision)
+        and part_of(decision.changed_to else shown.proposed) == part_of(record.course.profile)
+    }
+  }
 }
 
 pub data Request { proposed: Profile, reason: Reason }

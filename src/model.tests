@@ -52,8 +52,10 @@ data Row {
   number: Int,
   details: Details,
   proposed: Kind? = none,
-  rulings: List<(Person, Verdict)> = [],  // with who challenged
+  rulings: List<Ruled> = [],
 }
+
+data Ruled { challenger: Person, verdict: Verdict, from: Profile, to: Profile }
 
 data World { office: TestClient, clients: List<TestClient>, rows: List<Row> = [] }
 
@@ -140,8 +142,9 @@ fn World.take_step(edit self, step: Step) {
       is_allowed = may_manage(caller, teacher) and row.proposed is not none
       rule = Server.challenges.rule(row.id, challenge_id, verdict, "I looked.")
       if @accepts(caller, rule, is_allowed) and row.proposed.take() is some(kind) {
+        from = row.details.kind.profile
+        row.rulings.push(Ruled { challenger: teacher, verdict, from, to: kind.profile })
         if verdict is :upheld { row.details.kind = kind }
-        row.rulings.push((teacher, verdict))
       }
     }
     :raise_and_rule(kind, verdict) => {
@@ -215,10 +218,30 @@ fn World.expect_report(self, row: Row, reader: Person) {
   expect report.results[0].standing
     == @comparison(row).map(((_, scores)) => standing_in(scores, row.details.score))
 
-  rulings = row.rulings.filter(((challenger, _)) => reader == :bo or challenger == reader)
-  var verdicts = rulings.map(((_, verdict)) => some(verdict))
-  if row.proposed is not none { verdicts.push(none) }
-  expect report.cases.map(it => it.decision?.verdict) == verdicts.reversed()
+  var cases = List<(Verdict?, Profile?)>()
+  for at, it in row.rulings {
+    if reader == :bo or it.challenger == reader { cases.push((it.verdict, row.changed_since(at))) }
+  }
+
+  if row.proposed is not none { cases.push((none, none)) }
+  expect report.cases.map(it => (it.decision?.verdict, it.decision?.changed_to)) == cases.reversed()
+}
+
+// What the office has made of the description that the ruling at this index granted.
+fn Row.changed_since(self, at: Int) -> Profile? {
+  Ruled { verdict, from, to, .. } = @rulings[at]
+  (later, real) = (@rulings[at + 1..].filter(it => it.verdict is :upheld), @details.kind.profile)
+  var now = to
+  if from.size != to.size and later.all(it => it.from.size == it.to.size) { now.size = real.size }
+  if from.level != to.level and later.all(it => it.from.level == it.to.level) {
+    now.level = real.level
+  }
+
+  if from.compulsion != to.compulsion and later.all(it => it.from.compulsion == it.to.compulsion) {
+    now.compulsion = real.compulsion
+  }
+
+  if verdict is :upheld and now != to { now } else { none }
 }
 
 test "the server agrees with a plain list of courses" (batches: Batches, steps: Steps)

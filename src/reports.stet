@@ -111,6 +111,12 @@ export query one(user: User, db: State, id: Text) -> Report {
     every shown in result.results { hides_in_a_crowd(shown) }
   }
 
+  // It never shows an upheld change as standing when the office has undone it.
+  claim if succeeds {
+    db.saved_course(id) is some(record)
+      and challenges.own_up(result.cases, record, db.saved_address(user.id))
+  }
+
   viewer = db.viewer(user)
   record = db.course(viewer, id)
   others = db.peers_of(record.owner)

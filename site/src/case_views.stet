@@ -22,6 +22,11 @@ pub view CaseCard(report: Report, shown: Case) {
         </small>
         <blockquote>{decision.reason}</blockquote>
       </div>
+      if decision.changed_to is some(now) {
+        <p class="alert warning since-changed">
+          "Since changed by the office: {shown.proposed.changes_to(now)}"
+        </p>
+      }
     } else if report.is_own {
       <button class="screen-only" on.click={await Server.challenges.withdraw(report.id, shown.id)}>
         "Withdraw challenge"

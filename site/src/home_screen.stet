@@ -70,6 +70,7 @@ view CourseTile(summary: Summary, axis_start: Int) {
       if summary.latest_case is some(latest) {
         <span class="badge primary">
           "Challenge {latest.decision?.verdict.name else "waiting"}"
+          if latest.decision?.changed_to is not none { ", since changed" }
         </span>
       }
     </div>
