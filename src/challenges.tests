@@ -1,6 +1,6 @@
 import calls { Edit, ExportCall }
 import tasks
-import test_tabs { BrowserTab, css }
+import test_tabs { css }
 import server/scenarios { TestClient, checkpoint, last_as_reply, kill, start, wait }
 import ../share/course { Course }
 import ./account { joined, signed_in }
@@ -341,40 +341,42 @@ fn describe_as(office: TestClient, id: Str, profile: Profile, instructor: Str = 
 }
 
 // What each of a report's cards says has changed, oldest first, and the badge on My courses.
-fn notes_and_badge(tab: BrowserTab, id: Str) -> (List<Text>, Text) {
-  tab.visit("/reports/{id}")
+fn notes_and_badge(instructor: TestClient, id: Str) -> (List<Text>, Text) {
+  tab = instructor.open_tab("/")
+  badge = tab.texts(css(".tile .badge.primary")).join("")
+  tab.click(css(".tile a[href='/reports/{id}']"))
   notes = List.filled_by(tab.count(css(".case")), i => {
     tab.texts(css(".case:nth-last-child({i + 1}) .since-changed")).join("")
   })
 
-  tab.visit("/")
-  (notes, tab.texts(css(".tile .badge.primary")).join(""))
+  tab.close()
+  (notes, badge)
 }
 
 test "a report says so while the office has undone an upheld challenge" with test_tabs {
   play(() => {
     (office, ann) = (signed_in("admin"), joined("ann"))
-    (id, tab) = (enter(office, taught_by("ann", "BIO 301")), ann.open_tab("/"))
+    id = enter(office, taught_by("ann", "BIO 301"))
     challenge_to(ann, office, id, lecture, :upheld)
     describe_as(office, id, Profile { ..lecture, level: :graduate })
-    expect notes_and_badge(tab, id) == ([""], "Challenge upheld")
+    expect notes_and_badge(ann, id) == ([""], "Challenge upheld")
     describe_as(office, id, Profile { ..seminar, level: :graduate })
-    expect notes_and_badge(tab, id)
+    expect notes_and_badge(ann, id)
       == (["Since changed by the office: Large → Small"], "Challenge upheld, since changed")
     describe_as(office, id, Profile { ..lecture, level: :graduate })
-    expect notes_and_badge(tab, id) == ([""], "Challenge upheld")
+    expect notes_and_badge(ann, id) == ([""], "Challenge upheld")
   })
 }
 
 test "a later upheld challenge takes over from an earlier one" with test_tabs {
   play(() => {
     (office, ann) = (signed_in("admin"), joined("ann"))
-    (id, tab) = (enter(office, taught_by("ann", "BIO 301")), ann.open_tab("/"))
+    id = enter(office, taught_by("ann", "BIO 301"))
     challenge_to(ann, office, id, lecture, :upheld)
     challenge_to(ann, office, id, Profile { ..seminar, size: :medium }, :upheld)
-    expect notes_and_badge(tab, id) == (["", ""], "Challenge upheld")
+    expect notes_and_badge(ann, id) == (["", ""], "Challenge upheld")
     describe_as(office, id, seminar)
-    expect notes_and_badge(tab, id)
+    expect notes_and_badge(ann, id)
       == (["", "Since changed by the office: Medium → Small"], "Challenge upheld, since changed")
   })
 }
@@ -386,10 +388,25 @@ type History = List<Event> where 3 <= it.size <= 8
 // `holds` has the parts that this challenge changed, until another is upheld that changes them.
 data Card { teacher: Teacher, asked: Profile, verdict: Verdict, holds: List<Part> = [] }
 
-fn Card.note(self, profile: Profile) -> Text {
+fn Card.changed_to(self, profile: Profile) -> Profile? {
   var now = @asked
   for held in @holds { now = with_part(now, held, profile) }
-  if now == @asked { "" } else { "Since changed by the office: {@asked.changes_to(now)}" }
+  if now == @asked { none } else { now }
+}
+
+fn expect_on_page(instructor: TestClient, id: Str, cards: [Card], profile: Profile) {
+  notes = cards.map(it => {
+    now = it.changed_to(profile) else return Text("")
+    "Since changed by the office: {it.asked.changes_to(now)}"
+  })
+
+  badge: Text = match cards.last() {
+    none => ""
+    some(latest) if latest.changed_to(profile) is not none => "Challenge upheld, since changed"
+    some(latest) => "Challenge {latest.verdict.name}"
+  }
+
+  expect notes_and_badge(instructor, id) == (notes, badge)
 }
 
 test "each card owns up to just what the office has changed since, after any history" (
@@ -399,9 +416,8 @@ test "each card owns up to just what the office has changed since, after any his
   play(() => {
     (office, clients) = (signed_in("admin"), [joined("ann"), joined("bo")])
     id = enter(office, taught_by("ann", "BIO 301"))
-    tabs = clients.map(it => it.open_tab("/"))
     var teacher = Teacher.ann, profile = seminar, cards = List<Card>()
-    for event in history {
+    for step, event in history {
       match event {
         :upheld(asked) | :rejected(asked) => if asked != profile {
           var card = Card {
@@ -427,15 +443,14 @@ test "each card owns up to just what the office has changed since, after any his
         describe_as(office, id, profile, instructor: teacher.name)
       }
 
-      shown = cards.filter(it => it.teacher == teacher)
-      notes = shown.map(it => it.note(profile))
-      badge: Text = match shown.last() {
-        none => ""
-        some(latest) if latest.note(profile) != "" => "Challenge upheld, since changed"
-        some(latest) => "Challenge {latest.verdict.name}"
-      }
+      (reader, own) = (clients[Int(teacher)], cards.filter(it => it.teacher == teacher))
+      changes = own.map(it => it.changed_to(profile)).reversed()
+      expect reader.send(Server.reports.one(id)).cases.map(it => it.decision?.changed_to) == changes
+      expect reader.send(Server.reports.mine())[0].latest_case?.decision?.changed_to
+        == (changes.first() else none)
 
-      expect notes_and_badge(tabs[Int(teacher)], id) == (notes, badge)
+      // Loading the page is slow, so it's only read at the end.
+      if step == history.size - 1 { expect_on_page(reader, id, own, profile) }
     }
   })
 }
