@@ -1,9 +1,11 @@
 // Scenes get their users from `joined`, `signed_in` and `join_by_form`, and from people.tests.
+import json
 import test_tabs { BrowserTab, css, open_tab }
 import server/scenarios {
   Checkpoint, Reply, TestClient, anonymous, as_user, becomes_true, checkpoint, last_as_reply, start,
   wait,
 }
+import ../share/course { Address }
 import ./main { play }
 import ./people { invited }
 
@@ -110,5 +112,41 @@ test "an account that already has such an address signs in" with scenarios, test
     tab = open_tab("/")
     sign_in_by_form(tab, "josé", "a-password")
     expect tab.is_visible("Account menu")
+  })
+}
+
+type Place = local_part | domain | end
+
+test "the server refuses an account at any address that it would refuse a course at" (
+  c: Char,
+  place: Place,
+) with scenarios {
+  address: Text = match place {
+    :local_part => "jos{c}e@example.com"
+    :domain => "jose@ex{c}ample.com"
+    :end => "jose@example.com{c}"
+  }
+
+  play(() => {
+    (admin, since, quoted) = (signed_in("admin"), checkpoint(), json.encode(address))
+
+    // These are sent as plain JSON, since the page wouldn't send a wrong address.
+    replies = [
+      anonymous().post(
+        "/_calls/account/join",
+        `{"name":"J","password":"a-password","code":null,"email":` + quoted + "}",
+      ),
+      admin.post(
+        "/_calls/people/invite",
+        `{"name":"J","role":"instructor","email":` + quoted + "}",
+      ),
+    ]
+    if Address.of(address) is none {
+      wait(1m)
+      expect replies.map(it => it.text_at("message")) == [address_refusal, address_refusal]
+      expect since.outgoing_calls("MAIL").is_empty()
+    } else {
+      expect replies.map(it => it.status()) == [200, 200]
+    }
   })
 }
