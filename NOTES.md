@@ -39,6 +39,7 @@ Courses and challenges:
 
 ## Other rules that a user would notice
 - Anyone can join, once they've shown that the address is theirs. A course can be entered before its instructor has joined. Capitals in an address make no difference.
+- Joining and inviting refuse any address that a course can't be entered under, such as josé@example.com. An account that already has one still signs in.
 - Disabling or demoting an admin who has joined withdraws every unaccepted invitation whose role is now analyst or admin, whoever sent it, even if it's expired or disabled. The People screen says which. Enabling or promoting doesn't bring them back, and instructors' invitations stay. Disabling someone who is already disabled withdraws nothing.
 - Two course codes are the same if they differ only in capitals, in spaces of any kind, in invisible or control characters, or in how an accent was typed. Anything else counts, so BIO-101 isn't BIO 101.
 - Every question needs at least one answer, so that a group is the same for all four.

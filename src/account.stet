@@ -1,7 +1,7 @@
 // Joining, signing in, and a user's own account.
 import calls
 import server/backend { Password, Session, User }
-import ../share/course { PersonName }
+import ../share/course { Address, PersonName }
 import ../share/joining { anyone_may_join }
 import ./account_mail
 import ./roles { Role }
@@ -22,7 +22,7 @@ export query is_admin(user: User) -> Bool { user.role >= Role.admin.rank() }
 export mutation join(
   edit session: Session,
   name: PersonName,
-  email: Text,
+  email: Address,
   password: Password,
   code: Text?,
 ) by anyone {
@@ -30,7 +30,7 @@ export mutation join(
 
   if not anyone_may_join { fail calls.forbidden("You need an invitation to join.") }
   account_mail.check_can_send()
-  backend.sign_up_with_code(edit session, email, password, code, database, (draft, user) => {
+  backend.sign_up_with_code(edit session, email.trim(), password, code, database, (draft, user) => {
     draft.state.put_person(user.id, name, user.name)
   })
 }

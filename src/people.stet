@@ -8,7 +8,7 @@ import fields
 import server/backend { After, Staff, Tx }
 import server/members
 import server/password_reset
-import ../share/course { PersonName }
+import ../share/course { Address, PersonName }
 import ./account
 import ./account_mail
 import ./roles
@@ -58,11 +58,11 @@ export query list(staff: Staff) -> List<Person> {
 export mutation invite(
   _: Staff,
   name: PersonName,
-  email: Text,
+  email: Address,
   role: Role,
 ) -> After<Invitation, ()> {
   account_mail.check_can_send()
-  After(Invitation { name, email, role })
+  After(Invitation { name, email: email.trim(), role })
 }
 
 data Invitation { name: PersonName, email: Text, role: Role }

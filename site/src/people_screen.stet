@@ -108,7 +108,7 @@ view InviteDialog(is_admin: Bool, on.close) {
     >
       <h2>"Invite someone"</h2>
       <Field label="Their name" name="name" required autocomplete="off"/>
-      <Field label="Their email" name="email" type="email" required autocomplete="off"/>
+      <Field label="Their email" name="email" inputmode="email" required autocomplete="off"/>
       <label>
         "Their role"
         <select name="role">

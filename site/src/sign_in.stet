@@ -1,6 +1,6 @@
 // Signing in and joining. Either one loads the page afresh, at the same address.
 import calls
-import ../../share/course { PersonName }
+import ../../share/course { Address, PersonName }
 import ../../share/joining { anyone_may_join }
 import ../../src/account
 import ./layout { Field }
@@ -13,7 +13,8 @@ pub view SignInForm() {
     if @is_joining {
       <JoinForm/>
     } else {
-      <form on.submit={await Server.account.sign_in(form)}>
+      // A browser's own test would stop an address that isn't ASCII, which an older account may have.
+      <form novalidate on.submit={await Server.account.sign_in(form)}>
         <Field label="Email" name="email" type="email" required autocomplete="username"/>
         <Field
           label="Password"
@@ -39,7 +40,7 @@ pub view SignInForm() {
 view JoinForm() {
   var needs_code = false
 
-  action join(name: PersonName, email: Text, password: Text, code: Text?) {
+  action join(name: PersonName, email: Address, password: Text, code: Text?) {
     skip if running
 
     await Server.account.join(name, email, password, code) catch error {
@@ -57,7 +58,7 @@ view JoinForm() {
     <Field
       label="Email"
       name="email"
-      type="email"
+      inputmode="email"
       required
       readonly={@needs_code}
       autocomplete="username"
