@@ -1,6 +1,9 @@
 import test_tabs { css }
-import server/scenarios { TestClient, anonymous, checkpoint, wait }
+import server/scenarios { TestClient, anonymous, checkpoint, start, wait }
 import ./account { joined, mailed_code, signed_in }
+import ./challenges { raised, ruling }
+import ./courses { enter }
+import ./fixtures { taught_by }
 import ./main { play }
 import ./people
 import ./reset
@@ -116,5 +119,25 @@ test "disabling an analyst withdraws nothing" with scenarios, test_tabs {
     tab.click("Change eve@example.com")
     tab.click("Disable")
     expect tab.is_visible("Disabled") and not tab.screen().contains("withdrawn") and accepts(zed)
+  })
+}
+
+// ## Admins who are added by the settings
+
+// Restarts the server with these settings for an admin.
+fn start_with_admin(account: Str, name: Str) {
+  start(["ADMIN_EMAIL={account}@example.com", "ADMIN_NAME={name}"])
+}
+
+test "an admin signs rulings with the ADMIN_NAME that they were added with"
+    with scenarios, test_tabs {
+  play(() => {
+    start_with_admin("rae", "Rae Okoro")
+    (rae, ann) = (signed_in("rae"), joined("ann"))
+    id = enter(rae, taught_by("ann", "BIO 301"))
+    rae.send(ruling(id, raised(ann, id), :upheld))
+    expect ann.open_tab("/reports/{id}").is_visible("Upheld by Rae Okoro on Mar 1, 2027")
+    start_with_admin("rae", "Someone Else")
+    expect ann.open_tab("/reports/{id}").is_visible("Upheld by Rae Okoro on Mar 1, 2027")
   })
 }
