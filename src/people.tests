@@ -141,3 +141,37 @@ test "an admin signs rulings with the ADMIN_NAME that they were added with"
     expect ann.open_tab("/reports/{id}").is_visible("Upheld by Rae Okoro on Mar 1, 2027")
   })
 }
+
+table Setting | given: Text     | shown: Text {
+  plain       | "Rae Okoro"     | "Rae Okoro"
+  padded      | " Zoë Ng "      | "Zoë Ng"
+  longest     | "é".repeat(100) | "é".repeat(100)
+  empty       | ""              | "Admin"
+  blank       | " \t\u{a0}"     | "Admin"
+}
+
+type Starts = List<(Bool, Setting)> where 1 <= it.size <= 4
+
+test "each admin keeps the name that the start which added them gave" (starts: Starts)
+    with scenarios {
+  play(() => {
+    var names = Map<Text, Text>()
+    names["admin@example.com"] = "Admin"
+    for (is_rae, setting) in starts {
+      account = if is_rae { "rae" } else { "zoe" }
+      start_with_admin(account, setting.given)
+      _ = names.get_or_insert("{account}@example.com", setting.shown)
+      expect Map.of(signed_in(account).send(Server.people.list()), it => (it.email, it.name))
+        == names
+    }
+  })
+}
+
+test "the server won't start with an ADMIN_NAME that's too long for a name" with scenarios {
+  play(() => {
+    since = checkpoint()
+    start_with_admin("rae", "é".repeat(101))
+    expect since.exit_codes().last() == 2
+    expect since.was_logged("ADMIN_NAME has to be a name of up to 100 characters")
+  })
+}
