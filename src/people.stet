@@ -5,6 +5,8 @@
 // Nothing here sets a password or an address, since whoever can do that can sign in as anyone, and
 // read what's private to them. People choose their own passwords, by a link that's mailed to them.
 import fields
+import settings
+import unicode
 import server/backend { After, Staff, Tx }
 import server/members
 import server/password_reset
@@ -15,15 +17,22 @@ import ./roles
 import ./roles { Role }
 import ./state { database, State }
 
+// The name for an admin whom `add_first_admin` adds.
+pub fn admin_name() -> PersonName {
+  given = unicode.trim(settings.text("ADMIN_NAME") else "")
+  if given.is_empty() { return "Admin" }
+  PersonName.of(given) else fail settings.invalid("ADMIN_NAME", "use up to 100 characters")
+}
+
 // If the role went to whoever joined first, a stranger could take over a new server. If no admin
 // can sign in, a new ADMIN_EMAIL adds another, who can then disable the old ones.
-pub fn add_first_admin() {
+pub fn add_first_admin(name: PersonName) {
   members.add_admin_from_env_with(
     "ADMIN_EMAIL",
     "ADMIN_PASSWORD",
     database,
     Role.admin.rank(),
-    (draft, admin) => { draft.state.put_person(admin.id, "Admin", admin.name) },
+    (draft, admin) => { draft.state.put_person(admin.id, name, admin.name) },
   )
 }
 

@@ -172,6 +172,6 @@ test "the server won't start with an ADMIN_NAME that's too long for a name" with
     since = checkpoint()
     start_with_admin("rae", "é".repeat(101))
     expect since.exit_codes().last() == 2
-    expect since.was_logged("ADMIN_NAME has to be a name of up to 100 characters")
+    expect since.was_logged("ADMIN_NAME: use up to 100 characters")
   })
 }
