@@ -9,12 +9,12 @@ import ./reports
 with scenarios, test_tabs
 
 // The row for the course that `taught_by` gives.
-fn row_for(name: Str, code: Str) -> Text {
+pub fn row_for(name: Str, code: Str) -> Text {
   "{code},Topics in {code},Fall 2026,Dr. {name},{name}@example.com,small,advanced,elective{",0,0,0,100,0".repeat(4)}"
 }
 
 // Adds these rows to the template, and chooses that file.
-fn choose_rows(tab: BrowserTab, rows: [Text]) {
+pub fn choose_rows(tab: BrowserTab, rows: [Text]) {
   tab.click("Download a template")
   tab.add_file("fall.csv", "text/csv", tab.downloads()[0].text() + rows.join("\r\n"))
   tab.type(css("input[type=file]"), "fall.csv")

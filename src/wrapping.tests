@@ -1,10 +1,12 @@
 // Long words in what people type, measured in a real browser.
-import test_tabs { css }
+import test_tabs { BrowserTab, css }
 import server/scenarios
+import ../share/course { Course }
 import ./account { joined, signed_in }
 import ./challenges { raised }
 import ./courses { enter }
 import ./fixtures { taught_by }
+import ./imports { choose_rows, row_for }
 import ./main { play }
 
 with scenarios, test_tabs
@@ -21,5 +23,46 @@ test "a title that's one long word hides neither the ruling form nor a column" {
     tab.click("All courses")
     headings = tab.bounding_boxes(css("th"))
     expect headings.size == 8 and headings.all(it => it.x >= 0.0 and it.x + it.width <= 1280.0)
+  })
+}
+
+// The screen's name, if anything on it is wider than its box in a window or on a phone.
+fn spill(tab: BrowserTab, screen: Str) -> List<Text> {
+  [1280, 390].filter_map(width => {
+    tab.resize(width, 800)
+    spills = tab.overflows_horizontally(css("html, main, .card, .stack, hgroup, dd, :has(> table)"))
+    if spills { Text("{screen} at {width}") } else { none }
+  })
+}
+
+test "the longest word that fits a course's or a challenge's field wraps on every screen" {
+  set_time_limit(2m)
+  play(() => {
+    var long = Course { ..taught_by("ann", "W".repeat(30)), title: "W".repeat(150) }
+    long.instructor.name = "W".repeat(100)
+    reason = "W".repeat(1000)
+    (office, ann) = (signed_in("admin"), joined("ann"))
+    id = enter(office, long)
+    office.send(Server.challenges.rule(id, raised(ann, id, reason: reason), :rejected, reason))
+    _ = raised(ann, id, reason: reason)
+
+    var spills = spill(ann.open_tab("/"), "mine")
+    tab = office.open_tab("/")
+    for (screen, address) in [
+      ("report", "/reports/{id}"),
+      ("edit", "/courses/{id}/edit"),
+      ("courses", "/courses"),
+      ("waiting", "/challenges"),
+      ("decided", "/challenges?show=decided"),
+    ] {
+      tab.visit(address)
+      expect tab.screen().contains("WWWW")
+      spills.append(spill(tab, screen))
+    }
+
+    tab.visit("/courses/import")
+    choose_rows(tab, [row_for("ann", long.code).replace("Topics in {long.code}", long.title)])
+    expect tab.is_visible(long.title)
+    expect spills + spill(tab, "import") == []
   })
 }
