@@ -8,13 +8,16 @@
   print-color-adjust: exact;
 }
 
-h1 { font-size: 1.9rem; overflow-wrap: anywhere }
+/* These hold what people type, which may be one long word. */
+h1, hgroup, blockquote, dd, small, td.wrap { overflow-wrap: anywhere }
+
+h1 { font-size: 1.9rem }
 .card h2 { font-size: 1.15rem }
 .score { font: 600 2.1rem / 1 var(--font-heading); color: var(--primary-text) }
 
 /* A title, with a figure or a badge across from it. */
 .heading { display: flex; justify-content: space-between; align-items: start; gap: 1rem }
-.heading > :first-child { min-width: 0; overflow-wrap: anywhere }
+.heading > :first-child { min-width: 0 }
 .heading > :last-child { flex: none }
 
 /* What someone wrote in a challenge or a ruling. */
@@ -25,7 +28,6 @@ blockquote {
   background: var(--muted);
   color: inherit;
   white-space: pre-line;
-  overflow-wrap: anywhere;
 }
 
 .facts { display: grid; grid-template-columns: auto 1fr; align-items: baseline; gap: 0.4rem 1rem }

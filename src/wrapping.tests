@@ -1,6 +1,6 @@
 // Long words in what people type, measured in a real browser.
 import test_tabs { BrowserTab, css }
-import server/scenarios
+import server/scenarios { start }
 import ../share/course { Course }
 import ./account { joined, signed_in }
 import ./challenges { raised }
@@ -30,20 +30,24 @@ test "a title that's one long word hides neither the ruling form nor a column" {
 fn spill(tab: BrowserTab, screen: Str) -> List<Text> {
   [1280, 390].filter_map(width => {
     tab.resize(width, 800)
-    spills = tab.overflows_horizontally(css("html, main, .card, .stack, hgroup, dd, :has(> table)"))
-    if spills { Text("{screen} at {width}") } else { none }
+
+    // A table reaches into the margins by design, so it's measured against the box that scrolls it.
+    boxes = css("html, main, .card, .stack:not(:has(table)), hgroup, dd, :has(> table)")
+    if tab.overflows_horizontally(boxes) { Text("{screen} at {width}") } else { none }
   })
 }
 
-test "the longest word that fits a course's or a challenge's field wraps on every screen" {
+test "the longest word that fits a field wraps on every screen" {
   set_time_limit(2m)
   play(() => {
     var long = Course { ..taught_by("ann", "W".repeat(30)), title: "W".repeat(150) }
     long.instructor.name = "W".repeat(100)
     reason = "W".repeat(1000)
+    start(["ADMIN_EMAIL=rae@example.com", "ADMIN_NAME={long.instructor.name}"])
     (office, ann) = (signed_in("admin"), joined("ann"))
     id = enter(office, long)
-    office.send(Server.challenges.rule(id, raised(ann, id, reason: reason), :rejected, reason))
+    signed_in("rae")
+      .send(Server.challenges.rule(id, raised(ann, id, reason: reason), :rejected, reason))
     _ = raised(ann, id, reason: reason)
 
     var spills = spill(ann.open_tab("/"), "mine")
@@ -54,6 +58,7 @@ test "the longest word that fits a course's or a challenge's field wraps on ever
       ("courses", "/courses"),
       ("waiting", "/challenges"),
       ("decided", "/challenges?show=decided"),
+      ("people", "/people"),
     ] {
       tab.visit(address)
       expect tab.screen().contains("WWWW")

@@ -40,11 +40,11 @@ view DocketScreen(edit show: Shelf = :waiting) at "/challenges" in Shell {
 
 view DecidedTable(rows: List<Decided>) {
   live columns = [
-    column("class", "Course"),
+    column("class", "Course", cell_class: "wrap"),
     column("request", "Request", cell_class: "wrap"),
     column("verdict", "Ruling", filter: true),
     column("reason", "Reason", sortable: false, cell_class: "wrap"),
-    column("analyst", "Analyst"),
+    column("analyst", "Analyst", cell_class: "wrap"),
     column("ruled_at", "Date"),
   ]
   live table = data_table.table(rows, row => row.id, @columns, default_sort: "-ruled_at")

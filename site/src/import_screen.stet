@@ -83,7 +83,7 @@ fn download_template() {
 
 view PlanTable(rows: List<PlanRow>) {
   live columns = [
-    column("code", "Code"),
+    column("code", "Code", cell_class: "wrap"),
     column("title", "Title", cell_class: "wrap"),
     column("term", "Term", sortable: false),
     column("status", "Status", filter: true),

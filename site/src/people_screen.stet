@@ -20,7 +20,7 @@ view PeopleScreen() at "/people" in Shell {
   live is_admin = await Server.account.is_admin()
   var is_inviting = false
   live columns = [
-    column("name", "Name"),
+    column("name", "Name", cell_class: "wrap"),
     column("email", "Email"),
     column("role", "Role", filter: true),
     column("account", "Account", has_data: false),
