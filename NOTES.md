@@ -1,13 +1,8 @@
 # Notes
 
 ## Open questions
-The first two each allow a harm, so the owner should answer them before a release.
-- **May an analyst also teach?** Yes. They then see every name, as the rest of the office does, and another analyst has to enter their courses and rule on them. But they can still move their own standing, by entering, changing or deleting the courses in their group. An admin can also invite a second address of their own as an analyst, and change their own ratings from that. The alternative is that nobody in the office has courses here.
-- **Can a course have two instructors, or an instructor two addresses?** No. A course has one instructor, who is known by their email address. So if one of their courses is entered under another address, or under a co-teacher's, it's in their own comparison and counts toward their five. The alternative is a list of instructors on a course, and of addresses on an account.
-- **Does "the instructor's own" mean the one course, or all that they teach?** All of them, in every term. That can widen a comparison that would otherwise have had five matches.
 - **Are courses compared within a term?** The brief has no terms, so a term is only a label, and every course that has been entered can be a match.
-- **Is a disabled person still mailed a ruling on their open challenge?** Yes.
-- **What are the rating totals?** For each of four fixed questions, how many students answered 1, 2, 3, 4 and 5.
+- **Should a card say that a ruling its reader can't see has taken over?** It doesn't. If a course moves from Ann to Bo and back, and Bo had a challenge to its size upheld meanwhile, then his is the last that changed the size. Ann can't see that one, and her own card on the size just says "Upheld", whatever the size is now. The alternative is to go by the last upheld challenge that the reader can see.
 
 ## Rules that must always hold
 Who may do what:
@@ -38,10 +33,20 @@ Courses and challenges:
 15. A report never shows an upheld change as standing when the office has undone it.
 
 ## Other rules that a user would notice
+The owner has settled these:
+- The office may teach, and is trusted with other people's courses and with inviting.
+- An instructor is one address, and a course has one instructor.
+- "Own" means all of an instructor's courses, in every term. A group needs five courses, however few people teach them.
+- The four questions are fixed. A course's totals are how many students answered 1, 2, 3, 4 and 5 to each.
+- BIO-101 isn't BIO 101.
+- A disabled person is still mailed a ruling.
+- Deleting a course deletes its rulings.
+
+The rest:
 - Anyone can join, once they've shown that the address is theirs. A course can be entered before its instructor has joined. Capitals in an address make no difference.
 - Joining and inviting refuse any address that a course can't be entered under, such as josé@example.com. An account that already has one still signs in.
 - Disabling or demoting an admin who has joined withdraws every unaccepted invitation whose role is now analyst or admin, whoever sent it, even if it's expired or disabled. The People screen says which. Enabling or promoting doesn't bring them back, and instructors' invitations stay. Disabling someone who is already disabled withdraws nothing.
-- Two course codes are the same if they differ only in capitals, in spaces of any kind, in invisible or control characters, or in how an accent was typed. Anything else counts, so BIO-101 isn't BIO 101.
+- Two course codes are the same if they differ only in capitals, in spaces of any kind, in invisible or control characters, or in how an accent was typed. Anything else counts.
 - Every question needs at least one answer, so that a group is the same for all four.
 - Averages are rounded to two places, with halves going up, and are compared as they're shown. The median is rounded in the same way.
 - A group's middle range is what's left of its sorted averages without a quarter of them, rounded down, at each end. Reports and My courses show that in place of the single averages, to the office too.
@@ -51,6 +56,6 @@ Courses and challenges:
 - An instructor is mailed when their challenge is ruled on. The mail has the verdict and a link, and not the reason.
 - A withdrawn challenge leaves no record. After a ruling, the instructor may challenge again, and the office may correct the course as usual.
 - For each of size, level and compulsion, the last upheld challenge that changed it answers for it, however old the ruling is. While the course differs from what that one granted, its card says so, as in "Since changed by the office: Large → Small". If it's the latest challenge, the badge on My courses reads "Challenge upheld, since changed".
-- If a course moves to another instructor, only the office still sees its earlier challenges. Deleting a course deletes its rulings.
+- If a course moves to another instructor, only the office still sees its earlier challenges.
 - A question with fewer than ten answers gets a word of caution, but is compared as usual.
 - An import takes up to 5,000 courses, and only adds. It leaves out and explains any row that's unreadable, repeated in the file, already entered, or taught by whoever is importing. A row is repeated if any other has its code and term, even one that's otherwise unreadable. A file that isn't valid CSV, as when a row has too many cells or too few, is refused whole, with the line's number.

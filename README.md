@@ -15,6 +15,10 @@ It's written in Stet. Its tests and `stet run --watch` need Node 22.15 or later.
 
 An admin makes people analysts under People. Admins can demote or disable each other, which withdraws every open invitation to the office.
 
+## What it takes on trust
+- **The office may teach,** and is trusted with other people's courses and with inviting. That lets them move their own standing, by entering, changing or deleting the courses in their group. An admin can also invite a second address of their own, and change their own course from that.
+- **An instructor is one address.** A course that's entered under another address counts as someone else's, so it can be in their comparison and count toward their five.
+
 ## What's proved, and what's tested
 `stet prove` shows the following for any saved data. It takes Stet's word for its store, its sign-in and its Unicode tables, and says nothing of a call that panics. Here, "their own" means entered under the address that's saved for their account.
 
@@ -47,8 +51,8 @@ A new release also checks the last two on the rows that it finds. The six edits 
 - That no other call tells an instructor the names behind other results, their order of entry, the results outside a middle range, or those of a group that's too small. Those tests change the secret, and compare what the instructor is sent. Ids begin with a counter, so they do show how busy the site has been.
 - Which other challenges a report shows, that no other card says the office changed anything, the challenge's badge on My courses, the order of that list, and that only the office can call its lists.
 - That removing an admin withdraws the invitations to the office, and no others. A test plays drawn changes to accounts, and tries every link.
-- The office's counts, imports, mail, accounts, and everything on the page, including the words that say level or size was dropped.
-- People acting at once, lost replies, crashes, and 20,000 courses in the built server, which needs Python 3.
+- The office's counts, imports, mail, the rest of accounts, and everything on the page, including the words that say level or size was dropped.
+- People acting at once, lost replies, crashes, and 20,000 courses in the built server, which needs Python 3. The tests that measure a screen need Chromium.
 
 ## Reading the code
 - src/comparison.stet and src/standing.stet are the comparison, and src/reports.stet makes a report from them.
