@@ -13,7 +13,8 @@ pub view SignInForm() {
     if @is_joining {
       <JoinForm/>
     } else {
-      // A browser's own test would stop an address that isn't ASCII, which an older account may have.
+      // A browser's own test would stop an address that isn't ASCII, which an older account may
+      // have.
       <form novalidate on.submit={await Server.account.sign_in(form)}>
         <Field label="Email" name="email" type="email" required autocomplete="username"/>
         <Field
