@@ -381,6 +381,25 @@ test "a later upheld challenge takes over from an earlier one" with test_tabs {
   })
 }
 
+test "a ruling that an instructor can't see doesn't hide the office's change from them"
+    with test_tabs {
+  play(() => {
+    (office, ann, medium) =
+      (signed_in("admin"), joined("ann"), Profile { ..seminar, size: :medium })
+    id = enter(office, taught_by("ann", "BIO 301"))
+    challenge_to(ann, office, id, lecture, :upheld)
+    describe_as(office, id, lecture, instructor: "bo")
+    challenge_to(joined("bo"), office, id, medium, :upheld)
+    describe_as(office, id, medium)
+    expect notes_and_badge(ann, id) == ([""], "Challenge upheld")
+    describe_as(office, id, seminar)
+    expect notes_and_badge(ann, id)
+      == (["Since changed by the office: Large → Small"], "Challenge upheld, since changed")
+    expect office.send(Server.reports.one(id)).cases.map(it => it.decision?.changed_to)
+      == [some(seminar), none]
+  })
+}
+
 type Teacher = ann | bo
 type Event = upheld(Profile) | rejected(Profile) | corrected(Profile) | moved_to(Teacher)
 type History = List<Event> where 3 <= it.size <= 8
