@@ -2,7 +2,6 @@
 
 ## Open questions
 - **Are courses compared within a term?** The brief has no terms, so a term is only a label, and every course that has been entered can be a match.
-- **Should a card say that a ruling its reader can't see has taken over?** It doesn't. If a course moves from Ann to Bo and back, and Bo had a challenge to its size upheld meanwhile, then his is the last that changed the size. Ann can't see that one, and her own card on the size just says "Upheld", whatever the size is now. The alternative is to go by the last upheld challenge that the reader can see.
 
 ## Rules that must always hold
 Who may do what:
@@ -56,6 +55,6 @@ The rest:
 - An instructor is mailed when their challenge is ruled on. The mail has the verdict and a link, and not the reason.
 - A withdrawn challenge leaves no record. After a ruling, the instructor may challenge again, and the office may correct the course as usual.
 - For each of size, level and compulsion, the last upheld challenge that changed it answers for it, however old the ruling is. While the course differs from what that one granted, its card says so, as in "Since changed by the office: Large → Small". If it's the latest challenge, the badge on My courses reads "Challenge upheld, since changed".
-- If a course moves to another instructor, only the office still sees its earlier challenges.
+- If a course moves to another instructor, only the office still sees its earlier challenges. If it comes back, the last challenge to have changed a part may be one that its instructor can't see. While the course is as that one granted, their card gains nothing. Once the office changes that part, their own last challenge to it says so, if the course differs from what they were granted.
 - A question with fewer than ten answers gets a word of caution, but is compared as usual.
 - An import takes up to 5,000 courses, and only adds. It leaves out and explains any row that's unreadable, repeated in the file, already entered, or taught by whoever is importing. A row is repeated if any other has its code and term, even one that's otherwise unreadable. A file that isn't valid CSV, as when a row has too many cells or too few, is refused whole, with the line's number.

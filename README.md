@@ -27,7 +27,7 @@ An admin makes people analysts under People. Admins can demote or disable each o
 - A course is compared with the narrowest group that has five of other instructors' courses, and with all of that group. None of its instructor's own is in it, and required courses are never mixed with electives. If the widest has fewer than five, there's no standing.
 - The report has the right breadth, and the right count for each group that was tried.
 - Each question is compared with the same question. An average is rounded to the nearest hundredth, each course is counted once as lower, tied or higher, and the size, the median and the middle range are the group's. "Most" means three quarters, so it's said just when a course is outside that range.
-- For each of size, level and compulsion, if an instructor's challenge was the last upheld one to change it, their report has that challenge, and says what the course has now if that differs.
+- While size, level or compulsion differs from what the last upheld challenge to change it granted, a report gives what the course has now on its reader's last such challenge.
 - An instructor gets the same report, list or refusal whatever the codes, titles, terms, instructors, challenges and rulings of other people's courses are.
 - They also get the same whatever those courses' results are, and whatever order they were entered in, so long as the counts, the medians and the middle ranges are the same.
 

@@ -33,13 +33,14 @@ pub fn open_case(raised: Challenge) -> Case {
   Case { id, raised_at, described, proposed, reason }
 }
 
-fn decided_case(names: Names, record: Record, ruling: Ruling) -> Case {
+// `ruling` is one of those that are `visible` to the reader.
+fn decided_case(names: Names, record: Record, visible: [Ruling], ruling: Ruling) -> Case {
   Ruling { verdict, reason, ruled_at, .. } = ruling
   analyst = account.name_of(names, ruling.analyst_id)
   now = Profile {
-    size: part_now(record, ruling, it => it.size),
-    level: part_now(record, ruling, it => it.level),
-    compulsion: part_now(record, ruling, it => it.compulsion),
+    size: part_now(record, visible, ruling, it => it.size),
+    level: part_now(record, visible, ruling, it => it.level),
+    compulsion: part_now(record, visible, ruling, it => it.compulsion),
   }
 
   changed_to = if now != ruling.challenge.proposed { some(now) } else { none }
@@ -47,51 +48,72 @@ fn decided_case(names: Names, record: Record, ruling: Ruling) -> Case {
   Case { ..open_case(ruling.challenge), decision }
 }
 
-// A ruling answers for a part of the description only while it's the last to have changed that. Any
-// other part is given as it was proposed.
-fn part_now<T: Equal>(record: Record, ruling: Ruling, part_of: pure fn(Profile) -> T) -> T {
-  last = record.rulings.last_where(it => {
+// The office has changed a part of the description if that isn't as the last ruling on it left it.
+// The reader's last such ruling says so. Otherwise the part is given as it was proposed.
+fn part_now<T: Equal>(
+  record: Record,
+  visible: [Ruling],
+  ruling: Ruling,
+  part_of: pure fn(Profile) -> T,
+) -> T {
+  real = record.course.profile
+  is_changed = last_to_change(record.rulings, part_of) is some(last)
+    and part_of(last.challenge.proposed) != part_of(real)
+  is_told_here = is_changed and last_to_change(visible, part_of) == ruling
+  part_of(if is_told_here { real } else { ruling.challenge.proposed })
+}
+
+fn last_to_change<T: Equal>(rulings: [Ruling], part_of: pure fn(Profile) -> T) -> read Ruling? {
+  claim result == grants(part_of, rulings).last()
+
+  rulings.last_where(it => {
     it.verdict is :upheld and part_of(it.challenge.described) != part_of(it.challenge.proposed)
   })
-
-  part_of(if last == ruling { record.course.profile } else { ruling.challenge.proposed })
 }
 
 // The course's challenges that this viewer may see, with the newest first.
 pub fn cases_for(names: Names, viewer: Viewer, record: Record) -> List<Case> {
-  claim own_up(result, record, viewer.address)
+  claim own_up(result, record, viewer.address, viewer.is_analyst)
 
-  var cases = viewer.visible_rulings(record).map(ruling => decided_case(names, record, ruling))
+  visible = viewer.visible_rulings(record)
+  var cases = visible.map(ruling => decided_case(names, record, visible, ruling))
   if record.open is some(open) { cases.push(open_case(open)) }
   cases.reversed()
 }
 
-// Whether these cases tell the instructor at `address` of each upheld change that no longer stands.
-pub spec fn own_up(cases: [Case], record: Record, address: Str) -> Bool {
-  own_up_to(it => Int(it.size), cases, record, address)
-    and own_up_to(it => Int(it.level), cases, record, address)
-    and own_up_to(it => Int(it.compulsion), cases, record, address)
+// Whether these cases tell their reader of each upheld change that the office has undone.
+pub spec fn own_up(cases: [Case], record: Record, address: Str, is_analyst: Bool) -> Bool {
+  seen = record.rulings.filter(it => is_analyst or it.challenge.raised_by == address)
+  own_up_to(it => Int(it.size), cases, record, seen)
+    and own_up_to(it => Int(it.level), cases, record, seen)
+    and own_up_to(it => Int(it.compulsion), cases, record, seen)
 }
 
-// If the last upheld challenge to change this part was theirs, then its case ends with what the
-// course really has.
+// The last change to this part that the reader sees ends with what the course really has, unless a
+// later ruling that they don't see has given it that.
 spec fn own_up_to(
   part_of: fn(Profile) -> Int,
   cases: [Case],
   record: Record,
-  address: Str,
+  seen: [Ruling],
 ) -> Bool {
-  granted = record.rulings.filter(
+  (some(last), some(last_seen)) =
+    (grants(part_of, record.rulings).last(), grants(part_of, seen).last()) else return true
+  real = part_of(record.course.profile)
+  if last_seen == last or part_of(last.challenge.proposed) != real {
+    any shown in cases {
+      shown.id == last_seen.challenge.id
+        and shown.decision is some(decision)
+        and part_of(decision.changed_to else shown.proposed) == real
+    }
+  }
+}
+
+spec fn grants<T: Equal>(part_of: fn(Profile) -> T, rulings: [Ruling]) -> List<Ruling> {
+  rulings.filter(
     it => it.verdict is :upheld
       and part_of(it.challenge.described) != part_of(it.challenge.proposed)
   )
-  if granted.last() is some(last) and last.challenge.raised_by == address {
-    any shown in cases {
-      shown.id == last.challenge.id
-        and shown.decision is some(decision)
-        and part_of(decision.changed_to else shown.proposed) == part_of(record.course.profile)
-    }
-  }
 }
 
 pub data Request { proposed: Profile, reason: Reason }

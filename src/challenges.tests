@@ -404,24 +404,35 @@ type Teacher = ann | bo
 type Event = upheld(Profile) | rejected(Profile) | corrected(Profile) | moved_to(Teacher)
 type History = List<Event> where 3 <= it.size <= 8
 
-// `holds` has the parts that this challenge changed, until another is upheld that changes them.
+// `holds` has the parts that this challenge changed, until another of its teacher's does.
 data Card { teacher: Teacher, asked: Profile, verdict: Verdict, holds: List<Part> = [] }
 
-fn Card.changed_to(self, profile: Profile) -> Profile? {
+// `ruled` has each part as the last upheld challenge to change it left it.
+fn Card.changed_to(self, profile: Profile, ruled: Profile) -> Profile? {
   var now = @asked
-  for held in @holds { now = with_part(now, held, profile) }
+  for held in @holds {
+    if with_part(ruled, held, profile) != ruled { now = with_part(now, held, profile) }
+  }
+
   if now == @asked { none } else { now }
 }
 
-fn expect_on_page(instructor: TestClient, id: Str, cards: [Card], profile: Profile) {
+fn expect_on_page(
+  instructor: TestClient,
+  id: Str,
+  cards: [Card],
+  profile: Profile,
+  ruled: Profile,
+) {
   notes = cards.map(it => {
-    now = it.changed_to(profile) else return Text("")
+    now = it.changed_to(profile, ruled) else return Text("")
     "Since changed by the office: {it.asked.changes_to(now)}"
   })
 
   badge: Text = match cards.last() {
     none => ""
-    some(latest) if latest.changed_to(profile) is not none => "Challenge upheld, since changed"
+    some(latest) if latest.changed_to(profile, ruled) is not none =>
+      "Challenge upheld, since changed"
     some(latest) => "Challenge {latest.verdict.name}"
   }
 
@@ -435,7 +446,7 @@ test "each card owns up to just what the office has changed since, after any his
   play(() => {
     (office, clients) = (signed_in("admin"), [joined("ann"), joined("bo")])
     id = enter(office, taught_by("ann", "BIO 301"))
-    var teacher = Teacher.ann, profile = seminar, cards = List<Card>()
+    var teacher = Teacher.ann, profile = seminar, ruled = seminar, cards = List<Card>()
     for step, event in history {
       match event {
         :upheld(asked) | :rejected(asked) => if asked != profile {
@@ -448,7 +459,11 @@ test "each card owns up to just what the office has changed since, after any his
           challenge_to(clients[Int(teacher)], office, id, asked, card.verdict)
           if card.verdict is :upheld {
             card.holds = Part.all.filter(it => with_part(profile, it, asked) != profile)
-            for edit earlier in cards { earlier.holds.retain(it => not card.holds.has(it)) }
+            for held in card.holds { ruled = with_part(ruled, held, asked) }
+            for edit earlier in cards {
+              if earlier.teacher == teacher { earlier.holds.retain(it => not card.holds.has(it)) }
+            }
+
             profile = asked
           }
 
@@ -463,13 +478,13 @@ test "each card owns up to just what the office has changed since, after any his
       }
 
       (reader, own) = (clients[Int(teacher)], cards.filter(it => it.teacher == teacher))
-      changes = own.map(it => it.changed_to(profile)).reversed()
+      changes = own.map(it => it.changed_to(profile, ruled)).reversed()
       expect reader.send(Server.reports.one(id)).cases.map(it => it.decision?.changed_to) == changes
       expect reader.send(Server.reports.mine())[0].latest_case?.decision?.changed_to
         == (changes.first() else none)
 
       // Loading the page is slow, so it's only read at the end.
-      if step == history.size - 1 { expect_on_page(reader, id, own, profile) }
+      if step == history.size - 1 { expect_on_page(reader, id, own, profile, ruled) }
     }
   })
 }

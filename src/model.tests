@@ -218,30 +218,41 @@ fn World.expect_report(self, row: Row, reader: Person) {
   expect report.results[0].standing
     == @comparison(row).map(((_, scores)) => standing_in(scores, row.details.score))
 
+  seen = row.rulings.filter(it => reader == :bo or it.challenger == reader)
   var cases = List<(Verdict?, Profile?)>()
-  for at, it in row.rulings {
-    if reader == :bo or it.challenger == reader { cases.push((it.verdict, row.changed_since(at))) }
+  for at, it in seen {
+    cases.push((it.verdict, row.changed_since(it, seen[at + 1..])))
   }
 
   if row.proposed is not none { cases.push((none, none)) }
   expect report.cases.map(it => (it.decision?.verdict, it.decision?.changed_to)) == cases.reversed()
 }
 
-// What the office has made of the description that the ruling at this index granted.
-fn Row.changed_since(self, at: Int) -> Profile? {
-  Ruled { verdict, from, to, .. } = @rulings[at]
-  (later, real) = (@rulings[at + 1..].filter(it => it.verdict is :upheld), @details.kind.profile)
-  var now = to
-  if from.size != to.size and later.all(it => it.from.size == it.to.size) { now.size = real.size }
-  if from.level != to.level and later.all(it => it.from.level == it.to.level) {
-    now.level = real.level
-  }
+// What the office has made of the description that a ruling granted, given the later ones that its
+// reader sees.
+fn Row.changed_since(self, ruled: Ruled, later: [Ruled]) -> Profile? {
+  var now = ruled.to
+  real = @details.kind.profile
+  if @is_undone(ruled, later, it => it.size) { now.size = real.size }
+  if @is_undone(ruled, later, it => it.level) { now.level = real.level }
+  if @is_undone(ruled, later, it => it.compulsion) { now.compulsion = real.compulsion }
+  if now != ruled.to { now } else { none }
+}
 
-  if from.compulsion != to.compulsion and later.all(it => it.from.compulsion == it.to.compulsion) {
-    now.compulsion = real.compulsion
-  }
+fn Row.is_undone<T: Equal>(
+  self,
+  ruled: Ruled,
+  later: [Ruled],
+  part_of: pure fn(Profile) -> T,
+) -> Bool {
+  ruled.changes(part_of)
+    and not later.any(it => it.changes(part_of))
+    and @rulings.last_where(it => it.changes(part_of)) is some(last)
+    and part_of(last.to) != part_of(@details.kind.profile)
+}
 
-  if verdict is :upheld and now != to { now } else { none }
+fn Ruled.changes<T: Equal>(self, part_of: pure fn(Profile) -> T) -> Bool {
+  @verdict is :upheld and part_of(@from) != part_of(@to)
 }
 
 test "the server agrees with a plain list of courses" (batches: Batches, steps: Steps)

@@ -114,7 +114,7 @@ export query one(user: User, db: State, id: Text) -> Report {
   // It never shows an upheld change as standing when the office has undone it.
   claim if succeeds {
     db.saved_course(id) is some(record)
-      and challenges.own_up(result.cases, record, db.saved_address(user.id))
+      and challenges.own_up(result.cases, record, db.saved_address(user.id), user.role >= 1)
   }
 
   viewer = db.viewer(user)
