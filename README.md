@@ -29,7 +29,7 @@ An admin makes people analysts under People. Admins can demote or disable each o
 - Each question is compared with the same question. An average is rounded to the nearest hundredth, each course is counted once as lower, tied or higher, and the size, the median and the middle range are the group's. "Most" means three quarters, so it's said just when a course is outside that range.
 - While size, level or compulsion differs from what the last upheld challenge to change it granted, a report gives what the course has now on its reader's last such challenge.
 - An instructor gets the same report, list or refusal whatever the codes, titles, terms, instructors, challenges and rulings of other people's courses are.
-- They also get the same whatever those courses' results are, and whatever order they were entered in, so long as the counts, the medians and the middle ranges are the same.
+- They also get the same whatever those courses' results are, and whatever order they were entered in, so long as each group has as many courses, and the one that's used has the same median, the same middle range, and as many lower, tied and higher.
 
 Those last two don't cover other calls, timing, the names on accounts, or what someone could work out from the figures that they're sent. **A middling average can still be worked out from overlapping groups,** since the median and the range's ends come from real averages.
 
