@@ -1,21 +1,21 @@
 # Notes
 
 ## Open questions
-- **Are courses compared within a term?** The brief has no terms, so a term is only a label, and every course that has been entered can be a match.
+- **Should a second release warn again of a course that isn't waiting?** The ticket says "each course", so every release warns of all of the term's courses that have too many answers.
 
 ## Rules that must always hold
 Who may do what:
 - A visitor can only join or sign in.
-- An instructor sees the courses that were entered under their email address, and may challenge how those are described.
-- An analyst, who works in the research office, sees every course. They enter, correct and delete courses, rule on challenges, and invite and disable instructors.
+- An instructor sees the released courses that were entered under their email address, and may challenge how those are described.
+- An analyst, who works in the research office, sees every course. They enter, correct and delete courses, rule on challenges, release terms, and invite and disable instructors.
 - An admin is an analyst who also gives out roles.
 - No invitation to the office outlives an admin's removal.
 
 Comparisons:
 1. An instructor never sees the code, title, term or instructor of anyone else's course.
-2. A course is compared with the narrowest group that holds at least five other courses: the same size, level and compulsion, or else the same size and compulsion, or else the same compulsion.
+2. A course is compared with the narrowest group that holds at least five other courses: the same size, level and compulsion, or else the same size and compulsion, or else the same compulsion. A released course's groups have the released courses of its term and of earlier ones, each with the description and totals that it had at its term's last release.
 3. A required course is never compared with an elective.
-4. None of an instructor's own courses is in their comparison, or counts toward the five.
+4. None of an instructor's own courses is in their comparison, or counts toward the five. "Own" goes by who teaches a course now, or last did.
 5. If even the widest group is too small, there's no standing, and no other course's results are shown.
 6. A report says when level or size was dropped.
 7. Of other courses' results, an instructor is sent only counts, badges, the median and the middle range.
@@ -31,6 +31,14 @@ Courses and challenges:
 14. A ruling carries its analyst's name, and is never changed.
 15. A report never shows an upheld change as standing when the office has undone it.
 
+Releases:
+
+16. A course is unreleased from when it's entered or imported until its term's next release. No unreleased course makes any difference to what an instructor is shown. It's on nobody's My courses, and nobody can challenge it.
+17. Between releases, a released report changes only when one of its instructor's own courses does. A correction or an upheld challenge shows on that course's report at once, and a deleted course is gone for its instructor at once. Other groups get those at the term's next release.
+18. Nothing that's done to a later term changes a report.
+19. Only the office releases a term, and any analyst may, even one they teach in. A release takes all that's waiting in that term, or nothing, and can't be undone.
+20. A released course's term can't be changed.
+
 ## Other rules that a user would notice
 The owner has settled these:
 - The office may teach, and is trusted with other people's courses and with inviting.
@@ -40,8 +48,20 @@ The owner has settled these:
 - BIO-101 isn't BIO 101.
 - A disabled person is still mailed a ruling.
 - Deleting a course deletes its rulings.
+- What's waiting in a term is its unreleased courses (new), those whose description or totals differ from those released (changed), and the released ones that have been deleted. A term with none can't be released. A move to another instructor takes effect at once, and doesn't wait.
+- Before a release, the analyst confirms those counts, how many instructors will be mailed, and how many of the term's courses will have no standing. They're warned of each course with more answers to a question than its size allows, which is 29 for Small and 99 for Medium. If what's waiting has changed since, they confirm afresh.
+- Each instructor of a newly released course gets one mail, joined or not, with the term and a link, and no figures.
+- The office's report of an unreleased course, and its row in All courses, are marked "Not released", and have the standing that releasing its term now would give.
+- A released report says, on paper too, "Courses up to Spring 2026, as released on Mar 1, 2027". That's its own term, and the latest release of that term or an earlier one.
+- Courses that earlier builds saved count as released as they stand, with no mail, and no date until there's a release.
+- With 20,000 courses, a release takes five seconds at most.
+- The office's links fit beside the account menu at any width from 390 pixels up.
 
 The rest:
+- Any correction to a waiting course calls for a fresh confirmation, even of its title. So does anything else that changes a figure in the confirmation, such as the release of an earlier term.
+- An analyst can open the office's report of their own unreleased course, from All courses.
+- A disabled instructor is still mailed a release.
+- A term stays under Terms once it's been released, even if all of its courses are deleted.
 - Anyone can join, once they've shown that the address is theirs. A course can be entered before its instructor has joined. Capitals in an address make no difference.
 - Joining and inviting refuse any address that a course can't be entered under, such as josé@example.com. An account that already has one still signs in.
 - Disabling or demoting an admin who has joined withdraws every unaccepted invitation whose role is now analyst or admin, whoever sent it, even if it's expired or disabled. The People screen says which. Enabling or promoting doesn't bring them back, and instructors' invitations stay. Disabling someone who is already disabled withdraws nothing.
@@ -54,7 +74,7 @@ The rest:
 - If the office corrects a description while a challenge to it is being written, the form takes the correction in the parts that the instructor hasn't changed, and they have to press Send again.
 - An instructor is mailed when their challenge is ruled on. The mail has the verdict and a link, and not the reason.
 - A withdrawn challenge leaves no record. After a ruling, the instructor may challenge again, and the office may correct the course as usual.
-- For each of size, level and compulsion, the last upheld challenge that changed it answers for it, however old the ruling is. While the course differs from what that one granted, its card says so, as in "Since changed by the office: Large → Small". If it's the latest challenge, the badge on My courses reads "Challenge upheld, since changed".
+- For each of size, level and compulsion, the last upheld challenge that changed it answers for it, however old the ruling is. While the course differs from what that one granted, its card says so, as in "Since changed by the office: Large → Small". If it's the latest challenge, the badge on My courses reads "Challenge upheld, since changed". The Decided table on Challenges says "Upheld, since changed" just where the card on the office's report does.
 - If a course moves to another instructor, only the office still sees its earlier challenges. If it comes back, the last challenge to have changed a part may be one that its instructor can't see. While the course is as that one granted, their card gains nothing. Once the office changes that part, their own last challenge to it says so, if the course differs from what they were granted.
 - A question with fewer than ten answers gets a word of caution, but is compared as usual.
 - An import takes up to 5,000 courses, and only adds. It leaves out and explains any row that's unreadable, repeated in the file, already entered, or taught by whoever is importing. A row is repeated if any other has its code and term, even one that's otherwise unreadable. A file that isn't valid CSV, as when a row has too many cells or too few, is refused whole, with the line's number.
