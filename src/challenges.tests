@@ -317,7 +317,7 @@ test "an instructor withdraws a second challenge, which leaves the first one's r
 // ## Corrections after a ruling
 
 // Has the instructor ask for this description, and the office rule on that.
-fn challenge_to(
+pub fn challenge_to(
   instructor: TestClient,
   office: TestClient,
   id: Str,
@@ -333,7 +333,7 @@ fn challenge_to(
   office.send(ruling(id, instructor.send(Server.reports.one(id)).cases[0].id, verdict))
 }
 
-fn describe_as(office: TestClient, id: Str, profile: Profile, instructor: Str = "ann") {
+pub fn describe_as(office: TestClient, id: Str, profile: Profile, instructor: Str = "ann") {
   corrected = taught_by(instructor, "BIO 301", profile: profile)
   _ = office.send(
     Server.courses.update(id, Edit.of(office.send(Server.courses.to_edit(id)), corrected))

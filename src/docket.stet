@@ -3,9 +3,7 @@ import fields
 import server/backend { Staff, User }
 import ../share/challenge { Verdict }
 import ../share/course { Course }
-import ./account
 import ./challenges { Case }
-import ./records { Ruling }
 import ./state { State }
 
 pub data Waiting { course_id: Text, course: Course, case: Case, may_rule: Bool }
@@ -29,6 +27,7 @@ pub data Decided {
   class: Text,
   request: Text,
   verdict: Verdict,
+  is_since_changed: Bool,
   reason: Text,
   analyst: Text,
   ruled_at: Moment,
@@ -36,21 +35,27 @@ pub data Decided {
 
 pub Decided is fields.Fields
 
+// These are made from the cards on the office's reports, so that the two agree.
 export query decided(staff: Staff, db: State) -> List<Decided> {
+  viewer = db.viewer(User.of_staff(staff))
   db.all_courses(staff).flat_map(((id, record)) => {
-    record.rulings.map(ruling => describe(db, id, record.course, ruling))
+    oldest_first = challenges.cases_for(db.names, viewer, record).reversed()
+    oldest_first.filter_map(case => describe(id, record.course, case))
   })
 }
 
-fn describe(db: State, course_id: Str, ruled_on: Course, ruling: Ruling) -> Decided {
+// Returns none for a challenge that's still open.
+fn describe(course_id: Str, ruled_on: Course, case: Case) -> Decided? {
+  decision = try case.decision
   Decided {
-    id: ruling.challenge.id,
+    id: case.id,
     course_id,
     class: ruled_on.class_label(),
-    request: ruling.challenge.described.changes_to(ruling.challenge.proposed),
-    verdict: ruling.verdict,
-    reason: ruling.reason,
-    analyst: account.name_of(db.names, ruling.analyst_id),
-    ruled_at: ruling.ruled_at,
+    request: case.described.changes_to(case.proposed),
+    verdict: decision.verdict,
+    is_since_changed: decision.changed_to is not none,
+    reason: decision.reason,
+    analyst: decision.analyst,
+    ruled_at: decision.ruled_at,
   }
 }

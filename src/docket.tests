@@ -1,7 +1,8 @@
 import test_tabs { css }
 import server/scenarios { wait }
+import ../share/course { Profile }
 import ./account { joined, signed_in }
-import ./challenges { raised, ruling }
+import ./challenges { challenge_to, describe_as, raised, ruling }
 import ./courses { enter }
 import ./fixtures { lecture, seminar, taught_by }
 import ./main { play }
@@ -68,5 +69,22 @@ test "an analyst isn't offered a ruling on their own course" {
     tab = ann.open_tab("/challenges")
     expect tab.is_visible("You teach this course, so another analyst has to rule on it.")
     expect tab.count(css("form")) == 0
+  })
+}
+
+test "the Decided table says which ruling the office has since changed" {
+  play(() => {
+    (office, ann) = (signed_in("admin"), joined("ann"))
+    id = enter(office, taught_by("ann", "BIO 301"))
+    challenge_to(ann, office, id, lecture, :upheld)
+    wait(1m)
+    challenge_to(ann, office, id, Profile { ..lecture, level: :graduate }, :upheld)
+    tab = office.open_tab("/challenges?show=decided")
+    expect tab.texts(css("tbody .badge")) == ["Upheld", "Upheld"]
+
+    describe_as(office, id, Profile { ..seminar, level: :graduate })
+    wait(15s)
+    expect tab.texts(css("tbody td:nth-child(2)")) == ["Advanced → Graduate", "Small → Large"]
+    expect tab.texts(css("tbody .badge")) == ["Upheld", "Upheld, since changed"]
   })
 }

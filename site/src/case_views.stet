@@ -42,8 +42,14 @@ pub view CaseRequest(shown: Case) {
   <blockquote>{shown.reason}</blockquote>
 }
 
-pub view VerdictBadge(verdict: Verdict?) {
-  <span class="badge" class.success={verdict == :upheld} class.primary={verdict is none}>
+pub view VerdictBadge(verdict: Verdict?, is_since_changed: Bool = false) {
+  <span
+    class="badge"
+    class.success={verdict == :upheld and not is_since_changed}
+    class.warning={is_since_changed}
+    class.primary={verdict is none}
+  >
     {verdict?.label else "Waiting for a ruling"}
+    if is_since_changed { ", since changed" }
   </span>
 }

@@ -53,7 +53,7 @@ view DecidedTable(rows: List<Decided>) {
     view cell(row, field) {
       match field {
         "class" => <a class="row-link" href="/reports/{row.course_id}">{row.class}</a>
-        "verdict" => <VerdictBadge verdict={row.verdict}/>
+        "verdict" => <VerdictBadge verdict={row.verdict} is_since_changed={row.is_since_changed}/>
         "ruled_at" => "{locale.moment_date(row.ruled_at)}"
         else => "{@table.cell_text(row, field)}"
       }
