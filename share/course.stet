@@ -51,6 +51,10 @@ pub fn Term.label(self) -> Text { "{@season.label} {@year}" }
 // A later term has a larger number.
 pub fn Term.number(self) -> Int { @year * Season.all.size + Int(@season) }
 
+pub fn Term.with_number(number: Int) -> Term {
+  Term { season: Season.all[number % Season.all.size], year: number / Season.all.size }
+}
+
 pub type Code = Text
   where not it.is_blank() and it.char_count() <= 30, "Enter a code of up to 30 characters."
 

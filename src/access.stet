@@ -88,6 +88,26 @@ pub fn State.own_courses(self, viewer: Viewer) -> List<(Text, Record)> {
 
 pub fn State.all_courses(self, _: Staff) -> List<(Text, Record)> { @courses.all().to_list() }
 
+pub fn State.all_released(self, _: Staff) -> List<(Text, Released)> { @released.all().to_list() }
+pub fn State.all_releases(self, _: Staff) -> List<(Int, Release)> { @releases.all().to_list() }
+
+// Each course that's waiting for its term's next release, with its id.
+pub fn State.waiting(self, _: Staff) -> List<(Text, Waiting)> {
+  var found = List<(Text, Waiting)>()
+  for (id, record) in @courses.all().to_list() {
+    match @released.get(id) {
+      none => found.push((id, :new(record.course)))
+      some(was) => if was != record.as_released() { found.push((id, :changed(record.course))) }
+    }
+  }
+
+  for (id, was) in @released.all().to_list() {
+    if not @courses.has(id) { found.push((id, :deleted(was.term))) }
+  }
+
+  found
+}
+
 // The saved course that has this one's code and term.
 pub fn State.same_class(self, _: Staff, entered: Course) -> Course? {
   (_, record) = try @courses.find(it => it.class, entered.class_key())

@@ -200,7 +200,7 @@ fn set_up_users(name: Str) -> Customer {
     staff: [copy admin, copy clerk],  // They may see every user's data.
     staff_only: [
       "/_calls/people/*", "/_calls/courses/*", "/_calls/catalog/*", "/_calls/imports/*",
-      "/_calls/docket/*", "/_calls/challenges/rule",
+      "/_calls/docket/*", "/_calls/terms/*", "/_calls/challenges/rule",
     ],
     refused: [(signed_out, "/_calls/account/my_name"), (clerk, only_for_admins)],
     leavers: [(leaver, admin.new_call(Server.people.set_disabled(leaver_id, true)))],

@@ -27,6 +27,7 @@ pub fn State.add_course(edit self, _: Staff, edit tx: Tx, entered: Course) -> Te
   claim if succeeds {
     (old self).saved_course(result) is none
       and @has_saved(old self, result, Record { owner, course: entered })
+      and @released.row(result) is none
   }
 
   // An import calls this in a loop, and its proof goes by this.
@@ -36,6 +37,7 @@ pub fn State.add_course(edit self, _: Staff, edit tx: Tx, entered: Course) -> Te
   @check_not_own(tx.user_id, record.owner)
   id = tx.new_id()
   @check_not_repeated(id, entered)
+  if @released.has(id) { panic("a new id was a deleted course's") }
   @courses.insert(id, record)
   id
 }
@@ -47,6 +49,7 @@ pub fn State.correct_course(edit self, staff: Staff, tx: Tx, id: Str, corrected:
       and was.owner != old @saved_address(tx.user_id)
       and address != old @saved_address(tx.user_id)
       and (was.open is none or (address == was.owner and corrected.profile == was.course.profile))
+      and ((old self).released.row(id) is none or corrected.term == was.course.term)
       and not (old self).is_another_course(id, corrected.class_key()))
   claim if succeeds {
     (old self).saved_course(id) is some(was)
@@ -56,6 +59,12 @@ pub fn State.correct_course(edit self, staff: Staff, tx: Tx, id: Str, corrected:
   saved = @course_to_manage(staff, tx.user_id, id)
   owner = address_key(corrected.instructor.email)
   @check_not_own(tx.user_id, owner)
+  if @released.has(id) and corrected.term != saved.course.term {
+    fail calls.invalid(
+      "This course has been released, so its term can't be changed. Delete it and enter it again."
+    )
+  }
+
   @check_not_repeated(id, corrected)
   if saved.open is not none
       and (owner != saved.owner or corrected.profile != saved.course.profile) {
@@ -65,6 +74,7 @@ pub fn State.correct_course(edit self, staff: Staff, tx: Tx, id: Str, corrected:
   }
 
   @courses.put(id, Record { ..saved, owner, course: corrected })
+  if @released.get(id) is some(was) { @released.put(id, Released { ..was, owner }) }
 }
 
 pub fn State.delete_course(edit self, staff: Staff, tx: Tx, id: Str) {
@@ -191,6 +201,47 @@ fn still_open(record: Record, challenge_id: Str) -> Challenge {
   fail calls.invalid("That challenge has been withdrawn.")
 }
 
+// ## Releases
+
+pub fn State.release_term(edit self, staff: Staff, tx: Tx, term: Term) {
+  claim succeeds == (any id: Text { (old self).is_waiting(id, term) })
+  claim if succeeds {
+    identical(@courses, old @courses)
+      and @releases.row(term.number()) == Release { at: tx.now, analyst_id: tx.user_id }
+      and @releases.differs_only_at(old @releases, term.number())
+  }
+
+  // It takes all that's waiting in the term, and nothing else.
+  claim if succeeds {
+    every id: Text {
+      @released.row(id)
+        == if (old self).is_waiting(id, term) {
+          @as_entered(id)
+        } else {
+          (old self).released.row(id)
+        }
+    }
+  }
+
+  due = @waiting(staff).filter(entry => entry.1.term() == term)
+  if due.is_empty() { fail calls.invalid("Nothing is waiting in {term.label()}.") }
+  for (id, _) in due {
+    match @courses.get(id) {
+      some(record) => @released.put(id, record.as_released())
+      none => @released.remove(id)
+    }
+  }
+
+  @releases.put(term.number(), Release { at: tx.now, analyst_id: tx.user_id })
+}
+
+// Instructors have already seen what an earlier build saved, so it counts as released as it stands.
+pub fn State.release_earlier_courses(edit self) {
+  if @holds_back_courses { return }
+  for (id, record) in @courses.all().to_list() { @released.put(id, record.as_released()) }
+  @holds_back_courses = true
+}
+
 // ## For the claims above
 
 // Whether the course `id` is now `record`, and every other course is as it was `before`.
@@ -206,4 +257,15 @@ pub spec fn State.is_another_course(self, id: Str, class: (Int, Text)) -> Bool {
   any other_id: Text {
     other_id != id and @courses.row(other_id) is some(other) and other.course.class_key() == class
   }
+}
+
+// The course `id` as it stands, in the form that a release saves.
+pub spec fn State.as_entered(self, id: Str) -> Released? {
+  Record { owner, course, .. } = try @courses.row(id)
+  Released { owner, term: course.term, profile: course.profile, ratings: course.ratings }
+}
+
+pub spec fn State.is_waiting(self, id: Str, term: Term) -> Bool {
+  (now, was) = (@as_entered(id), @released.row(id))
+  now != was and (if now is none { was } else { now })?.term == term
 }

@@ -25,6 +25,17 @@ pub fn enter_others(office: TestClient, subject: Str, profile: Profile, scores: 
   }
 }
 
+pub fn correct(office: TestClient, id: Str, change: fn(edit Course)) {
+  saved = office.send(Server.courses.to_edit(id))
+  var corrected = copy saved
+  change(edit corrected)
+  _ = office.send(Server.courses.update(id, Edit.of(saved, corrected)))
+}
+
+pub fn delete_course(office: TestClient, id: Str) {
+  office.send(Server.courses.delete(id, Seen.of(office.send(Server.courses.to_edit(id)))))
+}
+
 pub fn own_codes(instructor: TestClient) -> List<Text> {
   instructor.send(Server.reports.mine()).map(it => Text(it.course.code))
 }

@@ -4,6 +4,8 @@ import ../share/ratings { Ratings, Tally }
 
 pub const seminar = Profile { size: :small, level: :advanced, compulsion: :elective }
 pub const lecture = Profile { ..seminar, size: :large }
+pub const spring = Term { season: :spring, year: 2026 }
+pub const fall = Term { season: :fall, year: 2026 }
 
 // A hundred answers whose average is `hundredths` / 100.
 pub fn tally_of(hundredths: Int) -> Tally {
@@ -13,18 +15,19 @@ pub fn tally_of(hundredths: Int) -> Tally {
   Tally { ones: counts[0], twos: counts[1], threes: counts[2], fours: counts[3], fives: counts[4] }
 }
 
-// A course from Fall 2026 that has the same average for every question.
+// A course that has the same average for every question.
 pub fn taught_by(
   name: Str,
   code: Str,
   hundredths: Int = 400,
   profile: Profile = seminar,
+  term: Term = fall,
 ) -> Course {
   tally = tally_of(hundredths)
   Course {
     code,
     title: "Topics in {code}",
-    term: Term { season: :fall, year: 2026 },
+    term,
     instructor: Instructor { name: "Dr. {name}", email: "{name}@example.com" },
     profile,
     ratings: Ratings { overall: tally, teaching: tally, organization: tally, feedback: tally },

@@ -16,6 +16,7 @@ import ./people
 import ./privacy
 import ./routes
 import ./state { database }
+import ./terms
 
 // Any other way to remove an admin would have to withdraw the office's invitations too. An
 // invitation only sets the role of someone who hasn't joined.
@@ -32,6 +33,7 @@ fn main() {
   with saved_state.Store = database.open(state.store_options) {
     // After a deploy, a returning visitor then downloads only what has changed in the scripts.
     earlier_pages.remember(edit page, database.upload_folder().path)
+    terms.release_earlier_courses()
     people.add_first_admin(admin_name)
 
     // Up to four cores serve requests. They share what's provided above, and each has its own

@@ -13,6 +13,7 @@ import ./reports
 import ./reset
 import ./ruling_mail
 import ./state { database }
+import ./terms
 
 // To keep one user from filling the server, add `calls_per_tenant` (`stet doc OVERLOAD`).
 pub fn config() -> http.Config {
@@ -31,6 +32,7 @@ pub fn add(edit router: backend.Router) {
   people.add_routes(edit router)
   reports.add_routes(edit router)
   reset.add_routes(edit router)
+  terms.add_routes(edit router)
 
   // This has room for the most courses that the page reads from one file.
   router.with(http.Options { max_body: 16_000_000 }, group => imports.add_routes(edit group))

@@ -8,7 +8,7 @@ pub State is saved_state.Stored {
   staff_role = Role.analyst.rank()  // The lowest rank for an export that takes `Staff`.
 
   fn rules(before: State, after: State, edit tx: Tx) {
-    State { names, addresses, courses } = after
+    State { names, addresses, courses, released, releases, holds_back_courses } = after
     caller = before.address_of(tx.user_id)
     is_analyst = tx.role >= Role.analyst.rank()
 
@@ -55,6 +55,42 @@ pub State is saved_state.Stored {
       courses.all_changes(before.courses, (_, was, now) => follows_rulings(was, now, tx.user_id))
     kept_rulings = tx.keeps_rule("a ruling is carried out, and never changed", is_binding)
     proved require kept_rulings
+
+    this_release = Release { at: tx.now, analyst_id: tx.user_id }
+    is_signed =
+      releases.all_changes(before.releases, (_, _, now) => is_analyst and now == this_release)
+    kept_signed = tx.keeps_rule("only the office releases a term, in their own name", is_signed)
+    proved require kept_signed
+
+    is_first_start = holds_back_courses and not before.holds_back_courses
+    only_by_release = released.all_changes(before.released, (id, was, now) => {
+      entered = courses.get(id).map(record => record.as_released())
+      term = (if now is none { was } else { now })?.term else return true
+      is_release = is_analyst and releases.get(term.number()) == this_release
+      is_move(was, now, entered) or (now == entered and (is_release or is_first_start))
+    })
+
+    kept_released = tx.keeps_rule("what's released changes only in a release", only_by_release)
+    proved require kept_released
+
+    is_once = holds_back_courses or not before.holds_back_courses
+    kept_once = tx.keeps_rule("an earlier build's courses are released only once", is_once)
+    proved require kept_once
+
+    keeps_term = courses.all_changes(before.courses, (id, was, now) => {
+      now is none or not before.released.has(id) or now?.course.term == was?.course.term
+    })
+
+    kept_term = tx.keeps_rule("a released course keeps its term", keeps_term)
+    proved require kept_term
+
+    moves_at_once = courses.all_changes(before.courses, (id, was, now) => {
+      (some(later), some(counted)) = (now, released.get(id)) else return true
+      later.owner == was?.owner or later.owner == counted.owner
+    })
+
+    kept_moves = tx.keeps_rule("a released course moves to its instructor at once", moves_at_once)
+    proved require kept_moves
   }
 
   // These are true of every row, so a new release also tests those that were saved before it.
@@ -78,6 +114,12 @@ pub State is saved_state.Stored {
     kept_once = checks.keeps_rule("no course is entered twice for one term", entered_once)
     proved require kept_once
   }
+}
+
+// Whether a released course has only gone to the instructor that it's now `entered` under.
+fn is_move(was: Released?, now: Released?, entered: Released?) -> Bool {
+  (some(earlier), some(Released { owner, .. })) = (was, entered) else return false
+  now == Released { ..earlier, owner }
 }
 
 // In each of these, `was` is none for a course that's being entered, and `now` is none for one

@@ -10,9 +10,9 @@ import server/members
 import server/saved_state { Tx }
 import server/store
 import ../share/challenge { Reason, Verdict }
-import ../share/course { Course, PersonName, Profile, address_key }
+import ../share/course { Course, PersonName, Profile, Term, address_key }
 import ./comparison { Peer }
-import ./records { Challenge, Record, Ruling }
+import ./records { Challenge, Record, Release, Released, Ruling, Waiting }
 import ./roles { Role }
 
 pub data CourseIndexes {
@@ -37,6 +37,14 @@ pub type State {
   // The key of each user's email address, by user id. This ties an account to its courses.
   addresses: store.Table<Text, Text> = store.Table(),
   courses: store.Table<Text, Record, store.InMemory, CourseIndexes> = store.Table(),  // by id
+
+  // By course id. An unreleased course has no row, and a deleted one keeps its row until its term's
+  // next release.
+  released: store.Table<Text, Released> = store.Table(),
+  releases: store.Table<Int, Release> = store.Table(),  // each term's last, by the term's number
+
+  // This is false in data from a build that showed each course as soon as it was entered.
+  pub readonly holds_back_courses: Bool = false,
 }
 
 pub State is store.Tables

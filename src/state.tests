@@ -1,6 +1,6 @@
 // These tests break each rule on purpose. The mutations never do, so nothing else would notice if a
 // rule were weakened or removed.
-import ./fixtures { lecture, seminar, taught_by }
+import ./fixtures { fall, lecture, seminar, spring, taught_by }
 
 fn record_of(name: Str, code: Str = "BIO 301") -> Record {
   Record { owner: "{name}@example.com", course: taught_by(name, code) }
@@ -173,4 +173,67 @@ test "nobody rules on their own challenge" {
 test "a ruling is never changed" {
   now = each(record_of("ann"), ruled(:upheld, lecture))
   expect not may_change("bo", :admin, ruled(:rejected, seminar), now)
+}
+
+// ## Releases
+
+// Ann's course is "1", and has been released. Cy's is "2", and hasn't.
+fn part_released() -> State {
+  var db = State { holds_back_courses: true }
+  db.put_person("bo", "Bo", "bo@example.com")
+  db.courses.put("1", record_of("ann"))
+  db.courses.put("2", record_of("cy", "ART 310"))
+  db.released.put("1", record_of("ann").as_released())
+  db
+}
+
+const by_bo = Release { at: Moment.epoch(), analyst_id: "bo" }
+
+fn may_sign(role: Role, signed: Release?) -> Bool {
+  var before = part_released()
+  before.releases.put(1, Release { ..by_bo, analyst_id: "cy" })
+  passes_rules("bo", role, before, db => {
+    if signed is some(it) { db.releases.put(1, it) } else { db.releases.remove(1) }
+  })
+}
+
+test "only the office releases a term, in their own name and for good" {
+  expect may_sign(:analyst, by_bo)
+  expect not may_sign(:instructor, by_bo)
+  expect not may_sign(:admin, Release { ..by_bo, analyst_id: "di" })
+  expect not may_sign(:admin, Release { ..by_bo, at: by_bo.at + 1s })
+  expect not may_sign(:admin, none)
+}
+
+// Whether Bo may set what's released of this course, as he releases `term` or none.
+fn may_set_released(term: Term?, id: Str, now: Released?) -> Bool {
+  passes_rules("bo", :analyst, part_released(), db => {
+    if term is some(it) { db.releases.put(it.number(), by_bo) }
+    if now is some(row) { db.released.put(id, row) } else { db.released.remove(id) }
+  })
+}
+
+test "what's released changes only in its term's release, and to what has been entered" {
+  (anns, cys) = (record_of("ann").as_released(), record_of("cy").as_released())
+  expect may_set_released(fall, "2", cys)
+  expect not may_set_released(each(none, some(spring)), "2", cys)
+  term = each(none, some(fall))
+  expect not may_set_released(term, "2", Released { ..cys, profile: lecture })
+  expect not may_set_released(term, "1", Released { ..anns, profile: lecture })
+  expect not may_set_released(term, "1", each(none, some(cys)))
+}
+
+test "a released course keeps its term, and takes its place in groups to its new instructor" {
+  var moved = record_of("ann")
+  moved.course.term = spring
+  expect not passes_rules("bo", :analyst, part_released(), db => db.courses.put("1", moved))
+  follows = each(true, false)
+  expect follows == passes_rules("bo", :analyst, part_released(), db => {
+    db.courses.put("1", record_of("di"))
+    if follows { db.released.put("1", record_of("di").as_released()) }
+  })
+}
+
+test "an earlier build's courses can't be released a second time" {
+  expect not passes_rules("bo", :admin, part_released(), db => { db.holds_back_courses = false })
 }

@@ -1,0 +1,101 @@
+// The research office releases a term's results.
+import calls { Seen }
+import codec
+import fields
+import json { Json }
+import sha256
+import server/backend { Staff, Tx }
+import server/rules
+import ../share/course { Term }
+import ./account
+import ./records { Release, Waiting }
+import ./state { State, database }
+
+// How many of a term's courses are waiting.
+pub data Backlog { new: Int = 0, changed: Int = 0, deleted: Int = 0 }
+
+fn Backlog.add(edit self, waiting: Waiting) {
+  match waiting {
+    :new(_) => @new += 1
+    :changed(_) => @changed += 1
+    :deleted(_) => @deleted += 1
+  }
+}
+
+// A term may have released courses and no date, if an earlier build saved them.
+pub data Listing {
+  term: Term,
+  has_released_courses: Bool = false,
+  released_at: Moment? = none,
+  analyst: Text = "",
+  backlog: Backlog = Backlog {},
+}
+
+pub Listing is fields.Fields
+
+// Each term that has a course or has been released, with the latest first.
+export query list(staff: Staff, db: State) -> List<Listing> {
+  var listings = Map<Term, Listing>()
+  for (_, counted) in db.all_released(staff) {
+    listings.get_or_insert(counted.term, Listing { term: counted.term }).has_released_courses = true
+  }
+
+  for (_, waiting) in db.waiting(staff) {
+    listings.get_or_insert(waiting.term(), Listing { term: waiting.term() }).backlog.add(waiting)
+  }
+
+  for (number, last) in db.all_releases(staff) {
+    term = Term.with_number(number)
+    edit listing = listings.get_or_insert(term, Listing { term })
+    listing.released_at = last.at
+    listing.analyst = account.name_of(db.names, last.analyst_id)
+  }
+
+  listings.values().sorted_by(it => -it.term.number())
+}
+
+// What an analyst confirms. The fingerprint stands for the waiting courses themselves.
+pub data Confirmation { backlog: Backlog, fingerprint: Text }
+
+export query plan(staff: Staff, db: State, term: Term) -> Confirmation {
+  confirmation(waiting_in(staff, db, term))
+}
+
+export mutation release(
+  staff: Staff,
+  edit db: State,
+  edit tx: Tx,
+  term: Term,
+  confirmed: Seen<Confirmation>,
+) {
+  due = waiting_in(staff, db, term)
+  confirmed.check_unchanged(
+    confirmation(due),
+    message: "What's waiting in {term.label()} has changed, so this released nothing. Look again.",
+  )
+  db.release_term(staff, tx, term)
+}
+
+fn waiting_in(staff: Staff, db: State, term: Term) -> List<(Text, Waiting)> {
+  db.waiting(staff).filter(((_, waiting)) => waiting.term() == term)
+}
+
+fn confirmation(due: [(Text, Waiting)]) -> Confirmation {
+  var backlog = Backlog {}, hash = sha256.Sha256()
+  for (id, waiting) in due {
+    backlog.add(waiting)
+    hash.add(json.encode(Entry { id, waiting }))
+  }
+
+  Confirmation { backlog, fingerprint: codec.hex(hash.digest()) }
+}
+
+data Entry { id: Text, waiting: Waiting }
+
+Entry is Json
+
+// This has to run before the server takes any request.
+pub fn release_earlier_courses() {
+  if database.state().holds_back_courses { return }
+  database.change(rules.no_caller(), (db, _) => db.release_earlier_courses())
+}

@@ -1,0 +1,123 @@
+import calls { Edit, ExportCall }
+import server/scenarios { TestClient, anonymous, kill, start, wait }
+import ./account { joined, signed_in }
+import ./courses { correct, delete_course, enter }
+import ./fixtures { fall, lecture, seminar, spring, tally_of, taught_by }
+import ./main { play }
+import ./people { invited }
+
+with scenarios
+
+// The call that confirms what's waiting now.
+pub fn releasing(office: TestClient, term: Term = fall) -> ExportCall<()> {
+  Server.terms.release(term, Seen.of(office.send(Server.terms.plan(term))))
+}
+
+pub fn release_term(office: TestClient, term: Term = fall) {
+  office.send(releasing(office, term: term))
+}
+
+// What's waiting in each term, with the latest first.
+pub fn backlogs(office: TestClient) -> List<Backlog> {
+  office.send(Server.terms.list()).map(it => it.backlog)
+}
+
+test "a release takes all that's waiting in its term, and none of another's, and that lasts" {
+  play(() => {
+    (office, (bo, _)) = (signed_in("admin"), invited("bo", :analyst))
+    ids = List.filled_by(3, i => enter(office, taught_by("bo", "ART {i}")))
+    release_term(office)
+    correct(office, ids[0], it => { it.ratings.feedback = tally_of(300) })
+    delete_course(office, ids[1])
+    _ = enter(office, taught_by("ann", "ART 1"))
+    _ = enter(office, taught_by("ann", "BIO 301", term: spring))
+    kill()
+    start([])
+    expect backlogs(office) == [Backlog { new: 1, changed: 1, deleted: 1 }, Backlog { new: 1 }]
+
+    release_term(bo)
+    kill()
+    start([])
+    expect backlogs(office) == [Backlog {}, Backlog { new: 1 }]
+    expect office.send(Server.terms.list()).map(it => (it.term, it.analyst))
+      == [(fall, "bo"), (spring, "")]
+  })
+}
+
+test "a course waits as changed just while its description or totals differ" {
+  play(() => {
+    office = signed_in("admin")
+    id = enter(office, taught_by("ann", "BIO 301"))
+    release_term(office)
+    correct(office, id, it => { it = taught_by("bo", "ART 310") })
+    expect backlogs(office) == [Backlog {}]
+    correct(office, id, it => { it.profile = lecture })
+    expect backlogs(office) == [Backlog { changed: 1 }]
+    correct(office, id, it => { it.profile = seminar })
+    expect backlogs(office) == [Backlog {}]
+    expect office.send(releasing(office)) fails e
+      and e.message == "Nothing is waiting in Fall 2026."
+  })
+}
+
+test "a course's term can be changed until it's released" {
+  play(() => {
+    office = signed_in("admin")
+    id = enter(office, taught_by("ann", "BIO 301"))
+    correct(office, id, it => { it.term = spring })
+    release_term(office, term: spring)
+    expect correct(office, id, it => { it.term = fall }) fails e
+      and e.message.ends_with("its term can't be changed. Delete it and enter it again.")
+  })
+}
+
+test "a deleted course waits only if it was released, and its term stays listed if that was" {
+  play(() => {
+    office = signed_in("admin")
+    id = enter(office, taught_by("ann", "BIO 301"))
+    release_term(office)
+    delete_course(office, id)
+    delete_course(office, enter(office, taught_by("ann", "BIO 301", term: spring)))
+    expect backlogs(office) == [Backlog { deleted: 1 }]
+    release_term(office)
+    expect backlogs(office) == [Backlog {}]
+  })
+}
+
+test "a confirmation releases nothing if other courses are waiting, though the counts are the same" {
+  play(() => {
+    office = signed_in("admin")
+    (first, second) =
+      (enter(office, taught_by("ann", "BIO 301")), enter(office, taught_by("ann", "BIO 302")))
+    release_term(office)
+    correct(office, first, it => { it.ratings.feedback = tally_of(300) })
+    id = enter(office, taught_by("bo", "ART 310"))
+    stale = releasing(office)
+    match each(0..4) {
+      0 => correct(office, id, it => { it.ratings.teaching.ones += 1 })
+      1 => correct(office, id, it => { it.instructor.email = "cy@example.com" })
+      2 => correct(office, first, it => { it.ratings.feedback = tally_of(301) })
+      else => {
+        correct(office, first, it => { it.ratings.feedback = tally_of(400) })
+        correct(office, second, it => { it.ratings.feedback = tally_of(300) })
+      }
+    }
+
+    expect office.send(stale) fails e and e.code == "changed_elsewhere"
+    expect backlogs(office) == [Backlog { new: 1, changed: 1 }]
+  })
+}
+
+test "a confirmation outlasts work that leaves what's waiting in its term alone" {
+  play(() => {
+    office = signed_in("admin")
+    id = enter(office, taught_by("ann", "BIO 301"))
+    release_term(office)
+    _ = enter(office, taught_by("bo", "ART 310"))
+    confirming = releasing(office)
+    correct(office, id, it => { it.title = "Genetics" })
+    _ = enter(office, taught_by("bo", "ART 310", term: spring))
+    office.send(confirming)
+    expect backlogs(office) == [Backlog {}, Backlog { new: 1 }]
+  })
+}
