@@ -4,7 +4,7 @@ import server/scenarios { TestClient, anonymous, checkpoint }
 import server/two_worlds
 import ../share/course { Term }
 import ./account { joined, mailed_code, signed_in }
-import ./fixtures { lecture, seminar, tally_of, taught_by }
+import ./fixtures { fall, lecture, seminar, tally_of, taught_by }
 import ./imports
 import ./main { play }
 import ./people { invited }
@@ -12,6 +12,7 @@ import ./challenges { Request, raised, raising, ruling }
 import ./courses { enter, enter_others }
 import ./reports
 import ./reset
+import ./terms { Backlog, Confirmation }
 
 // This fails if a user can see or change what's another's, or use what's only for staff. It finds
 // each export by itself. If the app is meant to share
@@ -162,7 +163,9 @@ test "an instructor can't tell the results of a group that's too small" with sce
 // to come from a mail.
 fn try_remaining_calls(instructor: TestClient, id: Str) {
   challenge_id = raised(instructor, id)
+  guess = Confirmation { backlog: Backlog { new: 1 }, mailed: 1, fingerprint: "" }
   for outsider in [anonymous(), instructor] {
+    _ = outsider.post_call(Server.terms.release(fall, Seen.of(guess)))
     _ = outsider.post_call(ruling(id, challenge_id, :upheld))
     _ = outsider.post_call(Server.challenges.withdraw(id, challenge_id))
   }

@@ -9,6 +9,7 @@ import ./courses
 import ./docket
 import ./imports
 import ./people
+import ./release_mail
 import ./reports
 import ./reset
 import ./ruling_mail
@@ -40,6 +41,7 @@ pub fn add(edit router: backend.Router) {
   backend.add_sign_out(edit router, database)
   router.background(() => account_mail.send_codes(database))
   router.background(() => account_mail.send_links(database))
+  router.background(() => release_mail.send_queued())
   router.background(() => ruling_mail.send_queued())
 }
 

@@ -1,10 +1,7 @@
 // Tells an instructor that their challenge has been ruled on. The reason and the ratings stay
 // behind the sign-in.
-import error
 import json { Json }
-import smtp
 import server/jobs
-import server/mail
 import server/saved_state { Tx }
 import ../share/challenge { Verdict }
 import ./mail_settings { Mailer }
@@ -35,14 +32,11 @@ pub fn send_queued() {
 }
 
 fn send(mailer: Mailer, site_url: Href, job: jobs.Job<Notice>) {
-  address = smtp.Address.parse(job.value.to) else fail jobs.give_up(error.other("bad address"))
   link: Href = "{site_url}/reports/{job.value.course_id}"
-  message = smtp.Mail {
-    sender: smtp.Mailbox { name: "", address: mailer.sender },
-    to: [smtp.Mailbox { name: "", address }],
-    subject: "The research office has ruled on your challenge",
-    text: "{job.value.news}\n\nThe analyst's reason is beside your report:\n{link}\n",
-  }
-
-  jobs.require_sent(mail.try_send_smtp(mailer.relay, job.idempotency_key, message))
+  mailer.send(
+    job.idempotency_key,
+    job.value.to,
+    "The research office has ruled on your challenge",
+    "{job.value.news}\n\nThe analyst's reason is beside your report:\n{link}\n",
+  )
 }

@@ -6,9 +6,10 @@ import json { Json }
 import sha256
 import server/backend { Staff, Tx }
 import server/rules
-import ../share/course { Term }
+import ../share/course { Term, address_key }
 import ./account
 import ./records { Release, Waiting }
+import ./release_mail
 import ./state { State, database }
 
 // How many of a term's courses are waiting.
@@ -55,7 +56,7 @@ export query list(staff: Staff, db: State) -> List<Listing> {
 }
 
 // What an analyst confirms. The fingerprint stands for the waiting courses themselves.
-pub data Confirmation { backlog: Backlog, fingerprint: Text }
+pub data Confirmation { backlog: Backlog, mailed: Int, fingerprint: Text }
 
 export query plan(staff: Staff, db: State, term: Term) -> Confirmation {
   confirmation(waiting_in(staff, db, term))
@@ -74,6 +75,15 @@ export mutation release(
     message: "What's waiting in {term.label()} has changed, so this released nothing. Look again.",
   )
   db.release_term(staff, tx, term)
+  for address in to_mail(due) { release_mail.queue(edit tx, address, term) }
+}
+
+// The instructors of the courses that haven't been released before.
+fn to_mail(due: [(Text, Waiting)]) -> Set<Text> {
+  Set.of(due.filter_map(((_, waiting)) => {
+    :new(entered) = waiting else return none
+    address_key(entered.instructor.email)
+  }))
 }
 
 fn waiting_in(staff: Staff, db: State, term: Term) -> List<(Text, Waiting)> {
@@ -87,7 +97,7 @@ fn confirmation(due: [(Text, Waiting)]) -> Confirmation {
     hash.add(json.encode(Entry { id, waiting }))
   }
 
-  Confirmation { backlog, fingerprint: codec.hex(hash.digest()) }
+  Confirmation { backlog, mailed: to_mail(due).size, fingerprint: codec.hex(hash.digest()) }
 }
 
 data Entry { id: Text, waiting: Waiting }

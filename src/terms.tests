@@ -1,5 +1,6 @@
 import calls { Edit, ExportCall }
-import server/scenarios { TestClient, anonymous, kill, start, wait }
+import tasks
+import server/scenarios { Checkpoint, TestClient, checkpoint, kill, last_as_reply, start, wait }
 import ./account { joined, signed_in }
 import ./courses { correct, delete_course, enter }
 import ./fixtures { fall, lecture, seminar, spring, tally_of, taught_by }
@@ -119,5 +120,88 @@ test "a confirmation outlasts work that leaves what's waiting in its term alone"
     _ = enter(office, taught_by("bo", "ART 310", term: spring))
     office.send(confirming)
     expect backlogs(office) == [Backlog {}, Backlog { new: 1 }]
+  })
+}
+
+// ## Mail
+
+// How many mails each of Ann, Bo, Cy and Di has been sent, once any that are queued have gone.
+pub fn mail_counts(since: Checkpoint) -> List<Int> {
+  wait(1m)
+  ["ann", "bo", "cy", "di"].map(name => since.outgoing_calls("MAIL {name}@example.com").size)
+}
+
+test "each instructor of a newly released course is mailed once, with the term and a link" {
+  play(() => {
+    (office, _) = (signed_in("admin"), joined("ann"))
+    since = checkpoint()
+    for (name, code) in [("ann", "BIO 301"), ("bo", "ART 310"), ("BO", "ART 311")] {
+      _ = enter(office, taught_by(name, code))
+    }
+
+    _ = enter(office, taught_by("cy", "LAW 450", term: spring))
+    expect mail_counts(since) == [0, 0, 0, 0] and office.send(Server.terms.plan(fall)).mailed == 2
+    release_term(office)
+    expect mail_counts(since) == [1, 1, 0, 0]
+    expect last_as_reply(since.outgoing_calls("MAIL bo@example.com")).body.lines() == [
+      "The research office has released your course evaluations for Fall 2026.",
+      "",
+      "To read them, sign in or create an account with this address:",
+      "https://app.example/",
+    ]
+  })
+}
+
+test "two analysts who confirm at once make one release, and one mail for each instructor" {
+  play(() => {
+    analysts = [signed_in("admin"), invited("bo", :analyst).0]
+    _ = enter(analysts[0], taught_by("ann", "BIO 301"))
+    _ = enter(analysts[0], taught_by("cy", "LAW 450"))
+    (confirming, since) = (releasing(analysts[0]), checkpoint())
+    worked = simulate(
+      only: [],
+      () => tasks.map_index(2, i => analysts[i].post_call(confirming).status() == 200),
+    )
+    expect worked.count(it => it) == 1 and mail_counts(since) == [1, 0, 1, 0]
+    expect analysts[0].send(Server.terms.list())[0].analyst
+      == if worked[0] { "Admin" } else { "bo" }
+  })
+}
+
+test "a correction that races a release is never released unseen" {
+  play(() => {
+    (office, (bo, _), first) =
+      (signed_in("admin"), invited("bo", :analyst), taught_by("ann", "BIO 301"))
+    correction = Edit.of(first, taught_by("ann", "BIO 301", hundredths: 300))
+    calls = [
+      bo.new_call(Server.courses.update(enter(office, first), correction)),
+      office.new_call(releasing(office)),
+    ]
+    statuses = simulate(only: [], () => tasks.map_index(2, i => calls[i].send().status()))
+    expect statuses[0] == 200
+    expect backlogs(office)
+      == [if statuses[1] == 200 { Backlog { changed: 1 } } else { Backlog { new: 1 } }]
+  })
+}
+
+test "a release is saved whole and mailed, or not at all, even if the server crashes or its disk fails" {
+  play(() => {
+    office = signed_in("admin")
+    _ = enter(office, taught_by("ann", "BIO 301"))
+    _ = enter(office, taught_by("bo", "ART 310"))
+    (confirming, since) = (releasing(office), checkpoint())
+    same_call = office.with_header("idempotency-key", "the-release")
+    _ = simulate(() => same_call.post_call(confirming))
+    expect backlogs(office) is [Backlog { new: 0 | 2, changed: 0, deleted: 0 }]
+    same_call.send(confirming)
+    expect backlogs(office) == [Backlog {}]
+    wait(15m)
+
+    // A crash can lose the record that the relay took a mail. It's then sent again under the same
+    // id, by which a mailbox knows that it's the same one.
+    for name in ["ann", "bo"] {
+      ids = Set.of(since.outgoing_calls("MAIL {name}@").map(it => it.header("message-id")))
+      expect ids.size == 1 and not ids.has("")
+    }
   })
 }
