@@ -9,6 +9,12 @@ pub table SizeBand | label: Str | students: Str {
   large            | "Large"    | "100 or more students"
 }
 
+pub table most_students(size: SizeBand) -> Int? {
+  :small  => 29
+  :medium => 99
+  :large  => none
+}
+
 pub table Level | label: Str {
   introductory  | "Introductory"
   intermediate  | "Intermediate"

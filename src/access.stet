@@ -88,6 +88,10 @@ pub fn State.own_courses(self, viewer: Viewer) -> List<(Text, Record)> {
 
 pub fn State.all_courses(self, _: Staff) -> List<(Text, Record)> { @courses.all().to_list() }
 
+pub fn State.courses_in(self, staff: Staff, term: Term) -> List<(Text, Record)> {
+  @all_courses(staff).filter(((_, record)) => record.course.term == term)
+}
+
 pub fn State.all_released(self, _: Staff) -> List<(Text, Released)> { @released.all().to_list() }
 pub fn State.all_releases(self, _: Staff) -> List<(Int, Release)> { @releases.all().to_list() }
 

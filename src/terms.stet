@@ -6,7 +6,8 @@ import json { Json }
 import sha256
 import server/backend { Staff, Tx }
 import server/rules
-import ../share/course { Term, address_key }
+import ../share/course { Course, SizeBand, Term, address_key, most_students }
+import ../share/ratings { Question }
 import ./account
 import ./records { Release, Waiting }
 import ./release_mail
@@ -58,8 +59,25 @@ export query list(staff: Staff, db: State) -> List<Listing> {
 // What an analyst confirms. The fingerprint stands for the waiting courses themselves.
 pub data Confirmation { backlog: Backlog, mailed: Int, fingerprint: Text }
 
-export query plan(staff: Staff, db: State, term: Term) -> Confirmation {
-  confirmation(waiting_in(staff, db, term))
+// A course that has more answers to a question than its size allows. `answers` is the most.
+pub data Warning { id: Text, code: Text, size: SizeBand, answers: Int }
+
+pub Warning is fields.Fields
+
+pub data Plan { confirmation: Confirmation, warnings: List<Warning> }
+
+export query plan(staff: Staff, db: State, term: Term) -> Plan {
+  Plan {
+    confirmation: confirmation(waiting_in(staff, db, term)),
+    warnings: db.courses_in(staff, term).filter_map(((id, record)) => warning(id, record.course)),
+  }
+}
+
+fn warning(id: Str, entered: Course) -> Warning? {
+  size = entered.profile.size
+  answers = try Question.all.map(it => entered.ratings.tally(it).answers()).max()
+  if answers <= try most_students(size) { return none }
+  Warning { id, code: entered.code, size, answers }
 }
 
 export mutation release(

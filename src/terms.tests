@@ -1,6 +1,9 @@
 import calls { Edit, ExportCall }
 import tasks
+import test_tabs { css }
 import server/scenarios { Checkpoint, TestClient, checkpoint, kill, last_as_reply, start, wait }
+import ../share/course { Profile }
+import ../share/ratings { Ratings, Tally }
 import ./account { joined, signed_in }
 import ./courses { correct, delete_course, enter }
 import ./fixtures { fall, lecture, seminar, spring, tally_of, taught_by }
@@ -11,7 +14,7 @@ with scenarios
 
 // The call that confirms what's waiting now.
 pub fn releasing(office: TestClient, term: Term = fall) -> ExportCall<()> {
-  Server.terms.release(term, Seen.of(office.send(Server.terms.plan(term))))
+  Server.terms.release(term, Seen.of(office.send(Server.terms.plan(term)).confirmation))
 }
 
 pub fn release_term(office: TestClient, term: Term = fall) {
@@ -140,7 +143,8 @@ test "each instructor of a newly released course is mailed once, with the term a
     }
 
     _ = enter(office, taught_by("cy", "LAW 450", term: spring))
-    expect mail_counts(since) == [0, 0, 0, 0] and office.send(Server.terms.plan(fall)).mailed == 2
+    expect mail_counts(since) == [0, 0, 0, 0]
+      and office.send(Server.terms.plan(fall)).confirmation.mailed == 2
     release_term(office)
     expect mail_counts(since) == [1, 1, 0, 0]
     expect last_as_reply(since.outgoing_calls("MAIL bo@example.com")).body.lines() == [
@@ -203,5 +207,121 @@ test "a release is saved whole and mailed, or not at all, even if the server cra
       ids = Set.of(since.outgoing_calls("MAIL {name}@").map(it => it.header("message-id")))
       expect ids.size == 1 and not ids.has("")
     }
+  })
+}
+
+// ## Through the page
+
+test "Terms lists each term's last release and what's waiting, with the latest first"
+    with test_tabs {
+  play(() => {
+    (office, (bo, _)) = (signed_in("admin"), invited("bo", :analyst))
+    tab = office.open_tab("/")
+    tab.click("Terms")
+    expect tab.is_visible("No courses have been entered yet.")
+    ids = List.filled_by(3, i => enter(office, taught_by("ann", "ART {i}", term: spring)))
+    _ = enter(office, taught_by("ann", "BIO 301"))
+    release_term(office)
+    release_term(office, term: spring)
+    wait(24h)
+    for i in 0..3 { _ = enter(office, taught_by("cy", "LAW {i}", term: spring)) }
+    release_term(bo, term: spring)
+
+    for i in 0..3 { _ = enter(office, taught_by("cy", "GEO {i}", term: spring)) }
+    for id in ids[..2] {
+      correct(office, id, it => { it.profile = lecture })
+    }
+
+    delete_course(office, ids[2])
+    _ = enter(office, taught_by("ann", "BIO 301", term: Term { season: :winter, year: 2027 }))
+    wait(15s)
+    expect tab.texts(css("tbody td")) == [
+      "Winter 2027", "Never", "1", "0", "0", "Release…",
+      "Fall 2026", "Mar 1, 2027 by Admin", "0", "0", "0", "",
+      "Spring 2026", "Mar 2, 2027 by bo", "3", "2", "1", "Release…",
+    ]
+    tab.click("Release Spring 2026")
+    expect tab.texts(css(".stats dd")) == ["3", "2", "1", "1"]
+  })
+}
+
+fn answered_by(students: Int) -> Tally {
+  Tally { ones: 0, twos: 0, threes: 0, fours: students, fives: 0 }
+}
+
+// Enters a course with this many answers to every question but the last.
+fn enter_answered(
+  office: TestClient,
+  name: Str,
+  code: Str,
+  size: SizeBand,
+  most: Int,
+  last: Int,
+) -> Text {
+  tally = answered_by(most)
+  ratings = Ratings {
+    overall: tally,
+    teaching: tally,
+    organization: tally,
+    feedback: answered_by(last),
+  }
+
+  enter(office, Course { ..taught_by(name, code, profile: Profile { ..seminar, size }), ratings })
+}
+
+test "the confirmation warns of too many answers, and has to be given afresh after a correction"
+    with test_tabs {
+  play(() => {
+    (office, (bo, _)) = (signed_in("admin"), invited("bo", :analyst))
+    _ = enter_answered(office, "bo", "ART 29", :small, 29, 29)
+    _ = enter_answered(office, "ann", "ART 30", :small, 29, 30)
+    _ = enter_answered(office, "ann", "ART 99", :medium, 99, 99)
+    _ = enter_answered(office, "ann", "ART 100", :medium, 100, 100)
+    id = enter_answered(office, "ann", "ART 5000", :large, 5000, 5000)
+    _ = enter(office, taught_by("ann", "BIO 301", term: spring))
+    (tab, since) = (bo.open_tab("/terms/2026/fall"), checkpoint())
+    expect tab.texts(css("tbody td")) == [
+      "ART 30",
+      "Small (under 30 students)",
+      "30",
+      "ART 100",
+      "Medium (30 to 99 students)",
+      "100",
+    ]
+
+    // The page may or may not have heard of it by the time that Bo confirms.
+    is_heard = each(true, false)
+    if not is_heard {
+      tab.set_network(:late_request(2s), only: "/_calls/terms/release")
+      tab.click("Confirm and release")
+    }
+
+    correct(office, id, it => { it.ratings.teaching.ones = 1 })
+    wait(15s)
+    if is_heard { tab.click("Confirm and release") }
+    expect tab.has_text(
+      css("body"),
+      if is_heard { "changed since you opened it" } else { "so this released nothing" },
+    )
+    expect backlogs(office)[0] == Backlog { new: 5 } and mail_counts(since) == [0, 0, 0, 0]
+
+    tab.set_network(each(:ok, :lost_reply(1)), only: "/_calls/terms/release")
+    tab.click("Confirm and release")
+    expect mail_counts(since) == [1, 1, 0, 0] and tab.address() == "/terms"
+    expect tab.texts(css("tbody td"))[..5] == ["Fall 2026", "Mar 1, 2027 by bo", "0", "0", "0"]
+    tab.visit("/terms/2026/fall")
+    expect tab.is_visible("Nothing is waiting in Fall 2026.")
+  })
+}
+
+test "an instructor can't open Terms, or release" with test_tabs {
+  play(() => {
+    (office, ann) = (signed_in("admin"), joined("ann"))
+    _ = enter(office, taught_by("ann", "BIO 301"))
+    tab = ann.open_tab(each("/terms", "/terms/2026/fall"))
+    expect tab.is_visible("Go to my courses") and not tab.screen().contains("Fall 2026")
+    tab.click("Go to my courses")
+    expect not tab.is_visible("Terms")
+    expect ann.send(releasing(office)) fails e and e.kind is :forbidden
   })
 }

@@ -8,6 +8,7 @@ import ./courses { enter }
 import ./fixtures { taught_by }
 import ./imports { choose_rows, row_for }
 import ./main { play }
+import ./terms { release_term }
 
 with scenarios, test_tabs
 
@@ -46,6 +47,8 @@ test "the longest word that fits a field wraps on every screen" {
     start(["ADMIN_EMAIL=rae@example.com", "ADMIN_NAME={long.instructor.name}"])
     (office, ann) = (signed_in("admin"), joined("ann"))
     id = enter(office, long)
+    release_term(signed_in("rae"))
+    _ = enter(office, taught_by("bo", "ART 310"))
     signed_in("rae")
       .send(Server.challenges.rule(id, raised(ann, id, reason: reason), :rejected, reason))
     _ = raised(ann, id, reason: reason)
@@ -59,6 +62,8 @@ test "the longest word that fits a field wraps on every screen" {
       ("waiting", "/challenges"),
       ("decided", "/challenges?show=decided"),
       ("people", "/people"),
+      ("terms", "/terms"),
+      ("release", "/terms/2026/fall"),
     ] {
       tab.visit(address)
       expect tab.screen().contains("WWWW")

@@ -10,8 +10,10 @@ import ./docket_screen
 import ./home_screen
 import ./import_screen
 import ./people_screen
+import ./release_screen
 import ./report_screen
 import ./reset_screens
+import ./terms_screen
 import ./welcome { Welcome }
 
 // The page's settings, which an ordinary app leaves as they are.

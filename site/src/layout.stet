@@ -64,6 +64,9 @@ view OfficeLinks() {
   <a href="/courses" aria-current={if @section == "courses" { "page" }}>
     <Icon name={icons.library}/>"All courses"
   </a>
+  <a href="/terms" aria-current={if @section == "terms" { "page" }}>
+    <Icon name={icons.calendar_check}/>"Terms"
+  </a>
   <a href="/challenges" aria-current={if @section == "challenges" { "page" }}>
     <Icon name={icons.scale}/>
     "Challenges"

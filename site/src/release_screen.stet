@@ -1,0 +1,72 @@
+// Where an analyst confirms what's waiting in a term, and releases it.
+import calls
+import router
+import extra/data_table { DataTable, column }
+import widgets/toasts
+import ../../share/course { Season, Term, Year }
+import ../../src/terms { Backlog, Confirmation, Warning }
+import ./layout { Shell }
+
+view ReleaseScreen(year: Year, season: Season) at "/terms/{year}/{season}" in Shell {
+  live term = Term { season, year }
+  live plan = await Server.terms.plan(Term { season, year })
+  live decision = calls.deciding_on(@plan.confirmation)
+
+  fn release() {
+    await Server.terms.release(@term, @decision.seen)
+    toasts.show("{@term.label()} was released.", kind: :success)
+    router.replace("/terms")
+  }
+
+  <title>"Release {@term.label()}"</title>
+  <hgroup>
+    <h1>"Release {@term.label()}"</h1>
+    <p>"A release takes all that's waiting in this term, and can't be undone."</p>
+  </hgroup>
+  if @plan.confirmation.backlog == Backlog {} {
+    <div class="empty">
+      <p>"Nothing is waiting in {@term.label()}."</p>
+      <a class="button" href="/terms">"Go to the terms"</a>
+    </div>
+  } else {
+    <Counts confirmation={@plan.confirmation}/>
+    if not @plan.warnings.is_empty() { <Warnings rows={@plan.warnings}/> }
+    <div class="row">
+      <a class="button end" href="/terms">"Cancel"</a>
+      <button class="primary" on.click={await release()}>"Confirm and release"</button>
+    </div>
+  }
+}
+
+view Counts(confirmation: Confirmation) {
+  Confirmation { backlog, mailed, .. } = confirmation
+
+  <dl class="stats">
+    <div><dt>"New courses"</dt><dd>{backlog.new.with_commas()}</dd></div>
+    <div><dt>"Changed"</dt><dd>{backlog.changed.with_commas()}</dd></div>
+    <div><dt>"Deleted"</dt><dd>{backlog.deleted.with_commas()}</dd></div>
+    <div><dt>"Instructors to mail"</dt><dd>{mailed.with_commas()}</dd></div>
+  </dl>
+}
+
+view Warnings(rows: List<Warning>) {
+  live columns = [
+    column("code", "Course", cell_class: "wrap"),
+    column("size", "Size"),
+    column("answers", "Most answers"),
+  ]
+  live table = data_table.table(rows, row => row.id, @columns, default_sort: "code")
+
+  <p class="alert warning">
+    "{rows.size.with_noun("course has", "courses have")} more answers to a question than the size allows. A size or a total may be wrong."
+  </p>
+  <DataTable table={@table} label="Courses with too many answers">
+    view cell(row, field) {
+      match field {
+        "code" => <a class="row-link" href="/reports/{row.id}">{row.code}</a>
+        "size" => "{row.size.label} ({row.size.students})"
+        else => "{@table.cell_text(row, field)}"
+      }
+    }
+  </DataTable>
+}

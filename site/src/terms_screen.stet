@@ -1,0 +1,56 @@
+// The research office's list of terms, and what's waiting in each.
+import locale
+import extra/data_table { column }
+import ../../src/terms { Backlog, Listing }
+import ./layout { Shell }
+
+view TermsScreen() at "/terms" in Shell {
+  live listings = await Server.terms.list()
+  live columns = [
+    column("term", "Term", has_data: false),
+    column("last_release", "Last released", cell_class: "wrap", has_data: false),
+    column("backlog.new", "New", sortable: false),
+    column("backlog.changed", "Changed", sortable: false),
+    column("backlog.deleted", "Deleted", sortable: false),
+    data_table.actions_column("Actions"),
+  ]
+  live table = data_table.table(@listings, listing => listing.term.label(), @columns)
+
+  <title>"Terms"</title>
+  <hgroup>
+    <h1>"Terms"</h1>
+    <p>
+      "Instructors see a course once its term is released. Later changes and deletions wait for the next release to reach other courses' groups."
+    </p>
+  </hgroup>
+  <data_table.Table table={@table} label="Terms" empty="No courses have been entered yet.">
+    view cell(listing, field) {
+      term = listing.term
+      match field {
+        "term" => <strong>{term.label()}</strong>
+        "last_release" => <LastRelease listing={listing}/>
+        "actions" => if listing.backlog != Backlog {} {
+          <a
+            class="button small"
+            href="/terms/{term.year}/{term.season.name}"
+            aria-label="Release {term.label()}"
+          >
+            "Release…"
+          </a>
+        }
+        else => "{@table.cell_text(listing, field)}"
+      }
+    }
+  </data_table.Table>
+  <data_table.Footer table={@table}/>
+}
+
+view LastRelease(listing: Listing) {
+  if listing.released_at is some(at) {
+    "{locale.moment_date(at)} by {listing.analyst}"
+  } else if listing.has_released_courses {
+    <span class="muted">"Before releases were recorded"</span>
+  } else {
+    <span class="muted">"Never"</span>
+  }
+}
