@@ -76,3 +76,29 @@ test "the longest word that fits a field wraps on every screen" {
     expect spills + spill(tab, "import") == []
   })
 }
+
+test "the office's links and the account menu fit side by side at any width from 390 up" {
+  set_time_limit(2m)
+  play(() => {
+    start(["ADMIN_EMAIL=rae@example.com", "ADMIN_NAME={"W".repeat(100)}"])
+    office = signed_in("rae")
+    id = enter(office, taught_by("ann", "BIO 301"))
+    release_term(office)
+    _ = raised(joined("ann"), id)
+    _ = enter(office, taught_by("ann", "BIO 302"))
+    tab = office.open_tab("/terms")
+
+    // These include both sides of each width at which the bar changes.
+    for width in [390, 600, 768, 769, 820, 896, 897, 1024, 1025, 1184, 1185, 1280, 1920] {
+      tab.resize(width, 800)
+      boxes = tab.bounding_boxes(css(".brand, .shell > header nav a, [aria-label='Account menu']"))
+      expect boxes.size == 7 and boxes[0].height < 30.0  // The site's name is on one line.
+      for i, box in boxes {
+        expect box.x >= 0.0 and box.x + box.width <= F64(width)
+        expect not boxes[..i].any(it => it.overlaps(box))
+      }
+
+      expect not tab.overflows_horizontally(css("html, .shell > header nav a, td"))
+    }
+  })
+}

@@ -31,9 +31,11 @@ pub view Shell(children: view()) in Layout {
 
   task live { await Server.follow_changes() }
 
-  <div class="shell">
+  <div class="shell" class.office={@is_staff}>
     <header>
-      <a class="brand" href="/"><Icon name={icons.chart_scatter}/>"Courses Like This One"</a>
+      <a class="brand" href="/" aria-label="Courses Like This One">
+        <Icon name={icons.chart_scatter}/><span>"Courses Like This One"</span>
+      </a>
       <nav>
         <a href="/" aria-current={if router.segments().is_empty() { "page" }}>
           <Icon name={icons.book_open}/>"My courses"
@@ -44,7 +46,7 @@ pub view Shell(children: view()) in Layout {
         <menus.Menu class="ghost" aria-label="Account menu">
           view label() {
             <Avatar name={@name}/>
-            <span class="wide-only">{@name}</span>
+            <span class="wide-only own-name">{@name}</span>
           }
           <menus.MenuLink href="/account">"Change password"</menus.MenuLink>
           <menus.MenuItem on.click={Server.sign_out("/")}>"Sign out"</menus.MenuItem>

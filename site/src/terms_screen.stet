@@ -1,6 +1,6 @@
 // The research office's list of terms, and what's waiting in each.
 import locale
-import extra/data_table { column }
+import extra/data_table { Column, column }
 import ../../src/terms { Backlog, Listing }
 import ./layout { Shell }
 
@@ -12,7 +12,7 @@ view TermsScreen() at "/terms" in Shell {
     column("backlog.new", "New", sortable: false),
     column("backlog.changed", "Changed", sortable: false),
     column("backlog.deleted", "Deleted", sortable: false),
-    data_table.actions_column("Actions"),
+    Column { ..data_table.actions_column("Actions"), width: 120 },
   ]
   live table = data_table.table(@listings, listing => listing.term.label(), @columns)
 
