@@ -28,20 +28,35 @@ pub fn Viewer.visible_rulings(self, record: Record) -> List<Ruling> {
 
 pub spec fn State.saved_courses(self) -> List<(Text, Record)> { @courses.entries() }
 pub spec fn State.saved_course(self, id: Str) -> Record? { @courses.row(id) }
+pub spec fn State.saved_as_released(self, id: Str) -> Bool { @released.row(id) is not none }
 pub spec fn State.saved_address(self, user_id: Str) -> Text { @addresses.row(user_id) else "" }
+
+// The released courses that are entered under this address.
+pub spec fn State.shown_to(self, address: Str) -> List<(Text, Record)> {
+  @saved_courses()
+    .filter(entry => entry.1.owner == address)
+    .filter(entry => @saved_as_released(entry.0))
+}
 
 // ## For anyone who is signed in
 
-// Someone else's course is refused just as a missing one is, so that nobody can tell what exists.
+// Someone else's course, or an unreleased one, is refused just as a missing one is, so that no
+// instructor can tell what exists.
 pub fn State.course(self, viewer: Viewer, id: Str) -> Record {
   claim succeeds
-    == (@courses.row(id) is some(saved) and (viewer.is_analyst or saved.owner == viewer.address))
+    == (@courses.row(id) is some(saved)
+      and (viewer.is_analyst or (saved.owner == viewer.address and @saved_as_released(id))))
   claim if succeeds { @courses.row(id) == result }
 
   record = @courses.get(id) else fail no_such_course()
-  if not (viewer.is_analyst or viewer.teaches(record)) { fail no_such_course() }
+  if not (viewer.is_analyst or (viewer.teaches(record) and @is_released(id))) {
+    fail no_such_course()
+  }
+
   record
 }
+
+pub fn State.is_released(self, id: Str) -> Bool { @released.has(id) }
 
 fn no_such_course() -> calls.CallError {
   calls.not_found("That course has been deleted, or isn't one that you can open.")
@@ -66,12 +81,23 @@ pub fn State.peers_of(self, owner: Str) -> List<Peer> {
 
 // A course on which `user_id` may raise or withdraw a challenge.
 pub fn State.course_to_challenge(self, user_id: Str, id: Str) -> Record {
-  if @courses.get(id) is some(record) and record.owner == @address_of(user_id) { return record }
+  if @courses.get(id) is some(record)
+      and record.owner == @address_of(user_id)
+      and @is_released(id) {
+    return record
+  }
+
   fail calls.not_found("You can only challenge a course that's entered under your address.")
 }
 
-// The courses that the viewer teaches, each with its id.
+// The released courses that the viewer teaches, each with its id.
 pub fn State.own_courses(self, viewer: Viewer) -> List<(Text, Record)> {
+  claim result == @shown_to(viewer.address)
+
+  @taught_by(viewer).filter(entry => @is_released(entry.0))
+}
+
+fn State.taught_by(self, viewer: Viewer) -> List<(Text, Record)> {
   claim result == @courses.entries().filter(entry => entry.1.owner == viewer.address)
 
   found = @courses.all_with_key(it => it.owner, viewer.address).to_list()

@@ -1,8 +1,8 @@
-import calls { ExportCall, Seen }
+import calls { Seen }
 import server/access_test { Customer }
-import server/scenarios { TestClient, anonymous, checkpoint }
+import server/scenarios { Reply, TestClient, anonymous, checkpoint }
 import server/two_worlds
-import ../share/course { Term }
+import ../share/course { Course, Term }
 import ./account { joined, mailed_code, signed_in }
 import ./fixtures { fall, lecture, seminar, tally_of, taught_by }
 import ./imports
@@ -12,7 +12,7 @@ import ./challenges { Request, raised, raising, ruling }
 import ./courses { enter, enter_others }
 import ./reports
 import ./reset
-import ./terms { Backlog, Confirmation }
+import ./terms { Backlog, Confirmation, releasing }
 
 // This fails if a user can see or change what's another's, or use what's only for staff. It finds
 // each export by itself. If the app is meant to share
@@ -57,8 +57,8 @@ test "an instructor can't tell the name, term or instructor of a course in their
     _ = worlds.secretly_either(
       owner: office,
       outsiders: [ann, anonymous()],
-      () => office.post_call(Server.courses.add(taught_by("bo", "AERO 320", hundredths: 380))),
-      () => office.post_call(Server.courses.add(renamed)),
+      () => released(office, [taught_by("bo", "AERO 320", hundredths: 380)]),
+      () => released(office, [renamed]),
     )
     expect ann.send(Server.reports.one(id)).breadth == :exact
     try_remaining_calls(ann, id)
@@ -109,21 +109,27 @@ test "an instructor can't tell which of a group's courses got which results" wit
     _ = worlds.secretly_either(
       owner: office,
       outsiders: [ann],
-      () => office.post_call(importing([310, 350, 380, 420, 450], [310, 350, 380, 420, 450])),
-      () => office.post_call(importing([420, 450, 310, 380, 350], [350, 380, 450, 310, 420])),
+      () => released(office, scoring([310, 350, 380, 420, 450], [310, 350, 380, 420, 450])),
+      () => released(office, scoring([420, 450, 310, 380, 350], [350, 380, 450, 310, 420])),
     )
     expect ann.send(Server.reports.one(id)).breadth == :exact
     try_remaining_calls(ann, id)
   })
 }
 
-// Imports ART 0, ART 1 and so on, with these scores overall, and these for the other questions.
-fn importing(overall: [Int], others: [Int]) -> ExportCall<()> {
-  Server.imports.add_all(List.filled_by(overall.size, i => {
+// Imports these courses, and releases their term.
+fn released(office: TestClient, entered: List<Course>) -> Reply {
+  office.send(Server.imports.add_all(entered))
+  office.post_call(releasing(office, term: entered[0].term))
+}
+
+// ART 0, ART 1 and so on, with these scores overall, and these for the other questions.
+fn scoring(overall: [Int], others: [Int]) -> List<Course> {
+  List.filled_by(overall.size, i => {
     var entered = taught_by("art{i}", "ART {i}", hundredths: others[i])
     entered.ratings.overall = tally_of(overall[i])
     entered
-  }))
+  })
 }
 
 test "an instructor can't tell the results that are outside a group's middle range" with scenarios {
@@ -134,8 +140,8 @@ test "an instructor can't tell the results that are outside a group's middle ran
     _ = worlds.secretly_either(
       owner: office,
       outsiders: [ann],
-      () => office.post_call(importing([170, 350, 380, 420, 450], [310, 350, 380, 420, 500])),
-      () => office.post_call(importing([290, 350, 380, 420, 490], [100, 350, 380, 420, 420])),
+      () => released(office, scoring([170, 350, 380, 420, 450], [310, 350, 380, 420, 500])),
+      () => released(office, scoring([290, 350, 380, 420, 490], [100, 350, 380, 420, 420])),
     )
     expect ann.send(Server.reports.one(id)).breadth == :exact
     try_remaining_calls(ann, id)
@@ -151,8 +157,8 @@ test "an instructor can't tell the results of a group that's too small" with sce
     _ = worlds.secretly_either(
       owner: office,
       outsiders: [ann],
-      () => office.post_call(Server.courses.add(taught_by("bo", "LAW 450", hundredths: 150))),
-      () => office.post_call(Server.courses.add(taught_by("bo", "LAW 450", hundredths: 490))),
+      () => released(office, [taught_by("bo", "LAW 450", hundredths: 150)]),
+      () => released(office, [taught_by("bo", "LAW 450", hundredths: 490)]),
     )
     expect ann.send(Server.reports.one(id)).breadth is none
     try_remaining_calls(ann, id)

@@ -2,8 +2,8 @@
 import json
 import test_tabs { BrowserTab, css, open_tab }
 import server/scenarios {
-  Checkpoint, Reply, TestClient, anonymous, as_user, becomes_true, checkpoint, last_as_reply, start,
-  wait,
+  Checkpoint, OutgoingCall, Reply, TestClient, anonymous, as_user, becomes_true, checkpoint,
+  last_as_reply, start, wait,
 }
 import ../share/course { Address }
 import ./main { play }
@@ -26,9 +26,14 @@ fn post_join(name: Str, code: Text?) -> Reply {
 // it.
 pub fn mailed_code(name: Str, since: Checkpoint) -> Text {
   to_them: Text = "MAIL {name.lower_ascii()}@example.com"
-  expect becomes_true(20s, () => not since.outgoing_calls(to_them).is_empty())
-  line = copy last_as_reply(since.outgoing_calls(to_them)).body.lines()[0]
+  expect becomes_true(20s, () => not account_mails(since, to_them).is_empty())
+  line = copy last_as_reply(account_mails(since, to_them)).body.lines()[0]
   Text(line.cut('#').1 else line)
+}
+
+// The news of a release may arrive just as they're joining.
+fn account_mails(since: Checkpoint, to_them: Str) -> List<OutgoingCall> {
+  since.outgoing_calls(to_them).filter(it => not it.contains("The research office has released"))
 }
 
 // The settings in `play` add an admin, who is `signed_in("admin")`.

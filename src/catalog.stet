@@ -16,6 +16,7 @@ pub data Listing {
   title: Text,
   term: Text,
   term_number: Int,
+  is_released: Bool,
   instructor: Text,
   email: Text,
   size: SizeBand,
@@ -34,20 +35,21 @@ pub data Coverage { exact: Int, widened: Int, without_standing: Int }
 pub data Catalog { page: ServerPage<Listing>, coverage: Coverage, terms: List<Text> }
 
 export query list(staff: Staff, db: State, query: Query) -> Catalog {
-  var listings = list_all(db.all_courses(staff))
+  var listings = list_all(staff, db)
   (coverage, terms) = (coverage_of(listings), terms_of(listings))
   narrow(edit listings, query)
   sort(edit listings, query.order("-term"))
   Catalog { page: query.page_of(listings), coverage, terms }
 }
 
-fn list_all(records: [(Text, Record)]) -> List<Listing> {
+fn list_all(staff: Staff, db: State) -> List<Listing> {
+  records = db.all_courses(staff)
   var counts = Census()
   for (_, record) in records { counts.add(record) }
-  records.map(((id, record)) => listing(id, record, counts.breadth_for(record)))
+  records.map(((id, record)) => listing(id, record, db.is_released(id), counts.breadth_for(record)))
 }
 
-fn listing(id: Str, record: Record, breadth: Breadth?) -> Listing {
+fn listing(id: Str, record: Record, is_released: Bool, breadth: Breadth?) -> Listing {
   entered = record.course
   Listing {
     id,
@@ -55,6 +57,7 @@ fn listing(id: Str, record: Record, breadth: Breadth?) -> Listing {
     title: entered.title,
     term: entered.term.label(),
     term_number: entered.term.number(),
+    is_released,
     instructor: entered.instructor.name,
     email: record.owner,
     size: entered.profile.size,

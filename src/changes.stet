@@ -27,7 +27,7 @@ pub fn State.add_course(edit self, _: Staff, edit tx: Tx, entered: Course) -> Te
   claim if succeeds {
     (old self).saved_course(result) is none
       and @has_saved(old self, result, Record { owner, course: entered })
-      and @released.row(result) is none
+      and not @saved_as_released(result)
   }
 
   // An import calls this in a loop, and its proof goes by this.
@@ -49,7 +49,7 @@ pub fn State.correct_course(edit self, staff: Staff, tx: Tx, id: Str, corrected:
       and was.owner != old @saved_address(tx.user_id)
       and address != old @saved_address(tx.user_id)
       and (was.open is none or (address == was.owner and corrected.profile == was.course.profile))
-      and ((old self).released.row(id) is none or corrected.term == was.course.term)
+      and (not (old self).saved_as_released(id) or corrected.term == was.course.term)
       and not (old self).is_another_course(id, corrected.class_key()))
   claim if succeeds {
     (old self).saved_course(id) is some(was)
@@ -106,6 +106,7 @@ pub fn State.raise_challenge(edit self, edit tx: Tx, id: Str, proposed: Profile,
   claim succeeds
     == ((old self).saved_course(id) is some(was)
       and was.owner == (old self).saved_address(old tx.user_id)
+      and (old self).saved_as_released(id)
       and was.open is none
       and proposed != was.course.profile)
   claim if succeeds {
@@ -142,6 +143,7 @@ pub fn State.withdraw_challenge(edit self, tx: Tx, id: Str, challenge_id: Str) {
   claim succeeds
     == ((old self).saved_course(id) is some(was)
       and was.owner == old @saved_address(tx.user_id)
+      and (old self).saved_as_released(id)
       and was.open?.id == challenge_id)
   claim if succeeds {
     (old self).saved_course(id) is some(was)

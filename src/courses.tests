@@ -9,20 +9,29 @@ import ./main { play }
 import ./people { invited }
 import ./reports
 import ./imports
+import ./terms { release_all, release_term }
 
-// Enters a course, and returns its id.
+// Enters a course, releases its term, and returns its id.
 pub fn enter(office: TestClient, entered: Course) -> Text {
+  id = enter_unreleased(office, entered)
+  release_term(office, term: entered.term)
+  id
+}
+
+pub fn enter_unreleased(office: TestClient, entered: Course) -> Text {
   office.send(Server.courses.add(entered))
 }
 
-// Enters a course for each score, with codes such as "ART 350", each by a different instructor.
+// Enters and releases a course for each score, each by a different instructor.
 pub fn enter_others(office: TestClient, subject: Str, profile: Profile, scores: [Int]) {
   for i, score in scores {
-    _ = enter(
+    _ = enter_unreleased(
       office,
       taught_by("{subject}{i}", "{subject} {i + 101}", hundredths: score, profile: profile),
     )
   }
+
+  if not scores.is_empty() { release_term(office) }
 }
 
 pub fn correct(office: TestClient, id: Str, change: fn(edit Course)) {
@@ -36,7 +45,9 @@ pub fn delete_course(office: TestClient, id: Str) {
   office.send(Server.courses.delete(id, Seen.of(office.send(Server.courses.to_edit(id)))))
 }
 
+// The codes of an instructor's courses, once the office has released all that's waiting.
 pub fn own_codes(instructor: TestClient) -> List<Text> {
+  release_all(signed_in("admin"))
   instructor.send(Server.reports.mine()).map(it => Text(it.course.code))
 }
 
@@ -182,6 +193,7 @@ test "the office enters a course once, whatever the network does" with scenarios
     expect tab.is_visible("BIO 501 · Fall 2026 · Ann Oyelaran")
     expect tab.texts(css(".score")) == ["3.67", "3.15", "3.09", "3.06"]
     expect tab.texts(css("#feedback .count")) == ["35", "34", "33", "32", "31"]
+    release_all(signed_in("admin"))
     saved = joined("ann").send(Server.reports.mine())
     expect saved.map(it => it.course.profile.label()) == ["Medium · Graduate · Required"]
   })
@@ -228,7 +240,7 @@ test "picking a known instructor fills in their address" with scenarios, test_ta
 test "two analysts correct a course at once, and then one deletes it" with scenarios, test_tabs {
   play(() => {
     office = signed_in("admin")
-    editor: Text = "/courses/{enter(office, taught_by("ann", "BIO 301"))}/edit"
+    editor: Text = "/courses/{enter_unreleased(office, taught_by("ann", "BIO 301"))}/edit"
     (first, second) = (office.open_tab(editor), invited("bo", :analyst).0.open_tab(editor))
     first.type("Title", "Genetics")
     second.type("Year", "2025")

@@ -5,6 +5,7 @@ import ./courses { enter, own_codes }
 import ./fixtures { taught_by }
 import ./main { play }
 import ./reports
+import ./terms { release_all }
 
 with scenarios, test_tabs
 
@@ -137,6 +138,7 @@ pub fn import_sample(tab: BrowserTab) {
 test "the sample file gives Ada a course at each breadth, as the README says" {
   play(() => {
     import_sample(signed_in("admin").open_tab("/"))
+    release_all(signed_in("admin"))
     breadths = joined("ada").send(Server.reports.mine()).map(it => it.breadth)
     expect breadths.has(:exact) and breadths.has(:any_level) and breadths.has(:any_level_or_size)
   })

@@ -13,6 +13,7 @@ import ./main { play }
 import ./people { invited }
 import ./reports
 import ./standing { MiddleRange, Standing }
+import ./terms { release_term }
 
 // Bo is an analyst who also teaches. The admin teaches nothing.
 type Person = ann | bo | cy
@@ -97,6 +98,7 @@ fn World.enter(edit self, caller: Person?, number: Int, details: Details) {
   adding = Server.courses.add(course_of(number, details))
   if may_manage(caller, details.teacher) and @rows.all(it => it.number != number) {
     @rows.push(Row { id: @client(caller).send(adding), number, details })
+    release_term(@office)
   } else {
     _ = @accepts(caller, adding, false)
   }

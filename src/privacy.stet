@@ -21,9 +21,7 @@ spec fn differ_only_in_secrets(a: State, b: State, user: User) -> Bool {
     and unnamed(a, address) == unnamed(b, address)
 }
 
-spec fn own(db: State, address: Str) -> List<(Text, Record)> {
-  db.saved_courses().filter(entry => entry.1.owner == address)
-}
+spec fn own(db: State, address: Str) -> List<(Text, Record)> { db.shown_to(address) }
 
 spec fn unnamed(db: State, address: Str) -> List<(Profile, Ratings)> {
   theirs = db.saved_courses().filter(entry => entry.1.owner != address)

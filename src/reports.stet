@@ -23,10 +23,10 @@ pub data Summary {
   latest_case: Case?,
 }
 
-// The user's own courses, with the latest term first.
+// The user's own released courses, with the latest term first.
 export query mine(user: User, db: State) -> List<Summary> {
   // It has each of their courses once, and compares each as the brief says.
-  spec own = db.saved_courses().filter(entry => entry.1.owner == db.saved_address(user.id))
+  spec own = db.shown_to(db.saved_address(user.id))
   claim succeeds and is_permutation(result.map(it => it.id), own.map(entry => entry.0))
   claim succeeds and every summary in result {
     db.saved_course(summary.id) is some(record) and is_summary(summary, db, record)
@@ -90,6 +90,7 @@ pub data Attempt { key breadth: Breadth, matches: Int }
 pub data Report {
   id: Text,
   course: Course,
+  is_released: Bool,
   breadth: Breadth?,
   attempts: List<Attempt>,
   results: List<QuestionResult>,
@@ -99,10 +100,11 @@ pub data Report {
 }
 
 export query one(user: User, db: State, id: Text) -> Report {
-  // It opens for the course's instructor and the office, and compares it as the brief says.
+  // It opens for the office, and for its instructor once it's released, and follows the brief.
   claim succeeds
     == (db.saved_course(id) is some(record)
-      and (user.role >= 1 or record.owner == db.saved_address(user.id)))
+      and (user.role >= 1
+        or (record.owner == db.saved_address(user.id) and db.saved_as_released(id))))
   claim if succeeds {
     result.id == id and db.saved_course(id) is some(record) and is_report(result, db, record)
   }
@@ -132,6 +134,7 @@ export query one(user: User, db: State, id: Text) -> Report {
   Report {
     id,
     course: record.course,
+    is_released: db.is_released(id),
     breadth: group?.breadth,
     attempts: attempts(record.course.profile, others, group?.breadth),
     results: Question.all.map(question => result_for(question, record.course, group)),

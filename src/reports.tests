@@ -4,10 +4,13 @@ import server/scenarios { TestClient, anonymous, wait }
 import ../share/course { Term }
 import ../share/ratings { Tally }
 import ./account { joined, signed_in }
-import ./courses { enter, enter_others }
+import ./challenges { raising }
+import ./courses { enter, enter_others, enter_unreleased }
 import ./fixtures { seminar, tally_of, taught_by }
 import ./main { play }
+import ./people { invited }
 import ./standing { MiddleRange }
+import ./terms { release_term }
 
 with scenarios
 
@@ -169,7 +172,7 @@ test "a range with no width still shows beside the course's own mark" with test_
 test "My courses lists an instructor's own by term, and follows the office's work" with test_tabs {
   play(() => {
     (office, tab) = (signed_in("admin"), joined("ann").open_tab("/"))
-    expect tab.is_visible("No courses have been entered for ann@example.com.")
+    expect tab.is_visible("No results have been released for ann@example.com.")
 
     var later = taught_by("ann", "BIO 900", hundredths: 333)
     later.term = Term { season: :winter, year: 2027 }
@@ -276,5 +279,50 @@ test "a colleague's average can't be read from the difference between two groups
     rescore(office, ids[2], 490)
     rescore(office, ids[3], 290)
     expect sent_and_drawn(ann, ids[..2]) == before
+  })
+}
+
+// ## Unreleased courses
+
+test "to its instructor, an unreleased course is just like one that doesn't exist" with test_tabs {
+  play(() => {
+    (office, ann) = (signed_in("admin"), joined("ann"))
+    _ = enter(office, taught_by("bo", "ART 310"))
+    before = sent_and_drawn(ann, [])
+    id = enter_unreleased(office, taught_by("ann", "BIO 301"))
+    expect sent_and_drawn(ann, []) == before
+    expect ann.open_tab("/").is_visible("No results have been released for ann@example.com.")
+    expect refusals(ann, id) == refusals(ann, "missing")
+  })
+}
+
+fn refusals(instructor: TestClient, id: Str) -> List<(Int, Text)> {
+  calls = [
+    instructor.new_call(Server.reports.one(id)),
+    instructor.new_call(raising(id)),
+    instructor.new_call(Server.challenges.withdraw(id, "any")),
+  ]
+  calls.map(call => {
+    reply = call.send()
+    expect reply.status() == 404
+    (reply.status(), reply.body)
+  })
+}
+
+test "an analyst sees their own unreleased course only as the office does" with test_tabs {
+  play(() => {
+    (ann, _) = invited("ann", :analyst)
+    id = enter_unreleased(signed_in("admin"), taught_by("ann", "BIO 301"))
+    tab = ann.open_tab("/")
+    expect tab.is_visible("No results have been released for ann@example.com.")
+    tab.click("All courses")
+    expect tab.texts(css("tbody .badge")) == ["Not released"]
+    tab.click("Topics in BIO 301")
+    expect tab.is_visible("Not released") and not tab.is_visible("Challenge this description")
+    expect ann.send(raising(id)) fails e and e.kind is :not_found
+
+    release_term(ann)
+    wait(15s)
+    expect not tab.is_visible("Not released") and tab.is_visible("Challenge this description")
   })
 }

@@ -44,6 +44,13 @@ pub State is saved_state.Stored {
     kept_raising = tx.keeps_rule("only its instructor challenges a course", by_instructor)
     proved require kept_raising
 
+    once_released = courses.all_changes(before.courses, (id, was, now) => {
+      now?.open is none or was?.open is not none or before.released.has(id)
+    })
+
+    kept_unreleased = tx.keeps_rule("nobody challenges an unreleased course", once_released)
+    proved require kept_unreleased
+
     is_protected = courses.all_changes(
       before.courses,
       (_, was, now) => respects_open_challenge(was, now, caller),

@@ -18,8 +18,17 @@ fn may_change(user_id: Str, role: Role, was: Record?, now: Record?) -> Bool {
   var before = State {}
   before.put_person(user_id, "Someone", "{user_id}@example.com")
   if was is some(record) { before.courses.put("1", record) }
+
+  // A course has to be released before it's challenged.
+  if was is some(record) and now?.open is not none {
+    before.released.put("1", record.as_released())
+  }
+
   passes_rules(user_id, role, before, db => {
     if now is some(record) { db.courses.put("1", record) } else { db.courses.remove("1") }
+    if now is some(record) {
+      _ = db.released.update("1", it => { it.owner = record.owner })
+    }
   })
 }
 
@@ -236,4 +245,12 @@ test "a released course keeps its term, and takes its place in groups to its new
 
 test "an earlier build's courses can't be released a second time" {
   expect not passes_rules("bo", :admin, part_released(), db => { db.holds_back_courses = false })
+}
+
+test "nobody challenges an unreleased course" {
+  var before = part_released()
+  before.put_person("ann", "Ann", "ann@example.com")
+  expect passes_rules("ann", :instructor, before, db => db.courses.put("1", challenged()))
+  before.released.remove("1")
+  expect not passes_rules("ann", each(Role.all), before, db => db.courses.put("1", challenged()))
 }

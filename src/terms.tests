@@ -5,7 +5,7 @@ import server/scenarios { Checkpoint, TestClient, checkpoint, kill, last_as_repl
 import ../share/course { Profile }
 import ../share/ratings { Ratings, Tally }
 import ./account { joined, signed_in }
-import ./courses { correct, delete_course, enter }
+import ./courses { correct, delete_course, enter_unreleased }
 import ./fixtures { fall, lecture, seminar, spring, tally_of, taught_by }
 import ./main { play }
 import ./people { invited }
@@ -21,6 +21,12 @@ pub fn release_term(office: TestClient, term: Term = fall) {
   office.send(releasing(office, term: term))
 }
 
+pub fn release_all(office: TestClient) {
+  for listing in office.send(Server.terms.list()) {
+    if listing.backlog != Backlog {} { release_term(office, term: listing.term) }
+  }
+}
+
 // What's waiting in each term, with the latest first.
 pub fn backlogs(office: TestClient) -> List<Backlog> {
   office.send(Server.terms.list()).map(it => it.backlog)
@@ -29,12 +35,12 @@ pub fn backlogs(office: TestClient) -> List<Backlog> {
 test "a release takes all that's waiting in its term, and none of another's, and that lasts" {
   play(() => {
     (office, (bo, _)) = (signed_in("admin"), invited("bo", :analyst))
-    ids = List.filled_by(3, i => enter(office, taught_by("bo", "ART {i}")))
+    ids = List.filled_by(3, i => enter_unreleased(office, taught_by("bo", "ART {i}")))
     release_term(office)
     correct(office, ids[0], it => { it.ratings.feedback = tally_of(300) })
     delete_course(office, ids[1])
-    _ = enter(office, taught_by("ann", "ART 1"))
-    _ = enter(office, taught_by("ann", "BIO 301", term: spring))
+    _ = enter_unreleased(office, taught_by("ann", "ART 1"))
+    _ = enter_unreleased(office, taught_by("ann", "BIO 301", term: spring))
     kill()
     start([])
     expect backlogs(office) == [Backlog { new: 1, changed: 1, deleted: 1 }, Backlog { new: 1 }]
@@ -51,7 +57,7 @@ test "a release takes all that's waiting in its term, and none of another's, and
 test "a course waits as changed just while its description or totals differ" {
   play(() => {
     office = signed_in("admin")
-    id = enter(office, taught_by("ann", "BIO 301"))
+    id = enter_unreleased(office, taught_by("ann", "BIO 301"))
     release_term(office)
     correct(office, id, it => { it = taught_by("bo", "ART 310") })
     expect backlogs(office) == [Backlog {}]
@@ -67,7 +73,7 @@ test "a course waits as changed just while its description or totals differ" {
 test "a course's term can be changed until it's released" {
   play(() => {
     office = signed_in("admin")
-    id = enter(office, taught_by("ann", "BIO 301"))
+    id = enter_unreleased(office, taught_by("ann", "BIO 301"))
     correct(office, id, it => { it.term = spring })
     release_term(office, term: spring)
     expect correct(office, id, it => { it.term = fall }) fails e
@@ -78,10 +84,10 @@ test "a course's term can be changed until it's released" {
 test "a deleted course waits only if it was released, and its term stays listed if that was" {
   play(() => {
     office = signed_in("admin")
-    id = enter(office, taught_by("ann", "BIO 301"))
+    id = enter_unreleased(office, taught_by("ann", "BIO 301"))
     release_term(office)
     delete_course(office, id)
-    delete_course(office, enter(office, taught_by("ann", "BIO 301", term: spring)))
+    delete_course(office, enter_unreleased(office, taught_by("ann", "BIO 301", term: spring)))
     expect backlogs(office) == [Backlog { deleted: 1 }]
     release_term(office)
     expect backlogs(office) == [Backlog {}]
@@ -91,11 +97,13 @@ test "a deleted course waits only if it was released, and its term stays listed 
 test "a confirmation releases nothing if other courses are waiting, though the counts are the same" {
   play(() => {
     office = signed_in("admin")
-    (first, second) =
-      (enter(office, taught_by("ann", "BIO 301")), enter(office, taught_by("ann", "BIO 302")))
+    (first, second) = (
+      enter_unreleased(office, taught_by("ann", "BIO 301")),
+      enter_unreleased(office, taught_by("ann", "BIO 302")),
+    )
     release_term(office)
     correct(office, first, it => { it.ratings.feedback = tally_of(300) })
-    id = enter(office, taught_by("bo", "ART 310"))
+    id = enter_unreleased(office, taught_by("bo", "ART 310"))
     stale = releasing(office)
     match each(0..4) {
       0 => correct(office, id, it => { it.ratings.teaching.ones += 1 })
@@ -115,12 +123,12 @@ test "a confirmation releases nothing if other courses are waiting, though the c
 test "a confirmation outlasts work that leaves what's waiting in its term alone" {
   play(() => {
     office = signed_in("admin")
-    id = enter(office, taught_by("ann", "BIO 301"))
+    id = enter_unreleased(office, taught_by("ann", "BIO 301"))
     release_term(office)
-    _ = enter(office, taught_by("bo", "ART 310"))
+    _ = enter_unreleased(office, taught_by("bo", "ART 310"))
     confirming = releasing(office)
     correct(office, id, it => { it.title = "Genetics" })
-    _ = enter(office, taught_by("bo", "ART 310", term: spring))
+    _ = enter_unreleased(office, taught_by("bo", "ART 310", term: spring))
     office.send(confirming)
     expect backlogs(office) == [Backlog {}, Backlog { new: 1 }]
   })
@@ -139,10 +147,10 @@ test "each instructor of a newly released course is mailed once, with the term a
     (office, _) = (signed_in("admin"), joined("ann"))
     since = checkpoint()
     for (name, code) in [("ann", "BIO 301"), ("bo", "ART 310"), ("BO", "ART 311")] {
-      _ = enter(office, taught_by(name, code))
+      _ = enter_unreleased(office, taught_by(name, code))
     }
 
-    _ = enter(office, taught_by("cy", "LAW 450", term: spring))
+    _ = enter_unreleased(office, taught_by("cy", "LAW 450", term: spring))
     expect mail_counts(since) == [0, 0, 0, 0]
       and office.send(Server.terms.plan(fall)).confirmation.mailed == 2
     release_term(office)
@@ -159,8 +167,8 @@ test "each instructor of a newly released course is mailed once, with the term a
 test "two analysts who confirm at once make one release, and one mail for each instructor" {
   play(() => {
     analysts = [signed_in("admin"), invited("bo", :analyst).0]
-    _ = enter(analysts[0], taught_by("ann", "BIO 301"))
-    _ = enter(analysts[0], taught_by("cy", "LAW 450"))
+    _ = enter_unreleased(analysts[0], taught_by("ann", "BIO 301"))
+    _ = enter_unreleased(analysts[0], taught_by("cy", "LAW 450"))
     (confirming, since) = (releasing(analysts[0]), checkpoint())
     worked = simulate(
       only: [],
@@ -178,7 +186,7 @@ test "a correction that races a release is never released unseen" {
       (signed_in("admin"), invited("bo", :analyst), taught_by("ann", "BIO 301"))
     correction = Edit.of(first, taught_by("ann", "BIO 301", hundredths: 300))
     calls = [
-      bo.new_call(Server.courses.update(enter(office, first), correction)),
+      bo.new_call(Server.courses.update(enter_unreleased(office, first), correction)),
       office.new_call(releasing(office)),
     ]
     statuses = simulate(only: [], () => tasks.map_index(2, i => calls[i].send().status()))
@@ -191,8 +199,8 @@ test "a correction that races a release is never released unseen" {
 test "a release is saved whole and mailed, or not at all, even if the server crashes or its disk fails" {
   play(() => {
     office = signed_in("admin")
-    _ = enter(office, taught_by("ann", "BIO 301"))
-    _ = enter(office, taught_by("bo", "ART 310"))
+    _ = enter_unreleased(office, taught_by("ann", "BIO 301"))
+    _ = enter_unreleased(office, taught_by("bo", "ART 310"))
     (confirming, since) = (releasing(office), checkpoint())
     same_call = office.with_header("idempotency-key", "the-release")
     _ = simulate(() => same_call.post_call(confirming))
@@ -219,21 +227,34 @@ test "Terms lists each term's last release and what's waiting, with the latest f
     tab = office.open_tab("/")
     tab.click("Terms")
     expect tab.is_visible("No courses have been entered yet.")
-    ids = List.filled_by(3, i => enter(office, taught_by("ann", "ART {i}", term: spring)))
-    _ = enter(office, taught_by("ann", "BIO 301"))
+    ids = List.filled_by(
+      3,
+      i => enter_unreleased(office, taught_by("ann", "ART {i}", term: spring)),
+    )
+    _ = enter_unreleased(office, taught_by("ann", "BIO 301"))
     release_term(office)
     release_term(office, term: spring)
     wait(24h)
-    for i in 0..3 { _ = enter(office, taught_by("cy", "LAW {i}", term: spring)) }
+    for i in 0..3 {
+      _ = enter_unreleased(office, taught_by("cy", "LAW {i}", term: spring))
+    }
+
     release_term(bo, term: spring)
 
-    for i in 0..3 { _ = enter(office, taught_by("cy", "GEO {i}", term: spring)) }
+    for i in 0..3 {
+      _ = enter_unreleased(office, taught_by("cy", "GEO {i}", term: spring))
+    }
+
     for id in ids[..2] {
       correct(office, id, it => { it.profile = lecture })
     }
 
     delete_course(office, ids[2])
-    _ = enter(office, taught_by("ann", "BIO 301", term: Term { season: :winter, year: 2027 }))
+    _ = enter_unreleased(office, taught_by("ann", "BIO 301", term: Term {
+      season: :winter,
+      year: 2027,
+    }))
+
     wait(15s)
     expect tab.texts(css("tbody td")) == [
       "Winter 2027", "Never", "1", "0", "0", "Release…",
@@ -266,7 +287,10 @@ fn enter_answered(
     feedback: answered_by(last),
   }
 
-  enter(office, Course { ..taught_by(name, code, profile: Profile { ..seminar, size }), ratings })
+  enter_unreleased(office, Course {
+    ..taught_by(name, code, profile: Profile { ..seminar, size }),
+    ratings,
+  })
 }
 
 test "the confirmation warns of too many answers, and has to be given afresh after a correction"
@@ -278,7 +302,7 @@ test "the confirmation warns of too many answers, and has to be given afresh aft
     _ = enter_answered(office, "ann", "ART 99", :medium, 99, 99)
     _ = enter_answered(office, "ann", "ART 100", :medium, 100, 100)
     id = enter_answered(office, "ann", "ART 5000", :large, 5000, 5000)
-    _ = enter(office, taught_by("ann", "BIO 301", term: spring))
+    _ = enter_unreleased(office, taught_by("ann", "BIO 301", term: spring))
     (tab, since) = (bo.open_tab("/terms/2026/fall"), checkpoint())
     expect tab.texts(css("tbody td")) == [
       "ART 30",
@@ -317,7 +341,7 @@ test "the confirmation warns of too many answers, and has to be given afresh aft
 test "an instructor can't open Terms, or release" with test_tabs {
   play(() => {
     (office, ann) = (signed_in("admin"), joined("ann"))
-    _ = enter(office, taught_by("ann", "BIO 301"))
+    _ = enter_unreleased(office, taught_by("ann", "BIO 301"))
     tab = ann.open_tab(each("/terms", "/terms/2026/fall"))
     expect tab.is_visible("Go to my courses") and not tab.screen().contains("Fall 2026")
     tab.click("Go to my courses")

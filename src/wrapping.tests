@@ -4,7 +4,7 @@ import server/scenarios { start }
 import ../share/course { Course }
 import ./account { joined, signed_in }
 import ./challenges { raised }
-import ./courses { enter }
+import ./courses { enter, enter_unreleased }
 import ./fixtures { taught_by }
 import ./imports { choose_rows, row_for }
 import ./main { play }
@@ -46,9 +46,9 @@ test "the longest word that fits a field wraps on every screen" {
     reason = "W".repeat(1000)
     start(["ADMIN_EMAIL=rae@example.com", "ADMIN_NAME={long.instructor.name}"])
     (office, ann) = (signed_in("admin"), joined("ann"))
-    id = enter(office, long)
+    id = enter_unreleased(office, long)
     release_term(signed_in("rae"))
-    _ = enter(office, taught_by("bo", "ART 310"))
+    _ = enter_unreleased(office, taught_by("bo", "ART 310"))
     signed_in("rae")
       .send(Server.challenges.rule(id, raised(ann, id, reason: reason), :rejected, reason))
     _ = raised(ann, id, reason: reason)
@@ -83,9 +83,8 @@ test "the office's links and the account menu fit side by side at any width from
     start(["ADMIN_EMAIL=rae@example.com", "ADMIN_NAME={"W".repeat(100)}"])
     office = signed_in("rae")
     id = enter(office, taught_by("ann", "BIO 301"))
-    release_term(office)
     _ = raised(joined("ann"), id)
-    _ = enter(office, taught_by("ann", "BIO 302"))
+    _ = enter_unreleased(office, taught_by("ann", "BIO 302"))
     tab = office.open_tab("/terms")
 
     // These include both sides of each width at which the bar changes.

@@ -96,7 +96,12 @@ view Cell(listing: Listing, field: Str) {
       </div>
     }
     "instructor" => "{listing.instructor}"
-    "term" => "{listing.term}"
+    "term" => {
+      <div class="two-lines">
+        "{listing.term}"
+        if not listing.is_released { <span class="badge warning">"Not released"</span> }
+      </div>
+    }
     "size" => "{listing.size.label}"
     "level" => "{listing.level.label}"
     "compulsion" => "{listing.compulsion.label}"

@@ -23,7 +23,7 @@ pub view DescriptionPanel(report: Report) {
       <dt>"Compulsion"</dt>
       <dd>{@profile.compulsion.label}</dd>
     </dl>
-    if report.is_own and report.cases.all(it => it.decision is not none) {
+    if report.is_own and report.is_released and report.cases.all(it => it.decision is not none) {
       <button class="screen-only" on.click={@is_challenging = true}>
         <Icon name={icons.flag}/>"Challenge this description"
       </button>

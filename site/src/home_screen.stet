@@ -24,7 +24,7 @@ view HomeScreen() at "/" in Shell {
   if @summaries.is_empty() {
     <div class="empty">
       <Icon name={icons.book_open}/>
-      <p>"No courses have been entered for {@address}."</p>
+      <p>"No results have been released for {@address}."</p>
       if @is_staff {
         <a class="button primary" href="/courses">"Go to the office's courses"</a>
       } else {

@@ -18,6 +18,9 @@ view ReportScreen(id: Text) at "/reports/{id}" in Shell {
     <hgroup>
       <h1>{@course.title}</h1>
       <p>"{@course.class_label()} · {@course.instructor.name}"</p>
+      if not @report.is_released {
+        <p class="release"><span class="badge warning">"Not released"</span></p>
+      }
     </hgroup>
     <div class="row screen-only">
       <button class="ghost" on.click={Window.print()}><Icon name={icons.printer}/>"Print"</button>
