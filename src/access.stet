@@ -28,6 +28,8 @@ pub fn Viewer.visible_rulings(self, record: Record) -> List<Ruling> {
 
 pub spec fn State.saved_courses(self) -> List<(Text, Record)> { @courses.entries() }
 pub spec fn State.saved_course(self, id: Str) -> Record? { @courses.row(id) }
+pub spec fn State.saved_released(self) -> List<(Text, Released)> { @released.entries() }
+pub spec fn State.saved_releases(self) -> List<(Int, Release)> { @releases.entries() }
 pub spec fn State.saved_as_released(self, id: Str) -> Bool { @released.row(id) is not none }
 pub spec fn State.saved_address(self, user_id: Str) -> Text { @addresses.row(user_id) else "" }
 
@@ -62,21 +64,33 @@ fn no_such_course() -> calls.CallError {
   calls.not_found("That course has been deleted, or isn't one that you can open.")
 }
 
-// Every course that `owner` doesn't teach, with its names taken off. This is all of other people's
-// courses that an instructor's query can reach.
-pub fn State.peers_of(self, owner: Str) -> List<Peer> {
-  spec theirs = @courses.entries().filter(entry => entry.1.owner != owner)
-  claim result.size == theirs.size
-  claim every i in 0..theirs.size {
-    result[i].profile == theirs[i].1.course.profile
-      and result[i].ratings == theirs[i].1.course.ratings
-  }
+// What has been released in this term and earlier ones, apart from the courses that `owner`
+// teaches, with its names taken off. This is all of other people's courses that an instructor's
+// query reaches.
+pub fn State.peers_of(self, owner: Str, term: Term) -> List<Peer> {
+  counted = @released.all().to_list().map(entry => entry.1)
+  unnamed(counted.filter(it => it.term.number() <= term.number()), owner)
+}
 
-  others = @courses.all().to_list().filter(((_, record)) => record.owner != owner)
-  others.map(((_, record)) => Peer {
-    profile: record.course.profile,
-    ratings: record.course.ratings,
-  })
+// What `peers_of` would give if this term were released now.
+pub fn State.peers_if_released(self, viewer: Viewer, owner: Str, term: Term) -> List<Peer> {
+  proved require viewer.is_analyst
+
+  counted = @released.all().to_list().map(entry => entry.1)
+  entered = @courses.all().to_list().map(entry => entry.1.as_released())
+  earlier = counted.filter(it => it.term.number() < term.number())
+  unnamed(earlier + entered.filter(it => it.term == term), owner)
+}
+
+fn unnamed(counted: [Released], owner: Str) -> List<Peer> {
+  others = counted.filter(it => it.owner != owner)
+  others.map(it => Peer { profile: it.profile, ratings: it.ratings })
+}
+
+// The time of the latest release of this term or an earlier one.
+pub fn State.released_at(self, term: Term) -> Moment? {
+  up_to_term = @releases.all().to_list().filter(entry => entry.0 <= term.number())
+  up_to_term.map(entry => entry.1.at).max()
 }
 
 // A course on which `user_id` may raise or withdraw a challenge.

@@ -2,7 +2,7 @@ import calls { Seen }
 import server/access_test { Customer }
 import server/scenarios { Reply, TestClient, anonymous, checkpoint }
 import server/two_worlds
-import ../share/course { Course, Term }
+import ../share/course { Course, Season, Term }
 import ./account { joined, mailed_code, signed_in }
 import ./fixtures { fall, lecture, seminar, tally_of, taught_by }
 import ./imports
@@ -29,7 +29,7 @@ test "each route keeps users apart" with scenarios {
 }
 
 // The test above lets a `:shared` route send anything. This one plays a scene twice, changing only
-// a secret, and fails if any route then sends an outsider something different. The next five do
+// a secret, and fails if any route then sends an outsider something different. The next six do
 // the same for other secrets.
 test "only the office can tell what someone's email address is" with scenarios {
   set_time_limit(5m)
@@ -91,9 +91,17 @@ test "an instructor can't tell the season or the challenges of a course in a wid
         request = Request { proposed: seminar, reason: "It had 12 students." }
         cy.send(Server.challenges.raise(secret, Seen.of(lecture), request))
         office.send(ruling(secret, cy.send(Server.reports.one(secret)).cases[0].id, :upheld))
+        office.send(releasing(office, term: renamed.term))
         cy.post_call(Server.challenges.withdraw(secret, raised(cy, secret)))
       },
     )
+
+    // A report tells when the last release was, so that has to be the same in both.
+    _ = enter(office, taught_by("di", "MED 100", profile: Profile {
+      ..seminar,
+      compulsion: :required,
+    }))
+
     expect ann.send(Server.reports.mine()).map(it => it.breadth)
       == [some(:exact), some(:any_level), some(:any_level_or_size)]
     try_remaining_calls(ann, id)
@@ -165,6 +173,23 @@ test "an instructor can't tell the results of a group that's too small" with sce
   })
 }
 
+test "an instructor can't tell that a course is waiting, whether it's theirs or in their group"
+    with scenarios {
+  set_time_limit(5m)
+  two_worlds.run(play, worlds => {
+    (office, ann) = (signed_in("admin"), joined("ann"))
+    id = enter(office, taught_by("ann", "BIO 301"))
+    enter_others(office, "ART", seminar, [310, 350, 420, 450])
+    _ = worlds.secretly_either(
+      owner: office,
+      outsiders: [ann],
+      () => office.post_call(Server.courses.add(taught_by("ann", "BIO 302"))),
+      () => office.post_call(Server.courses.add(taught_by("bo", "LAW 450"))),
+    )
+    try_remaining_calls(ann, id)
+  })
+}
+
 // Those tests can't make up these calls by themselves, since two ids have to agree, or a code has
 // to come from a mail.
 fn try_remaining_calls(instructor: TestClient, id: Str) {
@@ -199,7 +224,10 @@ fn set_up_users(name: Str) -> Customer {
   ((clerk, _), (leaver, leaver_id)) =
     (invited("clerk-{name}", :analyst), invited("left-{name}", :analyst))
   clerk.send(Server.imports.add_all([taught_by(name, "{name} 100")]))
-  _ = enter(clerk, taught_by(name, "{name} 101"))
+  for season in Season.all {
+    _ = enter(clerk, taught_by(name, "{name} 101", term: Term { ..fall, season }))
+  }
+
   id = enter(clerk, taught_by(name, "{name} 102"))
   user.send(Server.challenges.withdraw(id, raised(user, id)))
   clerk.send(ruling(id, raised(user, id, reason: "{name} counted them."), :rejected))

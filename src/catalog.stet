@@ -6,7 +6,7 @@ import extra/text_order
 import server/backend { Staff }
 import ../share/course { Compulsion, Level, SizeBand }
 import ../share/grouping { Breadth }
-import ./census { Census }
+import ./census
 import ./records { Record }
 import ./state { State }
 
@@ -44,9 +44,11 @@ export query list(staff: Staff, db: State, query: Query) -> Catalog {
 
 fn list_all(staff: Staff, db: State) -> List<Listing> {
   records = db.all_courses(staff)
-  var counts = Census()
-  for (_, record) in records { counts.add(record) }
-  records.map(((id, record)) => listing(id, record, db.is_released(id), counts.breadth_for(record)))
+  breadths = census.breadths(records, db.all_released(staff))
+  List.filled_by(records.size, at => {
+    (id, record) = records[at]
+    listing(id, record, db.is_released(id), breadths[at])
+  })
 }
 
 fn listing(id: Str, record: Record, is_released: Bool, breadth: Breadth?) -> Listing {

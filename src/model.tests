@@ -1,19 +1,21 @@
 // Plays drawn steps on the real server and on a plain list, which is written from NOTES.md alone.
 // The proofs stop at the functions that an export calls, and this goes from sign-in to the reply.
 import calls { Edit, Seen }
+import extra/data_table { Query }
 import server/scenarios { TestClient, kill, start }
 import ../share/challenge { Verdict }
-import ../share/course { Course, Profile }
+import ../share/course { Course, Profile, Term }
 import ../share/grouping { Breadth }
 import ./account { joined, signed_in }
+import ./catalog
 import ./challenges { Request }
 import ./courses
-import ./fixtures { lecture, seminar, taught_by }
+import ./fixtures { fall, lecture, seminar, spring, taught_by }
 import ./main { play }
 import ./people { invited }
 import ./reports
 import ./standing { MiddleRange, Standing }
-import ./terms { release_term }
+import ./terms { Backlog, backlogs, releasing }
 
 // Bo is an analyst who also teaches. The admin teaches nothing.
 type Person = ann | bo | cy
@@ -25,13 +27,21 @@ table Kind    | profile: Profile {
   required    | Profile { ..seminar, compulsion: :required }
 }
 
+table When | term: Term {
+  earlier  | spring
+  later    | fall
+}
+
 // With few codes and few targets, steps often meet.
 type Number = Int where 0 <= it <= 3
 type Target = Int where 0 <= it <= 1
 type Hundredths = Int where 398 <= it <= 402
 
-data Details { teacher: Person, kind: Kind, score: Hundredths, is_in_capitals: Bool }
-data Batch { details: Details, copies: Number }
+data Details { teacher: Person, when: When, kind: Kind, score: Hundredths, is_in_capitals: Bool }
+
+// Two batches in three have their term released as soon as they're entered.
+data Batch { details: Details, copies: Number, luck: Luck }
+type Luck = Int where 0 <= it <= 2
 
 type Action =
   | enter(Number, Details)
@@ -41,6 +51,7 @@ type Action =
   | withdraw
   | rule(Verdict)
   | raise_and_rule(Kind, Verdict)
+  | release(When)
   | restart
 
 // With no caller, it's done by someone who is allowed to.
@@ -52,13 +63,20 @@ data Row {
   id: Text,
   number: Int,
   details: Details,
+  released: Details? = none,
   proposed: Kind? = none,
   rulings: List<Ruled> = [],
 }
 
 data Ruled { challenger: Person, verdict: Verdict, from: Profile, to: Profile }
 
-data World { office: TestClient, clients: List<TestClient>, rows: List<Row> = [] }
+// `deleted` has the released courses that have been deleted since their term's last release.
+data World {
+  office: TestClient,
+  clients: List<TestClient>,
+  rows: List<Row> = [],
+  deleted: List<Details> = [],
+}
 
 fn course_of(number: Int, details: Details) -> Course {
   (name, code): (Text, Text) = if details.is_in_capitals {
@@ -67,10 +85,20 @@ fn course_of(number: Int, details: Details) -> Course {
     (details.teacher.name, "bio{number}")
   }
 
-  taught_by(name, code, hundredths: details.score, profile: details.kind.profile)
+  taught_by(
+    name,
+    code,
+    hundredths: details.score,
+    profile: details.kind.profile,
+    term: details.when.term,
+  )
 }
 
 fn Row.course(self) -> Course { course_of(@number, @details) }
+
+fn Row.is_class(self, number: Int, when: When) -> Bool {
+  @number == number and @details.when == when
+}
 
 // Whether `caller`, or else the admin, may do the office's work on one of this teacher's courses.
 fn may_manage(caller: Person?, teacher: Person) -> Bool {
@@ -96,41 +124,72 @@ fn World.accepts<T: Owned>(
 
 fn World.enter(edit self, caller: Person?, number: Int, details: Details) {
   adding = Server.courses.add(course_of(number, details))
-  if may_manage(caller, details.teacher) and @rows.all(it => it.number != number) {
+  if may_manage(caller, details.teacher)
+      and @rows.all(it => not it.is_class(number, details.when)) {
     @rows.push(Row { id: @client(caller).send(adding), number, details })
-    release_term(@office)
   } else {
     _ = @accepts(caller, adding, false)
   }
 }
 
+fn World.backlog(self, when: When) -> Backlog {
+  rows = @rows.filter(it => it.details.when == when)
+  Backlog {
+    new: rows.count(it => it.released is none),
+    changed: rows.count(
+      it => it.released is some(was)
+        and (was.kind, was.score) != (it.details.kind, it.details.score)
+    ),
+    deleted: @deleted.count(it => it.when == when),
+  }
+}
+
+fn World.apply_release(edit self, when: When) {
+  @deleted.retain(it => it.when != when)
+  for edit row in @rows {
+    if row.details.when == when { row.released = row.details }
+  }
+}
+
+fn World.release(edit self, caller: Person?, when: When) {
+  is_allowed = (caller is none or caller == :bo) and @backlog(when) != Backlog {}
+  expect @office.send(Server.terms.plan(when.term)).confirmation.backlog == @backlog(when)
+  if @accepts(caller, releasing(@office, term: when.term), is_allowed) { @apply_release(when) }
+}
+
 fn World.take_step(edit self, step: Step) {
   Step { action, target, caller } = step
   if action is :enter(number, details) { return @enter(caller, number, details) }
+  if action is :release(when) { return @release(caller, when) }
   var row = copy (@rows.get(target) else return)
   teacher = row.details.teacher
   challenger = caller else teacher
   challenge_id = @office.send(Server.reports.one(row.id)).cases.first()?.id else "none"
   match action {
-    :enter(_, _) => never
+    :enter(_, _) | :release(_) => never
     :correct(number, details) => {
       keeps_the_case = details.teacher == teacher and details.kind == row.details.kind
       is_allowed = may_manage(caller, teacher)
         and may_manage(caller, details.teacher)
         and (row.proposed is none or keeps_the_case)
-        and @rows.all(it => it.id == row.id or it.number != number)
+        and (row.released is none or details.when == row.details.when)
+        and @rows.all(it => it.id == row.id or not it.is_class(number, details.when))
       update = Server.courses.update(row.id, Edit.of(row.course(), course_of(number, details)))
       if @accepts(caller, update, is_allowed) { row = Row { ..row, number, details } }
     }
     :delete => {
       is_allowed = may_manage(caller, teacher) and row.proposed is none
       if @accepts(caller, Server.courses.delete(row.id, Seen.of(row.course())), is_allowed) {
+        if row.as_counted() is some(counted) { @deleted.push(counted) }
         _ = @rows.remove(target)
         return
       }
     }
     :raise(kind) => {
-      is_allowed = challenger == teacher and row.proposed is none and kind != row.details.kind
+      is_allowed = challenger == teacher
+        and row.released is not none
+        and row.proposed is none
+        and kind != row.details.kind
       request = Request { proposed: kind.profile, reason: "Look again." }
       raise = Server.challenges.raise(row.id, Seen.of(row.details.kind.profile), request)
       if @accepts(challenger, raise, is_allowed) { row.proposed = kind }
@@ -162,10 +221,16 @@ fn World.take_step(edit self, step: Step) {
   @rows[target] = row
 }
 
+// A released course counts with what it had then, under whoever teaches it now.
+fn Row.as_counted(self) -> Details? { Details { ..try @released, teacher: @details.teacher } }
+
 // The breadth of a row's group, and the scores in it.
 fn World.comparison(self, own: Row) -> (Breadth, List<Int>)? {
-  profile = own.details.kind.profile
-  others = @rows.map(it => it.details).filter(it => it.teacher != own.details.teacher)
+  (profile, when) = (own.details.kind.profile, own.details.when)
+  var then = copy self
+  if own.released is none { then.apply_release(when) }
+  counted = then.rows.filter_map(it => it.as_counted()) + then.deleted
+  others = counted.filter(it => it.teacher != own.details.teacher and Int(it.when) <= Int(when))
   widest = others.filter(it => it.kind.profile.compulsion == profile.compulsion)
   wider = widest.filter(it => it.kind.profile.size == profile.size)
   closest = wider.filter(it => it.kind.profile.level == profile.level)
@@ -202,23 +267,37 @@ fn standing_in(sorted: [Int], score: Int) -> Standing {
 fn World.expect_own_lists(self) {
   for person in Person.all {
     listed = @client(person).send(Server.reports.mine())
-    own = @rows.filter(it => it.details.teacher == person)
-    expect listed.map(it => (it.id, it.breadth)).sorted_by(it => it.0[..])
-      == own.map(it => (it.id, @comparison(it)?.0)).sorted_by(it => it.0[..])
+    own = @rows.filter(it => it.details.teacher == person and it.released is not none)
+    expect listed.map(it => (it.id, it.breadth, it.overall.standing)).sorted_by(it => it.0[..])
+      == own.map(it => (it.id, @comparison(it)?.0, @standing(it))).sorted_by(it => it.0[..])
   }
+}
+
+fn World.standing(self, row: Row) -> Standing? {
+  @comparison(row).map(((_, scores)) => standing_in(scores, row.details.score))
+}
+
+fn World.expect_office_lists(self) {
+  listed = @office.send(Server.catalog.list(Query { page_size: 100 })).page.rows
+  expect listed.map(it => (it.id, it.is_released, it.breadth)).sorted_by(it => it.0[..])
+    == @rows
+      .map(it => (it.id, it.released is not none, @comparison(it)?.0))
+      .sorted_by(it => it.0[..])
+  expect backlogs(@office).filter(it => it != Backlog {})
+    == When.all.reversed().map(it => @backlog(it)).filter(it => it != Backlog {})
 }
 
 fn World.expect_report(self, row: Row, reader: Person) {
   asking = Server.reports.one(row.id)
-  if reader != :bo and reader != row.details.teacher {
+  if reader != :bo and (reader != row.details.teacher or row.released is none) {
     expect @client(reader).send(asking) fails e and e.kind is :not_found
     return
   }
 
   report = @client(reader).send(asking)
   expect report.course == row.course() and report.breadth == @comparison(row)?.0
-  expect report.results[0].standing
-    == @comparison(row).map(((_, scores)) => standing_in(scores, row.details.score))
+  expect report.results[0].standing == @standing(row)
+  expect report.is_released == (row.released is not none)
 
   seen = row.rulings.filter(it => reader == :bo or it.challenger == reader)
   var cases = List<(Verdict?, Profile?)>()
@@ -265,6 +344,7 @@ test "the server agrees with a plain list of courses" (batches: Batches, steps: 
     var world = World { office: signed_in("admin"), clients }
     for batch in batches {
       for _ in 0..=batch.copies { world.enter(none, world.rows.size, batch.details) }
+      if batch.luck > 0 { world.release(none, batch.details.when) }
     }
 
     for step in steps {
@@ -272,6 +352,7 @@ test "the server agrees with a plain list of courses" (batches: Batches, steps: 
       world.expect_own_lists()
     }
 
+    world.expect_office_lists()
     for row in world.rows {
       for reader in Person.all { world.expect_report(row, reader) }
     }

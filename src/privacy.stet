@@ -5,27 +5,44 @@ import ../share/course { Profile }
 import ../share/grouping { Breadth }
 import ../share/ratings { Question, Ratings, Score }
 import ./brief
-import ./records { Record }
+import ./records { Record, Released }
 import ./reports
 import ./standing { Standing, in_order }
 import ./state { State }
 
-// Whether two universities have the same accounts' names, the same courses for this user, and the
-// same descriptions and ratings for everyone else's, entered in the same order. The ids, codes,
-// titles, terms, instructors, challenges and rulings of those may all differ.
-spec fn differ_only_in_secrets(a: State, b: State, user: User) -> Bool {
-  address = a.saved_address(user.id)
-  b.saved_address(user.id) == address
-    and identical(a.names, b.names)
-    and own(a, address) == own(b, address)
-    and unnamed(a, address) == unnamed(b, address)
+// Whether two universities have the same accounts' names, and the same address for this user.
+spec fn have_same_accounts(a: State, b: State, user: User) -> Bool {
+  a.saved_address(user.id) == b.saved_address(user.id) and identical(a.names, b.names)
 }
 
-spec fn own(db: State, address: Str) -> List<(Text, Record)> { db.shown_to(address) }
+// The course `id`, if it's this user's and has been released.
+spec fn own(db: State, user: User, id: Str) -> Record? {
+  record = try db.saved_course(id)
+  if record.owner == db.saved_address(user.id) and db.saved_as_released(id) { record } else { none }
+}
 
-spec fn unnamed(db: State, address: Str) -> List<(Profile, Ratings)> {
-  theirs = db.saved_courses().filter(entry => entry.1.owner != address)
-  theirs.map(entry => (entry.1.course.profile, entry.1.course.ratings))
+spec fn all_own(db: State, user: User) -> List<(Text, Record)> {
+  db.shown_to(db.saved_address(user.id))
+}
+
+spec fn pool(db: State, record: Record) -> List<Released> {
+  brief.released_up_to(db, record.course.term)
+}
+
+spec fn have_same_date(a: State, b: State, record: Record) -> Bool {
+  brief.release_date(a, record.course.term) == brief.release_date(b, record.course.term)
+}
+
+// Whether everyone else's courses, up to this one's term, were released with the same descriptions
+// and ratings, and entered in the same order. Their ids, codes, titles, terms, instructors,
+// challenges and rulings may all differ. So may whatever has been done to them since, and any
+// course that's unreleased or in a later term.
+spec fn differ_only_in_secrets(a: State, b: State, record: Record) -> Bool {
+  unnamed(a, record) == unnamed(b, record)
+}
+
+spec fn unnamed(db: State, record: Record) -> List<(Profile, Ratings)> {
+  pool(db, record).filter(it => it.owner != record.owner).map(it => (it.profile, it.ratings))
 }
 
 // A refusal could give a secret away too, so it's caught and compared.
@@ -38,41 +55,38 @@ fn outcome<T, E>(ask: fn() -> T fails E) -> Outcome<T, E> {
 // Whichever report an instructor asks for, they get the same answer in both.
 pub fn a_report_names_nobody(a: State, b: State, user: User, id: Text) -> ProofOnly<Bool>
     fails nothing {
-  proved require user.role < 1 and differ_only_in_secrets(a, b, user)
+  proved require user.role < 1
+    and have_same_accounts(a, b, user)
+    and own(a, user, id) == own(b, user, id)
+  proved require if own(a, user, id) is some(record) {
+    have_same_date(a, b, record) and differ_only_in_secrets(a, b, record)
+  }
+
   claim result
 
-  // The query reads the same from both.
-  viewer = a.viewer(user)
-  (peers_in_a, peers_in_b) = (a.peers_of(viewer.address), b.peers_of(viewer.address))
-  prove identical(peers_in_a, peers_in_b)
-  prove if a.saved_course(id) is some(record) and record.owner == viewer.address {
-    own(a, viewer.address).has((id, record)) and b.saved_course(id) == record
+  prove if own(a, user, id) is some(record) { has_same_gist(a, b, record) } by {
+    if own(a, user, id) is some(record) { secrets_leave_the_gist(a, b, record) }
   }
 
-  prove if b.saved_course(id) is some(record) and record.owner == viewer.address {
-    own(b, viewer.address).has((id, record)) and a.saved_course(id) == record
-  }
-
-  in_a = outcome(() => reports.one(user, a, id))
-  in_b = outcome(() => reports.one(user, b, id))
-  proof_only(identical(in_a, in_b))
+  a_report_tells_only_the_gist(a, b, user, id)
 }
 
 // So does the list of their own courses, even if they're an analyst.
 pub fn my_courses_name_nobody(a: State, b: State, user: User) -> ProofOnly<Bool> fails nothing {
-  proved require differ_only_in_secrets(a, b, user)
+  proved require have_same_accounts(a, b, user) and all_own(a, user) == all_own(b, user)
+  proved require every (_, record) in all_own(a, user) { differ_only_in_secrets(a, b, record) }
   claim result
 
-  // The query reads the same from both.
-  viewer = a.viewer(user)
-  (peers_in_a, peers_in_b) = (a.peers_of(viewer.address), b.peers_of(viewer.address))
-  prove identical(peers_in_a, peers_in_b)
-  (own_in_a, own_in_b) = (a.own_courses(viewer), b.own_courses(viewer))
-  prove identical(own_in_a, own_in_b)
+  prove every (_, record) in all_own(a, user) { has_same_gist(a, b, record) } by {
+    secrets_leave_the_gist(a, b, record)
+  }
 
-  in_a = outcome(() => reports.mine(user, a))
-  in_b = outcome(() => reports.mine(user, b))
-  proof_only(identical(in_a, in_b))
+  my_courses_tell_only_the_gist(a, b, user)
+}
+
+proof fn secrets_leave_the_gist(a: State, b: State, record: Record) {
+  require differ_only_in_secrets(a, b, record)
+  claim has_same_gist(a, b, record)
 }
 
 // ## Other courses' results
@@ -93,43 +107,34 @@ spec fn gist(score: Score, others: [Score]) -> Gist {
 }
 
 spec fn gist_in(db: State, record: Record, breadth: Breadth, question: Question) -> Gist {
-  gist(brief.score(record.course.ratings, question), brief.scores(db, record, breadth, question))
+  gist(
+    brief.score(record.course.ratings, question),
+    brief.scores(pool(db, record), record, breadth, question),
+  )
 }
 
 // Whether a course has groups of the same sizes in two universities, and the same gist from the one
 // that's used. Anything else about the other courses may differ.
 spec fn has_same_gist(a: State, b: State, record: Record) -> Bool {
   (every it: Breadth {
-    brief.group(a, record, it).size == brief.group(b, record, it).size
+    brief.group(pool(a, record), record, it).size == brief.group(pool(b, record), record, it).size
   })
-    and if brief.breadth(a, record) is some(used) {
+    and if brief.breadth(pool(a, record), record) is some(used) {
       every it: Question { gist_in(a, record, used, it) == gist_in(b, record, used, it) }
     }
-}
-
-spec fn differ_only_beyond_gists(a: State, b: State, user: User) -> Bool {
-  address = a.saved_address(user.id)
-  b.saved_address(user.id) == address
-    and identical(a.names, b.names)
-    and own(a, address) == own(b, address)
-    and every (_, record) in own(a, address) { has_same_gist(a, b, record) }
 }
 
 // Whichever report an instructor asks for, they get the same answer in both.
 pub fn a_report_tells_only_the_gist(a: State, b: State, user: User, id: Text) -> ProofOnly<Bool>
     fails nothing {
-  proved require user.role < 1 and differ_only_beyond_gists(a, b, user)
+  proved require user.role < 1
+    and have_same_accounts(a, b, user)
+    and own(a, user, id) == own(b, user, id)
+  proved require if own(a, user, id) is some(record) {
+    have_same_date(a, b, record) and has_same_gist(a, b, record)
+  }
+
   claim result
-
-  // The query finds the same course in both.
-  viewer = a.viewer(user)
-  prove if a.saved_course(id) is some(record) and record.owner == viewer.address {
-    own(a, viewer.address).has((id, record)) and b.saved_course(id) == record
-  }
-
-  prove if b.saved_course(id) is some(record) and record.owner == viewer.address {
-    own(b, viewer.address).has((id, record)) and a.saved_course(id) == record
-  }
 
   in_a = outcome(() => reports.one(user, a, id))
   in_b = outcome(() => reports.one(user, b, id))
@@ -147,20 +152,16 @@ pub fn a_report_tells_only_the_gist(a: State, b: State, user: User, id: Text) ->
 // So does the list of their own courses, even if they're an analyst.
 pub fn my_courses_tell_only_the_gist(a: State, b: State, user: User) -> ProofOnly<Bool>
     fails nothing {
-  proved require differ_only_beyond_gists(a, b, user)
+  proved require have_same_accounts(a, b, user) and all_own(a, user) == all_own(b, user)
+  proved require every (_, record) in all_own(a, user) { has_same_gist(a, b, record) }
   claim result
 
   // The query makes the same summaries in both, before it sorts them.
   viewer = a.viewer(user)
-  (peers_in_a, peers_in_b) = (a.peers_of(viewer.address), b.peers_of(viewer.address))
   (own_in_a, own_in_b) = (a.own_courses(viewer), b.own_courses(viewer))
   prove identical(own_in_a, own_in_b)
-  listed_a = reports.summarize_all(a.names, viewer, own_in_a, peers_in_a)
-  listed_b = reports.summarize_all(b.names, viewer, own_in_b, peers_in_b)
-  prove every (_, record) in own_in_a {
-    reports.are_peers(peers_in_a, a, record) and reports.are_peers(peers_in_b, b, record)
-  }
-
+  listed_a = reports.summarize_all(a, viewer, own_in_a)
+  listed_b = reports.summarize_all(b, viewer, own_in_b)
   prove every i, it in listed_a { identical(it, listed_b[i]) } by {
     gist_decides_standing(
       a,
@@ -188,7 +189,7 @@ proof fn gist_decides_standing(
   in_b: Standing?,
 ) {
   require has_same_gist(a, b, record)
-  require brief.is_standing(in_a, a, record, question)
-    and brief.is_standing(in_b, b, record, question)
+  require brief.is_standing(in_a, pool(a, record), record, question)
+    and brief.is_standing(in_b, pool(b, record), record, question)
   claim identical(in_a, in_b)
 }

@@ -2,13 +2,13 @@
 part proofs/reports
 
 import server/backend { User }
-import ../share/course { Course, Profile }
+import ../share/course { Course, Profile, Term }
 import ../share/grouping { Breadth }
 import ../share/ratings { Question, Score }
 import ./brief
 import ./challenges { Case }
 import ./comparison { Group, Peer }
-import ./records { Record }
+import ./records { Record, Released }
 import ./standing { Standing }
 import ./state { Names, State, Viewer }
 
@@ -29,35 +29,42 @@ export query mine(user: User, db: State) -> List<Summary> {
   spec own = db.shown_to(db.saved_address(user.id))
   claim succeeds and is_permutation(result.map(it => it.id), own.map(entry => entry.0))
   claim succeeds and every summary in result {
-    db.saved_course(summary.id) is some(record) and is_summary(summary, db, record)
+    db.saved_course(summary.id) is some(record)
+      and is_summary(summary, brief.released_up_to(db, record.course.term), record)
   }
 
   // Nobody is ranked among a handful, where it would be easy to guess whose each result is.
   claim succeeds and every summary in result { hides_in_a_crowd(summary.overall) }
 
   viewer = db.viewer(user)
-  others = db.peers_of(viewer.address)
-  summaries = summarize_all(db.names, viewer, db.own_courses(viewer), others)
+  summaries = summarize_all(db, viewer, db.own_courses(viewer))
   prove summaries.map(it => it.id) == own.map(entry => entry.0)
-  prove every (_, record) in own { are_peers(others, db, record) }
   summaries.sorted_by(it => (-it.course.term.number(), it.course.code[..]))
 }
 
-// This isn't given the State, which is how privacy.stet knows that it reads no other course.
-pub fn summarize_all(
-  names: Names,
-  viewer: Viewer,
-  own: [(Text, Record)],
-  others: [Peer],
-) -> List<Summary> {
+// `own` are released courses that the viewer teaches.
+pub fn summarize_all(db: State, viewer: Viewer, own: [(Text, Record)]) -> List<Summary> {
+  proved require every entry in own { entry.1.owner == viewer.address }
   claim result.size == own.size
-  claim every i, it in result { it.id == own[i].0 and summarizes(it, own[i].1, others) }
   claim every i, it in result {
-    it.latest_case == challenges.cases_for(names, viewer, own[i].1).first()
+    it.id == own[i].0 and is_summary(it, brief.released_up_to(db, own[i].1.course.term), own[i].1)
   }
 
-  var summaries = List<Summary>()
-  for (id, record) in own { summaries.push(summarize(names, viewer, id, record, others)) }
+  claim every i, it in result {
+    it.latest_case == challenges.cases_for(db.names, viewer, own[i].1).first()
+  }
+
+  // A term's courses are mostly entered together, so they can share one search for their peers.
+  var summaries = List<Summary>(), term: Term? = none, others = List<Peer>()
+  for (id, record) in own {
+    if term != record.course.term {
+      term = record.course.term
+      others = db.peers_of(viewer.address, record.course.term)
+    }
+
+    summaries.push(summarize(db.names, viewer, id, record, others))
+  }
+
   summaries
 }
 
@@ -74,11 +81,11 @@ fn summarize(names: Names, viewer: Viewer, id: Str, record: Record, others: [Pee
     latest_case: challenges.cases_for(names, viewer, record).first(),
   }
 
-  prove every db: State {
-    if are_peers(others, db, record) { is_summary(summary, db, record) }
+  prove every pool: List<Released> {
+    if are_peers(others, pool, record) { is_summary(summary, pool, record) }
   } by {
-    choice_agrees(others, db, record, group)
-    scores_agree(group, db, record)
+    choice_agrees(others, pool, record, group)
+    scores_agree(group, pool, record)
   }
 
   summary
@@ -91,6 +98,9 @@ pub data Report {
   id: Text,
   course: Course,
   is_released: Bool,
+
+  // This is none if it's unreleased, or if all that it's compared with is from an earlier build.
+  released_at: Moment?,
   breadth: Breadth?,
   attempts: List<Attempt>,
   results: List<QuestionResult>,
@@ -106,7 +116,15 @@ export query one(user: User, db: State, id: Text) -> Report {
       and (user.role >= 1
         or (record.owner == db.saved_address(user.id) and db.saved_as_released(id))))
   claim if succeeds {
-    result.id == id and db.saved_course(id) is some(record) and is_report(result, db, record)
+    result.id == id
+      and db.saved_course(id) is some(record)
+      and is_report(result, brief.pool_for(db, id, record.course.term), record)
+  }
+
+  claim if succeeds {
+    result.is_released == db.saved_as_released(id)
+      and result.released_at
+        == if result.is_released { brief.release_date(db, result.course.term) } else { none }
   }
 
   claim if succeeds {
@@ -121,20 +139,28 @@ export query one(user: User, db: State, id: Text) -> Report {
 
   viewer = db.viewer(user)
   record = db.course(viewer, id)
-  others = db.peers_of(record.owner)
+  (term, is_released) = (record.course.term, db.is_released(id))
+  others = if is_released {
+    db.peers_of(record.owner, term)
+  } else {
+    db.peers_if_released(viewer, record.owner, term)
+  }
+
+  spec pool = brief.pool_for(db, id, term)
   group = comparison.choose_group(record.course.profile, others)
-  proof choice_agrees(others, db, record, group)
-  proof scores_agree(group, db, record)
+  proof choice_agrees(others, pool, record, group)
+  proof scores_agree(group, pool, record)
   prove every it: Breadth {
-    alike(others, record.course.profile, it).size == brief.group(db, record, it).size
+    alike(others, record.course.profile, it).size == brief.group(pool, record, it).size
   } by {
-    groups_agree(others, db, record, it)
+    groups_agree(others, pool, record, it)
   }
 
   Report {
     id,
     course: record.course,
-    is_released: db.is_released(id),
+    is_released,
+    released_at: if is_released { db.released_at(term) } else { none },
     breadth: group?.breadth,
     attempts: attempts(record.course.profile, others, group?.breadth),
     results: Question.all.map(question => result_for(question, record.course, group)),
@@ -174,25 +200,30 @@ fn attempts(profile: Profile, others: [Peer], chosen: Breadth?) -> List<Attempt>
 
 // ## What's claimed of the replies
 
-spec fn is_summary(shown: Summary, db: State, own: Record) -> Bool {
+spec fn is_summary(shown: Summary, pool: [Released], own: Record) -> Bool {
   shown.course == own.course
-    and shown.breadth == brief.breadth(db, own)
-    and is_result(shown.overall, db, own, :overall)
+    and shown.breadth == brief.breadth(pool, own)
+    and is_result(shown.overall, pool, own, :overall)
 }
 
-spec fn is_report(shown: Report, db: State, own: Record) -> Bool {
+spec fn is_report(shown: Report, pool: [Released], own: Record) -> Bool {
   shown.course == own.course
-    and shown.breadth == brief.breadth(db, own)
+    and shown.breadth == brief.breadth(pool, own)
     and shown.results.size == Question.all.size
-    and (every i, it in shown.results { is_result(it, db, own, Question.all[i]) })
+    and (every i, it in shown.results { is_result(it, pool, own, Question.all[i]) })
     and shown.attempts.map(it => it.breadth) == breadths_tried(shown.breadth)
-    and (every it in shown.attempts { it.matches == brief.group(db, own, it.breadth).size })
+    and (every it in shown.attempts { it.matches == brief.group(pool, own, it.breadth).size })
 }
 
-spec fn is_result(shown: QuestionResult, db: State, own: Record, question: Question) -> Bool {
+spec fn is_result(
+  shown: QuestionResult,
+  pool: [Released],
+  own: Record,
+  question: Question,
+) -> Bool {
   shown.question == question
     and shown.score == brief.score(own.course.ratings, question)
-    and brief.is_standing(shown.standing, db, own, question)
+    and brief.is_standing(shown.standing, pool, own, question)
 }
 
 spec fn breadths_tried(chosen: Breadth?) -> List<Breadth> {

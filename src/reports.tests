@@ -223,16 +223,23 @@ fn enter_overlapping_groups(office: TestClient) -> List<Text> {
   ]
 }
 
+// Corrects a course's results, and releases them to its group.
 fn rescore(office: TestClient, id: Str, hundredths: Int) {
   saved = office.send(Server.courses.to_edit(id))
   rescored = Course { ..saved, ratings: taught_by("bo", "X", hundredths: hundredths).ratings }
   _ = office.send(Server.courses.update(id, Edit.of(saved, rescored)))
+  release_term(office)
 }
 
-// All that an instructor is sent for My courses and these reports, and what's drawn from it.
+// All that an instructor is sent for My courses and these reports, apart from the time of the last
+// release, and what's drawn from it.
 fn sent_and_drawn(instructor: TestClient, ids: [Text]) -> List<Text> {
   var seen: List<Text> = [instructor.post_call(Server.reports.mine()).body]
-  for id in ids { seen.push(instructor.post_call(Server.reports.one(id)).body) }
+  for id in ids {
+    reply = instructor.post_call(Server.reports.one(id))
+    seen.push(reply.body.replace(reply.text_at("released_at"), ""))
+  }
+
   for address in [Text("/")] + ids.map(id => Text("/reports/{id}")) {
     tab = instructor.open_tab(address)
     seen.push(tab.screen())

@@ -39,7 +39,7 @@ view EditCourseScreen(id: Text) at "/courses/{id}/edit" in Shell {
 
   fn delete() {
     question: Text = "Delete {@saved.code} from {@saved.term.label()}?"
-    detail = "It will leave every comparison, and any rulings on it will be deleted too."
+    detail = "Its report and any rulings on it will go at once. If it has been released, it counts in other courses' groups until its term's next release."
     if not await dialog.confirm(question, detail: detail, accept: "Delete", is_destructive: true) {
       return
     }

@@ -1,6 +1,7 @@
 // One course's report: its standing on each question, and how its group was chosen.
 import icons { Icon }
-import ../../src/reports
+import locale
+import ../../src/reports { Report }
 import ./case_views { CaseCard }
 import ./description_panel { DescriptionPanel }
 import ./group_panel { GroupNotice, GroupSteps }
@@ -18,9 +19,7 @@ view ReportScreen(id: Text) at "/reports/{id}" in Shell {
     <hgroup>
       <h1>{@course.title}</h1>
       <p>"{@course.class_label()} · {@course.instructor.name}"</p>
-      if not @report.is_released {
-        <p class="release"><span class="badge warning">"Not released"</span></p>
-      }
+      <ReleaseLine report={@report}/>
     </hgroup>
     <div class="row screen-only">
       <button class="ghost" on.click={Window.print()}><Icon name={icons.printer}/>"Print"</button>
@@ -46,4 +45,18 @@ view ReportScreen(id: Text) at "/reports/{id}" in Shell {
       for shown in @report.cases { <CaseCard report={@report} shown={shown}/> }
     </aside>
   </div>
+}
+
+view ReleaseLine(report: Report) {
+  term = report.course.term.label()
+
+  <p class="release">
+    if report.is_released {
+      "Courses up to {term}"
+      if report.released_at is some(at) { ", as released on {locale.moment_date(at)}" }
+    } else {
+      <span class="badge warning">"Not released"</span>
+      " This is the standing that releasing {term} now would give."
+    }
+  </p>
 }

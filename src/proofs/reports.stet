@@ -2,19 +2,19 @@
 // saved courses.
 part of reports
 
-spec fn as_peer(entry: (Text, Record)) -> Peer {
-  Peer { profile: entry.1.course.profile, ratings: entry.1.course.ratings }
+spec fn as_peer(counted: Released) -> Peer {
+  Peer { profile: counted.profile, ratings: counted.ratings }
 }
 
-// Whether `others` is every course that another instructor teaches.
-pub spec fn are_peers(others: [Peer], db: State, own: Record) -> Bool {
-  others == db.saved_courses().filter(entry => entry.1.owner != own.owner).map(as_peer)
+// Whether `others` is every course in the pool that another instructor teaches.
+pub spec fn are_peers(others: [Peer], pool: [Released], own: Record) -> Bool {
+  others == pool.filter(it => it.owner != own.owner).map(as_peer)
 }
 
-spec fn is_group(chosen: Group?, db: State, own: Record) -> Bool {
-  chosen?.breadth == brief.breadth(db, own)
+spec fn is_group(chosen: Group?, pool: [Released], own: Record) -> Bool {
+  chosen?.breadth == brief.breadth(pool, own)
     and if chosen is some(group) {
-      group.peers == brief.group(db, own, group.breadth).map(as_peer)
+      group.peers == brief.group(pool, own, group.breadth).map(as_peer)
     }
 }
 
@@ -23,40 +23,35 @@ spec fn alike(others: [Peer], profile: Profile, breadth: Breadth) -> List<Peer> 
 }
 
 // Taking off the names first, and then matching, finds the same courses as matching first.
-proof fn filters_commute(saved: [(Text, Record)], own: Record, breadth: Breadth) {
-  claim alike(
-    saved.filter(entry => entry.1.owner != own.owner).map(as_peer),
-    own.course.profile,
-    breadth,
-  )
+proof fn filters_commute(saved: [Released], own: Record, breadth: Breadth) {
+  claim alike(saved.filter(it => it.owner != own.owner).map(as_peer), own.course.profile, breadth)
     == saved
       .filter(
-        entry => entry.1.owner != own.owner
-          and brief.are_alike(entry.1.course.profile, own.course.profile, breadth)
+        it => it.owner != own.owner and brief.are_alike(it.profile, own.course.profile, breadth)
       )
       .map(as_peer)
 
   if saved.size > 0 { filters_commute(saved[..saved.size - 1], own, breadth) }
 }
 
-proof fn groups_agree(others: [Peer], db: State, own: Record, breadth: Breadth) {
-  require are_peers(others, db, own)
-  claim alike(others, own.course.profile, breadth) == brief.group(db, own, breadth).map(as_peer)
-  claim alike(others, own.course.profile, breadth).size == brief.group(db, own, breadth).size
+proof fn groups_agree(others: [Peer], pool: [Released], own: Record, breadth: Breadth) {
+  require are_peers(others, pool, own)
+  claim alike(others, own.course.profile, breadth) == brief.group(pool, own, breadth).map(as_peer)
+  claim alike(others, own.course.profile, breadth).size == brief.group(pool, own, breadth).size
 
-  filters_commute(db.saved_courses(), own, breadth)
+  filters_commute(pool, own, breadth)
 }
 
 // The group that's chosen among the unnamed courses is the one that the brief asks for.
-proof fn choice_agrees(others: [Peer], db: State, own: Record, chosen: Group?) {
-  require are_peers(others, db, own)
+proof fn choice_agrees(others: [Peer], pool: [Released], own: Record, chosen: Group?) {
+  require are_peers(others, pool, own)
   require comparison.choose_group(own.course.profile, others) returns _
   require comparison.choose_group(own.course.profile, others) == chosen
-  claim is_group(chosen, db, own)
+  claim is_group(chosen, pool, own)
 
-  groups_agree(others, db, own, :exact)
-  groups_agree(others, db, own, :any_level)
-  groups_agree(others, db, own, :any_level_or_size)
+  groups_agree(others, pool, own, :exact)
+  groups_agree(others, pool, own, :any_level)
+  groups_agree(others, pool, own, :any_level_or_size)
   spec profile = own.course.profile
   prove alike(others, profile, :exact) == others.filter(it => it.profile == profile)
   prove alike(others, profile, :any_level) == others.filter(
@@ -66,20 +61,19 @@ proof fn choice_agrees(others: [Peer], db: State, own: Record, chosen: Group?) {
     == others.filter(it => it.profile.compulsion == profile.compulsion)
 }
 
-proof fn scores_agree(chosen: Group?, db: State, own: Record) {
-  require is_group(chosen, db, own)
+proof fn scores_agree(chosen: Group?, pool: [Released], own: Record) {
+  require is_group(chosen, pool, own)
   claim if chosen is some(group) {
     every question: Question {
       group.peers.map(peer => brief.score(peer.ratings, question))
-        == brief.group(db, own, group.breadth)
-          .map(entry => brief.score(entry.1.course.ratings, question))
+        == brief.group(pool, own, group.breadth).map(it => brief.score(it.ratings, question))
     }
   }
 }
 
-// Whether the summary is right, whichever saved courses `others` was made from.
+// Whether the summary is right, whichever pool `others` was made from.
 spec fn summarizes(shown: Summary, own: Record, others: [Peer]) -> Bool {
-  every db: State {
-    if are_peers(others, db, own) { is_summary(shown, db, own) }
+  every pool: List<Released> {
+    if are_peers(others, pool, own) { is_summary(shown, pool, own) }
   }
 }
