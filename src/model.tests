@@ -153,7 +153,14 @@ fn World.apply_release(edit self, when: When) {
 
 fn World.release(edit self, caller: Person?, when: When) {
   is_allowed = (caller is none or caller == :bo) and @backlog(when) != Backlog {}
-  expect @office.send(Server.terms.plan(when.term)).confirmation.backlog == @backlog(when)
+  var then = copy self
+  then.apply_release(when)
+  newly_released = @rows.filter(it => it.details.when == when and it.released is none)
+  shown = @office.send(Server.terms.plan(when.term)).confirmation
+  expect shown.backlog == @backlog(when)
+  expect shown.mailed == Set.of(newly_released.map(it => it.details.teacher)).size
+  expect shown.without_standing
+    == then.rows.count(it => it.details.when == when and then.comparison(it) is none)
   if @accepts(caller, releasing(@office, term: when.term), is_allowed) { @apply_release(when) }
 }
 

@@ -9,6 +9,7 @@ import server/rules
 import ../share/course { Course, SizeBand, Term, address_key, most_students }
 import ../share/ratings { Question }
 import ./account
+import ./census
 import ./records { Release, Waiting }
 import ./release_mail
 import ./state { State, database }
@@ -57,7 +58,7 @@ export query list(staff: Staff, db: State) -> List<Listing> {
 }
 
 // What an analyst confirms. The fingerprint stands for the waiting courses themselves.
-pub data Confirmation { backlog: Backlog, mailed: Int, fingerprint: Text }
+pub data Confirmation { backlog: Backlog, mailed: Int, without_standing: Int, fingerprint: Text }
 
 // A course that has more answers to a question than its size allows. `answers` is the most.
 pub data Warning { id: Text, code: Text, size: SizeBand, answers: Int }
@@ -68,7 +69,7 @@ pub data Plan { confirmation: Confirmation, warnings: List<Warning> }
 
 export query plan(staff: Staff, db: State, term: Term) -> Plan {
   Plan {
-    confirmation: confirmation(waiting_in(staff, db, term)),
+    confirmation: confirmation(staff, db, term, waiting_in(staff, db, term)),
     warnings: db.courses_in(staff, term).filter_map(((id, record)) => warning(id, record.course)),
   }
 }
@@ -89,7 +90,7 @@ export mutation release(
 ) {
   due = waiting_in(staff, db, term)
   confirmed.check_unchanged(
-    confirmation(due),
+    confirmation(staff, db, term, due),
     message: "What's waiting in {term.label()} has changed, so this released nothing. Look again.",
   )
   db.release_term(staff, tx, term)
@@ -108,14 +109,17 @@ fn waiting_in(staff: Staff, db: State, term: Term) -> List<(Text, Waiting)> {
   db.waiting(staff).filter(((_, waiting)) => waiting.term() == term)
 }
 
-fn confirmation(due: [(Text, Waiting)]) -> Confirmation {
+fn confirmation(staff: Staff, db: State, term: Term, due: [(Text, Waiting)]) -> Confirmation {
   var backlog = Backlog {}, hash = sha256.Sha256()
   for (id, waiting) in due {
     backlog.add(waiting)
     hash.add(json.encode(Entry { id, waiting }))
   }
 
-  Confirmation { backlog, mailed: to_mail(due).size, fingerprint: codec.hex(hash.digest()) }
+  // With none of this term's rows released, each of its courses gets what a release would give it.
+  earlier = db.all_released(staff).filter(((_, it)) => it.term.number() < term.number())
+  without_standing = census.breadths(db.courses_in(staff, term), earlier).count(it => it is none)
+  Confirmation { backlog, mailed: to_mail(due).size, without_standing, fingerprint: codec.hex(hash.digest()) }
 }
 
 data Entry { id: Text, waiting: Waiting }

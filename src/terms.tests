@@ -262,7 +262,7 @@ test "Terms lists each term's last release and what's waiting, with the latest f
       "Spring 2026", "Mar 2, 2027 by bo", "3", "2", "1", "Release…",
     ]
     tab.click("Release Spring 2026")
-    expect tab.texts(css(".stats dd")) == ["3", "2", "1", "1"]
+    expect tab.texts(css(".stats dd")) == ["3", "2", "1", "1", "6"]
   })
 }
 

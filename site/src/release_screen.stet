@@ -39,13 +39,14 @@ view ReleaseScreen(year: Year, season: Season) at "/terms/{year}/{season}" in Sh
 }
 
 view Counts(confirmation: Confirmation) {
-  Confirmation { backlog, mailed, .. } = confirmation
+  Confirmation { backlog, mailed, without_standing, .. } = confirmation
 
   <dl class="stats">
     <div><dt>"New courses"</dt><dd>{backlog.new.with_commas()}</dd></div>
     <div><dt>"Changed"</dt><dd>{backlog.changed.with_commas()}</dd></div>
     <div><dt>"Deleted"</dt><dd>{backlog.deleted.with_commas()}</dd></div>
     <div><dt>"Instructors to mail"</dt><dd>{mailed.with_commas()}</dd></div>
+    <div><dt>"Will have no standing"</dt><dd>{without_standing.with_commas()}</dd></div>
   </dl>
 }
 
