@@ -1,5 +1,5 @@
 #!/usr/bin/env python3
-"""Sends the built server four of the largest imports, and checks a report among those 20,000 courses."""
+"""Sends the built server four of the largest imports, releases those 20,000 courses, and checks a report among them."""
 import json
 import math
 import os
@@ -39,13 +39,13 @@ def wait_for_server():
     raise SystemExit("The server didn't start.")
 
 
-def made_up_course(number):
+def made_up_course(number, years, instructors):
     """Its title and its instructor's name have as many bytes as they can."""
     return {
         "code": f"C {number}",
         "title": "📚" * 150,
-        "term": {"season": "fall", "year": 2020 + number // FILE_SIZE},
-        "instructor": {"name": "🎓" * 100, "email": f"i{number % 500}@example.com"},
+        "term": {"season": "fall", "year": 2020 - number // FILE_SIZE % years},
+        "instructor": {"name": "🎓" * 100, "email": f"i{number % instructors}@example.com"},
         "profile": {
             "size": random.choice(["small", "medium", "large"]),
             "level": random.choice(["introductory", "graduate"]),
@@ -75,31 +75,44 @@ def standing(own, others):
     }
 
 
-def check():
+def release(term, courses):
+    confirmation = call("terms/plan", term=term)["confirmation"]
+    assert confirmation["backlog"] == {"new": len(courses), "changed": 0, "deleted": 0}
+    assert confirmation["mailed"] == len({it["instructor"]["email"] for it in courses})
+    began = time.monotonic()
+    call("terms/release", term=term, confirmed=confirmation)
+    assert time.monotonic() - began <= 5
+
+
+def check(years, instructors):
     random.seed(1)
-    courses = [made_up_course(number) for number in range(4 * FILE_SIZE)]
+    courses = [made_up_course(number, years, instructors) for number in range(4 * FILE_SIZE)]
     call("account/sign_in", **LOGIN)
     for start in range(0, len(courses), FILE_SIZE):
         batch = courses[start : start + FILE_SIZE]
         assert call("imports/preview", found=batch) == ["ready"] * FILE_SIZE
         call("imports/add_all", ready=batch)
 
+    for listing in call("terms/list"):
+        release(listing["term"], [it for it in courses if it["term"] == listing["term"]])
+
     query = {"search": "", "filter": "", "sort": "code", "page": 1, "page_size": 25}
     page = call("catalog/list", query=query)["page"]
     assert page["total"] == len(courses)
 
-    own = courses[0]
+    own = courses[0]  # It's in the latest term, so any other course may be in its group.
     group = [it for it in courses if it["profile"] == own["profile"] and it["instructor"] != own["instructor"]]
-    results = call("reports/one", id=page["rows"][0]["id"])["results"]
+    report = call("reports/one", id=page["rows"][0]["id"])
     expected = [standing(score(own["ratings"][name]), [score(it["ratings"][name]) for it in group]) for name in QUESTIONS]
-    assert [it["standing"] for it in results] == expected
+    assert report["is_released"] and [it["standing"] for it in report["results"]] == expected
 
 
 settings = {**os.environ, "ADMIN_EMAIL": LOGIN["email"], "ADMIN_PASSWORD": LOGIN["password"]}
-with tempfile.TemporaryDirectory() as data:
-    with subprocess.Popen([os.environ["PROGRAM"]], env={**settings, "DATA": data}) as server:
-        try:
-            wait_for_server()
-            check()
-        finally:
-            server.terminate()
+for years, instructors in [(4, 500), (1, 4 * FILE_SIZE)]:
+    with tempfile.TemporaryDirectory() as data:
+        with subprocess.Popen([os.environ["PROGRAM"]], env={**settings, "DATA": data}) as server:
+            try:
+                wait_for_server()
+                check(years, instructors)
+            finally:
+                server.terminate()

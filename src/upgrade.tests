@@ -1,0 +1,82 @@
+// Starts this build on the data that the last build without releases saved, when it imported the
+// sample.
+import test_tabs { css }
+import server/scenarios { Checkpoint, TestClient, checkpoint, kill, start, wait }
+import ./account { joined, signed_in }
+import ./courses { enter_unreleased }
+import ./fixtures { taught_by }
+import ./main { play_on }
+import ./reports
+import ./terms { Backlog, backlogs, release_term }
+
+with scenarios, test_tabs
+
+const older_journal: [u8] = embed "../samples/before_terms/state.0"
+const journal: [u8] = embed "../samples/before_terms/state.1"
+const journal_end: [u8] = embed "../samples/before_terms/state.end"
+
+// A scene can't check a real password's hash, so this adds an admin of its own.
+fn on_earlier_data(scene: fn(TestClient)) {
+  files: [(Str, [u8])] = [
+    ("data/state.0", older_journal),
+    ("data/state.1", journal),
+    ("data/state.end", journal_end),
+  ]
+  play_on(files, () => {
+    start(["ADMIN_EMAIL=rae@example.com"])
+    scene(signed_in("rae"))
+  })
+}
+
+test "an earlier build's courses count as released, with no mail and no date" {
+  on_earlier_data(office => {
+    wait(1m)
+    expect Checkpoint {}.outgoing_calls("MAIL").is_empty()
+    expect office.open_tab("/terms").texts(css("tbody td")) == [
+      "Fall 2026", "Before releases were recorded", "0", "0", "0", "",
+      "Spring 2026", "Before releases were recorded", "0", "0", "0", "",
+    ]
+
+    // The figures for Fall are those that the earlier build gave.
+    ada = joined("ada")
+    opened = ada.send(Server.reports.mine()).map(it => ada.send(Server.reports.one(it.id)))
+    expect opened.filter_map(it => {
+      overall = try it.results[0].standing
+      (
+        Text(it.course.code),
+        overall.group_size,
+        overall.range.low,
+        overall.median,
+        overall.range.high,
+      )
+    })
+      == [
+        ("BIO 101", 11, 343, 379, 400),
+        ("BIO 260", 9, 388, 391, 426),
+        ("BIO 340", 17, 422, 433, 452),
+        ("BIO 501", 36, 378, 393, 410),
+        ("BIO 220", 5, 378, 390, 395),
+      ]
+    expect opened.flat_map(it => ada.open_tab("/reports/{it.id}").texts(css(".release")))
+      == List.filled(4, Text("Courses up to Fall 2026")) + [Text("Courses up to Spring 2026")]
+  })
+}
+
+test "a course that's entered after the upgrade is unreleased, also after a restart" {
+  on_earlier_data(office => {
+    _ = enter_unreleased(office, taught_by("ada", "BIO 999"))
+    kill()
+    start([])
+    ada = joined("ada")
+    expect ada.send(Server.reports.mine()).size == 5
+    expect backlogs(office) == [Backlog { new: 1 }, Backlog {}]
+
+    // Only the new course's instructor is mailed, and only Fall gets a date.
+    since = checkpoint()
+    release_term(office)
+    wait(1m)
+    expect since.outgoing_calls("MAIL").size == 1 and since.outgoing_calls("MAIL ada@").size == 1
+    opened = ada.send(Server.reports.mine()).map(it => ada.send(Server.reports.one(it.id)))
+    expect opened.map(it => it.released_at is not none) == [true, true, true, true, true, false]
+  })
+}
