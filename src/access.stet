@@ -64,27 +64,41 @@ fn no_such_course() -> calls.CallError {
   calls.not_found("That course has been deleted, or isn't one that you can open.")
 }
 
-// What has been released in this term and earlier ones, apart from the courses that `owner`
-// teaches, with its names taken off. This is all of other people's courses that an instructor's
-// query reaches.
-pub fn State.peers_of(self, owner: Str, term: Term) -> List<Peer> {
-  counted = @released.all().to_list().map(entry => entry.1)
-  unnamed(counted.filter(it => it.term.number() <= term.number()), owner)
+// The courses that groups are drawn from. Other modules can only get `Peer`s out of it, and that's
+// all of other people's courses that an instructor's query can reach.
+pub type Pool { counted: List<Released> }
+
+pub spec fn Pool.up_to(self, term: Term) -> List<Released> {
+  @counted.filter(it => it.term.number() <= term.number())
 }
 
-// What `peers_of` would give if this term were released now.
-pub fn State.peers_if_released(self, viewer: Viewer, owner: Str, term: Term) -> List<Peer> {
+pub fn State.released_pool(self) -> Pool {
+  Pool { counted: @released.all().to_list().map(entry => entry.1) }
+}
+
+// The pool as far as this term, if that were released now.
+pub fn State.pool_if_released(self, viewer: Viewer, term: Term) -> Pool {
   proved require viewer.is_analyst
 
-  counted = @released.all().to_list().map(entry => entry.1)
+  earlier = @released_pool().counted.filter(it => it.term.number() < term.number())
   entered = @courses.all().to_list().map(entry => entry.1.as_released())
-  earlier = counted.filter(it => it.term.number() < term.number())
-  unnamed(earlier + entered.filter(it => it.term == term), owner)
+  Pool { counted: earlier + entered.filter(it => it.term == term) }
 }
 
-fn unnamed(counted: [Released], owner: Str) -> List<Peer> {
-  others = counted.filter(it => it.owner != owner)
-  others.map(it => Peer { profile: it.profile, ratings: it.ratings })
+// Every course up to this term that `owner` doesn't teach, with its names taken off.
+pub fn Pool.peers_of(self, owner: Str, term: Term) -> List<Peer> {
+  claim result == @up_to(term)
+    .filter(it => it.owner != owner)
+    .map(it => Peer { profile: it.profile, ratings: it.ratings })
+
+  var peers = List<Peer>()
+  for it in @counted {
+    if it.term.number() <= term.number() and it.owner != owner {
+      peers.push(Peer { profile: it.profile, ratings: it.ratings })
+    }
+  }
+
+  peers
 }
 
 // The time of the latest release of this term or an earlier one.

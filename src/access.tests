@@ -194,7 +194,13 @@ test "an instructor can't tell that a course is waiting, whether it's theirs or 
 // to come from a mail.
 fn try_remaining_calls(instructor: TestClient, id: Str) {
   challenge_id = raised(instructor, id)
-  guess = Confirmation { backlog: Backlog { new: 1 }, mailed: 1, without_standing: 1, fingerprint: "" }
+  guess = Confirmation {
+    backlog: Backlog { new: 1 },
+    mailed: 1,
+    without_standing: 1,
+    fingerprint: "",
+  }
+
   for outsider in [anonymous(), instructor] {
     _ = outsider.post_call(Server.terms.release(fall, Seen.of(guess)))
     _ = outsider.post_call(ruling(id, challenge_id, :upheld))

@@ -54,12 +54,14 @@ pub fn summarize_all(db: State, viewer: Viewer, own: [(Text, Record)]) -> List<S
     it.latest_case == challenges.cases_for(db.names, viewer, own[i].1).first()
   }
 
+  released = db.released_pool()
+
   // A term's courses are mostly entered together, so they can share one search for their peers.
   var summaries = List<Summary>(), term: Term? = none, others = List<Peer>()
   for (id, record) in own {
     if term != record.course.term {
       term = record.course.term
-      others = db.peers_of(viewer.address, record.course.term)
+      others = released.peers_of(viewer.address, record.course.term)
     }
 
     summaries.push(summarize(db.names, viewer, id, record, others))
@@ -140,12 +142,8 @@ export query one(user: User, db: State, id: Text) -> Report {
   viewer = db.viewer(user)
   record = db.course(viewer, id)
   (term, is_released) = (record.course.term, db.is_released(id))
-  others = if is_released {
-    db.peers_of(record.owner, term)
-  } else {
-    db.peers_if_released(viewer, record.owner, term)
-  }
-
+  drawn_from = if is_released { db.released_pool() } else { db.pool_if_released(viewer, term) }
+  others = drawn_from.peers_of(record.owner, term)
   spec pool = brief.pool_for(db, id, term)
   group = comparison.choose_group(record.course.profile, others)
   proof choice_agrees(others, pool, record, group)

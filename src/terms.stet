@@ -119,7 +119,12 @@ fn confirmation(staff: Staff, db: State, term: Term, due: [(Text, Waiting)]) -> 
   // With none of this term's rows released, each of its courses gets what a release would give it.
   earlier = db.all_released(staff).filter(((_, it)) => it.term.number() < term.number())
   without_standing = census.breadths(db.courses_in(staff, term), earlier).count(it => it is none)
-  Confirmation { backlog, mailed: to_mail(due).size, without_standing, fingerprint: codec.hex(hash.digest()) }
+  Confirmation {
+    backlog,
+    mailed: to_mail(due).size,
+    without_standing,
+    fingerprint: codec.hex(hash.digest()),
+  }
 }
 
 data Entry { id: Text, waiting: Waiting }
