@@ -29,6 +29,7 @@ pub fn Viewer.visible_rulings(self, record: Record) -> List<Ruling> {
 pub spec fn State.saved_courses(self) -> List<(Text, Record)> { @courses.entries() }
 pub spec fn State.saved_course(self, id: Str) -> Record? { @courses.row(id) }
 pub spec fn State.saved_released(self) -> List<(Text, Released)> { @released.entries() }
+pub spec fn State.saved_release_of(self, id: Str) -> Released? { @released.row(id) }
 pub spec fn State.saved_releases(self) -> List<(Int, Release)> { @releases.entries() }
 pub spec fn State.saved_as_released(self, id: Str) -> Bool { @released.row(id) is not none }
 pub spec fn State.saved_address(self, user_id: Str) -> Text { @addresses.row(user_id) else "" }
@@ -79,10 +80,18 @@ pub fn State.released_pool(self) -> Pool {
 // The pool as far as this term, if that were released now.
 pub fn State.pool_if_released(self, viewer: Viewer, term: Term) -> Pool {
   proved require viewer.is_analyst
+  claim result.up_to(term) == brief.if_released_now(self, term)
 
   earlier = @released_pool().counted.filter(it => it.term.number() < term.number())
   entered = @courses.all().to_list().map(entry => entry.1.as_released())
-  Pool { counted: earlier + entered.filter(it => it.term == term) }
+  prove every i, it in entered { identical(it, brief.as_entered(self)[i]) }
+  prove identical(entered, brief.as_entered(self))
+  prove earlier
+    == @saved_released().map(entry => entry.1).filter(it => it.term.number() < term.number())
+  counted = earlier + entered.filter(it => it.term == term)
+  prove counted == brief.if_released_now(self, term)
+  prove every it in counted { it.term.number() <= term.number() }
+  Pool { counted }
 }
 
 // Every course up to this term that `owner` doesn't teach, with its names taken off.
@@ -151,18 +160,43 @@ pub fn State.all_releases(self, _: Staff) -> List<(Int, Release)> { @releases.al
 
 // Each course that's waiting for its term's next release, with its id.
 pub fn State.waiting(self, _: Staff) -> List<(Text, Waiting)> {
-  var found = List<(Text, Waiting)>()
-  for (id, record) in @courses.all().to_list() {
-    match @released.get(id) {
-      none => found.push((id, :new(record.course)))
-      some(was) => if was != record.as_released() { found.push((id, :changed(record.course))) }
+  claim every entry in result { @is_waiting(entry.0, entry.1.term()) }
+  claim every id: Text {
+    every term: Term {
+      if @is_waiting(id, term) {
+        any entry in result { entry.0 == id and entry.1.term() == term }
+      }
     }
   }
 
-  for (id, was) in @released.all().to_list() {
-    if not @courses.has(id) { found.push((id, :deleted(was.term))) }
+  entered =
+    @courses.all().to_list().filter(entry => @released.get(entry.0) != entry.1.as_released())
+  deleted = @released.all().to_list().filter(entry => not @courses.has(entry.0))
+  differing: List<(Text, Waiting)> = entered.map(
+    ((id, record)) => (
+      id,
+      if @is_released(id) { Waiting.changed(record.course) } else { Waiting.new(record.course) },
+    )
+  )
+  gone: List<(Text, Waiting)> = deleted.map(((id, was)) => (id, Waiting.deleted(was.term)))
+  prove every id: Text {
+    if @courses.row(id) is some(record) and @released.row(id) != @as_entered(id) {
+      entered.has((id, record))
+        and any entry in differing { entry.0 == id and entry.1.term() == record.course.term }
+    }
   }
 
+  prove every id: Text {
+    if @released.row(id) is some(was) and @courses.row(id) is none {
+      deleted.has((id, was)) and any entry in gone { entry.0 == id and entry.1.term() == was.term }
+    }
+  }
+
+  spec first = differing
+  spec second = gone
+  found = differing + gone
+  prove every entry in first { found.has(entry) }
+  prove every entry in second { found.has(entry) }
   found
 }
 

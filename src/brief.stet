@@ -20,20 +20,24 @@ pub spec fn released_up_to(db: State, term: Term) -> List<Released> {
 
 // Earlier terms as they were released, and this one as it's entered.
 pub spec fn if_released_now(db: State, term: Term) -> List<Released> {
-  entered = db.saved_courses().map(entry => Released {
+  db.saved_released().map(entry => entry.1).filter(it => it.term.number() < term.number())
+    + as_entered(db).filter(it => it.term == term)
+}
+
+pub spec fn as_entered(db: State) -> List<Released> {
+  db.saved_courses().map(entry => Released {
     owner: entry.1.owner,
     term: entry.1.course.term,
     profile: entry.1.course.profile,
     ratings: entry.1.course.ratings,
   })
-
-  db.saved_released().map(entry => entry.1).filter(it => it.term.number() < term.number())
-    + entered.filter(it => it.term == term)
 }
 
-// When this term or an earlier one was last released.
-pub spec fn release_date(db: State, term: Term) -> Moment? {
-  db.saved_releases().filter(entry => entry.0 <= term.number()).map(entry => entry.1.at).max()
+// Whether this is when the term, or an earlier one, was last released.
+pub spec fn is_release_date(shown: Moment?, db: State, term: Term) -> Bool {
+  times = db.saved_releases().filter(entry => entry.0 <= term.number()).map(entry => entry.1.at)
+  latest = shown else return times.is_empty()
+  times.has(latest) and every it in times { it <= latest }
 }
 
 pub spec fn are_alike(a: Profile, b: Profile, breadth: Breadth) -> Bool {

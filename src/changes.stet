@@ -227,7 +227,15 @@ pub fn State.release_term(edit self, staff: Staff, tx: Tx, term: Term) {
 
   due = @waiting(staff).filter(entry => entry.1.term() == term)
   if due.is_empty() { fail calls.invalid("Nothing is waiting in {term.label()}.") }
-  for (id, _) in due {
+  spec ids = due.map(entry => entry.0)
+  prove every id: Text { ids.has(id) == @is_waiting(id, term) }
+  prove @is_waiting(due[0].0, term)
+  for done, (id, _) in due {
+    invariant every it: Text {
+      @released.row(it)
+        == if ids[..done].has(it) { (old self).as_entered(it) } else { (old self).released.row(it) }
+    }
+
     match @courses.get(id) {
       some(record) => @released.put(id, record.as_released())
       none => @released.remove(id)
@@ -239,16 +247,35 @@ pub fn State.release_term(edit self, staff: Staff, tx: Tx, term: Term) {
 
 // Instructors have already seen what an earlier build saved, so it counts as released as it stands.
 pub fn State.release_earlier_courses(edit self) {
+  claim @holds_back_courses
+  claim if old @holds_back_courses {
+    identical(self, old self)
+  } else {
+    every (id, _) in @courses.entries() { @released.row(id) == @as_entered(id) }
+  }
+
   if @holds_back_courses { return }
-  for (id, record) in @courses.all().to_list() { @released.put(id, record.as_released()) }
+  saved = @courses.all().to_list()
+  for done, (id, record) in saved {
+    invariant every (it, _) in saved[..done] { @released.row(it) == @as_entered(it) }
+
+    @released.put(id, record.as_released())
+  }
+
   @holds_back_courses = true
 }
 
 // ## For the claims above
 
-// Whether the course `id` is now `record`, and every other course is as it was `before`.
+// Whether the course `id` is now `record`, and every other course is as it was `before`. So is all
+// that has been released, apart from whose this course is.
 pub spec fn State.has_saved(self, before: State, id: Str, record: Record?) -> Bool {
-  @courses.row(id) == record and @courses.differs_only_at(before.courses, id)
+  @courses.row(id) == record
+    and @courses.differs_only_at(before.courses, id)
+    and identical(@releases, before.releases)
+    and @released.differs_only_at(before.released, id)
+    and @released.row(id).map(it => (it.term, it.profile, it.ratings))
+      == before.released.row(id).map(it => (it.term, it.profile, it.ratings))
 }
 
 pub spec fn State.times_entered(self, class: (Int, Text)) -> Int {

@@ -30,7 +30,10 @@ spec fn pool(db: State, record: Record) -> List<Released> {
 }
 
 spec fn have_same_date(a: State, b: State, record: Record) -> Bool {
-  brief.release_date(a, record.course.term) == brief.release_date(b, record.course.term)
+  term = record.course.term
+  any at: Moment? {
+    brief.is_release_date(at, a, term) and brief.is_release_date(at, b, term)
+  }
 }
 
 // Whether everyone else's courses, up to this one's term, were released with the same descriptions
@@ -38,11 +41,11 @@ spec fn have_same_date(a: State, b: State, record: Record) -> Bool {
 // challenges and rulings may all differ. So may whatever has been done to them since, and any
 // course that's unreleased or in a later term.
 spec fn differ_only_in_secrets(a: State, b: State, record: Record) -> Bool {
-  unnamed(a, record) == unnamed(b, record)
+  unnamed(pool(a, record), record) == unnamed(pool(b, record), record)
 }
 
-spec fn unnamed(db: State, record: Record) -> List<(Profile, Ratings)> {
-  pool(db, record).filter(it => it.owner != record.owner).map(it => (it.profile, it.ratings))
+spec fn unnamed(counted: [Released], record: Record) -> List<(Profile, Ratings)> {
+  counted.filter(it => it.owner != record.owner).map(it => (it.profile, it.ratings))
 }
 
 // A refusal could give a secret away too, so it's caught and compared.
@@ -87,6 +90,115 @@ pub fn my_courses_name_nobody(a: State, b: State, user: User) -> ProofOnly<Bool>
 proof fn secrets_leave_the_gist(a: State, b: State, record: Record) {
   require differ_only_in_secrets(a, b, record)
   claim has_same_gist(a, b, record)
+
+  prove every it: Breadth {
+    results(pool(a, record), record, it) == results(pool(b, record), record, it)
+  } by {
+    group_goes_by_unnamed(pool(a, record), record, it)
+    group_goes_by_unnamed(pool(b, record), record, it)
+  }
+
+  prove every it: Breadth {
+    brief.group(pool(a, record), record, it).size == brief.group(pool(b, record), record, it).size
+  } by {
+    prove results(pool(a, record), record, it).size == results(pool(b, record), record, it).size
+  }
+
+  prove every it: Breadth {
+    every question: Question {
+      brief.scores(pool(a, record), record, it, question)
+        == brief.scores(pool(b, record), record, it, question)
+    }
+  }
+}
+
+spec fn results(counted: [Released], record: Record, breadth: Breadth) -> List<Ratings> {
+  brief.group(counted, record, breadth).map(it => it.ratings)
+}
+
+proof fn group_goes_by_unnamed(counted: [Released], record: Record, breadth: Breadth) {
+  claim results(counted, record, breadth)
+    == unnamed(counted, record)
+      .filter(it => brief.are_alike(it.0, record.course.profile, breadth))
+      .map(it => it.1)
+
+  if counted.size > 0 {
+    group_goes_by_unnamed(counted[..counted.size - 1], record, breadth)
+  }
+}
+
+// ## What can change a report
+
+// What the course `id` brings to this one's groups. That's nothing if it's unreleased, in a later
+// term or the same instructor's. By rules.stet, it can only change in a release of its own term, or
+// by moving to or from that instructor.
+spec fn brought_by(db: State, id: Str, record: Record) -> (Profile, Ratings)? {
+  other = try db.saved_release_of(id)
+  if other.owner == record.owner or other.term.number() > record.course.term.number() {
+    return none
+  }
+
+  (other.profile, other.ratings)
+}
+
+// A report stays as it is so long as its own course does, its date does, and each other course
+// brings the same.
+pub fn a_report_stays_true(a: State, b: State, user: User, id: Text) -> ProofOnly<Bool>
+    fails nothing {
+  proved require user.role < 1
+    and have_same_accounts(a, b, user)
+    and own(a, user, id) == own(b, user, id)
+  proved require if own(a, user, id) is some(record) {
+    have_same_date(a, b, record)
+      and every other: Text { brought_by(a, other, record) == brought_by(b, other, record) }
+  }
+
+  claim result
+
+  prove if own(a, user, id) is some(record) { differ_only_in_secrets(a, b, record) } by {
+    if own(a, user, id) is some(record) { rows_decide_the_pool(a, b, record) }
+  }
+
+  a_report_names_nobody(a, b, user, id)
+}
+
+spec fn brought(saved: [(Text, Released)], record: Record) -> List<(Text, Profile, Ratings)> {
+  saved
+    .filter(it => it.1.owner != record.owner and it.1.term.number() <= record.course.term.number())
+    .map(it => (it.0, it.1.profile, it.1.ratings))
+}
+
+proof fn rows_decide_the_pool(a: State, b: State, record: Record) {
+  require every other: Text { brought_by(a, other, record) == brought_by(b, other, record) }
+  claim differ_only_in_secrets(a, b, record)
+
+  spec in_a = brought(a.saved_released(), record)
+  spec in_b = brought(b.saved_released(), record)
+  brought_has_each_row(a, record)
+  brought_has_each_row(b, record)
+  prove every it in in_a { in_b.has(it) }
+  prove every it in in_b { in_a.has(it) }
+  same_members_sorted(in_a, in_b, (x, y) => x.0 < y.0)
+  ids_come_off_last(a.saved_released(), record)
+  ids_come_off_last(b.saved_released(), record)
+}
+
+proof fn brought_has_each_row(db: State, record: Record) {
+  spec found = brought(db.saved_released(), record)
+  claim found.strictly_sorted((x, y) => x.0 < y.0)
+  claim every it in found { brought_by(db, it.0, record) == some((it.1, it.2)) }
+  claim every id: Text {
+    if brought_by(db, id, record) is some(it) { found.has((id, it.0, it.1)) }
+  }
+}
+
+proof fn ids_come_off_last(saved: [(Text, Released)], record: Record) {
+  claim brought(saved, record).map(it => (it.1, it.2)) == unnamed(
+    saved.map(entry => entry.1).filter(it => it.term.number() <= record.course.term.number()),
+    record,
+  )
+
+  if saved.size > 0 { ids_come_off_last(saved[..saved.size - 1], record) }
 }
 
 // ## Other courses' results

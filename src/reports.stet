@@ -58,12 +58,23 @@ pub fn summarize_all(db: State, viewer: Viewer, own: [(Text, Record)]) -> List<S
 
   // A term's courses are mostly entered together, so they can share one search for their peers.
   var summaries = List<Summary>(), term: Term? = none, others = List<Peer>()
-  for (id, record) in own {
+  for done, (id, record) in own {
+    invariant summaries.size == done
+    invariant if term is some(it) { others == released.peers_of(viewer.address, it) }
+    invariant every i, it in summaries {
+      it.id == own[i].0 and is_summary(it, brief.released_up_to(db, own[i].1.course.term), own[i].1)
+    }
+
+    invariant every i, it in summaries {
+      it.latest_case == challenges.cases_for(db.names, viewer, own[i].1).first()
+    }
+
     if term != record.course.term {
       term = record.course.term
       others = released.peers_of(viewer.address, record.course.term)
     }
 
+    prove are_peers(others, brief.released_up_to(db, record.course.term), record)
     summaries.push(summarize(db.names, viewer, id, record, others))
   }
 
@@ -125,8 +136,11 @@ export query one(user: User, db: State, id: Text) -> Report {
 
   claim if succeeds {
     result.is_released == db.saved_as_released(id)
-      and result.released_at
-        == if result.is_released { brief.release_date(db, result.course.term) } else { none }
+      and if result.is_released {
+        brief.is_release_date(result.released_at, db, result.course.term)
+      } else {
+        result.released_at is none
+      }
   }
 
   claim if succeeds {
