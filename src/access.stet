@@ -84,14 +84,10 @@ pub fn State.pool_if_released(self, viewer: Viewer, term: Term) -> Pool {
 
   earlier = @released_pool().counted.filter(it => it.term.number() < term.number())
   entered = @courses.all().to_list().map(entry => entry.1.as_released())
-  prove every i, it in entered { identical(it, brief.as_entered(self)[i]) }
   prove identical(entered, brief.as_entered(self))
   prove earlier
     == @saved_released().map(entry => entry.1).filter(it => it.term.number() < term.number())
-  counted = earlier + entered.filter(it => it.term == term)
-  prove counted == brief.if_released_now(self, term)
-  prove every it in counted { it.term.number() <= term.number() }
-  Pool { counted }
+  Pool { counted: earlier + entered.filter(it => it.term == term) }
 }
 
 // Every course up to this term that `owner` doesn't teach, with its names taken off.

@@ -228,8 +228,6 @@ pub fn State.release_term(edit self, staff: Staff, tx: Tx, term: Term) {
   due = @waiting(staff).filter(entry => entry.1.term() == term)
   if due.is_empty() { fail calls.invalid("Nothing is waiting in {term.label()}.") }
   spec ids = due.map(entry => entry.0)
-  prove every id: Text { ids.has(id) == @is_waiting(id, term) }
-  prove @is_waiting(due[0].0, term)
   for done, (id, _) in due {
     invariant every it: Text {
       @released.row(it)

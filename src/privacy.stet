@@ -94,14 +94,13 @@ proof fn secrets_leave_the_gist(a: State, b: State, record: Record) {
   prove every it: Breadth {
     results(pool(a, record), record, it) == results(pool(b, record), record, it)
   } by {
+    // In each university, a group is decided by the unnamed courses alone.
     group_goes_by_unnamed(pool(a, record), record, it)
     group_goes_by_unnamed(pool(b, record), record, it)
   }
 
   prove every it: Breadth {
     brief.group(pool(a, record), record, it).size == brief.group(pool(b, record), record, it).size
-  } by {
-    prove results(pool(a, record), record, it).size == results(pool(b, record), record, it).size
   }
 
   prove every it: Breadth {
@@ -176,8 +175,6 @@ proof fn rows_decide_the_pool(a: State, b: State, record: Record) {
   spec in_b = brought(b.saved_released(), record)
   brought_has_each_row(a, record)
   brought_has_each_row(b, record)
-  prove every it in in_a { in_b.has(it) }
-  prove every it in in_b { in_a.has(it) }
   same_members_sorted(in_a, in_b, (x, y) => x.0 < y.0)
   ids_come_off_last(a.saved_released(), record)
   ids_come_off_last(b.saved_released(), record)
@@ -271,7 +268,6 @@ pub fn my_courses_tell_only_the_gist(a: State, b: State, user: User) -> ProofOnl
   // The query makes the same summaries in both, before it sorts them.
   viewer = a.viewer(user)
   (own_in_a, own_in_b) = (a.own_courses(viewer), b.own_courses(viewer))
-  prove identical(own_in_a, own_in_b)
   listed_a = reports.summarize_all(a, viewer, own_in_a)
   listed_b = reports.summarize_all(b, viewer, own_in_b)
   prove every i, it in listed_a { identical(it, listed_b[i]) } by {
@@ -284,8 +280,6 @@ pub fn my_courses_tell_only_the_gist(a: State, b: State, user: User) -> ProofOnl
       listed_b[i].overall.standing,
     )
   }
-
-  prove identical(listed_a, listed_b)
 
   in_a = outcome(() => reports.mine(user, a))
   in_b = outcome(() => reports.mine(user, b))

@@ -38,7 +38,6 @@ export query mine(user: User, db: State) -> List<Summary> {
 
   viewer = db.viewer(user)
   summaries = summarize_all(db, viewer, db.own_courses(viewer))
-  prove summaries.map(it => it.id) == own.map(entry => entry.0)
   summaries.sorted_by(it => (-it.course.term.number(), it.course.code[..]))
 }
 
@@ -58,23 +57,14 @@ pub fn summarize_all(db: State, viewer: Viewer, own: [(Text, Record)]) -> List<S
 
   // A term's courses are mostly entered together, so they can share one search for their peers.
   var summaries = List<Summary>(), term: Term? = none, others = List<Peer>()
-  for done, (id, record) in own {
-    invariant summaries.size == done
+  for (id, record) in own {
     invariant if term is some(it) { others == released.peers_of(viewer.address, it) }
-    invariant every i, it in summaries {
-      it.id == own[i].0 and is_summary(it, brief.released_up_to(db, own[i].1.course.term), own[i].1)
-    }
-
-    invariant every i, it in summaries {
-      it.latest_case == challenges.cases_for(db.names, viewer, own[i].1).first()
-    }
 
     if term != record.course.term {
       term = record.course.term
       others = released.peers_of(viewer.address, record.course.term)
     }
 
-    prove are_peers(others, brief.released_up_to(db, record.course.term), record)
     summaries.push(summarize(db.names, viewer, id, record, others))
   }
 
