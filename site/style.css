@@ -46,9 +46,9 @@ blockquote {
 
 /* The top bar has to hold the office's five links, until a phone's layout moves them to the bottom. */
 .own-name { max-width: 10rem; overflow: hidden; text-overflow: ellipsis; white-space: nowrap }
-@media (48rem < width <= 74rem) { .office .own-name { display: none } }
-@media (48rem < width <= 64rem) { .office > header nav svg { display: none } }
-@media (48rem < width <= 56rem) { .office .brand span { display: none } }
+@media screen and (48rem < width <= 74rem) { .office .own-name { display: none } }
+@media screen and (48rem < width <= 64rem) { .office > header nav svg { display: none } }
+@media screen and (48rem < width <= 56rem) { .office .brand span { display: none } }
 
 @media print {
   .screen-only { display: none }
