@@ -2,7 +2,7 @@
 
 Course evaluation reports that compare each class with classes of the same size, level and compulsion, and widen the comparison only when they must.
 
-The research office enters rating totals, by hand or from a CSV file. Instructors see where their own courses stand against the median and the middle range of a group of others, and how that group was chosen. They can challenge a wrong description, and an analyst rules on it. NOTES.md has the rules and the open questions.
+The research office enters rating totals, by hand or from a CSV file, and releases them a term at a time. Instructors are then mailed, and see where their own courses stand against the median and the middle range of a group of others from that term and earlier ones, and how that group was chosen. They can challenge a wrong description, and an analyst rules on it. NOTES.md has the rules and the open questions.
 
 ## Starting it
 It's written in Stet. Its tests and `stet run --watch` need Node 22.15 or later.
@@ -11,36 +11,41 @@ It's written in Stet. Its tests and `stet run --watch` need Node 22.15 or later.
 
 1. Open http://127.0.0.1:8081, and sign in as that admin.
 2. Under All courses, import samples/courses.csv, whose courses are made up.
-3. Sign out, and create an account as ada@example.com. The server prints the code that it would mail. Ada has courses that match exactly, one that loses its level, and one that loses its size too.
+3. Under Terms, release Spring 2026 and then Fall 2026.
+4. Sign out, and create an account as ada@example.com. The server prints the code that it would mail. Ada has courses that match exactly, one that loses its level, and one that loses its size too.
 
 An admin makes people analysts under People. Admins can demote or disable each other, which withdraws every open invitation to the office.
 
 ## What it takes on trust
-- **The office may teach,** and is trusted with other people's courses and with inviting. That lets them move their own standing, by entering, changing or deleting the courses in their group. An admin can also invite a second address of their own, and change their own course from that.
+- **The office may teach,** and is trusted with other people's courses and with inviting. That lets them move their own standing, by entering, changing or deleting the courses in their group, and by releasing their own term. An admin can also invite a second address of their own, and change their own course from that.
 - **An instructor is one address.** A course that's entered under another address counts as someone else's, so it can be in their comparison and count toward their five.
 
 ## What's proved, and what's tested
 `stet prove` shows the following for any saved data. It takes Stet's word for its store, its sign-in and its Unicode tables, and says nothing of a call that panics. Here, "their own" means entered under the address that's saved for their account.
 
 **Reports.** These are proved of what the two report queries return:
-- A report opens for its instructor and the office, and for nobody else. My courses lists each of a person's own courses once.
+- A report opens for the office, and for its instructor once it's released, and for nobody else. My courses lists each of a person's own released courses once, and no others.
+- A released course's groups are drawn from what was released in its term and earlier ones, and its report has the time of the latest of those releases. An unreleased course's report says that it's unreleased, and draws on its own term as it's entered, and on earlier ones as they were released.
 - A course is compared with the narrowest group that has five of other instructors' courses, and with all of that group. None of its instructor's own is in it, and required courses are never mixed with electives. If the widest has fewer than five, there's no standing.
 - The report has the right breadth, and the right count for each group that was tried.
 - Each question is compared with the same question. An average is rounded to the nearest hundredth, each course is counted once as lower, tied or higher, and the size, the median and the middle range are the group's. "Most" means three quarters, so it's said just when a course is outside that range.
 - While size, level or compulsion differs from what the last upheld challenge to change it granted, a report gives what the course has now on its reader's last such challenge.
-- An instructor gets the same report, list or refusal whatever the codes, titles, terms, instructors, challenges and rulings of other people's courses are.
+- An instructor's report or refusal stays the same so long as their course does, the names on accounts and the report's date do, and other people's courses up to its term were released with the same descriptions and totals. So no unreleased course, later term, or waiting correction or deletion changes it.
+- An instructor gets the same report, list or refusal whatever the codes, titles, instructors, challenges and rulings of other people's courses are. Of their terms, it only matters whether they're later, and when the last release was.
 - They also get the same whatever those courses' results are, and whatever order they were entered in, so long as each group has as many courses, and the one that's used has the same median, the same middle range, and as many lower, tied and higher.
 
-Those last two don't cover other calls, timing, the names on accounts, or what someone could work out from the figures that they're sent. **A middling average can still be worked out from overlapping groups,** since the median and the range's ends come from real averages.
+Those last three don't cover other calls, timing, the names on accounts, or what someone could work out from the figures that they're sent. **A middling average can still be worked out from overlapping groups,** since the median and the range's ends come from real averages. A report from before a release and one from after it are such groups, and so are two terms' reports.
 
 **Changes.** No mutation can break these, and the server checks them on every change too:
 - Only the office enters, changes or deletes a course, or rules on a challenge. Nobody does so for their own.
-- Only a course's instructor challenges it. The challenge, the description and the instructor's address then stay as they are until it's withdrawn or ruled on.
+- Only a course's instructor challenges it, once it's released. The challenge, the description and the instructor's address then stay as they are until it's withdrawn or ruled on.
 - Upholding gives the course just the description that was asked for, and rejecting leaves it alone. A ruling is in its analyst's name, and is never changed while its course exists.
+- Only the office releases a term, in their own name. What's released of a course changes only then, and only to what's entered. The exceptions are that it follows the course to a new instructor at once, and that an earlier build's courses are released once, as they stand.
+- A released course keeps its term.
 - A course belongs to the address that's on it, apart from capitals and the spaces around it.
 - No two courses have the same term and code. Spaces, and the characters that Unicode lists as invisible, never make a new code. Which other codes are the same is only tested, as for control characters, capitals and accents.
 
-A new release also checks the last two on the rows that it finds. The six edits in src/changes.stet that touch a course are proved to accept every request that those rules allow, to save what was asked, and to leave other courses alone. The exceptions are that a challenge has to change something, and that a withdrawal or a ruling has to name the open challenge.
+A new build also checks the last two on the rows that it finds. The six edits in src/changes.stet that touch a course are proved to accept every request that those rules allow, to save what was asked, and to leave other courses, and all released descriptions and totals, alone. The exceptions are that a challenge has to change something, and that a withdrawal or a ruling has to name the open challenge. The edit that releases a term is proved to be accepted just when something is waiting there, and to take all of that and nothing else.
 
 **Checked on every change, and not proved:**
 - The address that's saved for an account is the one that it signs in with, and an account with none changes no course.
@@ -51,11 +56,15 @@ A new release also checks the last two on the rows that it finds. The six edits 
 - That no other call tells an instructor the names behind other results, their order of entry, the results outside a middle range, or those of a group that's too small. Those tests change the secret, and compare what the instructor is sent. Ids begin with a counter, so they do show how busy the site has been.
 - Which other challenges a report shows, that no other card says the office changed anything, the challenge's badge on My courses, the order of that list, and that only the office can call its lists.
 - That removing an admin withdraws the invitations to the office, and no others. A test plays drawn changes to accounts, and tries every link.
+- That a release is refused if what's waiting has changed since it was confirmed, the confirmation's counts and warnings, and who is mailed. A crash just as a mail is sent can repeat it, under the same message id.
+- That All courses agrees with the reports, and the Decided table with their cards.
+- That the server releases an earlier build's courses as it starts. samples/before_terms is the data that such a build saved for the sample.
 - The office's counts, imports, mail, the rest of accounts, and everything on the page, including the words that say level or size was dropped.
-- People acting at once, lost replies, crashes, and 20,000 courses in the built server, which needs Python 3. The tests that measure a screen need Chromium.
+- People acting at once, lost replies, crashes, and importing and releasing 20,000 courses in the built server, which needs Python 3. The tests that measure a screen need Chromium.
 
 ## Reading the code
 - src/comparison.stet and src/standing.stet are the comparison, and src/reports.stet makes a report from them.
+- src/terms.stet releases a term, which copies its courses' descriptions and totals to a table of their own. Released reports draw their groups from that alone.
 - src/brief.stet is the rule that reports are proved to follow, and src/privacy.stet proves what they keep back. Neither of them runs.
 - src/state.stet has the tables. They're private to it and its parts: access.stet, changes.stet and rules.stet. They aren't `Private` rows, since any code can read such a row's owner, which here is the secret.
 - The page starts in site/src/app.stet, and share/ has what both sides use.
@@ -72,6 +81,8 @@ For a hosting service, run `stet release --verify --target x86_64-linux-gnu` and
 - ADMIN_EMAIL and ADMIN_PASSWORD add an admin. Use an address that's yours, since its mail can reset the password. If no admin can sign in, a new address adds another.
 - ADMIN_NAME names that admin as they're added, and their rulings carry it. If it's missing or blank, they're "Admin". It renames nobody. Like any name it can have up to 100 characters, and the server won't start with a longer one.
 - SMTP is the mail relay's HOST:PORT, and SMTP_LOGIN is user:password@HOST if it needs a login. MAIL_FROM is the sender's address, and SITE_URL is where a mail's links lead.
+
+**Reports from earlier builds may change.** Their courses count as released as they stand, with no mail, and no date until there's a release. But later terms leave their groups, so a report from any term but the latest may get other figures, another badge, or no standing. Back up before the first start, since an earlier build refuses the data after it.
 
 Earlier builds let a code be entered twice in a term if one had a no-break space, a tab, or an invisible or control character. This one won't start on data that has such a pair. It changes nothing and logs their ids, so delete or correct one of them in the earlier build, and start it again.
 
