@@ -197,6 +197,7 @@ test "a correction that races a release is never released unseen" {
 }
 
 test "a release is saved whole and mailed, or not at all, even if the server crashes or its disk fails" {
+  set_time_limit(2m)
   play(() => {
     office = signed_in("admin")
     _ = enter_unreleased(office, taught_by("ann", "BIO 301"))
