@@ -1,13 +1,13 @@
 # Notes
 
 ## Open questions
-- **Should a second release warn again of a course that isn't waiting?** The ticket says "each course", so every release warns of all of the term's courses that have too many answers.
+- **May a discard take a course that its analyst teaches?** The ticket has it delete a term's unreleased courses "whoever entered or imported them", but by rule 9 nobody deletes their own. So it takes all the others, and its confirmation says how many of theirs stay for another analyst to discard.
 
 ## Rules that must always hold
 Who may do what:
 - A visitor can only join or sign in.
 - An instructor sees the released courses that were entered under their email address, and may challenge how those are described.
-- An analyst, who works in the research office, sees every course. They enter, correct and delete courses, rule on challenges, release terms, and invite and disable instructors.
+- An analyst, who works in the research office, sees every course. They enter, correct and delete courses, rule on challenges, release terms, discard a term's unreleased courses, and invite and disable instructors.
 - An admin is an analyst who also gives out roles.
 - No invitation to the office outlives an admin's removal.
 
@@ -39,6 +39,11 @@ Releases:
 19. Only the office releases a term, and any analyst may, even one they teach in. A release takes all that's waiting in that term, or nothing, and can't be undone.
 20. A released course's term can't be changed.
 
+Discards:
+
+21. A discard never touches a released course or another term, and makes no difference to what an instructor is shown.
+22. A discard deletes just the courses that were confirmed, or none.
+
 ## Other rules that a user would notice
 The owner has settled these:
 - The office may teach, and is trusted with other people's courses and with inviting.
@@ -49,16 +54,21 @@ The owner has settled these:
 - A disabled person is still mailed a ruling.
 - Deleting a course deletes its rulings.
 - What's waiting in a term is its unreleased courses (new), those whose description or totals differ from those released (changed), and the released ones that have been deleted. A term with none can't be released. A move to another instructor takes effect at once, and doesn't wait.
-- Before a release, the analyst confirms those counts, how many instructors will be mailed, and how many of the term's courses will have no standing. They're warned of each course with more answers to a question than its size allows, which is 29 for Small and 99 for Medium. If what's waiting has changed since, they confirm afresh.
+- Before a release, the analyst confirms those counts, how many instructors will be mailed, and how many of the term's courses will have no standing. Every release warns of all the term's courses, waiting or not, with more answers to a question than the size allows, which is 29 for Small and 99 for Medium. If what's waiting has changed since, they confirm afresh.
 - Each instructor of a newly released course gets one mail, joined or not, with the term and a link, and no figures.
 - The office's report of an unreleased course, and its row in All courses, are marked "Not released", and have the standing that releasing its term now would give.
 - A released report says, on paper too, "Courses up to Spring 2026, as released on Mar 1, 2027". That's its own term, and the latest release of that term or an earlier one.
 - Courses that earlier builds saved count as released as they stand, with no mail, and no date until there's a release.
-- With 20,000 courses, a release takes five seconds at most.
+- The headings on Terms say that they count what's waiting, on a phone too.
+- A term that has unreleased courses offers "Discard…", which deletes them in one go. Its waiting changes and deletions go on waiting, nobody is mailed, and no release date changes. A term that's left empty, and was never released, leaves Terms.
+- Before a discard, the analyst confirms how many courses will go, each one's code, title and instructor, and that it can't be undone. If that list, or anything about a course on it, has changed since, they confirm afresh. Other work doesn't call for that.
+- A discard says how many courses went, or why none did. Their codes can be entered again.
+- With 20,000 courses, a release or a discard takes five seconds at most.
 - The office's links fit beside the account menu at any width from 390 pixels up.
 
 The rest:
 - Any correction to a waiting course calls for a fresh confirmation, even of its title. So does anything else that changes a figure in the confirmation, such as the release of an earlier term.
+- A discard's confirmation lists its courses by code, 50 to a page, below its buttons. Confirming takes those on every page. A course that was corrected and then put back as it was confirmed counts as unchanged.
 - An analyst can open the office's report of their own unreleased course, from All courses.
 - A disabled instructor is still mailed a release.
 - A term stays under Terms once it's been released, even if all of its courses are deleted.
