@@ -267,6 +267,22 @@ test "Terms lists each term's last release and what's waiting, with the latest f
   })
 }
 
+test "the headings on Terms say that they count what's waiting, on a phone too" with test_tabs {
+  play(() => {
+    office = signed_in("admin")
+    _ = enter_unreleased(office, taught_by("ann", "BIO 301"))
+    tab = office.open_tab("/terms")
+    headings: List<Text> = ["Waiting: new", "Waiting: changed", "Waiting: deleted"]
+    expect tab.texts(css("th"))[2..5] == headings
+
+    // There a row is a card, and each of its cells has a label.
+    tab.resize(390, 800)
+    for i, heading in headings {
+      expect tab.attribute(css("td:nth-child({i + 3})"), "data-label") == heading
+    }
+  })
+}
+
 fn answered_by(students: Int) -> Tally {
   Tally { ones: 0, twos: 0, threes: 0, fours: students, fives: 0 }
 }

@@ -9,9 +9,9 @@ view TermsScreen() at "/terms" in Shell {
   live columns = [
     column("term", "Term", has_data: false),
     column("last_release", "Last released", cell_class: "wrap", has_data: false),
-    column("backlog.new", "New", sortable: false),
-    column("backlog.changed", "Changed", sortable: false),
-    column("backlog.deleted", "Deleted", sortable: false),
+    column("backlog.new", "Waiting: new", sortable: false),
+    column("backlog.changed", "Waiting: changed", sortable: false),
+    column("backlog.deleted", "Waiting: deleted", sortable: false),
     Column { ..data_table.actions_column("Actions"), width: 120 },
   ]
   live table = data_table.table(@listings, listing => listing.term.label(), @columns)
@@ -20,7 +20,7 @@ view TermsScreen() at "/terms" in Shell {
   <hgroup>
     <h1>"Terms"</h1>
     <p>
-      "Instructors see a course once its term is released. Later changes and deletions wait for the next release to reach other courses' groups."
+      "Instructors see a course once its term is released. Later changes and deletions wait for the next release to reach other courses' groups. The counts are only of what's waiting."
     </p>
   </hgroup>
   <data_table.Table table={@table} label="Terms" empty="No courses have been entered yet.">
