@@ -151,6 +151,21 @@ pub fn State.courses_in(self, staff: Staff, term: Term) -> List<(Text, Record)> 
   @all_courses(staff).filter(((_, record)) => record.course.term == term)
 }
 
+pub fn State.unreleased_in(self, staff: Staff, term: Term) -> List<(Text, Record)> {
+  @courses_in(staff, term).filter(entry => not @is_released(entry.0))
+}
+
+// What a discard by the analyst `user_id` would delete. That leaves out the courses they teach.
+pub fn State.courses_to_discard(
+  self,
+  staff: Staff,
+  user_id: Str,
+  term: Term,
+) -> List<(Text, Record)> {
+  own = @address_of(user_id)
+  @unreleased_in(staff, term).filter(entry => entry.1.owner != own)
+}
+
 pub fn State.all_released(self, _: Staff) -> List<(Text, Released)> { @released.all().to_list() }
 pub fn State.all_releases(self, _: Staff) -> List<(Int, Release)> { @releases.all().to_list() }
 

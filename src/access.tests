@@ -4,6 +4,7 @@ import server/scenarios { Reply, TestClient, anonymous, checkpoint }
 import server/two_worlds
 import ../share/course { Course, Season, Term }
 import ./account { joined, mailed_code, signed_in }
+import ./discards
 import ./fixtures { fall, lecture, seminar, tally_of, taught_by }
 import ./imports
 import ./main { play }
@@ -203,6 +204,11 @@ fn try_remaining_calls(instructor: TestClient, id: Str) {
 
   for outsider in [anonymous(), instructor] {
     _ = outsider.post_call(Server.terms.release(fall, Seen.of(guess)))
+    _ = outsider.post_call(Server.discards.discard(fall, Seen.of(discards.Confirmation {
+      count: 1,
+      fingerprint: "",
+    })))
+
     _ = outsider.post_call(ruling(id, challenge_id, :upheld))
     _ = outsider.post_call(Server.challenges.withdraw(id, challenge_id))
   }
@@ -243,7 +249,7 @@ fn set_up_users(name: Str) -> Customer {
     staff: [copy admin, copy clerk],  // They may see every user's data.
     staff_only: [
       "/_calls/people/*", "/_calls/courses/*", "/_calls/catalog/*", "/_calls/imports/*",
-      "/_calls/docket/*", "/_calls/terms/*", "/_calls/challenges/rule",
+      "/_calls/docket/*", "/_calls/terms/*", "/_calls/discards/*", "/_calls/challenges/rule",
     ],
     refused: [(signed_out, "/_calls/account/my_name"), (clerk, only_for_admins)],
     leavers: [(leaver, admin.new_call(Server.people.set_disabled(leaver_id, true)))],

@@ -91,6 +91,21 @@ pub fn State.delete_course(edit self, staff: Staff, tx: Tx, id: Str) {
   @courses.remove(id)
 }
 
+pub fn State.discard_unreleased(edit self, staff: Staff, tx: Tx, term: Term) {
+  due = @courses_to_discard(staff, tx.user_id, term)
+  if due.is_empty() {
+    if @unreleased_in(staff, term).is_empty() {
+      fail calls.invalid("{term.label()} has no unreleased courses, so there's nothing to discard.")
+    }
+
+    fail calls.forbidden(
+      "You teach every unreleased course in {term.label()}, so another analyst has to do that."
+    )
+  }
+
+  for (id, _) in due { @delete_course(staff, tx, id) }
+}
+
 fn State.check_not_repeated(self, id: Str, entered: Course) {
   if @courses.find(it => it.class, entered.class_key()) is some((other_id, _)) and other_id != id {
     fail calls.invalid(

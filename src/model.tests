@@ -10,6 +10,7 @@ import ./account { joined, signed_in }
 import ./catalog
 import ./challenges { Request }
 import ./courses
+import ./discards { discarding }
 import ./fixtures { fall, lecture, seminar, spring, taught_by }
 import ./main { play }
 import ./people { invited }
@@ -52,6 +53,7 @@ type Action =
   | rule(Verdict)
   | raise_and_rule(Kind, Verdict)
   | release(When)
+  | discard(When)
   | restart
 
 // With no caller, it's done by someone who is allowed to.
@@ -164,16 +166,31 @@ fn World.release(edit self, caller: Person?, when: When) {
   if @accepts(caller, releasing(@office, term: when.term), is_allowed) { @apply_release(when) }
 }
 
+// Bo's own courses stay when he discards, since nobody deletes a course that they teach.
+fn World.discard(edit self, caller: Person?, when: When) {
+  analyst = if caller == :bo { caller } else { none }
+  unreleased = @rows.filter(it => it.details.when == when and it.released is none)
+  going = unreleased.filter(it => may_manage(analyst, it.details.teacher)).map(it => it.id)
+  shown = @client(analyst).send(Server.discards.plan(when.term, Query { page_size: 100 }))
+  expect shown.page.rows.map(it => it.id).sorted() == going.sorted()
+  expect shown.confirmation.count == going.size and shown.own == unreleased.size - going.size
+  is_allowed = caller == analyst and not going.is_empty()
+  if @accepts(caller, discarding(@client(analyst), term: when.term), is_allowed) {
+    @rows.retain(it => not going.has(it.id))
+  }
+}
+
 fn World.take_step(edit self, step: Step) {
   Step { action, target, caller } = step
   if action is :enter(number, details) { return @enter(caller, number, details) }
   if action is :release(when) { return @release(caller, when) }
+  if action is :discard(when) { return @discard(caller, when) }
   var row = copy (@rows.get(target) else return)
   teacher = row.details.teacher
   challenger = caller else teacher
   challenge_id = @office.send(Server.reports.one(row.id)).cases.first()?.id else "none"
   match action {
-    :enter(_, _) | :release(_) => never
+    :enter(_, _) | :release(_) | :discard(_) => never
     :correct(number, details) => {
       keeps_the_case = details.teacher == teacher and details.kind == row.details.kind
       is_allowed = may_manage(caller, teacher)

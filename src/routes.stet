@@ -6,6 +6,7 @@ import ./account_mail
 import ./catalog
 import ./challenges
 import ./courses
+import ./discards
 import ./docket
 import ./imports
 import ./people
@@ -29,6 +30,7 @@ pub fn add(edit router: backend.Router) {
   catalog.add_routes(edit router)
   challenges.add_routes(edit router)
   courses.add_routes(edit router)
+  discards.add_routes(edit router)
   docket.add_routes(edit router)
   people.add_routes(edit router)
   reports.add_routes(edit router)

@@ -1,0 +1,66 @@
+// The research office discards a term's unreleased courses, as when it has imported the wrong file.
+import calls { Seen }
+import codec
+import fields
+import json { Json }
+import sha256
+import extra/data_table { Query, ServerPage }
+import extra/text_order
+import server/backend { Staff, Tx }
+import ../share/course { Course, Term }
+import ./records { Record }
+import ./state { State }
+
+// What an analyst confirms. The fingerprint stands for the courses themselves, on every page.
+pub data Confirmation { count: Int, fingerprint: Text }
+
+pub data Listing { id: Text, code: Text, title: Text, instructor: Text }
+
+pub Listing is fields.Fields
+
+// `own` is how many of the term's unreleased courses will stay, because the analyst teaches them.
+pub data Plan { confirmation: Confirmation, page: ServerPage<Listing>, own: Int }
+
+// The courses are in the order of their codes, so the query only picks a page.
+export query plan(staff: Staff, db: State, term: Term, query: Query) -> Plan {
+  due = db.courses_to_discard(staff, staff.id, term)
+  var listings = due.map(((id, record)) => listing(id, record.course))
+  text_order.sort_by(edit listings, it => it.code)
+  Plan {
+    confirmation: confirmation(due),
+    page: query.page_of(listings),
+    own: db.unreleased_in(staff, term).size - due.size,
+  }
+}
+
+fn listing(id: Str, entered: Course) -> Listing {
+  Listing { id, code: entered.code, title: entered.title, instructor: entered.instructor.name }
+}
+
+// Returns how many courses were discarded.
+export mutation discard(
+  staff: Staff,
+  edit db: State,
+  edit tx: Tx,
+  term: Term,
+  confirmed: Seen<Confirmation>,
+) -> Int {
+  due = db.courses_to_discard(staff, tx.user_id, term)
+  confirmed.check_unchanged(
+    confirmation(due),
+    message: "The unreleased courses in {term.label()} have changed, so this discarded nothing. Look again.",
+  )
+  db.discard_unreleased(staff, tx, term)
+  due.size
+}
+
+// The ids are in it, so that a late request can't take the same file's next import.
+fn confirmation(due: [(Text, Record)]) -> Confirmation {
+  var hash = sha256.Sha256()
+  for (id, record) in due { hash.add(json.encode(Entry { id, course: record.course })) }
+  Confirmation { count: due.size, fingerprint: codec.hex(hash.digest()) }
+}
+
+data Entry { id: Text, course: Course }
+
+Entry is Json

@@ -1,0 +1,149 @@
+import calls { Edit, ExportCall }
+import tasks
+import server/scenarios { TestClient, checkpoint, kill, start }
+import ./account { joined, signed_in }
+import ./courses { correct, delete_course, enter, enter_unreleased }
+import ./fixtures { fall, lecture, spring, tally_of, taught_by }
+import ./main { play }
+import ./people { invited }
+import ./terms { Backlog, backlogs, mail_counts, release_term }
+
+with scenarios
+
+fn plan_of(office: TestClient, term: Term) -> Plan {
+  office.send(Server.discards.plan(term, Query {}))
+}
+
+// The call that confirms what this analyst would discard now.
+pub fn discarding(office: TestClient, term: Term = fall) -> ExportCall<Int> {
+  Server.discards.discard(term, Seen.of(plan_of(office, term).confirmation))
+}
+
+test "a discard takes its term's unreleased courses, whoever entered them, and that lasts" {
+  play(() => {
+    (office, (bo, _)) = (signed_in("admin"), invited("bo", :analyst))
+    ids = List.filled_by(3, i => enter(office, taught_by("ann", "ART {i}")))
+    correct(office, ids[0], it => { it.profile = lecture })
+    delete_course(office, ids[1])
+    _ = enter_unreleased(office, taught_by("cy", "ART 10"))
+    _ = enter_unreleased(bo, taught_by("ann", "ART 1"))
+    _ = enter_unreleased(bo, taught_by("di", "ART 9"))
+    _ = enter_unreleased(office, taught_by("ann", "BIO 301", term: spring))
+    expect plan_of(office, fall).page.rows.map(it => it.code) == ["ART 1", "ART 9", "ART 10"]
+
+    _ = mail_counts(checkpoint())  // This waits for the releases' mail.
+    since = checkpoint()
+    expect office.send(discarding(office)) == 3
+    kill()
+    start([])
+    expect backlogs(office) == [Backlog { changed: 1, deleted: 1 }, Backlog { new: 1 }]
+    expect mail_counts(since) == [0, 0, 0, 0]
+    expect office.send(discarding(office)) fails e
+      and e.message == "Fall 2026 has no unreleased courses, so there's nothing to discard."
+  })
+}
+
+test "an analyst's own courses stay for another analyst to discard" {
+  play(() => {
+    (office, (bo, _)) = (signed_in("admin"), invited("bo", :analyst))
+    _ = enter_unreleased(office, taught_by("ann", "BIO 301"))
+    _ = enter_unreleased(office, taught_by("BO", "ART 310"))
+    confirming = discarding(bo)
+    _ = enter_unreleased(office, taught_by("bo", "ART 311"))
+    expect plan_of(bo, fall).own == 2 and bo.send(confirming) == 1
+    expect bo.send(discarding(bo)) fails e
+      and e.message
+        == "You teach every unreleased course in Fall 2026, so another analyst has to do that."
+    expect bo.send(discarding(office)) fails e and e.code == "changed_elsewhere"
+    expect office.send(discarding(office)) == 2 and backlogs(office).is_empty()
+  })
+}
+
+test "a confirmation discards nothing once its list, or anything about a course on it, has changed" {
+  play(() => {
+    office = signed_in("admin")
+    _ = enter_unreleased(office, taught_by("ann", "ART 1"))
+    (entered, query) = (taught_by("bo", "ART 2"), Query { page_size: 1 })
+    id = enter_unreleased(office, entered)
+
+    // The course that changes isn't on the page that was shown.
+    shown = office.send(Server.discards.plan(fall, query))
+    expect shown.page.rows.map(it => it.code) == ["ART 1"]
+    match each(0..11) {
+      0 => correct(office, id, it => { it.code = "art 2" })
+      1 => correct(office, id, it => { it.title = "Drawing" })
+      2 => correct(office, id, it => { it.term = spring })
+      3 => correct(office, id, it => { it.instructor.name = "Bo" })
+      4 => correct(office, id, it => { it.instructor.email = "cy@example.com" })
+      5 => correct(office, id, it => { it.profile = lecture })
+      6 => correct(office, id, it => { it.ratings.feedback.ones += 1 })
+      7 => delete_course(office, id)
+      8 => { _ = enter_unreleased(office, taught_by("cy", "LAW 450")) }
+      9 => release_term(office)
+      else => {
+        delete_course(office, id)
+        _ = enter_unreleased(office, entered)
+      }
+    }
+
+    before = backlogs(office)
+    expect office.send(Server.discards.discard(fall, Seen.of(shown.confirmation))) fails e
+      and e.code == "changed_elsewhere"
+    expect backlogs(office) == before
+  })
+}
+
+test "a confirmation outlasts work on its term's released courses, and on other terms" {
+  play(() => {
+    office = signed_in("admin")
+    ids = List.filled_by(2, i => enter(office, taught_by("ann", "ART {i}")))
+    _ = enter_unreleased(office, taught_by("bo", "ART 310"))
+    confirming = discarding(office)
+    correct(office, ids[0], it => { it.ratings.feedback = tally_of(300) })
+    delete_course(office, ids[1])
+    _ = enter(office, taught_by("bo", "ART 310", term: spring))
+    expect office.send(confirming) == 1
+    expect backlogs(office) == [Backlog { changed: 1, deleted: 1 }, Backlog {}]
+  })
+}
+
+test "a correction that races a discard is never discarded unseen" {
+  play(() => {
+    (office, (bo, _), first) =
+      (signed_in("admin"), invited("bo", :analyst), taught_by("ann", "BIO 301"))
+    correction = Edit.of(first, taught_by("ann", "BIO 301", hundredths: 300))
+    calls = [
+      bo.new_call(Server.courses.update(enter_unreleased(office, first), correction)),
+      office.new_call(discarding(office)),
+    ]
+    worked = simulate(only: [], () => tasks.map_index(2, i => calls[i].send().status() == 200))
+    expect worked[0] != worked[1] and backlogs(office).is_empty() == worked[1]
+  })
+}
+
+test "a discard is saved whole or not at all, even if the server crashes or its disk fails" {
+  set_time_limit(2m)
+  play(() => {
+    office = signed_in("admin")
+    _ = enter_unreleased(office, taught_by("ann", "BIO 301"))
+    _ = enter_unreleased(office, taught_by("bo", "ART 310"))
+    confirming = discarding(office)
+    same_call = office.with_header("idempotency-key", "the-discard")
+    _ = simulate(() => same_call.post_call(confirming))
+    expect backlogs(office) is [] | [Backlog { new: 2, changed: 0, deleted: 0 }]
+    expect same_call.send(confirming) == 2 and backlogs(office).is_empty()
+  })
+}
+
+test "an instructor is refused in the same way whether or not a term has courses" {
+  play(() => {
+    (office, ann) = (signed_in("admin"), joined("ann"))
+    _ = enter_unreleased(office, taught_by("bo", "ART 310"))
+    refusals = [fall, spring].flat_map(term => [
+      ann.post_call(Server.discards.plan(term, Query {})),
+      ann.post_call(discarding(office, term: term)),
+    ])
+    expect refusals.all(it => it.status() == 403 and it.body == refusals[0].body)
+    expect backlogs(office) == [Backlog { new: 1 }]
+  })
+}
