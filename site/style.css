@@ -38,6 +38,9 @@ blockquote {
 .course-form { width: 100%; max-width: 54rem; margin-inline: auto }
 .two-lines { display: grid; justify-items: start }
 
+/* These wrap so that a term's two buttons stay in view on a tablet. */
+.terms th { white-space: normal }
+
 .report { display: grid; grid-template-columns: minmax(0, 1fr); align-items: start; gap: 1.25rem }
 
 @media (width > 62rem) {

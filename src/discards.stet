@@ -14,23 +14,24 @@ import ./state { State }
 // What an analyst confirms. The fingerprint stands for the courses themselves, on every page.
 pub data Confirmation { count: Int, fingerprint: Text }
 
+// `own` is how many of the term's unreleased courses will stay, because the analyst teaches them.
+pub data Plan { confirmation: Confirmation, own: Int }
+
+export query plan(staff: Staff, db: State, term: Term) -> Plan {
+  due = db.courses_to_discard(staff, staff.id, term)
+  Plan { confirmation: confirmation(due), own: db.unreleased_in(staff, term).size - due.size }
+}
+
 pub data Listing { id: Text, code: Text, title: Text, instructor: Text }
 
 pub Listing is fields.Fields
 
-// `own` is how many of the term's unreleased courses will stay, because the analyst teaches them.
-pub data Plan { confirmation: Confirmation, page: ServerPage<Listing>, own: Int }
-
-// The courses are in the order of their codes, so the query only picks a page.
-export query plan(staff: Staff, db: State, term: Term, query: Query) -> Plan {
+// The courses that would go. They're in the order of their codes, so the query only picks a page.
+export query list(staff: Staff, db: State, term: Term, query: Query) -> ServerPage<Listing> {
   due = db.courses_to_discard(staff, staff.id, term)
   var listings = due.map(((id, record)) => listing(id, record.course))
   text_order.sort_by(edit listings, it => it.code)
-  Plan {
-    confirmation: confirmation(due),
-    page: query.page_of(listings),
-    own: db.unreleased_in(staff, term).size - due.size,
-  }
+  query.page_of(listings)
 }
 
 fn listing(id: Str, entered: Course) -> Listing {

@@ -1,22 +1,24 @@
 import calls { Edit, ExportCall }
 import tasks
-import server/scenarios { TestClient, checkpoint, kill, start }
+import test_tabs { css }
+import server/scenarios { TestClient, checkpoint, kill, start, wait }
 import ./account { joined, signed_in }
 import ./courses { correct, delete_course, enter, enter_unreleased }
 import ./fixtures { fall, lecture, spring, tally_of, taught_by }
+import ./imports
 import ./main { play }
 import ./people { invited }
 import ./terms { Backlog, backlogs, mail_counts, release_term }
 
 with scenarios
 
-fn plan_of(office: TestClient, term: Term) -> Plan {
-  office.send(Server.discards.plan(term, Query {}))
+fn listed_codes(office: TestClient, query: Query = Query {}) -> List<Text> {
+  office.send(Server.discards.list(fall, query)).rows.map(it => it.code)
 }
 
 // The call that confirms what this analyst would discard now.
 pub fn discarding(office: TestClient, term: Term = fall) -> ExportCall<Int> {
-  Server.discards.discard(term, Seen.of(plan_of(office, term).confirmation))
+  Server.discards.discard(term, Seen.of(office.send(Server.discards.plan(term)).confirmation))
 }
 
 test "a discard takes its term's unreleased courses, whoever entered them, and that lasts" {
@@ -29,7 +31,7 @@ test "a discard takes its term's unreleased courses, whoever entered them, and t
     _ = enter_unreleased(bo, taught_by("ann", "ART 1"))
     _ = enter_unreleased(bo, taught_by("di", "ART 9"))
     _ = enter_unreleased(office, taught_by("ann", "BIO 301", term: spring))
-    expect plan_of(office, fall).page.rows.map(it => it.code) == ["ART 1", "ART 9", "ART 10"]
+    expect listed_codes(office) == ["ART 1", "ART 9", "ART 10"]
 
     _ = mail_counts(checkpoint())  // This waits for the releases' mail.
     since = checkpoint()
@@ -50,7 +52,7 @@ test "an analyst's own courses stay for another analyst to discard" {
     _ = enter_unreleased(office, taught_by("BO", "ART 310"))
     confirming = discarding(bo)
     _ = enter_unreleased(office, taught_by("bo", "ART 311"))
-    expect plan_of(bo, fall).own == 2 and bo.send(confirming) == 1
+    expect bo.send(Server.discards.plan(fall)).own == 2 and bo.send(confirming) == 1
     expect bo.send(discarding(bo)) fails e
       and e.message
         == "You teach every unreleased course in Fall 2026, so another analyst has to do that."
@@ -63,12 +65,12 @@ test "a confirmation discards nothing once its list, or anything about a course 
   play(() => {
     office = signed_in("admin")
     _ = enter_unreleased(office, taught_by("ann", "ART 1"))
-    (entered, query) = (taught_by("bo", "ART 2"), Query { page_size: 1 })
+    entered = taught_by("bo", "ART 2")
     id = enter_unreleased(office, entered)
 
     // The course that changes isn't on the page that was shown.
-    shown = office.send(Server.discards.plan(fall, query))
-    expect shown.page.rows.map(it => it.code) == ["ART 1"]
+    expect listed_codes(office, query: Query { page_size: 1 }) == ["ART 1"]
+    stale = discarding(office)
     match each(0..11) {
       0 => correct(office, id, it => { it.code = "art 2" })
       1 => correct(office, id, it => { it.title = "Drawing" })
@@ -87,8 +89,7 @@ test "a confirmation discards nothing once its list, or anything about a course 
     }
 
     before = backlogs(office)
-    expect office.send(Server.discards.discard(fall, Seen.of(shown.confirmation))) fails e
-      and e.code == "changed_elsewhere"
+    expect office.send(stale) fails e and e.code == "changed_elsewhere"
     expect backlogs(office) == before
   })
 }
@@ -140,10 +141,73 @@ test "an instructor is refused in the same way whether or not a term has courses
     (office, ann) = (signed_in("admin"), joined("ann"))
     _ = enter_unreleased(office, taught_by("bo", "ART 310"))
     refusals = [fall, spring].flat_map(term => [
-      ann.post_call(Server.discards.plan(term, Query {})),
+      ann.post_call(Server.discards.plan(term)),
+      ann.post_call(Server.discards.list(term, Query {})),
       ann.post_call(discarding(office, term: term)),
     ])
     expect refusals.all(it => it.status() == 403 and it.body == refusals[0].body)
     expect backlogs(office) == [Backlog { new: 1 }]
+  })
+}
+
+// ## Through the page
+
+test "the confirmation is in pages, and confirming on any of them takes them all" with test_tabs {
+  play(() => {
+    office = signed_in("admin")
+    office.send(Server.imports.add_all(List.filled_by(52, i => taught_by("ann", "ART {52 - i}"))))
+    tab = office.open_tab("/terms")
+    tab.click("Discard from Fall 2026")
+    expect tab.texts(css("tbody td:first-child")) == List.filled_by(50, i => Text("ART {i + 1}"))
+    tab.click("Next page")
+    expect tab.texts(css("tbody td"))
+      == ["ART 51", "Topics in ART 51", "Dr. ann", "ART 52", "Topics in ART 52", "Dr. ann"]
+    expect tab.has_text(css(".alert"), "the 52 unreleased courses below, and can't be undone.")
+    tab.click("Discard for good")
+    expect tab.is_visible("Discarded 52 unreleased courses from Fall 2026.")
+    expect tab.address() == "/terms" and tab.is_visible("No courses have been entered yet.")
+    tab.visit("/terms/2026/fall/discard")
+    expect tab.is_visible("Fall 2026 has no unreleased courses, so there's nothing to discard.")
+  })
+}
+
+test "a course that joins the list has to be confirmed, even if turning the page brought it"
+    with test_tabs {
+  play(() => {
+    office = signed_in("admin")
+    office.send(Server.imports.add_all(List.filled_by(51, i => taught_by("ann", "BIO {i}"))))
+    tab = office.open_tab("/terms/2026/fall/discard")
+    is_heard = each(true, false)
+    _ = enter_unreleased(office, taught_by("bo", "ART 310"))
+    if is_heard { wait(15s) }
+    expect tab.is_visible("ART 310") == is_heard
+    if each(false, true) { tab.click("Next page") }
+    tab.double_click("Discard for good")
+    expect backlogs(office) == [Backlog { new: 52 }]
+    tab.click("Discard for good")
+    expect backlogs(office).is_empty()
+  })
+}
+
+test "the confirmation tells an analyst that their own courses will stay" with test_tabs {
+  play(() => {
+    (office, (bo, _)) = (signed_in("admin"), invited("bo", :analyst))
+    for (name, code) in [("ann", "BIO 301"), ("bo", "ART 310"), ("bo", "ART 311")] {
+      _ = enter_unreleased(office, taught_by(name, code))
+    }
+
+    tab = bo.open_tab("/terms/2026/fall/discard")
+    expect tab.texts(css("tbody td")) == ["BIO 301", "Topics in BIO 301", "Dr. ann"]
+    expect tab.texts(css(".alert")) == [
+      "This deletes the 1 unreleased course below, and can't be undone. Nothing is released, and released courses stay.",
+      "The 2 unreleased courses that you teach will stay, for another analyst to discard.",
+    ]
+    tab.click("Discard for good")
+    expect tab.is_visible("Discarded 1 unreleased course from Fall 2026.")
+    tab.click("Discard from Fall 2026")
+    expect tab.is_visible(
+      "You teach every unreleased course in Fall 2026, so another analyst has to do that."
+    )
+    expect not tab.is_visible("Discard for good")
   })
 }

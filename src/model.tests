@@ -171,8 +171,9 @@ fn World.discard(edit self, caller: Person?, when: When) {
   analyst = if caller == :bo { caller } else { none }
   unreleased = @rows.filter(it => it.details.when == when and it.released is none)
   going = unreleased.filter(it => may_manage(analyst, it.details.teacher)).map(it => it.id)
-  shown = @client(analyst).send(Server.discards.plan(when.term, Query { page_size: 100 }))
-  expect shown.page.rows.map(it => it.id).sorted() == going.sorted()
+  listed = @client(analyst).send(Server.discards.list(when.term, Query { page_size: 100 })).rows
+  expect listed.map(it => it.id).sorted() == going.sorted()
+  shown = @client(analyst).send(Server.discards.plan(when.term))
   expect shown.confirmation.count == going.size and shown.own == unreleased.size - going.size
   is_allowed = caller == analyst and not going.is_empty()
   if @accepts(caller, discarding(@client(analyst), term: when.term), is_allowed) {

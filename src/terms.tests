@@ -258,9 +258,9 @@ test "Terms lists each term's last release and what's waiting, with the latest f
 
     wait(15s)
     expect tab.texts(css("tbody td")) == [
-      "Winter 2027", "Never", "1", "0", "0", "Release…",
+      "Winter 2027", "Never", "1", "0", "0", "Discard…Release…",
       "Fall 2026", "Mar 1, 2027 by Admin", "0", "0", "0", "",
-      "Spring 2026", "Mar 2, 2027 by bo", "3", "2", "1", "Release…",
+      "Spring 2026", "Mar 2, 2027 by bo", "3", "2", "1", "Discard…Release…",
     ]
     tab.click("Release Spring 2026")
     expect tab.texts(css(".stats dd")) == ["3", "2", "1", "1", "6"]

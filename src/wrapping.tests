@@ -49,6 +49,7 @@ test "the longest word that fits a field wraps on every screen" {
     id = enter_unreleased(office, long)
     release_term(signed_in("rae"))
     _ = enter_unreleased(office, taught_by("bo", "ART 310"))
+    _ = enter_unreleased(office, Course { ..long, code: "M".repeat(30) })
     signed_in("rae")
       .send(Server.challenges.rule(id, raised(ann, id, reason: reason), :rejected, reason))
     _ = raised(ann, id, reason: reason)
@@ -64,6 +65,7 @@ test "the longest word that fits a field wraps on every screen" {
       ("people", "/people"),
       ("terms", "/terms"),
       ("release", "/terms/2026/fall"),
+      ("discard", "/terms/2026/fall/discard"),
     ] {
       tab.visit(address)
       expect tab.screen().contains("WWWW")
@@ -97,7 +99,7 @@ test "the office's links and the account menu fit side by side at any width from
         expect not boxes[..i].any(it => it.overlaps(box))
       }
 
-      expect not tab.overflows_horizontally(css("html, .shell > header nav a, td"))
+      expect not tab.overflows_horizontally(css("html, .shell > header nav a, td, :has(> table)"))
     }
   })
 }

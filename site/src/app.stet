@@ -6,6 +6,7 @@ import ./layout { Layout }
 import ./account_screen
 import ./catalog_screen
 import ./course_screens
+import ./discard_screen
 import ./docket_screen
 import ./home_screen
 import ./import_screen

@@ -1,6 +1,7 @@
 // The research office's list of terms, and what's waiting in each.
 import locale
 import extra/data_table { Column, column }
+import ../../share/course { Term }
 import ../../src/terms { Backlog, Listing }
 import ./layout { Shell }
 
@@ -12,7 +13,7 @@ view TermsScreen() at "/terms" in Shell {
     column("backlog.new", "Waiting: new", sortable: false),
     column("backlog.changed", "Waiting: changed", sortable: false),
     column("backlog.deleted", "Waiting: deleted", sortable: false),
-    Column { ..data_table.actions_column("Actions"), width: 120 },
+    Column { ..data_table.actions_column("Actions"), width: 200 },
   ]
   live table = data_table.table(@listings, listing => listing.term.label(), @columns)
 
@@ -23,26 +24,44 @@ view TermsScreen() at "/terms" in Shell {
       "Instructors see a course once its term is released. Later changes and deletions wait for the next release to reach other courses' groups. The counts are only of what's waiting."
     </p>
   </hgroup>
-  <data_table.Table table={@table} label="Terms" empty="No courses have been entered yet.">
+  <data_table.Table
+    table={@table}
+    label="Terms"
+    class="terms"
+    empty="No courses have been entered yet."
+  >
     view cell(listing, field) {
       term = listing.term
       match field {
         "term" => <strong>{term.label()}</strong>
         "last_release" => <LastRelease listing={listing}/>
-        "actions" => if listing.backlog != Backlog {} {
-          <a
-            class="button small"
-            href="/terms/{term.year}/{term.season.name}"
-            aria-label="Release {term.label()}"
-          >
-            "Release…"
-          </a>
-        }
+        "actions" => <Actions term={term} backlog={listing.backlog}/>
         else => "{@table.cell_text(listing, field)}"
       }
     }
   </data_table.Table>
   <data_table.Footer table={@table}/>
+}
+
+view Actions(term: Term, backlog: Backlog) {
+  if backlog.new > 0 {
+    <a
+      class="button small ghost danger"
+      href="/terms/{term.year}/{term.season.name}/discard"
+      aria-label="Discard from {term.label()}"
+    >
+      "Discard…"
+    </a>
+  }
+  if backlog != Backlog {} {
+    <a
+      class="button small"
+      href="/terms/{term.year}/{term.season.name}"
+      aria-label="Release {term.label()}"
+    >
+      "Release…"
+    </a>
+  }
 }
 
 view LastRelease(listing: Listing) {

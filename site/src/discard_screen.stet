@@ -1,0 +1,74 @@
+// Where an analyst confirms which of a term's unreleased courses will go, and discards them.
+import calls
+import icons { Icon }
+import router
+import extra/data_table { Query, column }
+import widgets/toasts
+import ../../share/course { Season, Term, Year }
+import ../../src/discards
+import ./layout { Shell }
+
+view DiscardScreen(year: Year, season: Season) at "/terms/{year}/{season}/discard" in Shell {
+  live term = Term { season, year }
+  live plan = await Server.discards.plan(Term { season, year })
+  live decision = calls.deciding_on(@plan.confirmation)
+
+  // The page's number isn't in the address, since `decision` misses a change that a new one brings.
+  var query = Query { page_size: 50 }
+  live found = Server.discards.list(@term, @query)
+  live columns = [
+    column("code", "Code", sortable: false, cell_class: "wrap"),
+    column("title", "Title", sortable: false, cell_class: "wrap"),
+    column("instructor", "Instructor", sortable: false, cell_class: "wrap"),
+  ]
+  live table = data_table.table(
+    @found?.rows,
+    listing => listing.id,
+    @columns,
+    @query,
+    server_total: @plan.confirmation.count,
+    on.query: @query = value,
+  )
+
+  fn discard() {
+    count = await Server.discards.discard(@term, @decision.seen)
+    toasts.show("Discarded {courses(count)} from {@term.label()}.", kind: :success)
+    router.replace("/terms")
+  }
+
+  <title>"Discard from {@term.label()}"</title>
+  <h1>"Discard from {@term.label()}"</h1>
+  if @plan.confirmation.count == 0 {
+    <div class="empty">
+      if @plan.own > 0 {
+        <p>
+          "You teach every unreleased course in {@term.label()}, so another analyst has to do that."
+        </p>
+      } else {
+        <p>"{@term.label()} has no unreleased courses, so there's nothing to discard."</p>
+      }
+      <a class="button" href="/terms">"Go to the terms"</a>
+    </div>
+  } else {
+    <p class="alert danger">
+      "This deletes the {courses(@plan.confirmation.count)} below, and can't be undone. Nothing is released, and released courses stay."
+    </p>
+    if @plan.own > 0 {
+      <p class="alert warning">
+        "The {courses(@plan.own)} that you teach will stay, for another analyst to discard."
+      </p>
+    }
+
+    // The count isn't in the button's label, since `decision` doesn't stop a button that seems new.
+    <div class="row">
+      <button class="danger" disabled={@found is none} on.click={await discard()}>
+        <Icon name={icons.trash_2}/>"Discard for good"
+      </button>
+      <a class="button" href="/terms">"Cancel"</a>
+    </div>
+    <data_table.Table table={@table} label="Courses to discard"/>
+    <data_table.Footer table={@table}/>
+  }
+}
+
+fn courses(count: Int) -> Text { count.with_noun("unreleased course", "unreleased courses") }
