@@ -1,4 +1,5 @@
 import calls { Seen }
+import extra/data_table { Query }
 import server/access_test { Customer }
 import server/scenarios { Reply, TestClient, anonymous, checkpoint }
 import server/two_worlds
@@ -209,6 +210,9 @@ fn try_remaining_calls(instructor: TestClient, id: Str) {
       fingerprint: "",
     })))
 
+    _ = outsider.post_call(Server.terms.plan(fall))
+    _ = outsider.post_call(Server.discards.plan(fall))
+    _ = outsider.post_call(Server.discards.list(fall, Query {}))
     _ = outsider.post_call(ruling(id, challenge_id, :upheld))
     _ = outsider.post_call(Server.challenges.withdraw(id, challenge_id))
   }

@@ -128,10 +128,14 @@ test "a file that isn't text is refused, and takes away the last one's plan" {
 
 const sample: [u8] = embed "../samples/courses.csv"
 
-pub fn import_sample(tab: BrowserTab) {
+pub fn choose_sample(tab: BrowserTab) {
   tab.visit("/courses/import")
   tab.add_file("courses.csv", "text/csv", sample)
   tab.type(css("input[type=file]"), "courses.csv")
+}
+
+pub fn import_sample(tab: BrowserTab) {
+  choose_sample(tab)
   tab.click("Import 67 courses")
 }
 
