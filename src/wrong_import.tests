@@ -238,3 +238,21 @@ test "Ada can't open the confirmation, and it looks the same for a term that has
     expect all_courses(office).size == 67
   })
 }
+
+// test/full_size.py times this on the built server.
+test "20,000 courses can be confirmed on a phone without scrolling" {
+  set_time_limit(5m)
+  play(() => {
+    Sample { office, tab, .. } = set_up()
+    courses = List.filled_by(20_000, i => taught_by("ann", "C {i}", term: winter))
+    for file in courses.chunks(5000) { office.send(Server.imports.add_all(file)) }
+    tab.resize(390, 800)
+    tab.visit("/terms/2027/winter/discard")
+    expect tab.has_text(css(".alert"), "the 20,000 unreleased courses")
+    button = tab.bounding_box("Discard for good")
+    expect button.y + button.height < 400.0 and not tab.overflows_horizontally(css("html"))
+    tab.click("Discard for good")
+    expect tab.is_visible("Discarded 20,000 unreleased courses from Winter 2027.")
+    expect backlogs(office) == [Backlog { new: 49 }, Backlog {}]
+  })
+}

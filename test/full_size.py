@@ -1,5 +1,8 @@
 #!/usr/bin/env python3
-"""Sends the built server four of the largest imports, releases those 20,000 courses, and checks a report among them."""
+"""Sends the built server four of the largest imports, releases those 20,000 courses, and checks a report among them.
+
+It also discards as many.
+"""
 import json
 import math
 import os
@@ -75,6 +78,13 @@ def standing(own, others):
     }
 
 
+def import_all(courses):
+    for start in range(0, len(courses), FILE_SIZE):
+        batch = courses[start : start + FILE_SIZE]
+        assert call("imports/preview", found=batch) == ["ready"] * len(batch)
+        call("imports/add_all", ready=batch)
+
+
 def release(term, courses):
     confirmation = call("terms/plan", term=term)["confirmation"]
     assert confirmation["backlog"] == {"new": len(courses), "changed": 0, "deleted": 0}
@@ -84,15 +94,10 @@ def release(term, courses):
     assert time.monotonic() - began <= 5
 
 
-def check(years, instructors):
+def check_release(years, instructors):
     random.seed(1)
     courses = [made_up_course(number, years, instructors) for number in range(4 * FILE_SIZE)]
-    call("account/sign_in", **LOGIN)
-    for start in range(0, len(courses), FILE_SIZE):
-        batch = courses[start : start + FILE_SIZE]
-        assert call("imports/preview", found=batch) == ["ready"] * FILE_SIZE
-        call("imports/add_all", ready=batch)
-
+    import_all(courses)
     for listing in call("terms/list"):
         release(listing["term"], [it for it in courses if it["term"] == listing["term"]])
 
@@ -107,12 +112,31 @@ def check(years, instructors):
     assert report["is_released"] and [it["standing"] for it in report["results"]] == expected
 
 
+def check_discard():
+    fall, winter = {"season": "fall", "year": 2026}, {"season": "winter", "year": 2027}
+    count = 4 * FILE_SIZE
+    for term, size in [(fall, 49), (winter, count)]:
+        import_all([{**made_up_course(number, 1, size), "term": term} for number in range(size)])
+
+    confirmation = call("discards/plan", term=winter)["confirmation"]
+    assert confirmation["count"] == count
+    query = {"search": "", "filter": "", "sort": "", "page": count // 50, "page_size": 50}
+    last_page = call("discards/list", term=winter, query=query)["rows"]
+    assert [it["code"] for it in last_page] == [f"C {number}" for number in range(count - 50, count)]
+
+    began = time.monotonic()
+    assert call("discards/discard", term=winter, confirmed=confirmation) == count
+    assert time.monotonic() - began <= 5
+    assert [(it["term"], it["backlog"]["new"]) for it in call("terms/list")] == [(fall, 49)]
+
+
 settings = {**os.environ, "ADMIN_EMAIL": LOGIN["email"], "ADMIN_PASSWORD": LOGIN["password"]}
-for years, instructors in [(4, 500), (1, 4 * FILE_SIZE)]:
+for check in [lambda: check_release(4, 500), lambda: check_release(1, 4 * FILE_SIZE), check_discard]:
     with tempfile.TemporaryDirectory() as data:
         with subprocess.Popen([os.environ["PROGRAM"]], env={**settings, "DATA": data}) as server:
             try:
                 wait_for_server()
-                check(years, instructors)
+                call("account/sign_in", **LOGIN)
+                check()
             finally:
                 server.terminate()
