@@ -152,7 +152,10 @@ pub fn State.courses_in(self, staff: Staff, term: Term) -> List<(Text, Record)> 
 }
 
 pub fn State.unreleased_in(self, staff: Staff, term: Term) -> List<(Text, Record)> {
-  @courses_in(staff, term).filter(entry => not @is_released(entry.0))
+  claim result == @saved_courses()
+    .filter(entry => entry.1.course.term == term and not @saved_as_released(entry.0))
+
+  @all_courses(staff).filter(entry => entry.1.course.term == term and not @is_released(entry.0))
 }
 
 // What a discard by the analyst `user_id` would delete. That leaves out the courses they teach.
@@ -162,8 +165,18 @@ pub fn State.courses_to_discard(
   user_id: Str,
   term: Term,
 ) -> List<(Text, Record)> {
+  claim result
+    == @saved_courses().filter(entry => @is_discardable(entry.0, term, @saved_address(user_id)))
+
   own = @address_of(user_id)
-  @unreleased_in(staff, term).filter(entry => entry.1.owner != own)
+  found = @unreleased_in(staff, term).filter(entry => entry.1.owner != own)
+  spec due = @saved_courses().filter(entry => @is_discardable(entry.0, term, own))
+  prove every entry in found { due.has(entry) }
+  prove every entry in due { found.has(entry) }
+  prove due.strictly_sorted((a, b) => a.0 < b.0)
+  prove found.strictly_sorted((a, b) => a.0 < b.0)
+  proof same_members_sorted(found, due, (a, b) => a.0 < b.0)
+  found
 }
 
 pub fn State.all_released(self, _: Staff) -> List<(Text, Released)> { @released.all().to_list() }

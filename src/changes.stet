@@ -92,6 +92,16 @@ pub fn State.delete_course(edit self, staff: Staff, tx: Tx, id: Str) {
 }
 
 pub fn State.discard_unreleased(edit self, staff: Staff, tx: Tx, term: Term) {
+  spec caller = (old self).saved_address(tx.user_id)
+
+  // An unreleased course never has a challenge, by rules.stet, but this doesn't count on that.
+  claim succeeds
+    == ((any id: Text { (old self).is_discardable(id, term, caller) }) and every id: Text {
+      if (old self).is_discardable(id, term, caller) { (old self).saved_course(id)?.open is none }
+    })
+
+  claim if succeeds { @has_discarded(old self, term, caller) }
+
   due = @courses_to_discard(staff, tx.user_id, term)
   if due.is_empty() {
     if @unreleased_in(staff, term).is_empty() {
@@ -103,7 +113,17 @@ pub fn State.discard_unreleased(edit self, staff: Staff, tx: Tx, term: Term) {
     )
   }
 
-  for (id, _) in due { @delete_course(staff, tx, id) }
+  spec ids = due.map(entry => entry.0)
+  for done, (id, _) in due {
+    invariant identical(self, State { ..old self, courses: @courses })
+    invariant every it: Text {
+      @courses.row(it) == if ids[..done].has(it) { none } else { (old self).courses.row(it) }
+    }
+
+    invariant every (_, record) in due[..done] { record.open is none }
+
+    @delete_course(staff, tx, id)
+  }
 }
 
 fn State.check_not_repeated(self, id: Str, entered: Course) {
@@ -289,6 +309,22 @@ pub spec fn State.has_saved(self, before: State, id: Str, record: Record?) -> Bo
     and @released.differs_only_at(before.released, id)
     and @released.row(id).map(it => (it.term, it.profile, it.ratings))
       == before.released.row(id).map(it => (it.term, it.profile, it.ratings))
+}
+
+// Whether `id` is an unreleased course in this term, which isn't taught at the address `caller`.
+pub spec fn State.is_discardable(self, id: Str, term: Term, caller: Str) -> Bool {
+  @courses.row(id) is some(record)
+    and record.course.term == term
+    and @released.row(id) is none
+    and record.owner != caller
+}
+
+// Whether all such courses have gone since `before`, and nothing else has changed.
+pub spec fn State.has_discarded(self, before: State, term: Term, caller: Str) -> Bool {
+  identical(self, State { ..before, courses: @courses }) and every id: Text {
+    @courses.row(id)
+      == if before.is_discardable(id, term, caller) { none } else { before.courses.row(id) }
+  }
 }
 
 pub spec fn State.times_entered(self, class: (Int, Text)) -> Int {

@@ -46,6 +46,23 @@ export mutation discard(
   term: Term,
   confirmed: Seen<Confirmation>,
 ) -> Int {
+  // It leaves released courses and other terms alone.
+  claim if succeeds {
+    every (id, record) in (old db).saved_courses() {
+      if (old db).saved_as_released(id) or record.course.term != term {
+        db.saved_course(id) == record
+      }
+    }
+  }
+
+  // The courses that go are the ones that were confirmed, and it says how many.
+  spec caller = (old db).saved_address(old tx.user_id)
+  claim if succeeds { db.has_discarded(old db, term, caller) }
+  claim if succeeds {
+    gone = (old db).saved_courses().filter(entry => (old db).is_discardable(entry.0, term, caller))
+    result == gone.size and confirmed.value == confirmation(gone)
+  }
+
   due = db.courses_to_discard(staff, tx.user_id, term)
   confirmed.check_unchanged(
     confirmation(due),

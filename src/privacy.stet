@@ -1,7 +1,7 @@
 // Proves that an instructor's reports say nothing of whose the other courses are, and give only
 // the gist of their results. Nothing calls this code, and main.stet imports it so that it's proved.
 import server/backend { User }
-import ../share/course { Profile }
+import ../share/course { Profile, Term }
 import ../share/grouping { Breadth }
 import ../share/ratings { Question, Ratings, Score }
 import ./brief
@@ -196,6 +196,57 @@ proof fn ids_come_off_last(saved: [(Text, Released)], record: Record) {
   )
 
   if saved.size > 0 { ids_come_off_last(saved[..saved.size - 1], record) }
+}
+
+// ## Discards
+// `discards.discard` claims to leave `after.has_discarded(before, …)` true.
+
+// Whichever report an instructor asks for, they get the same answer after a discard.
+pub fn a_discard_changes_no_report(
+  before: State,
+  after: State,
+  term: Term,
+  caller: Text,
+  user: User,
+  id: Text,
+) -> ProofOnly<Bool> fails nothing {
+  proved require user.role < 1 and after.has_discarded(before, term, caller)
+  claim result
+
+  // The same date serves for both.
+  viewer = before.viewer(user)
+  record = before.course(viewer, id) catch _ {
+    return a_report_names_nobody(before, after, user, id)
+  }
+
+  at = before.released_at(record.course.term)
+  prove brief.is_release_date(at, before, record.course.term)
+    and brief.is_release_date(at, after, record.course.term)
+  a_report_names_nobody(before, after, user, id)
+}
+
+// So does the list of their own courses, even if they're an analyst.
+pub fn a_discard_leaves_my_courses(
+  before: State,
+  after: State,
+  term: Term,
+  caller: Text,
+  user: User,
+) -> ProofOnly<Bool> fails nothing {
+  proved require after.has_discarded(before, term, caller)
+  claim result
+
+  spec was = all_own(before, user)
+  spec now = all_own(after, user)
+  prove every entry in was { now.has(entry) }
+  prove every entry in now { was.has(entry) }
+  prove after.saved_courses()
+    .filter(entry => entry.1.owner == after.saved_address(user.id))
+    .strictly_sorted((a, b) => a.0 < b.0)
+  prove was.strictly_sorted((a, b) => a.0 < b.0)
+  prove now.strictly_sorted((a, b) => a.0 < b.0)
+  proof same_members_sorted(was, now, (a, b) => a.0 < b.0)
+  my_courses_name_nobody(before, after, user)
 }
 
 // ## Other courses' results
