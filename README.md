@@ -2,7 +2,7 @@
 
 Course evaluation reports that compare each class with classes of the same size, level and compulsion, and widen the comparison only when they must.
 
-The research office enters rating totals, by hand or from a CSV file, and releases them a term at a time. Instructors are then mailed, and see where their own courses stand against the median and the middle range of a group of others from that term and earlier ones, and how that group was chosen. They can challenge a wrong description, and an analyst rules on it. NOTES.md has the rules and the open questions.
+The research office enters rating totals, by hand or from a CSV file, and releases them a term at a time. Instructors are then mailed, and see where their own courses stand against the median and the middle range of a group of others from that term and earlier ones, and how that group was chosen. They can challenge a wrong description, and an analyst rules on it. If the office imports the wrong file, it can discard a term's unreleased courses in one go, under Terms. NOTES.md has the rules and the open questions.
 
 ## Starting it
 It's written in Stet. Its tests and `stet run --watch` need Node 22.15 or later.
@@ -45,7 +45,14 @@ Those last three don't cover other calls, timing, the names on accounts, or what
 - A course belongs to the address that's on it, apart from capitals and the spaces around it.
 - No two courses have the same term and code. Spaces, and the characters that Unicode lists as invisible, never make a new code. Which other codes are the same is only tested, as for control characters, capitals and accents.
 
-A new build also checks the last two on the rows that it finds. The six edits in src/changes.stet that touch a course are proved to accept every request that those rules allow, to save what was asked, and to leave other courses, and all released descriptions and totals, alone. The exceptions are that a challenge has to change something, and that a withdrawal or a ruling has to name the open challenge. The edit that releases a term is proved to be accepted just when something is waiting there, and to take all of that and nothing else.
+A new build also checks the last two on the rows that it finds. The six edits in src/changes.stet that touch a single course are proved to accept every request that those rules allow, to save what was asked, and to leave other courses, and all released descriptions and totals, alone. The exceptions are that a challenge has to change something, and that a withdrawal or a ruling has to name the open challenge. The edit that releases a term is proved to be accepted just when something is waiting there, and to take all of that and nothing else.
+
+**Discards.** These are proved of a discard that's accepted:
+- It deletes all of its term's unreleased courses, apart from any that its analyst teaches, and returns how many. Every other course, all that's released and every release's date stay as they were.
+- The courses that it deletes have the count and the fingerprint that were confirmed. That the fingerprint tells one list from another is only tested.
+- An instructor gets the same report or refusal afterward, and everyone gets the same My courses.
+
+The edit behind it is proved to be accepted whenever there's such a course, so long as none has an open challenge, which an unreleased course can't be given. The store undoes a refused one.
 
 **Checked on every change, and not proved:**
 - The address that's saved for an account is the one that it signs in with, and an account with none changes no course.
@@ -57,19 +64,21 @@ A new build also checks the last two on the rows that it finds. The six edits in
 - Which other challenges a report shows, that no other card says the office changed anything, the challenge's badge on My courses, the order of that list, and that only the office can call its lists.
 - That removing an admin withdraws the invitations to the office, and no others. A test plays drawn changes to accounts, and tries every link.
 - That a release is refused if what's waiting has changed since it was confirmed, the confirmation's counts and warnings, and who is mailed. A crash just as a mail is sent can repeat it, under the same message id.
+- That a discard's confirmation lists the courses that will go, that any change to them calls for a fresh one and other work doesn't, and that nobody is mailed.
 - That All courses agrees with the reports, and the Decided table with their cards.
 - That the server releases an earlier build's courses as it starts. samples/before_terms is the data that such a build saved for the sample.
 - The office's counts, imports, mail, the rest of accounts, and everything on the page, including the words that say level or size was dropped.
-- People acting at once, lost replies, crashes, and importing and releasing 20,000 courses in the built server, which needs Python 3. The tests that measure a screen need Chromium.
+- People acting at once, lost replies, crashes, and importing, releasing and discarding 20,000 courses in the built server, which needs Python 3. The tests that measure a screen need Chromium.
 
 ## Reading the code
 - src/comparison.stet and src/standing.stet are the comparison, and src/reports.stet makes a report from them.
 - src/terms.stet releases a term, which copies its courses' descriptions and totals to a table of their own. Released reports draw their groups from that alone.
+- src/discards.stet deletes a term's unreleased courses, once they've been confirmed.
 - src/brief.stet is the rule that reports are proved to follow, and src/privacy.stet proves what they keep back. Neither of them runs.
 - src/state.stet has the tables. They're private to it and its parts: access.stet, changes.stet and rules.stet. They aren't `Private` rows, since any code can read such a row's owner, which here is the secret.
 - The page starts in site/src/app.stet, and share/ has what both sides use.
 
-The page uses Stet's look, data tables, dialogs, menus, tabs, toasts, combobox and uploads. The plots are drawn by hand, since there's no part for charts. Rating totals are typed in plain fields and not in data_table's grid, which checks a row at each edit, and so can't begin with a blank one.
+The page uses Stet's look, data tables, dialogs, menus, tabs, toasts, combobox and uploads. The plots are drawn by hand, since there's no part for charts. Rating totals are typed in plain fields and not in data_table's grid, which checks a row at each edit, and so can't begin with a blank one. A release and a discard are confirmed on screens and not in dialogs, since each can have a long table.
 
 ## Putting it online
 Stet's pages are experimental, and `stet doc KNOWN.pages` lists their known bugs.
