@@ -21,47 +21,59 @@ An admin makes people analysts under People. Admins can demote or disable each o
 - **An instructor is one address.** A course that's entered under another address counts as someone else's, so it can be in their comparison and count toward their five.
 
 ## What's proved, and what's tested
-`stet prove` shows the following for any saved data. It takes Stet's word for its store, its sign-in and its Unicode tables, and says nothing of a call that panics. Here, "their own" means entered under the address that's saved for their account.
+`stet prove` shows the following for any saved data. These limits apply to all of it:
+- It's about what the server saves and sends. The page is only tested, and REVIEWS.md lists the bugs that were found in it.
+- It takes Stet's word for its store, its sign-in and its Unicode tables, and says nothing of a call that panics.
+- "The office" means the accounts that have an analyst's or an admin's role. "Their own" means entered under the address that's saved for their account.
+- "Earlier" and "later" go by the program's order of terms, which isn't proved. Each year runs Winter, Spring, Summer, Fall.
 
-**Reports.** These are proved of what the two report queries return:
+**Reports.** These are proved of a course's report, and of My courses:
 - A report opens for the office, and for its instructor once it's released, and for nobody else. My courses lists each of a person's own released courses once, and no others.
-- A released course's groups are drawn from what was released in its term and earlier ones, and its report has the time of the latest of those releases. An unreleased course's report says that it's unreleased, and draws on its own term as it's entered, and on earlier ones as they were released.
+- A released course's groups are drawn from what was released in its term and earlier ones. Its report has the time of the latest of those releases.
+- An unreleased course's report says that it's unreleased. It draws on its own term as it's now entered, and on earlier ones as they were released.
 - A course is compared with the narrowest group that has five of other instructors' courses, and with all of that group. None of its instructor's own is in it, and required courses are never mixed with electives. If the widest has fewer than five, there's no standing.
-- The report has the right breadth, and the right count for each group that was tried.
-- Each question is compared with the same question. An average is rounded to the nearest hundredth, each course is counted once as lower, tied or higher, and the size, the median and the middle range are the group's. "Most" means three quarters, so it's said just when a course is outside that range.
-- While size, level or compulsion differs from what the last upheld challenge to change it granted, a report gives what the course has now on its reader's last such challenge.
-- An instructor's report or refusal stays the same so long as their course does, the names on accounts and the report's date do, and other people's courses up to its term were released with the same descriptions and totals. So no unreleased course, later term, or waiting correction or deletion changes it.
-- An instructor gets the same report, list or refusal whatever the codes, titles, instructors, challenges and rulings of other people's courses are. Of their terms, it only matters whether they're later, and when the last release was.
-- They also get the same whatever those courses' results are, and whatever order they were entered in, so long as each group has as many courses, and the one that's used has the same median, the same middle range, and as many lower, tied and higher.
+- A report says rightly whether level or size was dropped, and how many courses each group that was tried has.
+- Each question is compared with the same question, by its average to the nearest hundredth. The group's size, median and middle range are right, and each of its courses is counted once as lower, tied or higher. "Most" means three quarters, so it's said just when a course is outside that range.
+- If the office changes a size, level or compulsion that an upheld challenge had set, the report gives what the course has now. That's on the last upheld challenge to that part that the reader can see.
 
-Those last three don't cover other calls, timing, the names on accounts, or what someone could work out from the figures that they're sent. **A middling average can still be worked out from overlapping groups,** since the median and the range's ends come from real averages. A report from before a release and one from after it are such groups, and so are two terms' reports.
+**What those tell an instructor.** It's proved that:
+- Their report doesn't change with an unreleased course, a later term, or a waiting correction or deletion of someone else's course.
+- Nothing in a report, a refusal or My courses depends on the codes, titles, instructors, challenges or rulings of other people's courses. Of those courses' terms, it only matters whether they're later, and when the last release was.
+- Of other courses' results, they get only each group's size, and the median, the middle range and the numbers lower, tied and higher in the group that's used. They can't tell what order the courses were entered in.
 
-**Changes.** No mutation can break these, and the server checks them on every change too:
+Those three don't cover other calls, timing, the names on accounts, or what someone could work out from the figures. **The figures do give away some courses' averages, though not their names.** The range's ends are real averages, and so is the median of an odd number. So a group of five shows three of its five, and one colleague may teach them all. More can be worked out from groups that overlap, such as a report before and after a release, or two terms' reports.
+
+**Changes.** No request can break these, and the server checks them on every change too:
 - Only the office enters, changes or deletes a course, or rules on a challenge. Nobody does so for their own.
 - Only a course's instructor challenges it, once it's released. The challenge, the description and the instructor's address then stay as they are until it's withdrawn or ruled on.
-- Upholding gives the course just the description that was asked for, and rejecting leaves it alone. A ruling is in its analyst's name, and is never changed while its course exists.
-- Only the office releases a term, in their own name. What's released of a course changes only then, and only to what's entered. The exceptions are that it follows the course to a new instructor at once, and that an earlier build's courses are released once, as they stand.
+- Upholding gives the course just the description that was asked for, and rejecting leaves it alone. A ruling is saved under its analyst's account, and is never changed while its course exists.
+- Only the office releases a term, and the release is saved under that analyst's account.
+- What a course brings to other courses' groups changes only at its term's release, and only to what's entered then. There are two exceptions: a move to a new instructor counts at once, and an earlier build's courses are released once, as they stand.
 - A released course keeps its term.
 - A course belongs to the address that's on it, apart from capitals and the spaces around it.
-- No two courses have the same term and code. Spaces, and the characters that Unicode lists as invisible, never make a new code. Which other codes are the same is only tested, as for control characters, capitals and accents.
+- No two courses have the same term and code. Spaces, and the characters that Unicode lists as invisible, never make a new code. That capitals, control characters and the way an accent was typed don't either is only tested.
 
-A new build also checks the last two on the rows that it finds. The six edits in src/changes.stet that touch a single course are proved to accept every request that those rules allow, to save what was asked, and to leave other courses, and all released descriptions and totals, alone. The exceptions are that a challenge has to change something, and that a withdrawal or a ruling has to name the open challenge. The edit that releases a term is proved to be accepted just when something is waiting there, and to take all of that and nothing else.
+A new build also checks the last two on the data that it finds.
 
-**Discards.** These are proved of a discard that's accepted:
-- It deletes all of its term's unreleased courses, apart from any that its analyst teaches, and returns how many. Every other course, all that's released and every release's date stay as they were.
-- The courses that it deletes have the count and the fingerprint that were confirmed. That the fingerprint tells one list from another is only tested.
+**Edits.** The functions in src/changes.stet that save a request are proved not to refuse too much:
+- Entering, correcting or deleting a course, and raising, withdrawing or ruling on a challenge, are accepted whenever the rules above allow. A challenge also has to change something, and a withdrawal or a ruling has to name the open challenge. Each saves what was asked, and leaves alone other courses, and all released descriptions and totals.
+- A release is accepted just when something is waiting in its term. It takes all of that, and nothing else.
+- A discard is accepted whenever it has a course to delete. That assumes none has an open challenge, which an unreleased course can't be given.
+
+**Discards.** These are proved of a discard that's accepted. Stet's store undoes one that's refused.
+- It deletes all of its term's unreleased courses, apart from any that its analyst teaches, and says how many. Every other course, all that's released and every release's date stay as they were.
+- It deletes just the courses that were confirmed. The proved part is that they match the count and the fingerprint, a hash of the courses, that the page sent. That the fingerprint changes whenever they do is only tested. **The page can send one for courses that the analyst wasn't shown,** as after they've had to sign in again. So can a release's confirmation. REVIEWS.md has the cases.
 - An instructor gets the same report or refusal afterward, and everyone gets the same My courses.
-
-The edit behind it is proved to be accepted whenever there's such a course, so long as none has an open challenge, which an unreleased course can't be given. The store undoes a refused one.
 
 **Checked on every change, and not proved:**
 - The address that's saved for an account is the one that it signs in with, and an account with none changes no course.
 - Only the office sets someone else's name.
 
 **Only tested,** by `stet test --scripts`:
-- That the mutations pass the right values to those edits, and refuse a screen that's out of date. One test plays drawn steps on the server and on a plain list, and compares the two.
+- That the server passes each request's values to those edits unchanged, and refuses one from a screen that's out of date. One test plays drawn steps on the server and on a plain list, and compares the two.
 - That no other call tells an instructor the names behind other results, their order of entry, the results outside a middle range, or those of a group that's too small. Those tests change the secret, and compare what the instructor is sent. Ids begin with a counter, so they do show how busy the site has been.
-- Which other challenges a report shows, that no other card says the office changed anything, the challenge's badge on My courses, the order of that list, and that only the office can call its lists.
+- Which other challenges a report shows, that no other card says the office changed anything, the challenge's badge on My courses, the order of that list, and the analyst's name that's shown on a ruling.
+- That only the office can call the office's lists.
 - That removing an admin withdraws the invitations to the office, and no others. A test plays drawn changes to accounts, and tries every link.
 - That a release is refused if what's waiting has changed since it was confirmed, the confirmation's counts and warnings, and who is mailed. A crash just as a mail is sent can repeat it, under the same message id.
 - That a discard's confirmation lists the courses that will go, that any change to them calls for a fresh one and other work doesn't, and that nobody is mailed.
