@@ -1,54 +1,18 @@
 // The office discards Fall, with the sample imported and Spring released.
 import tasks
-import test_tabs { BrowserTab, becomes_true, css }
-import extra/data_table { Query }
-import server/scenarios { Checkpoint, TestClient, checkpoint, kill, start, wait }
-import ../share/course { Term }
-import ./account { joined, signed_in }
-import ./catalog
-import ./courses { correct, delete_course, enter_unreleased }
+import test_tabs { becomes_true, css }
+import server/scenarios { kill, start, wait }
+import ./account { joined }
+import ./courses { delete_course, enter_unreleased }
 import ./discards { discarding }
 import ./fixtures { fall, spring, taught_by }
-import ./imports { choose_sample, import_sample }
+import ./imports { choose_sample }
 import ./main { play }
-import ./people { invited }
 import ./reports
+import ./sample { Sample, all_courses, correct_a_total, id_of, mails, set_up, winter }
 import ./terms { Backlog, backlogs, release_term, releasing }
 
 with scenarios, test_tabs
-
-const winter = Term { season: :winter, year: 2027 }
-
-// `office` is the admin, whose `tab` is at Terms. Bo is another analyst.
-data Sample { office: TestClient, bo: TestClient, tab: BrowserTab, since: Checkpoint }
-
-fn set_up() -> Sample {
-  (office, (bo, _)) = (signed_in("admin"), invited("bo", :analyst))
-  tab = office.open_tab("/")
-  import_sample(tab)
-  release_term(office, term: spring)
-  wait(1m)
-  tab.click("Terms")
-  Sample { office, bo, tab, since: checkpoint() }
-}
-
-fn all_courses(office: TestClient) -> List<catalog.Listing> {
-  office.send(Server.catalog.list(Query { page_size: 100 })).page.rows
-}
-
-fn id_of(office: TestClient, code: Str, term: Term) -> Text {
-  all_courses(office).first_where(it => it.code == code and it.term == term.label())?.id
-    else panic("it's in the sample")
-}
-
-fn correct_a_total(office: TestClient, code: Str, term: Term) {
-  correct(office, id_of(office, code, term), it => { it.ratings.teaching.ones += 1 })
-}
-
-fn mails(since: Checkpoint) -> Int {
-  wait(1m)
-  since.outgoing_calls("MAIL").size
-}
 
 test "discarding Fall leaves Spring as it was, and lets the file be imported again" {
   set_time_limit(2m)
