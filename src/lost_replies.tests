@@ -1,11 +1,17 @@
 // What a press does after the replies to an earlier one were lost.
 import test_tabs { BrowserTab, css }
 import server/scenarios { wait }
+import ./account { joined, signed_in }
+import ./challenges { ruling }
+import ./courses { correct, enter }
 import ./discards { discarding }
-import ./imports { choose_sample }
+import ./fixtures { lecture, seminar, taught_by }
+import ./imports { choose_rows, choose_sample, row_for }
 import ./main { play }
-import ./people
+import ./people { invited }
+import ./reports
 import ./sample { Sample, all_courses, set_up }
+import ./terms { Backlog, backlogs, release_term }
 
 with scenarios, test_tabs
 
@@ -63,5 +69,161 @@ test "Bo can be disabled again, after a lost Disable was saved and then undone" 
     tab.click("Change bo@example.com")
     tab.click("Disable")
     expect tab.texts(css("tbody .status")) == ["Active", "Disabled"]
+  })
+}
+
+// ## All the work that someone else can undo
+
+// `ask` asks for the work from the start, without leaving the screen. However its first try ended,
+// the work is done once it has been asked for, and isn't while that try is only sent again.
+fn check_asking_again(tab: BrowserTab, path: Str, ask: fn(), is_done: fn() -> Bool, undo: fn()) {
+  is_saved = each(true, false)
+  tab.set_network(
+    if is_saved { :lost_reply(1000) } else { :lost_request(1000) },
+    only: "/_calls/{path}",
+  )
+  ask()
+  wait(1m)
+  expect is_done() == is_saved
+  if is_saved { undo() }
+  tab.set_network(:ok)
+  wait(5m)
+  expect not is_done()
+
+  if tab.count(css("dialog")) > 0 { tab.click("Cancel") }
+  ask()
+  expect is_done() and not tab.screen().contains("earlier try")
+}
+
+test "an import that's asked for afresh is carried out" {
+  play(() => {
+    office = signed_in("admin")
+    tab = office.open_tab("/courses/import")
+    check_asking_again(
+      tab,
+      "imports/add_all",
+      () => {
+        choose_rows(tab, [row_for("ann", "BIO 301")])
+        tab.click("Import 1 course")
+      },
+      () => all_courses(office).size == 1,
+      () => _ = office.send(discarding(office)),
+    )
+  })
+}
+
+test "a correction that's asked for afresh is carried out" {
+  play(() => {
+    office = signed_in("admin")
+    id = enter(office, taught_by("ann", "BIO 301"))
+    tab = office.open_tab("/courses/{id}/edit")
+    check_asking_again(
+      tab,
+      "courses/update",
+      () => {
+        tab.type("Title", "Genetics")
+        tab.click("Save")
+      },
+      () => office.send(Server.courses.to_edit(id)).title == "Genetics",
+      () => correct(office, id, it => { it.title = "Topics in BIO 301" }),
+    )
+  })
+}
+
+test "a release that's asked for afresh is carried out" {
+  play(() => {
+    office = signed_in("admin")
+    id = enter(office, taught_by("ann", "BIO 301"))
+    correct(office, id, it => { it.profile = lecture })
+    tab = office.open_tab("/terms/2026/fall")
+    check_asking_again(
+      tab,
+      "terms/release",
+      () => tab.click("Confirm and release"),
+      () => backlogs(office) == [Backlog {}],
+      () => {
+        correct(office, id, it => { it.profile = seminar })
+        release_term(office)
+        correct(office, id, it => { it.profile = lecture })
+      },
+    )
+  })
+}
+
+test "a challenge that's raised afresh is carried out" {
+  play(() => {
+    (office, ann) = (signed_in("admin"), joined("ann"))
+    id = enter(office, taught_by("ann", "BIO 301"))
+    tab = ann.open_tab("/reports/{id}")
+    check_asking_again(
+      tab,
+      "challenges/raise",
+      () => {
+        tab.click("Challenge this description")
+        tab.type("Size", "large")
+        tab.type("Why is it wrong?", "It had 140 students.")
+        tab.click("Send challenge")
+      },
+      () => ann.send(Server.reports.one(id)).cases.any(it => it.decision is none),
+      () => office.send(ruling(id, ann.send(Server.reports.one(id)).cases[0].id, :rejected)),
+    )
+  })
+}
+
+test "an invitation that's asked for afresh is carried out" {
+  play(() => {
+    office = signed_in("admin")
+    tab = office.open_tab("/people")
+    check_asking_again(
+      tab,
+      "people/invite",
+      () => {
+        tab.click("Invite someone")
+        tab.type("Their name", "ann")
+        tab.type("Their email", "ann@example.com")
+        tab.click("Invite")
+      },
+      () => office.send(Server.people.list()).size == 2,
+      () => office.send(Server.people.withdraw(people.id_of(office, "ann"))),
+    )
+  })
+}
+
+test "a change to an account that's asked for afresh is carried out" {
+  play(() => {
+    (office, (_, bo)) = (signed_in("admin"), invited("bo", :analyst))
+    (choice, path, undoing) = each(
+      ("Disable", "people/set_disabled", Server.people.set_disabled(bo, false)),
+      ("Enable", "people/set_disabled", Server.people.set_disabled(bo, true)),
+      ("Make an admin", "people/set_role", Server.people.set_role(bo, :analyst)),
+    )
+    _ = office.send(undoing)
+    (before, tab) = (office.send(Server.people.list()), office.open_tab("/people"))
+    check_asking_again(
+      tab,
+      path,
+      () => {
+        tab.click("Change bo@example.com")
+        tab.click(choice)
+      },
+      () => office.send(Server.people.list()) != before,
+      () => _ = office.send(undoing),
+    )
+  })
+}
+
+test "pressing Import again on the same list counts once, and says whether the courses are there" {
+  play(() => {
+    office = signed_in("admin")
+    tab = office.open_tab("/courses/import")
+    choose_rows(tab, [row_for("ann", "BIO 301")])
+    lose_replies(tab, "imports/add_all", () => tab.click("Import 1 course"))
+    is_kept = each(true, false)
+    if not is_kept { _ = office.send(discarding(office)) }
+    tab.click("Import 1 course")
+    expect all_courses(office).size == Int(is_kept)
+    expect tab.is_visible("Imported 1 course.") == is_kept
+    if not is_kept { tab.click("Import 1 course") }
+    expect all_courses(office).size == 1 and tab.address() == "/courses"
   })
 }
