@@ -44,6 +44,10 @@ Discards:
 21. A discard never touches a released course or another term, and makes no difference to what an instructor is shown.
 22. A discard deletes just the courses that were confirmed, or none.
 
+The page:
+
+23. When the page says that something was done, it was. What's asked for afresh, from a screen that shows how things now stand, is carried out. A request that's only sent again counts once.
+
 ## Other rules that a user would notice
 The owner has settled these:
 - The office may teach, and is trusted with other people's courses and with inviting.
@@ -69,6 +73,7 @@ The owner has settled these:
 The rest:
 - Any correction to a waiting course calls for a fresh confirmation, even of its title. So does anything else that changes a figure in the confirmation, such as the release of an earlier term.
 - A discard's confirmation lists its courses by code, 50 to a page, below its buttons. Confirming takes those on every page. A course that was corrected and then put back as it was confirmed counts as unchanged.
+- After lost replies, choosing a file again, opening a dialog again or picking from a menu asks afresh. Pressing the same form's or list's button again only repeats the request. If a repeated import's courses have since been deleted, the page says so and brings its list up to date.
 - An analyst can open the office's report of their own unreleased course, from All courses.
 - A disabled instructor is still mailed a release.
 - A term stays under Terms once it's been released, even if all of its courses are deleted.

@@ -3,6 +3,7 @@ import calls { Seen }
 import server/backend { Staff, Tx, User }
 import ../share/challenge { Reason, Verdict }
 import ../share/course { Profile }
+import ../share/occasion { Occasion }
 import ./account
 import ./records { Challenge, Record, Ruling }
 import ./ruling_mail
@@ -127,6 +128,7 @@ export mutation raise(
   id: Text,
   described: Seen<Profile>,
   request: Request,
+  _occasion: Occasion = "",
 ) {
   described.check_unchanged(db.course_to_challenge(user.id, id).course.profile)
   db.raise_challenge(edit tx, id, request.proposed, request.reason)

@@ -3,6 +3,7 @@ import calls { Edit, Seen }
 import text_search
 import server/backend { Staff, Tx }
 import ../share/course { Course, Instructor }
+import ../share/occasion { Occasion }
 import ./state { State }
 
 // Returns the new course's id.
@@ -20,6 +21,7 @@ export mutation update(
   edit tx: Tx,
   id: Text,
   change: Edit<Course>,
+  _occasion: Occasion = "",
 ) -> Course {
   corrected = change.over(db.course_to_manage(staff, tx.user_id, id).course)
   db.correct_course(staff, tx, id, corrected)

@@ -2,6 +2,7 @@
 // ruling.
 import server/backend { Staff, Tx, User }
 import ../share/course { Class, Course }
+import ../share/occasion { Occasion }
 import ./records { Record }
 import ./state { State, Viewer }
 
@@ -33,6 +34,12 @@ fn outcome(viewer: Viewer, entered: Course, saved: Course?) -> Outcome {
 }
 
 // Adds all of them, or none if any is refused.
-export mutation add_all(staff: Staff, edit db: State, edit tx: Tx, ready: List<Course>) {
+export mutation add_all(
+  staff: Staff,
+  edit db: State,
+  edit tx: Tx,
+  ready: List<Course>,
+  _occasion: Occasion = "",
+) {
   for entered in ready { _ = db.add_course(staff, edit tx, entered) }
 }

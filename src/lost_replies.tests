@@ -92,7 +92,7 @@ fn check_asking_again(tab: BrowserTab, path: Str, ask: fn(), is_done: fn() -> Bo
 
   if tab.count(css("dialog")) > 0 { tab.click("Cancel") }
   ask()
-  expect is_done() and not tab.screen().contains("earlier try")
+  expect is_done() and not (is_saved and tab.screen().contains("earlier try"))
 }
 
 test "an import that's asked for afresh is carried out" {
@@ -139,7 +139,10 @@ test "a release that's asked for afresh is carried out" {
     check_asking_again(
       tab,
       "terms/release",
-      () => tab.click("Confirm and release"),
+      () => {
+        tab.click("Confirm and release")
+        if tab.screen().contains("changed since you opened it") { tab.click("Confirm and release") }
+      },
       () => backlogs(office) == [Backlog {}],
       () => {
         correct(office, id, it => { it.profile = seminar })

@@ -11,6 +11,7 @@ import server/backend { After, Staff, Tx }
 import server/members
 import server/password_reset
 import ../share/course { Address, PersonName }
+import ../share/occasion { Occasion }
 import ./account
 import ./account_mail
 import ./roles
@@ -69,6 +70,7 @@ export mutation invite(
   name: PersonName,
   email: Address,
   role: Role,
+  _occasion: Occasion = "",
 ) -> After<Invitation, ()> {
   account_mail.check_can_send()
   After(Invitation { name, email: email.trim(), role })
@@ -98,6 +100,7 @@ export mutation set_role(
   edit tx: Tx,
   id: Text,
   role: Role,
+  _occasion: Occasion = "",
 ) -> List<Invitee> {
   roles.check_at_least(staff.role, :admin)
   is_removal = role is not :admin and joined_admin(tx, id) is not none
@@ -112,6 +115,7 @@ export mutation set_disabled(
   edit tx: Tx,
   id: Text,
   is_disabled: Bool,
+  _occasion: Occasion = "",
 ) -> List<Invitee> {
   if not is_disabled {
     members.enable(edit tx, id, members.as_staff(staff), database)

@@ -7,6 +7,7 @@ import sha256
 import server/backend { Staff, Tx }
 import server/rules
 import ../share/course { Course, SizeBand, Term, address_key, most_students }
+import ../share/occasion { Occasion }
 import ../share/ratings { Question }
 import ./account
 import ./census
@@ -87,6 +88,7 @@ export mutation release(
   edit tx: Tx,
   term: Term,
   confirmed: Seen<Confirmation>,
+  _occasion: Occasion = "",
 ) {
   due = waiting_in(staff, db, term)
   confirmed.check_unchanged(

@@ -1,6 +1,7 @@
 // The screens where the office enters a course, and corrects or deletes one.
 import calls
 import editing { Draft }
+import page
 import router
 import widgets/dialog
 import widgets/toasts
@@ -36,6 +37,16 @@ view EditCourseScreen(id: Text) at "/courses/{id}/edit" in Shell {
   live saved = await Server.courses.to_edit(id)
   live decision = calls.deciding_on(@saved)
   var draft = Draft.of(@saved)
+  var occasion = ""
+  var is_unanswered = false
+
+  // Once a save that got no answer shows here, the form starts over, and the next is a new request.
+  task start_over {
+    run while @is_unanswered and @draft.value() == @saved
+
+    @occasion = page.uuid()
+    @is_unanswered = false
+  }
 
   fn delete() {
     question: Text = "Delete {@saved.code} from {@saved.term.label()}?"
@@ -53,9 +64,13 @@ view EditCourseScreen(id: Text) at "/courses/{id}/edit" in Shell {
   <form
     class="course-form"
     edits={edit @draft}
-    key={id}
+    key={(id, @occasion)}
     on.submit={
-      await Server.courses.update(id, form)
+      await Server.courses.update(id, form, _occasion: @occasion) catch error {
+        if error.kind is :uncertain { @is_unanswered = true }
+        fail error
+      }
+
       router.push("/reports/{id}")
     }
   >

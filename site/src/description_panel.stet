@@ -2,6 +2,7 @@
 import calls
 import editing { Draft }
 import icons { Icon }
+import page
 import widgets/dialog
 import ../../share/challenge { Reason }
 import ../../share/course { Profile }
@@ -40,9 +41,10 @@ view ChallengeDialog(id: Text, described: Profile, on.close) {
   // This follows the office's corrections, so a part that's left alone never asks for a change.
   // allow(unchecked-edit): a challenge overwrites nothing, and `decision` stops a stale one.
   var draft = Draft.of(described)
+  var occasion = page.uuid()
 
   fn send(proposed: Profile, reason: Reason) {
-    await Server.challenges.raise(id, @decision.seen, Request { proposed, reason })
+    await Server.challenges.raise(id, @decision.seen, Request { proposed, reason }, _occasion: @occasion)
     await on.close()
   }
 

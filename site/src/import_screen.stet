@@ -1,6 +1,7 @@
 // The office chooses a CSV file, sees what's in it, and imports the courses that are ready.
 import calls
 import icons { Icon }
+import page
 import router
 import uploads
 import extra/data_table { DataTable, column }
@@ -14,6 +15,10 @@ import ./layout { Shell }
 view ImportScreen() at "/courses/import" in Shell {
   var sheet = List<SheetRow>()
   var plan: Plan? = none
+
+  // Each plan is a new request, and pressing Import again only repeats it.
+  var occasion = ""
+  var is_tried = false
 
   action open(files: List<File>) {
     restart if running
@@ -30,15 +35,28 @@ view ImportScreen() at "/courses/import" in Shell {
     rows = copy @sheet
     (found, unreadable) = (import_plan.readable_courses(rows), import_plan.unreadable_classes(rows))
     @plan = Plan(rows, await Server.imports.preview(found, unreadable: unreadable))
+    @occasion = page.uuid()
+    @is_tried = false
   }
 
   fn carry_out(shown: Plan) {
-    await Server.imports.add_all(shown.ready) catch refusal {
+    is_repeat = @is_tried
+    @is_tried = true
+    await Server.imports.add_all(shown.ready, _occasion: @occasion) catch refusal {
       if refusal.kind is not :invalid { fail refusal }
 
       // Someone else has entered one of them since the plan was made.
       await make_plan()
       fail calls.invalid("Nothing was imported. {refusal.message} The list is now up to date.")
+    }
+
+    if is_repeat {
+      await make_plan()
+      if @plan is some(now) and now.ready.any(it => shown.ready.has(it)) {
+        fail calls.invalid(
+          "Your earlier try was saved, but courses from it have since been deleted. The list is now up to date."
+        )
+      }
     }
 
     toasts.show("Imported {shown.ready.size.with_noun("course", "courses")}.", kind: :success)

@@ -1,5 +1,6 @@
 // The office's list of accounts. For anyone else the query is refused, and they get the error page.
 import icons { Icon }
+import page
 import extra/data_table { DataTable, column }
 import widgets/dialog
 import widgets/menus
@@ -66,16 +67,20 @@ view AccountStatus(person: Person) {
 }
 
 view PersonMenu(person: Person, is_admin: Bool) {
+  fn set_role(role: Role) {
+    tell_withdrawn(await Server.people.set_role(person.id, role, _occasion: page.uuid()))
+  }
+
+  fn set_disabled(is_disabled: Bool) {
+    tell_withdrawn(await Server.people.set_disabled(person.id, is_disabled, _occasion: page.uuid()))
+  }
+
   <menus.Menu class="ghost icon small" aria-label="Change {person.email}">
     view label() { <Icon name={icons.ellipsis}/> }
     for role in Role.all if is_admin and role != person.role {
-      <menus.MenuItem on.click={tell_withdrawn(await Server.people.set_role(person.id, role))}>
-        "Make an {role.name}"
-      </menus.MenuItem>
+      <menus.MenuItem on.click={await set_role(role)}>"Make an {role.name}"</menus.MenuItem>
     }
-    <menus.MenuItem
-      on.click={tell_withdrawn(await Server.people.set_disabled(person.id, not person.is_disabled))}
-    >
+    <menus.MenuItem on.click={await set_disabled(not person.is_disabled)}>
       if person.is_disabled { "Enable" } else { "Disable" }
     </menus.MenuItem>
     if person.is_invited {
@@ -98,10 +103,12 @@ fn tell_withdrawn(invitees: [Invitee]) {
 }
 
 view InviteDialog(is_admin: Bool, on.close) {
+  var occasion = page.uuid()
+
   <dialog.Dialog aria-label="Invitation" on.close={on.close()}>
     <form
       on.submit={
-        await Server.people.invite(form)
+        await Server.people.invite(form, _occasion: @occasion)
         toasts.show("Their invitation is on its way.")
         on.close()
       }

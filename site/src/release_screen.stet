@@ -1,5 +1,6 @@
 // Where an analyst confirms what's waiting in a term, and releases it.
 import calls
+import page
 import router
 import extra/data_table { DataTable, column }
 import widgets/toasts
@@ -13,7 +14,7 @@ view ReleaseScreen(year: Year, season: Season) at "/terms/{year}/{season}" in Sh
   live decision = calls.deciding_on(@plan.confirmation)
 
   fn release() {
-    await Server.terms.release(@term, @decision.seen)
+    await Server.terms.release(@term, @decision.seen, _occasion: page.uuid())
     toasts.show("{@term.label()} was released.", kind: :success)
     router.replace("/terms")
   }
