@@ -1,12 +1,16 @@
 // Nothing is discarded, released or deleted on the strength of a screen that showed something else.
 import test_tabs { BrowserTab, css }
-import server/scenarios { wait }
-import ./account { sign_in_by_form, signed_in }
+import server/scenarios { kill, start, wait }
+import ../share/course { Level }
+import ./account { joined, sign_in_by_form, signed_in }
+import ./courses { correct, enter, enter_unreleased }
 import ./discards { discarding }
-import ./fixtures { fall }
+import ./fixtures { fall, taught_by }
 import ./imports { choose_sample }
 import ./main { play }
+import ./reports
 import ./sample { Sample, all_courses, correct_a_total, id_of, mails, set_up }
+import ./terms { Backlog, backlogs }
 
 with scenarios, test_tabs
 
@@ -76,5 +80,98 @@ test "after signing in again, a deletion has to be confirmed afresh if its cours
     expect all_courses(bo).size == 67 and tab.has_text(css("body"), told_why)
     delete_by_form(tab)
     expect all_courses(bo).size == 66
+  })
+}
+
+// ## However the news of a change reaches the screen
+
+table Decision | path: Str {
+  discard      | "/_calls/discards/discard"
+  release      | "/_calls/terms/release"
+  delete       | "/_calls/courses/delete"
+  challenge    | "/_calls/challenges/raise"
+}
+
+fn Decision.open(self, id: Str) -> BrowserTab {
+  match self {
+    :discard => signed_in("admin").open_tab("/terms/2026/fall/discard")
+    :release => signed_in("admin").open_tab("/terms/2026/fall")
+    :delete => signed_in("admin").open_tab("/courses/{id}/edit")
+    :challenge => {
+      tab = joined("ann").open_tab("/reports/{id}")
+      tab.click("Challenge this description")
+      tab.type("Size", "large")
+      tab.type("Why is it wrong?", "It had 140 students.")
+      tab
+    }
+  }
+}
+
+fn Decision.confirm(self, tab: BrowserTab) {
+  match self {
+    :discard => tab.click("Discard for good")
+    :release => tab.click("Confirm and release")
+    :delete => delete_by_form(tab)
+    :challenge => tab.click("Send challenge")
+  }
+}
+
+fn Decision.is_done(self, id: Str) -> Bool {
+  office = signed_in("admin")
+  if self is :challenge {
+    return not office.send(Server.reports.one(id)).cases.is_empty()
+  }
+
+  backlogs(office) != [Backlog { new: 1 }]
+}
+
+// What's happening to the screen while a colleague works.
+type Absence = watching | hidden | offline | restarted | signed_out | lost_press
+
+fn Absence.during(self, tab: BrowserTab, decision: Decision, work: fn()) {
+  name = if decision is :challenge { "ann" } else { "admin" }
+  match self {
+    :watching => {}
+    :hidden => tab.hide()
+    :offline => tab.set_network(:offline)
+    :restarted => {
+      kill()
+      start([])
+    }
+    :signed_out => end_session(tab, name: name)
+    :lost_press => {
+      tab.set_network(:lost_request(1000), only: decision.path)
+      decision.confirm(tab)
+    }
+  }
+
+  work()
+  wait(1m)
+  tab.set_network(:ok)
+  if self is :hidden { tab.show() }
+  if self is :signed_out { sign_in_by_form(tab, name, "a-password") }
+  wait(1m)
+}
+
+test "a confirmation is stopped once just if what it showed has changed, however the page heard" {
+  set_time_limit(3m)
+  play(() => {
+    (decision, absence, level) =
+      (each(Decision.all), each(Absence.all), each(Level.graduate, Level.advanced))
+    (office, first) = (signed_in("admin"), taught_by("ann", "BIO 301"))
+    id = if decision is :challenge { enter(office, first) } else { enter_unreleased(office, first) }
+    tab = decision.open(id)
+    absence.during(tab, decision, () => correct(signed_in("admin"), id, it => {
+      it.profile.level = level
+    }))
+
+    decision.confirm(tab)
+    if level != first.profile.level {
+      expect not decision.is_done(id)
+      expect tab.has_text(css("body"), told_why) or tab.has_text(css("body"), "changed, so this")
+      decision.confirm(tab)
+    }
+
+    expect decision.is_done(id)
   })
 }
