@@ -47,6 +47,7 @@ Discards:
 The page:
 
 23. When the page says that something was done, it was. What's asked for afresh, from a screen that shows how things now stand, is carried out. A request that's only sent again counts once.
+24. Nothing is discarded, released or deleted on the strength of a screen that showed something else. If what a confirmation is about has changed, the next press does nothing and says why, even if the person has had to sign in again, or an earlier press was lost.
 
 ## Other rules that a user would notice
 The owner has settled these:

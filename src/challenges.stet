@@ -5,6 +5,7 @@ import ../share/challenge { Reason, Verdict }
 import ../share/course { Profile }
 import ../share/occasion { Occasion }
 import ./account
+import ./decisions
 import ./records { Challenge, Record, Ruling }
 import ./ruling_mail
 import ./state { Names, State, Viewer }
@@ -128,9 +129,12 @@ export mutation raise(
   id: Text,
   described: Seen<Profile>,
   request: Request,
+  known: Profile? = none,
   _occasion: Occasion = "",
 ) {
-  described.check_unchanged(db.course_to_challenge(user.id, id).course.profile)
+  current = db.course_to_challenge(user.id, id).course.profile
+  described.check_unchanged(current)
+  decisions.check_known(known, current)
   db.raise_challenge(edit tx, id, request.proposed, request.reason)
 }
 

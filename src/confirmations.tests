@@ -1,6 +1,6 @@
 // Nothing is discarded, released or deleted on the strength of a screen that showed something else.
 import test_tabs { BrowserTab, css }
-import server/scenarios { kill, start, wait }
+import server/scenarios { kill, move_clock, start, wait }
 import ../share/course { Level }
 import ./account { joined, sign_in_by_form, signed_in }
 import ./courses { correct, enter, enter_unreleased }
@@ -28,7 +28,13 @@ test "after signing in again, a discard has to be confirmed afresh just if its c
   play(() => {
     Sample { tab, .. } = set_up()
     tab.click("Discard from Fall 2026")
-    if each(true, false) { end_session(tab) } else { wait(721h) }
+    if each(true, false) {
+      end_session(tab)
+    } else {
+      move_clock(721h)
+      wait(1m)
+    }
+
     (bo, change) = (signed_in("bo"), each("correction", "import", "none"))
     if change == "correction" { correct_a_total(bo, "PSY 370", fall) }
     if change == "import" {
@@ -150,11 +156,11 @@ fn Absence.during(self, tab: BrowserTab, decision: Decision, work: fn()) {
   tab.set_network(:ok)
   if self is :hidden { tab.show() }
   if self is :signed_out { sign_in_by_form(tab, name, "a-password") }
-  wait(1m)
+  wait(15s)
 }
 
 test "a confirmation is stopped once just if what it showed has changed, however the page heard" {
-  set_time_limit(3m)
+  set_time_limit(5m)
   play(() => {
     (decision, absence, level) =
       (each(Decision.all), each(Absence.all), each(Level.graduate, Level.advanced))
@@ -167,8 +173,7 @@ test "a confirmation is stopped once just if what it showed has changed, however
 
     decision.confirm(tab)
     if level != first.profile.level {
-      expect not decision.is_done(id)
-      expect tab.has_text(css("body"), told_why) or tab.has_text(css("body"), "changed, so this")
+      expect not decision.is_done(id) and tab.has_text(css("body"), told_why)
       decision.confirm(tab)
     }
 

@@ -4,6 +4,7 @@ import text_search
 import server/backend { Staff, Tx }
 import ../share/course { Course, Instructor }
 import ../share/occasion { Occasion }
+import ./decisions
 import ./state { State }
 
 // Returns the new course's id.
@@ -28,8 +29,17 @@ export mutation update(
   corrected
 }
 
-export mutation delete(staff: Staff, edit db: State, edit tx: Tx, id: Text, seen: Seen<Course>) {
-  seen.check_unchanged(db.course_to_manage(staff, tx.user_id, id).course)
+export mutation delete(
+  staff: Staff,
+  edit db: State,
+  edit tx: Tx,
+  id: Text,
+  seen: Seen<Course>,
+  known: Course? = none,
+) {
+  current = db.course_to_manage(staff, tx.user_id, id).course
+  seen.check_unchanged(current)
+  decisions.check_known(known, current)
   db.delete_course(staff, tx, id)
 }
 

@@ -8,6 +8,7 @@ import extra/data_table { Query, ServerPage }
 import extra/text_order
 import server/backend { Staff, Tx }
 import ../share/course { Course, Term }
+import ./decisions
 import ./records { Record }
 import ./state { State }
 
@@ -45,6 +46,7 @@ export mutation discard(
   edit tx: Tx,
   term: Term,
   confirmed: Seen<Confirmation>,
+  known: Confirmation? = none,
 ) -> Int {
   // It leaves released courses and other terms alone.
   claim if succeeds {
@@ -64,10 +66,12 @@ export mutation discard(
   }
 
   due = db.courses_to_discard(staff, tx.user_id, term)
+  current = confirmation(due)
   confirmed.check_unchanged(
-    confirmation(due),
+    current,
     message: "The unreleased courses in {term.label()} have changed, so this discarded nothing. Look again.",
   )
+  decisions.check_known(known, current)
   db.discard_unreleased(staff, tx, term)
   due.size
 }

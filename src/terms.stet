@@ -11,6 +11,7 @@ import ../share/occasion { Occasion }
 import ../share/ratings { Question }
 import ./account
 import ./census
+import ./decisions
 import ./records { Release, Waiting }
 import ./release_mail
 import ./state { State, database }
@@ -88,13 +89,16 @@ export mutation release(
   edit tx: Tx,
   term: Term,
   confirmed: Seen<Confirmation>,
+  known: Confirmation? = none,
   _occasion: Occasion = "",
 ) {
   due = waiting_in(staff, db, term)
+  current = confirmation(staff, db, term, due)
   confirmed.check_unchanged(
-    confirmation(staff, db, term, due),
+    current,
     message: "What's waiting in {term.label()} has changed, so this released nothing. Look again.",
   )
+  decisions.check_known(known, current)
   db.release_term(staff, tx, term)
   for address in to_mail(due) { release_mail.queue(edit tx, address, term) }
 }

@@ -17,6 +17,9 @@ import ./reset_screens
 import ./terms_screen
 import ./welcome { Welcome }
 
+// That can miss a change, so decisions use confirming.stet.
+claim never uses calls.deciding_on
+
 // The page's settings, which an ordinary app leaves as they are.
 const config = site.Config {}
 

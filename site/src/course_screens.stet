@@ -1,5 +1,4 @@
 // The screens where the office enters a course, and corrects or deletes one.
-import calls
 import editing { Draft }
 import page
 import router
@@ -7,6 +6,7 @@ import widgets/dialog
 import widgets/toasts
 import ../../share/course { Course }
 import ../../src/courses
+import ./confirming { confirming }
 import ./course_fields { CourseFields }
 import ./layout { Shell }
 
@@ -35,7 +35,7 @@ view NewCourseScreen() at "/courses/new" in Shell {
 
 view EditCourseScreen(id: Text) at "/courses/{id}/edit" in Shell {
   live saved = await Server.courses.to_edit(id)
-  live decision = calls.deciding_on(@saved)
+  live decision = confirming(@saved)
   var draft = Draft.of(@saved)
   var occasion = ""
   var is_unanswered = false
@@ -55,7 +55,7 @@ view EditCourseScreen(id: Text) at "/courses/{id}/edit" in Shell {
       return
     }
 
-    await Server.courses.delete(id, @decision.seen)
+    await @decision.send((seen, known) => await Server.courses.delete(id, seen, known: known))
     toasts.show("The course was deleted.")
     router.replace("/courses")
   }

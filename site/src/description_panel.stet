@@ -1,5 +1,4 @@
 // How a course is described, and the form in which its instructor challenges that.
-import calls
 import editing { Draft }
 import icons { Icon }
 import page
@@ -8,6 +7,7 @@ import ../../share/challenge { Reason }
 import ../../share/course { Profile }
 import ../../src/challenges { Request }
 import ../../src/reports { Report }
+import ./confirming { confirming }
 import ./course_fields { ProfileFields }
 
 pub view DescriptionPanel(report: Report) {
@@ -36,7 +36,7 @@ pub view DescriptionPanel(report: Report) {
 }
 
 view ChallengeDialog(id: Text, described: Profile, on.close) {
-  live decision = calls.deciding_on(described)
+  live decision = confirming(described)
 
   // This follows the office's corrections, so a part that's left alone never asks for a change.
   // allow(unchecked-edit): a challenge overwrites nothing, and `decision` stops a stale one.
@@ -44,7 +44,16 @@ view ChallengeDialog(id: Text, described: Profile, on.close) {
   var occasion = page.uuid()
 
   fn send(proposed: Profile, reason: Reason) {
-    await Server.challenges.raise(id, @decision.seen, Request { proposed, reason }, _occasion: @occasion)
+    request = Request { proposed, reason }
+    await @decision.send(
+      (seen, known) => await Server.challenges.raise(
+        id,
+        seen,
+        request,
+        known: known,
+        _occasion: @occasion,
+      )
+    )
     await on.close()
   }
 

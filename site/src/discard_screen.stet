@@ -1,19 +1,18 @@
 // Where an analyst confirms which of a term's unreleased courses will go, and discards them.
-import calls
 import icons { Icon }
 import router
 import extra/data_table { Query, column }
 import widgets/toasts
 import ../../share/course { Season, Term, Year }
 import ../../src/discards
+import ./confirming { confirming }
 import ./layout { Shell }
 
 view DiscardScreen(year: Year, season: Season) at "/terms/{year}/{season}/discard" in Shell {
   live term = Term { season, year }
   live plan = await Server.discards.plan(Term { season, year })
-  live decision = calls.deciding_on(@plan.confirmation)
+  live decision = confirming(@plan.confirmation)
 
-  // The page's number isn't in the address, since `decision` misses a change that a new one brings.
   var query = Query { page_size: 50 }
   live found = Server.discards.list(@term, @query)
   live columns = [
@@ -31,7 +30,9 @@ view DiscardScreen(year: Year, season: Season) at "/terms/{year}/{season}/discar
   )
 
   fn discard() {
-    count = await Server.discards.discard(@term, @decision.seen)
+    count = await @decision.send(
+      (seen, known) => await Server.discards.discard(@term, seen, known: known)
+    )
     toasts.show("Discarded {courses(count)} from {@term.label()}.", kind: :success)
     router.replace("/terms")
   }
@@ -59,7 +60,6 @@ view DiscardScreen(year: Year, season: Season) at "/terms/{year}/{season}/discar
       </p>
     }
 
-    // The count isn't in the button's label, since `decision` doesn't stop a button that seems new.
     <div class="row">
       <button class="danger" disabled={@found is none} on.click={await discard()}>
         <Icon name={icons.trash_2}/>"Discard for good"

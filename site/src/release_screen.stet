@@ -1,20 +1,22 @@
 // Where an analyst confirms what's waiting in a term, and releases it.
-import calls
 import page
 import router
 import extra/data_table { DataTable, column }
 import widgets/toasts
 import ../../share/course { Season, Term, Year }
 import ../../src/terms { Backlog, Confirmation, Warning }
+import ./confirming { confirming }
 import ./layout { Shell }
 
 view ReleaseScreen(year: Year, season: Season) at "/terms/{year}/{season}" in Shell {
   live term = Term { season, year }
   live plan = await Server.terms.plan(Term { season, year })
-  live decision = calls.deciding_on(@plan.confirmation)
+  live decision = confirming(@plan.confirmation)
 
   fn release() {
-    await Server.terms.release(@term, @decision.seen, _occasion: page.uuid())
+    await @decision.send(
+      (seen, known) => await Server.terms.release(@term, seen, known: known, _occasion: page.uuid())
+    )
     toasts.show("{@term.label()} was released.", kind: :success)
     router.replace("/terms")
   }
