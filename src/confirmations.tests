@@ -89,6 +89,30 @@ test "after signing in again, a deletion has to be confirmed afresh if its cours
   })
 }
 
+const list_path = "/_calls/discards/list"
+
+test "nothing is discarded while the list is out of date" {
+  play(() => {
+    Sample { bo, tab, .. } = set_up()
+    tab.click("Discard from Fall 2026")
+    tab.set_network(:lost_request(1000), only: list_path)
+    _ = enter_unreleased(bo, taught_by("ada", "AAA 601"))
+    wait(2m)
+    for _ in 0..3 {
+      tab.click("Discard for good")
+      expect all_courses(bo).size == 68
+    }
+
+    expect tab.has_text(css("main"), "The list is out of date")
+    expect tab.has_text(css("main"), "the 49 unreleased courses below")
+    tab.set_network(:ok)
+    wait(15s)
+    expect tab.texts(css("tbody td"))[0] == "AAA 601" and not tab.screen().contains("out of date")
+    tab.click("Discard for good")
+    expect all_courses(bo).size == 18
+  })
+}
+
 // ## However the news of a change reaches the screen
 
 table Decision | path: Str {
