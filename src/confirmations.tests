@@ -3,7 +3,7 @@ import test_tabs { BrowserTab, css }
 import server/scenarios { kill, move_clock, start, wait }
 import ../share/course { Level }
 import ./account { joined, sign_in_by_form, signed_in }
-import ./courses { correct, enter, enter_unreleased }
+import ./courses { correct, delete_course, enter, enter_unreleased }
 import ./discards { discarding }
 import ./fixtures { fall, taught_by }
 import ./imports { choose_sample }
@@ -202,5 +202,40 @@ test "a confirmation is stopped once just if what it showed has changed, however
     }
 
     expect decision.is_done(id)
+  })
+}
+
+// ## Whichever of a discard's queries get through
+
+test "a discard takes just the courses that are on the screen, and works once that's up to date" {
+  set_time_limit(2m)
+  play(() => {
+    office = signed_in("admin")
+    ids = List.filled_by(2, i => enter_unreleased(office, taught_by("ann", "BIO {i}")))
+    tab = office.open_tab("/terms/2026/fall/discard")
+    lost = each(list_path, "/_calls/discards/plan", "/_calls/terms/list")
+    tab.set_network(:lost_request(1000), only: lost, optional: true)
+    change = each("entry", "title", "deletion", "swap")
+    if change is "entry" | "swap" { _ = enter_unreleased(office, taught_by("ann", "ART 1")) }
+    if change is "deletion" | "swap" { delete_course(office, ids[0]) }
+    if change == "title" {
+      correct(office, ids[0], it => { it.title = "Genetics" })
+    }
+
+    due = all_courses(office).flat_map(it => [it.code, it.title, it.instructor])
+
+    for presses in 0..5 {
+      if presses == 3 { tab.set_network(:ok) }
+      wait(1m)
+      listed = tab.texts(css("tbody td"))
+      expect tab.has_text(css("main"), "This deletes the {listed.size / 3} unreleased")
+      tab.click("Discard for good")
+      if all_courses(office).is_empty() {
+        expect listed == due
+        break
+      }
+    }
+
+    expect all_courses(office).is_empty()
   })
 }
