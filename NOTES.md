@@ -42,7 +42,7 @@ Releases:
 Discards:
 
 21. A discard never touches a released course or another term, and makes no difference to what an instructor is shown.
-22. A discard deletes just the courses that were confirmed, or none.
+22. A discard deletes just the courses that were confirmed, or none. It deletes nothing until the list on the screen is of the courses that will go.
 
 The page:
 

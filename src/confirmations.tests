@@ -107,7 +107,8 @@ test "nothing is discarded while the list is out of date" {
     expect tab.has_text(css("main"), "the 49 unreleased courses below")
     tab.set_network(:ok)
     wait(15s)
-    expect tab.texts(css("tbody td"))[0] == "AAA 601" and not tab.screen().contains("out of date")
+    expect tab.texts(css("tbody td"))[0] == "AAA 601"
+      and not tab.screen().contains("is out of date")
     tab.click("Discard for good")
     expect all_courses(bo).size == 18
   })

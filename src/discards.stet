@@ -4,7 +4,7 @@ import codec
 import fields
 import json { Json }
 import sha256
-import extra/data_table { Query, ServerPage }
+import extra/data_table { Query }
 import extra/text_order
 import server/backend { Staff, Tx }
 import ../share/course { Course, Term }
@@ -27,12 +27,15 @@ pub data Listing { id: Text, code: Text, title: Text, instructor: Text }
 
 pub Listing is fields.Fields
 
+// `confirmation` is of the whole list that these rows are from.
+pub data Page { rows: List<Listing>, confirmation: Confirmation }
+
 // The courses that would go. They're in the order of their codes, so the query only picks a page.
-export query list(staff: Staff, db: State, term: Term, query: Query) -> ServerPage<Listing> {
+export query list(staff: Staff, db: State, term: Term, query: Query) -> Page {
   due = db.courses_to_discard(staff, staff.id, term)
   var listings = due.map(((id, record)) => listing(id, record.course))
   text_order.sort_by(edit listings, it => it.code)
-  query.page_of(listings)
+  Page { rows: query.page_of(listings).rows, confirmation: confirmation(due) }
 }
 
 fn listing(id: Str, entered: Course) -> Listing {

@@ -1,4 +1,5 @@
 // Where an analyst confirms which of a term's unreleased courses will go, and discards them.
+import calls
 import icons { Icon }
 import router
 import extra/data_table { Query, column }
@@ -11,10 +12,21 @@ import ./layout { Shell }
 view DiscardScreen(year: Year, season: Season) at "/terms/{year}/{season}/discard" in Shell {
   live term = Term { season, year }
   live plan = await Server.discards.plan(Term { season, year })
-  live decision = confirming(@plan.confirmation)
-
   var query = Query { page_size: 50 }
   live found = Server.discards.list(@term, @query)
+
+  // What's confirmed comes with the rows. If the plan has had news since, the list is behind.
+  live listed = @found?.confirmation else @plan.confirmation
+  var plan_when_listed = @plan.confirmation
+  live is_behind = @plan.confirmation != @listed and @plan.confirmation != @plan_when_listed
+  live decision = confirming(if @is_behind { @plan.confirmation } else { @listed })
+
+  task note_list {
+    restart on @found
+
+    @plan_when_listed = @plan.confirmation
+  }
+
   live columns = [
     column("code", "Code", sortable: false, cell_class: "wrap"),
     column("title", "Title", sortable: false, cell_class: "wrap"),
@@ -25,14 +37,20 @@ view DiscardScreen(year: Year, season: Season) at "/terms/{year}/{season}/discar
     listing => listing.id,
     @columns,
     @query,
-    server_total: @plan.confirmation.count,
+    server_total: @listed.count,
     on.query: @query = value,
   )
 
   fn discard() {
-    count = await @decision.send(
-      (seen, known) => await Server.discards.discard(@term, seen, known: known)
-    )
+    count = await @decision.send((seen, known) => {
+      if @is_behind {
+        fail calls.invalid("The list was out of date, so this discarded nothing.")
+          .with_code("changed_elsewhere")
+      }
+
+      await Server.discards.discard(@term, seen, known: known)
+    })
+
     toasts.show("Discarded {courses(count)} from {@term.label()}.", kind: :success)
     router.replace("/terms")
   }
@@ -52,8 +70,13 @@ view DiscardScreen(year: Year, season: Season) at "/terms/{year}/{season}/discar
     </div>
   } else {
     <p class="alert danger">
-      "This deletes the {courses(@plan.confirmation.count)} below, and can't be undone. Nothing is released, and released courses stay."
+      "This deletes the {courses(@listed.count)} below, and can't be undone. Nothing is released, and released courses stay."
     </p>
+    if @is_behind {
+      <p class="alert warning" role="status">
+        "The list is out of date. Nothing can be discarded until it has loaded again."
+      </p>
+    }
     if @plan.own > 0 {
       <p class="alert warning">
         "The {courses(@plan.own)} that you teach will stay, for another analyst to discard."
