@@ -2,10 +2,12 @@
 import test_tabs { BrowserTab, css }
 import server/scenarios { wait }
 import ../share/course { Course, Instructor, Term }
+import ./account { signed_in }
 import ./courses { correct, enter_unreleased }
-import ./fixtures { fall, taught_by }
+import ./fixtures { fall, spring, taught_by }
 import ./main { play }
 import ./sample { Sample, all_courses, id_of, set_up, winter }
+import ./terms { release_term }
 
 with scenarios, test_tabs
 
@@ -55,5 +57,74 @@ test "a name from another term counts, and only this term's courses are listed" 
       "ada@example.com", "Ada Okafor", "None in this term",
       "ada@example.com", "Henrik Lund", "BIO 601",
     ]
+  })
+}
+
+// ## Any mix of names, addresses and terms
+
+// `person` is the same for the spellings of one name.
+table Name | typed: Str        | person: Int {
+  ada      | "Ada Okafor"      | 0
+  shouted  | " ADA  OKAFOR"    | 0
+  joined   | "adaokafor"       | 0
+  pasted   | "Ada\u{a0}Okafor" | 0
+  initial  | "A. Okafor"       | 1
+  zoe      | "Zoë Ng"          | 2
+  capitals | "ZOË NG"          | 2
+  plain    | "Zoe Ng"          | 3
+}
+
+table Mailbox | typed: Str         | address: Str {
+  ada         | "ada@example.com"  | "ada@example.com"
+  capitals    | " ADA@Example.com" | "ada@example.com"
+  zoe         | "zoe@example.com"  | "zoe@example.com"
+}
+
+data Row { name: Name, mailbox: Mailbox, is_fall: Bool }
+type Rows = List<Row> where it.size <= 8
+
+test "each address in a term is warned of just if it has two names, with all its courses there" (
+  earlier: Rows,
+  later: Rows,
+) {
+  set_time_limit(2m)
+  play(() => {
+    office = signed_in("admin")
+    rows = earlier + later + [Row { name: :ada, mailbox: :ada, is_fall: true }]
+    for i, row in rows {
+      term = if row.is_fall { fall } else { spring }
+      _ = enter_unreleased(office, course_under(row.name.typed, row.mailbox.typed, "C{i}", term))
+      if i + 1 == earlier.size { release_term(office, term: term) }
+    }
+
+    // Both of these have an address, a person, and the codes of their courses in Fall.
+    var expected = Map<(Text, Int), List<Text>>()
+    for i, row in rows {
+      same_address = rows.filter(it => it.mailbox.address == row.mailbox.address)
+      if same_address.any(it => it.is_fall)
+          and same_address.any(it => it.name.person != row.name.person) {
+        edit codes = expected.get_or_insert((row.mailbox.address, row.name.person), [])
+        if row.is_fall { codes.push("C{i}") }
+      }
+    }
+
+    shown = warned(office.open_tab("/terms/2026/fall")).chunks(3).map(cells => {
+      name = Name.all.first_where(
+        it => it.typed.replace("\u{a0}", " ").words().list()
+          == cells[1].replace("\u{a0}", " ").words().list()
+      )
+      (Text(cells[0]), name?.person else panic("it was never entered"), Text(cells[2]))
+    })
+
+    expect shown.sorted()
+      == expected
+        .map(((address, person), codes) => {
+          (
+            address,
+            person,
+            if codes.is_empty() { Text("None in this term") } else { codes.join(", ") },
+          )
+        })
+        .sorted()
   })
 }
