@@ -60,6 +60,7 @@ The owner has settled these:
 - Deleting a course deletes its rulings.
 - What's waiting in a term is its unreleased courses (new), those whose description or totals differ from those released (changed), and the released ones that have been deleted. A term with none can't be released. A move to another instructor takes effect at once, and doesn't wait.
 - Before a release, the analyst confirms those counts, how many instructors will be mailed, and how many of the term's courses will have no standing. Every release warns of all the term's courses, waiting or not, with more answers to a question than the size allows, which is 29 for Small and 99 for Medium. If what's waiting has changed since, they confirm afresh.
+- A release's confirmation warns of each address in that term that has more than one name among the courses of all terms. It gives the address, its names, and that term's courses under each, with links. Names that differ only in capitals or spaces are the same. It only warns.
 - Each instructor of a newly released course gets one mail, joined or not, with the term and a link, and no figures.
 - The office's report of an unreleased course, and its row in All courses, are marked "Not released", and have the standing that releasing its term now would give.
 - A released report says, on paper too, "Courses up to Spring 2026, as released on Mar 1, 2027". That's its own term, and the latest release of that term or an earlier one.
@@ -73,6 +74,7 @@ The owner has settled these:
 
 The rest:
 - Any correction to a waiting course calls for a fresh confirmation, even of its title. So does anything else that changes a figure in the confirmation, such as the release of an earlier term.
+- In the warning of an address with several names, invisible characters and how an accent was typed don't make a new name either. The warning covers released courses too, and a change in it alone doesn't call for a fresh confirmation.
 - A discard's confirmation lists its courses by code, 50 to a page, below its buttons. Confirming takes those on every page. A course that was corrected and then put back as it was confirmed counts as unchanged.
 - After lost replies, choosing a file again, opening a dialog again or picking from a menu asks afresh. Pressing the same form's or list's button again only repeats the request. If a repeated import's courses have since been deleted, the page says so and brings its list up to date.
 - An analyst can open the office's report of their own unreleased course, from All courses.

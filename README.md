@@ -19,6 +19,7 @@ An admin makes people analysts under People. Admins can demote or disable each o
 ## What it takes on trust
 - **The office may teach,** and is trusted with other people's courses and with inviting. That lets them move their own standing, by entering, changing or deleting the courses in their group, and by releasing their own term. An admin can also invite a second address of their own, and change their own course from that.
 - **An instructor is one address.** A course that's entered under another address counts as someone else's, so it can be in their comparison and count toward their five.
+- **A course's address is right.** Whoever has it reads the report. A release's confirmation warns of an address that has more than one name, but a wrong address with no second name isn't caught.
 
 ## What's proved, and what's tested
 `stet prove` shows the following for any saved data. These limits apply to all of it:

@@ -75,6 +75,9 @@ pub type Address = Text
 
 pub data Instructor { name: PersonName, email: Address }
 
+// Two spellings of a name have the same key, just as two of a code do.
+pub fn Instructor.name_key(self) -> Text { code_key(@name) }
+
 pub data Course {
   code: Code,
   title: Title,

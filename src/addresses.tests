@@ -32,8 +32,9 @@ test "Fall's confirmation warns of Henrik's course under Ada's address, until it
       "ada@example.com", "Henrik Lund", "BIO 601",
     ]
     expect tab.has_text(css("main"), "1 address has more than one name.")
-    expect tab.attribute("BIO 601", "href") == "/reports/{id}"
-    expect tab.attribute("BIO 260", "href") == "/reports/{id_of(office, "BIO 260", fall)}"
+    expect tab.attribute(css(".shared-addresses a", text: "BIO 601"), "href") == "/reports/{id}"
+    expect tab.attribute(css(".shared-addresses a", text: "BIO 260"), "href")
+      == "/reports/{id_of(office, "BIO 260", fall)}"
     match each(0..3) {
       0 => correct(office, id, it => { it.instructor.email = "henrik@example.com" })
       1 => correct(office, id, it => { it.instructor.name = "ada  OKAFOR" })

@@ -14,6 +14,7 @@ import ./census
 import ./decisions
 import ./records { Release, Waiting }
 import ./release_mail
+import ./shared_addresses { Holder }
 import ./state { State, database }
 
 // How many of a term's courses are waiting.
@@ -67,12 +68,13 @@ pub data Warning { id: Text, code: Text, size: SizeBand, answers: Int }
 
 pub Warning is fields.Fields
 
-pub data Plan { confirmation: Confirmation, warnings: List<Warning> }
+pub data Plan { confirmation: Confirmation, warnings: List<Warning>, holders: List<Holder> }
 
 export query plan(staff: Staff, db: State, term: Term) -> Plan {
   Plan {
     confirmation: confirmation(staff, db, term, waiting_in(staff, db, term)),
     warnings: db.courses_in(staff, term).filter_map(((id, record)) => warning(id, record.course)),
+    holders: shared_addresses.holders(db.all_courses(staff), term),
   }
 }
 

@@ -4,6 +4,7 @@ import router
 import extra/data_table { DataTable, column }
 import widgets/toasts
 import ../../share/course { Season, Term, Year }
+import ../../src/shared_addresses { Holder }
 import ../../src/terms { Backlog, Confirmation, Warning }
 import ./confirming { confirming }
 import ./layout { Shell }
@@ -33,6 +34,7 @@ view ReleaseScreen(year: Year, season: Season) at "/terms/{year}/{season}" in Sh
     </div>
   } else {
     <Counts confirmation={@plan.confirmation}/>
+    if not @plan.holders.is_empty() { <SharedAddresses rows={@plan.holders}/> }
     if not @plan.warnings.is_empty() { <Warnings rows={@plan.warnings}/> }
     <div class="row">
       <a class="button end" href="/terms">"Cancel"</a>
@@ -70,6 +72,36 @@ view Warnings(rows: List<Warning>) {
         "code" => <a class="row-link" href="/reports/{row.id}">{row.code}</a>
         "size" => "{row.size.label} ({row.size.students})"
         else => "{@table.cell_text(row, field)}"
+      }
+    }
+  </DataTable>
+}
+
+view SharedAddresses(rows: List<Holder>) {
+  live count = Set.of(rows.map(row => row.address)).size
+  live columns = [
+    column("address", "Address", cell_class: "wrap"),
+    column("name", "Name", cell_class: "wrap"),
+    column("courses", "Courses", cell_class: "wrap", has_data: false),
+  ]
+  live table = data_table.table(rows, row => "{row.address} {row.name}", @columns)
+
+  <p class="alert warning">
+    "{@count.with_noun("address has", "addresses have")} more than one name. Whoever signs in with an address reads all of its reports, so a name or an address may be wrong."
+  </p>
+  <DataTable table={@table} label="Addresses with more than one name" class="shared-addresses">
+    view cell(row, field) {
+      if field != "courses" {
+        "{@table.cell_text(row, field)}"
+      } else if row.courses.is_empty() {
+        <span class="muted">"None in this term"</span>
+      } else {
+        <span>
+          for i, link in row.courses {
+            if i > 0 { ", " }
+            <a href="/reports/{link.id}">{link.code}</a>
+          }
+        </span>
       }
     }
   </DataTable>
