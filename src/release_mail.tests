@@ -1,7 +1,10 @@
 import test_tabs { BrowserTab, css }
 import server/scenarios {
-  Behavior, Checkpoint, TestClient, kill, set_peer, set_peer_behavior, start, wait,
+  Behavior, Checkpoint, TestClient, checkpoint, kill, set_peer, set_peer_behavior, start, wait,
 }
+import ./account { signed_in }
+import ./courses { enter_unreleased }
+import ./fixtures { fall, spring, taught_by }
 import ./main { play }
 import ./reports
 import ./sample { Sample, all_courses, mails, set_up }
@@ -74,5 +77,69 @@ test "Terms shows the mail that was given up while the relay was down for 80 hou
     expect unsent(later_tab).map(it => it.1) == addresses
     later_tab.click("Send again")
     expect unsent(later_tab).is_empty() and are_mailed_once(addresses, since)
+  })
+}
+
+// ## Whatever keeps a mail from going
+
+type Trouble = refusal | deferral | outage | silence | bad_setting
+
+fn Trouble.begin(self) {
+  match self {
+    :refusal => set_peer("smtp", :status(550))
+    :deferral => set_peer("smtp", :status(452))
+    :outage => set_peer("smtp", :down)
+    :silence => set_peer("smtp", :stall)
+    :bad_setting => start(["SITE_URL=nowhere"])
+  }
+}
+
+// Whose mail Terms shows as soon as it's opened, and for which term.
+fn shown_now() -> List<(Text, Text)> {
+  tab = signed_in("admin").open_tab("/terms")
+  cells = tab.texts(css(".unsent tbody td"))
+  tab.close()
+  cells.chunks(3).map(row => (copy row[0], copy row[1]))
+}
+
+fn send_again() {
+  tab = signed_in("admin").open_tab("/terms")
+  tab.click("Send again")
+  tab.close()
+}
+
+test "mail that's given up for any reason is shown from then until it's sent" {
+  set_time_limit(5m)
+  play(() => {
+    office = signed_in("admin")
+    for (name, term) in [("ann", fall), ("bo", fall), ("ann", spring)] {
+      _ = enter_unreleased(office, taught_by(name, "{name} 1", term: term))
+    }
+
+    owed: List<(Text, Text)> = [
+      ("Fall 2026", "ann@example.com"),
+      ("Fall 2026", "bo@example.com"),
+      ("Spring 2026", "ann@example.com"),
+    ]
+    each(Trouble.all).begin()
+    for term in [spring, fall] { release_term(office, term: term) }
+    wait(80h)
+    expect shown_now() == owed
+    wait(1000h)
+    expect shown_now() == owed
+
+    // It stays while it's tried again, and after that has failed too.
+    send_again()
+    for time in [0s, 1m, 80h] {
+      wait(time)
+      expect shown_now() == owed
+    }
+
+    set_peer("smtp", :ok)
+    start(["SITE_URL=https://app.example"])
+    since = checkpoint()
+    send_again()
+    expect mails(since) == 3 and since.outgoing_calls("MAIL bo@example.com").size == 1
+    expect shown_now().is_empty()
   })
 }
