@@ -49,6 +49,10 @@ The page:
 23. When the page says that something was done, it was. What's asked for afresh, from a screen that shows how things now stand, is carried out. A request that's only sent again counts once.
 24. Nothing is discarded, released or deleted on the strength of a screen that showed something else. If what a confirmation is about has changed, the next press does nothing and says why, even if the person has had to sign in again, or an earlier press was lost.
 
+Mail:
+
+25. Each instructor of a newly released course is mailed, or is still being tried, or is shown to the office as not mailed.
+
 ## Other rules that a user would notice
 The owner has settled these:
 - The office may teach, and is trusted with other people's courses and with inviting.
@@ -62,6 +66,7 @@ The owner has settled these:
 - Before a release, the analyst confirms those counts, how many instructors will be mailed, and how many of the term's courses will have no standing. Every release warns of all the term's courses, waiting or not, with more answers to a question than the size allows, which is 29 for Small and 99 for Medium. If what's waiting has changed since, they confirm afresh.
 - A release's confirmation warns of each address in that term that has more than one name among the courses of all terms. It gives the address, its names, and that term's courses under each, with links. Names that differ only in capitals or spaces are the same. It only warns.
 - Each instructor of a newly released course gets one mail, joined or not, with the term and a link, and no figures.
+- When a release's mail is given up, for any reason, Terms says whose it was and for which term. Any analyst can send just those again, which changes no report and no release date.
 - The office's report of an unreleased course, and its row in All courses, are marked "Not released", and have the standing that releasing its term now would give.
 - A released report says, on paper too, "Courses up to Spring 2026, as released on Mar 1, 2027". That's its own term, and the latest release of that term or an earlier one.
 - Courses that earlier builds saved count as released as they stand, with no mail, and no date until there's a release.
@@ -78,6 +83,7 @@ The rest:
 - A discard's confirmation lists its courses by code, 50 to a page, below its buttons. Confirming takes those on every page. A course that was corrected and then put back as it was confirmed counts as unchanged.
 - After lost replies, choosing a file again, opening a dialog again or picking from a menu asks afresh. Pressing the same form's or list's button again only repeats the request. If a repeated import's courses have since been deleted, the page says so and brings its list up to date.
 - An analyst can open the office's report of their own unreleased course, from All courses.
+- A release's mail is given up at once if the relay refuses it for good, and otherwise after three days of tries, even if a mail setting is wrong. It's then listed until it's sent, also while it's being tried again. "Send again" takes all that's been given up, in every term.
 - A disabled instructor is still mailed a release.
 - A term stays under Terms once it's been released, even if all of its courses are deleted.
 - Anyone can join, once they've shown that the address is theirs. A course can be entered before its instructor has joined. Capitals in an address make no difference.

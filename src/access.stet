@@ -181,6 +181,7 @@ pub fn State.courses_to_discard(
 
 pub fn State.all_released(self, _: Staff) -> List<(Text, Released)> { @released.all().to_list() }
 pub fn State.all_releases(self, _: Staff) -> List<(Int, Release)> { @releases.all().to_list() }
+pub fn State.resent_mail(self, _: Staff) -> List<(Text, Text)> { @resent.all().keys() }
 
 // Each course that's waiting for its term's next release, with its id.
 pub fn State.waiting(self, _: Staff) -> List<(Text, Waiting)> {

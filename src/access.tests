@@ -244,6 +244,10 @@ fn set_up_users(name: Str) -> Customer {
     _ = enter(clerk, taught_by(name, "{name} 101", term: Term { ..fall, season }))
   }
 
+  mistake = taught_by(name, "{name} 103")
+  clerk.send(
+    Server.courses.delete(clerk.send(Server.courses.add(mistake)), Seen.of(mistake), known: mistake)
+  )
   id = enter(clerk, taught_by(name, "{name} 102"))
   user.send(Server.challenges.withdraw(id, raised(user, id)))
   clerk.send(ruling(id, raised(user, id, reason: "{name} counted them."), :rejected))
@@ -254,6 +258,7 @@ fn set_up_users(name: Str) -> Customer {
     staff_only: [
       "/_calls/people/*", "/_calls/courses/*", "/_calls/catalog/*", "/_calls/imports/*",
       "/_calls/docket/*", "/_calls/terms/*", "/_calls/discards/*", "/_calls/challenges/rule",
+      "/_calls/release_mail/*",
     ],
     refused: [(signed_out, "/_calls/account/my_name"), (clerk, only_for_admins)],
     leavers: [(leaver, admin.new_call(Server.people.set_disabled(leaver_id, true)))],

@@ -298,6 +298,14 @@ pub fn State.release_earlier_courses(edit self) {
   @holds_back_courses = true
 }
 
+// ## A release's mail
+
+pub fn State.mark_mail_resent(edit self, _: Staff, tx: Tx, term: Str, address: Str) {
+  @resent.put((term, address), tx.now)
+}
+
+pub fn State.mark_mail_sent(edit self, term: Str, address: Str) { @resent.remove((term, address)) }
+
 // ## For the claims above
 
 // Whether the course `id` is now `record`, and every other course is as it was `before`. So is all

@@ -1,6 +1,6 @@
 // What a press does after the replies to an earlier one were lost.
 import test_tabs { BrowserTab, css }
-import server/scenarios { wait }
+import server/scenarios { checkpoint, set_peer, wait }
 import ./account { joined, signed_in }
 import ./challenges { ruling }
 import ./courses { correct, enter }
@@ -9,9 +9,10 @@ import ./fixtures { lecture, seminar, taught_by }
 import ./imports { choose_rows, choose_sample, row_for }
 import ./main { play }
 import ./people { invited }
+import ./release_mail { give_up_on_mail }
 import ./reports
 import ./sample { Sample, all_courses, set_up }
-import ./terms { Backlog, backlogs, release_term }
+import ./terms { Backlog, backlogs, mail_counts, release_term }
 
 with scenarios, test_tabs
 
@@ -228,5 +229,19 @@ test "pressing Import again on the same list counts once, and says whether the c
     expect tab.is_visible("Imported 1 course.") == is_kept
     if not is_kept { tab.click("Import 1 course") }
     expect all_courses(office).size == 1 and tab.address() == "/courses"
+  })
+}
+
+test "mail is sent again afresh, after a lost try was saved and its mail was refused too" {
+  play(() => {
+    office = signed_in("admin")
+    give_up_on_mail(office)
+    (tab, since) = (office.open_tab("/terms"), checkpoint())
+    set_peer("smtp", :status(550))
+    lose_replies(tab, "release_mail/send_again", () => tab.click("Send again"))
+    wait(1m)
+    set_peer("smtp", :ok)
+    tab.click("Send again")
+    expect mail_counts(since) == [1, 0, 1, 0]
   })
 }

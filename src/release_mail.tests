@@ -1,19 +1,21 @@
+import tasks
 import test_tabs { BrowserTab, css }
 import server/scenarios {
   Behavior, Checkpoint, TestClient, checkpoint, kill, set_peer, set_peer_behavior, start, wait,
 }
-import ./account { signed_in }
+import ./account { joined, signed_in }
 import ./courses { enter_unreleased }
 import ./fixtures { fall, spring, taught_by }
 import ./main { play }
+import ./people { invited }
 import ./reports
 import ./sample { Sample, all_courses, mails, set_up }
-import ./terms { release_term }
+import ./terms { mail_counts, release_term }
 
 with scenarios, test_tabs
 
 // Each row's term, address and status, once the page has had any news.
-fn unsent(tab: BrowserTab) -> List<(Text, Text, Text)> {
+fn listed(tab: BrowserTab) -> List<(Text, Text, Text)> {
   wait(1m)
   tab.texts(css(".unsent tbody td"))
     .chunks(3)
@@ -44,20 +46,20 @@ test "Terms shows the mail that the relay refused, until an analyst has sent it 
     refuse(addresses[10..])
     release_term(office)
     eight = addresses[10..].map(it => (Text("Fall 2026"), copy it, Text("Not sent")))
-    expect eight.size == 8 and unsent(tab) == eight and mails(since) == 10
+    expect eight.size == 8 and listed(tab) == eight and mails(since) == 10
     kill()
     start([])
     tab.close()
     bos_tab = bo.open_tab("/terms")
-    expect unsent(bos_tab) == eight
+    expect listed(bos_tab) == eight
 
     id = all_courses(office)[0].id
     before = (office.send(Server.terms.list()), office.post_call(Server.reports.one(id)).body)
     bos_tab.click("Send again")
-    expect unsent(bos_tab) == eight and mails(since) == 10
+    expect listed(bos_tab) == eight and mails(since) == 10
     for address in addresses[10..] { set_peer_behavior("smtp", Behavior { path: address }) }
     bos_tab.click("Send again")
-    expect unsent(bos_tab).is_empty() and not bos_tab.is_visible("Send again")
+    expect listed(bos_tab).is_empty() and not bos_tab.is_visible("Send again")
     expect are_mailed_once(addresses, since) and mails(since) == 18
     expect (office.send(Server.terms.list()), office.post_call(Server.reports.one(id)).body)
       == before
@@ -74,9 +76,69 @@ test "Terms shows the mail that was given up while the relay was down for 80 hou
     wait(80h)
     set_peer("smtp", :ok)
     (addresses, later_tab) = (fall_addresses(office), office.open_tab("/terms"))
-    expect unsent(later_tab).map(it => it.1) == addresses
+    expect listed(later_tab).map(it => it.1) == addresses
     later_tab.click("Send again")
-    expect unsent(later_tab).is_empty() and are_mailed_once(addresses, since)
+    expect listed(later_tab).is_empty() and are_mailed_once(addresses, since)
+  })
+}
+
+// Releases a course each for Ann and Cy, whose mail is given up. The relay then recovers.
+pub fn give_up_on_mail(office: TestClient) {
+  for name in ["ann", "cy"] { _ = enter_unreleased(office, taught_by(name, "{name} 1")) }
+  set_peer("smtp", :status(550))
+  release_term(office)
+  wait(1m)
+  set_peer("smtp", :ok)
+}
+
+test "an instructor can't see that mail, or send it again" {
+  play(() => {
+    (office, ann) = (signed_in("admin"), joined("ann"))
+    give_up_on_mail(office)
+    since = checkpoint()
+    expect ann.send(Server.release_mail.unsent()) fails e and e.kind is :forbidden
+    expect ann.send(Server.release_mail.send_again()) fails e and e.kind is :forbidden
+    expect not ann.open_tab("/terms").received_text().contains("cy@example.com")
+    expect mails(since) == 0
+  })
+}
+
+test "two analysts who send it again at once send each mail once" {
+  play(() => {
+    analysts = [signed_in("admin"), invited("bo", :analyst).0]
+    give_up_on_mail(analysts[0])
+    since = checkpoint()
+    counts = simulate(
+      only: [],
+      () => tasks.map_index(2, i => analysts[i].send(Server.release_mail.send_again())),
+    )
+    expect counts.sum() == 2 and mail_counts(since) == [1, 0, 1, 0]
+    expect analysts[0].send(Server.release_mail.unsent()).is_empty()
+  })
+}
+
+test "mail that's still on its first tries isn't listed, or sent again" {
+  play(() => {
+    office = signed_in("admin")
+    _ = enter_unreleased(office, taught_by("ann", "BIO 301"))
+    set_peer("smtp", :status(452))
+    release_term(office)
+    wait(1h)
+    expect office.send(Server.release_mail.unsent()).is_empty()
+    expect office.send(Server.release_mail.send_again()) == 0
+  })
+}
+
+test "mail that a wrong setting held up goes once that's mended" {
+  play(() => {
+    (office, since) = (signed_in("admin"), checkpoint())
+    _ = enter_unreleased(office, taught_by("ann", "BIO 301"))
+    start(["SITE_URL=nowhere"])
+    release_term(office)
+    wait(1h)
+    start(["SITE_URL=https://app.example"])
+    wait(10m)
+    expect mail_counts(since) == [1, 0, 0, 0]
   })
 }
 
@@ -102,7 +164,7 @@ fn shown_now() -> List<(Text, Text)> {
   cells.chunks(3).map(row => (copy row[0], copy row[1]))
 }
 
-fn send_again() {
+fn press_send_again() {
   tab = signed_in("admin").open_tab("/terms")
   tab.click("Send again")
   tab.close()
@@ -129,7 +191,7 @@ test "mail that's given up for any reason is shown from then until it's sent" {
     expect shown_now() == owed
 
     // It stays while it's tried again, and after that has failed too.
-    send_again()
+    press_send_again()
     for time in [0s, 1m, 80h] {
       wait(time)
       expect shown_now() == owed
@@ -138,7 +200,7 @@ test "mail that's given up for any reason is shown from then until it's sent" {
     set_peer("smtp", :ok)
     start(["SITE_URL=https://app.example"])
     since = checkpoint()
-    send_again()
+    press_send_again()
     expect mails(since) == 3 and since.outgoing_calls("MAIL bo@example.com").size == 1
     expect shown_now().is_empty()
   })

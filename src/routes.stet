@@ -33,6 +33,7 @@ pub fn add(edit router: backend.Router) {
   discards.add_routes(edit router)
   docket.add_routes(edit router)
   people.add_routes(edit router)
+  release_mail.add_routes(edit router)
   reports.add_routes(edit router)
   reset.add_routes(edit router)
   terms.add_routes(edit router)

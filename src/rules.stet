@@ -8,7 +8,7 @@ pub State is saved_state.Stored {
   staff_role = Role.analyst.rank()  // The lowest rank for an export that takes `Staff`.
 
   fn rules(before: State, after: State, edit tx: Tx) {
-    State { names, addresses, courses, released, releases, holds_back_courses } = after
+    State { names, addresses, courses, released, releases, resent: _, holds_back_courses } = after
     caller = before.address_of(tx.user_id)
     is_analyst = tx.role >= Role.analyst.rank()
 

@@ -44,6 +44,10 @@ pub type State {
   released: store.Table<Text, Released> = store.Table(),
   releases: store.Table<Int, Release> = store.Table(),  // each term's last, by the term's number
 
+  // When a release's mail that had been given up was last queued again, by its term's label and its
+  // address. The row stays until that mail is sent.
+  resent: store.Table<(Text, Text), Moment> = store.Table(),
+
   // This is false in data from a build that showed each course as soon as it was entered.
   pub readonly holds_back_courses: Bool = false,
 }

@@ -1,5 +1,5 @@
 // Starts this build on the data that the last build without releases saved, when it imported the
-// sample.
+// sample, and on what the last build without "Send again" saved.
 import test_tabs { css }
 import server/scenarios { Checkpoint, TestClient, checkpoint, kill, start, wait }
 import ./account { joined, signed_in }
@@ -78,5 +78,33 @@ test "a course that's entered after the upgrade is unreleased, also after a rest
     expect since.outgoing_calls("MAIL").size == 1 and since.outgoing_calls("MAIL ada@").size == 1
     opened = ada.send(Server.reports.mine()).map(it => ada.send(Server.reports.one(it.id)))
     expect opened.map(it => it.released_at is not none) == [true, true, true, true, true, false]
+  })
+}
+
+// ## Before "Send again"
+
+// A scene saved this, so its passwords work here. Its admins are admin@example.com and
+// josé@example.com, and it had given up on Ann's mail for Fall.
+const later_older_journal: [u8] = embed "../samples/before_resending/state.0"
+const later_journal: [u8] = embed "../samples/before_resending/state.1"
+const later_journal_end: [u8] = embed "../samples/before_resending/state.end"
+
+pub fn play_before_resending(scene: fn()) {
+  files: [(Str, [u8])] = [
+    ("data/state.0", later_older_journal),
+    ("data/state.1", later_journal),
+    ("data/state.end", later_journal_end),
+  ]
+  play_on(files, scene)
+}
+
+test "mail that an earlier build gave up on is shown, and can be sent again" {
+  play_before_resending(() => {
+    (tab, since) = (signed_in("admin").open_tab("/terms"), checkpoint())
+    expect tab.texts(css(".unsent tbody td")) == ["Fall 2026", "ann@example.com", "Not sent"]
+    tab.click("Send again")
+    wait(1m)
+    expect since.outgoing_calls("MAIL ann@example.com").size == 1
+      and not tab.is_visible("Send again")
   })
 }

@@ -2,11 +2,14 @@
 import locale
 import extra/data_table { Column, column }
 import ../../share/course { Term }
+import ../../src/release_mail
 import ../../src/terms { Backlog, Listing }
 import ./layout { Shell }
+import ./unsent_mail { UnsentMail }
 
 view TermsScreen() at "/terms" in Shell {
   live listings = await Server.terms.list()
+  live unsent = await Server.release_mail.unsent()
   live columns = [
     column("term", "Term", has_data: false),
     column("last_release", "Last released", cell_class: "wrap", has_data: false),
@@ -41,6 +44,7 @@ view TermsScreen() at "/terms" in Shell {
     }
   </data_table.Table>
   <data_table.Footer table={@table}/>
+  if not @unsent.is_empty() { <UnsentMail rows={@unsent}/> }
 }
 
 view Actions(term: Term, backlog: Backlog) {

@@ -1,0 +1,2 @@
+
+2011737137 5952 6 2 5426

@@ -1,0 +1,55 @@
+// The part of Terms that lists release mail that was given up, and sends it again.
+import page
+import extra/data_table { DataTable, column }
+import widgets/toasts
+import ../../src/release_mail { Unsent }
+
+pub view UnsentMail(rows: List<Unsent>) {
+  live columns = [
+    column("term", "Term", sortable: false),
+    column("address", "Address", cell_class: "wrap"),
+    column("status", "Status", has_data: false),
+  ]
+  live table = data_table.table(rows, row => "{row.term} {row.address}", @columns)
+
+  // This draws the button anew, so that the next press asks afresh.
+  var failures = 0
+
+  fn send_again() {
+    count = await Server.release_mail.send_again(_occasion: page.uuid()) catch error {
+      @failures += 1
+      fail error
+    }
+
+    toasts.show("Trying {count.with_noun("mail", "mails")} again. Each is listed until it's sent.")
+  }
+
+  <section>
+    <header>
+      <hgroup>
+        <h2>"Not mailed"</h2>
+        <p>
+          "These instructors' results were released, but the mail that says so couldn't be sent."
+        </p>
+      </hgroup>
+      <button
+        key={@failures}
+        disabled={rows.all(row => row.is_being_tried)}
+        on.click={await send_again()}
+      >
+        "Send again"
+      </button>
+    </header>
+    <DataTable table={@table} label="Mail that wasn't sent" class="unsent">
+      view cell(row, field) {
+        if field != "status" {
+          "{@table.cell_text(row, field)}"
+        } else if row.is_being_tried {
+          <span class="status warning">"Being tried again"</span>
+        } else {
+          <span class="status danger">"Not sent"</span>
+        }
+      }
+    </DataTable>
+  </section>
+}
