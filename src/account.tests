@@ -8,6 +8,7 @@ import server/scenarios {
 import ../share/course { Address }
 import ./main { play }
 import ./people { invited }
+import ./upgrade { play_before_resending }
 
 // `Server.FILE.NAME(…)` makes the call that the page would. A client's `send` sends it and returns
 // the result, or fails as it would on the page. `post_call` returns the whole reply.
@@ -112,8 +113,8 @@ test "joining and inviting refuse an address in the course form's words" with sc
 }
 
 test "an account that already has such an address signs in" with scenarios, test_tabs {
-  play(() => {
-    start(["ADMIN_EMAIL=josé@example.com"])
+  play_before_resending(() => {
+    start([each("ADMIN_EMAIL=josé@example.com", "ADMIN_EMAIL=JOSÉ@example.com")])
     tab = open_tab("/")
     sign_in_by_form(tab, "josé", "a-password")
     expect tab.is_visible("Account menu")
@@ -122,16 +123,35 @@ test "an account that already has such an address signs in" with scenarios, test
 
 type Place = local_part | domain | end
 
-test "the server refuses an account at any address that it would refuse a course at" (
-  c: Char,
-  place: Place,
-) with scenarios {
-  address: Text = match place {
+fn address_with(c: Char, place: Place) -> Text {
+  match place {
     :local_part => "jos{c}e@example.com"
     :domain => "jose@ex{c}ample.com"
     :end => "jose@example.com{c}"
   }
+}
 
+test "the server starts with a new ADMIN_EMAIL just if a course could be entered under it" (
+  c: Char,
+  place: Place,
+) with scenarios {
+  address = address_with(c, place)
+  play(() => {
+    since = checkpoint()
+    start(["ADMIN_EMAIL={address}"])
+    is_usable = Address.of(address) is not none
+    expect since.was_logged("ADMIN_EMAIL: use an address") != is_usable
+    expect since.exit_codes().has(2) != is_usable
+    start(["ADMIN_EMAIL=admin@example.com"])
+    expect signed_in("admin").send(Server.people.list()).size == if is_usable { 2 } else { 1 }
+  })
+}
+
+test "the server refuses an account at any address that it would refuse a course at" (
+  c: Char,
+  place: Place,
+) with scenarios {
+  address = address_with(c, place)
   play(() => {
     (admin, since, quoted) = (signed_in("admin"), checkpoint(), json.encode(address))
 

@@ -15,6 +15,14 @@ pub State is saved_state.Stored {
     only_own_name = names.all_changes(before.names, (id, _, _) => id == tx.user_id)
     tx.guard_rule("only the office sets someone else's name", only_own_name or is_analyst)
 
+    // Earlier builds added accounts that this would refuse, and those stay.
+    is_usable = addresses.all_changes(before.addresses, (_, _, now) => {
+      address = now else return true
+      Address.of(address) is not none
+    })
+
+    tx.guard_rule("an account is added at an address that a course could have", is_usable)
+
     matches_account = addresses.all_changes(before.addresses, (id, _, address) => {
       address == tx.members.get(id).map(member => address_key(member.name))
     })

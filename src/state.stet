@@ -10,7 +10,7 @@ import server/members
 import server/saved_state { Tx }
 import server/store
 import ../share/challenge { Reason, Verdict }
-import ../share/course { Course, PersonName, Profile, Term, address_key }
+import ../share/course { Address, Course, PersonName, Profile, Term, address_key }
 import ./brief
 import ./comparison { Peer }
 import ./records { Challenge, Record, Release, Released, Ruling, Waiting }

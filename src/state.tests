@@ -47,6 +47,13 @@ test "nobody takes an address that isn't their account's" {
   )
 }
 
+test "no account is added at an address that a course can't be entered under" {
+  var after = State {}, tx = saved_state.fake_tx("jo", Moment.epoch(), Role.admin.rank())
+  after.put_person("jo", "José", "josé@example.com")
+  saved_state.run_rules(State {}, after, edit tx)
+  expect tx.broken_rule is some(rule) and "{rule}".contains("an address that a course could have")
+}
+
 test "an analyst whose address isn't known changes no course" {
   expect not passes_rules("ann", :analyst, State {}, db => db.courses.put("1", record_of("ann")))
 }
