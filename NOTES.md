@@ -87,7 +87,7 @@ The rest:
 - A disabled instructor is still mailed a release.
 - A term stays under Terms once it's been released, even if all of its courses are deleted.
 - Anyone can join, once they've shown that the address is theirs. A course can be entered before its instructor has joined. Capitals in an address make no difference.
-- Joining and inviting refuse any address that a course can't be entered under, such as josé@example.com. An account that already has one still signs in.
+- Joining and inviting refuse any address that a course can't be entered under, such as josé@example.com. The server won't start with such an ADMIN_EMAIL, unless that account exists. An account that already has one still signs in.
 - Disabling or demoting an admin who has joined withdraws every unaccepted invitation whose role is now analyst or admin, whoever sent it, even if it's expired or disabled. The People screen says which. Enabling or promoting doesn't bring them back, and instructors' invitations stay. Disabling someone who is already disabled withdraws nothing.
 - Two course codes are the same if they differ only in capitals, in spaces of any kind, in invisible or control characters, or in how an accent was typed. Anything else counts.
 - Every question needs at least one answer, so that a group is the same for all four.

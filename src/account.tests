@@ -143,7 +143,10 @@ test "the server starts with a new ADMIN_EMAIL just if a course could be entered
     expect since.was_logged("ADMIN_EMAIL: use an address") != is_usable
     expect since.exit_codes().has(2) != is_usable
     start(["ADMIN_EMAIL=admin@example.com"])
-    expect signed_in("admin").send(Server.people.list()).size == if is_usable { 2 } else { 1 }
+
+    // Stet itself adds nobody, with a warning, if the setting has a space around it.
+    is_added = is_usable and address == address.trim()
+    expect signed_in("admin").send(Server.people.list()).size == if is_added { 2 } else { 1 }
   })
 }
 

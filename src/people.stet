@@ -25,6 +25,18 @@ pub fn admin_name() -> PersonName {
   PersonName.of(given) else fail settings.invalid("ADMIN_NAME", "use up to 100 characters")
 }
 
+// An earlier build may have added an admin at an address that's now refused, and they stay.
+pub fn check_admin_address() {
+  given = Text((settings.text("ADMIN_EMAIL") else "").trim())
+  if given.is_empty() or Address.of(given) is not none { return }
+  if database.members().by_name(given) is none {
+    fail settings.invalid(
+      "ADMIN_EMAIL",
+      "use an address that a course could be entered under, such as ada@example.edu, with no accents",
+    )
+  }
+}
+
 // If the role went to whoever joined first, a stranger could take over a new server. If no admin
 // can sign in, a new ADMIN_EMAIL adds another, who can then disable the old ones.
 pub fn add_first_admin(name: PersonName) {
