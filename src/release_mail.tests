@@ -47,6 +47,7 @@ test "Terms shows the mail that the relay refused, until an analyst has sent it 
     release_term(office)
     eight = addresses[10..].map(it => (Text("Fall 2026"), copy it, Text("Not sent")))
     expect eight.size == 8 and listed(tab) == eight and mails(since) == 10
+    expect tab.has_text(css(".alert"), "8 release mails haven't been sent.")
     kill()
     start([])
     tab.close()

@@ -27,6 +27,11 @@ view TermsScreen() at "/terms" in Shell {
       "Instructors see a course once its term is released. Later changes and deletions wait for the next release to reach other courses' groups. The counts are only of what's waiting."
     </p>
   </hgroup>
+  if not @unsent.is_empty() {
+    <p class="alert warning">
+      "{@unsent.size.with_noun("release mail hasn't", "release mails haven't")} been sent. See “Not mailed”, below."
+    </p>
+  }
   <data_table.Table
     table={@table}
     label="Terms"

@@ -1,6 +1,6 @@
 // The part of Terms that lists release mail that was given up, and sends it again.
 import page
-import extra/data_table { DataTable, column }
+import extra/data_table { column }
 import widgets/toasts
 import ../../src/release_mail { Unsent }
 
@@ -40,7 +40,7 @@ pub view UnsentMail(rows: List<Unsent>) {
         "Send again"
       </button>
     </header>
-    <DataTable table={@table} label="Mail that wasn't sent" class="unsent">
+    <data_table.Table table={@table} label="Mail that wasn't sent" class="unsent">
       view cell(row, field) {
         if field != "status" {
           "{@table.cell_text(row, field)}"
@@ -50,6 +50,7 @@ pub view UnsentMail(rows: List<Unsent>) {
           <span class="status danger">"Not sent"</span>
         }
       }
-    </DataTable>
+    </data_table.Table>
+    <data_table.Footer table={@table}/>
   </section>
 }
