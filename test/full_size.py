@@ -1,15 +1,17 @@
 #!/usr/bin/env python3
 """Sends the built server four of the largest imports, releases those 20,000 courses, and checks a report among them.
 
-It also discards as many.
+It also discards as many, warns of as many names, and sends as many mails again after a relay has refused them.
 """
 import json
 import math
 import os
 import random
+import socketserver
 import statistics
 import subprocess
 import tempfile
+import threading
 import time
 import urllib.error
 import urllib.request
@@ -130,10 +132,72 @@ def check_discard():
     assert [(it["term"], it["backlog"]["new"]) for it in call("terms/list")] == [(fall, 49)]
 
 
+class Relay(socketserver.StreamRequestHandler):
+    """Takes `quota` mails, and refuses the rest."""
+
+    quota, taken, lock = 10, [], threading.Lock()
+
+    def handle(self):
+        self.wfile.write(b"220 ready\r\n")
+        for line in self.rfile:
+            reply = b"250 ok"
+            if line.startswith(b"RCPT"):
+                with Relay.lock:
+                    if len(Relay.taken) < Relay.quota:
+                        Relay.taken.append(line.decode().split("<")[1].split(">")[0])
+                    else:
+                        reply = b"550 Sender has exceeded the max emails per hour"
+            elif line.startswith(b"DATA"):
+                self.wfile.write(b"354 go on\r\n")
+                while self.rfile.readline() not in [b".\r\n", b""]:
+                    pass
+            elif line.startswith(b"QUIT"):
+                return self.wfile.write(b"221 bye\r\n")
+            self.wfile.write(reply + b"\r\n")
+
+
+def wait_for_unsent(count):
+    for _ in range(150):
+        time.sleep(2)
+        if len(unsent := call("release_mail/unsent")) == count:
+            return unsent
+    raise SystemExit(f"Terms has {len(unsent)} unsent mails, and not {count}.")
+
+
+def check_mail():
+    courses = [made_up_course(number, 1, 4 * FILE_SIZE) for number in range(4 * FILE_SIZE)]
+    addresses = sorted(it["instructor"]["email"] for it in courses)
+    import_all(courses)
+    release(courses[0]["term"], courses)
+    unsent = wait_for_unsent(len(courses) - Relay.quota)
+    assert sorted([it["address"] for it in unsent] + Relay.taken) == addresses
+
+    Relay.quota = math.inf
+    assert call("release_mail/send_again") == len(unsent)
+    wait_for_unsent(0)
+    assert sorted(Relay.taken) == addresses
+
+
+def check_names():
+    courses = [made_up_course(number, 1, 1) for number in range(4 * FILE_SIZE)]
+    for number, course in enumerate(courses):
+        course["instructor"]["name"] = f"{number:05}" + "🎓" * 95
+    import_all(courses)
+    holders = call("terms/plan", term=courses[0]["term"])["holders"]
+    assert [(it["name"], it["courses"][0]["code"]) for it in holders] == [(it["instructor"]["name"], it["code"]) for it in courses]
+
+
+relay = socketserver.ThreadingTCPServer(("127.0.0.1", 0), Relay, bind_and_activate=False)
+relay.daemon_threads, relay.request_queue_size = True, 64
+relay.server_bind()
+relay.server_activate()
+threading.Thread(target=relay.serve_forever, daemon=True).start()
+mail = {"SMTP": f"127.0.0.1:{relay.server_address[1]}", "MAIL_FROM": "app@example.com", "SITE_URL": URL}
+
 settings = {**os.environ, "ADMIN_EMAIL": LOGIN["email"], "ADMIN_PASSWORD": LOGIN["password"]}
-for check in [lambda: check_release(4, 500), lambda: check_release(1, 4 * FILE_SIZE), check_discard]:
+for check in [lambda: check_release(4, 500), lambda: check_release(1, 4 * FILE_SIZE), check_discard, check_names, check_mail]:
     with tempfile.TemporaryDirectory() as data:
-        with subprocess.Popen([os.environ["PROGRAM"]], env={**settings, "DATA": data}) as server:
+        with subprocess.Popen([os.environ["PROGRAM"]], env={**settings, **(mail if check is check_mail else {}), "DATA": data}) as server:
             try:
                 wait_for_server()
                 call("account/sign_in", **LOGIN)
