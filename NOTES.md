@@ -1,7 +1,7 @@
 # Notes
 
 ## Open questions
-- **May a discard take a course that its analyst teaches?** The ticket has it delete a term's unreleased courses "whoever entered or imported them", but by rule 9 nobody deletes their own. So it takes all the others, and its confirmation says how many of theirs stay for another analyst to discard.
+- **Should the office be able to dismiss a mail that can never be sent?** The ticket has it listed "for at least 30 days or until it's sent", and rule 25 has no end. So it's listed until it's sent, and mail to an address that doesn't exist stays on Terms.
 
 ## Rules that must always hold
 Who may do what:
@@ -72,9 +72,11 @@ The owner has settled these:
 - Courses that earlier builds saved count as released as they stand, with no mail, and no date until there's a release.
 - The headings on Terms say that they count what's waiting, on a phone too.
 - A term that has unreleased courses offers "Discard…", which deletes them in one go. Its waiting changes and deletions go on waiting, nobody is mailed, and no release date changes. A term that's left empty, and was never released, leaves Terms.
+- A discard never takes a course that its analyst teaches. Its confirmation says how many of those stay for another analyst to discard.
 - Before a discard, the analyst confirms how many courses will go, each one's code, title and instructor, and that it can't be undone. If that list, or anything about a course on it, has changed since, they confirm afresh. Other work doesn't call for that.
 - A discard says how many courses went, or why none did. Their codes can be entered again.
 - With 20,000 courses, a release or a discard takes five seconds at most.
+- The other points that REVIEWS.md put to the owner on 2027-01-08 stay as they are.
 - The office's links fit beside the account menu at any width from 390 pixels up.
 
 The rest:

@@ -2,7 +2,7 @@
 
 Course evaluation reports that compare each class with classes of the same size, level and compulsion, and widen the comparison only when they must.
 
-The research office enters rating totals, by hand or from a CSV file, and releases them a term at a time. Instructors are then mailed, and see where their own courses stand against the median and the middle range of a group of others from that term and earlier ones, and how that group was chosen. They can challenge a wrong description, and an analyst rules on it. If the office imports the wrong file, it can discard a term's unreleased courses in one go, under Terms. NOTES.md has the rules and the open questions.
+The research office enters rating totals, by hand or from a CSV file, and releases them a term at a time. Instructors are then mailed, and see where their own courses stand against the median and the middle range of a group of others from that term and earlier ones, and how that group was chosen. They can challenge a wrong description, and an analyst rules on it. If the office imports the wrong file, it can discard a term's unreleased courses in one go, under Terms. That also lists any release mail that was given up, for the office to send again. NOTES.md has the rules and the open questions.
 
 ## Starting it
 It's written in Stet. Its tests and `stet run --watch` need Node 22.15 or later.
@@ -23,7 +23,7 @@ An admin makes people analysts under People. Admins can demote or disable each o
 
 ## What's proved, and what's tested
 `stet prove` shows the following for any saved data. These limits apply to all of it:
-- It's about what the server saves and sends. The page is only tested, and REVIEWS.md lists the bugs that were found in it.
+- It's about what the server saves and sends. The page is only tested.
 - It takes Stet's word for its store, its sign-in and its Unicode tables, and says nothing of a call that panics.
 - "The office" means the accounts that have an analyst's or an admin's role. "Their own" means entered under the address that's saved for their account.
 - "Earlier" and "later" go by the program's order of terms, which isn't proved. Each year runs Winter, Spring, Summer, Fall.
@@ -63,12 +63,13 @@ A new build also checks the last two on the data that it finds.
 
 **Discards.** These are proved of a discard that's accepted. Stet's store undoes one that's refused.
 - It deletes all of its term's unreleased courses, apart from any that its analyst teaches, and says how many. Every other course, all that's released and every release's date stay as they were.
-- It deletes just the courses that were confirmed. The proved part is that they match the count and the fingerprint, a hash of the courses, that the page sent. That the fingerprint changes whenever they do is only tested. **The page can send one for courses that the analyst wasn't shown,** as after they've had to sign in again. So can a release's confirmation. REVIEWS.md has the cases.
+- It deletes just the courses that were confirmed. The proved part is that they match the count and the fingerprint, a hash of the courses, that the page sent. That the fingerprint changes whenever they do is only tested. So is that the page sends the fingerprint of the list that it shows.
 - An instructor gets the same report or refusal afterward, and everyone gets the same My courses.
 
 **Checked on every change, and not proved:**
 - The address that's saved for an account is the one that it signs in with, and an account with none changes no course.
 - Only the office sets someone else's name.
+- No account is added at an address that a course couldn't be entered under.
 
 **Only tested,** by `stet test --scripts`:
 - That the server passes each request's values to those edits unchanged, and refuses one from a screen that's out of date. One test plays drawn steps on the server and on a plain list, and compares the two.
@@ -78,15 +79,21 @@ A new build also checks the last two on the data that it finds.
 - That removing an admin withdraws the invitations to the office, and no others. A test plays drawn changes to accounts, and tries every link.
 - That a release is refused if what's waiting has changed since it was confirmed, the confirmation's counts and warnings, and who is mailed. A crash just as a mail is sent can repeat it, under the same message id.
 - That a discard's confirmation lists the courses that will go, that any change to them calls for a fresh one and other work doesn't, and that nobody is mailed.
+- That a discard, a release, a deletion or a challenge is stopped once if what its screen showed has changed, also after a sign-in or a lost press, and that nothing is discarded while its list is out of date.
+- That what's asked for afresh after lost replies is carried out, and that a repeat counts once.
+- The warning of an address that has more than one name.
+- That a release's mail that's given up is listed until it's sent, and that "Send again" sends just that. It goes under a new message id, so a relay that took it without saying so delivers it twice.
 - That All courses agrees with the reports, and the Decided table with their cards.
-- That the server releases an earlier build's courses as it starts. samples/before_terms is the data that such a build saved for the sample.
+- That the server releases an earlier build's courses as it starts. samples/before_terms is the data that such a build saved for the sample. samples/before_resending is a later build's, with a mail that it gave up and an admin at josé@example.com.
 - The office's counts, imports, mail, the rest of accounts, and everything on the page, including the words that say level or size was dropped.
-- People acting at once, lost replies, crashes, and importing, releasing and discarding 20,000 courses in the built server, which needs Python 3. The tests that measure a screen need Chromium.
+- People acting at once, lost replies, crashes, and importing, releasing, mailing and discarding 20,000 courses in the built server, which needs Python 3. The tests that measure a screen need Chromium.
 
 ## Reading the code
 - src/comparison.stet and src/standing.stet are the comparison, and src/reports.stet makes a report from them.
 - src/terms.stet releases a term, which copies its courses' descriptions and totals to a table of their own. Released reports draw their groups from that alone.
 - src/discards.stet deletes a term's unreleased courses, once they've been confirmed.
+- src/release_mail.stet mails a release's instructors, and lists the mail that was given up.
+- site/src/confirming.stet and src/decisions.stet stop a confirmation that's out of date, and share/occasion.stet tells a new request from a repeat.
 - src/brief.stet is the rule that reports are proved to follow, and src/privacy.stet proves what they keep back. Neither of them runs.
 - src/state.stet has the tables. They're private to it and its parts: access.stet, changes.stet and rules.stet. They aren't `Private` rows, since any code can read such a row's owner, which here is the secret.
 - The page starts in site/src/app.stet, and share/ has what both sides use.
@@ -105,6 +112,8 @@ For a hosting service, run `stet release --verify --target x86_64-linux-gnu` and
 - SMTP is the mail relay's HOST:PORT, and SMTP_LOGIN is user:password@HOST if it needs a login. MAIL_FROM is the sender's address, and SITE_URL is where a mail's links lead.
 
 **Reports from earlier builds may change.** Their courses count as released as they stand, with no mail, and no date until there's a release. But later terms leave their groups, so a report from any term but the latest may get other figures, another badge, or no standing. Back up before the first start, since an earlier build refuses the data after it.
+
+Release mail that an earlier build gave up in its last 30 days is listed on Terms too, until those 30 days are over. A build from before "Send again" refuses this one's data, so back up before the first start.
 
 Earlier builds let a code be entered twice in a term if one had a no-break space, a tab, or an invisible or control character. This one won't start on data that has such a pair. It changes nothing and logs their ids, so delete or correct one of them in the earlier build, and start it again.
 

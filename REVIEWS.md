@@ -1,4 +1,5 @@
 # Reviews
+Bugs 1 to 3 below have since been fixed, and so has the lost mail. A release now warns of an address with two names. The owner has left the other points as they are.
 
 ## 2027-01-08, at 8ba2a08 (after discards)
 I found two bugs, both in what a confirmation lets through. I found no wrong standing, no leaked name and no panic.
