@@ -1,8 +1,5 @@
 # Notes
 
-## Open questions
-- **Should the office be able to dismiss a mail that can never be sent?** The ticket has it listed "for at least 30 days or until it's sent", and rule 25 has no end. So it's listed until it's sent, and mail to an address that doesn't exist stays on Terms.
-
 ## Rules that must always hold
 Who may do what:
 - A visitor can only join or sign in.
@@ -85,7 +82,7 @@ The rest:
 - A discard's confirmation lists its courses by code, 50 to a page, below its buttons. Confirming takes those on every page. A course that was corrected and then put back as it was confirmed counts as unchanged.
 - After lost replies, choosing a file again, opening a dialog again or picking from a menu asks afresh. Pressing the same form's or list's button again only repeats the request. If a repeated import's courses have since been deleted, the page says so and brings its list up to date.
 - An analyst can open the office's report of their own unreleased course, from All courses.
-- A release's mail is given up at once if the relay refuses it for good, and otherwise after three days of tries, even if a mail setting is wrong. It's then listed until it's sent, also while it's being tried again. "Send again" takes all that's been given up, in every term.
+- A release's mail is given up at once if the relay refuses it for good, and otherwise after three days of tries, even if a mail setting is wrong. It's then listed until it's sent, also while it's being tried again, and there's no way to dismiss it. "Send again" takes all that's been given up, in every term.
 - A disabled instructor is still mailed a release.
 - A term stays under Terms once it's been released, even if all of its courses are deleted.
 - Anyone can join, once they've shown that the address is theirs. A course can be entered before its instructor has joined. Capitals in an address make no difference.
