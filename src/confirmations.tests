@@ -5,12 +5,12 @@ import ../share/course { Level }
 import ./account { joined, sign_in_by_form, signed_in }
 import ./courses { correct, delete_course, enter, enter_unreleased }
 import ./discards { discarding }
-import ./fixtures { fall, taught_by }
+import ./fixtures { fall, spring, taught_by }
 import ./imports { choose_sample }
 import ./main { play }
 import ./reports
 import ./sample { Sample, all_courses, correct_a_total, id_of, mails, set_up }
-import ./terms { Backlog, backlogs }
+import ./terms { Backlog, backlogs, release_term }
 
 with scenarios, test_tabs
 
@@ -67,6 +67,41 @@ test "after signing in again, a release has to be confirmed afresh if a course w
     expect tab.has_text(css("body"), told_why)
     tab.click("Confirm and release")
     expect all_courses(bo).count(it => it.is_released) == 67 and mails(since) == 18
+  })
+}
+
+test "a release has to be confirmed afresh if an earlier term's release changes a figure" {
+  play(() => {
+    office = signed_in("admin")
+    for i in 0..5 {
+      _ = enter_unreleased(office, taught_by("bo", "ART {i}", term: spring))
+    }
+
+    _ = enter_unreleased(office, taught_by("ann", "BIO 301"))
+    tab = office.open_tab("/terms/2026/fall")
+    expect tab.texts(css(".stats dd")) == ["1", "0", "0", "1", "1"]
+    release_term(signed_in("admin"), term: spring)
+    wait(15s)
+    expect tab.texts(css(".stats dd")) == ["1", "0", "0", "1", "0"]
+
+    tab.click("Confirm and release")
+    expect backlogs(office) == [Backlog { new: 1 }, Backlog {}]
+    expect tab.has_text(css("body"), told_why)
+    tab.click("Confirm and release")
+    expect backlogs(office) == [Backlog {}, Backlog {}]
+  })
+}
+
+test "a new warning of an address's names doesn't call for a fresh confirmation" {
+  play(() => {
+    Sample { bo, tab, .. } = set_up()
+    tab.click("Release Fall 2026")
+    correct(bo, id_of(bo, "BIO 220", spring), it => { it.instructor.name = "A. Okafor" })
+    wait(15s)
+    expect tab.has_text(css("main"), "1 address has more than one name.")
+    expect backlogs(bo) == [Backlog { new: 49 }, Backlog {}]
+    tab.click("Confirm and release")
+    expect backlogs(bo) == [Backlog {}, Backlog {}]
   })
 }
 

@@ -1,8 +1,11 @@
 // Plays drawn changes to accounts on the real server and on a plain list, and tries every link that
 // was mailed.
 import tasks
-import server/scenarios { TestClient }
-import ./account { signed_in }
+import test_tabs { css, open_tab }
+import server/scenarios { TestClient, wait }
+import ./account { join_by_form, signed_in }
+import ./courses { enter }
+import ./fixtures { taught_by }
 import ./main { play }
 import ./people { accepts, id_of, invitation, invited }
 import ./roles { Role }
@@ -133,5 +136,21 @@ test "an invitation that's sent as its admin is being removed doesn't outlive th
     statuses = simulate(only: [], () => tasks.map_index(3, i => calls[i].send().status()))
     expect statuses[1] == 200
     expect admin.send(Server.people.list()).map(it => it.name) == ["Admin", "eve"]
+  })
+}
+
+test "someone whose invitation has expired can't join by themselves, and is invited again"
+    with test_tabs {
+  play(() => {
+    office = signed_in("admin")
+    expired = invitation(office, "ann", :instructor)
+    wait(240h)
+    _ = enter(office, taught_by("ann", "BIO 301"))
+    tab = open_tab("/")
+    join_by_form(tab, "ann")
+    expect tab.has_text(css("form"), "already been invited") and not accepts(expired)
+
+    expect accepts(invitation(office, "ann", :instructor))
+    expect signed_in("ann").open_tab("/").texts(css(".tile h3")) == ["Topics in BIO 301"]
   })
 }

@@ -4,13 +4,14 @@ import server/scenarios {
   Behavior, Checkpoint, TestClient, checkpoint, kill, set_peer, set_peer_behavior, start, wait,
 }
 import ./account { joined, signed_in }
-import ./courses { enter_unreleased }
+import ./challenges { raised, ruling }
+import ./courses { correct, enter, enter_unreleased }
 import ./fixtures { fall, spring, taught_by }
 import ./main { play }
 import ./people { invited }
 import ./reports
 import ./sample { Sample, all_courses, mails, set_up }
-import ./terms { mail_counts, release_term }
+import ./terms { Backlog, backlogs, mail_counts, release_term }
 
 with scenarios, test_tabs
 
@@ -140,6 +141,62 @@ test "mail that a wrong setting held up goes once that's mended" {
     start(["SITE_URL=https://app.example"])
     wait(10m)
     expect mail_counts(since) == [1, 0, 0, 0]
+  })
+}
+
+test "a disabled instructor is still mailed a ruling, and a release" {
+  play(() => {
+    (office, ann) = (signed_in("admin"), joined("ann"))
+    id = enter(office, taught_by("ann", "BIO 301"))
+    challenge_id = raised(ann, id)
+    _ = office.send(Server.people.set_disabled(people.id_of(office, "ann"), true))
+    wait(1m)
+    since = checkpoint()
+    office.send(ruling(id, challenge_id, :upheld))
+    expect mail_counts(since) == [1, 0, 0, 0]
+    _ = enter(office, taught_by("ann", "BIO 302"))
+    expect mail_counts(since) == [2, 0, 0, 0]
+    expect since.outgoing_calls("MAIL").map(it => it.header("subject")) == [
+      "The research office has ruled on your challenge",
+      "Your results for Fall 2026 have been released",
+    ]
+  })
+}
+
+test "a ruling's mail outlasts a wrong setting that a release's mail is given up for" {
+  play(() => {
+    (office, ann) = (signed_in("admin"), joined("ann"))
+    id = enter(office, taught_by("ann", "BIO 301"))
+    challenge_id = raised(ann, id)
+    wait(1m)
+    since = checkpoint()
+    start(["SITE_URL=nowhere"])
+    office.send(ruling(id, challenge_id, :rejected))
+    _ = enter(office, taught_by("bo", "ART 310"))
+    wait(80h)
+    expect mails(since) == 0
+
+    start(["SITE_URL=https://app.example"])
+    wait(9m)
+    expect mail_counts(since) == [1, 0, 0, 0]
+    expect since.outgoing_calls("MAIL")[0].body.contains("was rejected.")
+    expect listed(office.open_tab("/terms")) == [("Fall 2026", "bo@example.com", "Not sent")]
+  })
+}
+
+test "correcting a course's address mails nobody, and leaves the old one's mail on Terms" {
+  play(() => {
+    (office, since) = (signed_in("admin"), checkpoint())
+    set_peer("smtp", :status(550))
+    id = enter(office, taught_by("anne", "BIO 301"))
+    wait(1m)
+    set_peer("smtp", :ok)
+    correct(office, id, it => { it.instructor.email = "ann@example.com" })
+    wait(1h)
+    expect mails(since) == 0
+    expect joined("ann").send(Server.reports.mine()).map(it => it.id) == [id]
+    expect backlogs(office) == [Backlog {}]
+    expect listed(office.open_tab("/terms")) == [("Fall 2026", "anne@example.com", "Not sent")]
   })
 }
 

@@ -1,13 +1,14 @@
 // What instructors are shown as the office enters, corrects and releases two terms.
 import test_tabs { css }
 import server/scenarios { TestClient, checkpoint, kill, start, wait }
-import ../share/course { Term }
+import ../share/course { Profile, Term }
 import ./account { joined, signed_in }
 import ./challenges { challenge_to }
-import ./courses { correct, delete_course, enter_unreleased }
+import ./courses { correct, delete_course, enter, enter_unreleased }
 import ./fixtures { fall, lecture, seminar, spring, taught_by }
 import ./main { play }
 import ./reports
+import ./sample { Sample, id_of, set_up }
 import ./terms { Backlog, backlogs, mail_counts, release_term, releasing }
 
 with scenarios, test_tabs
@@ -200,5 +201,39 @@ test "a preview has its own term as it's entered, and earlier ones as they were 
       enter_scores(office, "eve", fall, [300])[0],
     ]
     expect late.map(id => matches(office, id)) == [[4, 4, 5], [10]]
+  })
+}
+
+test "a year runs Winter, Spring, Summer, Fall, in groups and on Terms" {
+  play(() => {
+    Sample { office, tab, .. } = set_up()
+    adas = id_of(office, "BIO 220", spring)
+    expect matches(office, adas) == [5]
+
+    profile = Profile { size: :medium, level: :intermediate, compulsion: :required }
+    (early, late) = (Term { ..spring, season: :winter }, Term { ..spring, season: :summer })
+    anns = enter(office, taught_by("ann", "BIO 301", profile: profile, term: early))
+    cys = enter(office, taught_by("cy", "LAW 450", profile: profile, term: late))
+    expect [adas, cys, anns].map(id => matches(office, id)) == [[6], [7], [0, 0, 0]]
+    wait(15s)
+    expect tab.texts(css("tbody td:first-child"))
+      == ["Fall 2026", "Summer 2026", "Spring 2026", "Winter 2026"]
+  })
+}
+
+test "a course that's deleted and entered in a later term counts twice, until its old term's release" {
+  play(() => {
+    (office, ann) = (signed_in("admin"), joined("ann"))
+    bos = enter_scores(office, "bo", spring, [380, 400, 410, 420])
+    release_term(office, term: spring)
+    delete_course(office, bos[0])
+    _ = enter_scores(office, "bo", fall, [380])
+    anns = enter(office, taught_by("ann", "BIO 301"))
+    expect matches(ann, anns) == [5]
+    expect ann.send(Server.reports.one(anns)).results.all(it => it.standing?.group_size == 5)
+
+    release_term(office, term: spring)
+    expect matches(ann, anns) == [4, 4, 4]
+    expect ann.send(Server.reports.one(anns)).results.all(it => it.standing is none)
   })
 }
