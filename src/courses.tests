@@ -163,7 +163,7 @@ test "a screen that's out of date can't overwrite or delete a course" with scena
 // ## Through the page
 
 // Every count is different, so that a field that's tied to the wrong one shows.
-fn fill_in_course(tab: BrowserTab, code: Str) {
+pub fn fill_in_course(tab: BrowserTab, code: Str) {
   tab.type("Title", "Genetics")
   tab.type("Code", code)
   tab.type("Season", "fall")

@@ -3,7 +3,7 @@ import test_tabs { BrowserTab, css }
 import server/scenarios { checkpoint, set_peer, wait }
 import ./account { joined, signed_in }
 import ./challenges { ruling }
-import ./courses { correct, enter }
+import ./courses { correct, enter, fill_in_course }
 import ./discards { discarding }
 import ./fixtures { lecture, seminar, taught_by }
 import ./imports { choose_rows, choose_sample, row_for }
@@ -229,6 +229,21 @@ test "pressing Import again on the same list counts once, and says whether the c
     expect tab.is_visible("Imported 1 course.") == is_kept
     if not is_kept { tab.click("Import 1 course") }
     expect all_courses(office).size == 1 and tab.address() == "/courses"
+  })
+}
+
+test "pressing Save again on a new course counts once, and shows whether it's still there" {
+  play(() => {
+    office = signed_in("admin")
+    tab = office.open_tab("/courses/new")
+    fill_in_course(tab, "BIO 501")
+    lose_replies(tab, "courses/add", () => tab.click("Save"))
+    is_kept = each(true, false)
+    if not is_kept { _ = office.send(discarding(office)) }
+    tab.click("Save")
+    expect all_courses(office).size == Int(is_kept)
+    expect tab.is_visible("BIO 501 · Fall 2026 · Ann Oyelaran") == is_kept
+    expect tab.screen().contains("That course has been deleted") != is_kept
   })
 }
 

@@ -1,6 +1,5 @@
 // The screens where the office enters a course, and corrects or deletes one.
 import editing { Draft }
-import page
 import router
 import widgets/dialog
 import widgets/toasts
@@ -8,6 +7,7 @@ import ../../share/course { Course }
 import ../../src/courses
 import ./confirming { confirming }
 import ./course_fields { CourseFields }
+import ./kept_occasion { kept_occasion }
 import ./layout { Shell }
 
 view NewCourseScreen() at "/courses/new" in Shell {
@@ -37,16 +37,9 @@ view EditCourseScreen(id: Text) at "/courses/{id}/edit" in Shell {
   live saved = await Server.courses.to_edit(id)
   live decision = confirming(@saved)
   var draft = Draft.of(@saved)
-  var occasion = ""
-  var is_unanswered = false
 
-  // Once a save that got no answer shows here, the form starts over, and the next is a new request.
-  task start_over {
-    run while @is_unanswered and @draft.value() == @saved
-
-    @occasion = page.uuid()
-    @is_unanswered = false
-  }
+  // Once a save that got no answer shows here, the form starts over.
+  live occasion = kept_occasion(renew_when: @draft.value() == @saved)
 
   fn delete() {
     question: Text = "Delete {@saved.code} from {@saved.term.label()}?"
@@ -64,10 +57,10 @@ view EditCourseScreen(id: Text) at "/courses/{id}/edit" in Shell {
   <form
     class="course-form"
     edits={edit @draft}
-    key={(id, @occasion)}
+    key={(id, @occasion.value)}
     on.submit={
-      await Server.courses.update(id, form, _occasion: @occasion) catch error {
-        if error.kind is :uncertain { @is_unanswered = true }
+      await Server.courses.update(id, form, _occasion: @occasion.value) catch error {
+        @occasion.note(error)
         fail error
       }
 

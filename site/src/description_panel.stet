@@ -1,7 +1,6 @@
 // How a course is described, and the form in which its instructor challenges that.
 import editing { Draft }
 import icons { Icon }
-import page
 import widgets/dialog
 import ../../share/challenge { Reason }
 import ../../share/course { Profile }
@@ -9,6 +8,7 @@ import ../../src/challenges { Request }
 import ../../src/reports { Report }
 import ./confirming { confirming }
 import ./course_fields { ProfileFields }
+import ./kept_occasion { kept_occasion }
 
 pub view DescriptionPanel(report: Report) {
   live profile = report.course.profile
@@ -37,11 +37,11 @@ pub view DescriptionPanel(report: Report) {
 
 view ChallengeDialog(id: Text, described: Profile, on.close) {
   live decision = confirming(described)
+  live occasion = kept_occasion()
 
   // This follows the office's corrections, so a part that's left alone never asks for a change.
   // allow(unchecked-edit): a challenge overwrites nothing, and `decision` stops a stale one.
   var draft = Draft.of(described)
-  var occasion = page.uuid()
 
   fn send(proposed: Profile, reason: Reason) {
     request = Request { proposed, reason }
@@ -51,7 +51,7 @@ view ChallengeDialog(id: Text, described: Profile, on.close) {
         seen,
         request,
         known: known,
-        _occasion: @occasion,
+        _occasion: @occasion.value,
       )
     )
     await on.close()

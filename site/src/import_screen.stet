@@ -1,15 +1,15 @@
 // The office chooses a CSV file, sees what's in it, and imports the courses that are ready.
 import calls
 import icons { Icon }
-import page
 import router
 import uploads
 import extra/data_table { DataTable, column }
 import widgets/toasts
-import ../../share/course { SizeBand }
+import ../../share/course { Course, SizeBand }
 import ../../src/imports
 import ./course_sheet { SheetRow }
 import ./import_plan { Plan, PlanRow }
+import ./kept_occasion { kept_occasion }
 import ./layout { Shell }
 
 view ImportScreen() at "/courses/import" in Shell {
@@ -17,8 +17,7 @@ view ImportScreen() at "/courses/import" in Shell {
   var plan: Plan? = none
 
   // Each plan is a new request, and pressing Import again only repeats it.
-  var occasion = ""
-  var is_tried = false
+  live occasion = kept_occasion()
 
   action open(files: List<File>) {
     restart if running
@@ -35,32 +34,37 @@ view ImportScreen() at "/courses/import" in Shell {
     rows = copy @sheet
     (found, unreadable) = (import_plan.readable_courses(rows), import_plan.unreadable_classes(rows))
     @plan = Plan(rows, await Server.imports.preview(found, unreadable: unreadable))
-    @occasion = page.uuid()
-    @is_tried = false
+    @occasion.renew()
   }
 
-  fn carry_out(shown: Plan) {
-    is_repeat = @is_tried
-    @is_tried = true
-    await Server.imports.add_all(shown.ready, _occasion: @occasion) catch refusal {
+  // Returns why the courses aren't there, or none if they are.
+  fn add_all(ready: List<Course>) -> Text? {
+    is_repeat = @occasion.is_unanswered
+    await Server.imports.add_all(ready, _occasion: @occasion.value) catch refusal {
+      @occasion.note(refusal)
       if refusal.kind is not :invalid { fail refusal }
 
       // Someone else has entered one of them since the plan was made.
-      await make_plan()
-      fail calls.invalid("Nothing was imported. {refusal.message} The list is now up to date.")
+      return "Nothing was imported. {refusal.message}"
     }
 
-    if is_repeat {
-      await make_plan()
-      if @plan is some(now) and now.ready.any(it => shown.ready.has(it)) {
-        fail calls.invalid(
-          "Your earlier try was saved, but courses from it have since been deleted. The list is now up to date."
-        )
-      }
+    // A repeat gets the first try's answer, however old that is.
+    if is_repeat and (await Server.imports.preview(ready)).has(:ready) {
+      return "Your earlier try was saved, but courses from it have since been deleted."
     }
 
-    toasts.show("Imported {shown.ready.size.with_noun("course", "courses")}.", kind: :success)
-    if shown.count(:problem) == 0 { router.push("/courses") } else { await make_plan() }
+    none
+  }
+
+  fn carry_out(shown: Plan) {
+    trouble = await add_all(shown.ready)
+    if trouble is none {
+      toasts.show("Imported {shown.ready.size.with_noun("course", "courses")}.", kind: :success)
+      if shown.count(:problem) == 0 { return router.push("/courses") }
+    }
+
+    await make_plan()
+    if trouble is some(why) { fail calls.invalid("{why} The list is now up to date.") }
   }
 
   <title>"Import courses"</title>

@@ -8,6 +8,7 @@ import widgets/toasts
 import ../../src/account
 import ../../src/people { Invitee, Person }
 import ../../src/roles { Role }
+import ./kept_occasion { kept_occasion }
 import ./layout { Field, Shell }
 
 table role_label(role: Role) -> Str {
@@ -103,12 +104,12 @@ fn tell_withdrawn(invitees: [Invitee]) {
 }
 
 view InviteDialog(is_admin: Bool, on.close) {
-  var occasion = page.uuid()
+  live occasion = kept_occasion()
 
   <dialog.Dialog aria-label="Invitation" on.close={on.close()}>
     <form
       on.submit={
-        await Server.people.invite(form, _occasion: @occasion)
+        await Server.people.invite(form, _occasion: @occasion.value)
         toasts.show("Their invitation is on its way.")
         on.close()
       }

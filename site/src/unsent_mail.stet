@@ -1,8 +1,8 @@
 // The part of Terms that lists release mail that was given up, and sends it again.
-import page
 import extra/data_table { column }
 import widgets/toasts
 import ../../src/release_mail { Unsent }
+import ./kept_occasion { kept_occasion }
 
 pub view UnsentMail(rows: List<Unsent>) {
   live columns = [
@@ -12,12 +12,12 @@ pub view UnsentMail(rows: List<Unsent>) {
   ]
   live table = data_table.table(rows, row => "{row.term} {row.address}", @columns)
 
-  // This draws the button anew, so that the next press asks afresh.
-  var failures = 0
+  // Only given-up mail is ever queued, so the press after a failure may as well ask afresh.
+  live occasion = kept_occasion()
 
   fn send_again() {
-    count = await Server.release_mail.send_again(_occasion: page.uuid()) catch error {
-      @failures += 1
+    count = await Server.release_mail.send_again(_occasion: @occasion.value) catch error {
+      @occasion.renew()
       fail error
     }
 
@@ -33,7 +33,7 @@ pub view UnsentMail(rows: List<Unsent>) {
         </p>
       </hgroup>
       <button
-        key={@failures}
+        key={@occasion.value}
         disabled={rows.all(row => row.is_being_tried)}
         on.click={await send_again()}
       >
