@@ -1,5 +1,6 @@
 // A course, as the research office enters it. A form shows the message that follows each `where`.
 import email { Email }
+import json { Json }
 import unicode
 import ./ratings { Ratings }
 
@@ -86,6 +87,8 @@ pub data Course {
   profile: Profile,
   ratings: Ratings,
 }
+
+pub Course is Json
 
 pub fn Course.class_label(self) -> Text { "{@code} · {@term.label()}" }
 

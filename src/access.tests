@@ -91,7 +91,7 @@ test "an instructor can't tell the season or the challenges of a course in a wid
       () => {
         secret = enter(office, renamed)
         request = Request { proposed: seminar, reason: "It had 12 students." }
-        cy.send(Server.challenges.raise(secret, Seen.of(lecture), request))
+        cy.send(Server.challenges.raise(secret, Seen.of(lecture), request, none))
         office.send(ruling(secret, cy.send(Server.reports.one(secret)).cases[0].id, :upheld))
         office.send(releasing(office, term: renamed.term))
         cy.post_call(Server.challenges.withdraw(secret, raised(cy, secret)))
@@ -204,11 +204,14 @@ fn try_remaining_calls(instructor: TestClient, id: Str) {
   }
 
   for outsider in [anonymous(), instructor] {
-    _ = outsider.post_call(Server.terms.release(fall, Seen.of(guess)))
-    _ = outsider.post_call(Server.discards.discard(fall, Seen.of(discards.Confirmation {
-      count: 1,
-      fingerprint: "",
-    })))
+    _ = outsider.post_call(Server.terms.release(fall, Seen.of(guess), none))
+    _ = outsider.post_call(
+      Server.discards.discard(
+        fall,
+        Seen.of(discards.Confirmation { count: 1, fingerprint: "" }),
+        none,
+      )
+    )
 
     _ = outsider.post_call(Server.terms.plan(fall))
     _ = outsider.post_call(Server.discards.plan(fall))
@@ -246,7 +249,7 @@ fn set_up_users(name: Str) -> Customer {
 
   mistake = taught_by(name, "{name} 103")
   clerk.send(
-    Server.courses.delete(clerk.send(Server.courses.add(mistake)), Seen.of(mistake), known: mistake)
+    Server.courses.delete(clerk.send(Server.courses.add(mistake)), Seen.of(mistake), mistake)
   )
   id = enter(clerk, taught_by(name, "{name} 102"))
   user.send(Server.challenges.withdraw(id, raised(user, id)))

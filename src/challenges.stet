@@ -5,7 +5,7 @@ import ../share/challenge { Reason, Verdict }
 import ../share/course { Profile }
 import ../share/occasion { Occasion }
 import ./account
-import ./decisions
+import ./confirming
 import ./records { Challenge, Record, Ruling }
 import ./ruling_mail
 import ./state { Names, State, Viewer }
@@ -129,12 +129,10 @@ export mutation raise(
   id: Text,
   described: Seen<Profile>,
   request: Request,
-  known: Profile? = none,
+  known: Profile?,
   _occasion: Occasion = "",
 ) {
-  current = db.course_to_challenge(user.id, id).course.profile
-  described.check_unchanged(current)
-  decisions.check_known(known, current)
+  confirming.check(described, known, db.course_to_challenge(user.id, id).course.profile)
   db.raise_challenge(edit tx, id, request.proposed, request.reason)
 }
 

@@ -14,7 +14,7 @@ with scenarios
 
 // Asks for a seminar to be described as a lecture.
 pub fn raising(id: Str, reason: Str = "It had 140 students.") -> ExportCall<()> {
-  Server.challenges.raise(id, Seen.of(seminar), Request { proposed: lecture, reason })
+  Server.challenges.raise(id, Seen.of(seminar), Request { proposed: lecture, reason }, none)
 }
 
 // Raises that challenge, and returns its id.
@@ -48,10 +48,12 @@ test "only upholding a challenge moves the course to another group, and that las
 test "a challenge has to change something, and only one is open at a time" {
   play(() => {
     (id, ann) = (enter(signed_in("admin"), taught_by("ann", "BIO 301")), joined("ann"))
-    no_change = Server.challenges.raise(id, Seen.of(seminar), Request {
-      proposed: seminar,
-      reason: "Look again.",
-    })
+    no_change = Server.challenges.raise(
+      id,
+      Seen.of(seminar),
+      Request { proposed: seminar, reason: "Look again." },
+      none,
+    )
 
     expect ann.send(no_change) fails e
       and e.message.starts_with("That's how it's already described.")
@@ -116,7 +118,7 @@ test "the office can't sidestep an open challenge, but can correct the ratings" 
         and e.message.contains("open challenge")
     }
 
-    expect office.send(Server.courses.delete(id, Seen.of(first))) fails e
+    expect office.send(Server.courses.delete(id, Seen.of(first), none)) fails e
       and e.message.contains("open challenge")
     _ = office.send(
       Server.courses.update(id, Edit.of(first, taught_by("ann", "BIO 301", hundredths: 450)))
@@ -325,10 +327,9 @@ pub fn challenge_to(
   verdict: Verdict,
 ) {
   described = Seen.of(instructor.send(Server.reports.one(id)).course.profile)
-  instructor.send(Server.challenges.raise(id, described, Request {
-    proposed,
-    reason: "Look again.",
-  }))
+  instructor.send(
+    Server.challenges.raise(id, described, Request { proposed, reason: "Look again." }, none)
+  )
 
   office.send(ruling(id, instructor.send(Server.reports.one(id)).cases[0].id, verdict))
 }

@@ -4,7 +4,7 @@ import text_search
 import server/backend { Staff, Tx }
 import ../share/course { Course, Instructor }
 import ../share/occasion { Occasion }
-import ./decisions
+import ./confirming
 import ./state { State }
 
 // Returns the new course's id.
@@ -35,11 +35,9 @@ export mutation delete(
   edit tx: Tx,
   id: Text,
   seen: Seen<Course>,
-  known: Course? = none,
+  known: Course?,
 ) {
-  current = db.course_to_manage(staff, tx.user_id, id).course
-  seen.check_unchanged(current)
-  decisions.check_known(known, current)
+  confirming.check(seen, known, db.course_to_manage(staff, tx.user_id, id).course)
   db.delete_course(staff, tx, id)
 }
 

@@ -42,7 +42,7 @@ pub fn correct(office: TestClient, id: Str, change: fn(edit Course)) {
 }
 
 pub fn delete_course(office: TestClient, id: Str) {
-  office.send(Server.courses.delete(id, Seen.of(office.send(Server.courses.to_edit(id)))))
+  office.send(Server.courses.delete(id, Seen.of(office.send(Server.courses.to_edit(id))), none))
 }
 
 // The codes of an instructor's courses, once the office has released all that's waiting.
@@ -133,7 +133,8 @@ test "an analyst can't correct or delete their own course, or take over another"
     taken_over = Edit.of(his, taught_by("ann", "ART 310"))
     expect ann.send(Server.courses.update(her_id, given_away)) fails e and e.message == refusal
     expect ann.send(Server.courses.update(his_id, taken_over)) fails e and e.message == refusal
-    expect ann.send(Server.courses.delete(her_id, Seen.of(hers))) fails e and e.message == refusal
+    expect ann.send(Server.courses.delete(her_id, Seen.of(hers), none)) fails e
+      and e.message == refusal
   })
 }
 
@@ -154,7 +155,7 @@ test "a screen that's out of date can't overwrite or delete a course" with scena
     _ = office.send(Server.courses.update(id, Edit.of(first, taught_by("ann", "BIO 302"))))
     late_edit = Server.courses.update(id, Edit.of(first, taught_by("ann", "BIO 303")))
     expect office.send(late_edit) fails e and e.code == "changed_elsewhere"
-    expect office.send(Server.courses.delete(id, Seen.of(first))) fails e
+    expect office.send(Server.courses.delete(id, Seen.of(first), none)) fails e
       and e.code == "changed_elsewhere"
     expect own_codes(joined("ann")) == ["BIO 302"]
   })

@@ -1,14 +1,11 @@
 // The research office discards a term's unreleased courses, as when it has imported the wrong file.
 import calls { Seen }
-import codec
 import fields
-import json { Json }
-import sha256
 import extra/data_table { Query }
 import extra/text_order
 import server/backend { Staff, Tx }
 import ../share/course { Course, Term }
-import ./decisions
+import ./confirming
 import ./records { Record }
 import ./state { State }
 
@@ -49,7 +46,7 @@ export mutation discard(
   edit tx: Tx,
   term: Term,
   confirmed: Seen<Confirmation>,
-  known: Confirmation? = none,
+  known: Confirmation?,
 ) -> Int {
   // It leaves released courses and other terms alone.
   claim if succeeds {
@@ -69,23 +66,19 @@ export mutation discard(
   }
 
   due = db.courses_to_discard(staff, tx.user_id, term)
-  current = confirmation(due)
-  confirmed.check_unchanged(
-    current,
+  confirming.check(
+    confirmed,
+    known,
+    confirmation(due),
     message: "The unreleased courses in {term.label()} have changed, so this discarded nothing. Look again.",
   )
-  decisions.check_known(known, current)
   db.discard_unreleased(staff, tx, term)
   due.size
 }
 
-// The ids are in it, so that a late request can't take the same file's next import.
 fn confirmation(due: [(Text, Record)]) -> Confirmation {
-  var hash = sha256.Sha256()
-  for (id, record) in due { hash.add(json.encode(Entry { id, course: record.course })) }
-  Confirmation { count: due.size, fingerprint: codec.hex(hash.digest()) }
+  Confirmation {
+    count: due.size,
+    fingerprint: confirming.fingerprint(due, record => record.course),
+  }
 }
-
-data Entry { id: Text, course: Course }
-
-Entry is Json

@@ -18,7 +18,7 @@ fn listed_codes(office: TestClient, query: Query = Query {}) -> List<Text> {
 
 // The call that confirms what this analyst would discard now.
 pub fn discarding(office: TestClient, term: Term = fall) -> ExportCall<Int> {
-  Server.discards.discard(term, Seen.of(office.send(Server.discards.plan(term)).confirmation))
+  Server.discards.discard(term, Seen.of(office.send(Server.discards.plan(term)).confirmation), none)
 }
 
 test "a discard takes its term's unreleased courses, whoever entered them, and that lasts" {

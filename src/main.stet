@@ -1,6 +1,7 @@
 // Starts the server, which embeds the built page. Its settings are HOST, PORT, HOSTS, DATA,
 // STET_BEHIND_PROXY, ADMIN_EMAIL, ADMIN_PASSWORD, ADMIN_NAME and those in mail_settings.stet.
 
+import calls
 import cores
 import settings
 import system
@@ -12,6 +13,7 @@ import server/earlier_pages
 import server/http
 import server/members
 import server/saved_state
+import ./confirming
 import ./people
 import ./privacy
 import ./routes
@@ -22,6 +24,9 @@ import ./terms
 // invitation only sets the role of someone who hasn't joined.
 claim never uses members.disable except [people.set_disabled]
 claim never uses members.set_role except [people.set_role, people.Invitation.save]
+
+// `check_unchanged` by itself would miss a change that a screen has already followed.
+claim never uses calls.Seen.check_unchanged except [confirming.check]
 
 fn main() {
   system.private_file_modes()  // so that this machine's other users can't read what it saves

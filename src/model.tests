@@ -204,7 +204,7 @@ fn World.take_step(edit self, step: Step) {
     }
     :delete => {
       is_allowed = may_manage(caller, teacher) and row.proposed is none
-      if @accepts(caller, Server.courses.delete(row.id, Seen.of(row.course())), is_allowed) {
+      if @accepts(caller, Server.courses.delete(row.id, Seen.of(row.course()), none), is_allowed) {
         if row.as_counted() is some(counted) { @deleted.push(counted) }
         _ = @rows.remove(target)
         return
@@ -216,7 +216,7 @@ fn World.take_step(edit self, step: Step) {
         and row.proposed is none
         and kind != row.details.kind
       request = Request { proposed: kind.profile, reason: "Look again." }
-      raise = Server.challenges.raise(row.id, Seen.of(row.details.kind.profile), request)
+      raise = Server.challenges.raise(row.id, Seen.of(row.details.kind.profile), request, none)
       if @accepts(challenger, raise, is_allowed) { row.proposed = kind }
     }
     :withdraw => {

@@ -1,9 +1,6 @@
 // The research office releases a term's results.
 import calls { Seen }
-import codec
 import fields
-import json { Json }
-import sha256
 import server/backend { Staff, Tx }
 import server/rules
 import ../share/course { Course, SizeBand, Term, address_key, most_students }
@@ -11,7 +8,7 @@ import ../share/occasion { Occasion }
 import ../share/ratings { Question }
 import ./account
 import ./census
-import ./decisions
+import ./confirming
 import ./records { Release, Waiting }
 import ./release_mail
 import ./shared_addresses { Holder }
@@ -91,16 +88,16 @@ export mutation release(
   edit tx: Tx,
   term: Term,
   confirmed: Seen<Confirmation>,
-  known: Confirmation? = none,
+  known: Confirmation?,
   _occasion: Occasion = "",
 ) {
   due = waiting_in(staff, db, term)
-  current = confirmation(staff, db, term, due)
-  confirmed.check_unchanged(
-    current,
+  confirming.check(
+    confirmed,
+    known,
+    confirmation(staff, db, term, due),
     message: "What's waiting in {term.label()} has changed, so this released nothing. Look again.",
   )
-  decisions.check_known(known, current)
   db.release_term(staff, tx, term)
   for address in to_mail(due) { release_mail.queue(edit tx, address, term) }
 }
@@ -118,11 +115,8 @@ fn waiting_in(staff: Staff, db: State, term: Term) -> List<(Text, Waiting)> {
 }
 
 fn confirmation(staff: Staff, db: State, term: Term, due: [(Text, Waiting)]) -> Confirmation {
-  var backlog = Backlog {}, hash = sha256.Sha256()
-  for (id, waiting) in due {
-    backlog.add(waiting)
-    hash.add(json.encode(Entry { id, waiting }))
-  }
+  var backlog = Backlog {}
+  for (_, waiting) in due { backlog.add(waiting) }
 
   // With none of this term's rows released, each of its courses gets what a release would give it.
   earlier = db.all_released(staff).filter(((_, it)) => it.term.number() < term.number())
@@ -131,13 +125,9 @@ fn confirmation(staff: Staff, db: State, term: Term, due: [(Text, Waiting)]) -> 
     backlog,
     mailed: to_mail(due).size,
     without_standing,
-    fingerprint: codec.hex(hash.digest()),
+    fingerprint: confirming.fingerprint(due, waiting => waiting),
   }
 }
-
-data Entry { id: Text, waiting: Waiting }
-
-Entry is Json
 
 // This has to run before the server takes any request.
 pub fn release_earlier_courses() {

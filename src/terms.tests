@@ -14,7 +14,7 @@ with scenarios
 
 // The call that confirms what's waiting now.
 pub fn releasing(office: TestClient, term: Term = fall) -> ExportCall<()> {
-  Server.terms.release(term, Seen.of(office.send(Server.terms.plan(term)).confirmation))
+  Server.terms.release(term, Seen.of(office.send(Server.terms.plan(term)).confirmation), none)
 }
 
 pub fn release_term(office: TestClient, term: Term = fall) {

@@ -17,7 +17,7 @@ import ./reset_screens
 import ./terms_screen
 import ./welcome { Welcome }
 
-// Decisions go through confirming.stet, since `calls.deciding_on` can miss a change.
+// Confirmations go through confirming.stet, since `calls.deciding_on` can miss a change.
 claim never uses calls.deciding_on
 
 // The page's settings, which an ordinary app leaves as they are.

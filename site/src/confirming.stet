@@ -1,4 +1,5 @@
-// Stops a decision once if what it's about has changed, so that the person looks again.
+// Stops a confirmation once if what it's about has changed, so that the person looks again. The
+// server's half is src/confirming.stet.
 //
 // `calls.deciding_on` won't do. It takes whatever comes with the answer to a mutation for the
 // person's own change, even if that mutation was a sign-in or was lost.
@@ -18,8 +19,8 @@ pub helper confirming<T: Owned + Copy + Equal>(shown: T) {
     @is_told = false
   }
 
-  // `request` is given what's shown and what's known, and its mutation has to check both. Leaving
-  // that to the server also keeps Stet's guard against a double press.
+  // `request` is given what's shown and what's known, for its mutation to pass to
+  // `confirming.check`. Leaving that to the server also keeps Stet's guard against a double press.
   pub fn send<R: Owned>(request: fn(Seen<T>, T) -> R fails calls.CallError) -> R {
     // allow(unchecked-edit): no refresh changes `known`.
     await request(Seen.of(shown), copy @known) catch refusal {

@@ -35,7 +35,7 @@ view NewCourseScreen() at "/courses/new" in Shell {
 
 view EditCourseScreen(id: Text) at "/courses/{id}/edit" in Shell {
   live saved = await Server.courses.to_edit(id)
-  live decision = confirming(@saved)
+  live confirmer = confirming(@saved)
   var draft = Draft.of(@saved)
 
   // Once a save that got no answer shows here, the form starts over.
@@ -48,7 +48,7 @@ view EditCourseScreen(id: Text) at "/courses/{id}/edit" in Shell {
       return
     }
 
-    await @decision.send((seen, known) => await Server.courses.delete(id, seen, known: known))
+    await @confirmer.send((shown, known) => await Server.courses.delete(id, shown, known))
     toasts.show("The course was deleted.")
     router.replace("/courses")
   }

@@ -36,21 +36,21 @@ pub view DescriptionPanel(report: Report) {
 }
 
 view ChallengeDialog(id: Text, described: Profile, on.close) {
-  live decision = confirming(described)
+  live confirmer = confirming(described)
   live occasion = kept_occasion()
 
   // This follows the office's corrections, so a part that's left alone never asks for a change.
-  // allow(unchecked-edit): a challenge overwrites nothing, and `decision` stops a stale one.
+  // allow(unchecked-edit): a challenge overwrites nothing, and `confirmer` stops a stale one.
   var draft = Draft.of(described)
 
   fn send(proposed: Profile, reason: Reason) {
     request = Request { proposed, reason }
-    await @decision.send(
-      (seen, known) => await Server.challenges.raise(
+    await @confirmer.send(
+      (shown, known) => await Server.challenges.raise(
         id,
-        seen,
+        shown,
         request,
-        known: known,
+        known,
         _occasion: @occasion.value,
       )
     )

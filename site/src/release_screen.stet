@@ -12,11 +12,11 @@ import ./layout { Shell }
 view ReleaseScreen(year: Year, season: Season) at "/terms/{year}/{season}" in Shell {
   live term = Term { season, year }
   live plan = await Server.terms.plan(Term { season, year })
-  live decision = confirming(@plan.confirmation)
+  live confirmer = confirming(@plan.confirmation)
 
   fn release() {
-    await @decision.send(
-      (seen, known) => await Server.terms.release(@term, seen, known: known, _occasion: page.uuid())
+    await @confirmer.send(
+      (shown, known) => await Server.terms.release(@term, shown, known, _occasion: page.uuid())
     )
     toasts.show("{@term.label()} was released.", kind: :success)
     router.replace("/terms")
