@@ -1,56 +1,33 @@
 // Where an analyst confirms which of a term's unreleased courses will go, and discards them.
-import calls
 import icons { Icon }
 import router
-import extra/data_table { Query, column }
+import extra/data_table { column }
 import widgets/toasts
 import ../../share/course { Season, Term, Year }
 import ../../src/discards
-import ./confirming { confirming }
+import ./discard_list { discard_list }
 import ./layout { Shell }
 
 view DiscardScreen(year: Year, season: Season) at "/terms/{year}/{season}/discard" in Shell {
   live term = Term { season, year }
   live plan = await Server.discards.plan(Term { season, year })
-  var query = Query { page_size: 50 }
-  live found = Server.discards.list(@term, @query)
-
-  // What's confirmed comes with the rows. If the plan has had news since, the list is behind.
-  live listed = @found?.confirmation else @plan.confirmation
-  var plan_when_listed = @plan.confirmation
-  live is_behind = @plan.confirmation != @listed and @plan.confirmation != @plan_when_listed
-  live decision = confirming(if @is_behind { @plan.confirmation } else { @listed })
-
-  task note_list {
-    restart on @found
-
-    @plan_when_listed = @plan.confirmation
-  }
-
+  live list = discard_list(@term, @plan.confirmation)
   live columns = [
     column("code", "Code", sortable: false, cell_class: "wrap"),
     column("title", "Title", sortable: false, cell_class: "wrap"),
     column("instructor", "Instructor", sortable: false, cell_class: "wrap"),
   ]
   live table = data_table.table(
-    @found?.rows,
+    @list.rows,
     listing => listing.id,
     @columns,
-    @query,
-    server_total: @listed.count,
-    on.query: @query = value,
+    @list.query,
+    server_total: @list.count,
+    on.query: @list.turn_to(value),
   )
 
   fn discard() {
-    count = await @decision.send((seen, known) => {
-      if @is_behind {
-        fail calls.invalid("The list was out of date, so this discarded nothing.")
-          .with_code("changed_elsewhere")
-      }
-
-      await Server.discards.discard(@term, seen, known: known)
-    })
-
+    count = await @list.discard()
     toasts.show("Discarded {courses(count)} from {@term.label()}.", kind: :success)
     router.replace("/terms")
   }
@@ -70,9 +47,9 @@ view DiscardScreen(year: Year, season: Season) at "/terms/{year}/{season}/discar
     </div>
   } else {
     <p class="alert danger">
-      "This deletes the {courses(@listed.count)} below, and can't be undone. Nothing is released, and released courses stay."
+      "This deletes the {courses(@list.count)} below, and can't be undone. Nothing is released, and released courses stay."
     </p>
-    if @is_behind {
+    if @list.is_behind {
       <p class="alert warning" role="status">
         "The list is out of date. Nothing can be discarded until it has loaded again."
       </p>
@@ -84,7 +61,7 @@ view DiscardScreen(year: Year, season: Season) at "/terms/{year}/{season}/discar
     }
 
     <div class="row">
-      <button class="danger" disabled={@found is none} on.click={await discard()}>
+      <button class="danger" disabled={@list.rows is none} on.click={await discard()}>
         <Icon name={icons.trash_2}/>"Discard for good"
       </button>
       <a class="button" href="/terms">"Cancel"</a>
