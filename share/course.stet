@@ -1,6 +1,5 @@
 // A course, as the research office enters it. A form shows the message that follows each `where`.
 import email { Email }
-import json { Json }
 import unicode
 import ./ratings { Ratings }
 
@@ -87,8 +86,6 @@ pub data Course {
   profile: Profile,
   ratings: Ratings,
 }
-
-pub Course is Json
 
 pub fn Course.class_label(self) -> Text { "{@code} · {@term.label()}" }
 

@@ -4,6 +4,7 @@ import calls { Seen }
 import codec
 import json { Json }
 import sha256
+import ./records { Waiting }
 
 // `shown` is what the screen had at the press, and `message` is the refusal if that's out of date.
 //
@@ -20,11 +21,17 @@ pub fn check<T: Equal>(shown: Seen<T>, known: T?, current: T, message: Str? = no
   }
 }
 
-// Stands for rows that are too many to send back, each with its id. `confirmed` gives the part of a
-// row that mustn't change unseen. With the ids in it, a late request can't take the same file's
-// next import.
-pub fn fingerprint<R, T: Json>(rows: [(Text, R)], confirmed: pure fn(R) -> T) -> Text {
+// Stands for waiting courses that are too many to send back. Their ids are in it, so that a late
+// request can't take the same file's next import.
+pub fn fingerprint<R>(rows: [(Text, R)], as_waiting: pure fn(R) -> Waiting) -> Text {
   var hash = sha256.Sha256()
-  for (id, row) in rows { hash.add(json.encode((id, confirmed(row)))) }
+  for (id, row) in rows {
+    hash.add(json.encode(Entry { id, waiting: as_waiting(row) }))
+  }
+
   codec.hex(hash.digest())
 }
+
+data Entry { id: Text, waiting: Waiting }
+
+Entry is Json

@@ -79,6 +79,6 @@ export mutation discard(
 fn confirmation(due: [(Text, Record)]) -> Confirmation {
   Confirmation {
     count: due.size,
-    fingerprint: confirming.fingerprint(due, record => record.course),
+    fingerprint: confirming.fingerprint(due, record => :new(record.course)),
   }
 }

@@ -1,5 +1,4 @@
 // A course as it's saved, along with its challenges, and what has been released of it.
-import json { Json }
 import ../share/challenge { Reason, Verdict }
 import ../share/course { Course, Profile, Term, address_key }
 import ../share/ratings { Ratings }
@@ -42,8 +41,6 @@ pub data Release { at: Moment, analyst_id: Text }
 
 // How a course differs from what has been released.
 pub type Waiting = new(Course) | changed(Course) | deleted(Term)
-
-pub Waiting is Json
 
 pub fn Waiting.term(self) -> Term {
   match self {
