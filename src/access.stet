@@ -135,11 +135,7 @@ fn State.taught_by(self, viewer: Viewer) -> List<(Text, Record)> {
 
   found = @courses.all_with_key(it => it.owner, viewer.address).to_list()
   spec own = @courses.entries().filter(entry => entry.1.owner == viewer.address)
-  prove every entry in found { own.has(entry) }
-  prove every entry in own { found.has(entry) }
-  prove own.strictly_sorted((a, b) => a.0 < b.0)
-  prove found.strictly_sorted((a, b) => a.0 < b.0)
-  proof same_members_sorted(found, own, (a, b) => a.0 < b.0)
+  proof same_courses_same_list(found, own)
   found
 }
 
@@ -169,13 +165,11 @@ pub fn State.courses_to_discard(
     == @saved_courses().filter(entry => @is_discardable(entry.0, term, @saved_address(user_id)))
 
   own = @address_of(user_id)
-  found = @unreleased_in(staff, term).filter(entry => entry.1.owner != own)
+  unreleased = @unreleased_in(staff, term)
+  prove is_in_order(unreleased)
+  found = unreleased.filter(entry => entry.1.owner != own)
   spec due = @saved_courses().filter(entry => @is_discardable(entry.0, term, own))
-  prove every entry in found { due.has(entry) }
-  prove every entry in due { found.has(entry) }
-  prove due.strictly_sorted((a, b) => a.0 < b.0)
-  prove found.strictly_sorted((a, b) => a.0 < b.0)
-  proof same_members_sorted(found, due, (a, b) => a.0 < b.0)
+  proof same_courses_same_list(found, due)
   found
 }
 

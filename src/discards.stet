@@ -48,16 +48,8 @@ export mutation discard(
   confirmed: Seen<Confirmation>,
   known: Confirmation?,
 ) -> Int {
-  // It leaves released courses and other terms alone.
-  claim if succeeds {
-    every (id, record) in (old db).saved_courses() {
-      if (old db).saved_as_released(id) or record.course.term != term {
-        db.saved_course(id) == record
-      }
-    }
-  }
-
-  // The courses that go are the ones that were confirmed, and it says how many.
+  // Only the term's unreleased courses go. They're the ones that were confirmed, and it says how
+  // many.
   spec caller = (old db).saved_address(old tx.user_id)
   claim if succeeds { db.has_discarded(old db, term, caller) }
   claim if succeeds {

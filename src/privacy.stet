@@ -1,10 +1,13 @@
 // Proves that an instructor's reports say nothing of whose the other courses are, and give only
 // the gist of their results. Nothing calls this code, and main.stet imports it so that it's proved.
+//
+// Each section's theorems rest on those of the sections above it.
 import server/backend { User }
 import ../share/course { Profile, Term }
 import ../share/grouping { Breadth }
 import ../share/ratings { Question, Ratings, Score }
 import ./brief
+import ./proofs/rows { is_in_order, same_courses_same_list }
 import ./records { Record, Released }
 import ./reports
 import ./standing { Standing, in_order }
@@ -36,6 +39,117 @@ spec fn have_same_date(a: State, b: State, record: Record) -> Bool {
   }
 }
 
+// A refusal could give a secret away too, so it's caught and compared.
+type Outcome<T, E> = replied(T) | refused(E)
+
+fn outcome<T, E>(ask: fn() -> T fails E) -> Outcome<T, E> {
+  :replied(ask() catch refusal { return :refused(refusal) })
+}
+
+// ## Other courses' results
+
+// All that an instructor may be told of their group's scores. The badge follows from the counts.
+spec data Gist { lower: Int, same: Int, higher: Int, low: Int, median: Int, high: Int }
+
+spec fn gist(score: Score, others: [Score]) -> Gist {
+  size = others.size
+  Gist {
+    lower: others.count(it => it < score),
+    same: others.count(it => it == score),
+    higher: others.count(it => it > score),
+    low: in_order(others, size / 4),
+    median: (in_order(others, (size - 1) / 2) + in_order(others, size / 2) + 1) / 2,
+    high: in_order(others, size - 1 - size / 4),
+  }
+}
+
+spec fn gist_in(db: State, record: Record, breadth: Breadth, question: Question) -> Gist {
+  gist(
+    brief.score(record.course.ratings, question),
+    brief.scores(pool(db, record), record, breadth, question),
+  )
+}
+
+// Whether a course has groups of the same sizes in two universities, and the same gist from the one
+// that's used. Anything else about the other courses may differ.
+spec fn has_same_gist(a: State, b: State, record: Record) -> Bool {
+  (every it: Breadth {
+    brief.group(pool(a, record), record, it).size == brief.group(pool(b, record), record, it).size
+  })
+    and if brief.breadth(pool(a, record), record) is some(used) {
+      every it: Question { gist_in(a, record, used, it) == gist_in(b, record, used, it) }
+    }
+}
+
+// Whichever report an instructor asks for, they get the same answer in both.
+pub fn a_report_tells_only_the_gist(a: State, b: State, user: User, id: Text) -> ProofOnly<Bool>
+    fails nothing {
+  proved require user.role < 1
+    and have_same_accounts(a, b, user)
+    and own(a, user, id) == own(b, user, id)
+  proved require if own(a, user, id) is some(record) {
+    have_same_date(a, b, record) and has_same_gist(a, b, record)
+  }
+
+  claim result
+
+  in_a = outcome(() => reports.one(user, a, id))
+  in_b = outcome(() => reports.one(user, b, id))
+  if in_a is :replied(report_a) and in_b is :replied(report_b) {
+    spec record = a.saved_course(id) else never
+    prove has_same_gist(a, b, record)
+    prove every i, it in report_a.results { identical(it, report_b.results[i]) } by {
+      gist_decides_standing(a, b, record, it.question, it.standing, report_b.results[i].standing)
+    }
+  }
+
+  proof_only(identical(in_a, in_b))
+}
+
+// So does the list of their own courses, even if they're an analyst.
+pub fn my_courses_tell_only_the_gist(a: State, b: State, user: User) -> ProofOnly<Bool>
+    fails nothing {
+  proved require have_same_accounts(a, b, user) and all_own(a, user) == all_own(b, user)
+  proved require every (_, record) in all_own(a, user) { has_same_gist(a, b, record) }
+  claim result
+
+  // The query makes the same summaries in both, before it sorts them.
+  viewer = a.viewer(user)
+  (own_in_a, own_in_b) = (a.own_courses(viewer), b.own_courses(viewer))
+  listed_a = reports.summarize_all(a, viewer, own_in_a)
+  listed_b = reports.summarize_all(b, viewer, own_in_b)
+  prove every i, it in listed_a { identical(it, listed_b[i]) } by {
+    gist_decides_standing(
+      a,
+      b,
+      own_in_a[i].1,
+      :overall,
+      it.overall.standing,
+      listed_b[i].overall.standing,
+    )
+  }
+
+  in_a = outcome(() => reports.mine(user, a))
+  in_b = outcome(() => reports.mine(user, b))
+  proof_only(identical(in_a, in_b))
+}
+
+proof fn gist_decides_standing(
+  a: State,
+  b: State,
+  record: Record,
+  question: Question,
+  in_a: Standing?,
+  in_b: Standing?,
+) {
+  require has_same_gist(a, b, record)
+  require brief.is_standing(in_a, pool(a, record), record, question)
+    and brief.is_standing(in_b, pool(b, record), record, question)
+  claim identical(in_a, in_b)
+}
+
+// ## Other courses' names
+
 // Whether everyone else's courses, up to this one's term, were released with the same descriptions
 // and ratings, and entered in the same order. Their ids, codes, titles, terms, instructors,
 // challenges and rulings may all differ. So may whatever has been done to them since, and any
@@ -46,13 +160,6 @@ spec fn differ_only_in_secrets(a: State, b: State, record: Record) -> Bool {
 
 spec fn unnamed(counted: [Released], record: Record) -> List<(Profile, Ratings)> {
   counted.filter(it => it.owner != record.owner).map(it => (it.profile, it.ratings))
-}
-
-// A refusal could give a secret away too, so it's caught and compared.
-type Outcome<T, E> = replied(T) | refused(E)
-
-fn outcome<T, E>(ask: fn() -> T fails E) -> Outcome<T, E> {
-  :replied(ask() catch refusal { return :refused(refusal) })
 }
 
 // Whichever report an instructor asks for, they get the same answer in both.
@@ -236,117 +343,14 @@ pub fn a_discard_leaves_my_courses(
   proved require after.has_discarded(before, term, caller)
   claim result
 
-  spec was = all_own(before, user)
-  spec now = all_own(after, user)
-  prove every entry in was { now.has(entry) }
-  prove every entry in now { was.has(entry) }
-  prove after.saved_courses()
-    .filter(entry => entry.1.owner == after.saved_address(user.id))
-    .strictly_sorted((a, b) => a.0 < b.0)
-  prove was.strictly_sorted((a, b) => a.0 < b.0)
-  prove now.strictly_sorted((a, b) => a.0 < b.0)
-  proof same_members_sorted(was, now, (a, b) => a.0 < b.0)
+  proof shown_in_order(before, before.saved_address(user.id))
+  proof shown_in_order(after, after.saved_address(user.id))
+  proof same_courses_same_list(all_own(before, user), all_own(after, user))
   my_courses_name_nobody(before, after, user)
 }
 
-// ## Other courses' results
+proof fn shown_in_order(db: State, address: Str) {
+  claim is_in_order(db.shown_to(address))
 
-// All that an instructor may be told of their group's scores. The badge follows from the counts.
-spec data Gist { lower: Int, same: Int, higher: Int, low: Int, median: Int, high: Int }
-
-spec fn gist(score: Score, others: [Score]) -> Gist {
-  size = others.size
-  Gist {
-    lower: others.count(it => it < score),
-    same: others.count(it => it == score),
-    higher: others.count(it => it > score),
-    low: in_order(others, size / 4),
-    median: (in_order(others, (size - 1) / 2) + in_order(others, size / 2) + 1) / 2,
-    high: in_order(others, size - 1 - size / 4),
-  }
-}
-
-spec fn gist_in(db: State, record: Record, breadth: Breadth, question: Question) -> Gist {
-  gist(
-    brief.score(record.course.ratings, question),
-    brief.scores(pool(db, record), record, breadth, question),
-  )
-}
-
-// Whether a course has groups of the same sizes in two universities, and the same gist from the one
-// that's used. Anything else about the other courses may differ.
-spec fn has_same_gist(a: State, b: State, record: Record) -> Bool {
-  (every it: Breadth {
-    brief.group(pool(a, record), record, it).size == brief.group(pool(b, record), record, it).size
-  })
-    and if brief.breadth(pool(a, record), record) is some(used) {
-      every it: Question { gist_in(a, record, used, it) == gist_in(b, record, used, it) }
-    }
-}
-
-// Whichever report an instructor asks for, they get the same answer in both.
-pub fn a_report_tells_only_the_gist(a: State, b: State, user: User, id: Text) -> ProofOnly<Bool>
-    fails nothing {
-  proved require user.role < 1
-    and have_same_accounts(a, b, user)
-    and own(a, user, id) == own(b, user, id)
-  proved require if own(a, user, id) is some(record) {
-    have_same_date(a, b, record) and has_same_gist(a, b, record)
-  }
-
-  claim result
-
-  in_a = outcome(() => reports.one(user, a, id))
-  in_b = outcome(() => reports.one(user, b, id))
-  if in_a is :replied(report_a) and in_b is :replied(report_b) {
-    spec record = a.saved_course(id) else never
-    prove has_same_gist(a, b, record)
-    prove every i, it in report_a.results { identical(it, report_b.results[i]) } by {
-      gist_decides_standing(a, b, record, it.question, it.standing, report_b.results[i].standing)
-    }
-  }
-
-  proof_only(identical(in_a, in_b))
-}
-
-// So does the list of their own courses, even if they're an analyst.
-pub fn my_courses_tell_only_the_gist(a: State, b: State, user: User) -> ProofOnly<Bool>
-    fails nothing {
-  proved require have_same_accounts(a, b, user) and all_own(a, user) == all_own(b, user)
-  proved require every (_, record) in all_own(a, user) { has_same_gist(a, b, record) }
-  claim result
-
-  // The query makes the same summaries in both, before it sorts them.
-  viewer = a.viewer(user)
-  (own_in_a, own_in_b) = (a.own_courses(viewer), b.own_courses(viewer))
-  listed_a = reports.summarize_all(a, viewer, own_in_a)
-  listed_b = reports.summarize_all(b, viewer, own_in_b)
-  prove every i, it in listed_a { identical(it, listed_b[i]) } by {
-    gist_decides_standing(
-      a,
-      b,
-      own_in_a[i].1,
-      :overall,
-      it.overall.standing,
-      listed_b[i].overall.standing,
-    )
-  }
-
-  in_a = outcome(() => reports.mine(user, a))
-  in_b = outcome(() => reports.mine(user, b))
-  proof_only(identical(in_a, in_b))
-}
-
-proof fn gist_decides_standing(
-  a: State,
-  b: State,
-  record: Record,
-  question: Question,
-  in_a: Standing?,
-  in_b: Standing?,
-) {
-  require has_same_gist(a, b, record)
-  require brief.is_standing(in_a, pool(a, record), record, question)
-    and brief.is_standing(in_b, pool(b, record), record, question)
-  claim identical(in_a, in_b)
+  prove is_in_order(db.saved_courses().filter(entry => entry.1.owner == address))
 }

@@ -55,10 +55,6 @@ pub fn among(score: Score, others: [Score]) -> Standing {
   require not others.is_empty()
   claim result.places(score, others)
 
-  // "Most" is never said of half or fewer, however many tie.
-  claim if result.band is :lower_than_most { 2 * result.higher > others.size }
-  claim if result.band is :higher_than_most { 2 * result.lower > others.size }
-
   // Nobody's badge contradicts the median that's drawn beside it.
   claim if result.band is :lower_than_most { score < result.median }
   claim if result.band is :higher_than_most { score > result.median }

@@ -13,6 +13,7 @@ import ../share/challenge { Reason, Verdict }
 import ../share/course { Address, Course, PersonName, Profile, Term, address_key }
 import ./brief
 import ./comparison { Peer }
+import ./proofs/rows { is_in_order, same_courses_same_list }
 import ./records { Challenge, Record, Release, Released, Ruling, Waiting }
 import ./roles { Role }
 
