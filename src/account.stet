@@ -1,8 +1,6 @@
 // Joining, signing in, and a user's own account.
-import calls
 import server/backend { Password, Session, User }
 import ../share/course { Address, PersonName }
-import ../share/joining { anyone_may_join }
 import ./account_mail
 import ./roles { Role }
 import ./state { database, Names, State }
@@ -28,7 +26,6 @@ export mutation join(
 ) by anyone {
   safe to repeat
 
-  if not anyone_may_join { fail calls.forbidden("You need an invitation to join.") }
   account_mail.check_can_send()
   backend.sign_up_with_code(edit session, email.trim(), password, code, database, (draft, user) => {
     draft.state.put_person(user.id, name, user.name)

@@ -4,10 +4,9 @@
 //   set it to log. `stet run` does that by itself if none of these is set.
 // - SMTP_LOGIN: user:password@HOST, if the relay needs a login.
 // - MAIL_FROM: the sender's address.
-// - SITE_URL: where links lead, if a mail has any, such as https://app.example.com. To use it in
-//   place of HOSTS as well, pass it as `public_url` in `http.Config`.
+// - SITE_URL: where a mail's links lead, such as https://app.example.com.
 //
-// To have the server refuse to start without them, call `mailer` in main too.
+// The server starts even if they're wrong, and only its mail is held up.
 import error
 import settings
 import smtp
@@ -27,7 +26,8 @@ pub fn mailer() -> Mailer {
   Mailer { relay, sender: address }
 }
 
-// Sends a job's mail. `key` is the job's, so the mail has to be the same at every try.
+// Makes one try. A job gives its own `key`, so that a mailbox can tell a second copy. It's "" for a
+// mail that differs at each try.
 pub fn Mailer.send(self, key: Str, to: Str, subject: Str, text: Str) {
   address = smtp.Address.parse(to) else fail jobs.give_up(error.other("bad address"))
   message = smtp.Mail {
@@ -40,7 +40,7 @@ pub fn Mailer.send(self, key: Str, to: Str, subject: Str, text: Str) {
   jobs.require_sent(mail.try_send_smtp(@relay, key, message))
 }
 
-// Start a link with this, as in "{site_url}/items/{id}", which escapes the values.
+// What each link in a mail starts with.
 pub fn site_url() -> Href {
   url = settings.url("SITE_URL") catch invalid { fail error.other("mail: {invalid}") }
   if url is some(public_url) { return "{public_url}" }
