@@ -23,7 +23,12 @@ pub fn send_codes<D: email_codes.Database>(database: D) {
 
 // If this fails, it's called again later, with a new code.
 fn send_code(mailer: Mailer, address: Str, code: Str) {
-  mailer.send("", address, "Your code to join", "{code}\n\nEnter that code within an hour. {closing}")
+  mailer.send(
+    "",
+    address,
+    "Your code to join",
+    "{code}\n\nEnter that code within an hour. {closing}",
+  )
 }
 
 // Sends the links to choose a password until the server stops.

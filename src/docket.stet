@@ -1,4 +1,4 @@
-// The office's lists of the challenges that are waiting, and of those that it has decided.
+// The office's lists of the open challenges, and of those that it has decided.
 import fields
 import server/backend { Staff, User }
 import ../share/challenge { Verdict }
@@ -6,12 +6,12 @@ import ../share/course { Course }
 import ./challenges { Case }
 import ./state { State }
 
-pub data Waiting { course_id: Text, course: Course, case: Case, may_rule: Bool }
+pub data OpenChallenge { course_id: Text, course: Course, case: Case, may_rule: Bool }
 
 // The one that has waited longest comes first.
-export query waiting(staff: Staff, db: State) -> List<Waiting> {
+export query waiting(staff: Staff, db: State) -> List<OpenChallenge> {
   viewer = db.viewer(User.of_staff(staff))
-  db.challenged_courses(staff).filter_map(((course_id, record)) => Waiting {
+  db.challenged_courses(staff).filter_map(((course_id, record)) => OpenChallenge {
     course_id,
     course: record.course,
     case: challenges.open_case(try record.open),

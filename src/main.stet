@@ -14,6 +14,7 @@ import server/http
 import server/members
 import server/saved_state
 import ./confirming
+import ./first_admin
 import ./people
 import ./privacy
 import ./routes
@@ -32,16 +33,16 @@ fn main() {
   system.private_file_modes()  // so that this machine's other users can't read what it saves
   host = settings.host("HOST") else "127.0.0.1"
   port = settings.port("PORT") else 8080
-  admin_name = people.admin_name()
+  admin_name = first_admin.read_name()
   routes.config().validate(host)  // so that a bad setting stops it before it upgrades the data
   var page = built_page.load()
   with saved_state.Store = database.open(state.store_options) {
-    people.check_admin_address()
+    first_admin.check_address()
 
     // After a deploy, a returning visitor then downloads only what has changed in the scripts.
     earlier_pages.remember(edit page, database.upload_folder().path)
     terms.release_earlier_courses()
-    people.add_first_admin(admin_name)
+    first_admin.add(admin_name)
 
     // Up to four cores serve requests. They share what's provided above, and each has its own
     // copy of anything that's created inside this call (stet doc SERVICE.cores).

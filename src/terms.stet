@@ -61,25 +61,28 @@ export query list(staff: Staff, db: State) -> List<Listing> {
 pub data Confirmation { backlog: Backlog, mailed: Int, without_standing: Int, fingerprint: Text }
 
 // A course that has more answers to a question than its size allows. `answers` is the most.
-pub data Warning { id: Text, code: Text, size: SizeBand, answers: Int }
+pub data TooManyAnswers { id: Text, code: Text, size: SizeBand, answers: Int }
 
-pub Warning is fields.Fields
+pub TooManyAnswers is fields.Fields
 
-pub data Plan { confirmation: Confirmation, warnings: List<Warning>, holders: List<Holder> }
+// `warnings` is the warning about sizes, and `holders` is the one about addresses. Open tabs go by
+// those names.
+pub data Plan { confirmation: Confirmation, warnings: List<TooManyAnswers>, holders: List<Holder> }
 
 export query plan(staff: Staff, db: State, term: Term) -> Plan {
   Plan {
     confirmation: confirmation(staff, db, term, waiting_in(staff, db, term)),
-    warnings: db.courses_in(staff, term).filter_map(((id, record)) => warning(id, record.course)),
+    warnings: db.courses_in(staff, term)
+      .filter_map(((id, record)) => too_many_answers(id, record.course)),
     holders: shared_addresses.holders(db.all_courses(staff), term),
   }
 }
 
-fn warning(id: Str, entered: Course) -> Warning? {
+fn too_many_answers(id: Str, entered: Course) -> TooManyAnswers? {
   size = entered.profile.size
   answers = try Question.all.map(it => entered.ratings.tally(it).answers()).max()
   if answers <= try most_students(size) { return none }
-  Warning { id, code: entered.code, size, answers }
+  TooManyAnswers { id, code: entered.code, size, answers }
 }
 
 export mutation release(

@@ -6,7 +6,7 @@ import widgets/tabs
 import ../../src/docket { Decided }
 import ./case_views { VerdictBadge }
 import ./layout { Shell }
-import ./waiting_card { WaitingCard }
+import ./open_challenge_card { OpenChallengeCard }
 
 type Shelf = waiting | decided
 
@@ -33,7 +33,7 @@ view DocketScreen(edit show: Shelf = :waiting) at "/challenges" in Shell {
     } else if @waiting.is_empty() {
       <div class="empty"><Icon name={icons.scale}/><p>"No challenges are waiting."</p></div>
     } else {
-      for entry in @waiting key entry.case.id { <WaitingCard entry={entry}/> }
+      for entry in @waiting key entry.case.id { <OpenChallengeCard entry={entry}/> }
     }
   </tabs.Panel>
 }

@@ -5,7 +5,7 @@ import extra/data_table { DataTable, column }
 import widgets/toasts
 import ../../share/course { Season, Term, Year }
 import ../../src/shared_addresses { Holder }
-import ../../src/terms { Backlog, Confirmation, Warning }
+import ../../src/terms { Backlog, Confirmation, TooManyAnswers }
 import ./confirming { confirming }
 import ./layout { Shell }
 
@@ -34,8 +34,8 @@ view ReleaseScreen(year: Year, season: Season) at "/terms/{year}/{season}" in Sh
     </div>
   } else {
     <Counts confirmation={@plan.confirmation}/>
-    if not @plan.holders.is_empty() { <SharedAddresses rows={@plan.holders}/> }
-    if not @plan.warnings.is_empty() { <Warnings rows={@plan.warnings}/> }
+    if not @plan.holders.is_empty() { <AddressWarning rows={@plan.holders}/> }
+    if not @plan.warnings.is_empty() { <SizeWarning rows={@plan.warnings}/> }
     <div class="row">
       <a class="button end" href="/terms">"Cancel"</a>
       <button class="primary" on.click={await release()}>"Confirm and release"</button>
@@ -55,7 +55,7 @@ view Counts(confirmation: Confirmation) {
   </dl>
 }
 
-view Warnings(rows: List<Warning>) {
+view SizeWarning(rows: List<TooManyAnswers>) {
   live columns = [
     column("code", "Course", cell_class: "wrap"),
     column("size", "Size"),
@@ -77,7 +77,7 @@ view Warnings(rows: List<Warning>) {
   </DataTable>
 }
 
-view SharedAddresses(rows: List<Holder>) {
+view AddressWarning(rows: List<Holder>) {
   live count = Set.of(rows.map(row => row.address)).size
   live columns = [
     column("address", "Address", cell_class: "wrap"),

@@ -4,10 +4,10 @@ import locale
 import widgets/toasts
 import ../../share/challenge { Reason, Verdict }
 import ../../src/challenges
-import ../../src/docket { Waiting }
+import ../../src/docket { OpenChallenge }
 import ./case_views { CaseRequest }
 
-pub view WaitingCard(entry: Waiting) {
+pub view OpenChallengeCard(entry: OpenChallenge) {
   live course = entry.course
 
   <article class="card columns">
@@ -36,7 +36,7 @@ pub view WaitingCard(entry: Waiting) {
   </article>
 }
 
-view RulingForm(entry: Waiting) {
+view RulingForm(entry: OpenChallenge) {
   live class = entry.course.class_label()
 
   fn rule(verdict: Verdict, reason: Reason) {
