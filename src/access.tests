@@ -3,18 +3,20 @@ import extra/data_table { Query }
 import server/access_test { Customer }
 import server/scenarios { Reply, TestClient, anonymous, checkpoint }
 import server/two_worlds
-import ../share/course { Course, Season, Term }
-import ./account { joined, mailed_code, signed_in }
+import ../share/course { Course, Profile, Season, Term }
+import ./challenges { Request }
+import ./courses
 import ./discards
-import ./fixtures { fall, lecture, seminar, tally_of, taught_by }
 import ./imports
 import ./main { play }
-import ./people { invited }
-import ./challenges { Request, raised, raising, ruling }
-import ./courses { enter, enter_others }
+import ./people
 import ./reports
 import ./reset
-import ./terms { Backlog, Confirmation, releasing }
+import ./terms { Backlog }
+import ./helpers/challenging { raised, raising, ruling }
+import ./helpers/fixtures { fall, lecture, seminar, tally_of, taught_by }
+import ./helpers/office_work { enter, enter_others, releasing }
+import ./helpers/users { invited, joined, mailed_code, signed_in }
 
 // This fails if a user can see or change what's another's, or use what's only for staff. It finds
 // each export by itself. If the app is meant to share
@@ -196,7 +198,7 @@ test "an instructor can't tell that a course is waiting, whether it's theirs or 
 // to come from a mail.
 fn try_remaining_calls(instructor: TestClient, id: Str) {
   challenge_id = raised(instructor, id)
-  guess = Confirmation {
+  guess = terms.Confirmation {
     backlog: Backlog { new: 1 },
     mailed: 1,
     without_standing: 1,

@@ -1,63 +1,10 @@
-// Scenes get their users from `joined`, `signed_in` and `join_by_form`, and from people.tests.
 import json
-import test_tabs { BrowserTab, css, open_tab }
-import server/scenarios {
-  Checkpoint, OutgoingCall, Reply, TestClient, anonymous, as_user, becomes_true, checkpoint,
-  last_as_reply, start, wait,
-}
-import ../share/course { Address }
+import test_tabs { css, open_tab }
+import server/scenarios { anonymous, checkpoint, start, wait }
 import ./main { play }
 import ./people
-import ./upgrade { play_before_resending }
-
-// `Server.FILE.NAME(…)` makes the call that the page would. A client's `send` sends it and returns
-// the result, or fails as it would on the page. `post_call` returns the whole reply.
-pub fn joined(name: Str) -> TestClient {
-  since = checkpoint()
-  _ = post_join(name, none)
-  as_user(name).with_login(post_join(name, mailed_code(name, since)))
-}
-
-fn post_join(name: Str, code: Text?) -> Reply {
-  anonymous().post_call(Server.account.join(name, "{name}@example.com", "a-password", code))
-}
-
-// Returns the code in the newest mail to them, which starts with that or with a link that ends in
-// it.
-pub fn mailed_code(name: Str, since: Checkpoint) -> Text {
-  to_them: Text = "MAIL {name.lower_ascii()}@example.com"
-  expect becomes_true(20s, () => not account_mails(since, to_them).is_empty())
-  line = copy last_as_reply(account_mails(since, to_them)).body.lines()[0]
-  Text(line.cut('#').1 else line)
-}
-
-// The news of a release may arrive just as they're joining.
-fn account_mails(since: Checkpoint, to_them: Str) -> List<OutgoingCall> {
-  since.outgoing_calls(to_them).filter(it => not it.contains("The research office has released"))
-}
-
-// The settings in `play` add an admin, who is `signed_in("admin")`.
-pub fn signed_in(name: Str) -> TestClient {
-  signing_in = Server.account.sign_in("{name}@example.com", "a-password")
-  as_user(name).with_login(anonymous().post_call(signing_in))
-}
-
-pub fn join_by_form(tab: BrowserTab, name: Str) {
-  tab.click("Create an account")
-  tab.type("Email", "{name}@example.com")
-  tab.type("Name", name)
-  tab.type("Password", "a-password")
-  since = checkpoint()
-  tab.click("Join")
-  tab.type("Code", mailed_code(name, since))
-  tab.click("Join")
-}
-
-pub fn sign_in_by_form(tab: BrowserTab, name: Str, password: Str) {
-  tab.type("Email", "{name}@example.com")
-  tab.type("Password", password)
-  tab.click("Sign in")
-}
+import ./helpers/earlier_builds { before_resending, play_on_saved }
+import ./helpers/users { joined, mailed_code, post_join, sign_in_by_form, signed_in }
 
 test "signing in takes the right password, which its owner can change" with scenarios, test_tabs {
   play(() => {
@@ -105,7 +52,7 @@ test "joining and inviting refuse an address in the course form's words" with sc
 }
 
 test "an account that already has such an address signs in" with scenarios, test_tabs {
-  play_before_resending(() => {
+  play_on_saved(before_resending, () => {
     start([each("ADMIN_EMAIL=josé@example.com", "ADMIN_EMAIL=JOSÉ@example.com")])
     tab = open_tab("/")
     sign_in_by_form(tab, "josé", "a-password")

@@ -2,12 +2,11 @@
 import test_tabs { BrowserTab, css }
 import server/scenarios { wait }
 import ../share/course { Course, Instructor, Term }
-import ./account { signed_in }
-import ./courses { correct, enter_unreleased }
-import ./fixtures { fall, spring, taught_by }
 import ./main { play }
-import ./sample { Sample, all_courses, id_of, set_up, winter }
-import ./terms { release_term }
+import ./helpers/fixtures { fall, spring, taught_by, winter }
+import ./helpers/office_work { all_courses, correct, course_id, enter_unreleased, release_term }
+import ./helpers/sample { Sample, set_up }
+import ./helpers/users { signed_in }
 
 with scenarios, test_tabs
 
@@ -34,7 +33,7 @@ test "Fall's confirmation warns of Henrik's course under Ada's address, until it
     expect tab.has_text(css("main"), "1 address has more than one name.")
     expect tab.attribute(css(".shared-addresses a", text: "BIO 601"), "href") == "/reports/{id}"
     expect tab.attribute(css(".shared-addresses a", text: "BIO 260"), "href")
-      == "/reports/{id_of(office, "BIO 260", fall)}"
+      == "/reports/{course_id(office, "BIO 260", fall)}"
     match each(0..3) {
       0 => correct(office, id, it => { it.instructor.email = "henrik@example.com" })
       1 => correct(office, id, it => { it.instructor.name = "ada  OKAFOR" })

@@ -1,10 +1,10 @@
 import test_tabs { BrowserTab, css }
 import server/scenarios { TestClient, wait }
 import ../share/course { Profile, Term }
-import ./account { joined, signed_in }
-import ./courses { enter, enter_others }
-import ./fixtures { seminar, tally_of, taught_by }
 import ./main { play }
+import ./helpers/fixtures { seminar, tally_of, taught_by }
+import ./helpers/office_work { enter, enter_others }
+import ./helpers/users { joined, signed_in }
 
 with scenarios
 
@@ -13,8 +13,8 @@ fn office_with_courses() -> TestClient {
   office = signed_in("admin")
   enter_others(office, "LAW", Profile { ..seminar, level: :graduate }, [480, 290])
   enter_others(office, "ART", seminar, [310, 320, 330, 340, 350, 360])
-  lecture = Profile { size: :large, level: :introductory, compulsion: :required }
-  var latest = taught_by("ann", "MED 100", hundredths: 405, profile: lecture)
+  survey = Profile { size: :large, level: :introductory, compulsion: :required }
+  var latest = taught_by("ann", "MED 100", hundredths: 405, profile: survey)
   latest.term = Term { season: :spring, year: 2027 }
   latest.ratings.teaching = tally_of(200)
   _ = enter(office, latest)

@@ -1,6 +1,6 @@
 import ../share/course { Season, Term }
 import ./comparison { Peer }
-import ./fixtures { taught_by }
+import ./helpers/fixtures { taught_by }
 
 type Teacher = ann | bo | cy
 type Copies = Int where 1 <= it <= 5

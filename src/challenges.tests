@@ -1,31 +1,17 @@
-import calls { Edit, ExportCall }
+import calls { Edit }
 import tasks
 import test_tabs { css }
-import server/scenarios { TestClient, checkpoint, last_as_reply, kill, start, wait }
+import server/scenarios { TestClient, checkpoint, kill, last_as_reply, start, wait }
 import ../share/course { Course }
-import ./account { joined, signed_in }
-import ./courses { enter, enter_others }
-import ./fixtures { lecture, seminar, taught_by }
+import ./courses
 import ./main { play }
-import ./people { invited }
 import ./reports
+import ./helpers/challenging { challenge_to, describe_as, raised, raising, ruling }
+import ./helpers/fixtures { lecture, seminar, taught_by }
+import ./helpers/office_work { enter, enter_others }
+import ./helpers/users { invited, joined, signed_in }
 
 with scenarios
-
-// Asks for a seminar to be described as a lecture.
-pub fn raising(id: Str, reason: Str = "It had 140 students.") -> ExportCall<()> {
-  Server.challenges.raise(id, Seen.of(seminar), Request { proposed: lecture, reason }, none)
-}
-
-// Raises that challenge, and returns its id.
-pub fn raised(instructor: TestClient, id: Str, reason: Str = "It had 140 students.") -> Text {
-  instructor.send(raising(id, reason: reason))
-  instructor.send(Server.reports.one(id)).cases[0].id
-}
-
-pub fn ruling(id: Str, challenge_id: Str, verdict: Verdict) -> ExportCall<()> {
-  Server.challenges.rule(id, challenge_id, verdict, "I checked the register.")
-}
 
 test "only upholding a challenge moves the course to another group, and that lasts" {
   play(() => {
@@ -317,29 +303,6 @@ test "an instructor withdraws a second challenge, which leaves the first one's r
 }
 
 // ## Corrections after a ruling
-
-// Has the instructor ask for this description, and the office rule on that.
-pub fn challenge_to(
-  instructor: TestClient,
-  office: TestClient,
-  id: Str,
-  proposed: Profile,
-  verdict: Verdict,
-) {
-  described = Seen.of(instructor.send(Server.reports.one(id)).course.profile)
-  instructor.send(
-    Server.challenges.raise(id, described, Request { proposed, reason: "Look again." }, none)
-  )
-
-  office.send(ruling(id, instructor.send(Server.reports.one(id)).cases[0].id, verdict))
-}
-
-pub fn describe_as(office: TestClient, id: Str, profile: Profile, instructor: Str = "ann") {
-  corrected = taught_by(instructor, "BIO 301", profile: profile)
-  _ = office.send(
-    Server.courses.update(id, Edit.of(office.send(Server.courses.to_edit(id)), corrected))
-  )
-}
 
 // What each of a report's cards says has changed, oldest first, and the badge on My courses.
 fn notes_and_badge(instructor: TestClient, id: Str) -> (List<Text>, Text) {

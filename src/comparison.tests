@@ -1,4 +1,4 @@
-import ./fixtures { seminar, taught_by }
+import ./helpers/fixtures { seminar, taught_by }
 
 fn peers(count: Int, profile: Profile) -> List<Peer> {
   List.filled(count, Peer { profile, ratings: taught_by("bo", "ANY 100").ratings })

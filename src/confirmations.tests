@@ -2,15 +2,19 @@
 import test_tabs { BrowserTab, css }
 import server/scenarios { kill, move_clock, start, wait }
 import ../share/course { Level }
-import ./account { joined, sign_in_by_form, signed_in }
-import ./courses { correct, delete_course, enter, enter_unreleased }
-import ./discards { discarding }
-import ./fixtures { fall, spring, taught_by }
-import ./imports { choose_sample }
+import ./account
 import ./main { play }
 import ./reports
-import ./sample { Sample, all_courses, correct_a_total, id_of, mails, set_up }
-import ./terms { Backlog, backlogs, release_term }
+import ./terms { Backlog }
+import ./helpers/fixtures { fall, spring, taught_by }
+import ./helpers/importing { choose_sample }
+import ./helpers/mailbox { mails }
+import ./helpers/office_work {
+  all_courses, backlogs, correct, course_id, delete_course, discarding, enter, enter_unreleased,
+  release_term,
+}
+import ./helpers/sample { Sample, correct_a_total, set_up }
+import ./helpers/users { joined, sign_in_by_form, signed_in }
 
 with scenarios, test_tabs
 
@@ -96,7 +100,7 @@ test "a new warning of an address's names doesn't call for a fresh confirmation"
   play(() => {
     Sample { bo, tab, .. } = set_up()
     tab.click("Release Fall 2026")
-    correct(bo, id_of(bo, "BIO 220", spring), it => { it.instructor.name = "A. Okafor" })
+    correct(bo, course_id(bo, "BIO 220", spring), it => { it.instructor.name = "A. Okafor" })
     wait(15s)
     expect tab.has_text(css("main"), "1 address has more than one name.")
     expect backlogs(bo) == [Backlog { new: 49 }, Backlog {}]
@@ -113,7 +117,7 @@ fn delete_by_form(tab: BrowserTab) {
 test "after signing in again, a deletion has to be confirmed afresh if its course was corrected" {
   play(() => {
     Sample { bo, tab, .. } = set_up()
-    tab.visit("/courses/{id_of(bo, "PSY 370", fall)}/edit")
+    tab.visit("/courses/{course_id(bo, "PSY 370", fall)}/edit")
     end_session(tab)
     correct_a_total(bo, "PSY 370", fall)
     sign_in_by_form(tab, "admin", "a-password")

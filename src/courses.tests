@@ -1,55 +1,13 @@
 import tasks
-import test_tabs { BrowserTab, css }
-import server/scenarios { TestClient, anonymous, kill, start, wait }
-import ../share/course { Profile, Term }
-import ../share/ratings { Question }
-import ./account { joined, signed_in }
-import ./fixtures { taught_by }
-import ./main { play }
-import ./people { invited }
-import ./reports
+import test_tabs { css }
+import server/scenarios { anonymous, kill, start, wait }
+import ../share/course { Term }
 import ./imports
-import ./terms { release_all, release_term }
-
-// Enters a course, releases its term, and returns its id.
-pub fn enter(office: TestClient, entered: Course) -> Text {
-  id = enter_unreleased(office, entered)
-  release_term(office, term: entered.term)
-  id
-}
-
-pub fn enter_unreleased(office: TestClient, entered: Course) -> Text {
-  office.send(Server.courses.add(entered))
-}
-
-// Enters and releases a course for each score, each by a different instructor.
-pub fn enter_others(office: TestClient, subject: Str, profile: Profile, scores: [Int]) {
-  for i, score in scores {
-    _ = enter_unreleased(
-      office,
-      taught_by("{subject}{i}", "{subject} {i + 101}", hundredths: score, profile: profile),
-    )
-  }
-
-  if not scores.is_empty() { release_term(office) }
-}
-
-pub fn correct(office: TestClient, id: Str, change: fn(edit Course)) {
-  saved = office.send(Server.courses.to_edit(id))
-  var corrected = copy saved
-  change(edit corrected)
-  _ = office.send(Server.courses.update(id, Edit.of(saved, corrected)))
-}
-
-pub fn delete_course(office: TestClient, id: Str) {
-  office.send(Server.courses.delete(id, Seen.of(office.send(Server.courses.to_edit(id))), none))
-}
-
-// The codes of an instructor's courses, once the office has released all that's waiting.
-pub fn own_codes(instructor: TestClient) -> List<Text> {
-  release_all(signed_in("admin"))
-  instructor.send(Server.reports.mine()).map(it => Text(it.course.code))
-}
+import ./main { play }
+import ./reports
+import ./helpers/fixtures { taught_by }
+import ./helpers/office_work { enter, enter_unreleased, fill_in_course, own_codes, release_all }
+import ./helpers/users { invited, joined, signed_in }
 
 test "courses wait for their instructor to join, whatever the address's capitals" with scenarios {
   play(() => {
@@ -162,24 +120,6 @@ test "a screen that's out of date can't overwrite or delete a course" with scena
 }
 
 // ## Through the page
-
-// Every count is different, so that a field that's tied to the wrong one shows.
-pub fn fill_in_course(tab: BrowserTab, code: Str) {
-  tab.type("Title", "Genetics")
-  tab.type("Code", code)
-  tab.type("Season", "fall")
-  tab.type("Year", "2026")
-  tab.type("Instructor's name", "Ann Oyelaran")
-  tab.type("Instructor's email", "ann@example.com")
-  tab.type("Size", "medium")
-  tab.type("Level", "graduate")
-  tab.type("Compulsion", "required")
-  for i, question in Question.all {
-    for answer in 1..=5 {
-      tab.type("{question.label}: answered {answer}", "{10 * i + answer}")
-    }
-  }
-}
 
 test "the office enters a course once, whatever the network does" with scenarios, test_tabs {
   play(() => {

@@ -1,24 +1,22 @@
-import calls { Edit, ExportCall }
+import calls { Edit }
 import tasks
 import test_tabs { css }
 import server/scenarios { TestClient, checkpoint, kill, start, wait }
-import ./account { joined, signed_in }
-import ./courses { correct, delete_course, enter, enter_unreleased }
-import ./fixtures { fall, lecture, spring, tally_of, taught_by }
+import ./courses
 import ./imports
 import ./main { play }
-import ./people { invited }
-import ./terms { Backlog, backlogs, mail_counts, release_term }
+import ./terms { Backlog }
+import ./helpers/fixtures { fall, lecture, spring, tally_of, taught_by }
+import ./helpers/mailbox { mail_counts }
+import ./helpers/office_work {
+  backlogs, correct, delete_course, discarding, enter, enter_unreleased, release_term,
+}
+import ./helpers/users { invited, joined, signed_in }
 
 with scenarios
 
 fn listed_codes(office: TestClient, query: Query = Query {}) -> List<Text> {
   office.send(Server.discards.list(fall, query)).rows.map(it => it.code)
-}
-
-// The call that confirms what this analyst would discard now.
-pub fn discarding(office: TestClient, term: Term = fall) -> ExportCall<Int> {
-  Server.discards.discard(term, Seen.of(office.send(Server.discards.plan(term)).confirmation), none)
 }
 
 test "a discard takes its term's unreleased courses, whoever entered them, and that lasts" {

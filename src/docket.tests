@@ -1,13 +1,12 @@
 import test_tabs { css }
 import server/scenarios { wait }
 import ../share/course { Profile }
-import ./account { joined, signed_in }
-import ./challenges { challenge_to, describe_as, raised, ruling }
-import ./courses { enter }
-import ./fixtures { lecture, seminar, taught_by }
 import ./main { play }
-import ./people { invited }
 import ./reports
+import ./helpers/challenging { challenge_to, describe_as, raised, ruling }
+import ./helpers/fixtures { lecture, seminar, taught_by }
+import ./helpers/office_work { enter }
+import ./helpers/users { invited, joined, signed_in }
 
 with scenarios, test_tabs
 

@@ -1,25 +1,13 @@
-import test_tabs { BrowserTab, css }
+import test_tabs { css }
 import server/scenarios { wait }
-import ./account { joined, signed_in }
-import ./courses { enter, own_codes }
-import ./fixtures { taught_by }
 import ./main { play }
 import ./reports
-import ./terms { release_all }
+import ./helpers/fixtures { taught_by }
+import ./helpers/importing { choose_rows, import_sample, row_for }
+import ./helpers/office_work { enter, own_codes, release_all }
+import ./helpers/users { joined, signed_in }
 
 with scenarios, test_tabs
-
-// The row for the course that `taught_by` gives.
-pub fn row_for(name: Str, code: Str) -> Text {
-  "{code},Topics in {code},Fall 2026,Dr. {name},{name}@example.com,small,advanced,elective{",0,0,0,100,0".repeat(4)}"
-}
-
-// Adds these rows to the template, and chooses that file.
-pub fn choose_rows(tab: BrowserTab, rows: [Text]) {
-  tab.click("Download a template")
-  tab.add_file("fall.csv", "text/csv", tab.downloads()[0].text() + rows.join("\r\n"))
-  tab.type(css("input[type=file]"), "fall.csv")
-}
 
 test "a file is imported once, whatever the network does" {
   play(() => {
@@ -124,19 +112,6 @@ test "a file that isn't text is refused, and takes away the last one's plan" {
     expect tab.has_text(css("body"), "Save it as “CSV UTF-8”")
       and not tab.is_visible("Import 1 course")
   })
-}
-
-const sample: [u8] = embed "../samples/courses.csv"
-
-pub fn choose_sample(tab: BrowserTab) {
-  tab.visit("/courses/import")
-  tab.add_file("courses.csv", "text/csv", sample)
-  tab.type(css("input[type=file]"), "courses.csv")
-}
-
-pub fn import_sample(tab: BrowserTab) {
-  choose_sample(tab)
-  tab.click("Import 67 courses")
 }
 
 test "the sample file gives Ada a course at each breadth, as the README says" {

@@ -3,12 +3,12 @@
 import tasks
 import test_tabs { css, open_tab }
 import server/scenarios { TestClient, wait }
-import ./account { join_by_form, signed_in }
-import ./courses { enter }
-import ./fixtures { taught_by }
 import ./main { play }
-import ./people { accepts, id_of, invitation, invited }
+import ./people
 import ./roles { Role }
+import ./helpers/fixtures { taught_by }
+import ./helpers/office_work { enter }
+import ./helpers/users { accepts, account_id, invitation, invited, join_by_form, signed_in }
 
 with scenarios
 
@@ -53,7 +53,7 @@ fn World.take_step(edit self, step: Step) {
   if action is :invite(role) { return @invite(person, role) }
   was = copy (@accounts.get(person) else return)
   var now = copy was
-  id = id_of(@admin, person.name)
+  id = account_id(@admin, person.name)
   match action {
     :invite(_) => never
     :accept => {

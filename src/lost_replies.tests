@@ -1,18 +1,20 @@
 // What a press does after the replies to an earlier one were lost.
 import test_tabs { BrowserTab, css }
 import server/scenarios { checkpoint, set_peer, wait }
-import ./account { joined, signed_in }
-import ./challenges { ruling }
-import ./courses { correct, enter, fill_in_course }
-import ./discards { discarding }
-import ./fixtures { lecture, seminar, taught_by }
-import ./imports { choose_rows, choose_sample, row_for }
+import ./courses
 import ./main { play }
-import ./people { invited }
-import ./release_mail { give_up_on_mail }
+import ./people
 import ./reports
-import ./sample { Sample, all_courses, set_up }
-import ./terms { Backlog, backlogs, mail_counts, release_term }
+import ./terms { Backlog }
+import ./helpers/challenging { ruling }
+import ./helpers/fixtures { lecture, seminar, taught_by }
+import ./helpers/importing { choose_rows, choose_sample, row_for }
+import ./helpers/mailbox { give_up_on_mail, mail_counts }
+import ./helpers/office_work {
+  all_courses, backlogs, correct, discarding, enter, fill_in_course, release_term,
+}
+import ./helpers/sample { Sample, set_up }
+import ./helpers/users { account_id, invited, joined, signed_in }
 
 with scenarios, test_tabs
 
@@ -64,7 +66,7 @@ test "Bo can be disabled again, after a lost Disable was saved and then undone" 
     tab.click("People")
     tab.click("Change bo@example.com")
     lose_replies(tab, "people/set_disabled", () => tab.click("Disable"))
-    _ = office.send(Server.people.set_disabled(people.id_of(office, "bo"), false))
+    _ = office.send(Server.people.set_disabled(account_id(office, "bo"), false))
     wait(15s)
     expect tab.texts(css("tbody .status")) == ["Active", "Active"]
     tab.click("Change bo@example.com")
@@ -188,7 +190,7 @@ test "an invitation that's asked for afresh is carried out" {
         tab.click("Invite")
       },
       () => office.send(Server.people.list()).size == 2,
-      () => office.send(Server.people.withdraw(people.id_of(office, "ann"))),
+      () => office.send(Server.people.withdraw(account_id(office, "ann"))),
     )
   })
 }

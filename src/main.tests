@@ -1,7 +1,8 @@
 // Scenes run the real main on a simulated network, disk and clock.
 import server/scenarios
 import server/scenarios { checkpoint, start, wait }
-import ./account { joined, signed_in }  // `joined` is so that stet eval has it.
+import ./people
+import ./helpers/users { joined, signed_in }  // `joined` is so that stet eval has it.
 
 // Starts the server and runs a scene. Put any settings that the server needs here, as in "LIMIT=5".
 pub fn play(scene: fn()) { play_on([], scene) }

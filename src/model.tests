@@ -6,17 +6,17 @@ import server/scenarios { TestClient, kill, start }
 import ../share/challenge { Verdict }
 import ../share/course { Course, Profile, Term }
 import ../share/grouping { Breadth }
-import ./account { joined, signed_in }
 import ./catalog
 import ./challenges { Request }
 import ./courses
-import ./discards { discarding }
-import ./fixtures { fall, lecture, seminar, spring, taught_by }
+import ./discards
 import ./main { play }
-import ./people { invited }
 import ./reports
 import ./standing { MiddleRange, Standing }
-import ./terms { Backlog, backlogs, releasing }
+import ./terms { Backlog }
+import ./helpers/fixtures { fall, lecture, seminar, spring, taught_by }
+import ./helpers/office_work { backlogs, correct, discarding, enter, releasing }
+import ./helpers/users { accepts, invited, joined, signed_in }
 
 // Bo is an analyst who also teaches. The admin teaches nothing.
 type Person = ann | bo | cy

@@ -1,37 +1,11 @@
 import test_tabs { css }
-import server/scenarios { TestClient, anonymous, checkpoint, start, wait }
-import ./account { joined, mailed_code, signed_in }
-import ./challenges { raised, ruling }
-import ./courses { enter }
-import ./fixtures { taught_by }
+import server/scenarios { anonymous, checkpoint, start, wait }
 import ./main { play }
-import ./people
 import ./reset
-import ./roles { Role }
-
-// Invites someone, and returns the code in their link.
-pub fn invitation(sender: TestClient, name: Str, role: Role) -> Text {
-  since = checkpoint()
-  sender.send(Server.people.invite(name, "{name}@example.com", role))
-  mailed_code(name, since)
-}
-
-// Whether an invitation's link still works.
-pub fn accepts(code: Str) -> Bool {
-  anonymous().post_call(Server.reset.set_password(code, "a-password")).status() == 200
-}
-
-// Returns someone whom the admin has invited, and their account's id.
-pub fn invited(name: Str, role: Role = :instructor) -> (TestClient, Text) {
-  admin = signed_in("admin")
-  expect accepts(invitation(admin, name, role))
-  (signed_in(name), id_of(admin, name))
-}
-
-pub fn id_of(staff: TestClient, name: Str) -> Text {
-  everyone = staff.send(Server.people.list())
-  copy (everyone.first_where(it => it.email == "{name}@example.com") else panic("not listed")).id
-}
+import ./helpers/challenging { raised, ruling }
+import ./helpers/fixtures { taught_by }
+import ./helpers/office_work { enter }
+import ./helpers/users { accepts, account_id, invitation, invited, joined, mailed_code, signed_in }
 
 test "an admin invites an analyst, demotes them, and disables them" with scenarios, test_tabs {
   play(() => {
@@ -71,7 +45,7 @@ test "an analyst can't give a role, or change their equals or an admin" with sce
 test "an admin can disable another, even the first, but not themselves" with scenarios {
   play(() => {
     ((ann, ann_id), first) = (invited("ann", :admin), signed_in("admin"))
-    _ = ann.send(Server.people.set_disabled(id_of(ann, "admin"), true))
+    _ = ann.send(Server.people.set_disabled(account_id(ann, "admin"), true))
     expect first.send(Server.people.list()) fails e and e.kind is :signed_out
     expect ann.send(Server.people.set_disabled(ann_id, true)) fails e and e.kind is :forbidden
   })

@@ -3,15 +3,18 @@ import test_tabs { BrowserTab, css }
 import server/scenarios {
   Behavior, Checkpoint, TestClient, checkpoint, kill, set_peer, set_peer_behavior, start, wait,
 }
-import ./account { joined, signed_in }
-import ./challenges { raised, ruling }
-import ./courses { correct, enter, enter_unreleased }
-import ./fixtures { fall, spring, taught_by }
 import ./main { play }
-import ./people { invited }
+import ./people
 import ./reports
-import ./sample { Sample, all_courses, mails, set_up }
-import ./terms { Backlog, backlogs, mail_counts, release_term }
+import ./terms { Backlog }
+import ./helpers/challenging { raised, ruling }
+import ./helpers/fixtures { fall, spring, taught_by }
+import ./helpers/mailbox { give_up_on_mail, mail_counts, mails }
+import ./helpers/office_work {
+  all_courses, backlogs, correct, enter, enter_unreleased, release_term,
+}
+import ./helpers/sample { Sample, set_up }
+import ./helpers/users { account_id, invited, joined, signed_in }
 
 with scenarios, test_tabs
 
@@ -84,15 +87,6 @@ test "Terms shows the mail that was given up while the relay was down for 80 hou
   })
 }
 
-// Releases a course each for Ann and Cy, whose mail is given up. The relay then recovers.
-pub fn give_up_on_mail(office: TestClient) {
-  for name in ["ann", "cy"] { _ = enter_unreleased(office, taught_by(name, "{name} 1")) }
-  set_peer("smtp", :status(550))
-  release_term(office)
-  wait(1m)
-  set_peer("smtp", :ok)
-}
-
 test "an instructor can't see that mail, or send it again" {
   play(() => {
     (office, ann) = (signed_in("admin"), joined("ann"))
@@ -149,7 +143,7 @@ test "a disabled instructor is still mailed a ruling, and a release" {
     (office, ann) = (signed_in("admin"), joined("ann"))
     id = enter(office, taught_by("ann", "BIO 301"))
     challenge_id = raised(ann, id)
-    _ = office.send(Server.people.set_disabled(people.id_of(office, "ann"), true))
+    _ = office.send(Server.people.set_disabled(account_id(office, "ann"), true))
     wait(1m)
     since = checkpoint()
     office.send(ruling(id, challenge_id, :upheld))

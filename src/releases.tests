@@ -2,14 +2,17 @@
 import test_tabs { css }
 import server/scenarios { TestClient, checkpoint, kill, start, wait }
 import ../share/course { Profile, Term }
-import ./account { joined, signed_in }
-import ./challenges { challenge_to }
-import ./courses { correct, delete_course, enter, enter_unreleased }
-import ./fixtures { fall, lecture, seminar, spring, taught_by }
 import ./main { play }
 import ./reports
-import ./sample { Sample, id_of, set_up }
-import ./terms { Backlog, backlogs, mail_counts, release_term, releasing }
+import ./terms { Backlog }
+import ./helpers/challenging { challenge_to }
+import ./helpers/fixtures { fall, lecture, seminar, spring, taught_by }
+import ./helpers/mailbox { mail_counts }
+import ./helpers/office_work {
+  backlogs, correct, course_id, delete_course, enter, enter_unreleased, release_term, releasing,
+}
+import ./helpers/sample { Sample, set_up }
+import ./helpers/users { joined, signed_in }
 
 with scenarios, test_tabs
 
@@ -207,7 +210,7 @@ test "a preview has its own term as it's entered, and earlier ones as they were 
 test "a year runs Winter, Spring, Summer, Fall, in groups and on Terms" {
   play(() => {
     Sample { office, tab, .. } = set_up()
-    adas = id_of(office, "BIO 220", spring)
+    adas = course_id(office, "BIO 220", spring)
     expect matches(office, adas) == [5]
 
     profile = Profile { size: :medium, level: :intermediate, compulsion: :required }

@@ -1,16 +1,14 @@
 import calls { Edit }
 import test_tabs { BrowserTab, css }
 import server/scenarios { TestClient, anonymous, wait }
-import ../share/course { Term }
 import ../share/ratings { Tally }
-import ./account { joined, signed_in }
-import ./challenges { raising }
-import ./courses { enter, enter_others, enter_unreleased }
-import ./fixtures { seminar, tally_of, taught_by }
+import ./courses
 import ./main { play }
-import ./people { invited }
 import ./standing { MiddleRange }
-import ./terms { release_term }
+import ./helpers/challenging { raising }
+import ./helpers/fixtures { seminar, tally_of, taught_by }
+import ./helpers/office_work { enter, enter_others, enter_unreleased, release_term }
+import ./helpers/users { invited, joined, signed_in }
 
 with scenarios
 

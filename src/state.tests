@@ -1,6 +1,6 @@
 // These tests break each rule on purpose. The mutations never do, so nothing else would notice if a
 // rule were weakened or removed.
-import ./fixtures { fall, lecture, seminar, spring, taught_by }
+import ./helpers/fixtures { fall, lecture, seminar, spring, taught_by }
 
 fn record_of(name: Str, code: Str = "BIO 301") -> Record {
   Record { owner: "{name}@example.com", course: taught_by(name, code) }

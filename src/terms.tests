@@ -1,36 +1,19 @@
-import calls { Edit, ExportCall }
+import calls { Edit }
 import tasks
 import test_tabs { css }
-import server/scenarios { Checkpoint, TestClient, checkpoint, kill, last_as_reply, start, wait }
+import server/scenarios { TestClient, checkpoint, kill, last_as_reply, start, wait }
 import ../share/course { Profile }
 import ../share/ratings { Ratings, Tally }
-import ./account { joined, signed_in }
-import ./courses { correct, delete_course, enter_unreleased }
-import ./fixtures { fall, lecture, seminar, spring, tally_of, taught_by }
+import ./courses
 import ./main { play }
-import ./people { invited }
+import ./helpers/fixtures { fall, lecture, seminar, spring, tally_of, taught_by }
+import ./helpers/mailbox { mail_counts }
+import ./helpers/office_work {
+  backlogs, correct, delete_course, enter_unreleased, release_term, releasing,
+}
+import ./helpers/users { invited, joined, signed_in }
 
 with scenarios
-
-// The call that confirms what's waiting now.
-pub fn releasing(office: TestClient, term: Term = fall) -> ExportCall<()> {
-  Server.terms.release(term, Seen.of(office.send(Server.terms.plan(term)).confirmation), none)
-}
-
-pub fn release_term(office: TestClient, term: Term = fall) {
-  office.send(releasing(office, term: term))
-}
-
-pub fn release_all(office: TestClient) {
-  for listing in office.send(Server.terms.list()) {
-    if listing.backlog != Backlog {} { release_term(office, term: listing.term) }
-  }
-}
-
-// What's waiting in each term, with the latest first.
-pub fn backlogs(office: TestClient) -> List<Backlog> {
-  office.send(Server.terms.list()).map(it => it.backlog)
-}
 
 test "a release takes all that's waiting in its term, and none of another's, and that lasts" {
   play(() => {
@@ -135,12 +118,6 @@ test "a confirmation outlasts work that leaves what's waiting in its term alone"
 }
 
 // ## Mail
-
-// How many mails each of Ann, Bo, Cy and Di has been sent, once any that are queued have gone.
-pub fn mail_counts(since: Checkpoint) -> List<Int> {
-  wait(1m)
-  ["ann", "bo", "cy", "di"].map(name => since.outgoing_calls("MAIL {name}@example.com").size)
-}
 
 test "each instructor of a newly released course is mailed once, with the term and a link" {
   play(() => {

@@ -1,35 +1,25 @@
-// Starts this build on the data that the last build without releases saved, when it imported the
-// sample, and on what the last build without "Send again" saved.
+// Starts this build on the data that earlier builds saved.
 import test_tabs { css }
 import server/scenarios { Checkpoint, TestClient, checkpoint, kill, start, wait }
-import ./account { joined, signed_in }
-import ./courses { enter_unreleased }
-import ./fixtures { taught_by }
-import ./main { play_on }
 import ./reports
-import ./terms { Backlog, backlogs, release_term }
+import ./terms { Backlog }
+import ./helpers/earlier_builds { before_resending, before_terms, play_on_saved }
+import ./helpers/fixtures { taught_by }
+import ./helpers/office_work { backlogs, enter_unreleased, release_term }
+import ./helpers/users { joined, signed_in }
 
 with scenarios, test_tabs
 
-const older_journal: [u8] = embed "../samples/before_terms/state.0"
-const journal: [u8] = embed "../samples/before_terms/state.1"
-const journal_end: [u8] = embed "../samples/before_terms/state.end"
-
 // A scene can't check a real password's hash, so this adds an admin of its own.
-fn on_earlier_data(scene: fn(TestClient)) {
-  files: [(Str, [u8])] = [
-    ("data/state.0", older_journal),
-    ("data/state.1", journal),
-    ("data/state.end", journal_end),
-  ]
-  play_on(files, () => {
+fn play_before_terms(scene: fn(TestClient)) {
+  play_on_saved(before_terms, () => {
     start(["ADMIN_EMAIL=rae@example.com"])
     scene(signed_in("rae"))
   })
 }
 
 test "an earlier build's courses count as released, with no mail and no date" {
-  on_earlier_data(office => {
+  play_before_terms(office => {
     wait(1m)
     expect Checkpoint {}.outgoing_calls("MAIL").is_empty()
     expect office.open_tab("/terms").texts(css("tbody td")) == [
@@ -63,7 +53,7 @@ test "an earlier build's courses count as released, with no mail and no date" {
 }
 
 test "a course that's entered after the upgrade is unreleased, also after a restart" {
-  on_earlier_data(office => {
+  play_before_terms(office => {
     _ = enter_unreleased(office, taught_by("ada", "BIO 999"))
     kill()
     start([])
@@ -81,25 +71,8 @@ test "a course that's entered after the upgrade is unreleased, also after a rest
   })
 }
 
-// ## Before "Send again"
-
-// A scene saved this, so its passwords work here. Its admins are admin@example.com and
-// josé@example.com, and it had given up on Ann's mail for Fall.
-const later_older_journal: [u8] = embed "../samples/before_resending/state.0"
-const later_journal: [u8] = embed "../samples/before_resending/state.1"
-const later_journal_end: [u8] = embed "../samples/before_resending/state.end"
-
-pub fn play_before_resending(scene: fn()) {
-  files: [(Str, [u8])] = [
-    ("data/state.0", later_older_journal),
-    ("data/state.1", later_journal),
-    ("data/state.end", later_journal_end),
-  ]
-  play_on(files, scene)
-}
-
 test "mail that an earlier build gave up on is shown, and can be sent again" {
-  play_before_resending(() => {
+  play_on_saved(before_resending, () => {
     (tab, since) = (signed_in("admin").open_tab("/terms"), checkpoint())
     expect tab.texts(css(".unsent tbody td")) == ["Fall 2026", "ann@example.com", "Not sent"]
     tab.click("Send again")

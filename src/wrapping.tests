@@ -2,13 +2,13 @@
 import test_tabs { BrowserTab, css }
 import server/scenarios { start }
 import ../share/course { Course }
-import ./account { joined, signed_in }
-import ./challenges { raised }
-import ./courses { enter, enter_unreleased }
-import ./fixtures { taught_by }
-import ./imports { choose_rows, row_for }
+import ./challenges
 import ./main { play }
-import ./terms { release_term }
+import ./helpers/challenging { raised }
+import ./helpers/fixtures { taught_by }
+import ./helpers/importing { choose_rows, row_for }
+import ./helpers/office_work { enter, enter_unreleased, release_term }
+import ./helpers/users { joined, signed_in }
 
 with scenarios, test_tabs
 

@@ -1,16 +1,21 @@
 // The office discards Fall, with the sample imported and Spring released.
 import tasks
-import test_tabs { becomes_true, css }
-import server/scenarios { kill, start, wait }
-import ./account { joined }
-import ./courses { delete_course, enter_unreleased }
-import ./discards { discarding }
-import ./fixtures { fall, spring, taught_by }
-import ./imports { choose_sample }
+import test_tabs { css }
+import server/scenarios { becomes_true, kill, start, wait }
+import ./courses
+import ./imports
 import ./main { play }
 import ./reports
-import ./sample { Sample, all_courses, correct_a_total, id_of, mails, set_up, winter }
-import ./terms { Backlog, backlogs, release_term, releasing }
+import ./terms { Backlog }
+import ./helpers/fixtures { fall, spring, taught_by, winter }
+import ./helpers/importing { choose_sample }
+import ./helpers/mailbox { mails }
+import ./helpers/office_work {
+  all_courses, backlogs, course_id, delete_course, discarding, enter_unreleased, release_term,
+  releasing,
+}
+import ./helpers/sample { Sample, correct_a_total, set_up }
+import ./helpers/users { joined }
 
 with scenarios, test_tabs
 
@@ -19,7 +24,7 @@ test "discarding Fall leaves Spring as it was, and lets the file be imported aga
   play(() => {
     ada = joined("ada")
     Sample { office, tab, since, .. } = set_up()
-    id = id_of(office, "BIO 220", spring)
+    id = course_id(office, "BIO 220", spring)
     before = ada.post_call(Server.reports.one(id)).body
     wait(24h)
     expect tab.is_visible("Discard from Fall 2026")
@@ -59,8 +64,8 @@ test "in a released term, a discard takes the new courses, and changes and delet
     release_term(office)
     wait(24h)
     correct_a_total(office, "BIO 101", fall)
-    corrected = office.send(Server.courses.to_edit(id_of(office, "BIO 101", fall)))
-    delete_course(office, id_of(office, "BIO 120", fall))
+    corrected = office.send(Server.courses.to_edit(course_id(office, "BIO 101", fall)))
+    delete_course(office, course_id(office, "BIO 120", fall))
     for (code, term) in [("BIO 601", fall), ("BIO 602", fall), ("BIO 603", winter)] {
       _ = enter_unreleased(office, taught_by("ada", code, term: term))
     }
@@ -76,7 +81,7 @@ test "in a released term, a discard takes the new courses, and changes and delet
       "Fall 2026", "Mar 1, 2027 by Admin", "0", "1", "1", "Release…",
     ]
     expect all_courses(office).size == 67
-    expect office.send(Server.courses.to_edit(id_of(office, "BIO 101", fall))) == corrected
+    expect office.send(Server.courses.to_edit(course_id(office, "BIO 101", fall))) == corrected
   })
 }
 
@@ -93,7 +98,7 @@ test "a discard has to be confirmed afresh if a course is swapped or corrected" 
     }
 
     if each(true, false) {
-      delete_course(bo, id_of(bo, "BIO 120", fall))
+      delete_course(bo, course_id(bo, "BIO 120", fall))
       _ = enter_unreleased(bo, taught_by("ada", "BIO 601"))
     } else {
       correct_a_total(bo, "PSY 370", fall)

@@ -1,11 +1,12 @@
 // Courses for tests to enter.
-import ../share/course { Course, Instructor, Profile, Term }
-import ../share/ratings { Ratings, Tally }
+import ../../share/course { Course, Instructor, Profile, Term }
+import ../../share/ratings { Ratings, Tally }
 
 pub const seminar = Profile { size: :small, level: :advanced, compulsion: :elective }
 pub const lecture = Profile { ..seminar, size: :large }
 pub const spring = Term { season: :spring, year: 2026 }
 pub const fall = Term { season: :fall, year: 2026 }
+pub const winter = Term { season: :winter, year: 2027 }
 
 // A hundred answers whose average is `hundredths` / 100.
 pub fn tally_of(hundredths: Int) -> Tally {
