@@ -15,7 +15,7 @@ import ./reset
 import ./terms { Backlog }
 import ./helpers/challenging { raised, raising, ruling }
 import ./helpers/fixtures { fall, lecture, seminar, tally_of, taught_by }
-import ./helpers/office_work { enter, enter_others, releasing }
+import ./helpers/office_work { enter_and_release, release_others, releasing }
 import ./helpers/users { invited, joined, mailed_code, signed_in }
 
 // This fails if a user can see or change what's another's, or use what's only for staff. It finds
@@ -45,7 +45,7 @@ test "only the office can tell what someone's email address is" with scenarios {
       () => admin.post_call(Server.people.invite("Ann", "ann@example.com", :instructor)),
       () => admin.post_call(Server.people.invite("Ann", "amy@example.com", :instructor)),
     )
-    try_remaining_calls(bo, enter(admin, taught_by("bo", "BIO 301")))
+    try_remaining_calls(bo, enter_and_release(admin, taught_by("bo", "BIO 301")))
   })
 }
 
@@ -54,15 +54,15 @@ test "an instructor can't tell the name, term or instructor of a course in their
   set_time_limit(5m)
   two_worlds.run(play, worlds => {
     (office, ann) = (signed_in("admin"), joined("ann"))
-    id = enter(office, taught_by("ann", "BIO 301"))
-    enter_others(office, "ART", seminar, [310, 350, 420, 450])
+    id = enter_and_release(office, taught_by("ann", "BIO 301"))
+    release_others(office, "ART", seminar, [310, 350, 420, 450])
     var renamed = taught_by("cy", "LAW 450", hundredths: 380)
     renamed.term.year = 2019
     _ = worlds.secretly_either(
       owner: office,
       outsiders: [ann, anonymous()],
-      () => released(office, [taught_by("bo", "AERO 320", hundredths: 380)]),
-      () => released(office, [renamed]),
+      () => import_and_release(office, [taught_by("bo", "AERO 320", hundredths: 380)]),
+      () => import_and_release(office, [renamed]),
     )
     expect ann.send(Server.reports.one(id)).breadth == :exact
     try_remaining_calls(ann, id)
@@ -76,22 +76,26 @@ test "an instructor can't tell the season or the challenges of a course in a wid
   set_time_limit(5m)
   two_worlds.run(play, worlds => {
     (office, ann, bo, cy) = (signed_in("admin"), joined("ann"), joined("bo"), joined("cy"))
-    id = enter(office, taught_by("ann", "BIO 301"))
-    _ = enter(office, taught_by("ann", "BIO 302", profile: Profile { ..seminar, level: :graduate }))
-    _ = enter(office, taught_by("ann", "BIO 303", profile: lecture))
-    enter_others(office, "ART", seminar, [310, 350, 420, 450])
+    id = enter_and_release(office, taught_by("ann", "BIO 301"))
+    _ = enter_and_release(office, taught_by("ann", "BIO 302", profile: Profile {
+      ..seminar,
+      level: :graduate,
+    }))
+
+    _ = enter_and_release(office, taught_by("ann", "BIO 303", profile: lecture))
+    release_others(office, "ART", seminar, [310, 350, 420, 450])
     var renamed = taught_by("cy", "LAW 450", hundredths: 380, profile: lecture)
     renamed.term = Term { season: :spring, year: 2019 }
     _ = worlds.secretly_either(
       owner: office,
       outsiders: [ann, anonymous()],
       () => {
-        secret = enter(office, taught_by("bo", "AERO 320", hundredths: 380))
+        secret = enter_and_release(office, taught_by("bo", "AERO 320", hundredths: 380))
         office.send(ruling(secret, raised(bo, secret), :rejected))
         bo.post_call(raising(secret, reason: "Count them again."))
       },
       () => {
-        secret = enter(office, renamed)
+        secret = enter_and_release(office, renamed)
         request = Request { proposed: seminar, reason: "It had 12 students." }
         cy.send(Server.challenges.raise(secret, Seen.of(lecture), request, none))
         office.send(ruling(secret, cy.send(Server.reports.one(secret)).cases[0].id, :upheld))
@@ -101,7 +105,7 @@ test "an instructor can't tell the season or the challenges of a course in a wid
     )
 
     // A report tells when the last release was, so that has to be the same in both.
-    _ = enter(office, taught_by("di", "MED 100", profile: Profile {
+    _ = enter_and_release(office, taught_by("di", "MED 100", profile: Profile {
       ..seminar,
       compulsion: :required,
     }))
@@ -117,12 +121,18 @@ test "an instructor can't tell which of a group's courses got which results" wit
   set_time_limit(5m)
   two_worlds.run(play, worlds => {
     (office, ann) = (signed_in("admin"), joined("ann"))
-    id = enter(office, taught_by("ann", "BIO 301"))
+    id = enter_and_release(office, taught_by("ann", "BIO 301"))
     _ = worlds.secretly_either(
       owner: office,
       outsiders: [ann],
-      () => released(office, scoring([310, 350, 380, 420, 450], [310, 350, 380, 420, 450])),
-      () => released(office, scoring([420, 450, 310, 380, 350], [350, 380, 450, 310, 420])),
+      () => import_and_release(
+        office,
+        scoring([310, 350, 380, 420, 450], [310, 350, 380, 420, 450]),
+      ),
+      () => import_and_release(
+        office,
+        scoring([420, 450, 310, 380, 350], [350, 380, 450, 310, 420]),
+      ),
     )
     expect ann.send(Server.reports.one(id)).breadth == :exact
     try_remaining_calls(ann, id)
@@ -130,7 +140,7 @@ test "an instructor can't tell which of a group's courses got which results" wit
 }
 
 // Imports these courses, and releases their term.
-fn released(office: TestClient, entered: List<Course>) -> Reply {
+fn import_and_release(office: TestClient, entered: List<Course>) -> Reply {
   office.send(Server.imports.add_all(entered))
   office.post_call(releasing(office, term: entered[0].term))
 }
@@ -148,12 +158,18 @@ test "an instructor can't tell the results that are outside a group's middle ran
   set_time_limit(5m)
   two_worlds.run(play, worlds => {
     (office, ann) = (signed_in("admin"), joined("ann"))
-    id = enter(office, taught_by("ann", "BIO 301"))
+    id = enter_and_release(office, taught_by("ann", "BIO 301"))
     _ = worlds.secretly_either(
       owner: office,
       outsiders: [ann],
-      () => released(office, scoring([170, 350, 380, 420, 450], [310, 350, 380, 420, 500])),
-      () => released(office, scoring([290, 350, 380, 420, 490], [100, 350, 380, 420, 420])),
+      () => import_and_release(
+        office,
+        scoring([170, 350, 380, 420, 450], [310, 350, 380, 420, 500]),
+      ),
+      () => import_and_release(
+        office,
+        scoring([290, 350, 380, 420, 490], [100, 350, 380, 420, 420]),
+      ),
     )
     expect ann.send(Server.reports.one(id)).breadth == :exact
     try_remaining_calls(ann, id)
@@ -164,13 +180,13 @@ test "an instructor can't tell the results of a group that's too small" with sce
   set_time_limit(5m)
   two_worlds.run(play, worlds => {
     (office, ann) = (signed_in("admin"), joined("ann"))
-    id = enter(office, taught_by("ann", "BIO 301"))
-    enter_others(office, "ART", seminar, [310, 350, 420])
+    id = enter_and_release(office, taught_by("ann", "BIO 301"))
+    release_others(office, "ART", seminar, [310, 350, 420])
     _ = worlds.secretly_either(
       owner: office,
       outsiders: [ann],
-      () => released(office, [taught_by("bo", "LAW 450", hundredths: 150)]),
-      () => released(office, [taught_by("bo", "LAW 450", hundredths: 490)]),
+      () => import_and_release(office, [taught_by("bo", "LAW 450", hundredths: 150)]),
+      () => import_and_release(office, [taught_by("bo", "LAW 450", hundredths: 490)]),
     )
     expect ann.send(Server.reports.one(id)).breadth is none
     try_remaining_calls(ann, id)
@@ -182,8 +198,8 @@ test "an instructor can't tell that a course is waiting, whether it's theirs or 
   set_time_limit(5m)
   two_worlds.run(play, worlds => {
     (office, ann) = (signed_in("admin"), joined("ann"))
-    id = enter(office, taught_by("ann", "BIO 301"))
-    enter_others(office, "ART", seminar, [310, 350, 420, 450])
+    id = enter_and_release(office, taught_by("ann", "BIO 301"))
+    release_others(office, "ART", seminar, [310, 350, 420, 450])
     _ = worlds.secretly_either(
       owner: office,
       outsiders: [ann],
@@ -246,14 +262,14 @@ fn set_up_users(name: Str) -> Customer {
     (invited("clerk-{name}", :analyst), invited("left-{name}", :analyst))
   clerk.send(Server.imports.add_all([taught_by(name, "{name} 100")]))
   for season in Season.all {
-    _ = enter(clerk, taught_by(name, "{name} 101", term: Term { ..fall, season }))
+    _ = enter_and_release(clerk, taught_by(name, "{name} 101", term: Term { ..fall, season }))
   }
 
   mistake = taught_by(name, "{name} 103")
   clerk.send(
     Server.courses.delete(clerk.send(Server.courses.add(mistake)), Seen.of(mistake), mistake)
   )
-  id = enter(clerk, taught_by(name, "{name} 102"))
+  id = enter_and_release(clerk, taught_by(name, "{name} 102"))
   user.send(Server.challenges.withdraw(id, raised(user, id)))
   clerk.send(ruling(id, raised(user, id, reason: "{name} counted them."), :rejected))
   _ = raised(user, id, reason: "{name} counted them again.")

@@ -3,7 +3,7 @@ import server/scenarios { TestClient, wait }
 import ../share/course { Profile, Term }
 import ./main { play }
 import ./helpers/fixtures { seminar, tally_of, taught_by }
-import ./helpers/office_work { enter, enter_others }
+import ./helpers/office_work { enter_and_release, release_others }
 import ./helpers/users { joined, signed_in }
 
 with scenarios
@@ -11,13 +11,13 @@ with scenarios
 // The six in ART match exactly, the two in LAW lose their level, and the one in MED has no group.
 fn office_with_courses() -> TestClient {
   office = signed_in("admin")
-  enter_others(office, "LAW", Profile { ..seminar, level: :graduate }, [480, 290])
-  enter_others(office, "ART", seminar, [310, 320, 330, 340, 350, 360])
+  release_others(office, "LAW", Profile { ..seminar, level: :graduate }, [480, 290])
+  release_others(office, "ART", seminar, [310, 320, 330, 340, 350, 360])
   survey = Profile { size: :large, level: :introductory, compulsion: :required }
   var latest = taught_by("ann", "MED 100", hundredths: 405, profile: survey)
   latest.term = Term { season: :spring, year: 2027 }
   latest.ratings.teaching = tally_of(200)
-  _ = enter(office, latest)
+  _ = enter_and_release(office, latest)
   office
 }
 

@@ -6,9 +6,9 @@ import ../share/course { Course }
 import ./courses
 import ./main { play }
 import ./reports
-import ./helpers/challenging { challenge_to, describe_as, raised, raising, ruling }
+import ./helpers/challenging { challenge_to, raised, raising, ruling }
 import ./helpers/fixtures { lecture, seminar, taught_by }
-import ./helpers/office_work { enter, enter_others }
+import ./helpers/office_work { correct, enter_and_release, release_others }
 import ./helpers/users { invited, joined, signed_in }
 
 with scenarios
@@ -16,8 +16,8 @@ with scenarios
 test "only upholding a challenge moves the course to another group, and that lasts" {
   play(() => {
     (office, ann) = (signed_in("admin"), joined("ann"))
-    id = enter(office, taught_by("ann", "BIO 301"))
-    enter_others(office, "ART", lecture, [310, 320, 330, 340, 350])
+    id = enter_and_release(office, taught_by("ann", "BIO 301"))
+    release_others(office, "ART", lecture, [310, 320, 330, 340, 350])
     challenge_id = raised(ann, id)
     expect ann.send(Server.reports.one(id)).breadth == :any_level_or_size
 
@@ -33,7 +33,7 @@ test "only upholding a challenge moves the course to another group, and that las
 
 test "a challenge has to change something, and only one is open at a time" {
   play(() => {
-    (id, ann) = (enter(signed_in("admin"), taught_by("ann", "BIO 301")), joined("ann"))
+    (id, ann) = (enter_and_release(signed_in("admin"), taught_by("ann", "BIO 301")), joined("ann"))
     no_change = Server.challenges.raise(
       id,
       Seen.of(seminar),
@@ -52,7 +52,7 @@ test "nobody raises or withdraws a challenge for someone else, or rules on their
   play(() => {
     (office, bo) = (signed_in("admin"), joined("bo"))
     (ann, _) = invited("ann", each(:instructor, :analyst))
-    id = enter(office, taught_by("ann", "BIO 301"))
+    id = enter_and_release(office, taught_by("ann", "BIO 301"))
     for other in [office, bo] {
       expect other.send(raising(id)) fails e and e.kind is :not_found
     }
@@ -72,7 +72,7 @@ test "nobody raises or withdraws a challenge for someone else, or rules on their
 test "a ruling on a withdrawn challenge doesn't land on the one that replaced it" {
   play(() => {
     (office, ann) = (signed_in("admin"), joined("ann"))
-    id = enter(office, taught_by("ann", "BIO 301"))
+    id = enter_and_release(office, taught_by("ann", "BIO 301"))
     first = raised(ann, id)
     ann.send(Server.challenges.withdraw(id, first))
     second = raised(ann, id)
@@ -87,7 +87,7 @@ test "a ruling on a withdrawn challenge doesn't land on the one that replaced it
 test "a challenge is refused if the description has changed since it was shown" {
   play(() => {
     (office, first) = (signed_in("admin"), taught_by("ann", "BIO 301"))
-    id = enter(office, first)
+    id = enter_and_release(office, first)
     corrected = taught_by("ann", "BIO 301", profile: Profile { ..seminar, level: :graduate })
     _ = office.send(Server.courses.update(id, Edit.of(first, corrected)))
     expect joined("ann").send(raising(id)) fails e and e.code == "changed_elsewhere"
@@ -97,7 +97,7 @@ test "a challenge is refused if the description has changed since it was shown" 
 test "the office can't sidestep an open challenge, but can correct the ratings" {
   play(() => {
     (office, ann, first) = (signed_in("admin"), joined("ann"), taught_by("ann", "BIO 301"))
-    id = enter(office, first)
+    id = enter_and_release(office, first)
     ann.send(raising(id))
     for changed in [taught_by("bo", "BIO 301"), taught_by("ann", "BIO 301", profile: lecture)] {
       expect office.send(Server.courses.update(id, Edit.of(first, changed))) fails e
@@ -116,7 +116,7 @@ test "the office can't sidestep an open challenge, but can correct the ratings" 
 test "a course's new instructor doesn't see what the last one wrote" {
   play(() => {
     (office, first) = (signed_in("admin"), taught_by("ann", "BIO 301"))
-    id = enter(office, first)
+    id = enter_and_release(office, first)
     office.send(ruling(id, raised(joined("ann"), id), :rejected))
     _ = office.send(Server.courses.update(id, Edit.of(first, taught_by("bo", "BIO 301"))))
     expect joined("bo").send(Server.reports.one(id)).cases.is_empty()
@@ -127,7 +127,7 @@ test "a course's new instructor doesn't see what the last one wrote" {
 test "when two rulings and a withdrawal race, exactly one of them counts" {
   play(() => {
     (office, ann, (bo, _)) = (signed_in("admin"), joined("ann"), invited("bo", :analyst))
-    id = enter(office, taught_by("ann", "BIO 301"))
+    id = enter_and_release(office, taught_by("ann", "BIO 301"))
     open = raised(ann, id)
     racers = [
       (office, ruling(id, open, :upheld)),
@@ -147,7 +147,7 @@ test "when two rulings and a withdrawal race, exactly one of them counts" {
 test "a ruling is saved once, even if the server crashes or its disk fails" {
   play(() => {
     (office, ann) = (signed_in("admin"), joined("ann"))
-    id = enter(office, taught_by("ann", "BIO 301"))
+    id = enter_and_release(office, taught_by("ann", "BIO 301"))
     upholding = ruling(id, raised(ann, id), :upheld)
     same_call = office.with_header("idempotency-key", "the-ruling")
     _ = simulate(() => same_call.post_call(upholding))
@@ -160,7 +160,7 @@ test "a ruling is saved once, even if the server crashes or its disk fails" {
 test "an instructor is mailed the ruling that counted, with a link to their report" {
   play(() => {
     office = signed_in("admin")
-    id = enter(office, taught_by("ann", "BIO 301"))
+    id = enter_and_release(office, taught_by("ann", "BIO 301"))
     challenge_id = raised(joined("ann"), id)
     since = checkpoint()
     office.send(ruling(id, challenge_id, :rejected))
@@ -179,7 +179,7 @@ test "an instructor is mailed the ruling that counted, with a link to their repo
 test "an instructor challenges a description, and sees the ruling arrive" with test_tabs {
   play(() => {
     (office, ann) = (signed_in("admin"), joined("ann"))
-    id = enter(office, taught_by("ann", "BIO 301"))
+    id = enter_and_release(office, taught_by("ann", "BIO 301"))
     tab = ann.open_tab("/reports/{id}")
     tab.click("Challenge this description")
     tab.type("Why is it wrong?", "Every major takes it.")
@@ -211,7 +211,7 @@ test "a correction that's made while a challenge is being written shows in its f
     with test_tabs {
   play(() => {
     (office, first) = (signed_in("admin"), taught_by("ann", "BIO 301"))
-    id = enter(office, first)
+    id = enter_and_release(office, first)
     tab = joined("ann").open_tab("/reports/{id}")
     tab.click("Challenge this description")
     tab.type("Size", "large")
@@ -245,7 +245,7 @@ test "a challenge asks for just what its writer changed, whatever the office cor
   set_time_limit(2m)
   play(() => {
     (office, first) = (signed_in("admin"), taught_by("ann", "BIO 301"))
-    id = enter(office, first)
+    id = enter_and_release(office, first)
     tab = joined("ann").open_tab("/reports/{id}")
     tab.click("Challenge this description")
 
@@ -289,7 +289,7 @@ test "an instructor withdraws a second challenge, which leaves the first one's r
     with test_tabs {
   play(() => {
     (office, ann) = (signed_in("admin"), joined("ann"))
-    id = enter(office, taught_by("ann", "BIO 301"))
+    id = enter_and_release(office, taught_by("ann", "BIO 301"))
     office.send(ruling(id, raised(ann, id), :rejected))
     ann.send(raising(id))
     tab = ann.open_tab("/")
@@ -320,14 +320,14 @@ fn notes_and_badge(instructor: TestClient, id: Str) -> (List<Text>, Text) {
 test "a report says so while the office has undone an upheld challenge" with test_tabs {
   play(() => {
     (office, ann) = (signed_in("admin"), joined("ann"))
-    id = enter(office, taught_by("ann", "BIO 301"))
+    id = enter_and_release(office, taught_by("ann", "BIO 301"))
     challenge_to(ann, office, id, lecture, :upheld)
-    describe_as(office, id, Profile { ..lecture, level: :graduate })
+    correct(office, id, it => { it.profile = Profile { ..lecture, level: :graduate } })
     expect notes_and_badge(ann, id) == ([""], "Challenge upheld")
-    describe_as(office, id, Profile { ..seminar, level: :graduate })
+    correct(office, id, it => { it.profile = Profile { ..seminar, level: :graduate } })
     expect notes_and_badge(ann, id)
       == (["Since changed by the office: Large → Small"], "Challenge upheld, since changed")
-    describe_as(office, id, Profile { ..lecture, level: :graduate })
+    correct(office, id, it => { it.profile = Profile { ..lecture, level: :graduate } })
     expect notes_and_badge(ann, id) == ([""], "Challenge upheld")
   })
 }
@@ -335,11 +335,11 @@ test "a report says so while the office has undone an upheld challenge" with tes
 test "a later upheld challenge takes over from an earlier one" with test_tabs {
   play(() => {
     (office, ann) = (signed_in("admin"), joined("ann"))
-    id = enter(office, taught_by("ann", "BIO 301"))
+    id = enter_and_release(office, taught_by("ann", "BIO 301"))
     challenge_to(ann, office, id, lecture, :upheld)
     challenge_to(ann, office, id, Profile { ..seminar, size: :medium }, :upheld)
     expect notes_and_badge(ann, id) == (["", ""], "Challenge upheld")
-    describe_as(office, id, seminar)
+    correct(office, id, it => { it.profile = seminar })
     expect notes_and_badge(ann, id)
       == (["", "Since changed by the office: Medium → Small"], "Challenge upheld, since changed")
   })
@@ -350,13 +350,13 @@ test "a ruling that an instructor can't see doesn't hide the office's change fro
   play(() => {
     (office, ann, medium) =
       (signed_in("admin"), joined("ann"), Profile { ..seminar, size: :medium })
-    id = enter(office, taught_by("ann", "BIO 301"))
+    id = enter_and_release(office, taught_by("ann", "BIO 301"))
     challenge_to(ann, office, id, lecture, :upheld)
-    describe_as(office, id, lecture, instructor: "bo")
+    correct(office, id, it => { it = taught_by("bo", "BIO 301", profile: lecture) })
     challenge_to(joined("bo"), office, id, medium, :upheld)
-    describe_as(office, id, medium)
+    correct(office, id, it => { it = taught_by("ann", "BIO 301", profile: medium) })
     expect notes_and_badge(ann, id) == ([""], "Challenge upheld")
-    describe_as(office, id, seminar)
+    correct(office, id, it => { it.profile = seminar })
     expect notes_and_badge(ann, id)
       == (["Since changed by the office: Large → Small"], "Challenge upheld, since changed")
     expect office.send(Server.reports.one(id)).cases.map(it => it.decision?.changed_to)
@@ -409,7 +409,7 @@ test "each card owns up to just what the office has changed since, after any his
   set_time_limit(5m)
   play(() => {
     (office, clients) = (signed_in("admin"), [joined("ann"), joined("bo")])
-    id = enter(office, taught_by("ann", "BIO 301"))
+    id = enter_and_release(office, taught_by("ann", "BIO 301"))
     var teacher = Teacher.ann, profile = seminar, ruled = seminar, cards = List<Card>()
     for step, event in history {
       match event {
@@ -438,7 +438,7 @@ test "each card owns up to just what the office has changed since, after any his
       }
 
       if event is :corrected(_) | :moved_to(_) {
-        describe_as(office, id, profile, instructor: teacher.name)
+        correct(office, id, it => { it = taught_by(teacher.name, "BIO 301", profile: profile) })
       }
 
       (reader, own) = (clients[Int(teacher)], cards.filter(it => it.teacher == teacher))

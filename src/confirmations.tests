@@ -8,12 +8,12 @@ import ./reports
 import ./terms { Backlog }
 import ./helpers/fixtures { fall, spring, taught_by }
 import ./helpers/importing { choose_sample }
-import ./helpers/mailbox { mails }
+import ./helpers/mailbox { mailed }
 import ./helpers/office_work {
-  all_courses, backlogs, correct, course_id, delete_course, discarding, enter, enter_unreleased,
-  release_term,
+  all_courses, backlogs, correct, course_id, delete_course, discarding, enter_and_release,
+  enter_unreleased, release_term,
 }
-import ./helpers/sample { Sample, correct_a_total, set_up }
+import ./helpers/sample { Sample, correct_a_total, set_up_sample }
 import ./helpers/users { joined, sign_in_by_form, signed_in }
 
 with scenarios, test_tabs
@@ -30,7 +30,7 @@ fn end_session(tab: BrowserTab, name: Str = "admin") {
 test "after signing in again, a discard has to be confirmed afresh just if its courses changed" {
   set_time_limit(2m)
   play(() => {
-    Sample { tab, .. } = set_up()
+    Sample { tab, .. } = set_up_sample()
     tab.click("Discard from Fall 2026")
     if each(true, false) {
       end_session(tab)
@@ -61,16 +61,16 @@ test "after signing in again, a discard has to be confirmed afresh just if its c
 
 test "after signing in again, a release has to be confirmed afresh if a course was corrected" {
   play(() => {
-    Sample { bo, tab, since, .. } = set_up()
+    Sample { bo, tab, since, .. } = set_up_sample()
     tab.click("Release Fall 2026")
     end_session(tab)
     correct_a_total(bo, "PSY 370", fall)
     sign_in_by_form(tab, "admin", "a-password")
     tab.click("Confirm and release")
-    expect all_courses(bo).count(it => it.is_released) == 18 and mails(since) == 0
+    expect all_courses(bo).count(it => it.is_released) == 18 and mailed(since).is_empty()
     expect tab.has_text(css("body"), told_why)
     tab.click("Confirm and release")
-    expect all_courses(bo).count(it => it.is_released) == 67 and mails(since) == 18
+    expect all_courses(bo).count(it => it.is_released) == 67 and mailed(since).size == 18
   })
 }
 
@@ -98,7 +98,7 @@ test "a release has to be confirmed afresh if an earlier term's release changes 
 
 test "a new warning of an address's names doesn't call for a fresh confirmation" {
   play(() => {
-    Sample { bo, tab, .. } = set_up()
+    Sample { bo, tab, .. } = set_up_sample()
     tab.click("Release Fall 2026")
     correct(bo, course_id(bo, "BIO 220", spring), it => { it.instructor.name = "A. Okafor" })
     wait(15s)
@@ -116,7 +116,7 @@ fn delete_by_form(tab: BrowserTab) {
 
 test "after signing in again, a deletion has to be confirmed afresh if its course was corrected" {
   play(() => {
-    Sample { bo, tab, .. } = set_up()
+    Sample { bo, tab, .. } = set_up_sample()
     tab.visit("/courses/{course_id(bo, "PSY 370", fall)}/edit")
     end_session(tab)
     correct_a_total(bo, "PSY 370", fall)
@@ -132,7 +132,7 @@ const list_path = "/_calls/discards/list"
 
 test "nothing is discarded while the list is out of date" {
   play(() => {
-    Sample { bo, tab, .. } = set_up()
+    Sample { bo, tab, .. } = set_up_sample()
     tab.click("Discard from Fall 2026")
     tab.set_network(:lost_request(1000), only: list_path)
     _ = enter_unreleased(bo, taught_by("ada", "AAA 601"))
@@ -229,7 +229,12 @@ test "a confirmation is stopped once just if what it showed has changed, however
     (decision, absence, level) =
       (each(Decision.all), each(Absence.all), each(Level.graduate, Level.advanced))
     (office, first) = (signed_in("admin"), taught_by("ann", "BIO 301"))
-    id = if decision is :challenge { enter(office, first) } else { enter_unreleased(office, first) }
+    id = if decision is :challenge {
+      enter_and_release(office, first)
+    } else {
+      enter_unreleased(office, first)
+    }
+
     tab = decision.open(id)
     absence.during(tab, decision, () => correct(signed_in("admin"), id, it => {
       it.profile.level = level

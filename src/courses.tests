@@ -6,16 +6,18 @@ import ./imports
 import ./main { play }
 import ./reports
 import ./helpers/fixtures { taught_by }
-import ./helpers/office_work { enter, enter_unreleased, fill_in_course, own_codes, release_all }
+import ./helpers/office_work {
+  codes_after_releasing, enter_and_release, enter_unreleased, fill_in_course, release_all,
+}
 import ./helpers/users { invited, joined, signed_in }
 
 test "courses wait for their instructor to join, whatever the address's capitals" with scenarios {
   play(() => {
     office = signed_in("admin")
-    _ = enter(office, taught_by("ANN", "BIO 301"))
-    _ = enter(office, taught_by("bo", "ART 310"))
-    expect own_codes(joined("Ann")) == ["BIO 301"]
-    expect own_codes(joined("cy")).is_empty()
+    _ = enter_and_release(office, taught_by("ANN", "BIO 301"))
+    _ = enter_and_release(office, taught_by("bo", "ART 310"))
+    expect codes_after_releasing(joined("Ann")) == ["BIO 301"]
+    expect codes_after_releasing(joined("cy")).is_empty()
   })
 }
 
@@ -31,7 +33,7 @@ test "only the office enters a course, and never one that they teach" with scena
 test "a code can be entered once in each term" with scenarios {
   play(() => {
     office = signed_in("admin")
-    _ = enter(office, taught_by("ann", "BIO 301"))
+    _ = enter_and_release(office, taught_by("ann", "BIO 301"))
     for code in [" bio301", "BIO\u{a0}301", "BIO 301\u{fffc}", "BIO\u{1f}301"] {
       expect office.send(Server.courses.add(taught_by("ann", code))) fails e
         and e.message.contains("has already been entered for Fall 2026.")
@@ -39,8 +41,8 @@ test "a code can be entered once in each term" with scenarios {
 
     var again = taught_by("ann", " bio301")
     again.term = Term { season: :spring, year: 2027 }
-    _ = enter(office, again)
-    expect own_codes(joined("ann")) == [" bio301", "BIO 301"]
+    _ = enter_and_release(office, again)
+    expect codes_after_releasing(joined("ann")) == [" bio301", "BIO 301"]
   })
 }
 
@@ -50,7 +52,7 @@ test "when an entry, an import and a correction race for one code, only one gets
     (office, (bo, _), (cy, _)) =
       (signed_in("admin"), invited("bo", :analyst), invited("cy", :analyst))
     first = taught_by("ann", "ART 310")
-    id = enter(office, first)
+    id = enter_and_release(office, first)
     statuses = simulate(only: [], () => tasks.map_index(3, racer => {
       reply = match racer {
         0 => office.post_call(Server.courses.add(taught_by("ann", "BIO 301")))
@@ -63,7 +65,8 @@ test "when an entry, an import and a correction race for one code, only one gets
 
     expect statuses.sorted() == [200, 400, 400]
     outcomes: List<List<Text>> = [["ART 310", "BIO 301"], ["ART 310", "bio301"], ["Bio 301"]]
-    expect statuses.find(200) is some(winner) and own_codes(joined("ann")) == outcomes[winner]
+    expect statuses.find(200) is some(winner)
+      and codes_after_releasing(joined("ann")) == outcomes[winner]
   })
 }
 
@@ -74,7 +77,7 @@ test "a course is added once, even if it's sent again after a restart" with scen
     kill()
     start([])
     expect same_call.send(Server.courses.add(taught_by("ann", "BIO 301"))) == id
-    expect own_codes(joined("ann")) == ["BIO 301"]
+    expect codes_after_releasing(joined("ann")) == ["BIO 301"]
   })
 }
 
@@ -83,7 +86,7 @@ test "an analyst can't correct or delete their own course, or take over another"
   play(() => {
     (office, (ann, _)) = (signed_in("admin"), invited("ann", :analyst))
     (hers, his) = (taught_by("ann", "BIO 301"), taught_by("bo", "ART 310"))
-    (her_id, his_id) = (enter(office, hers), enter(office, his))
+    (her_id, his_id) = (enter_and_release(office, hers), enter_and_release(office, his))
     expect not ann.open_tab("/reports/{her_id}").is_visible("Edit")
 
     refusal = "You teach this course, so another analyst has to do that."
@@ -99,23 +102,24 @@ test "an analyst can't correct or delete their own course, or take over another"
 test "correcting a course's address moves it to that instructor" with scenarios {
   play(() => {
     (office, ann, wrong) = (signed_in("admin"), joined("ann"), taught_by("ann", "BIO 301"))
-    id = enter(office, wrong)
+    id = enter_and_release(office, wrong)
     _ = office.send(Server.courses.update(id, Edit.of(wrong, taught_by("bo", "BIO 301"))))
     expect ann.send(Server.reports.one(id)) fails e and e.kind is :not_found
-    expect own_codes(ann).is_empty() and own_codes(joined("bo")) == ["BIO 301"]
+    expect codes_after_releasing(ann).is_empty()
+      and codes_after_releasing(joined("bo")) == ["BIO 301"]
   })
 }
 
 test "a screen that's out of date can't overwrite or delete a course" with scenarios {
   play(() => {
     (office, first) = (signed_in("admin"), taught_by("ann", "BIO 301"))
-    id = enter(office, first)
+    id = enter_and_release(office, first)
     _ = office.send(Server.courses.update(id, Edit.of(first, taught_by("ann", "BIO 302"))))
     late_edit = Server.courses.update(id, Edit.of(first, taught_by("ann", "BIO 303")))
     expect office.send(late_edit) fails e and e.code == "changed_elsewhere"
     expect office.send(Server.courses.delete(id, Seen.of(first), none)) fails e
       and e.code == "changed_elsewhere"
-    expect own_codes(joined("ann")) == ["BIO 302"]
+    expect codes_after_releasing(joined("ann")) == ["BIO 302"]
   })
 }
 
@@ -143,7 +147,7 @@ test "the office enters a course once, whatever the network does" with scenarios
 test "a mistake in a course is explained, and what was typed stays" with scenarios, test_tabs {
   play(() => {
     office = signed_in("admin")
-    _ = enter(office, taught_by("bo", "BIO 501"))
+    _ = enter_and_release(office, taught_by("bo", "BIO 501"))
     tab = office.open_tab("/courses/new")
     fill_in_course(tab, "BIO 501")
     tab.click("Save")
@@ -159,7 +163,7 @@ test "a mistake in a course is explained, and what was typed stays" with scenari
     for answer in 1..=5 { tab.type("Teaching: answered {answer}", "0") }
     tab.click("Save")
     expect tab.has_text(css("form"), "Each question needs at least one answer.")
-    expect tab.value("Title") == "Genetics" and own_codes(joined("ann")).is_empty()
+    expect tab.value("Title") == "Genetics" and codes_after_releasing(joined("ann")).is_empty()
   })
 }
 
@@ -167,7 +171,7 @@ test "picking a known instructor fills in their address" with scenarios, test_ta
   play(() => {
     office = signed_in("admin")
     for (name, code) in [("bo", "ART 1"), ("bo", "ART 2"), ("cy", "ART 3")] {
-      _ = enter(office, taught_by(name, code))
+      _ = enter_and_release(office, taught_by(name, code))
     }
 
     tab = office.open_tab("/courses/new")
@@ -194,6 +198,6 @@ test "two analysts correct a course at once, and then one deletes it" with scena
     second.click("Edit")
     second.click("Delete course")
     second.click("Delete")
-    expect second.address() == "/courses" and own_codes(joined("ann")).is_empty()
+    expect second.address() == "/courses" and codes_after_releasing(joined("ann")).is_empty()
   })
 }

@@ -7,9 +7,9 @@ import ./imports
 import ./main { play }
 import ./terms { Backlog }
 import ./helpers/fixtures { fall, lecture, spring, tally_of, taught_by }
-import ./helpers/mailbox { mail_counts }
+import ./helpers/mailbox { mailed }
 import ./helpers/office_work {
-  backlogs, correct, delete_course, discarding, enter, enter_unreleased, release_term,
+  backlogs, correct, delete_course, discarding, enter_and_release, enter_unreleased, release_term,
 }
 import ./helpers/users { invited, joined, signed_in }
 
@@ -22,7 +22,7 @@ fn listed_codes(office: TestClient, query: Query = Query {}) -> List<Text> {
 test "a discard takes its term's unreleased courses, whoever entered them, and that lasts" {
   play(() => {
     (office, (bo, _)) = (signed_in("admin"), invited("bo", :analyst))
-    ids = List.filled_by(3, i => enter(office, taught_by("ann", "ART {i}")))
+    ids = List.filled_by(3, i => enter_and_release(office, taught_by("ann", "ART {i}")))
     correct(office, ids[0], it => { it.profile = lecture })
     delete_course(office, ids[1])
     _ = enter_unreleased(office, taught_by("cy", "ART 10"))
@@ -31,13 +31,13 @@ test "a discard takes its term's unreleased courses, whoever entered them, and t
     _ = enter_unreleased(office, taught_by("ann", "BIO 301", term: spring))
     expect listed_codes(office) == ["ART 1", "ART 9", "ART 10"]
 
-    _ = mail_counts(checkpoint())  // This waits for the releases' mail.
+    wait(1m)  // for the releases' mail
     since = checkpoint()
     expect office.send(discarding(office)) == 3
     kill()
     start([])
     expect backlogs(office) == [Backlog { changed: 1, deleted: 1 }, Backlog { new: 1 }]
-    expect mail_counts(since) == [0, 0, 0, 0]
+    expect mailed(since).is_empty()
     expect office.send(discarding(office)) fails e
       and e.message == "Fall 2026 has no unreleased courses, so there's nothing to discard."
   })
@@ -95,12 +95,12 @@ test "a confirmation discards nothing once its list, or anything about a course 
 test "a confirmation outlasts work on its term's released courses, and on other terms" {
   play(() => {
     office = signed_in("admin")
-    ids = List.filled_by(2, i => enter(office, taught_by("ann", "ART {i}")))
+    ids = List.filled_by(2, i => enter_and_release(office, taught_by("ann", "ART {i}")))
     _ = enter_unreleased(office, taught_by("bo", "ART 310"))
     confirming = discarding(office)
     correct(office, ids[0], it => { it.ratings.feedback = tally_of(300) })
     delete_course(office, ids[1])
-    _ = enter(office, taught_by("bo", "ART 310", term: spring))
+    _ = enter_and_release(office, taught_by("bo", "ART 310", term: spring))
     expect office.send(confirming) == 1
     expect backlogs(office) == [Backlog { changed: 1, deleted: 1 }, Backlog {}]
   })

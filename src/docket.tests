@@ -3,9 +3,9 @@ import server/scenarios { wait }
 import ../share/course { Profile }
 import ./main { play }
 import ./reports
-import ./helpers/challenging { challenge_to, describe_as, raised, ruling }
+import ./helpers/challenging { challenge_to, raised, ruling }
 import ./helpers/fixtures { lecture, seminar, taught_by }
-import ./helpers/office_work { enter }
+import ./helpers/office_work { correct, enter_and_release }
 import ./helpers/users { invited, joined, signed_in }
 
 with scenarios, test_tabs
@@ -15,7 +15,8 @@ test "an analyst works through the challenges, oldest first" {
     (office, ann) = (signed_in("admin"), joined("ann"))
     var genetics = taught_by("ann", "BIO 301")
     genetics.ratings.overall.fives = 12
-    (art, bio) = (enter(office, taught_by("ann", "ART 310")), enter(office, genetics))
+    (art, bio) =
+      (enter_and_release(office, taught_by("ann", "ART 310")), enter_and_release(office, genetics))
     _ = raised(ann, bio, reason: "It filled the hall.")
     wait(1m)
     _ = raised(ann, art, reason: "It felt large.")
@@ -48,7 +49,7 @@ test "an analyst works through the challenges, oldest first" {
 test "the slower of two analysts is told what the other ruled" {
   play(() => {
     office = signed_in("admin")
-    id = enter(office, taught_by("ann", "BIO 301"))
+    id = enter_and_release(office, taught_by("ann", "BIO 301"))
     challenge_id = raised(joined("ann"), id)
     tab = invited("bo", :analyst).0.open_tab("/challenges")
     tab.type("Reason for your ruling on BIO 301 · Fall 2026", "It had 140.")
@@ -64,7 +65,7 @@ test "the slower of two analysts is told what the other ruled" {
 test "an analyst isn't offered a ruling on their own course" {
   play(() => {
     (ann, _) = invited("ann", :analyst)
-    _ = raised(ann, enter(signed_in("admin"), taught_by("ann", "BIO 301")))
+    _ = raised(ann, enter_and_release(signed_in("admin"), taught_by("ann", "BIO 301")))
     tab = ann.open_tab("/challenges")
     expect tab.is_visible("You teach this course, so another analyst has to rule on it.")
     expect tab.count(css("form")) == 0
@@ -74,14 +75,14 @@ test "an analyst isn't offered a ruling on their own course" {
 test "the Decided table says which ruling the office has since changed" {
   play(() => {
     (office, ann) = (signed_in("admin"), joined("ann"))
-    id = enter(office, taught_by("ann", "BIO 301"))
+    id = enter_and_release(office, taught_by("ann", "BIO 301"))
     challenge_to(ann, office, id, lecture, :upheld)
     wait(1m)
     challenge_to(ann, office, id, Profile { ..lecture, level: :graduate }, :upheld)
     tab = office.open_tab("/challenges?show=decided")
     expect tab.texts(css("tbody .badge")) == ["Upheld", "Upheld"]
 
-    describe_as(office, id, Profile { ..seminar, level: :graduate })
+    correct(office, id, it => { it.profile = Profile { ..seminar, level: :graduate } })
     wait(15s)
     expect tab.texts(css("tbody td:nth-child(2)")) == ["Advanced → Graduate", "Small → Large"]
     expect tab.texts(css("tbody .badge")) == ["Upheld", "Upheld, since changed"]

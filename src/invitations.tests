@@ -7,7 +7,7 @@ import ./main { play }
 import ./people
 import ./roles { Role }
 import ./helpers/fixtures { taught_by }
-import ./helpers/office_work { enter }
+import ./helpers/office_work { enter_and_release }
 import ./helpers/users { accepts, account_id, invitation, invited, join_by_form, signed_in }
 
 with scenarios
@@ -145,7 +145,7 @@ test "someone whose invitation has expired can't join by themselves, and is invi
     office = signed_in("admin")
     expired = invitation(office, "ann", :instructor)
     wait(240h)
-    _ = enter(office, taught_by("ann", "BIO 301"))
+    _ = enter_and_release(office, taught_by("ann", "BIO 301"))
     tab = open_tab("/")
     join_by_form(tab, "ann")
     expect tab.has_text(css("form"), "already been invited") and not accepts(expired)

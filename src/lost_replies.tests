@@ -9,11 +9,11 @@ import ./terms { Backlog }
 import ./helpers/challenging { ruling }
 import ./helpers/fixtures { lecture, seminar, taught_by }
 import ./helpers/importing { choose_rows, choose_sample, row_for }
-import ./helpers/mailbox { give_up_on_mail, mail_counts }
+import ./helpers/mailbox { give_up_on_mail, mailed }
 import ./helpers/office_work {
-  all_courses, backlogs, correct, discarding, enter, fill_in_course, release_term,
+  all_courses, backlogs, correct, discarding, enter_and_release, fill_in_course, release_term,
 }
-import ./helpers/sample { Sample, set_up }
+import ./helpers/sample { Sample, set_up_sample }
 import ./helpers/users { account_id, invited, joined, signed_in }
 
 with scenarios, test_tabs
@@ -28,7 +28,7 @@ fn lose_replies(tab: BrowserTab, path: Str, press: fn()) {
 
 // Discards Fall, and chooses the sample again.
 fn set_up_import() -> Sample {
-  begun = set_up()
+  begun = set_up_sample()
   _ = begun.office.send(discarding(begun.office))
   choose_sample(begun.tab)
   begun
@@ -62,7 +62,7 @@ test "an import that the page sends again by itself doesn't undo a discard" {
 
 test "Bo can be disabled again, after a lost Disable was saved and then undone" {
   play(() => {
-    Sample { office, tab, .. } = set_up()
+    Sample { office, tab, .. } = set_up_sample()
     tab.click("People")
     tab.click("Change bo@example.com")
     lose_replies(tab, "people/set_disabled", () => tab.click("Disable"))
@@ -118,7 +118,7 @@ test "an import that's asked for afresh is carried out" {
 test "a correction that's asked for afresh is carried out" {
   play(() => {
     office = signed_in("admin")
-    id = enter(office, taught_by("ann", "BIO 301"))
+    id = enter_and_release(office, taught_by("ann", "BIO 301"))
     tab = office.open_tab("/courses/{id}/edit")
     check_asking_again(
       tab,
@@ -136,7 +136,7 @@ test "a correction that's asked for afresh is carried out" {
 test "a release that's asked for afresh is carried out" {
   play(() => {
     office = signed_in("admin")
-    id = enter(office, taught_by("ann", "BIO 301"))
+    id = enter_and_release(office, taught_by("ann", "BIO 301"))
     correct(office, id, it => { it.profile = lecture })
     tab = office.open_tab("/terms/2026/fall")
     check_asking_again(
@@ -159,7 +159,7 @@ test "a release that's asked for afresh is carried out" {
 test "a challenge that's raised afresh is carried out" {
   play(() => {
     (office, ann) = (signed_in("admin"), joined("ann"))
-    id = enter(office, taught_by("ann", "BIO 301"))
+    id = enter_and_release(office, taught_by("ann", "BIO 301"))
     tab = ann.open_tab("/reports/{id}")
     check_asking_again(
       tab,
@@ -259,6 +259,6 @@ test "mail is sent again afresh, after a lost try was saved and its mail was ref
     wait(1m)
     set_peer("smtp", :ok)
     tab.click("Send again")
-    expect mail_counts(since) == [1, 0, 1, 0]
+    expect mailed(since) == ["ann", "cy"]
   })
 }

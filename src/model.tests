@@ -15,7 +15,7 @@ import ./reports
 import ./standing { MiddleRange, Standing }
 import ./terms { Backlog }
 import ./helpers/fixtures { fall, lecture, seminar, spring, taught_by }
-import ./helpers/office_work { backlogs, correct, discarding, enter, releasing }
+import ./helpers/office_work { backlogs, correct, discarding, releasing }
 import ./helpers/users { accepts, invited, joined, signed_in }
 
 // Bo is an analyst who also teaches. The admin teaches nothing.

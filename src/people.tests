@@ -4,7 +4,7 @@ import ./main { play }
 import ./reset
 import ./helpers/challenging { raised, ruling }
 import ./helpers/fixtures { taught_by }
-import ./helpers/office_work { enter }
+import ./helpers/office_work { enter_and_release }
 import ./helpers/users { accepts, account_id, invitation, invited, joined, mailed_code, signed_in }
 
 test "an admin invites an analyst, demotes them, and disables them" with scenarios, test_tabs {
@@ -108,7 +108,7 @@ test "an admin signs rulings with the ADMIN_NAME that they were added with"
   play(() => {
     start_with_admin("rae", "Rae Okoro")
     (rae, ann) = (signed_in("rae"), joined("ann"))
-    id = enter(rae, taught_by("ann", "BIO 301"))
+    id = enter_and_release(rae, taught_by("ann", "BIO 301"))
     rae.send(ruling(id, raised(ann, id), :upheld))
     expect ann.open_tab("/reports/{id}").is_visible("Upheld by Rae Okoro on Mar 1, 2027")
     start_with_admin("rae", "Someone Else")

@@ -9,22 +9,14 @@ import ./reports
 import ./terms { Backlog }
 import ./helpers/challenging { raised, ruling }
 import ./helpers/fixtures { fall, spring, taught_by }
-import ./helpers/mailbox { give_up_on_mail, mail_counts, mails }
+import ./helpers/mailbox { give_up_on_mail, mailed, not_mailed }
 import ./helpers/office_work {
-  all_courses, backlogs, correct, enter, enter_unreleased, release_term,
+  all_courses, backlogs, correct, enter_and_release, enter_unreleased, release_term,
 }
-import ./helpers/sample { Sample, set_up }
+import ./helpers/sample { Sample, set_up_sample }
 import ./helpers/users { account_id, invited, joined, signed_in }
 
 with scenarios, test_tabs
-
-// Each row's term, address and status, once the page has had any news.
-fn listed(tab: BrowserTab) -> List<(Text, Text, Text)> {
-  wait(1m)
-  tab.texts(css(".unsent tbody td"))
-    .chunks(3)
-    .map(cells => (copy cells[0], copy cells[1], copy cells[2]))
-}
 
 fn fall_addresses(office: TestClient) -> List<Text> {
   Set.of(all_courses(office).filter(it => it.term == "Fall 2026").map(it => it.email))
@@ -45,27 +37,31 @@ fn are_mailed_once(addresses: [Text], since: Checkpoint) -> Bool {
 test "Terms shows the mail that the relay refused, until an analyst has sent it again" {
   set_time_limit(2m)
   play(() => {
-    Sample { office, bo, tab, since } = set_up()
+    Sample { office, bo, tab, since } = set_up_sample()
     addresses = fall_addresses(office)
     refuse(addresses[10..])
     release_term(office)
     eight = addresses[10..].map(it => (Text("Fall 2026"), copy it, Text("Not sent")))
-    expect eight.size == 8 and listed(tab) == eight and mails(since) == 10
+    wait(1m)
+    expect eight.size == 8 and not_mailed(tab) == eight and mailed(since).size == 10
     expect tab.has_text(css(".alert"), "8 release mails haven't been sent.")
     kill()
     start([])
     tab.close()
     bos_tab = bo.open_tab("/terms")
-    expect listed(bos_tab) == eight
+    wait(1m)
+    expect not_mailed(bos_tab) == eight
 
     id = all_courses(office)[0].id
     before = (office.send(Server.terms.list()), office.post_call(Server.reports.one(id)).body)
     bos_tab.click("Send again")
-    expect listed(bos_tab) == eight and mails(since) == 10
+    wait(1m)
+    expect not_mailed(bos_tab) == eight and mailed(since).size == 10
     for address in addresses[10..] { set_peer_behavior("smtp", Behavior { path: address }) }
     bos_tab.click("Send again")
-    expect listed(bos_tab).is_empty() and not bos_tab.is_visible("Send again")
-    expect are_mailed_once(addresses, since) and mails(since) == 18
+    wait(1m)
+    expect not_mailed(bos_tab).is_empty() and not bos_tab.is_visible("Send again")
+    expect are_mailed_once(addresses, since) and mailed(since).size == 18
     expect (office.send(Server.terms.list()), office.post_call(Server.reports.one(id)).body)
       == before
   })
@@ -74,16 +70,18 @@ test "Terms shows the mail that the relay refused, until an analyst has sent it 
 test "Terms shows the mail that was given up while the relay was down for 80 hours" {
   set_time_limit(2m)
   play(() => {
-    Sample { office, tab, since, .. } = set_up()
+    Sample { office, tab, since, .. } = set_up_sample()
     tab.close()
     set_peer("smtp", :down)
     release_term(office)
     wait(80h)
     set_peer("smtp", :ok)
     (addresses, later_tab) = (fall_addresses(office), office.open_tab("/terms"))
-    expect listed(later_tab).map(it => it.1) == addresses
+    wait(1m)
+    expect not_mailed(later_tab).map(it => it.1) == addresses
     later_tab.click("Send again")
-    expect listed(later_tab).is_empty() and are_mailed_once(addresses, since)
+    wait(1m)
+    expect not_mailed(later_tab).is_empty() and are_mailed_once(addresses, since)
   })
 }
 
@@ -95,7 +93,7 @@ test "an instructor can't see that mail, or send it again" {
     expect ann.send(Server.release_mail.unsent()) fails e and e.kind is :forbidden
     expect ann.send(Server.release_mail.send_again()) fails e and e.kind is :forbidden
     expect not ann.open_tab("/terms").received_text().contains("cy@example.com")
-    expect mails(since) == 0
+    expect mailed(since).is_empty()
   })
 }
 
@@ -108,7 +106,7 @@ test "two analysts who send it again at once send each mail once" {
       only: [],
       () => tasks.map_index(2, i => analysts[i].send(Server.release_mail.send_again())),
     )
-    expect counts.sum() == 2 and mail_counts(since) == [1, 0, 1, 0]
+    expect counts.sum() == 2 and mailed(since) == ["ann", "cy"]
     expect analysts[0].send(Server.release_mail.unsent()).is_empty()
   })
 }
@@ -134,22 +132,22 @@ test "mail that a wrong setting held up goes once that's mended" {
     wait(1h)
     start(["SITE_URL=https://app.example"])
     wait(10m)
-    expect mail_counts(since) == [1, 0, 0, 0]
+    expect mailed(since) == ["ann"]
   })
 }
 
 test "a disabled instructor is still mailed a ruling, and a release" {
   play(() => {
     (office, ann) = (signed_in("admin"), joined("ann"))
-    id = enter(office, taught_by("ann", "BIO 301"))
+    id = enter_and_release(office, taught_by("ann", "BIO 301"))
     challenge_id = raised(ann, id)
     _ = office.send(Server.people.set_disabled(account_id(office, "ann"), true))
     wait(1m)
     since = checkpoint()
     office.send(ruling(id, challenge_id, :upheld))
-    expect mail_counts(since) == [1, 0, 0, 0]
-    _ = enter(office, taught_by("ann", "BIO 302"))
-    expect mail_counts(since) == [2, 0, 0, 0]
+    expect mailed(since) == ["ann"]
+    _ = enter_and_release(office, taught_by("ann", "BIO 302"))
+    expect mailed(since) == ["ann", "ann"]
     expect since.outgoing_calls("MAIL").map(it => it.header("subject")) == [
       "The research office has ruled on your challenge",
       "Your results for Fall 2026 have been released",
@@ -160,21 +158,21 @@ test "a disabled instructor is still mailed a ruling, and a release" {
 test "a ruling's mail outlasts a wrong setting that a release's mail is given up for" {
   play(() => {
     (office, ann) = (signed_in("admin"), joined("ann"))
-    id = enter(office, taught_by("ann", "BIO 301"))
+    id = enter_and_release(office, taught_by("ann", "BIO 301"))
     challenge_id = raised(ann, id)
     wait(1m)
     since = checkpoint()
     start(["SITE_URL=nowhere"])
     office.send(ruling(id, challenge_id, :rejected))
-    _ = enter(office, taught_by("bo", "ART 310"))
+    _ = enter_and_release(office, taught_by("bo", "ART 310"))
     wait(80h)
-    expect mails(since) == 0
+    expect mailed(since).is_empty()
 
     start(["SITE_URL=https://app.example"])
     wait(9m)
-    expect mail_counts(since) == [1, 0, 0, 0]
+    expect mailed(since) == ["ann"]
     expect since.outgoing_calls("MAIL")[0].body.contains("was rejected.")
-    expect listed(office.open_tab("/terms")) == [("Fall 2026", "bo@example.com", "Not sent")]
+    expect not_mailed(office.open_tab("/terms")) == [("Fall 2026", "bo@example.com", "Not sent")]
   })
 }
 
@@ -182,15 +180,15 @@ test "correcting a course's address mails nobody, and leaves the old one's mail 
   play(() => {
     (office, since) = (signed_in("admin"), checkpoint())
     set_peer("smtp", :status(550))
-    id = enter(office, taught_by("anne", "BIO 301"))
+    id = enter_and_release(office, taught_by("anne", "BIO 301"))
     wait(1m)
     set_peer("smtp", :ok)
     correct(office, id, it => { it.instructor.email = "ann@example.com" })
     wait(1h)
-    expect mails(since) == 0
+    expect mailed(since).is_empty()
     expect joined("ann").send(Server.reports.mine()).map(it => it.id) == [id]
     expect backlogs(office) == [Backlog {}]
-    expect listed(office.open_tab("/terms")) == [("Fall 2026", "anne@example.com", "Not sent")]
+    expect not_mailed(office.open_tab("/terms")) == [("Fall 2026", "anne@example.com", "Not sent")]
   })
 }
 
@@ -208,18 +206,18 @@ fn Trouble.begin(self) {
   }
 }
 
-// Whose mail Terms shows as soon as it's opened, and for which term.
-fn shown_now() -> List<(Text, Text)> {
+// Each look has a new tab and a new session, since weeks pass between them.
+fn on_terms(look: fn(BrowserTab)) {
   tab = signed_in("admin").open_tab("/terms")
-  cells = tab.texts(css(".unsent tbody td"))
+  look(tab)
   tab.close()
-  cells.chunks(3).map(row => (copy row[0], copy row[1]))
 }
 
-fn press_send_again() {
-  tab = signed_in("admin").open_tab("/terms")
-  tab.click("Send again")
-  tab.close()
+// Terms has to show these terms and addresses as soon as it's opened.
+fn expect_owed(owed: [(Text, Text)]) {
+  on_terms(tab => {
+    expect not_mailed(tab).map(it => (copy it.0, copy it.1)) == owed
+  })
 }
 
 test "mail that's given up for any reason is shown from then until it's sent" {
@@ -238,22 +236,22 @@ test "mail that's given up for any reason is shown from then until it's sent" {
     each(Trouble.all).begin()
     for term in [spring, fall] { release_term(office, term: term) }
     wait(80h)
-    expect shown_now() == owed
+    expect_owed(owed)
     wait(1000h)
-    expect shown_now() == owed
+    expect_owed(owed)
 
     // It stays while it's tried again, and after that has failed too.
-    press_send_again()
+    on_terms(tab => tab.click("Send again"))
     for time in [0s, 1m, 80h] {
       wait(time)
-      expect shown_now() == owed
+      expect_owed(owed)
     }
 
     set_peer("smtp", :ok)
     start(["SITE_URL=https://app.example"])
     since = checkpoint()
-    press_send_again()
-    expect mails(since) == 3 and since.outgoing_calls("MAIL bo@example.com").size == 1
-    expect shown_now().is_empty()
+    on_terms(tab => tab.click("Send again"))
+    expect mailed(since) == ["ann", "ann", "bo"]
+    expect_owed([])
   })
 }

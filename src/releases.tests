@@ -7,11 +7,12 @@ import ./reports
 import ./terms { Backlog }
 import ./helpers/challenging { challenge_to }
 import ./helpers/fixtures { fall, lecture, seminar, spring, taught_by }
-import ./helpers/mailbox { mail_counts }
+import ./helpers/mailbox { mailed }
 import ./helpers/office_work {
-  backlogs, correct, course_id, delete_course, enter, enter_unreleased, release_term, releasing,
+  backlogs, correct, course_id, delete_course, enter_and_release, enter_unreleased, release_term,
+  releasing,
 }
-import ./helpers/sample { Sample, set_up }
+import ./helpers/sample { Sample, set_up_sample }
 import ./helpers/users { joined, signed_in }
 
 with scenarios, test_tabs
@@ -86,7 +87,7 @@ test "the office previews a term, and a release gives its instructors those same
     tab.click("Release Spring 2026")
     expect tab.texts(css(".stats dd")) == ["6", "0", "0", "2", "5"]
     tab.click("Confirm and release")
-    expect mail_counts(since) == [1, 1, 0, 0]
+    expect mailed(since) == ["ann", "bo"]
     released = printed(ann, anns)
     expect released[0] == "Courses up to Spring 2026, as released on Mar 1, 2027"
     expect released[1..] == figures
@@ -98,7 +99,7 @@ test "a later term is compared with an earlier one, and leaves its reports as th
     Spring { office, ann, anns, bos } = release_spring()
     (before, since) = (sent(ann, anns), checkpoint())
     in_fall = release_fall(office)
-    expect mail_counts(since) == [1, 0, 1, 0]
+    expect mailed(since) == ["ann", "cy"]
     expect printed(ann, in_fall) == [
       "Courses up to Fall 2026, as released on Mar 2, 2027",
       "Of 8 other courses, 3 scored lower, 1 tied and 4 scored higher.",
@@ -125,7 +126,7 @@ test "a correction and a late course reach other groups at their term's next rel
     wait(24h)
     since = checkpoint()
     release_term(office, term: spring)
-    expect mail_counts(since) == [0, 0, 0, 1]
+    expect mailed(since) == ["di"]
     expect printed(ann, anns) == [
       "Courses up to Spring 2026, as released on Mar 3, 2027",
       "Of 6 other courses, 3 scored lower, 1 tied and 2 scored higher.",
@@ -175,7 +176,7 @@ test "a deleted course is gone for its instructor, and counts for others until t
     since = checkpoint()
     release_term(office, term: spring)
     expect matches(ann, anns) == [4, 4, 4] and ann.send(Server.reports.one(anns)).breadth is none
-    expect mail_counts(since) == [0, 0, 0, 0]
+    expect mailed(since).is_empty()
   })
 }
 
@@ -186,7 +187,7 @@ test "a course moves to another instructor at once, and stays their own if it's 
     correct(office, bos[4], it => { it.instructor.email = "ann@example.com" })
     expect ann.send(Server.reports.mine()).map(it => (matches(ann, it.id), it.breadth is none))
       == [([4, 4, 4], true), ([4, 4, 4], true)]
-    expect backlogs(office) == [Backlog {}] and mail_counts(since) == [0, 0, 0, 0]
+    expect backlogs(office) == [Backlog {}] and mailed(since).is_empty()
 
     delete_course(office, bos[4])
     expect matches(ann, anns) == [4, 4, 4] and matches(office, bos[0]) == [2, 2, 2]
@@ -209,14 +210,14 @@ test "a preview has its own term as it's entered, and earlier ones as they were 
 
 test "a year runs Winter, Spring, Summer, Fall, in groups and on Terms" {
   play(() => {
-    Sample { office, tab, .. } = set_up()
+    Sample { office, tab, .. } = set_up_sample()
     adas = course_id(office, "BIO 220", spring)
     expect matches(office, adas) == [5]
 
     profile = Profile { size: :medium, level: :intermediate, compulsion: :required }
     (early, late) = (Term { ..spring, season: :winter }, Term { ..spring, season: :summer })
-    anns = enter(office, taught_by("ann", "BIO 301", profile: profile, term: early))
-    cys = enter(office, taught_by("cy", "LAW 450", profile: profile, term: late))
+    anns = enter_and_release(office, taught_by("ann", "BIO 301", profile: profile, term: early))
+    cys = enter_and_release(office, taught_by("cy", "LAW 450", profile: profile, term: late))
     expect [adas, cys, anns].map(id => matches(office, id)) == [[6], [7], [0, 0, 0]]
     wait(15s)
     expect tab.texts(css("tbody td:first-child"))
@@ -231,7 +232,7 @@ test "a course that's deleted and entered in a later term counts twice, until it
     release_term(office, term: spring)
     delete_course(office, bos[0])
     _ = enter_scores(office, "bo", fall, [380])
-    anns = enter(office, taught_by("ann", "BIO 301"))
+    anns = enter_and_release(office, taught_by("ann", "BIO 301"))
     expect matches(ann, anns) == [5]
     expect ann.send(Server.reports.one(anns)).results.all(it => it.standing?.group_size == 5)
 

@@ -1,13 +1,13 @@
-import calls { Edit }
 import test_tabs { BrowserTab, css }
 import server/scenarios { TestClient, anonymous, wait }
 import ../share/ratings { Tally }
-import ./courses
 import ./main { play }
 import ./standing { MiddleRange }
 import ./helpers/challenging { raising }
 import ./helpers/fixtures { seminar, tally_of, taught_by }
-import ./helpers/office_work { enter, enter_others, enter_unreleased, release_term }
+import ./helpers/office_work {
+  correct, enter_and_release, enter_unreleased, release_others, release_term,
+}
 import ./helpers/users { invited, joined, signed_in }
 
 with scenarios
@@ -15,16 +15,16 @@ with scenarios
 test "none of an instructor's courses counts toward their five, whoever opens the report" {
   play(() => {
     (office, ann) = (signed_in("admin"), joined("ann"))
-    id = enter(office, taught_by("ann", "BIO 301"))
-    _ = enter(office, taught_by("ANN", "BIO 302", hundredths: 111))
-    enter_others(office, "ART", seminar, [450, 310, 420, 350])
+    id = enter_and_release(office, taught_by("ann", "BIO 301"))
+    _ = enter_and_release(office, taught_by("ANN", "BIO 302", hundredths: 111))
+    release_others(office, "ART", seminar, [450, 310, 420, 350])
     reader = if each(true, false) { ann } else { copy office }
 
     report = reader.send(Server.reports.one(id))
     expect report.breadth is none and report.results.all(it => it.standing is none)
     expect report.attempts.map(it => it.matches) == [4, 4, 4]
 
-    enter_others(office, "LAW", seminar, [390])
+    release_others(office, "LAW", seminar, [390])
     expect reader.send(Server.reports.one(id)).results[0].standing == Standing {
       group_size: 5,
       range: MiddleRange { low: 350, high: 420 },
@@ -40,13 +40,13 @@ test "none of an instructor's courses counts toward their five, whoever opens th
 test "each question is compared with the same question" {
   play(() => {
     office = signed_in("admin")
-    id = enter(office, taught_by("ann", "BIO 301", hundredths: 300))
+    id = enter_and_release(office, taught_by("ann", "BIO 301", hundredths: 300))
     for i in 0..5 {
       var other = taught_by("bo", "ART {i}", hundredths: 100 + i)
       other.ratings.teaching = tally_of(200 + i)
       other.ratings.organization = tally_of(300 + i)
       other.ratings.feedback = tally_of(400 + i)
-      _ = enter(office, other)
+      _ = enter_and_release(office, other)
     }
 
     standings = joined("ann").send(Server.reports.one(id)).results.filter_map(it => it.standing)
@@ -57,7 +57,7 @@ test "each question is compared with the same question" {
 
 test "someone else's report is refused in the same words as a missing one" {
   play(() => {
-    id = enter(signed_in("admin"), taught_by("ann", "BIO 301"))
+    id = enter_and_release(signed_in("admin"), taught_by("ann", "BIO 301"))
     expect anonymous().send(Server.reports.one(id)) fails e and e.kind is :signed_out
     expect joined("bo").send(Server.reports.one(each(id, "missing"))) fails e
       and e.kind is :not_found
@@ -70,11 +70,11 @@ test "someone else's report is refused in the same words as a missing one" {
 // Opens Ann's report on a seminar that scored 4.00, among other electives with these scores.
 fn open_report(alike: [Int], other_level: [Int] = [], other_size: [Int] = []) -> BrowserTab {
   office = signed_in("admin")
-  id = enter(office, taught_by("ann", "BIO 301"))
-  enter_others(office, "ART", seminar, alike)
-  enter_others(office, "LAW", Profile { ..seminar, level: :graduate }, other_level)
-  enter_others(office, "GEO", Profile { ..seminar, size: :large }, other_size)
-  enter_others(office, "MED", Profile { ..seminar, compulsion: :required }, [300, 300])
+  id = enter_and_release(office, taught_by("ann", "BIO 301"))
+  release_others(office, "ART", seminar, alike)
+  release_others(office, "LAW", Profile { ..seminar, level: :graduate }, other_level)
+  release_others(office, "GEO", Profile { ..seminar, size: :large }, other_size)
+  release_others(office, "MED", Profile { ..seminar, compulsion: :required }, [300, 300])
   joined("ann").open_tab("/reports/{id}")
 }
 
@@ -135,7 +135,7 @@ test "a report shows how the course's own students answered each question" with 
     own.ratings.teaching = Tally { ones: 1, twos: 0, threes: 4, fours: 10, fives: 5 }
     own.ratings.organization = tally_of(305)
     own.ratings.feedback = Tally { ones: 0, twos: 0, threes: 0, fours: 0, fives: 9 }
-    tab = joined("ann").open_tab("/reports/{enter(signed_in("admin"), own)}")
+    tab = joined("ann").open_tab("/reports/{enter_and_release(signed_in("admin"), own)}")
     expect tab.texts(css(".score")) == ["4.25", "3.90", "3.05", "5.00"]
     expect tab.count(css(".caution")) == 1 and tab.count(css("#feedback .caution")) == 1
     expect tab.texts(css("#teaching .count")) == ["5", "10", "4", "0", "1"]
@@ -176,14 +176,14 @@ test "My courses lists an instructor's own by term, and follows the office's wor
     later.term = Term { season: :winter, year: 2027 }
     later.profile.compulsion = :required
     later.ratings.teaching = tally_of(200)
-    _ = enter(office, taught_by("ann", "BIO 302", hundredths: 345, profile: Profile {
+    _ = enter_and_release(office, taught_by("ann", "BIO 302", hundredths: 345, profile: Profile {
       ..seminar,
       level: :graduate,
     }))
 
-    _ = enter(office, taught_by("ann", "BIO 301", hundredths: 460))
-    _ = enter(office, later)
-    enter_others(office, "ART", seminar, [310, 320, 350, 440, 450])
+    _ = enter_and_release(office, taught_by("ann", "BIO 301", hundredths: 460))
+    _ = enter_and_release(office, later)
+    release_others(office, "ART", seminar, [310, 320, 350, 440, 450])
     wait(15s)
 
     expect tab.texts(css("h2")) == ["Winter 2027", "Fall 2026"]
@@ -208,24 +208,31 @@ const graduate_seminar = Profile { ..seminar, level: :graduate }
 
 // Ann's first course is compared with five of Bo's, and her second with those five and Cy's one.
 // Returns the ids of her two, and then of Bo's highest and of Cy's.
-fn enter_overlapping_groups(office: TestClient) -> List<Text> {
+fn release_overlapping_groups(office: TestClient) -> List<Text> {
   for i, score in [380, 400, 410, 420] {
-    _ = enter(office, taught_by("bo", "ART {i}", hundredths: score))
+    _ = enter_and_release(office, taught_by("bo", "ART {i}", hundredths: score))
   }
 
   [
-    enter(office, taught_by("ann", "BIO 301", hundredths: 420)),
-    enter(office, taught_by("ann", "BIO 501", hundredths: 430, profile: graduate_seminar)),
-    enter(office, taught_by("bo", "ART 4", hundredths: 460)),
-    enter(office, taught_by("cy", "LAW 501", hundredths: 170, profile: graduate_seminar)),
+    enter_and_release(office, taught_by("ann", "BIO 301", hundredths: 420)),
+    enter_and_release(
+      office,
+      taught_by("ann", "BIO 501", hundredths: 430, profile: graduate_seminar),
+    ),
+    enter_and_release(office, taught_by("bo", "ART 4", hundredths: 460)),
+    enter_and_release(
+      office,
+      taught_by("cy", "LAW 501", hundredths: 170, profile: graduate_seminar),
+    ),
   ]
 }
 
 // Corrects a course's results, and releases them to its group.
-fn rescore(office: TestClient, id: Str, hundredths: Int) {
-  saved = office.send(Server.courses.to_edit(id))
-  rescored = Course { ..saved, ratings: taught_by("bo", "X", hundredths: hundredths).ratings }
-  _ = office.send(Server.courses.update(id, Edit.of(saved, rescored)))
+fn rescore_and_release(office: TestClient, id: Str, hundredths: Int) {
+  correct(office, id, it => {
+    it.ratings = taught_by("bo", "X", hundredths: hundredths).ratings
+  })
+
   release_term(office)
 }
 
@@ -251,7 +258,7 @@ fn sent_and_drawn(instructor: TestClient, ids: [Text]) -> List<Text> {
 test "overlapping groups are each shown as a range, to the office too" with test_tabs {
   play(() => {
     (office, ann) = (signed_in("admin"), joined("ann"))
-    ids = enter_overlapping_groups(office)
+    ids = release_overlapping_groups(office)
     expect ann.open_tab("/").texts(css(".range-key, .median-key")) == [
       "Others' middle range, 4.00 to 4.20", "Their median, 4.10",
       "Others' middle range, 3.80 to 4.20", "Their median, 4.05",
@@ -279,10 +286,10 @@ test "overlapping groups are each shown as a range, to the office too" with test
 test "a colleague's average can't be read from the difference between two groups" with test_tabs {
   play(() => {
     (office, ann) = (signed_in("admin"), joined("ann"))
-    ids = enter_overlapping_groups(office)
+    ids = release_overlapping_groups(office)
     before = sent_and_drawn(ann, ids[..2])
-    rescore(office, ids[2], 490)
-    rescore(office, ids[3], 290)
+    rescore_and_release(office, ids[2], 490)
+    rescore_and_release(office, ids[3], 290)
     expect sent_and_drawn(ann, ids[..2]) == before
   })
 }
@@ -292,7 +299,7 @@ test "a colleague's average can't be read from the difference between two groups
 test "to its instructor, an unreleased course is just like one that doesn't exist" with test_tabs {
   play(() => {
     (office, ann) = (signed_in("admin"), joined("ann"))
-    _ = enter(office, taught_by("bo", "ART 310"))
+    _ = enter_and_release(office, taught_by("bo", "ART 310"))
     before = sent_and_drawn(ann, [])
     id = enter_unreleased(office, taught_by("ann", "BIO 301"))
     expect sent_and_drawn(ann, []) == before

@@ -7,7 +7,7 @@ import ../share/ratings { Ratings, Tally }
 import ./courses
 import ./main { play }
 import ./helpers/fixtures { fall, lecture, seminar, spring, tally_of, taught_by }
-import ./helpers/mailbox { mail_counts }
+import ./helpers/mailbox { mailed }
 import ./helpers/office_work {
   backlogs, correct, delete_course, enter_unreleased, release_term, releasing,
 }
@@ -128,10 +128,10 @@ test "each instructor of a newly released course is mailed once, with the term a
     }
 
     _ = enter_unreleased(office, taught_by("cy", "LAW 450", term: spring))
-    expect mail_counts(since) == [0, 0, 0, 0]
+    expect mailed(since).is_empty()
       and office.send(Server.terms.plan(fall)).confirmation.mailed == 2
     release_term(office)
-    expect mail_counts(since) == [1, 1, 0, 0]
+    expect mailed(since) == ["ann", "bo"]
     expect last_as_reply(since.outgoing_calls("MAIL bo@example.com")).body.lines() == [
       "The research office has released your course evaluations for Fall 2026.",
       "",
@@ -151,7 +151,7 @@ test "two analysts who confirm at once make one release, and one mail for each i
       only: [],
       () => tasks.map_index(2, i => analysts[i].post_call(confirming).status() == 200),
     )
-    expect worked.count(it => it) == 1 and mail_counts(since) == [1, 0, 1, 0]
+    expect worked.count(it => it) == 1 and mailed(since) == ["ann", "cy"]
     expect analysts[0].send(Server.terms.list())[0].analyst
       == if worked[0] { "Admin" } else { "bo" }
   })
@@ -321,11 +321,11 @@ test "the confirmation warns of too many answers, and has to be given afresh aft
       css("body"),
       if is_heard { "changed since you opened it" } else { "so this released nothing" },
     )
-    expect backlogs(office)[0] == Backlog { new: 5 } and mail_counts(since) == [0, 0, 0, 0]
+    expect backlogs(office)[0] == Backlog { new: 5 } and mailed(since).is_empty()
 
     tab.set_network(each(:ok, :lost_reply(1)), only: "/_calls/terms/release")
     tab.click("Confirm and release")
-    expect mail_counts(since) == [1, 1, 0, 0] and tab.address() == "/terms"
+    expect mailed(since) == ["ann", "bo"] and tab.address() == "/terms"
     expect tab.texts(css("tbody td"))[..5] == ["Fall 2026", "Mar 1, 2027 by bo", "0", "0", "0"]
     tab.visit("/terms/2026/fall")
     expect tab.is_visible("Nothing is waiting in Fall 2026.")

@@ -1,10 +1,11 @@
 // Starts this build on the data that earlier builds saved.
 import test_tabs { css }
-import server/scenarios { Checkpoint, TestClient, checkpoint, kill, start, wait }
+import server/scenarios { Checkpoint, TestClient, checkpoint, kill, start }
 import ./reports
 import ./terms { Backlog }
 import ./helpers/earlier_builds { before_resending, before_terms, play_on_saved }
 import ./helpers/fixtures { taught_by }
+import ./helpers/mailbox { mailed, not_mailed }
 import ./helpers/office_work { backlogs, enter_unreleased, release_term }
 import ./helpers/users { joined, signed_in }
 
@@ -20,8 +21,7 @@ fn play_before_terms(scene: fn(TestClient)) {
 
 test "an earlier build's courses count as released, with no mail and no date" {
   play_before_terms(office => {
-    wait(1m)
-    expect Checkpoint {}.outgoing_calls("MAIL").is_empty()
+    expect mailed(Checkpoint {}).is_empty()
     expect office.open_tab("/terms").texts(css("tbody td")) == [
       "Fall 2026", "Before releases were recorded", "0", "0", "0", "",
       "Spring 2026", "Before releases were recorded", "0", "0", "0", "",
@@ -64,8 +64,7 @@ test "a course that's entered after the upgrade is unreleased, also after a rest
     // Only the new course's instructor is mailed, and only Fall gets a date.
     since = checkpoint()
     release_term(office)
-    wait(1m)
-    expect since.outgoing_calls("MAIL").size == 1 and since.outgoing_calls("MAIL ada@").size == 1
+    expect mailed(since) == ["ada"]
     opened = ada.send(Server.reports.mine()).map(it => ada.send(Server.reports.one(it.id)))
     expect opened.map(it => it.released_at is not none) == [true, true, true, true, true, false]
   })
@@ -74,10 +73,8 @@ test "a course that's entered after the upgrade is unreleased, also after a rest
 test "mail that an earlier build gave up on is shown, and can be sent again" {
   play_on_saved(before_resending, () => {
     (tab, since) = (signed_in("admin").open_tab("/terms"), checkpoint())
-    expect tab.texts(css(".unsent tbody td")) == ["Fall 2026", "ann@example.com", "Not sent"]
+    expect not_mailed(tab) == [("Fall 2026", "ann@example.com", "Not sent")]
     tab.click("Send again")
-    wait(1m)
-    expect since.outgoing_calls("MAIL ann@example.com").size == 1
-      and not tab.is_visible("Send again")
+    expect mailed(since) == ["ann"] and not tab.is_visible("Send again")
   })
 }

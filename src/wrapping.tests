@@ -7,7 +7,7 @@ import ./main { play }
 import ./helpers/challenging { raised }
 import ./helpers/fixtures { taught_by }
 import ./helpers/importing { choose_rows, row_for }
-import ./helpers/office_work { enter, enter_unreleased, release_term }
+import ./helpers/office_work { enter_and_release, enter_unreleased, release_term }
 import ./helpers/users { joined, signed_in }
 
 with scenarios, test_tabs
@@ -17,7 +17,7 @@ test "a title that's one long word hides neither the ruling form nor a column" {
     var long = taught_by("ann", "BIO 301")
     long.title = "W".repeat(150)
     office = signed_in("admin")
-    _ = raised(joined("ann"), enter(office, long))
+    _ = raised(joined("ann"), enter_and_release(office, long))
     tab = office.open_tab("/challenges")
     tab.resize(1280, 800)
     expect not tab.bounding_box(css("h2 a")).overlaps(tab.bounding_box(css(".card form")))
@@ -84,7 +84,7 @@ test "the office's links and the account menu fit side by side at any width from
   play(() => {
     start(["ADMIN_EMAIL=rae@example.com", "ADMIN_NAME={"W".repeat(100)}"])
     office = signed_in("rae")
-    id = enter(office, taught_by("ann", "BIO 301"))
+    id = enter_and_release(office, taught_by("ann", "BIO 301"))
     _ = raised(joined("ann"), id)
     _ = enter_unreleased(office, taught_by("ann", "BIO 302"))
     tab = office.open_tab("/terms")

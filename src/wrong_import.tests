@@ -9,12 +9,12 @@ import ./reports
 import ./terms { Backlog }
 import ./helpers/fixtures { fall, spring, taught_by, winter }
 import ./helpers/importing { choose_sample }
-import ./helpers/mailbox { mails }
+import ./helpers/mailbox { mailed }
 import ./helpers/office_work {
   all_courses, backlogs, course_id, delete_course, discarding, enter_unreleased, release_term,
   releasing,
 }
-import ./helpers/sample { Sample, correct_a_total, set_up }
+import ./helpers/sample { Sample, correct_a_total, set_up_sample }
 import ./helpers/users { joined }
 
 with scenarios, test_tabs
@@ -23,7 +23,7 @@ test "discarding Fall leaves Spring as it was, and lets the file be imported aga
   set_time_limit(2m)
   play(() => {
     ada = joined("ada")
-    Sample { office, tab, since, .. } = set_up()
+    Sample { office, tab, since, .. } = set_up_sample()
     id = course_id(office, "BIO 220", spring)
     before = ada.post_call(Server.reports.one(id)).body
     wait(24h)
@@ -39,7 +39,7 @@ test "discarding Fall leaves Spring as it was, and lets the file be imported aga
     tab.click("Discard from Fall 2026")
     tab.click("Discard for good")
     expect tab.is_visible("Discarded 49 unreleased courses from Fall 2026.")
-    expect all_courses(office).size == 18 and mails(since) == 0
+    expect all_courses(office).size == 18 and mailed(since).is_empty()
     only_spring: List<Text> = ["Spring 2026", "Mar 1, 2027 by Admin", "0", "0", "0", ""]
     expect tab.texts(css("tbody td")) == only_spring
     kill()
@@ -54,13 +54,13 @@ test "discarding Fall leaves Spring as it was, and lets the file be imported aga
     expect tab.is_visible("49 ready, 18 already entered, and 0 with a problem.")
     tab.click("Import 49 courses")
     release_term(office)
-    expect mails(since) == 18 and ada.send(Server.reports.mine()).size == 5
+    expect mailed(since).size == 18 and ada.send(Server.reports.mine()).size == 5
   })
 }
 
 test "in a released term, a discard takes the new courses, and changes and deletions go on waiting" {
   play(() => {
-    Sample { office, tab, .. } = set_up()
+    Sample { office, tab, .. } = set_up_sample()
     release_term(office)
     wait(24h)
     correct_a_total(office, "BIO 101", fall)
@@ -87,7 +87,7 @@ test "in a released term, a discard takes the new courses, and changes and delet
 
 test "a discard has to be confirmed afresh if a course is swapped or corrected" {
   play(() => {
-    Sample { office, bo, tab, .. } = set_up()
+    Sample { office, bo, tab, .. } = set_up_sample()
     tab.click("Discard from Fall 2026")
 
     // The page may or may not have heard of it by the time that the admin confirms.
@@ -118,7 +118,7 @@ test "a discard has to be confirmed afresh if a course is swapped or corrected" 
 
 test "correcting and releasing Spring doesn't call for a fresh confirmation" {
   play(() => {
-    Sample { bo, tab, .. } = set_up()
+    Sample { bo, tab, .. } = set_up_sample()
     tab.click("Discard from Fall 2026")
     correct_a_total(bo, "BIO 220", spring)
     release_term(bo, term: spring)
@@ -131,23 +131,23 @@ test "correcting and releasing Spring doesn't call for a fresh confirmation" {
 test "of a discard and a release at once, just one happens" {
   set_time_limit(2m)
   play(() => {
-    Sample { office, bo, tab, since } = set_up()
+    Sample { office, bo, tab, since } = set_up_sample()
     tab.close()
     calls = [office.new_call(discarding(office)), bo.new_call(releasing(bo))]
     replies = simulate(only: [], () => tasks.map_index(2, i => calls[i].send()))
     if replies[0].status() == 200 {
       expect replies[1].body.contains("so this released nothing")
-      expect all_courses(office).size == 18 and mails(since) == 0
+      expect all_courses(office).size == 18 and mailed(since).is_empty()
     } else {
       expect replies[0].body.contains("so this discarded nothing") and replies[1].status() == 200
-      expect all_courses(office).count(it => it.is_released) == 67 and mails(since) == 18
+      expect all_courses(office).count(it => it.is_released) == 67 and mailed(since).size == 18
     }
   })
 }
 
 test "whoever came second is told on their screen that theirs did nothing" {
   play(() => {
-    Sample { office, bo, tab, since } = set_up()
+    Sample { office, bo, tab, since } = set_up_sample()
     tab.click("Discard from Fall 2026")
     bos_tab = bo.open_tab("/terms/2026/fall")
     is_discard_first = each(true, false)
@@ -157,21 +157,21 @@ test "whoever came second is told on their screen that theirs did nothing" {
       tab.click("Discard for good")
       wait(6s)
       expect bos_tab.has_text(css("body"), "so this released nothing")
-      expect all_courses(office).size == 18 and mails(since) == 0
+      expect all_courses(office).size == 18 and mailed(since).is_empty()
     } else {
       tab.set_network(:late_request(5s), only: "/_calls/discards/discard")
       tab.click("Discard for good")
       bos_tab.click("Confirm and release")
       wait(6s)
       expect tab.has_text(css("body"), "so this discarded nothing")
-      expect all_courses(office).size == 67 and mails(since) == 18
+      expect all_courses(office).size == 67 and mailed(since).size == 18
     }
   })
 }
 
 test "a discard that's sent again leaves the courses that were imported in between" {
   play(() => {
-    Sample { office, bo, tab, .. } = set_up()
+    Sample { office, bo, tab, .. } = set_up_sample()
     (bos_tab, without_key) = (bo.open_tab("/"), discarding(office))
     tab.click("Discard from Fall 2026")
     tab.set_network(:lost_reply(100), only: "/_calls/discards/discard")
@@ -199,7 +199,7 @@ test "a discard that's sent again leaves the courses that were imported in betwe
 
 test "Ada can't open the confirmation, and it looks the same for a term that has no courses" {
   play(() => {
-    (Sample { office, .. }, ada) = (set_up(), joined("ada"))
+    (Sample { office, .. }, ada) = (set_up_sample(), joined("ada"))
     tab = ada.open_tab("/terms/2026/fall/discard")
     expect tab.is_visible("Go to my courses") and not tab.received_text().contains("BIO 101")
     expect tab.texts(css("body")) == ada.open_tab("/terms/2027/winter/discard").texts(css("body"))
@@ -212,7 +212,7 @@ test "Ada can't open the confirmation, and it looks the same for a term that has
 test "20,000 courses can be confirmed on a phone without scrolling" {
   set_time_limit(5m)
   play(() => {
-    Sample { office, tab, .. } = set_up()
+    Sample { office, tab, .. } = set_up_sample()
     courses = List.filled_by(20_000, i => taught_by("ann", "C {i}", term: winter))
     for file in courses.chunks(5000) { office.send(Server.imports.add_all(file)) }
     tab.resize(390, 800)

@@ -1,12 +1,11 @@
 // Raises challenges, and rules on them.
-import calls { Edit, ExportCall, Seen }
+import calls { ExportCall, Seen }
 import server/scenarios { TestClient }
 import ../../share/challenge { Verdict }
 import ../../share/course { Profile }
 import ../challenges { Request }
-import ../courses
 import ../reports
-import ./fixtures { lecture, seminar, taught_by }
+import ./fixtures { lecture, seminar }
 
 // Asks for a seminar to be described as a lecture.
 pub fn raising(id: Str, reason: Str = "It had 140 students.") -> ExportCall<()> {
@@ -37,11 +36,4 @@ pub fn challenge_to(
   )
 
   office.send(ruling(id, instructor.send(Server.reports.one(id)).cases[0].id, verdict))
-}
-
-pub fn describe_as(office: TestClient, id: Str, profile: Profile, instructor: Str = "ann") {
-  corrected = taught_by(instructor, "BIO 301", profile: profile)
-  _ = office.send(
-    Server.courses.update(id, Edit.of(office.send(Server.courses.to_edit(id)), corrected))
-  )
 }

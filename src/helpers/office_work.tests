@@ -14,19 +14,20 @@ import ../terms { Backlog }
 import ./fixtures { fall, taught_by }
 import ./users { signed_in }
 
+// Returns the course's id, as `enter_and_release` does.
 pub fn enter_unreleased(office: TestClient, entered: Course) -> Text {
   office.send(Server.courses.add(entered))
 }
 
-// Enters a course, releases its term, and returns its id.
-pub fn enter(office: TestClient, entered: Course) -> Text {
+// This releases all else that's waiting in the course's term too.
+pub fn enter_and_release(office: TestClient, entered: Course) -> Text {
   id = enter_unreleased(office, entered)
   release_term(office, term: entered.term)
   id
 }
 
 // Enters and releases a course for each score, each by a different instructor.
-pub fn enter_others(office: TestClient, subject: Str, profile: Profile, scores: [Int]) {
+pub fn release_others(office: TestClient, subject: Str, profile: Profile, scores: [Int]) {
   for i, score in scores {
     _ = enter_unreleased(
       office,
@@ -101,7 +102,7 @@ pub fn course_id(office: TestClient, code: Str, term: Term) -> Text {
 }
 
 // The codes of an instructor's courses, once the office has released all that's waiting.
-pub fn own_codes(instructor: TestClient) -> List<Text> {
+pub fn codes_after_releasing(instructor: TestClient) -> List<Text> {
   release_all(signed_in("admin"))
   instructor.send(Server.reports.mine()).map(it => Text(it.course.code))
 }
