@@ -2,12 +2,11 @@ import calls { Edit }
 import tasks
 import test_tabs { css }
 import server/scenarios { TestClient, checkpoint, kill, last_as_reply, start, wait }
-import ../share/course { Course }
 import ./courses
 import ./main { play }
 import ./reports
 import ./helpers/challenging { challenge_to, raised, raising, ruling }
-import ./helpers/fixtures { lecture, seminar, taught_by }
+import ./helpers/fixtures { Part, lecture, seminar, taught_by, with_part }
 import ./helpers/office_work { correct, enter_and_release, release_others }
 import ./helpers/users { invited, joined, signed_in }
 
@@ -81,16 +80,6 @@ test "a ruling on a withdrawn challenge doesn't land on the one that replaced it
     office.send(ruling(id, second, :rejected))
     expect ann.send(Server.challenges.withdraw(id, second)) fails e
       and e.message == "That challenge has already been rejected."
-  })
-}
-
-test "a challenge is refused if the description has changed since it was shown" {
-  play(() => {
-    (office, first) = (signed_in("admin"), taught_by("ann", "BIO 301"))
-    id = enter_and_release(office, first)
-    corrected = taught_by("ann", "BIO 301", profile: Profile { ..seminar, level: :graduate })
-    _ = office.send(Server.courses.update(id, Edit.of(first, corrected)))
-    expect joined("ann").send(raising(id)) fails e and e.code == "changed_elsewhere"
   })
 }
 
@@ -204,84 +193,6 @@ test "an instructor challenges a description, and sees the ruling arrive" with t
     expect tab.texts(css("blockquote")) == ["Every major takes it.", "I checked the register."]
     tab.click("My courses")
     expect tab.is_visible("Challenge upheld")
-  })
-}
-
-test "a correction that's made while a challenge is being written shows in its form"
-    with test_tabs {
-  play(() => {
-    (office, first) = (signed_in("admin"), taught_by("ann", "BIO 301"))
-    id = enter_and_release(office, first)
-    tab = joined("ann").open_tab("/reports/{id}")
-    tab.click("Challenge this description")
-    tab.type("Size", "large")
-    tab.type("Why is it wrong?", "It had 140 students.")
-    corrected = taught_by("ann", "BIO 301", profile: Profile { ..seminar, level: :graduate })
-    _ = office.send(Server.courses.update(id, Edit.of(first, corrected)))
-    wait(15s)
-    tab.click("Send challenge")
-    expect tab.has_text(css("dialog"), "changed since you opened it")
-    expect tab.value("Level") == "graduate"
-    tab.click("Send challenge")
-    expect tab.texts(css(".request")) == ["Small → Large"]
-  })
-}
-
-type Part = size | level | compulsion
-
-// When the office's correction is saved, as the instructor works through the form.
-type Timing = before_typing | after_typing | while_sending
-
-fn with_part(base: Profile, changed: Part, source: Profile) -> Profile {
-  match changed {
-    :size => Profile { ..base, size: source.size }
-    :level => Profile { ..base, level: source.level }
-    :compulsion => Profile { ..base, compulsion: source.compulsion }
-  }
-}
-
-test "a challenge asks for just what its writer changed, whatever the office corrects meanwhile"
-    with test_tabs {
-  set_time_limit(2m)
-  play(() => {
-    (office, first) = (signed_in("admin"), taught_by("ann", "BIO 301"))
-    id = enter_and_release(office, first)
-    tab = joined("ann").open_tab("/reports/{id}")
-    tab.click("Challenge this description")
-
-    anns = Profile { size: :large, level: :graduate, compulsion: :required }
-    offices = Profile { size: :medium, level: :introductory, compulsion: :required }
-    (typed, timing) = (each(Part.all), each(Timing.all))
-    corrected = with_part(seminar, each(Part.all), offices)
-    correction = Server.courses.update(id, Edit.of(first, Course { ..first, profile: corrected }))
-    if timing is :before_typing { _ = office.send(correction) }
-    wait(15s)
-    match typed {
-      :size => tab.type("Size", anns.size.name)
-      :level => tab.type("Level", anns.level.name)
-      :compulsion => tab.type("Compulsion", anns.compulsion.name)
-    }
-
-    tab.type("Why is it wrong?", "Look again.")
-    if timing is :after_typing { _ = office.send(correction) }
-    wait(15s)
-    tab.set_network(:late_request(2s), only: "/_calls/challenges/raise")
-    tab.click("Send challenge")
-    if timing is :while_sending { _ = office.send(correction) }
-    wait(15s)
-
-    // The first press is stopped, so that Ann can look again.
-    expect office.send(Server.reports.one(id)).cases.is_empty()
-    tab.click("Send challenge")
-    wait(15s)
-    cases = office.send(Server.reports.one(id)).cases
-    wanted = with_part(corrected, typed, anns)
-    if wanted == corrected {
-      expect cases.is_empty() and tab.has_text(css("dialog"), "That's how it's already described.")
-    } else {
-      expect cases.map(it => (it.described, it.proposed)) == [(corrected, wanted)]
-      expect cases[0].reason == "Look again."
-    }
   })
 }
 

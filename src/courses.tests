@@ -110,19 +110,6 @@ test "correcting a course's address moves it to that instructor" with scenarios 
   })
 }
 
-test "a screen that's out of date can't overwrite or delete a course" with scenarios {
-  play(() => {
-    (office, first) = (signed_in("admin"), taught_by("ann", "BIO 301"))
-    id = enter_and_release(office, first)
-    _ = office.send(Server.courses.update(id, Edit.of(first, taught_by("ann", "BIO 302"))))
-    late_edit = Server.courses.update(id, Edit.of(first, taught_by("ann", "BIO 303")))
-    expect office.send(late_edit) fails e and e.code == "changed_elsewhere"
-    expect office.send(Server.courses.delete(id, Seen.of(first), none)) fails e
-      and e.code == "changed_elsewhere"
-    expect codes_after_releasing(joined("ann")) == ["BIO 302"]
-  })
-}
-
 // ## Through the page
 
 test "the office enters a course once, whatever the network does" with scenarios, test_tabs {

@@ -1,23 +1,22 @@
-import calls { Edit }
-import tasks
+// The office discards a term's unreleased courses. confirming.tests has the stale confirmations.
 import test_tabs { css }
-import server/scenarios { TestClient, checkpoint, kill, start, wait }
+import server/scenarios { checkpoint, kill, start, wait }
 import ./courses
 import ./imports
 import ./main { play }
+import ./reports
 import ./terms { Backlog }
-import ./helpers/fixtures { fall, lecture, spring, tally_of, taught_by }
+import ./helpers/fixtures { fall, lecture, spring, taught_by, winter }
+import ./helpers/importing { choose_sample }
 import ./helpers/mailbox { mailed }
 import ./helpers/office_work {
-  backlogs, correct, delete_course, discarding, enter_and_release, enter_unreleased, release_term,
+  all_courses, backlogs, codes_to_discard, correct, course_id, delete_course, discarding,
+  enter_and_release, enter_unreleased, release_term,
 }
+import ./helpers/sample { Sample, correct_a_total, set_up_sample }
 import ./helpers/users { invited, joined, signed_in }
 
 with scenarios
-
-fn listed_codes(office: TestClient, query: Query = Query {}) -> List<Text> {
-  office.send(Server.discards.list(fall, query)).rows.map(it => it.code)
-}
 
 test "a discard takes its term's unreleased courses, whoever entered them, and that lasts" {
   play(() => {
@@ -29,7 +28,7 @@ test "a discard takes its term's unreleased courses, whoever entered them, and t
     _ = enter_unreleased(bo, taught_by("ann", "ART 1"))
     _ = enter_unreleased(bo, taught_by("di", "ART 9"))
     _ = enter_unreleased(office, taught_by("ann", "BIO 301", term: spring))
-    expect listed_codes(office) == ["ART 1", "ART 9", "ART 10"]
+    expect codes_to_discard(office) == ["ART 1", "ART 9", "ART 10"]
 
     wait(1m)  // for the releases' mail
     since = checkpoint()
@@ -56,67 +55,6 @@ test "an analyst's own courses stay for another analyst to discard" {
         == "You teach every unreleased course in Fall 2026, so another analyst has to do that."
     expect bo.send(discarding(office)) fails e and e.code == "changed_elsewhere"
     expect office.send(discarding(office)) == 2 and backlogs(office).is_empty()
-  })
-}
-
-test "a confirmation discards nothing once its list, or anything about a course on it, has changed" {
-  play(() => {
-    office = signed_in("admin")
-    _ = enter_unreleased(office, taught_by("ann", "ART 1"))
-    entered = taught_by("bo", "ART 2")
-    id = enter_unreleased(office, entered)
-
-    // The course that changes isn't on the page that was shown.
-    expect listed_codes(office, query: Query { page_size: 1 }) == ["ART 1"]
-    stale = discarding(office)
-    match each(0..11) {
-      0 => correct(office, id, it => { it.code = "art 2" })
-      1 => correct(office, id, it => { it.title = "Drawing" })
-      2 => correct(office, id, it => { it.term = spring })
-      3 => correct(office, id, it => { it.instructor.name = "Bo" })
-      4 => correct(office, id, it => { it.instructor.email = "cy@example.com" })
-      5 => correct(office, id, it => { it.profile = lecture })
-      6 => correct(office, id, it => { it.ratings.feedback.ones += 1 })
-      7 => delete_course(office, id)
-      8 => { _ = enter_unreleased(office, taught_by("cy", "LAW 450")) }
-      9 => release_term(office)
-      else => {
-        delete_course(office, id)
-        _ = enter_unreleased(office, entered)
-      }
-    }
-
-    before = backlogs(office)
-    expect office.send(stale) fails e and e.code == "changed_elsewhere"
-    expect backlogs(office) == before
-  })
-}
-
-test "a confirmation outlasts work on its term's released courses, and on other terms" {
-  play(() => {
-    office = signed_in("admin")
-    ids = List.filled_by(2, i => enter_and_release(office, taught_by("ann", "ART {i}")))
-    _ = enter_unreleased(office, taught_by("bo", "ART 310"))
-    confirming = discarding(office)
-    correct(office, ids[0], it => { it.ratings.feedback = tally_of(300) })
-    delete_course(office, ids[1])
-    _ = enter_and_release(office, taught_by("bo", "ART 310", term: spring))
-    expect office.send(confirming) == 1
-    expect backlogs(office) == [Backlog { changed: 1, deleted: 1 }, Backlog {}]
-  })
-}
-
-test "a correction that races a discard is never discarded unseen" {
-  play(() => {
-    (office, (bo, _), first) =
-      (signed_in("admin"), invited("bo", :analyst), taught_by("ann", "BIO 301"))
-    correction = Edit.of(first, taught_by("ann", "BIO 301", hundredths: 300))
-    calls = [
-      bo.new_call(Server.courses.update(enter_unreleased(office, first), correction)),
-      office.new_call(discarding(office)),
-    ]
-    worked = simulate(only: [], () => tasks.map_index(2, i => calls[i].send().status() == 200))
-    expect worked[0] != worked[1] and backlogs(office).is_empty() == worked[1]
   })
 }
 
@@ -169,24 +107,6 @@ test "the confirmation is in pages, and confirming on any of them takes them all
   })
 }
 
-test "a course that joins the list has to be confirmed, even if turning the page brought it"
-    with test_tabs {
-  play(() => {
-    office = signed_in("admin")
-    office.send(Server.imports.add_all(List.filled_by(51, i => taught_by("ann", "BIO {i}"))))
-    tab = office.open_tab("/terms/2026/fall/discard")
-    is_heard = each(true, false)
-    _ = enter_unreleased(office, taught_by("bo", "ART 310"))
-    if is_heard { wait(15s) }
-    expect tab.is_visible("ART 310") == is_heard
-    if each(false, true) { tab.click("Next page") }
-    tab.double_click("Discard for good")
-    expect backlogs(office) == [Backlog { new: 52 }]
-    tab.click("Discard for good")
-    expect backlogs(office).is_empty()
-  })
-}
-
 test "the confirmation tells an analyst that their own courses will stay" with test_tabs {
   play(() => {
     (office, (bo, _)) = (signed_in("admin"), invited("bo", :analyst))
@@ -207,5 +127,104 @@ test "the confirmation tells an analyst that their own courses will stay" with t
       "You teach every unreleased course in Fall 2026, so another analyst has to do that."
     )
     expect not tab.is_visible("Discard for good")
+  })
+}
+
+// ## With the sample imported, and Spring released
+
+test "discarding Fall leaves Spring as it was, and lets the file be imported again" with test_tabs {
+  set_time_limit(2m)
+  play(() => {
+    ada = joined("ada")
+    Sample { office, tab, since, .. } = set_up_sample()
+    id = course_id(office, "BIO 220", spring)
+    before = ada.post_call(Server.reports.one(id)).body
+    wait(24h)
+    expect tab.is_visible("Discard from Fall 2026")
+      and not tab.is_visible("Discard from Spring 2026")
+    tab.click("Discard from Fall 2026")
+    expect tab.has_text(css(".alert"), "the 49 unreleased courses")
+      and tab.count(css("tbody tr")) == 49
+    expect tab.texts(css("tbody td"))[..3] == ["BIO 101", "Cells and Organisms", "Ada Okafor"]
+    tab.click("Cancel")
+    expect all_courses(office).size == 67
+
+    tab.click("Discard from Fall 2026")
+    tab.click("Discard for good")
+    expect tab.is_visible("Discarded 49 unreleased courses from Fall 2026.")
+    expect all_courses(office).size == 18 and mailed(since).is_empty()
+    only_spring: List<Text> = ["Spring 2026", "Mar 1, 2027 by Admin", "0", "0", "0", ""]
+    expect tab.texts(css("tbody td")) == only_spring
+    kill()
+    start([])
+    tab.reload()
+    expect tab.texts(css("tbody td")) == only_spring
+    expect ada.post_call(Server.reports.one(id)).body == before
+    expect ada.send(Server.reports.one(id)).results[0].standing is some(it)
+      and (it.group_size, it.range.low, it.range.high, it.median) == (5, 378, 395, 390)
+
+    choose_sample(tab)
+    expect tab.is_visible("49 ready, 18 already entered, and 0 with a problem.")
+    tab.click("Import 49 courses")
+    release_term(office)
+    expect mailed(since).size == 18 and ada.send(Server.reports.mine()).size == 5
+  })
+}
+
+test "in a released term, a discard takes the new courses, and changes and deletions go on waiting"
+    with test_tabs {
+  play(() => {
+    Sample { office, tab, .. } = set_up_sample()
+    release_term(office)
+    wait(24h)
+    correct_a_total(office, "BIO 101", fall)
+    corrected = office.send(Server.courses.to_edit(course_id(office, "BIO 101", fall)))
+    delete_course(office, course_id(office, "BIO 120", fall))
+    for (code, term) in [("BIO 601", fall), ("BIO 602", fall), ("BIO 603", winter)] {
+      _ = enter_unreleased(office, taught_by("ada", code, term: term))
+    }
+
+    wait(15s)
+    expect tab.texts(css("tbody td"))[6..12]
+      == ["Fall 2026", "Mar 1, 2027 by Admin", "2", "1", "1", "Discard…Release…"]
+    tab.click("Discard from Fall 2026")
+    expect tab.texts(css("tbody td:first-child")) == ["BIO 601", "BIO 602"]
+    tab.click("Discard for good")
+    expect tab.texts(css("tbody td"))[..12] == [
+      "Winter 2027", "Never", "1", "0", "0", "Discard…Release…",
+      "Fall 2026", "Mar 1, 2027 by Admin", "0", "1", "1", "Release…",
+    ]
+    expect all_courses(office).size == 67
+    expect office.send(Server.courses.to_edit(course_id(office, "BIO 101", fall))) == corrected
+  })
+}
+
+test "Ada can't open the confirmation, and it looks the same for a term that has no courses"
+    with test_tabs {
+  play(() => {
+    (Sample { office, .. }, ada) = (set_up_sample(), joined("ada"))
+    tab = ada.open_tab("/terms/2026/fall/discard")
+    expect tab.is_visible("Go to my courses") and not tab.received_text().contains("BIO 101")
+    expect tab.texts(css("body")) == ada.open_tab("/terms/2027/winter/discard").texts(css("body"))
+    expect ada.send(discarding(office)) fails e and e.kind is :forbidden
+    expect all_courses(office).size == 67
+  })
+}
+
+// test/full_size.py times this on the built server.
+test "20,000 courses can be confirmed on a phone without scrolling" with test_tabs {
+  set_time_limit(5m)
+  play(() => {
+    Sample { office, tab, .. } = set_up_sample()
+    courses = List.filled_by(20_000, i => taught_by("ann", "C {i}", term: winter))
+    for file in courses.chunks(5000) { office.send(Server.imports.add_all(file)) }
+    tab.resize(390, 800)
+    tab.visit("/terms/2027/winter/discard")
+    expect tab.has_text(css(".alert"), "the 20,000 unreleased courses")
+    button = tab.bounding_box("Discard for good")
+    expect button.y + button.height < 400.0 and not tab.overflows_horizontally(css("html"))
+    tab.click("Discard for good")
+    expect tab.is_visible("Discarded 20,000 unreleased courses from Winter 2027.")
+    expect backlogs(office) == [Backlog { new: 49 }, Backlog {}]
   })
 }

@@ -1,6 +1,6 @@
 // What a press does after the replies to an earlier one were lost.
 import test_tabs { BrowserTab, css }
-import server/scenarios { checkpoint, set_peer, wait }
+import server/scenarios { becomes_true, checkpoint, set_peer, wait }
 import ./courses
 import ./main { play }
 import ./people
@@ -57,6 +57,34 @@ test "an import that the page sends again by itself doesn't undo a discard" {
     tab.set_network(:ok)
     wait(5m)
     expect all_courses(office).size == 18
+  })
+}
+
+test "a discard that's sent again leaves the courses that were imported in between" {
+  play(() => {
+    Sample { office, bo, tab, .. } = set_up_sample()
+    (bos_tab, without_key) = (bo.open_tab("/"), discarding(office))
+    tab.click("Discard from Fall 2026")
+    tab.set_network(:lost_reply(100), only: "/_calls/discards/discard")
+    tab.click("Discard for good")
+    expect all_courses(office).size == 18
+    choose_sample(bos_tab)
+    bos_tab.click("Import 49 courses")
+
+    // After a long outage the page stops trying, and the admin presses again.
+    is_long = each(false, true)
+    if is_long { wait(1m) }
+    tab.set_network(:ok)
+    if is_long { tab.click("Discard for good") }
+    expect becomes_true(
+      30s,
+      () => tab.has_text(
+        css("body"),
+        if is_long { "Your earlier try was saved" } else { "Discarded 49 unreleased courses" },
+      ),
+    )
+    expect office.send(without_key) fails e and e.code == "changed_elsewhere"
+    expect backlogs(office) == [Backlog { new: 49 }, Backlog {}]
   })
 }
 

@@ -1,10 +1,8 @@
-import calls { Edit }
 import tasks
 import test_tabs { css }
 import server/scenarios { TestClient, checkpoint, kill, last_as_reply, start, wait }
 import ../share/course { Profile }
 import ../share/ratings { Ratings, Tally }
-import ./courses
 import ./main { play }
 import ./helpers/fixtures { fall, lecture, seminar, spring, tally_of, taught_by }
 import ./helpers/mailbox { mailed }
@@ -77,46 +75,6 @@ test "a deleted course waits only if it was released, and its term stays listed 
   })
 }
 
-test "a confirmation releases nothing if other courses are waiting, though the counts are the same" {
-  play(() => {
-    office = signed_in("admin")
-    (first, second) = (
-      enter_unreleased(office, taught_by("ann", "BIO 301")),
-      enter_unreleased(office, taught_by("ann", "BIO 302")),
-    )
-    release_term(office)
-    correct(office, first, it => { it.ratings.feedback = tally_of(300) })
-    id = enter_unreleased(office, taught_by("bo", "ART 310"))
-    stale = releasing(office)
-    match each(0..4) {
-      0 => correct(office, id, it => { it.ratings.teaching.ones += 1 })
-      1 => correct(office, id, it => { it.instructor.email = "cy@example.com" })
-      2 => correct(office, first, it => { it.ratings.feedback = tally_of(301) })
-      else => {
-        correct(office, first, it => { it.ratings.feedback = tally_of(400) })
-        correct(office, second, it => { it.ratings.feedback = tally_of(300) })
-      }
-    }
-
-    expect office.send(stale) fails e and e.code == "changed_elsewhere"
-    expect backlogs(office) == [Backlog { new: 1, changed: 1 }]
-  })
-}
-
-test "a confirmation outlasts work that leaves what's waiting in its term alone" {
-  play(() => {
-    office = signed_in("admin")
-    id = enter_unreleased(office, taught_by("ann", "BIO 301"))
-    release_term(office)
-    _ = enter_unreleased(office, taught_by("bo", "ART 310"))
-    confirming = releasing(office)
-    correct(office, id, it => { it.title = "Genetics" })
-    _ = enter_unreleased(office, taught_by("bo", "ART 310", term: spring))
-    office.send(confirming)
-    expect backlogs(office) == [Backlog {}, Backlog { new: 1 }]
-  })
-}
-
 // ## Mail
 
 test "each instructor of a newly released course is mailed once, with the term and a link" {
@@ -154,22 +112,6 @@ test "two analysts who confirm at once make one release, and one mail for each i
     expect worked.count(it => it) == 1 and mailed(since) == ["ann", "cy"]
     expect analysts[0].send(Server.terms.list())[0].analyst
       == if worked[0] { "Admin" } else { "bo" }
-  })
-}
-
-test "a correction that races a release is never released unseen" {
-  play(() => {
-    (office, (bo, _), first) =
-      (signed_in("admin"), invited("bo", :analyst), taught_by("ann", "BIO 301"))
-    correction = Edit.of(first, taught_by("ann", "BIO 301", hundredths: 300))
-    calls = [
-      bo.new_call(Server.courses.update(enter_unreleased(office, first), correction)),
-      office.new_call(releasing(office)),
-    ]
-    statuses = simulate(only: [], () => tasks.map_index(2, i => calls[i].send().status()))
-    expect statuses[0] == 200
-    expect backlogs(office)
-      == [if statuses[1] == 200 { Backlog { changed: 1 } } else { Backlog { new: 1 } }]
   })
 }
 
@@ -287,7 +229,7 @@ fn enter_answered(
   })
 }
 
-test "the confirmation warns of too many answers, and has to be given afresh after a correction"
+test "the confirmation warns of too many answers, and releases those courses all the same"
     with test_tabs {
   play(() => {
     (office, (bo, _)) = (signed_in("admin"), invited("bo", :analyst))
@@ -295,7 +237,7 @@ test "the confirmation warns of too many answers, and has to be given afresh aft
     _ = enter_answered(office, "ann", "ART 30", :small, 29, 30)
     _ = enter_answered(office, "ann", "ART 99", :medium, 99, 99)
     _ = enter_answered(office, "ann", "ART 100", :medium, 100, 100)
-    id = enter_answered(office, "ann", "ART 5000", :large, 5000, 5000)
+    _ = enter_answered(office, "ann", "ART 5000", :large, 5000, 5000)
     _ = enter_unreleased(office, taught_by("ann", "BIO 301", term: spring))
     (tab, since) = (bo.open_tab("/terms/2026/fall"), checkpoint())
     expect tab.texts(css("tbody td")) == [
@@ -306,29 +248,8 @@ test "the confirmation warns of too many answers, and has to be given afresh aft
       "Medium (30 to 99 students)",
       "100",
     ]
-
-    // The page may or may not have heard of it by the time that Bo confirms.
-    is_heard = each(true, false)
-    if not is_heard {
-      tab.set_network(:late_request(2s), only: "/_calls/terms/release")
-      tab.click("Confirm and release")
-    }
-
-    correct(office, id, it => { it.ratings.teaching.ones = 1 })
-    wait(15s)
-    if is_heard { tab.click("Confirm and release") }
-    expect tab.has_text(
-      css("body"),
-      if is_heard { "changed since you opened it" } else { "so this released nothing" },
-    )
-    expect backlogs(office)[0] == Backlog { new: 5 } and mailed(since).is_empty()
-
-    tab.set_network(each(:ok, :lost_reply(1)), only: "/_calls/terms/release")
     tab.click("Confirm and release")
-    expect mailed(since) == ["ann", "bo"] and tab.address() == "/terms"
-    expect tab.texts(css("tbody td"))[..5] == ["Fall 2026", "Mar 1, 2027 by bo", "0", "0", "0"]
-    tab.visit("/terms/2026/fall")
-    expect tab.is_visible("Nothing is waiting in Fall 2026.")
+    expect mailed(since) == ["ann", "bo"] and backlogs(office)[0] == Backlog {}
   })
 }
 

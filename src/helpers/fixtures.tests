@@ -34,3 +34,13 @@ pub fn taught_by(
     ratings: Ratings { overall: tally, teaching: tally, organization: tally, feedback: tally },
   }
 }
+
+pub type Part = size | level | compulsion
+
+pub fn with_part(base: Profile, changed: Part, source: Profile) -> Profile {
+  match changed {
+    :size => Profile { ..base, size: source.size }
+    :level => Profile { ..base, level: source.level }
+    :compulsion => Profile { ..base, compulsion: source.compulsion }
+  }
+}

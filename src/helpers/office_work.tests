@@ -87,6 +87,11 @@ pub fn discarding(office: TestClient, term: Term = fall) -> ExportCall<Int> {
   Server.discards.discard(term, Seen.of(office.send(Server.discards.plan(term)).confirmation), none)
 }
 
+// The codes on one page of Fall's discard list.
+pub fn codes_to_discard(office: TestClient, query: Query = Query {}) -> List<Text> {
+  office.send(Server.discards.list(fall, query)).rows.map(it => it.code)
+}
+
 // What's waiting in each term, with the latest first.
 pub fn backlogs(office: TestClient) -> List<Backlog> {
   office.send(Server.terms.list()).map(it => it.backlog)

@@ -1,7 +1,7 @@
 // A release's confirmation warns of an address that has more than one name.
 import test_tabs { BrowserTab, css }
 import server/scenarios { wait }
-import ../share/course { Course, Instructor, Term }
+import ../share/course { Course, Instructor }
 import ./main { play }
 import ./helpers/fixtures { fall, spring, taught_by, winter }
 import ./helpers/office_work { all_courses, correct, course_id, enter_unreleased, release_term }
