@@ -19,8 +19,7 @@ import ./helpers/office_work { enter_and_release, release_others, releasing }
 import ./helpers/users { invited, joined, mailed_code, signed_in }
 
 // This fails if a user can see or change what's another's, or use what's only for staff. It finds
-// each export by itself. If the app is meant to share
-// something, list that here.
+// each export by itself, so only what's meant to be shared is listed here.
 test "each route keeps users apart" with scenarios {
   set_time_limit(5m)
   access_test.run(play, set_up_users, [

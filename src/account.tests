@@ -1,9 +1,9 @@
+// Joining and signing in.
 import json
 import test_tabs { css, open_tab }
-import server/scenarios { anonymous, checkpoint, start, wait }
+import server/scenarios { anonymous, checkpoint, wait }
 import ./main { play }
-import ./people
-import ./helpers/earlier_builds { before_resending, play_on_saved }
+import ./helpers/fixtures { Place, address_with }
 import ./helpers/users { joined, mailed_code, post_join, sign_in_by_form, signed_in }
 
 test "signing in takes the right password, which its owner can change" with scenarios, test_tabs {
@@ -48,44 +48,6 @@ test "joining and inviting refuse an address in the course form's words" with sc
     wait(1m)
     for tab in [visitor, office] { expect tab.texts(css(".field-error")) == [address_refusal] }
     expect since.outgoing_calls("MAIL").is_empty()
-  })
-}
-
-test "an account that already has such an address signs in" with scenarios, test_tabs {
-  play_on_saved(before_resending, () => {
-    start([each("ADMIN_EMAIL=josé@example.com", "ADMIN_EMAIL=JOSÉ@example.com")])
-    tab = open_tab("/")
-    sign_in_by_form(tab, "josé", "a-password")
-    expect tab.is_visible("Account menu")
-  })
-}
-
-type Place = local_part | domain | end
-
-fn address_with(c: Char, place: Place) -> Text {
-  match place {
-    :local_part => "jos{c}e@example.com"
-    :domain => "jose@ex{c}ample.com"
-    :end => "jose@example.com{c}"
-  }
-}
-
-test "the server starts with a new ADMIN_EMAIL just if a course could be entered under it" (
-  c: Char,
-  place: Place,
-) with scenarios {
-  address = address_with(c, place)
-  play(() => {
-    since = checkpoint()
-    start(["ADMIN_EMAIL={address}"])
-    is_usable = Address.of(address) is not none
-    expect since.was_logged("ADMIN_EMAIL: use an address") != is_usable
-    expect since.exit_codes().has(2) != is_usable
-    start(["ADMIN_EMAIL=admin@example.com"])
-
-    // Stet itself adds nobody, with a warning, if the setting has a space around it.
-    is_added = is_usable and address == address.trim()
-    expect signed_in("admin").send(Server.people.list()).size == if is_added { 2 } else { 1 }
   })
 }
 

@@ -1,7 +1,7 @@
 import calls { Edit }
 import tasks
 import test_tabs { css }
-import server/scenarios { TestClient, checkpoint, kill, last_as_reply, start, wait }
+import server/scenarios { TestClient, kill, start, wait }
 import ./courses
 import ./main { play }
 import ./reports
@@ -143,23 +143,6 @@ test "a ruling is saved once, even if the server crashes or its disk fails" {
     same_call.send(upholding)
     report = ann.send(Server.reports.one(id))
     expect report.cases.size == 1 and report.course.profile == lecture
-  })
-}
-
-test "an instructor is mailed the ruling that counted, with a link to their report" {
-  play(() => {
-    office = signed_in("admin")
-    id = enter_and_release(office, taught_by("ann", "BIO 301"))
-    challenge_id = raised(joined("ann"), id)
-    since = checkpoint()
-    office.send(ruling(id, challenge_id, :rejected))
-    expect office.send(ruling(id, challenge_id, :upheld)) fails e and e.kind is :invalid
-    wait(1m)
-    mails = since.outgoing_calls("MAIL ann@example.com")
-    body = last_as_reply(mails).body
-    expect mails.size == 1
-      and body.starts_with("Your challenge to BIO 301 · Fall 2026 was rejected.")
-    expect body.contains("https://app.example/reports/{id}")
   })
 }
 

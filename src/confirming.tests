@@ -17,10 +17,10 @@ import ./helpers/fixtures { Part, fall, lecture, seminar, spring, tally_of, taug
 import ./helpers/importing { choose_sample }
 import ./helpers/mailbox { mailed }
 import ./helpers/office_work {
-  all_courses, backlogs, codes_after_releasing, codes_to_discard, correct, course_id, delete_course,
-  discarding, enter_and_release, enter_unreleased, release_term, releasing,
+  all_courses, backlogs, codes_to_discard, correct, course_id, delete_course, discarding,
+  enter_and_release, enter_unreleased, release_all_and_list, release_term, releasing,
 }
-import ./helpers/sample { Sample, correct_a_total, set_up_sample }
+import ./helpers/sample { Sample, correct_a_total, sample_with_spring_released }
 import ./helpers/users { invited, joined, sign_in_by_form, signed_in }
 
 with scenarios, test_tabs
@@ -127,7 +127,7 @@ test "a release has to be confirmed afresh after a correction" {
 
 test "after signing in again, a release has to be confirmed afresh if a course was corrected" {
   play(() => {
-    Sample { bo, tab, since, .. } = set_up_sample()
+    Sample { bo, tab, since, .. } = sample_with_spring_released()
     tab.click("Release Fall 2026")
     end_session(tab)
     correct_a_total(bo, "PSY 370", fall)
@@ -164,7 +164,7 @@ test "a release has to be confirmed afresh if an earlier term's release changes 
 
 test "a new warning of an address's names doesn't call for a fresh confirmation" {
   play(() => {
-    Sample { bo, tab, .. } = set_up_sample()
+    Sample { bo, tab, .. } = sample_with_spring_released()
     tab.click("Release Fall 2026")
     correct(bo, course_id(bo, "BIO 220", spring), it => { it.instructor.name = "A. Okafor" })
     wait(15s)
@@ -240,7 +240,7 @@ test "a correction that races a discard is never discarded unseen" {
 
 test "a discard has to be confirmed afresh if a course is swapped or corrected" {
   play(() => {
-    Sample { office, bo, tab, .. } = set_up_sample()
+    Sample { office, bo, tab, .. } = sample_with_spring_released()
     tab.click("Discard from Fall 2026")
 
     // The page may or may not have heard of it by the time that the admin confirms.
@@ -271,7 +271,7 @@ test "a discard has to be confirmed afresh if a course is swapped or corrected" 
 
 test "correcting and releasing Spring doesn't call for a fresh confirmation" {
   play(() => {
-    Sample { bo, tab, .. } = set_up_sample()
+    Sample { bo, tab, .. } = sample_with_spring_released()
     tab.click("Discard from Fall 2026")
     correct_a_total(bo, "BIO 220", spring)
     release_term(bo, term: spring)
@@ -284,7 +284,7 @@ test "correcting and releasing Spring doesn't call for a fresh confirmation" {
 test "after signing in again, a discard has to be confirmed afresh just if its courses changed" {
   set_time_limit(2m)
   play(() => {
-    Sample { tab, .. } = set_up_sample()
+    Sample { tab, .. } = sample_with_spring_released()
     tab.click("Discard from Fall 2026")
     if each(true, false) {
       end_session(tab)
@@ -334,7 +334,7 @@ const list_path = "/_calls/discards/list"
 
 test "nothing is discarded while the list is out of date" {
   play(() => {
-    Sample { bo, tab, .. } = set_up_sample()
+    Sample { bo, tab, .. } = sample_with_spring_released()
     tab.click("Discard from Fall 2026")
     tab.set_network(:lost_request(1000), only: list_path)
     _ = enter_unreleased(bo, taught_by("ada", "AAA 601"))
@@ -393,7 +393,7 @@ test "a discard takes just the courses that are on the screen, and works once th
 test "of a discard and a release at once, just one happens" {
   set_time_limit(2m)
   play(() => {
-    Sample { office, bo, tab, since } = set_up_sample()
+    Sample { office, bo, tab, since } = sample_with_spring_released()
     tab.close()
     calls = [office.new_call(discarding(office)), bo.new_call(releasing(bo))]
     replies = simulate(only: [], () => tasks.map_index(2, i => calls[i].send()))
@@ -409,7 +409,7 @@ test "of a discard and a release at once, just one happens" {
 
 test "whoever came second is told on their screen that theirs did nothing" {
   play(() => {
-    Sample { office, bo, tab, since } = set_up_sample()
+    Sample { office, bo, tab, since } = sample_with_spring_released()
     tab.click("Discard from Fall 2026")
     bos_tab = bo.open_tab("/terms/2026/fall")
     is_discard_first = each(true, false)
@@ -442,7 +442,7 @@ test "a screen that's out of date can't overwrite or delete a course" {
     expect office.send(late_edit) fails e and e.code == "changed_elsewhere"
     expect office.send(Server.courses.delete(id, Seen.of(first), none)) fails e
       and e.code == "changed_elsewhere"
-    expect codes_after_releasing(joined("ann")) == ["BIO 302"]
+    expect release_all_and_list(joined("ann")) == ["BIO 302"]
   })
 }
 
@@ -453,7 +453,7 @@ fn delete_by_form(tab: BrowserTab) {
 
 test "after signing in again, a deletion has to be confirmed afresh if its course was corrected" {
   play(() => {
-    Sample { bo, tab, .. } = set_up_sample()
+    Sample { bo, tab, .. } = sample_with_spring_released()
     tab.visit("/courses/{course_id(bo, "PSY 370", fall)}/edit")
     end_session(tab)
     correct_a_total(bo, "PSY 370", fall)

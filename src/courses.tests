@@ -7,7 +7,7 @@ import ./main { play }
 import ./reports
 import ./helpers/fixtures { taught_by }
 import ./helpers/office_work {
-  codes_after_releasing, enter_and_release, enter_unreleased, fill_in_course, release_all,
+  enter_and_release, enter_unreleased, fill_in_course, release_all, release_all_and_list,
 }
 import ./helpers/users { invited, joined, signed_in }
 
@@ -16,8 +16,8 @@ test "courses wait for their instructor to join, whatever the address's capitals
     office = signed_in("admin")
     _ = enter_and_release(office, taught_by("ANN", "BIO 301"))
     _ = enter_and_release(office, taught_by("bo", "ART 310"))
-    expect codes_after_releasing(joined("Ann")) == ["BIO 301"]
-    expect codes_after_releasing(joined("cy")).is_empty()
+    expect release_all_and_list(joined("Ann")) == ["BIO 301"]
+    expect release_all_and_list(joined("cy")).is_empty()
   })
 }
 
@@ -42,7 +42,7 @@ test "a code can be entered once in each term" with scenarios {
     var again = taught_by("ann", " bio301")
     again.term = Term { season: :spring, year: 2027 }
     _ = enter_and_release(office, again)
-    expect codes_after_releasing(joined("ann")) == [" bio301", "BIO 301"]
+    expect release_all_and_list(joined("ann")) == [" bio301", "BIO 301"]
   })
 }
 
@@ -66,7 +66,7 @@ test "when an entry, an import and a correction race for one code, only one gets
     expect statuses.sorted() == [200, 400, 400]
     outcomes: List<List<Text>> = [["ART 310", "BIO 301"], ["ART 310", "bio301"], ["Bio 301"]]
     expect statuses.find(200) is some(winner)
-      and codes_after_releasing(joined("ann")) == outcomes[winner]
+      and release_all_and_list(joined("ann")) == outcomes[winner]
   })
 }
 
@@ -77,7 +77,7 @@ test "a course is added once, even if it's sent again after a restart" with scen
     kill()
     start([])
     expect same_call.send(Server.courses.add(taught_by("ann", "BIO 301"))) == id
-    expect codes_after_releasing(joined("ann")) == ["BIO 301"]
+    expect release_all_and_list(joined("ann")) == ["BIO 301"]
   })
 }
 
@@ -105,8 +105,8 @@ test "correcting a course's address moves it to that instructor" with scenarios 
     id = enter_and_release(office, wrong)
     _ = office.send(Server.courses.update(id, Edit.of(wrong, taught_by("bo", "BIO 301"))))
     expect ann.send(Server.reports.one(id)) fails e and e.kind is :not_found
-    expect codes_after_releasing(ann).is_empty()
-      and codes_after_releasing(joined("bo")) == ["BIO 301"]
+    expect release_all_and_list(ann).is_empty()
+      and release_all_and_list(joined("bo")) == ["BIO 301"]
   })
 }
 
@@ -150,7 +150,7 @@ test "a mistake in a course is explained, and what was typed stays" with scenari
     for answer in 1..=5 { tab.type("Teaching: answered {answer}", "0") }
     tab.click("Save")
     expect tab.has_text(css("form"), "Each question needs at least one answer.")
-    expect tab.value("Title") == "Genetics" and codes_after_releasing(joined("ann")).is_empty()
+    expect tab.value("Title") == "Genetics" and release_all_and_list(joined("ann")).is_empty()
   })
 }
 
@@ -185,6 +185,6 @@ test "two analysts correct a course at once, and then one deletes it" with scena
     second.click("Edit")
     second.click("Delete course")
     second.click("Delete")
-    expect second.address() == "/courses" and codes_after_releasing(joined("ann")).is_empty()
+    expect second.address() == "/courses" and release_all_and_list(joined("ann")).is_empty()
   })
 }

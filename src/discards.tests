@@ -13,7 +13,7 @@ import ./helpers/office_work {
   all_courses, backlogs, codes_to_discard, correct, course_id, delete_course, discarding,
   enter_and_release, enter_unreleased, release_term,
 }
-import ./helpers/sample { Sample, correct_a_total, set_up_sample }
+import ./helpers/sample { Sample, correct_a_total, sample_with_spring_released }
 import ./helpers/users { invited, joined, signed_in }
 
 with scenarios
@@ -136,7 +136,7 @@ test "discarding Fall leaves Spring as it was, and lets the file be imported aga
   set_time_limit(2m)
   play(() => {
     ada = joined("ada")
-    Sample { office, tab, since, .. } = set_up_sample()
+    Sample { office, tab, since, .. } = sample_with_spring_released()
     id = course_id(office, "BIO 220", spring)
     before = ada.post_call(Server.reports.one(id)).body
     wait(24h)
@@ -174,7 +174,7 @@ test "discarding Fall leaves Spring as it was, and lets the file be imported aga
 test "in a released term, a discard takes the new courses, and changes and deletions go on waiting"
     with test_tabs {
   play(() => {
-    Sample { office, tab, .. } = set_up_sample()
+    Sample { office, tab, .. } = sample_with_spring_released()
     release_term(office)
     wait(24h)
     correct_a_total(office, "BIO 101", fall)
@@ -202,7 +202,7 @@ test "in a released term, a discard takes the new courses, and changes and delet
 test "Ada can't open the confirmation, and it looks the same for a term that has no courses"
     with test_tabs {
   play(() => {
-    (Sample { office, .. }, ada) = (set_up_sample(), joined("ada"))
+    (Sample { office, .. }, ada) = (sample_with_spring_released(), joined("ada"))
     tab = ada.open_tab("/terms/2026/fall/discard")
     expect tab.is_visible("Go to my courses") and not tab.received_text().contains("BIO 101")
     expect tab.texts(css("body")) == ada.open_tab("/terms/2027/winter/discard").texts(css("body"))
@@ -215,7 +215,7 @@ test "Ada can't open the confirmation, and it looks the same for a term that has
 test "20,000 courses can be confirmed on a phone without scrolling" with test_tabs {
   set_time_limit(5m)
   play(() => {
-    Sample { office, tab, .. } = set_up_sample()
+    Sample { office, tab, .. } = sample_with_spring_released()
     courses = List.filled_by(20_000, i => taught_by("ann", "C {i}", term: winter))
     for file in courses.chunks(5000) { office.send(Server.imports.add_all(file)) }
     tab.resize(390, 800)

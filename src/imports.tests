@@ -4,7 +4,7 @@ import ./main { play }
 import ./reports
 import ./helpers/fixtures { taught_by }
 import ./helpers/importing { choose_rows, import_sample, row_for }
-import ./helpers/office_work { codes_after_releasing, enter_and_release, release_all }
+import ./helpers/office_work { enter_and_release, release_all, release_all_and_list }
 import ./helpers/users { joined, signed_in }
 
 with scenarios, test_tabs
@@ -14,11 +14,11 @@ test "a file is imported once, whatever the network does" {
     (tab, ann) = (signed_in("admin").open_tab("/courses"), joined("ann"))
     tab.click("Import a file")
     choose_rows(tab, [row_for("ann", "BIO 301"), row_for("ann", "BIO 302")])
-    expect codes_after_releasing(ann).is_empty()
+    expect release_all_and_list(ann).is_empty()
     tab.set_network(each(:ok, :lost_reply(1)), only: "/_calls/imports/add_all")
     tab.click("Import 2 courses")
     wait(45s)
-    expect tab.address() == "/courses" and codes_after_releasing(ann) == ["BIO 301", "BIO 302"]
+    expect tab.address() == "/courses" and release_all_and_list(ann) == ["BIO 301", "BIO 302"]
   })
 }
 
@@ -48,7 +48,7 @@ test "each row that's left out is explained, and the rest are imported" {
     ]
     tab.click("Import 1 course")
     expect tab.is_visible("0 ready, 2 already entered, and 5 with a problem.")
-    expect codes_after_releasing(joined("ann")) == ["NEW 1"]
+    expect release_all_and_list(joined("ann")) == ["NEW 1"]
   })
 }
 
@@ -85,7 +85,7 @@ test "a course is imported just if no other row has its code and term, whatever 
     expect tab.texts(css(".summary"))
       == ["{expected.size} ready, 0 already entered, and {56 - expected.size} with a problem."]
     tab.click("Import {expected.size} courses")
-    expect codes_after_releasing(ann) == expected and codes_after_releasing(joined("bo")).is_empty()
+    expect release_all_and_list(ann) == expected and release_all_and_list(joined("bo")).is_empty()
   })
 }
 
@@ -97,9 +97,9 @@ test "nothing is imported if someone else has just entered one of the courses" {
     _ = enter_and_release(office, taught_by("bo", "BIO 302"))
     tab.click("Import 2 courses")
     expect tab.has_text(css("body"), "Nothing was imported. BIO 302 has already been entered")
-    expect codes_after_releasing(ann).is_empty()
+    expect release_all_and_list(ann).is_empty()
     tab.click("Import 1 course")
-    expect codes_after_releasing(ann) == ["BIO 301"]
+    expect release_all_and_list(ann) == ["BIO 301"]
   })
 }
 

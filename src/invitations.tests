@@ -1,16 +1,98 @@
-// Plays drawn changes to accounts on the real server and on a plain list, and tries every link that
-// was mailed.
+// What ends an invitation, and what it keeps someone from doing.
 import tasks
 import test_tabs { css, open_tab }
 import server/scenarios { TestClient, wait }
+import ./account
 import ./main { play }
 import ./people
 import ./roles { Role }
 import ./helpers/fixtures { taught_by }
 import ./helpers/office_work { enter_and_release }
-import ./helpers/users { accepts, account_id, invitation, invited, join_by_form, signed_in }
+import ./helpers/users { accepts, account_id, invitation, invited, join_by_form, joined, signed_in }
 
 with scenarios
+
+test "withdrawing an invitation frees its address" with test_tabs {
+  play(() => {
+    admin = signed_in("admin")
+    admin.send(Server.people.invite("ann", "Ann@example.com", :analyst))
+    office = admin.open_tab("/people")
+    wait(1m)
+    expect office.texts(css("tbody .status")) == ["Active", "Invited"]
+    office.click("Change Ann@example.com")
+    office.click("Withdraw invitation")
+    expect not joined("ann").send(Server.account.is_staff())
+  })
+}
+
+test "someone whose invitation has expired can't join by themselves, and is invited again"
+    with test_tabs {
+  play(() => {
+    office = signed_in("admin")
+    expired = invitation(office, "ann", :instructor)
+    wait(240h)
+    _ = enter_and_release(office, taught_by("ann", "BIO 301"))
+    tab = open_tab("/")
+    join_by_form(tab, "ann")
+    expect tab.has_text(css("form"), "already been invited") and not accepts(expired)
+
+    expect accepts(invitation(office, "ann", :instructor))
+    expect signed_in("ann").open_tab("/").texts(css(".tile h3")) == ["Topics in BIO 301"]
+  })
+}
+
+// ## Removing an admin
+
+test "removing an admin withdraws the invitations to the office, for good" with test_tabs {
+  play(() => {
+    (admin, (eve, _)) = (signed_in("admin"), invited("eve", :admin))
+    (xi, yo) = (invitation(eve, "xi", :admin), invitation(eve, "yo", :instructor))
+    zed = invitation(admin, "zed", :analyst)
+    (removal, undoing) = each(("Disable", "Enable"), ("Make an analyst", "Make an admin"))
+    tab = admin.open_tab("/people")
+    tab.click("Change eve@example.com")
+    tab.click(removal)
+    expect not accepts(xi) and not accepts(zed)
+    expect tab.is_visible(
+      "These invitations to the office were withdrawn: xi (xi@example.com), zed (zed@example.com)."
+    )
+
+    tab.click("Change eve@example.com")
+    tab.click(undoing)
+    expect not accepts(xi) and not accepts(zed) and accepts(yo)
+  })
+}
+
+test "disabling an analyst withdraws nothing" with test_tabs {
+  play(() => {
+    (admin, _) = (signed_in("admin"), invited("eve", :analyst))
+    zed = invitation(admin, "zed", :analyst)
+    tab = admin.open_tab("/people")
+    tab.click("Change eve@example.com")
+    tab.click("Disable")
+    expect tab.is_visible("Disabled") and not tab.screen().contains("withdrawn") and accepts(zed)
+  })
+}
+
+test "an invitation that's sent as its admin is being removed doesn't outlive them" {
+  play(() => {
+    (admin, (eve, eve_id)) = (signed_in("admin"), invited("eve", :admin))
+    removal =
+      each(Server.people.set_disabled(eve_id, true), Server.people.set_role(eve_id, :analyst))
+    calls = [
+      eve.new_call(Server.people.invite("xi", "xi@example.com", :admin)),
+      admin.new_call(removal),
+      eve.new_call(Server.people.invite("zed", "zed@example.com", :analyst)),
+    ]
+    statuses = simulate(only: [], () => tasks.map_index(3, i => calls[i].send().status()))
+    expect statuses[1] == 200
+    expect admin.send(Server.people.list()).map(it => it.name) == ["Admin", "eve"]
+  })
+}
+
+// ## Any changes to accounts
+// This plays drawn steps on the real server and on a plain list, and tries every link that was
+// mailed.
 
 // Each of these is invited at the start. Eve is an admin who has joined.
 type Person = eve | xi | yo | zed
@@ -120,37 +202,5 @@ test "only the removal of an admin withdraws invitations, and it takes all those
 
     for link in world.dead_links { expect not accepts(link) }
     for _, it in world.accounts { expect accepts(it.link) == it.is_link_live }
-  })
-}
-
-test "an invitation that's sent as its admin is being removed doesn't outlive them" {
-  play(() => {
-    (admin, (eve, eve_id)) = (signed_in("admin"), invited("eve", :admin))
-    removal =
-      each(Server.people.set_disabled(eve_id, true), Server.people.set_role(eve_id, :analyst))
-    calls = [
-      eve.new_call(Server.people.invite("xi", "xi@example.com", :admin)),
-      admin.new_call(removal),
-      eve.new_call(Server.people.invite("zed", "zed@example.com", :analyst)),
-    ]
-    statuses = simulate(only: [], () => tasks.map_index(3, i => calls[i].send().status()))
-    expect statuses[1] == 200
-    expect admin.send(Server.people.list()).map(it => it.name) == ["Admin", "eve"]
-  })
-}
-
-test "someone whose invitation has expired can't join by themselves, and is invited again"
-    with test_tabs {
-  play(() => {
-    office = signed_in("admin")
-    expired = invitation(office, "ann", :instructor)
-    wait(240h)
-    _ = enter_and_release(office, taught_by("ann", "BIO 301"))
-    tab = open_tab("/")
-    join_by_form(tab, "ann")
-    expect tab.has_text(css("form"), "already been invited") and not accepts(expired)
-
-    expect accepts(invitation(office, "ann", :instructor))
-    expect signed_in("ann").open_tab("/").texts(css(".tile h3")) == ["Topics in BIO 301"]
   })
 }

@@ -13,7 +13,7 @@ import ./helpers/mailbox { give_up_on_mail, mailed }
 import ./helpers/office_work {
   all_courses, backlogs, correct, discarding, enter_and_release, fill_in_course, release_term,
 }
-import ./helpers/sample { Sample, set_up_sample }
+import ./helpers/sample { Sample, sample_with_spring_released }
 import ./helpers/users { account_id, invited, joined, signed_in }
 
 with scenarios, test_tabs
@@ -28,7 +28,7 @@ fn lose_replies(tab: BrowserTab, path: Str, press: fn()) {
 
 // Discards Fall, and chooses the sample again.
 fn set_up_import() -> Sample {
-  begun = set_up_sample()
+  begun = sample_with_spring_released()
   _ = begun.office.send(discarding(begun.office))
   choose_sample(begun.tab)
   begun
@@ -62,7 +62,7 @@ test "an import that the page sends again by itself doesn't undo a discard" {
 
 test "a discard that's sent again leaves the courses that were imported in between" {
   play(() => {
-    Sample { office, bo, tab, .. } = set_up_sample()
+    Sample { office, bo, tab, .. } = sample_with_spring_released()
     (bos_tab, without_key) = (bo.open_tab("/"), discarding(office))
     tab.click("Discard from Fall 2026")
     tab.set_network(:lost_reply(100), only: "/_calls/discards/discard")
@@ -90,7 +90,7 @@ test "a discard that's sent again leaves the courses that were imported in betwe
 
 test "Bo can be disabled again, after a lost Disable was saved and then undone" {
   play(() => {
-    Sample { office, tab, .. } = set_up_sample()
+    Sample { office, tab, .. } = sample_with_spring_released()
     tab.click("People")
     tab.click("Change bo@example.com")
     lose_replies(tab, "people/set_disabled", () => tab.click("Disable"))

@@ -1,4 +1,4 @@
-// Plays drawn steps on the real server and on a plain list, which is written from NOTES.md alone.
+// Plays drawn steps on the real server and on a plain list, written from the papers alone.
 // The proofs stop at the functions that an export calls, and this goes from sign-in to the reply.
 import calls { Edit, Seen }
 import extra/data_table { Query }

@@ -1,22 +1,45 @@
 import tasks
 import test_tabs { BrowserTab, css }
 import server/scenarios {
-  Behavior, Checkpoint, TestClient, checkpoint, kill, set_peer, set_peer_behavior, start, wait,
+  Behavior, Checkpoint, TestClient, checkpoint, kill, last_as_reply, set_peer, set_peer_behavior,
+  start, wait,
 }
 import ./main { play }
-import ./people
 import ./reports
 import ./terms { Backlog }
-import ./helpers/challenging { raised, ruling }
 import ./helpers/fixtures { fall, spring, taught_by }
 import ./helpers/mailbox { give_up_on_mail, mailed, not_mailed }
 import ./helpers/office_work {
   all_courses, backlogs, correct, enter_and_release, enter_unreleased, release_term,
 }
-import ./helpers/sample { Sample, set_up_sample }
-import ./helpers/users { account_id, invited, joined, signed_in }
+import ./helpers/sample { Sample, sample_with_spring_released }
+import ./helpers/users { invited, joined, signed_in }
 
 with scenarios, test_tabs
+
+test "each instructor of a newly released course is mailed once, with the term and a link" {
+  play(() => {
+    (office, _) = (signed_in("admin"), joined("ann"))
+    since = checkpoint()
+    for (name, code) in [("ann", "BIO 301"), ("bo", "ART 310"), ("BO", "ART 311")] {
+      _ = enter_unreleased(office, taught_by(name, code))
+    }
+
+    _ = enter_unreleased(office, taught_by("cy", "LAW 450", term: spring))
+    expect mailed(since).is_empty()
+      and office.send(Server.terms.plan(fall)).confirmation.mailed == 2
+    release_term(office)
+    expect mailed(since) == ["ann", "bo"]
+    expect last_as_reply(since.outgoing_calls("MAIL bo@example.com")).body.lines() == [
+      "The research office has released your course evaluations for Fall 2026.",
+      "",
+      "To read them, sign in or create an account with this address:",
+      "https://app.example/",
+    ]
+  })
+}
+
+// ## Mail that's given up
 
 fn fall_addresses(office: TestClient) -> List<Text> {
   Set.of(all_courses(office).filter(it => it.term == "Fall 2026").map(it => it.email))
@@ -37,7 +60,7 @@ fn are_mailed_once(addresses: [Text], since: Checkpoint) -> Bool {
 test "Terms shows the mail that the relay refused, until an analyst has sent it again" {
   set_time_limit(2m)
   play(() => {
-    Sample { office, bo, tab, since } = set_up_sample()
+    Sample { office, bo, tab, since } = sample_with_spring_released()
     addresses = fall_addresses(office)
     refuse(addresses[10..])
     release_term(office)
@@ -70,7 +93,7 @@ test "Terms shows the mail that the relay refused, until an analyst has sent it 
 test "Terms shows the mail that was given up while the relay was down for 80 hours" {
   set_time_limit(2m)
   play(() => {
-    Sample { office, tab, since, .. } = set_up_sample()
+    Sample { office, tab, since, .. } = sample_with_spring_released()
     tab.close()
     set_peer("smtp", :down)
     release_term(office)
@@ -133,46 +156,6 @@ test "mail that a wrong setting held up goes once that's mended" {
     start(["SITE_URL=https://app.example"])
     wait(10m)
     expect mailed(since) == ["ann"]
-  })
-}
-
-test "a disabled instructor is still mailed a ruling, and a release" {
-  play(() => {
-    (office, ann) = (signed_in("admin"), joined("ann"))
-    id = enter_and_release(office, taught_by("ann", "BIO 301"))
-    challenge_id = raised(ann, id)
-    _ = office.send(Server.people.set_disabled(account_id(office, "ann"), true))
-    wait(1m)
-    since = checkpoint()
-    office.send(ruling(id, challenge_id, :upheld))
-    expect mailed(since) == ["ann"]
-    _ = enter_and_release(office, taught_by("ann", "BIO 302"))
-    expect mailed(since) == ["ann", "ann"]
-    expect since.outgoing_calls("MAIL").map(it => it.header("subject")) == [
-      "The research office has ruled on your challenge",
-      "Your results for Fall 2026 have been released",
-    ]
-  })
-}
-
-test "a ruling's mail outlasts a wrong setting that a release's mail is given up for" {
-  play(() => {
-    (office, ann) = (signed_in("admin"), joined("ann"))
-    id = enter_and_release(office, taught_by("ann", "BIO 301"))
-    challenge_id = raised(ann, id)
-    wait(1m)
-    since = checkpoint()
-    start(["SITE_URL=nowhere"])
-    office.send(ruling(id, challenge_id, :rejected))
-    _ = enter_and_release(office, taught_by("bo", "ART 310"))
-    wait(80h)
-    expect mailed(since).is_empty()
-
-    start(["SITE_URL=https://app.example"])
-    wait(9m)
-    expect mailed(since) == ["ann"]
-    expect since.outgoing_calls("MAIL")[0].body.contains("was rejected.")
-    expect not_mailed(office.open_tab("/terms")) == [("Fall 2026", "bo@example.com", "Not sent")]
   })
 }
 

@@ -12,7 +12,7 @@ import ./helpers/office_work {
   backlogs, correct, course_id, delete_course, enter_and_release, enter_unreleased, release_term,
   releasing,
 }
-import ./helpers/sample { Sample, set_up_sample }
+import ./helpers/sample { Sample, sample_with_spring_released }
 import ./helpers/users { joined, signed_in }
 
 with scenarios, test_tabs
@@ -210,7 +210,7 @@ test "a preview has its own term as it's entered, and earlier ones as they were 
 
 test "a year runs Winter, Spring, Summer, Fall, in groups and on Terms" {
   play(() => {
-    Sample { office, tab, .. } = set_up_sample()
+    Sample { office, tab, .. } = sample_with_spring_released()
     adas = course_id(office, "BIO 220", spring)
     expect matches(office, adas) == [5]
 

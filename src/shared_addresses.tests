@@ -5,7 +5,7 @@ import ../share/course { Course, Instructor }
 import ./main { play }
 import ./helpers/fixtures { fall, spring, taught_by, winter }
 import ./helpers/office_work { all_courses, correct, course_id, enter_unreleased, release_term }
-import ./helpers/sample { Sample, set_up_sample }
+import ./helpers/sample { Sample, sample_with_spring_released }
 import ./helpers/users { signed_in }
 
 with scenarios, test_tabs
@@ -22,7 +22,7 @@ fn warned(tab: BrowserTab) -> List<Text> {
 
 test "Fall's confirmation warns of Henrik's course under Ada's address, until it's corrected" {
   play(() => {
-    Sample { office, tab, .. } = set_up_sample()
+    Sample { office, tab, .. } = sample_with_spring_released()
     tab.click("Release Fall 2026")
     expect warned(tab).is_empty() and not tab.screen().contains("more than one name")
     id = enter_unreleased(office, course_under("Henrik Lund", "Ada@example.com", "BIO 601", fall))
@@ -50,7 +50,7 @@ test "Fall's confirmation warns of Henrik's course under Ada's address, until it
 
 test "a name from another term counts, and only this term's courses are listed" {
   play(() => {
-    Sample { office, tab, .. } = set_up_sample()
+    Sample { office, tab, .. } = sample_with_spring_released()
     _ = enter_unreleased(office, course_under("Henrik Lund", "Ada@example.com", "BIO 601", winter))
     tab.visit("/terms/2027/winter")
     expect warned(tab) == [

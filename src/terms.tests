@@ -1,6 +1,9 @@
+// The office lists its terms and releases one. What instructors are then shown is in
+// released_reports.tests, their mail in release_mail.tests, and a stale release in
+// confirming.tests.
 import tasks
 import test_tabs { css }
-import server/scenarios { TestClient, checkpoint, kill, last_as_reply, start, wait }
+import server/scenarios { TestClient, checkpoint, kill, start, wait }
 import ../share/course { Profile }
 import ../share/ratings { Ratings, Tally }
 import ./main { play }
@@ -72,30 +75,6 @@ test "a deleted course waits only if it was released, and its term stays listed 
     expect backlogs(office) == [Backlog { deleted: 1 }]
     release_term(office)
     expect backlogs(office) == [Backlog {}]
-  })
-}
-
-// ## Mail
-
-test "each instructor of a newly released course is mailed once, with the term and a link" {
-  play(() => {
-    (office, _) = (signed_in("admin"), joined("ann"))
-    since = checkpoint()
-    for (name, code) in [("ann", "BIO 301"), ("bo", "ART 310"), ("BO", "ART 311")] {
-      _ = enter_unreleased(office, taught_by(name, code))
-    }
-
-    _ = enter_unreleased(office, taught_by("cy", "LAW 450", term: spring))
-    expect mailed(since).is_empty()
-      and office.send(Server.terms.plan(fall)).confirmation.mailed == 2
-    release_term(office)
-    expect mailed(since) == ["ann", "bo"]
-    expect last_as_reply(since.outgoing_calls("MAIL bo@example.com")).body.lines() == [
-      "The research office has released your course evaluations for Fall 2026.",
-      "",
-      "To read them, sign in or create an account with this address:",
-      "https://app.example/",
-    ]
   })
 }
 

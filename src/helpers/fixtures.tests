@@ -44,3 +44,14 @@ pub fn with_part(base: Profile, changed: Part, source: Profile) -> Profile {
     :compulsion => Profile { ..base, compulsion: source.compulsion }
   }
 }
+
+// Where an odd character is put in an address.
+pub type Place = local_part | domain | end
+
+pub fn address_with(c: Char, place: Place) -> Text {
+  match place {
+    :local_part => "jos{c}e@example.com"
+    :domain => "jose@ex{c}ample.com"
+    :end => "jose@example.com{c}"
+  }
+}

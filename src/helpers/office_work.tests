@@ -106,8 +106,8 @@ pub fn course_id(office: TestClient, code: Str, term: Term) -> Text {
     else panic("it's in the sample")
 }
 
-// The codes of an instructor's courses, once the office has released all that's waiting.
-pub fn codes_after_releasing(instructor: TestClient) -> List<Text> {
+// Has the admin release all that's waiting, and returns the codes on this instructor's My courses.
+pub fn release_all_and_list(instructor: TestClient) -> List<Text> {
   release_all(signed_in("admin"))
   instructor.send(Server.reports.mine()).map(it => Text(it.course.code))
 }

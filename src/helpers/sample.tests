@@ -12,7 +12,7 @@ with scenarios, test_tabs
 // `office` is the admin, whose `tab` is at Terms. Bo is another analyst.
 pub data Sample { office: TestClient, bo: TestClient, tab: BrowserTab, since: Checkpoint }
 
-pub fn set_up_sample() -> Sample {
+pub fn sample_with_spring_released() -> Sample {
   (office, (bo, _)) = (signed_in("admin"), invited("bo", :analyst))
   tab = office.open_tab("/")
   import_sample(tab)
