@@ -1,32 +1,52 @@
 # Courses Like This One
 
-Course evaluation reports that compare each class with classes of the same size, level and compulsion, and widen the comparison only when they must.
+This is a web app for a university's course evaluations. It shows each instructor where their courses stand among other people's courses of the same size, level and compulsion, which is whether students have to take them. It widens that comparison only when it must, and it never names the other courses.
 
-The research office enters rating totals, by hand or from a CSV file, and releases them a term at a time. Instructors are then mailed, and see where their own courses stand against the median and the middle range of a group of others from that term and earlier ones, and how that group was chosen. They can challenge a wrong description, and an analyst rules on it. If the office imports the wrong file, it can discard a term's unreleased courses in one go, under Terms. That also lists any release mail that was given up, for the office to send again. NOTES.md has the rules and the open questions.
+## How it works
+**The research office** enters each course's rating totals, by hand or from a CSV file. Its people are analysts and admins. An admin is an analyst who also gives out roles, under People.
 
-## Starting it
-It's written in Stet. Its tests and `stet run --watch` need Node 22.15 or later.
+**A release** shows a term's courses to their instructors, and mails them. A course is *unreleased* until then, and only the office sees it. If the office has imported the wrong file, it can *discard* all of a term's unreleased courses in one go.
+
+**What's waiting** in a term is what its next release will take. That's its unreleased courses, those whose description or totals differ from what was released, and the released ones that have been deleted. The Terms screen counts these, and also lists any release mail that couldn't be sent.
+
+**A course's group** is other instructors' released courses that match it, from its own term and earlier ones. Each year runs Winter, Spring, Summer, Fall. If fewer than five match, the app drops level and then size, and the report says so.
+
+**A standing** places the course's average for a question against the group's median and its *middle range*. That range is what's left of the group's sorted averages without a quarter of them, rounded down, at each end. A course above it is "higher than most", one below it is "lower than most", and any other is "in the middle". If even the widest group has fewer than five, there's no standing.
+
+**A challenge** is an instructor's request to change a course's *description*, which is its size, level and compulsion. An analyst upholds or rejects it, and that's called a *ruling*.
+
+SPEC.md is the owner's brief, and NOTES.md has the rest of the rules.
+
+## Trying it
+It's written in Stet. Its tests and `stet run --watch` need Node 22.15 or later. Start it from this folder:
 
     ADMIN_EMAIL=you@example.com ADMIN_PASSWORD=choose-one stet run --watch
 
-1. Open http://127.0.0.1:8081, and sign in as that admin.
-2. Under All courses, import samples/courses.csv, whose courses are made up.
+1. Open http://127.0.0.1:8081, and sign in with that address and password.
+2. Under All courses, choose "Import a file", and import the 67 made-up courses in samples/courses.csv.
 3. Under Terms, release Spring 2026 and then Fall 2026.
-4. Sign out, and create an account as ada@example.com. The server prints the code that it would mail. Ada has courses that match exactly, one that loses its level, and one that loses its size too.
+4. Sign out, and create an account as ada@example.com. The server prints the code that it would have mailed.
 
-An admin makes people analysts under People. Admins can demote or disable each other, which withdraws every open invitation to the office.
+Ada now sees her five courses under My courses. Her BIO 220 averages 4.00 overall, which is higher than most of its five exact matches, whose middle range is 3.78 to 3.95. Level is dropped for her BIO 260, and size is dropped too for her BIO 501.
 
-## What it takes on trust
+## Limits
+- Someone who has been invited can't join by themselves, even once the invitation has expired. The office invites them again, or withdraws the invitation.
+- A released course that's deleted and entered in a later term counts twice, until its old term is released again.
+- The import reads one file at a time, and its list doesn't follow other people's changes.
+- Mail to an address that doesn't exist stays on Terms, and there's no way to dismiss it. Correcting the course's address mails nobody.
+- A mail can arrive twice. A crash just as it's sent repeats it under the same message id. "Send again" uses a new id, so a relay that had taken the mail without saying so delivers both.
+
+The app also takes three things on trust:
 - **The office may teach,** and is trusted with other people's courses and with inviting. That lets them move their own standing, by entering, changing or deleting the courses in their group, and by releasing their own term. An admin can also invite a second address of their own, and change their own course from that.
 - **An instructor is one address.** A course that's entered under another address counts as someone else's, so it can be in their comparison and count toward their five.
 - **A course's address is right.** Whoever has it reads the report. A release's confirmation warns of an address that has more than one name, but a wrong address with no second name isn't caught.
 
-## What's proved, and what's tested
+## What's proved
 `stet prove` shows the following for any saved data. These limits apply to all of it:
 - It's about what the server saves and sends. The page is only tested.
 - It takes Stet's word for its store, its sign-in and its Unicode tables, and says nothing of a call that panics.
 - "The office" means the accounts that have an analyst's or an admin's role. "Their own" means entered under the address that's saved for their account.
-- "Earlier" and "later" go by the program's order of terms, which isn't proved. Each year runs Winter, Spring, Summer, Fall.
+- "Earlier" and "later" go by the program's order of terms, which is only tested.
 
 **Reports.** These are proved of a course's report, and of My courses:
 - A report opens for the office, and for its instructor once it's released, and for nobody else. My courses lists each of a person's own released courses once, and no others.
@@ -42,9 +62,10 @@ An admin makes people analysts under People. Admins can demote or disable each o
 - Nothing in a report, a refusal or My courses depends on the codes, titles, instructors, challenges or rulings of other people's courses. Of those courses' terms, it only matters whether they're later, and when the last release was.
 - Of other courses' results, they get only each group's size, and the median, the middle range and the numbers lower, tied and higher in the group that's used. They can't tell what order the courses were entered in.
 
-Those three don't cover other calls, timing, the names on accounts, or what someone could work out from the figures. **The figures do give away some courses' averages, though not their names.** The range's ends are real averages, and so is the median of an odd number. So a group of five shows three of its five, and one colleague may teach them all. More can be worked out from groups that overlap, such as a report before and after a release, or two terms' reports.
+Those three don't cover other calls, timing, the names on accounts, or what someone could work out from the figures. **The figures do give away some courses' averages, though not their names.** The range's ends are real averages, and so is the median of an odd number. So a group of five shows three of its five, and one colleague may teach them all, since a group only needs five courses. More can be worked out from groups that overlap, such as a report before and after a release, or two terms' reports.
 
 **Changes.** No request can break these, and the server checks them on every change too:
+- Only the office sets someone else's name.
 - Only the office enters, changes or deletes a course, or rules on a challenge. Nobody does so for their own.
 - Only a course's instructor challenges it, once it's released. The challenge, the description and the instructor's address then stay as they are until it's withdrawn or ruled on.
 - Upholding gives the course just the description that was asked for, and rejecting leaves it alone. A ruling is saved under its analyst's account, and is never changed while its course exists.
@@ -66,37 +87,28 @@ A new build also checks the last two on the data that it finds.
 - It deletes just the courses that were confirmed. The proved part is that they match the count and the fingerprint, a hash of the courses, that the page sent. That the fingerprint changes whenever they do is only tested. So is that the page sends the fingerprint of the list that it shows.
 - An instructor gets the same report or refusal afterward, and everyone gets the same My courses.
 
-**Checked on every change, and not proved:**
-- The address that's saved for an account is the one that it signs in with, and an account with none changes no course.
-- Only the office sets someone else's name.
-- No account is added at an address that a course couldn't be entered under.
+## What isn't proved
+The server checks three more rules on every change. The address that's saved for an account is the one that it signs in with. An account with no address changes no course. No account is added at an address that a course couldn't be entered under.
 
-**Only tested,** by `stet test --scripts`:
-- That the server passes each request's values to those edits unchanged, and refuses one from a screen that's out of date. One test plays drawn steps on the server and on a plain list, and compares the two.
-- That no other call tells an instructor the names behind other results, their order of entry, the results outside a middle range, or those of a group that's too small. Those tests change the secret, and compare what the instructor is sent. Ids begin with a counter, so they do show how busy the site has been.
-- Which other challenges a report shows, that no other card says the office changed anything, the challenge's badge on My courses, the order of that list, and the analyst's name that's shown on a ruling.
-- That only the office can call the office's lists.
-- That removing an admin withdraws the invitations to the office, and no others. A test plays drawn changes to accounts, and tries every link.
-- That a release is refused if what's waiting has changed since it was confirmed, the confirmation's counts and warnings, and who is mailed. A crash just as a mail is sent can repeat it, under the same message id.
-- That a discard's confirmation lists the courses that will go, that any change to them calls for a fresh one and other work doesn't, and that nobody is mailed.
-- That a discard, a release, a deletion or a challenge is stopped once if what its screen showed has changed, also after a sign-in or a lost press, and that nothing is discarded while its list is out of date.
-- That what's asked for afresh after lost replies is carried out, and that a repeat counts once.
-- The warning of an address that has more than one name.
-- That a release's mail that's given up is listed until it's sent, and that "Send again" sends just that. It goes under a new message id, so a relay that took it without saying so delivers it twice.
-- That All courses agrees with the reports, and the Decided table with their cards.
-- That the server releases an earlier build's courses as it starts. samples/before_terms is the data that such a build saved for the sample. samples/before_resending is a later build's, with a mail that it gave up and an admin at josé@example.com.
-- The office's counts, imports, mail, the rest of accounts, and everything on the page, including the words that say level or size was dropped.
-- People acting at once, lost replies, crashes, and importing, releasing, mailing and discarding 20,000 courses in the built server, which needs Python 3. The tests that measure a screen need Chromium.
+Everything else is only tested. `stet test --scripts` runs the tests, and needs Python 3 and Chromium.
+- **Requests.** The tests show that the server passes each request's values to the proved edits unchanged, and that only the office can call the office's lists. One test plays drawn steps on the server and on a plain list, and compares the two.
+- **Privacy.** They show that no other call tells an instructor the names behind other results, their order of entry, the results outside a middle range, or those of a group that's too small. Each such test changes the secret, and compares what the instructor is sent. Ids begin with a counter, so they do show how busy the site has been.
+- **Confirmations.** A release, a discard, a deletion or a challenge is stopped once if what its screen showed has changed, and an edit never overwrites a change unseen. The tests cover that, and each confirmation's counts, lists and warnings.
+- **Races and faults.** They cover people acting at once, crashes and lost replies. A repeated request counts once, and one that's made afresh is carried out.
+- **Accounts.** They cover joining, inviting, roles and the first admin. One test plays drawn changes to accounts, and tries every link, to see that removing an admin withdraws just the invitations to the office.
+- **Mail.** They cover who is mailed, and that a release's mail that's given up is listed until it's sent.
+- **The page.** They read back each screen, including the import, the words that say level or size was dropped, the order of My courses, and the challenges, badges and names that a report shows. The office's lists have to agree with the reports.
+- **Earlier data.** They start the server on what two earlier builds saved, which is in samples/.
+- **Size.** A script imports, releases, mails and discards 20,000 courses on the built server.
 
 ## Reading the code
 - src/comparison.stet and src/standing.stet are the comparison, and src/reports.stet makes a report from them.
-- src/terms.stet releases a term, which copies its courses' descriptions and totals to a table of their own. Released reports draw their groups from that alone.
-- src/discards.stet deletes a term's unreleased courses, once they've been confirmed.
-- src/release_mail.stet mails a release's instructors, and lists the mail that was given up.
-- site/src/confirming.stet and src/decisions.stet stop a confirmation that's out of date, and share/occasion.stet tells a new request from a repeat.
+- src/terms.stet releases a term, which copies its courses' descriptions and totals to a table of their own. Released reports draw their groups from that alone. src/release_mail.stet mails the instructors, and src/discards.stet discards.
+- src/confirming.stet and site/src/confirming.stet stop a confirmation that's out of date. share/occasion.stet explains how a new request is told from a repeat.
 - src/brief.stet is the rule that reports are proved to follow, and src/privacy.stet proves what they keep back. Neither of them runs.
 - src/state.stet has the tables. They're private to it and its parts: access.stet, changes.stet and rules.stet. They aren't `Private` rows, since any code can read such a row's owner, which here is the secret.
 - The page starts in site/src/app.stet, and share/ has what both sides use.
+- Each .tests file has one subject, and src/helpers/ has what they share.
 
 The page uses Stet's look, data tables, dialogs, menus, tabs, toasts, combobox and uploads. The plots are drawn by hand, since there's no part for charts. Rating totals are typed in plain fields and not in data_table's grid, which checks a row at each edit, and so can't begin with a blank one. A release and a discard are confirmed on screens and not in dialogs, since each can have a long table.
 
@@ -111,10 +123,12 @@ For a hosting service, run `stet release --verify --target x86_64-linux-gnu` and
 - ADMIN_NAME names that admin as they're added, and their rulings carry it. If it's missing or blank, they're "Admin". It renames nobody. Like any name it can have up to 100 characters, and the server won't start with a longer one.
 - SMTP is the mail relay's HOST:PORT, and SMTP_LOGIN is user:password@HOST if it needs a login. MAIL_FROM is the sender's address, and SITE_URL is where a mail's links lead.
 
-**Reports from earlier builds may change.** Their courses count as released as they stand, with no mail, and no date until there's a release. But later terms leave their groups, so a report from any term but the latest may get other figures, another badge, or no standing. Back up before the first start, since an earlier build refuses the data after it.
+## Upgrading from an earlier build
+Back up before the first start, since an earlier build may refuse the data afterward. The rest depends on what that build lacked.
 
-Release mail that an earlier build gave up in its last 30 days is listed on Terms too, until those 30 days are over. A build from before "Send again" refuses this one's data, so back up before the first start.
-
-Earlier builds let a code be entered twice in a term if one had a no-break space, a tab, or an invisible or control character. This one won't start on data that has such a pair. It changes nothing and logs their ids, so delete or correct one of them in the earlier build, and start it again.
-
-Earlier builds also left an admin's invitations open when they were disabled or demoted. Nothing records when that happened, so if one was removed in the week before this build, withdraw those under People.
+| If it didn't | Then |
+|-|-|
+| Release a term at a time | Its courses count as released as they stand, with no mail, and no date until there's a release. Later terms leave their groups, so a report from any term but the latest may get other figures, another badge, or no standing. |
+| Have "Send again" | The release mail that it gave up in its last 30 days is listed on Terms, until those 30 days are over. |
+| Ignore no-break spaces, tabs, and invisible or control characters in a code | It may have let a course be entered twice in a term. This build won't start on such a pair, changes nothing, and logs their ids. Delete or correct one of them in the earlier build, and start this one again. |
+| Withdraw invitations when an admin was disabled or demoted | Nothing records when that happened. If an admin was removed in the week before the upgrade, withdraw the invitations to the office under People. |

@@ -118,7 +118,16 @@ test "the sample file gives Ada a course at each breadth, as the README says" {
   play(() => {
     import_sample(signed_in("admin").open_tab("/"))
     release_all(signed_in("admin"))
-    breadths = joined("ada").send(Server.reports.mine()).map(it => it.breadth)
-    expect breadths.has(:exact) and breadths.has(:any_level) and breadths.has(:any_level_or_size)
+    adas = joined("ada").send(Server.reports.mine())
+    expect adas.map(it => (Text(it.course.code), it.breadth)) == [
+      ("BIO 101", some(:exact)),
+      ("BIO 260", some(:any_level)),
+      ("BIO 340", some(:exact)),
+      ("BIO 501", some(:any_level_or_size)),
+      ("BIO 220", some(:exact)),
+    ]
+    expect adas[4].overall.score == 400
+      and adas[4].overall.standing is some(it)
+      and (it.group_size, it.range.low, it.range.high, it.band) == (5, 378, 395, :higher_than_most)
   })
 }
