@@ -124,7 +124,7 @@ For a hosting service, run `stet release --verify --target x86_64-linux-gnu` and
 - SMTP is the mail relay's HOST:PORT, and SMTP_LOGIN is user:password@HOST if it needs a login. MAIL_FROM is the sender's address, and SITE_URL is where a mail's links lead.
 
 ## Upgrading from an earlier build
-Back up before the first start, since an earlier build may refuse the data afterward. The rest depends on what that build lacked.
+Back up before the first start, since an earlier build may refuse the data afterward. A tab that stays open through an upgrade may be told to reload before it can save. The rest depends on what that build lacked.
 
 | If it didn't | Then |
 |-|-|

@@ -65,8 +65,7 @@ pub data TooManyAnswers { id: Text, code: Text, size: SizeBand, answers: Int }
 
 pub TooManyAnswers is fields.Fields
 
-// `warnings` is the warning about sizes, and `holders` is the one about addresses. Open tabs go by
-// those names.
+// `warnings` is the warning about sizes, and `holders` is the one about addresses.
 pub data Plan { confirmation: Confirmation, warnings: List<TooManyAnswers>, holders: List<Holder> }
 
 export query plan(staff: Staff, db: State, term: Term) -> Plan {
